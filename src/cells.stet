@@ -1,0 +1,111 @@
+// What happened to each cell between the two surveys. All heights are in whole millimetres.
+//
+// The loops here are vector code. plain.stet says what they have to compute.
+import ./plain
+
+// No place on Earth is farther than this from sea level.
+pub const max_height = 9_000_000
+
+// The height of a cell that a survey didn't see.
+pub const missing = -max_height - 1
+
+pub type Height = i32 where missing <= it <= max_height
+
+// How much higher the new survey reads than the old one, on ground that didn't move.
+pub type Offset = i32 where -2 * max_height <= it <= 2 * max_height
+
+// The most that one survey's heights may be wrong by.
+pub type SurveyError = Int where 0 <= it <= max_height
+
+// The largest change that the surveys' errors can explain.
+pub type Tolerance = i32 where 0 <= it <= 2 * max_height
+
+pub data Calibration { offset: Offset, tolerance: Tolerance }
+
+pub type Class = unchanged | fallen | buried | unknown
+
+// Counts of cells, with the height that the fallen ones lost and the buried ones gained. Those two
+// sums are volumes, in units of one cell's area by one millimetre.
+pub data Tally { seen: Int = 0, fallen: Int = 0, buried: Int = 0, lost: Int = 0, gained: Int = 0 }
+
+pub fn Tally.add(edit self, other: Tally) {
+  @seen += other.seen
+  @fallen += other.fallen
+  @buried += other.buried
+  @lost += other.lost
+  @gained += other.gained
+}
+
+// Independent errors combine as the root of the sum of their squares.
+pub fn combined_error(before: SurveyError, after: SurveyError) -> Tolerance {
+  claim Int(result) * result <= before * before + after * after
+  claim (Int(result) + 1) * (result + 1) > before * before + after * after
+
+  Tolerance((before * before + after * after).isqrt())
+}
+
+pub simd fn classify(
+  before: [Height],
+  after: [Height],
+  calibration: Calibration,
+  edit classes: [Class],
+) {
+  require after.size == before.size, classes.size == before.size
+  claim same as plain.classify
+
+  Calibration { offset, tolerance } = calibration
+  for i in 0..before.size {
+    rise: i32 = after[i] - before[i] - offset
+    drop: i32 = -rise
+
+    // Keep this as one chain. With a Class in a variable, most of the loop isn't vectorized.
+    classes[i] = if min(before[i], after[i]) == missing {
+      :unknown
+    } else if drop > tolerance {
+      :fallen
+    } else if rise > tolerance {
+      :buried
+    } else {
+      :unchanged
+    }
+  }
+}
+
+// A block's sums fit in 32 bits, which puts twice as many in a vector as an Int would.
+const block_size = 96
+
+pub simd fn tally(before: [Height], after: [Height], calibration: Calibration) -> Tally {
+  require after.size == before.size
+  claim same as plain.tally
+
+  Calibration { offset, tolerance } = calibration
+  var total = Tally {}, at: Size = 0
+  while at < before.size {
+    end = min(at + block_size, before.size)
+    var seen: u32 = 0, fallen: u32 = 0, buried: u32 = 0, lost: u32 = 0, gained: u32 = 0
+    for i in at..end {
+      invariant max(seen, max(fallen, buried)) <= i - at
+      invariant max(lost, gained) <= 4 * max_height * (i - at)
+      invariant total.seen + seen == plain.tally.after(i).seen
+      invariant total.fallen + fallen == plain.tally.after(i).fallen
+      invariant total.buried + buried == plain.tally.after(i).buried
+      invariant total.lost + lost == plain.tally.after(i).lost
+      invariant total.gained + gained == plain.tally.after(i).gained
+
+      is_seen = min(before[i], after[i]) != missing
+      difference: i32 = after[i] - before[i] - offset
+      rise: i32 = if is_seen { difference } else { 0 }
+      drop: i32 = -rise
+      seen += if is_seen { 1 } else { 0 }
+      fallen += if drop > tolerance { 1 } else { 0 }
+      buried += if rise > tolerance { 1 } else { 0 }
+      lost += u32(if drop > tolerance { drop } else { 0 })
+      gained += u32(if rise > tolerance { rise } else { 0 })
+    }
+
+    total.add(Tally { seen, fallen, buried, lost, gained })
+    at = end
+  }
+
+  total
+}
