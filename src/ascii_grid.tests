@@ -1,0 +1,63 @@
+fn one_row(words: [Text], more_header: Str = "") -> Text {
+  "ncols {words.size}\nnrows 1\nxllcorner 0\nyllcorner 0\ncellsize 1\n{more_header}\n{words.join(" ")}"
+}
+
+fn height(word: Str, more_header: Str = "") -> Height {
+  parse(one_row([word], more_header)).heights[0]
+}
+
+fn complaint(text: Str) -> Text {
+  _ = parse(text) catch e { return e.reason }
+  "none"
+}
+
+test "a grid from Windows, placed by its corner cell's centre" {
+  text = "\u{feff}NCOLS 2\r\nNROWS 2\r\nXLLCENTER 10.25\r\nYLLCENTER 20.25\r\nCELLSIZE 0.5\r\n 1 2.5\r\n-9999\t-3\r\n"
+  expect parse(text) == Grid {
+    frame: Frame { columns: 2, rows: 2, west: 10.0, north: 21.0, cell_size: 0.5 },
+    heights: [1000, 2500, missing, -3000],
+  }
+}
+
+test height {
+  "12.340000152587890625", ""       => 12_340
+  "0.0005", ""                      => 1
+  "-0.0005", ""                     => -1
+  "0.00049", ""                     => 0
+  "7.", ""                          => 7000
+  "+1.25e2", ""                     => 125_000
+  "000012", ""                      => 12_000
+  "-9000", ""                       => -9_000_000
+  "-9999.0", ""                     => missing
+  "NaN", ""                         => missing
+  "-nan", "NODATA_value nan"        => missing
+  "0.00", "NODATA_value 0"          => missing
+  "-32767", "NODATA_value -32767.0" => missing
+  "-3.4028235e+38", "NODATA_value -3.4028234663852885981e+38" => missing
+}
+
+test "what isn't a height is refused, with its place" {
+  word =
+    each("x", "-", "1,5", "1.2.3", "1.00000x", "inf", "1e99", "9000.001", "-9000.001", "-32767")
+  expect complaint(one_row(["1", word]))
+    == "row 1, column 2: expected nodata_value or a height from -9000 to 9000 metres"
+}
+
+test "a wrong header is refused" {
+  good = one_row(["1", "2"])
+  expect complaint("II*") == "expected an Esri ASCII grid, but found no ncols"
+  expect complaint("nrows 1 {good}") == "the header has nrows twice"
+  expect complaint("{good} 3") == "expected 2 heights, but found 3"
+  expect complaint(good.replace("nrows 1", "nrows 2000000000"))
+    == "expected 4000000000 heights, but found 2"
+  expect complaint(good.replace("nrows 1", "nrows 0")).starts_with("nrows must be")
+  expect complaint(good.replace("size 1", "size 0.00001")).starts_with("cellsize must be")
+  expect complaint(good.replace("xllcorner 0", "xllcorner nan")).starts_with("xllcorner must be")
+  expect complaint(one_row(["1"], "nodata_value x")) == "nodata_value must be a number"
+}
+
+test "heights read back, wherever the text is cut" (first: Height, rest: List<Height>, cut: u8) {
+  heights = [first] + rest
+  words = heights.map(value => if value == missing { "-9999" } else { "{F64(value) / 1000.0}" })
+  expect parse(one_row(words), Int(cut) + 1).heights == heights
+}

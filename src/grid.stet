@@ -1,0 +1,55 @@
+// Where a map's cells lie on the ground.
+import ./cells { Height, missing }
+
+// Coordinates and sizes are in metres. No projection of the Earth goes past this.
+pub const max_coordinate = 1e8
+
+// A smaller cell means that the map is in degrees.
+pub type CellSize = F64 where 0.001 <= it <= 1000.0
+
+// A place on the ground, in metres east and north.
+pub data Point { x: F64, y: F64 }
+
+// Rows count from the north edge and columns from the west.
+pub data Frame { columns: Size, rows: Size, west: F64, north: F64, cell_size: CellSize }
+
+pub data Grid { frame: Frame, heights: List<Height> }
+
+pub table Mismatch | message: Str {
+  cell_size        | "the maps have different cell sizes"
+  lattice          | "the maps' cells don't line up"
+  no_overlap       | "the maps don't overlap"
+}
+
+// Headers are rounded, so two maps line up if they're never farther apart than this part of a cell.
+const slack = 0.01
+
+fn whole_cells(cells: F64) -> Int {
+  if (cells - cells.round()).abs() > slack { fail Mismatch.lattice }
+  cells.round().to_int() else panic("coordinates and cell sizes are bounded")
+}
+
+// Returns the grid's heights for the cells of another frame. Those that it lacks are missing.
+pub fn Grid.heights_in(take self, target: Frame) -> List<Height> {
+  source = @frame
+  drift = (source.cell_size / target.cell_size - 1.0).abs() * F64(max(source.columns, source.rows))
+  if drift > slack { fail Mismatch.cell_size }
+  left = whole_cells((source.west - target.west) / target.cell_size)
+  top = whole_cells((target.north - source.north) / target.cell_size)
+  if (left, top, source.columns, source.rows) == (0, 0, target.columns, target.rows) {
+    return take @heights
+  }
+
+  (from, to) = (max(left, 0), min(left + source.columns, target.columns))
+  (first_row, end_row) = (max(top, 0), min(top + source.rows, target.rows))
+  if from >= to or first_row >= end_row { fail Mismatch.no_overlap }
+
+  var heights = List.filled(target.columns * target.rows, Height(missing))
+  for row in first_row..end_row {
+    there = (row - top) * source.columns - left
+    here = row * target.columns
+    heights[here + from..here + to].copy_from(@heights[there + from..there + to])
+  }
+
+  heights
+}
