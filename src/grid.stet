@@ -7,11 +7,26 @@ pub const max_coordinate = 1e8
 // A smaller cell means that the map is in degrees.
 pub type CellSize = F64 where 0.001 <= it <= 1000.0
 
-// A place on the ground, in metres east and north.
+// A place on the ground, in metres east and north unless it came from `to_cells`.
 pub data Point { x: F64, y: F64 }
 
 // Rows count from the north edge and columns from the west.
 pub data Frame { columns: Size, rows: Size, west: F64, north: F64, cell_size: CellSize }
+
+// The cells of one row, from a column up to but not including another. They may be off the map.
+pub data Span { row: Int, from: Int, to: Int }
+
+pub fn Span.size(self) -> Int { @to - @from }
+
+// Measures a place in cells from the north-west corner, so that y grows southward.
+pub fn Frame.to_cells(self, place: Point) -> Point {
+  Point { x: (place.x - @west) / @cell_size, y: (@north - place.y) / @cell_size }
+}
+
+// Returns the first row or column whose centre is at or past a position that's measured in cells.
+pub fn first_centre(position: F64) -> Int {
+  (position - 0.5).ceil().to_int() else panic("coordinates and cell sizes are bounded")
+}
 
 pub data Grid { frame: Frame, heights: List<Height> }
 

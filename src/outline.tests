@@ -1,0 +1,56 @@
+import random
+import ./sketch { box, ring }
+
+const frame = Frame { columns: 3, rows: 3, west: 0.0, north: 3.0, cell_size: 1.0 }
+
+test "a courtyard isn't part of its building" {
+  polygon = Polygon { rings: [ring(0.0, 0.0, 3.0, 3.0), ring(1.0, 1.0, 2.0, 2.0)] }
+  expect Outline { name: "a", polygons: [polygon] }.spans(frame) == [
+    Span { row: 0, from: 0, to: 3 },
+    Span { row: 1, from: 0, to: 1 },
+    Span { row: 1, from: 2, to: 3 },
+    Span { row: 2, from: 0, to: 3 },
+  ]
+}
+
+test "an outline may be off the map, or miss every centre" {
+  expect box("a", -2.0, 3.0, 1.0, 4.0).spans(frame) == [Span { row: -1, from: -2, to: 1 }]
+  expect box("a", 0.6, 0.0, 1.4, 3.0).spans(frame).is_empty()
+  expect box("a", 0.0, 0.0, 1.0, 4e6).spans(frame) fails TooLarge { name: "a" }
+}
+
+// Counts the edges above the point, where the code under test looks along rows.
+fn is_inside(point: Point, corners: [Point]) -> Bool {
+  var inside = false
+  for i, a in corners {
+    b = corners[(i + 1) % corners.size]
+    if (a.x < point.x) == (b.x < point.x) { continue }
+    if a.y + (b.y - a.y) * (point.x - a.x) / (b.x - a.x) > point.y { inside = not inside }
+  }
+
+  inside
+}
+
+test "the spans are the cells whose centres are in any of the polygons" (seed: u64) {
+  var rng = random.new(seed), rings = List<List<Point>>()
+  for _ in 0..rng.between(1, 3) {
+    size = rng.between(3, 8)
+    rings.push(List.filled_by(size, _ => Point {
+      x: rng.float() * 12.0 - 4.0,
+      y: rng.float() * 12.0 - 4.0,
+    }))
+  }
+
+  var expected = List<(Int, Int)>()
+  for row in -5..7 {
+    for column in -4..8 {
+      centre = Point { x: F64(column) + 0.5, y: 2.5 - F64(row) }
+      if rings.any(corners => is_inside(centre, corners)) { expected.push((row, column)) }
+    }
+  }
+
+  spans =
+    Outline { name: "a", polygons: rings.map(corners => Polygon { rings: [corners] }) }.spans(frame)
+  expect spans.flat_map(span => List.filled_by(span.size(), i => (span.row, span.from + i)))
+    == expected
+}
