@@ -18,6 +18,13 @@ pub data Span { row: Int, from: Int, to: Int }
 
 pub fn Span.size(self) -> Int { @to - @from }
 
+// Returns where the part of a span that's on the map starts and ends, in a list of all the cells.
+pub fn Frame.indexes(self, span: Span) -> (Int, Int) {
+  (from, to) = (max(span.from, 0), min(span.to, @columns))
+  if span.row < 0 or span.row >= @rows or from >= to { return (0, 0) }
+  (span.row * @columns + from, span.row * @columns + to)
+}
+
 // Measures a place in cells from the north-west corner, so that y grows southward.
 pub fn Frame.to_cells(self, place: Point) -> Point {
   Point { x: (place.x - @west) / @cell_size, y: (@north - place.y) / @cell_size }
