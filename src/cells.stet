@@ -24,9 +24,17 @@ pub data Calibration { offset: Offset, tolerance: Tolerance }
 
 pub type Class = unchanged | fallen | buried | unknown
 
+pub type Total = Int where it >= 0
+
 // Counts of cells, with the height that the fallen ones lost and the buried ones gained. Those two
 // sums are volumes, in units of one cell's area by one millimetre.
-pub data Tally { seen: Int = 0, fallen: Int = 0, buried: Int = 0, lost: Int = 0, gained: Int = 0 }
+pub data Tally {
+  seen: Total = 0,
+  fallen: Total = 0,
+  buried: Total = 0,
+  lost: Total = 0,
+  gained: Total = 0,
+}
 
 pub fn Tally.add(edit self, other: Tally) {
   @seen += other.seen

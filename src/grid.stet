@@ -30,6 +30,13 @@ pub fn Frame.to_cells(self, place: Point) -> Point {
   Point { x: (place.x - @west) / @cell_size, y: (@north - place.y) / @cell_size }
 }
 
+// Turns a sum of cells' heights in millimetres into the nearest whole number of cubic metres.
+pub fn Frame.cubic_metres(self, millimetres: Int) -> Int {
+  side = i128((@cell_size * 1e6).round().to_int() else panic("a cell's size is bounded"))
+  cubic_metre: i128 = 1_000_000_000_000_000  // The side is in micrometres.
+  Int((side * side * millimetres + cubic_metre / 2) / cubic_metre)
+}
+
 // Returns the first row or column whose centre is at or past a position that's measured in cells.
 pub fn first_centre(position: F64) -> Int {
   (position - 0.5).ceil().to_int() else panic("coordinates and cell sizes are bounded")

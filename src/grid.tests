@@ -15,3 +15,9 @@ test "maps whose cells aren't the same places are refused" {
   expect in_town(Frame { ..town, north: 20.25 }) fails Mismatch.lattice
   expect in_town(Frame { ..town, west: 11.0 }) fails Mismatch.no_overlap
 }
+
+test "volumes are rounded to the nearest cubic metre" {
+  expect town.cubic_metres(1999) == 0
+  expect town.cubic_metres(2000) == 1
+  expect Frame { ..town, cell_size: 0.1 }.cubic_metres(900_000_000_000_000_001) == 9_000_000_000_000
+}

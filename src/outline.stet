@@ -6,6 +6,18 @@ pub data Polygon { rings: List<List<Point>> }
 
 pub data Outline { name: Text, polygons: List<Polygon> }
 
+// The middle of the box around the outline's first part.
+pub fn Outline.middle(self) -> Point {
+  ring = @polygons[0].rings[0]
+  var low = ring[0], high = ring[0]
+  for corner in ring {
+    low = Point { x: min(low.x, corner.x), y: min(low.y, corner.y) }
+    high = Point { x: max(high.x, corner.x), y: max(high.y, corner.y) }
+  }
+
+  Point { x: (low.x + high.x) / 2.0, y: (low.y + high.y) / 2.0 }
+}
+
 pub data TooLarge { name: Text }
 
 // Cells off the map are visited too, so a stray point could otherwise take all of the memory.

@@ -1,0 +1,85 @@
+// Judges each building by the cells inside its outline, and ranks them.
+import ./cells { Calibration, Tally }
+import ./grid { Point }
+import ./outline { Outline }
+import ./surveys { Surveys }
+
+pub type Percent = Int where 1 <= it <= 100
+
+// A building has likely collapsed if what was seen of it lost this many millimetres on average.
+const collapse_drop = 1000
+
+pub table Status | text: Str {
+  collapsed      | "likely collapsed"
+  damaged        | "damaged"
+  unseen         | "unseen"
+  intact         | "intact"
+}
+
+pub data Building { name: Text, place: Point, cell_count: Int, tally: Tally, status: Status }
+
+fn status_of(tally: Tally, cell_count: Int, min_coverage: Percent) -> Status {
+  if tally.seen == 0 or i128(tally.seen) * 100 < i128(cell_count) * min_coverage { return :unseen }
+  if tally.lost >= tally.seen * collapse_drop { return :collapsed }
+  if tally.lost > 0 or tally.gained > 0 { :damaged } else { :intact }
+}
+
+pub fn assess(
+  outline: Outline,
+  maps: Surveys,
+  calibration: Calibration,
+  min_coverage: Percent,
+) -> Building {
+  claim if succeeds {
+    (result.status is :unseen)
+      == (result.tally.seen == 0 or result.tally.seen * 100 < result.cell_count * min_coverage)
+  }
+
+  // Rescuers aren't sent past a building that nobody saw, or that was seen to change.
+  claim if succeeds and result.status is :intact {
+    result.tally.seen > 0 and result.tally.lost == 0 and result.tally.gained == 0
+  }
+
+  // Nor is a building called damaged without a change beyond the surveys' error.
+  claim if succeeds and result.status is :collapsed | :damaged {
+    result.tally.lost > 0 or result.tally.gained > 0
+  }
+
+  var tally = Tally {}, cell_count = 0
+  for span in outline.spans(maps.frame) {
+    (start, end) = maps.frame.indexes(span)
+    tally.add(cells.tally(maps.before[start..end], maps.after[start..end], calibration))
+    cell_count += span.size()
+  }
+
+  status = status_of(tally, cell_count, min_coverage)
+  Building { name: outline.name, place: outline.middle(), cell_count, tally, status }
+}
+
+// It's rounded down, so that an unseen building never seems to meet the minimum.
+pub fn Building.percent_seen(self) -> Int {
+  if @cell_count == 0 { 0 } else { @tally.seen * 100 / @cell_count }
+}
+
+spec fn is_listed(building: Building, list: [Building]) -> Bool {
+  any listed in list { identical(listed, building) }
+}
+
+// An unseen building is ranked too, by what it was seen to lose.
+pub fn rank(buildings: [Building]) -> List<Building> {
+  claim every building in buildings {
+    if building.tally.lost > 0 { is_listed(building, result) }
+  }
+
+  claim every i in 1..result.size { result[i - 1].tally.lost >= result[i].tally.lost }
+
+  buildings
+    .filter(building => building.tally.lost > 0 or building.tally.gained > 0)
+    .sorted_by(building => (-building.tally.lost, -building.tally.gained))
+}
+
+pub fn with_status(buildings: [Building], status: Status) -> List<Building> {
+  claim every building in buildings { is_listed(building, result) == (building.status == status) }
+
+  buildings.filter(building => building.status == status)
+}

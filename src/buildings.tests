@@ -1,0 +1,57 @@
+import ./cells { Height, missing }
+import ./grid { Frame }
+import ./sketch { box }
+
+// Judges the first `length` metres of a row of cells that were all 9 m high.
+fn building(after: [Height], length: F64 = 5.0, name: Str = "a") -> Building {
+  maps = Surveys {
+    frame: Frame { columns: after.size, rows: 1, west: 0.0, north: 1.0, cell_size: 1.0 },
+    before: List.filled(after.size, Height(9000)),
+    after,
+  }
+
+  assess(box(name, 0.0, 0.0, length, 1.0), maps, Calibration { offset: 0, tolerance: 500 }, 80)
+}
+
+test "the status follows what was lost" {
+  expect building([8500, 9500, 8500, 8500, 8500]).status == :intact
+  expect building([8499, 9000, 9000, 9000, 9000]).status == :damaged
+  expect building([9501, 9000, 9000, 9000, 9000]).status == :damaged
+  expect building([4001, 9000, 9000, 9000, 9000]).status == :damaged
+  expect building([4000, 9000, 9000, 9000, 9000]).status == :collapsed
+}
+
+test "rubble that's heaped on one end doesn't hide what the other lost" {
+  leaning = building([2000, 9000, 9000, 9000, 16_000])
+  expect (leaning.status, leaning.tally.lost, leaning.tally.gained) == (:collapsed, 7000, 7000)
+}
+
+test "too little coverage is unseen, whatever the rest shows" {
+  expect building([9000, 9000, 9000, 9000, missing]).status == :intact
+  expect building([9000, 9000, 9000, missing, missing]).status == :unseen
+  expect building([0, 0, 0, missing, missing]).status == :unseen
+}
+
+test "the part of a building that's off the map counts as not seen" {
+  overhanging = building([9000, 9000], 3.0)
+  expect (overhanging.status, overhanging.percent_seen()) == (:unseen, 66)
+}
+
+test "a building that's too small to have a cell is unseen" {
+  kiosk = building([9000], 0.3)
+  expect (kiosk.status, kiosk.percent_seen()) == (:unseen, 0)
+}
+
+test "ties are ranked by gained volume, and then stay in order" {
+  town = [
+    building([9000, 9000], 2.0, "intact"),
+    building([9000, 9900], 2.0, "buried"),
+    building([8000, 9000], 2.0, "b"),
+    building([9000, 8000], 2.0, "a"),
+    building([8000, 9900], 2.0, "heaped"),
+    building([0, missing], 2.0, "glimpsed"),
+  ]
+
+  expect rank(town).map(each => each.name) == ["glimpsed", "heaped", "b", "a", "buried"]
+  expect rank([]).is_empty()
+}
