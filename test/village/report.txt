@@ -1,0 +1,21 @@
+Offset removed: 2 m (stable patches that agree: 2 of 3)
+Combined survey error: 0.5 m
+
+Stable patches to check: 1
+Patch  Offset
+Bank      1 m
+
+Buildings by lost volume: 3
+Rank  Building  Status            Lost m3  Gained m3  Seen  At
+   1  School    likely collapsed       86          0  100%  2,8
+   2  Clinic    unseen                  4          0   33%  11,8
+   3  Bakery    damaged                 2          0  100%  7,8
+
+Unseen buildings: 2
+Building  Seen  At
+Clinic     33%  11,8
+Mill       16%  14,8
+
+Intact buildings: 1
+Building  Seen  At
+Chapel    100%  7,1
