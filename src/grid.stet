@@ -30,6 +30,12 @@ pub fn Frame.to_cells(self, place: Point) -> Point {
   Point { x: (place.x - @west) / @cell_size, y: (@north - place.y) / @cell_size }
 }
 
+// Turns a distance in cells into whole millimetres. It's rounded down, but the extra micrometre
+// keeps a float's error from making a gap narrower than a vehicle that exactly fits it.
+pub fn Frame.millimetres(self, cells: F64) -> Int {
+  (cells * @cell_size * 1000.0 + 0.001).floor().to_int() else panic("coordinates are bounded")
+}
+
 // Turns a sum of cells' heights in millimetres into the nearest whole number of cubic metres.
 pub fn Frame.cubic_metres(self, millimetres: Int) -> Int {
   side = i128((@cell_size * 1e6).round().to_int() else panic("a cell's size is bounded"))

@@ -1,0 +1,45 @@
+import random
+
+// The street runs north to south, and is 60 cells or 6 m wide.
+const frame = Frame { columns: 60, rows: 200, west: 0.0, north: 0.0, cell_size: 0.1 }
+
+fn heap(row: Int, from: Int, to: Int) -> Obstacle {
+  Obstacle { span: Span { row, from, to }, to_left: from * 100, to_right: (60 - to) * 100 }
+}
+
+fn width_past(obstacles: [Obstacle]) -> Int { clearance(obstacles, 6000, frame).width }
+
+test "a vehicle takes the widest way round" {
+  expect clearance([], 6000, frame) == Clearance { width: 6000, pinch: none }
+  expect width_past([heap(0, 20, 25)]) == 3500
+  expect width_past([heap(0, 0, 10), heap(0, 39, 60)]) == 2900
+  expect clearance([heap(0, 0, 30), heap(99, 0, 60)], 6000, frame).pinch
+    == Span { row: 99, from: 0, to: 60 }
+}
+
+test "heaps on opposite sides narrow the street, though they aren't level with each other" {
+  expect width_past([heap(0, 0, 30), heap(1, 30, 60)]) == 0
+  expect width_past([heap(0, 0, 30), heap(5, 33, 60)]) == 500
+}
+
+test "the search agrees with trying every pair of obstacles" (seed: u64) {
+  var rng = random.new(seed), obstacles = List<Obstacle>()
+  for _ in 0..rng.below(30) {
+    from = rng.below(60)
+    obstacles.push(heap(rng.between(-50, 50), from, min(from + rng.between(1, 20), 60)))
+  }
+
+  // For each obstacle, this becomes the widest gap in the tightest chain from the left kerb.
+  var widest: List<Int> = obstacles.map(obstacle => Int(obstacle.to_left)), expected = 6000
+  for _ in obstacles {
+    for i, a in obstacles {
+      for j, b in obstacles {
+        widest[i] = min(widest[i], max(widest[j], gap(a.span, b.span, frame)))
+      }
+
+      expected = min(expected, max(widest[i], a.to_right))
+    }
+  }
+
+  expect width_past(obstacles) == expected
+}
