@@ -1,5 +1,5 @@
 // Where a map's cells lie on the ground.
-import ./cells { Height, missing }
+import ./cells { Class, Height, missing }
 
 // Coordinates and sizes are in metres. No projection of the Earth goes past this.
 pub const max_coordinate = 1e8
@@ -30,6 +30,14 @@ pub fn Frame.to_cells(self, place: Point) -> Point {
   Point { x: (place.x - @west) / @cell_size, y: (@north - place.y) / @cell_size }
 }
 
+pub fn Frame.to_ground(self, position: Point) -> Point {
+  Point { x: @west + position.x * @cell_size, y: @north - position.y * @cell_size }
+}
+
+pub fn Frame.middle_of(self, span: Span) -> Point {
+  @to_ground(Point { x: F64(span.from + span.to) / 2.0, y: F64(span.row) + 0.5 })
+}
+
 // Turns a distance in cells into whole millimetres. It's rounded down, but the extra micrometre
 // keeps a float's error from making a gap narrower than a vehicle that exactly fits it.
 pub fn Frame.millimetres(self, cells: F64) -> Int {
@@ -49,6 +57,13 @@ pub fn first_centre(position: F64) -> Int {
 }
 
 pub data Grid { frame: Frame, heights: List<Height> }
+
+pub data ClassMap { frame: Frame, classes: List<Class> }
+
+pub fn ClassMap.class_at(self, row: Int, column: Int) -> Class {
+  if not (0 <= row < @frame.rows and 0 <= column < @frame.columns) { return :unknown }
+  @classes[row * @frame.columns + column]
+}
 
 pub table Mismatch | message: Str {
   cell_size        | "the maps have different cell sizes"

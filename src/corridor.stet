@@ -1,0 +1,175 @@
+// Finds the cells of a street that aren't known to be unchanged, and how far each is from the
+// kerbs.
+//
+// A street is a rectangle along each leg of its centre line, with a wedge to round the outside of
+// each bend. A cell counts if any part of it is in the street. Everything is measured in cells.
+import ./barrier { Obstacle }
+import ./grid { ClassMap, Frame, Point, Span, first_centre }
+
+// Distances that differ by less than this are the same, apart from rounding.
+const hair = 1e-6
+
+// The farthest that a cell reaches from its centre.
+const half_diagonal = F64(0.5).sqrt()
+
+// `inward` and `onward` are the directions of the legs before and after. All have a length of 1.
+data Leg { start: Point, direction: Point, length: F64, inward: Point?, onward: Point? }
+
+// Where a cell lies across the street: its centre's distance to the right of the centre line, and
+// how far it reaches to each side of that.
+data Placement { column: Int, offset: F64, reach: F64 }
+
+pub data Obstacles { changed: List<Obstacle> = [], unknown: List<Obstacle> = [] }
+
+fn legs_of(line: [Point]) -> List<Leg> {
+  var legs = List<Leg>()
+  for i in 1..line.size {
+    (x, y) = (line[i].x - line[i - 1].x, line[i].y - line[i - 1].y)
+    length = (x * x + y * y).sqrt()
+    if length == 0.0 { continue }
+    direction = Point { x: x / length, y: y / length }
+    inward = legs.last()?.direction
+    if not legs.is_empty() { legs[legs.size - 1].onward = direction }
+    legs.push(Leg { start: line[i - 1], direction, length, inward, onward: none })
+  }
+
+  if legs.size > 1 and line.first() == line.last() {
+    legs[legs.size - 1].onward = legs[0].direction
+    legs[0].inward = legs[legs.size - 1].direction
+  }
+
+  legs
+}
+
+// A cell is square, so it reaches as far along the street as across it.
+fn reach_across(direction: Point) -> F64 { (direction.x.abs() + direction.y.abs()) / 2.0 }
+
+// At least the reach across every direction between the two.
+fn reach_at_bend(direction: Point, other: Point) -> F64 {
+  turn = (direction.x - other.x).hypot(direction.y - other.y)
+  min(reach_across(direction) + half_diagonal * turn, half_diagonal)
+}
+
+// Returns none unless the cell is beside this leg, or in the wedge at its end.
+fn Leg.place(self, row: Int, column: Int) -> Placement? {
+  (x, y) = (F64(column) + 0.5 - @start.x, F64(row) + 0.5 - @start.y)
+  along = x * @direction.x + y * @direction.y
+  if along > @length and @onward is some(onward) {
+    (past_x, past_y) = (x - @direction.x * @length, y - @direction.y * @length)
+    if past_x * onward.x + past_y * onward.y > hair { return none }
+    distance = (past_x * past_x + past_y * past_y).sqrt()
+    turns_right = onward.y * @direction.x - onward.x * @direction.y > 0.0
+    offset = if turns_right { -distance } else { distance }
+    return Placement { column, offset, reach: reach_at_bend(@direction, onward) }
+  }
+
+  if along < 0.0 and @inward is not none { return none }
+  var reach = reach_across(@direction)
+  if along + reach < hair or along - reach > @length - hair { return none }
+  (passes_start, passes_end) = (along - reach < -hair, along + reach > @length + hair)
+  if passes_start and @inward is some(inward) { reach = reach_at_bend(@direction, inward) }
+  if passes_end and @onward is some(onward) {
+    reach = max(reach, reach_at_bend(@direction, onward))
+  }
+
+  Placement { column, offset: y * @direction.x - x * @direction.y, reach }
+}
+
+// Returns spans with all the cells that are within `radius` of both this leg and the map, and more.
+fn Leg.surroundings(self, radius: F64, frame: Frame) -> List<Span> {
+  end_y = @start.y + @direction.y * @length
+  top = max(min(@start.y, end_y), 0.0) - radius
+  bottom = min(max(@start.y, end_y), F64(frame.rows)) + radius
+  var spans = List<Span>()
+  for row in first_centre(top)..first_centre(bottom) {
+    // This is the stretch of the leg that's near the row.
+    down = F64(row) + 0.5 - @start.y
+    (near, far) = if @direction.y == 0.0 {
+      (0.0, @length)
+    } else {
+      ((down - radius) / @direction.y, (down + radius) / @direction.y)
+    }
+
+    a = @start.x + @direction.x * near.clamp(0.0, @length)
+    b = @start.x + @direction.x * far.clamp(0.0, @length)
+    from = first_centre(max(min(a, b), 0.0) - radius)
+    to = first_centre(min(max(a, b), F64(frame.columns)) + radius)
+    if from < to { spans.push(Span { row, from, to }) }
+  }
+
+  spans
+}
+
+// Leaves one placement for each cell, in order. Where legs overlap, the nearest gives the offset.
+fn keep_nearest(edit placements: List<Placement>) {
+  placements.sort_by_int(placement => placement.column)
+  var nearest = List<Placement>()
+  for placement in placements {
+    if nearest.last() is some(last) and last.column == placement.column {
+      is_nearer = placement.offset.abs() < last.offset.abs() - hair
+      nearest[nearest.size - 1] = Placement {
+        column: last.column,
+        offset: if is_nearer { placement.offset } else { last.offset },
+        reach: max(placement.reach, last.reach),
+      }
+    } else {
+      nearest.push(placement)
+    }
+  }
+
+  placements = nearest
+}
+
+// Joins the cell to the last obstacle, if it's the next in that row.
+fn add_cell(edit obstacles: List<Obstacle>, cell: Obstacle) {
+  if obstacles.last() is some(last)
+      and (last.span.row, last.span.to) == (cell.span.row, cell.span.from) {
+    obstacles[obstacles.size - 1] = Obstacle {
+      span: Span { ..last.span, to: cell.span.to },
+      to_left: min(last.to_left, cell.to_left),
+      to_right: min(last.to_right, cell.to_right),
+    }
+  } else {
+    obstacles.push(cell)
+  }
+}
+
+// Cells off the map are unknown, but those that are far from it are left out.
+pub fn obstacles(line: [Point], half_width: F64, map: ClassMap) -> Obstacles {
+  legs = legs_of(line)
+  var nearby = List<(Span, Int)>()
+  for i, leg in legs {
+    for span in leg.surroundings(half_width + 2.0, map.frame) { nearby.push((span, i)) }
+  }
+
+  nearby.sort_by_int(((span, _)) => span.row)
+  var found = Obstacles {}, placements = List<Placement>()
+  for group in nearby.chunks_by(((span, _)) => span.row) {
+    row = group[0].0.row
+    placements.clear()
+    for (span, i) in group {
+      for column in span.from..span.to {
+        if map.class_at(row, column) is :unchanged { continue }
+        placement = legs[i].place(row, column) else continue
+        if placement.offset.abs() - placement.reach < half_width - hair {
+          placements.push(placement)
+        }
+      }
+    }
+
+    if group.size > 1 { keep_nearest(edit placements) }
+    for placement in placements {
+      Placement { column, offset, reach } = placement
+      cell = Obstacle {
+        span: Span { row, from: column, to: column + 1 },
+        to_left: map.frame.millimetres(max(half_width + offset - reach, 0.0)),
+        to_right: map.frame.millimetres(max(half_width - offset - reach, 0.0)),
+      }
+
+      edit kind = if map.class_at(row, column) is :unknown { found.unknown } else { found.changed }
+      add_cell(edit kind, cell)
+    }
+  }
+
+  found
+}

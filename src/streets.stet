@@ -1,0 +1,60 @@
+// Says which vehicles can get from one end of a street to the other. Widths are in millimetres.
+import ./barrier { Clearance }
+import ./corridor
+import ./grid { ClassMap, Frame, Point }
+
+pub type Width = Int where 1 <= it <= 1_000_000
+
+pub data Street { name: Text, width: Width, lines: List<List<Point>> }
+
+pub data Vehicle { name: Text, width: Width }
+
+// The width that's left is `at_least` if every unknown cell is in the way, and `at_most` if none
+// is. The pinch is where the street is narrowest in the second case, and the doubt in the first,
+// unless it leaves the map.
+pub data Passage { name: Text, at_least: Int, at_most: Int, pinch: Point?, doubt: Point? }
+
+pub type Access = open | too_narrow | unseen
+
+pub fn Passage.access(self, vehicle: Vehicle) -> Access {
+  claim if result is :open { vehicle.width <= @at_least }
+  claim (result is :too_narrow) == (vehicle.width > @at_most)
+
+  if vehicle.width > @at_most { return :too_narrow }
+  if vehicle.width > @at_least { :unseen } else { :open }
+}
+
+// A line that was cut at the map's edge may end a little past it.
+fn is_off_map(position: Point, frame: Frame) -> Bool {
+  not (-0.5 <= position.x <= F64(frame.columns) + 0.5
+    and -0.5 <= position.y <= F64(frame.rows) + 0.5)
+}
+
+pub fn Street.assess(self, map: ClassMap) -> Passage {
+  frame = map.frame
+  var best = Clearance { width: @width, pinch: none }, worst = best
+  for places in @lines {
+    line = places.map(place => frame.to_cells(place))
+    found = corridor.obstacles(line, F64(@width) / 2000.0 / frame.cell_size, map)
+    hopeful = barrier.clearance(found.changed, @width, frame)
+    wary = if found.unknown.is_empty() {
+      hopeful
+    } else {
+      barrier.clearance(found.changed + found.unknown, @width, frame)
+    }
+
+    if hopeful.width < best.width { best = hopeful }
+    if wary.width < worst.width { worst = wary }
+    if line.any(position => is_off_map(position, frame)) {
+      worst = Clearance { width: 0, pinch: none }
+    }
+  }
+
+  Passage {
+    name: @name,
+    at_least: worst.width,
+    at_most: best.width,
+    pinch: best.pinch.map(span => frame.middle_of(span)),
+    doubt: worst.pinch.map(span => frame.middle_of(span)),
+  }
+}

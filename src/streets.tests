@@ -1,0 +1,112 @@
+import random
+import ./cells { Class }
+import ./sketch { drawn, points }
+
+fn widths(map: ClassMap, width: Width, line: [(F64, F64)]) -> (Int, Int) {
+  passage = Street { name: "a", width, lines: [points(line)] }.assess(map)
+  (passage.at_least, passage.at_most)
+}
+
+// The street takes the middle three of five rows, and leaves out the first and last columns.
+fn straight(rows: [Str]) -> (Int, Int) { widths(drawn(rows), 3000, [(1.0, 2.5), (5.0, 2.5)]) }
+
+test "rubble and holes narrow a street, and unknown cells may" {
+  expect straight(["######", "#....?", "#....?", "#....?", "??????"]) == (3000, 3000)
+  expect straight(["......", "..#...", "......", "......", "......"]) == (2000, 2000)
+  expect straight(["......", "......", "....v.", "......", "......"]) == (1000, 1000)
+  expect straight(["......", ".#....", ".?....", "......", "......"]) == (1000, 2000)
+  expect straight(["......", ".#....", "..#...", "...#..", "......"]) == (0, 0)
+}
+
+test "what's off the map isn't known to be clear" {
+  map = drawn(["....", "....", "....", "...."])
+  expect widths(map, 2000, [(0.0, 2.0), (4.0, 2.0)]) == (2000, 2000)
+  expect widths(map, 2000, [(0.0, 0.5), (4.0, 0.5)]) == (1500, 2000)
+  expect widths(map, 2000, [(0.0, 2.0), (4.3, 2.0)]) == (0, 2000)
+  expect widths(map, 2000, [(0.0, 2.0), (1e8, 1e8)]) == (0, 2000)
+  expect widths(map, 2000, [(50.0, 2.0), (60.0, 2.0)]) == (0, 2000)
+}
+
+test "rubble on the outside of a bend counts, even where a loop closes" {
+  map = drawn([
+    "........", "........", "........", "........", "........", "........", ".#......", "........",
+  ])
+  expect widths(map, 2000, [(2.0, 6.0), (2.0, 2.0), (2.0, 2.0), (6.0, 2.0)]) == (1000, 1000)
+  expect widths(map, 2000, [(2.0, 2.0), (6.0, 2.0), (6.0, 6.0), (2.0, 6.0), (2.0, 2.0)])
+    == (1000, 1000)
+}
+
+test "a street in several parts is as wide as its narrowest" {
+  lines = [points([(0.0, 1.0), (2.0, 1.0)]), points([(3.0, 1.0), (5.0, 1.0)])]
+  expect Street { name: "a", width: 2000, lines }.assess(drawn(["#.#..", "..#.."])) == Passage {
+    name: "a",
+    at_least: 1000,
+    at_most: 1000,
+    pinch: Point { x: 0.5, y: 1.5 },
+    doubt: Point { x: 0.5, y: 1.5 },
+  }
+}
+
+fn distance_to_leg(p: Point, a: Point, b: Point) -> F64 {
+  (x, y) = (b.x - a.x, b.y - a.y)
+  share = (((p.x - a.x) * x + (p.y - a.y) * y) / (x * x + y * y)).clamp(0.0, 1.0)
+  (p.x - a.x - share * x).hypot(p.y - a.y - share * y)
+}
+
+// The model drives a disc over a 40 m square in steps of 20 cm, along a street that's 6 m wide.
+fn can_drive(diameter: F64, line: [Point], heaps: [Point]) -> Bool {
+  step_at = line.map(p => ((p.x * 5.0).to_int_clamped(0, 199), (p.y * 5.0).to_int_clamped(0, 199)))
+  var pending: List<(Int, Int)> = [step_at[0]], is_tried = List.filled(200 * 200, false)
+  while pending.pop() is some((x, y)) {
+    if replace(edit is_tried[y * 200 + x], true) { continue }
+    p = Point { x: F64(x) / 5.0, y: F64(y) / 5.0 }
+    var room = 3.0 - min(distance_to_leg(p, line[0], line[1]), distance_to_leg(p, line[1], line[2]))
+    for heap in heaps {
+      room =
+        min(room, max((p.x - heap.x).abs() - 0.5, 0.0).hypot(max((p.y - heap.y).abs() - 0.5, 0.0)))
+    }
+
+    if room < diameter / 2.0 { continue }
+    if (x, y) == step_at[2] { return true }
+    pending.extend([(x - 1, y), (x + 1, y), (x, y - 1), (x, y + 1)])
+  }
+
+  false
+}
+
+fn check_against_a_disc(seed: u64, is_bent: Bool) {
+  var rng = random.new(seed)
+  heading = rng.float() * 6.3
+  onward = if is_bent { heading + rng.float() * 3.6 - 1.8 } else { heading }
+  line = points([
+    (20.0 - 15.0 * heading.cos(), 20.0 - 15.0 * heading.sin()),
+    (20.0, 20.0),
+    (20.0 + 15.0 * onward.cos(), 20.0 + 15.0 * onward.sin()),
+  ])
+
+  var classes = List.filled(1600, Class.unchanged), heaps = List<Point>()
+  for _ in 0..rng.between(1, 12) {
+    (row, column) = (rng.between(16, 23), rng.between(16, 23))
+    classes[row * 40 + column] = Class.all[rng.between(1, 3)]
+    heaps.push(Point { x: F64(column) + 0.5, y: 39.5 - F64(row) })
+  }
+
+  frame = Frame { columns: 40, rows: 40, west: 0.0, north: 40.0, cell_size: 1.0 }
+  passage = Street { name: "a", width: 6000, lines: [line] }.assess(ClassMap { frame, classes })
+  found = F64(passage.at_least) / 1000.0
+
+  // The model's steps can put it 0.3 m to either side of the best path. On a bend, the width that's
+  // found may be less than the true one.
+  if found > 0.6 { expect can_drive(found - 0.6, line, heaps) }
+  if not is_bent { expect not can_drive(found + 0.2, line, heaps) }
+}
+
+test "a disc of the width that's found can drive through, at any angle" (seed: u64, is_bent: Bool) {
+  check_against_a_disc(seed, is_bent)
+}
+
+test "a cell that only grazes the next leg is measured from its own" {
+  check_against_a_disc(967, true)
+}
+
+test "a point in the middle of a straight street isn't a bend" { check_against_a_disc(5655, false) }
