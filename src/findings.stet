@@ -2,28 +2,33 @@
 import parallel
 import ./buildings { Building, Percent }
 import ./cells { Calibration, Tolerance }
-import ./grid { Frame }
+import ./grid { ClassMap }
 import ./outline { Outline }
+import ./streets { Passage, Street }
 import ./surveys { Patch, Surveys }
 
 // What the planners drew.
-pub data Town { stable_ground: List<Outline>, buildings: List<Outline> }
+pub data Town { stable_ground: List<Outline>, buildings: List<Outline>, streets: List<Street> }
 
 // Its lists are in the same order as the town's.
 pub data Findings {
-  frame: Frame,
+  map: ClassMap,
   calibration: Calibration,
   patches: List<Patch>,
   buildings: List<Building>,
+  passages: List<Passage>,
 }
 
 pub fn compare(maps: Surveys, town: Town, tolerance: Tolerance, min_coverage: Percent) -> Findings {
   patches = parallel.map(town.stable_ground, outline => maps.measure_patch(outline))
   calibration = Calibration { offset: surveys.common_offset(patches, tolerance), tolerance }
+  map = maps.classify(calibration)
+  passages = parallel.map(town.streets, street => street.assess(map))
   Findings {
-    frame: maps.frame,
+    map,
     calibration,
     patches,
+    passages,
     buildings: parallel.map(
       town.buildings,
       outline => buildings.assess(outline, maps, calibration, min_coverage),

@@ -1,4 +1,4 @@
-import ./sketch { box }
+import ./sketch { box, points }
 
 const square = "[[[0,0],[2,0,7],[2,1.5],[0,1.5]]]"
 
@@ -30,4 +30,28 @@ test "a shape that can't be used is refused, and never skipped" {
 
   coordinates = each("[]", "[[[0,0],[1,1]]]", "[[[0,0],[1,1],[1]]]", "[[[0,0],[1,1],[1,1e9]]]")
   expect outlines(collection("Polygon", coordinates)) fails json.Error { .. }
+}
+
+test "a street has its own width, or else the usual one" {
+  lines = [points([(0.0, 0.0), (3.0, 4.0)])]
+  own = collection(
+    "LineString",
+    "[[0,0],[3,4]]",
+    each(`"properties":{"width":4.35}`, `"properties":{"width":"4.35"}`),
+  )
+  expect centre_lines(own, 6000) == [Street { name: "#1", width: 4350, lines }]
+  without = collection("MultiLineString", "[[[0,0],[3,4]]]")
+  expect centre_lines(without, 6000) == [Street { name: "#1", width: 6000, lines }]
+  expect centre_lines(without, none) fails json.Error { path: "features[0]", .. }
+}
+
+test "a street with no length, or a width that's wrong, is refused" {
+  expect centre_lines(collection("LineString", "[[1,1],[1,1]]"), 6000) fails json.Error { .. }
+  expect centre_lines(collection("Polygon", square), 6000) fails json.Error { .. }
+  members =
+    each(`"properties":{"width":0}`, `"properties":{"width":"12 ft"}`, `"properties":{"width":[]}`)
+  expect centre_lines(collection("LineString", "[[0,0],[3,4]]", members), 6000) fails json.Error {
+    path: "features[0].properties.width",
+    ..,
+  }
 }

@@ -10,9 +10,12 @@ import ./geojson
 import ./grid { Grid }
 import ./outline
 import ./report
+import ./streets { Street, Vehicle, Width }
 import ./surveys { Surveys }
 
 type Metres = Decimal(3) where 0 <= it <= 9000
+type StreetWidth = Decimal(3) where 0 < it <= 1000
+type Vehicles = List<Vehicle> where it.size > 0
 
 // Compares height maps from before and after an earthquake, to show likely collapses, blocked
 // streets and places still unseen. All files must use the same coordinates, in metres.
@@ -20,9 +23,12 @@ data Options {
   before: cli.File,            // the old height map, as an Esri ASCII grid
   after: cli.File,             // the new one, whose cells line up with the old one's
   buildings: cli.File,         // building outlines, as GeoJSON
+  streets: cli.File,           // street centre lines, as GeoJSON, each with a width
   stable: cli.File,            // patches of ground that didn't move, as GeoJSON
   before_error: Metres,        // the most that an old height may be wrong by
   after_error: Metres,         // the most that a new height may be wrong by
+  vehicles: Vehicles,          // a vehicle and the width that it needs, as in ambulance=2.5
+  street_width: StreetWidth?,  // the width of a street that has none of its own
   min_coverage: Percent = 80,  // a building with less coverage than this is unseen
 }
 
@@ -31,6 +37,8 @@ Options is cli.Cli {
   after as "AFTER"
   before_error as "--before-error METRES"
   after_error as "--after-error METRES"
+  vehicles as "--vehicle VEHICLE"
+  street_width as "--street-width METRES"
   min_coverage as "--min-coverage PERCENT"
 }
 
@@ -70,10 +78,17 @@ fn read_outlines(file: cli.File) -> List<outline.Outline> {
   geojson.outlines(bytes) catch e { fail bad_input(file, "{e}") }
 }
 
+fn read_streets(file: cli.File, usual_width: StreetWidth?) -> List<Street> {
+  bytes = read_bytes(file)
+  width = usual_width.map(metres => Width(metres.units))
+  geojson.centre_lines(bytes, width) catch e { fail bad_input(file, "{e}") }
+}
+
 fn run(options: Options) {
   town = Town {
     stable_ground: read_outlines(options.stable),
     buildings: read_outlines(options.buildings),
+    streets: read_streets(options.streets, options.street_width),
   }
 
   maps = read_surveys(options)
@@ -88,7 +103,7 @@ fn run(options: Options) {
     }
   }
 
-  io.with_stdout(add => add(report.text(found))) catch e {
+  io.with_stdout(add => add(report.text(found, options.vehicles))) catch e {
     fail Failure { problem: :lost_output, message: "the report is incomplete: {e.unquoted()}" }
   }
 }

@@ -5,6 +5,7 @@ const village = embed "../test/village/"
 
 const command = "before.asc after.asc --buildings buildings.geojson --stable stable.geojson"
   + " --before-error 0.4 --after-error 0.3"
+  + " --streets streets.geojson --vehicle quad=1.5 --vehicle truck=3"
 
 fn in_village(scene: fn()) {
   scenarios.run(main, autostart: false, () => {
@@ -52,6 +53,28 @@ test "the minimum coverage can be changed" with scenarios {
     expect run_command("{command} --min-coverage 16").stdout.contains("Unseen buildings: none")
     expect run_command("{command} --min-coverage 17").stdout.contains("Unseen buildings: 1")
     expect run_command("{command} --min-coverage 0").exit_code == 2
+  })
+}
+
+test "a vehicle that exactly fits gets through" with scenarios {
+  in_village(() => {
+    expect run_command(command.replace("truck=3", "truck=2")).stdout
+      .contains("every vehicle: 3 of 3")
+    expect run_command(command.replace("truck=3", "truck=2.001")).stdout
+      .contains("every vehicle: 1 of 3")
+  })
+}
+
+test "vehicles and streets need widths" with scenarios {
+  in_village(() => {
+    expect run_command(command.replace("truck=3", "truck")).exit_code == 2
+    expect run_command(command.cut_text(" --vehicle").0).exit_code == 2
+    change_file("streets.geojson", `"width"`, `"lanes"`)
+    expect run_command(command) == refusal(
+      2,
+      `streets.geojson: "features[0]": needs a width among its properties, or --street-width`,
+    )
+    expect run_command("{command} --street-width 4").stdout == contents("report.txt")
   })
 }
 

@@ -3,6 +3,7 @@ import unicode { Align }
 import ./buildings { Building }
 import ./findings { Findings }
 import ./grid { Point }
+import ./streets { Access, Passage, Vehicle }
 
 fn metres(millimetres: Int) -> Text { "{F64(millimetres) / 1000.0} m" }
 
@@ -39,8 +40,8 @@ fn ranking_section(found: Findings) -> Text {
       "{i + 1}",
       building.name,
       building.status.text,
-      "{found.frame.cubic_metres(building.tally.lost)}",
-      "{found.frame.cubic_metres(building.tally.gained)}",
+      "{found.map.frame.cubic_metres(building.tally.lost)}",
+      "{found.map.frame.cubic_metres(building.tally.gained)}",
       "{building.percent_seen()}%",
       position(building.place),
     ])
@@ -67,11 +68,56 @@ fn building_section(title: Str, listed: [Building]) -> Text {
   section(title, [("Building", :left), ("Seen", :right), ("At", :left)], rows)
 }
 
-pub fn text(found: Findings) -> Text {
+fn vehicles_with(access: Access, passage: Passage, vehicles: [Vehicle]) -> Text {
+  names = vehicles.filter(vehicle => passage.access(vehicle) == access).map(vehicle => vehicle.name)
+  if names.is_empty() { "-" } else { names.join(", ") }
+}
+
+fn street_row(passage: Passage, place: Point?, vehicles: [Vehicle]) -> List<Text> {
+  var width = metres(passage.at_most)
+  if passage.at_least < passage.at_most { width = "{metres(passage.at_least)} to {width}" }
+  [
+    passage.name,
+    width,
+    vehicles_with(:too_narrow, passage, vehicles),
+    vehicles_with(:unseen, passage, vehicles),
+    vehicles_with(:open, passage, vehicles),
+    place.map(position) else "off the map",
+  ]
+}
+
+fn street_sections(passages: [Passage], vehicles: [Vehicle]) -> Text {
+  var narrow = List<List<Text>>(), unseen = List<List<Text>>()
+  for passage in passages.sorted_by(each => (each.at_most, each.at_least)) {
+    if vehicles.any(vehicle => passage.access(vehicle) is :too_narrow) {
+      narrow.push(street_row(passage, passage.pinch, vehicles))
+    } else if vehicles.any(vehicle => passage.access(vehicle) is :unseen) {
+      unseen.push(street_row(passage, passage.doubt, vehicles))
+    }
+  }
+
+  columns: List<(Str, Align)> = [
+    ("Street", :left),
+    ("Width left", :right),
+    ("Too narrow for", :left),
+    ("Unknown for", :left),
+    ("Open to", :left),
+    ("Near", :left),
+  ]
+  sections = [
+    section("Streets too narrow", columns, narrow),
+    section("Unseen streets", columns, unseen),
+    "Streets open to every vehicle: {passages.size - narrow.size - unseen.size} of {passages.size}\n",
+  ]
+  sections.join("\n")
+}
+
+pub fn text(found: Findings, vehicles: [Vehicle]) -> Text {
   sections = [
     calibration_section(found),
     ranking_section(found),
     building_section("Unseen buildings", buildings.with_status(found.buildings, :unseen)),
+    street_sections(found.passages, vehicles),
     building_section("Intact buildings", buildings.with_status(found.buildings, :intact)),
   ]
   sections.join("\n")

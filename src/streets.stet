@@ -5,9 +5,29 @@ import ./grid { ClassMap, Frame, Point }
 
 pub type Width = Int where 1 <= it <= 1_000_000
 
+// Reads a number of metres.
+pub fn parse_width(text: Str) -> Width? {
+  metres = try text.to_float()
+  Width.of(try (metres * 1000.0).round().to_int())
+}
+
 pub data Street { name: Text, width: Width, lines: List<List<Point>> }
 
 pub data Vehicle { name: Text, width: Width }
+
+pub Vehicle is Shown {
+  fn text(self) -> Text { "{@name}={F64(@width) / 1000.0}" }
+}
+
+pub Vehicle is FromText {
+  misfit = "must be a name and a width in metres, as in ambulance=2.5"
+
+  fn read(text: Str) -> Vehicle? {
+    (name, some(metres)) = text.cut_last('=') else return none
+    if name.is_blank() { return none }
+    Vehicle { name, width: try parse_width(metres) }
+  }
+}
 
 // The width that's left is `at_least` if every unknown cell is in the way, and `at_most` if none
 // is. The pinch is where the street is narrowest in the second case, and the doubt in the first,

@@ -1,7 +1,7 @@
 // The two surveys on the same cells, and the offset between them.
 import sorted
-import ./cells { Height, Offset, Tolerance, missing }
-import ./grid { Frame, Grid }
+import ./cells { Calibration, Class, Height, Offset, Tolerance, missing }
+import ./grid { ClassMap, Frame, Grid }
 import ./outline { Outline }
 
 pub data Surveys { frame: Frame, before: List<Height>, after: List<Height> }
@@ -10,6 +10,16 @@ pub data Surveys { frame: Frame, before: List<Height>, after: List<Height> }
 pub fn Surveys.new(take before: Grid, take after: Grid) -> Surveys {
   Grid { frame, heights } = take before
   Surveys { frame, before: heights, after: after.heights_in(frame) }
+}
+
+pub fn Surveys.classify(self, calibration: Calibration) -> ClassMap {
+  var classes = List.filled(@before.size, Class.unchanged)
+  classes.parallel_chunks(1 << 16, (start, edit part) => {
+    end = start + part.size
+    cells.classify(@before[start..end], @after[start..end], calibration, edit part)
+  })
+
+  ClassMap { frame: @frame, classes }
 }
 
 // A patch of stable ground. It has no offset if none of its cells is in both surveys.

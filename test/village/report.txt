@@ -16,6 +16,16 @@ Building  Seen  At
 Clinic     33%  11,8
 Mill       16%  14,8
 
+Streets too narrow: 1
+Street       Width left  Too narrow for  Unknown for  Open to  Near
+West Street         2 m  truck           -            quad     2,5
+
+Unseen streets: 1
+Street       Width left  Too narrow for  Unknown for  Open to  Near
+East Street  2 m to 4 m  -               truck        quad     12,5
+
+Streets open to every vehicle: 1 of 3
+
 Intact buildings: 1
 Building  Seen  At
 Chapel    100%  7,1
