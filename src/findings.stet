@@ -1,5 +1,6 @@
 // Everything that a comparison of the two surveys finds.
 import parallel
+import ./blind_spots { BlindSpot }
 import ./buildings { Building, Percent }
 import ./cells { Calibration, Tolerance }
 import ./grid { ClassMap }
@@ -10,13 +11,14 @@ import ./surveys { Patch, Surveys }
 // What the planners drew.
 pub data Town { stable_ground: List<Outline>, buildings: List<Outline>, streets: List<Street> }
 
-// Its lists are in the same order as the town's.
+// The patches, buildings and passages are in the same order as the town's.
 pub data Findings {
   map: ClassMap,
   calibration: Calibration,
   patches: List<Patch>,
   buildings: List<Building>,
   passages: List<Passage>,
+  blind_spots: List<BlindSpot>,
 }
 
 pub fn compare(maps: Surveys, town: Town, tolerance: Tolerance, min_coverage: Percent) -> Findings {
@@ -24,11 +26,13 @@ pub fn compare(maps: Surveys, town: Town, tolerance: Tolerance, min_coverage: Pe
   calibration = Calibration { offset: surveys.common_offset(patches, tolerance), tolerance }
   map = maps.classify(calibration)
   passages = parallel.map(town.streets, street => street.assess(map))
+  spots = blind_spots.find(map)
   Findings {
     map,
     calibration,
     patches,
     passages,
+    blind_spots: spots,
     buildings: parallel.map(
       town.buildings,
       outline => buildings.assess(outline, maps, calibration, min_coverage),

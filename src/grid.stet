@@ -1,4 +1,5 @@
 // Where a map's cells lie on the ground.
+import parallel
 import ./cells { Class, Height, missing }
 
 // Coordinates and sizes are in metres. No projection of the Earth goes past this.
@@ -44,6 +45,8 @@ pub fn Frame.millimetres(self, cells: F64) -> Int {
   (cells * @cell_size * 1000.0 + 0.001).floor().to_int() else panic("coordinates are bounded")
 }
 
+pub fn Frame.square_metres(self, cell_count: Int) -> Int { @cubic_metres(cell_count * 1000) }
+
 // Turns a sum of cells' heights in millimetres into the nearest whole number of cubic metres.
 pub fn Frame.cubic_metres(self, millimetres: Int) -> Int {
   side = i128((@cell_size * 1e6).round().to_int() else panic("a cell's size is bounded"))
@@ -63,6 +66,24 @@ pub data ClassMap { frame: Frame, classes: List<Class> }
 pub fn ClassMap.class_at(self, row: Int, column: Int) -> Class {
   if not (0 <= row < @frame.rows and 0 <= column < @frame.columns) { return :unknown }
   @classes[row * @frame.columns + column]
+}
+
+// Returns the cells of one class, as the longest spans possible, in order.
+pub fn ClassMap.runs(self, class: Class) -> List<Span> {
+  columns = @frame.columns
+  by_row = parallel.filled_by(@frame.rows, row => {
+    classes = @classes[row * columns..(row + 1) * columns]
+    var runs = List<Span>(), to = 0
+    while classes[to..].find(class) is some(skipped) {
+      from = to + skipped
+      to = from + (classes[from..].find_where(other => other != class) else (columns - from))
+      runs.push(Span { row, from, to })
+    }
+
+    runs
+  })
+
+  by_row.join([])
 }
 
 pub table Mismatch | message: Str {

@@ -30,6 +30,7 @@ data Options {
   vehicles: Vehicles,          // a vehicle and the width that it needs, as in ambulance=2.5
   street_width: StreetWidth?,  // the width of a street that has none of its own
   min_coverage: Percent = 80,  // a building with less coverage than this is unseen
+  min_area: Size = 10,         // the smallest unseen area to list, in square metres
 }
 
 Options is cli.Cli {
@@ -39,6 +40,7 @@ Options is cli.Cli {
   after_error as "--after-error METRES"
   vehicles as "--vehicle VEHICLE"
   street_width as "--street-width METRES"
+  min_area as "--min-area M2"
   min_coverage as "--min-coverage PERCENT"
 }
 
@@ -103,7 +105,7 @@ fn run(options: Options) {
     }
   }
 
-  io.with_stdout(add => add(report.text(found, options.vehicles))) catch e {
+  io.with_stdout(add => add(report.text(found, options.vehicles, options.min_area))) catch e {
     fail Failure { problem: :lost_output, message: "the report is incomplete: {e.unquoted()}" }
   }
 }

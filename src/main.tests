@@ -56,6 +56,13 @@ test "the minimum coverage can be changed" with scenarios {
   })
 }
 
+test "smaller unseen areas can be listed" with scenarios {
+  in_village(() => {
+    expect run_command("{command} --min-area 1").stdout
+      .contains("15,9\n      1  9,0         10,1\n")
+  })
+}
+
 test "a vehicle that exactly fits gets through" with scenarios {
   in_village(() => {
     expect run_command(command.replace("truck=3", "truck=2")).stdout

@@ -112,12 +112,30 @@ fn street_sections(passages: [Passage], vehicles: [Vehicle]) -> Text {
   sections.join("\n")
 }
 
-pub fn text(found: Findings, vehicles: [Vehicle]) -> Text {
+fn area_section(found: Findings, min_area: Int) -> Text {
+  frame = found.map.frame
+  var rows = List<List<Text>>()
+  for spot in found.blind_spots {
+    area = frame.square_metres(spot.cell_count)
+    if area < min_area { break }
+    south_west = frame.to_ground(Point { x: F64(spot.left), y: F64(spot.bottom) })
+    north_east = frame.to_ground(Point { x: F64(spot.right), y: F64(spot.top) })
+    rows.push(["{area}", position(south_west), position(north_east)])
+  }
+
+  unseen = frame.square_metres(found.blind_spots.sum(spot => spot.cell_count))
+  columns: List<(Str, Align)> = [("Area m2", :right), ("South-west", :left), ("North-east", :left)]
+  section("Unseen areas of {min_area} m2 or more", columns, rows)
+    + "\nUnseen in all: {unseen} of {frame.square_metres(found.map.classes.size)} m2\n"
+}
+
+pub fn text(found: Findings, vehicles: [Vehicle], min_area: Int) -> Text {
   sections = [
     calibration_section(found),
     ranking_section(found),
     building_section("Unseen buildings", buildings.with_status(found.buildings, :unseen)),
     street_sections(found.passages, vehicles),
+    area_section(found, min_area),
     building_section("Intact buildings", buildings.with_status(found.buildings, :intact)),
   ]
   sections.join("\n")

@@ -26,6 +26,12 @@ East Street  2 m to 4 m  -               truck        quad     12,5
 
 Streets open to every vehicle: 1 of 3
 
+Unseen areas of 10 m2 or more: 1
+Area m2  South-west  North-east
+     17  10,4        15,9
+
+Unseen in all: 18 of 144 m2
+
 Intact buildings: 1
 Building  Seen  At
 Chapel    100%  7,1
