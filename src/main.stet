@@ -9,6 +9,7 @@ import ./findings { Town }
 import ./geojson
 import ./grid { Grid }
 import ./outline
+import ./picture
 import ./report
 import ./streets { Street, Vehicle, Width }
 import ./surveys { Surveys }
@@ -31,6 +32,7 @@ data Options {
   street_width: StreetWidth?,  // the width of a street that has none of its own
   min_coverage: Percent = 80,  // a building with less coverage than this is unseen
   min_area: Size = 10,         // the smallest unseen area to list, in square metres
+  map: cli.File?,              // save a map of the findings, as SVG
 }
 
 Options is cli.Cli {
@@ -86,7 +88,24 @@ fn read_streets(file: cli.File, usual_width: StreetWidth?) -> List<Street> {
   geojson.centre_lines(bytes, width) catch e { fail bad_input(file, "{e}") }
 }
 
+fn check_output(output: cli.File, options: Options) {
+  for input in [options.before, options.after, options.buildings, options.streets, options.stable] {
+    is_input = io.is_same_file(output.path(), input.path()) catch e {
+      fail Failure { problem: :bad_input, message: "{e.unquoted()}" }
+    }
+
+    if is_input { fail bad_input(output, "an output can't replace an input") }
+  }
+}
+
+fn save(file: cli.File, bytes: [u8]) {
+  io.save(file.path(), bytes) catch e {
+    fail Failure { problem: :lost_output, message: "{e.unquoted()}" }
+  }
+}
+
 fn run(options: Options) {
+  if options.map is some(file) { check_output(file, options) }
   town = Town {
     stable_ground: read_outlines(options.stable),
     buildings: read_outlines(options.buildings),
@@ -108,6 +127,8 @@ fn run(options: Options) {
   io.with_stdout(add => add(report.text(found, options.vehicles, options.min_area))) catch e {
     fail Failure { problem: :lost_output, message: "the report is incomplete: {e.unquoted()}" }
   }
+
+  if options.map is some(file) { save(file, picture.svg(found, town, options.vehicles)) }
 }
 
 fn main() -> u8 {

@@ -85,6 +85,33 @@ test "vehicles and streets need widths" with scenarios {
   })
 }
 
+test "the map shows each finding, with names escaped" with scenarios {
+  in_village(() => {
+    change_file("buildings.geojson", "School", "<A&B>")
+    expect run_command("{command} --map map.svg").exit_code == 0
+    map = contents("map.svg")
+    expect map.contains("class='buildings collapsed' d='M0.00 187.50L250.00 187.50L250.00 0.00L")
+    expect map.contains("<title>&lt;A&amp;B&gt;</title>")
+    expect map.contains("class='streets too_narrow' d='M0.00 312.50L312.50 312.50'")
+    expect map.contains("class='buried' transform='scale(62.5)' d='M1 3h2v1H1zM1 4h1v1H1z'")
+    expect map.contains("<text class='rank' x='125.00' y='93.75'>1</text>")
+  })
+}
+
+test "an output can't replace an input" with scenarios {
+  in_village(() => {
+    expect run_command("{command} --map ./after.asc")
+      == refusal(2, "./after.asc: an output can't replace an input")
+  })
+}
+
+test "the report is printed even if an output can't be saved" with scenarios {
+  in_village(() => {
+    ended = run_command("{command} --map nowhere/map.svg")
+    expect (ended.exit_code, ended.stdout) == (3, contents("report.txt"))
+  })
+}
+
 test "a name can't send commands to the terminal" with scenarios {
   in_village(() => {
     change_file("buildings.geojson", "School", `\u001b[2J`)

@@ -89,10 +89,10 @@ fn street_row(passage: Passage, place: Point?, vehicles: [Vehicle]) -> List<Text
 fn street_sections(passages: [Passage], vehicles: [Vehicle]) -> Text {
   var narrow = List<List<Text>>(), unseen = List<List<Text>>()
   for passage in passages.sorted_by(each => (each.at_most, each.at_least)) {
-    if vehicles.any(vehicle => passage.access(vehicle) is :too_narrow) {
-      narrow.push(street_row(passage, passage.pinch, vehicles))
-    } else if vehicles.any(vehicle => passage.access(vehicle) is :unseen) {
-      unseen.push(street_row(passage, passage.doubt, vehicles))
+    match passage.worst_access(vehicles) {
+      :too_narrow => narrow.push(street_row(passage, passage.pinch, vehicles))
+      :unseen => unseen.push(street_row(passage, passage.doubt, vehicles))
+      :open => {}
     }
   }
 

@@ -44,6 +44,17 @@ pub fn Passage.access(self, vehicle: Vehicle) -> Access {
   if vehicle.width > @at_least { :unseen } else { :open }
 }
 
+pub fn Passage.worst_access(self, vehicles: [Vehicle]) -> Access {
+  claim if result is :open {
+    every vehicle in vehicles { vehicle.width <= @at_least }
+  }
+
+  claim (result is :too_narrow) == vehicles.any(vehicle => vehicle.width > @at_most)
+
+  if vehicles.any(vehicle => @access(vehicle) is :too_narrow) { return :too_narrow }
+  if vehicles.any(vehicle => @access(vehicle) is :unseen) { :unseen } else { :open }
+}
+
 // A line that was cut at the map's edge may end a little past it.
 fn is_off_map(position: Point, frame: Frame) -> Bool {
   not (-0.5 <= position.x <= F64(frame.columns) + 0.5
