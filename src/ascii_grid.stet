@@ -1,7 +1,7 @@
 // Esri ASCII grids: a header of names and numbers, and then the heights in metres, north row first.
 import parallel
 import ./cells { Height, max_height, missing }
-import ./grid { CellSize, Frame, Grid, max_coordinate }
+import ./grid { CellSize, ClassMap, Frame, Grid, max_coordinate }
 
 pub data Malformed { reason: Text }
 
@@ -180,4 +180,29 @@ pub fn parse(file: [u8], piece_size: Size = 1 << 18) -> Grid {
 fn bad_height(index: Int, frame: Frame) -> Malformed {
   place = "row {index / frame.columns + 1}, column {index % frame.columns + 1}"
   Malformed { reason: "{place}: expected nodata_value or a height from -9000 to 9000 metres" }
+}
+
+// Writes each class as its number: 0 is unchanged, 1 fallen, 2 buried and 3 unknown.
+pub fn of_classes(map: ClassMap) -> List<u8> {
+  Frame { columns, rows, west, north, cell_size } = map.frame
+  header = """
+    ncols {columns}
+    nrows {rows}
+    xllcorner {west}
+    yllcorner {north - F64(rows) * cell_size}
+    cellsize {cell_size}
+
+    """
+
+  var text = copy header.bytes
+  text.grow_by(2 * map.classes.size, ' ')
+  text[header.size..].parallel_chunks(2 * columns, (start, edit line) => {
+    for column in 0..columns {
+      line[2 * column] = '0' + u8(Int(map.classes[start / 2 + column]))
+    }
+
+    line[line.size - 1] = '\n'
+  })
+
+  text
 }

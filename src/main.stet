@@ -33,6 +33,7 @@ data Options {
   min_coverage: Percent = 80,  // a building with less coverage than this is unseen
   min_area: Size = 10,         // the smallest unseen area to list, in square metres
   map: cli.File?,              // save a map of the findings, as SVG
+  classes: cli.File?,          // save a grid of 0 unchanged, 1 fallen, 2 buried, 3 unknown
 }
 
 Options is cli.Cli {
@@ -106,6 +107,7 @@ fn save(file: cli.File, bytes: [u8]) {
 
 fn run(options: Options) {
   if options.map is some(file) { check_output(file, options) }
+  if options.classes is some(file) { check_output(file, options) }
   town = Town {
     stable_ground: read_outlines(options.stable),
     buildings: read_outlines(options.buildings),
@@ -129,6 +131,7 @@ fn run(options: Options) {
   }
 
   if options.map is some(file) { save(file, picture.svg(found, town, options.vehicles)) }
+  if options.classes is some(file) { save(file, ascii_grid.of_classes(found.map)) }
 }
 
 fn main() -> u8 {

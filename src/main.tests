@@ -98,9 +98,16 @@ test "the map shows each finding, with names escaped" with scenarios {
   })
 }
 
+test "the classes are saved as a grid" with scenarios {
+  in_village(() => {
+    expect run_command("{command} --classes saved.asc").exit_code == 0
+    expect contents("saved.asc") == contents("classes.asc")
+  })
+}
+
 test "an output can't replace an input" with scenarios {
   in_village(() => {
-    expect run_command("{command} --map ./after.asc")
+    expect run_command("{command} {each("--map", "--classes")} ./after.asc")
       == refusal(2, "./after.asc: an output can't replace an input")
   })
 }
