@@ -13,3 +13,23 @@
 4. An offset between the surveys changes no finding.
 5. Every building that lost volume is ranked, and never below one that lost less.
 6. A street is only called open to a vehicle if there's a way through it, as wide as that vehicle, on ground that was seen to be unchanged.
+
+## Other rules
+- Heights are rounded to whole millimetres. One that's more than 9,000 m from zero is refused, since it's probably an undeclared no-data value.
+- NaN is no data, and so is -9999 if the header names no other value.
+- Coordinates are within 100,000 km of zero. Cell sizes and widths are from 1 mm to 1 km.
+- The old map sets the extent. A cell is unknown if either map lacks it. Maps that are more than a hundredth of a cell out of line are refused.
+- A patch's offset is the median over its cells, and the surveys' offset is the median over the patches. More than half of the patches that were seen have to be within the combined error of it, or there's no report. Those that aren't, or weren't seen, are listed.
+- A cell that's lower by more than the combined error is fallen, and one that's higher is buried. Its whole change then counts. Gained volume never cancels lost volume.
+- A building's cells are those whose centres are in its outline, on the map or off it. One with no cells is unseen.
+- A building with enough coverage has likely collapsed if its seen cells lost 1 m on average. Otherwise it's damaged if any of them changed, and intact if none did.
+- An unseen building that was seen to change is also in the ranking, marked unseen, with just the volume that was seen.
+- The ranking uses exact volumes, though it prints the nearest cubic metre. Ties go by gained volume, and then by the file's order.
+- A feature is named by its `name` property, or else its `id`, or else its number in the file.
+- A shape that can't be used stops the run, and is never skipped. That includes an outline with a side that crosses more than a million rows.
+- A vehicle is a disc of its width, so its length and turning circle aren't considered. An exact fit gets through.
+- Each street is judged alone, from end to end, so turns between streets aren't checked. A cell is in a street if any part of it is. On a bend, the width left may be understated.
+- A street whose centre line leaves the map is never open.
+- An unseen area is unknown cells that are joined by their sides.
+- The SVG map numbers the first 50 ranks, and colours each street for the widest vehicle.
+- An output replaces an existing file, unless that's an input. The report is printed before anything is saved.
