@@ -92,7 +92,10 @@ pub simd fn tally(before: [Height], after: [Height], calibration: Calibration) -
     end = min(at + block_size, before.size)
     var seen: u32 = 0, fallen: u32 = 0, buried: u32 = 0, lost: u32 = 0, gained: u32 = 0
     for i in at..end {
+      // A cell adds at most 1 to each count.
       invariant max(seen, max(fallen, buried)) <= i - at
+
+      // It changes by at most two heights and the offset, so a block's sums can't overflow.
       invariant max(lost, gained) <= 4 * max_height * (i - at)
       invariant total.seen + seen == plain.tally.after(i).seen
       invariant total.fallen + fallen == plain.tally.after(i).fallen

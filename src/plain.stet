@@ -26,9 +26,8 @@ pub proof fn error_is_not_damage(
   claim (class_of(before, after, Calibration { offset, tolerance }) is :unchanged)
     == (change * change <= before_error * before_error + after_error * after_error)
 
-  compare_squares(change.abs(), tolerance)
-  compare_squares(tolerance + 1, change.abs())
-  prove change.abs() * change.abs() == change * change
+  compare_squares(change.abs(), tolerance)      // For a change that's within the tolerance.
+  compare_squares(tolerance + 1, change.abs())  // For one that's beyond it.
 }
 
 proof fn compare_squares(a: Int, b: Int) {
