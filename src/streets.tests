@@ -74,10 +74,12 @@ fn can_drive(diameter: F64, line: [Point], heaps: [Point]) -> Bool {
   false
 }
 
-fn check_against_a_disc(seed: u64, is_bent: Bool) {
+// The street turns by up to `max_turn` radians, to either side.
+fn check_against_a_disc(seed: u64, max_turn: F64) {
+  is_bent = max_turn > 0.0
   var rng = random.new(seed)
   heading = rng.float() * 6.3
-  onward = if is_bent { heading + rng.float() * 3.6 - 1.8 } else { heading }
+  onward = if is_bent { heading + (rng.float() * 2.0 - 1.0) * max_turn } else { heading }
   line = points([
     (20.0 - 15.0 * heading.cos(), 20.0 - 15.0 * heading.sin()),
     (20.0, 20.0),
@@ -102,11 +104,11 @@ fn check_against_a_disc(seed: u64, is_bent: Bool) {
 }
 
 test "a disc of the width that's found can drive through, at any angle" (seed: u64, is_bent: Bool) {
-  check_against_a_disc(seed, is_bent)
+  check_against_a_disc(seed, if is_bent { 2.7 } else { 0.0 })
 }
 
 test "a cell that only grazes the next leg is measured from its own" {
-  check_against_a_disc(967, true)
+  check_against_a_disc(967, 1.8)
 }
 
-test "a point in the middle of a straight street isn't a bend" { check_against_a_disc(5655, false) }
+test "a point in the middle of a straight street isn't a bend" { check_against_a_disc(5655, 0.0) }
