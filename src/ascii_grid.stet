@@ -1,7 +1,8 @@
 // Esri ASCII grids: a header of names and numbers, and then the heights in metres, north row first.
 import parallel
-import ./cells { Height, max_height, missing }
+import ./cells { Height }
 import ./grid { CellSize, ClassMap, Frame, Grid, max_coordinate }
+import ./words { NoData, is_blank, next_word }
 
 pub data Malformed { reason: Text }
 
@@ -10,22 +11,6 @@ const header_names: List<Text> = [
 ]
 
 type Header { values: Map<Text, List<u8>>, size: Size }
-
-// The value that marks a missing height. Writers print it with varying digits, so it's compared as
-// a height if it could be one, and otherwise at the precision that rasters are stored in.
-data NoData { millimetres: Int?, value: F32? }
-
-fn is_blank(byte: u8) -> Bool { byte <= ' ' }
-
-// Moves `at` past the next word. At the end of the text, that's empty.
-inline fn next_word(text: [u8], edit at: Size) -> [u8] {
-  var start = at
-  while start < text.size and is_blank(text[start]) { start += 1 }
-  var end = start
-  while end < text.size and not is_blank(text[end]) { end += 1 }
-  at = end
-  text[start..end]
-}
 
 fn Header.parse(text: [u8]) -> Header {
   var values = Map<Text, List<u8>>(), at: Size = 0
@@ -71,54 +56,7 @@ fn Header.frame(self) -> Frame {
 
 fn Header.no_data(self) -> NoData {
   word = if @values.has("nodata_value") { @word("nodata_value") } else { "-9999".bytes }
-  if is_nan(word) { return NoData { millimetres: none, value: none } }
-  value = word.to_float() else fail Malformed { reason: "nodata_value must be a number" }
-  NoData { millimetres: millimetres(word), value: F32(value) }
-}
-
-fn is_nan(word: [u8]) -> Bool {
-  word.equals_no_case_ascii("nan") or word.equals_no_case_ascii("-nan")
-}
-
-// Reads a plain decimal under 10,000, such as -12.345, which is what nearly every height is.
-inline fn short_decimal(word: [u8]) -> Int? {
-  is_negative = word.first() == '-'
-  start = Int(is_negative)
-  var at = start, value = 0
-  while at < word.size and at < start + 4 and word[at].is_digit() {
-    value = value * 10 + (word[at] - '0')
-    at += 1
-  }
-
-  if at == start or (at < word.size and word[at] != '.') { return none }
-
-  // The fourth place is the last that can change how it's rounded.
-  for place in 1..=4 {
-    digit: u8 = word.get(at + place) else '0'
-    if not digit.is_digit() { return none }
-    value = value * 10 + (digit - '0')
-  }
-
-  for i in at + 5..word.size {
-    if not word[i].is_digit() { return none }
-  }
-
-  rounded = (value + 5) / 10
-  if is_negative { -rounded } else { rounded }
-}
-
-// Halves are rounded away from zero.
-inline fn millimetres(word: [u8]) -> Int? {
-  if short_decimal(word) is some(value) { return value }
-  ((try word.to_float()) * 1000.0).round().to_int()
-}
-
-inline fn parse_height(word: [u8], no_data: NoData) -> Height? {
-  if millimetres(word) is some(value) and -max_height <= value <= max_height {
-    return if value == no_data.millimetres { missing } else { Height(value) }
-  }
-
-  if is_nan(word) or F32(try word.to_float()) == no_data.value { missing } else { none }
+  NoData.parse(word) else fail Malformed { reason: "nodata_value must be a number" }
 }
 
 // The piece has to begin with a blank.
@@ -166,12 +104,9 @@ pub fn parse(file: [u8], piece_size: Size = 1 << 18) -> Grid {
 
   var heights = List.filled(expected, Height(0))
   parallel.parts(edit heights, starts, (k, edit part) => {
-    piece = pieces[k]
     var at: Size = 0
-    for i in 0..part.size {
-      part[i] =
-        parse_height(next_word(piece, edit at), no_data) else fail bad_height(starts[k] + i, frame)
-    }
+    count = words.read_heights(pieces[k], edit at, no_data, edit part)
+    if count < part.size { fail bad_height(starts[k] + count, frame) }
   })
 
   Grid { frame, heights }

@@ -1,3 +1,5 @@
+import ./cells { missing }
+
 fn one_row(words: [Text], more_header: Str = "") -> Text {
   "ncols {words.size}\nnrows 1\nxllcorner 0\nyllcorner 0\ncellsize 1\n{more_header}\n{words.join(" ")}"
 }

@@ -1,0 +1,231 @@
+// Reads a grid's words as heights, in whole millimetres.
+//
+// `parse_height` says what a word means. `read_heights` has quicker ways for the usual words.
+import masks
+import cpu/simd512
+import ./cells { Height, max_height, missing }
+
+// The value that marks a missing height. Writers print it with varying digits, so it's compared as
+// a height if it could be one, and otherwise at the precision that rasters are stored in.
+pub type NoData { millimetres: Int?, value: F32? }
+
+pub fn NoData.parse(word: [u8]) -> NoData? {
+  if is_nan(word) { return NoData { millimetres: none, value: none } }
+  NoData { millimetres: millimetres(word), value: F32(try word.to_float()) }
+}
+
+pub fn is_blank(byte: u8) -> Bool { byte <= ' ' }
+
+pub inline fn skip_blanks(text: [u8], from: Size) -> Size {
+  var at = from
+  while at < text.size and is_blank(text[at]) { at += 1 }
+  at
+}
+
+// Moves `at` past the next word. At the end of the text, that's empty.
+pub inline fn next_word(text: [u8], edit at: Size) -> [u8] {
+  start = skip_blanks(text, at)
+  var end = start
+  while end < text.size and not is_blank(text[end]) { end += 1 }
+  at = end
+  text[start..end]
+}
+
+fn is_nan(word: [u8]) -> Bool {
+  word.equals_no_case_ascii("nan") or word.equals_no_case_ascii("-nan")
+}
+
+// Reads a plain decimal under 10,000, such as -12.345, which is what nearly every height is.
+fn short_decimal(word: [u8]) -> Int? {
+  is_negative = word.first() == '-'
+  start = Int(is_negative)
+  var at = start, value = 0
+  while at < word.size and at < start + 4 and word[at].is_digit() {
+    value = value * 10 + (word[at] - '0')
+    at += 1
+  }
+
+  if at == start or (at < word.size and word[at] != '.') { return none }
+
+  // The fourth place is the last that can change how it's rounded.
+  for place in 1..=4 {
+    digit: u8 = word.get(at + place) else '0'
+    if not digit.is_digit() { return none }
+    value = value * 10 + (digit - '0')
+  }
+
+  for i in at + 5..word.size {
+    if not word[i].is_digit() { return none }
+  }
+
+  rounded = (value + 5) / 10
+  if is_negative { -rounded } else { rounded }
+}
+
+// Halves are rounded away from zero.
+fn millimetres(word: [u8]) -> Int? {
+  if short_decimal(word) is some(value) { return value }
+  ((try word.to_float()) * 1000.0).round().to_int()
+}
+
+fn parse_height(word: [u8], no_data: NoData) -> Height? {
+  if millimetres(word) is some(value) and -max_height <= value <= max_height {
+    return if value == no_data.millimetres { missing } else { Height(value) }
+  }
+
+  if is_nan(word) or F32(try word.to_float()) == no_data.value { missing } else { none }
+}
+
+fn for_each_word(pattern: [u8; 8]) -> [u8; 64] {
+  var row = [u8(0); 64]
+  for k in 0..64 { row[k] = pattern[k % 8] }
+  row
+}
+
+// A word such as 512.345 and its blank take eight bytes, each of which is in a range.
+const lowest = for_each_word(['0', '0', '0', '.', '0', '0', '0', 0])
+const spread = for_each_word([9, 9, 9, 0, 9, 9, 9, ' '])
+const weight: [Digit; 4] = [10, 1, 1, 0]
+
+// These ranges leave no guard in the vector code. They allow for any weight in any lane.
+type Digit = u8 where it <= 10
+type Pair = i16 where 0 <= it <= 200
+type Three = i32 where 0 <= it <= 2200
+type NarrowThree = i16 where 0 <= it <= 2200
+
+// Reads 16 words such as 512.345, and returns how many came before one of another form. The heights
+// from that one on mean nothing.
+inline fn read_aligned(text: [u8], absent: Height, edit heights: [Height]) -> Size {
+  require text.size == 128, heights.size == 16
+
+  // Pairs of digits are joined, then threes, and then the metres and the millimetres.
+  var wrong = [u64(0); 2], threes = [[Three(0); 16]; 2]
+  for half in 0..2 {
+    var bytes = [u8(0); 64], digits = [Digit(0); 64], pairs = [Pair(0); 32]
+    for k in 0..64 { bytes[k] = text[64 * half + k] -% lowest[k] }
+    wrong[half] = masks.bitmask_x64(k => bytes[k] > spread[k])
+    for k in 0..64 { digits[k] = min(bytes[k], 9) }
+    for k in 0..32 {
+      pairs[k] = i16(digits[2 * k]) * i16(weight[2 * k % 4])
+        + i16(digits[2 * k + 1]) * i16(weight[(2 * k + 1) % 4])
+    }
+
+    for k in 0..16 {
+      threes[half][k] = i32(pairs[2 * k]) * 10 + i32(pairs[2 * k + 1])
+    }
+  }
+
+  var parts = [NarrowThree(0); 32], values = [Height(0); 16]
+  for k in 0..16 { parts[k] = NarrowThree(threes[0][k]) }
+  for k in 0..16 { parts[16 + k] = NarrowThree(threes[1][k]) }
+  for k in 0..16 { values[k] = i32(parts[2 * k]) * 1000 + i32(parts[2 * k + 1]) }
+  for k in 0..16 {
+    heights[k] = if values[k] == absent { missing } else { values[k] }
+  }
+
+  if wrong[0] | wrong[1] == 0 { return 16 }
+  if wrong[0] != 0 { wrong[0].trailing_zeros() / 8 } else { 8 + wrong[1].trailing_zeros() / 8 }
+}
+
+const each_byte: u64 = 0x0101_0101_0101_0101
+
+// Returns the values of eight digits, one in each byte, and how many of them really are digits.
+inline fn leading_digits(text: [u8], at: Size) -> (u64, Size) {
+  digits = text.load_le64(at) ^ (each_byte * '0')
+  others = (((digits & (each_byte * 0x7f)) + each_byte * 0x76) | digits) & (each_byte * 0x80)
+  (digits, others.trailing_zeros() / 8)
+}
+
+// Reads a plain decimal of any width from the front of 32 bytes, if it ends within them.
+inline fn read_decimal(text: [u8]) -> Height? {
+  require text.size == 32
+
+  sign = Int(text[0] == '-')
+  (metres, size) = leading_digits(text, sign)
+  if not (1 <= size <= 4) { return none }
+  var digits = (metres <<% (64 - 8 * size)) >> 32, end = sign + size
+  if text[end] == '.' {
+    (fraction, places) = leading_digits(text, end + 1)
+    digits |= (fraction & ((u64(1) << (8 * min(places, 4))) - 1)) << 32
+    end += 1 + places
+    if places == 8 {
+      end += leading_digits(text, end).1
+      end += leading_digits(text, end).1
+    }
+  }
+
+  if not is_blank(text[end]) { return none }
+  pairs = ((digits *% (10 << 8 | 1)) >> 8) & 0x00ff_00ff_00ff_00ff
+  fours = ((pairs *% (100 << 16 | 1)) >> 16) & 0x0000_ffff_0000_ffff
+  rounded = Int((((fours *% (10_000 << 32 | 1)) >> 32) + 5) / 10)
+  if rounded > max_height { return none }
+  Height(if sign == 1 { -rounded } else { rounded })
+}
+
+// Reads the next words as heights, and moves `at` past them. Returns how many it read, which is too
+// few if the text ends or a word isn't a height.
+pub simd fn read_heights(
+  text: [u8],
+  edit at: Size,
+  no_data: NoData,
+  edit heights: [Height],
+) -> Size {
+  require at <= text.size
+
+  simd512.enable()
+  absent = Height.of(no_data.millimetres else missing) else Height(missing)
+  var start = at, count: Size = 0
+  while count < heights.size {
+    start = skip_blanks(text, start)
+    while start + 128 <= text.size and count + 16 <= heights.size {
+      taken = read_aligned(text[start..start + 128], absent, edit heights[count..count + 16])
+      if taken < 16 {
+        (start, count) = (start + 8 * taken, count + taken)
+        break
+      }
+
+      (start, count) = (start + 128, count + 16)
+    }
+
+    if count == heights.size { break }
+
+    // Finding a block's words first lets the processor work on several of them at once.
+    if start + 96 <= text.size {
+      block = text[start..start + 96]
+      blanks = masks.bitmask_x64(k => is_blank(block[k]))
+      var firsts = ~blanks & ((blanks <<% 1) | 1)
+      while firsts != 0 and count < heights.size {
+        first = firsts.trailing_zeros()
+        height = read_decimal(block[first..first + 32]) else break
+        heights[count] = if height == absent { missing } else { height }
+        count += 1
+        firsts = masks.clear_first_set_bit(firsts)
+      }
+
+      if firsts == 0 {
+        start += 63
+        while not is_blank(text[start]) { start += 1 }
+        continue
+      }
+
+      start += firsts.trailing_zeros()
+      if count == heights.size { break }
+    }
+
+    word = next_word(text, edit start)
+    heights[count] = parse_height(word, no_data) else break
+    count += 1
+
+    // Missing heights come in runs.
+    if heights[count - 1] == missing and start < text.size {
+      (first, stride) = (start - word.size, word.size + 1)
+      rest = text[first + stride..].first_items(stride * (heights.size - count))
+      repeats = rest.common_prefix(text[first..]).size / stride
+      heights[count..count + repeats].fill(missing)
+      (start, count) = (start + stride * repeats, count + repeats)
+    }
+  }
+
+  at = start
+  count
+}
