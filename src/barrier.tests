@@ -43,3 +43,22 @@ test "the search agrees with trying every pair of obstacles" (seed: u64) {
 
   expect width_past(obstacles) == expected
 }
+
+test "the vector search finds the same width and pinch as the tiles" (seed: u64) {
+  var rng = random.new(seed), obstacles = List<Obstacle>()
+  cell_size = [0.001, 0.0333, 0.25, 7.0][rng.below(4)]
+  scaled = Frame { ..frame, cell_size }
+  length = [10, 100, 1000, 40_000][rng.below(4)]
+  for _ in 0..rng.below(120) {
+    from = rng.between(-30, 29)
+    span = Span { row: rng.between(-length, length), from, to: min(from + rng.between(1, 9), 30) }
+    obstacles.push(Obstacle {
+      span,
+      to_left: scaled.millimetres(F64(span.from + 30)),
+      to_right: scaled.millimetres(F64(30 - span.to)),
+    })
+  }
+
+  width = scaled.millimetres(60.0)
+  expect clearance(obstacles, width, scaled) == clearance_by_tiles(obstacles, width, scaled)
+}
