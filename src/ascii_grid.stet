@@ -1,7 +1,8 @@
 // Esri ASCII grids: a header of names and numbers, and then the heights in metres, north row first.
 import parallel
 import ./cells { Height }
-import ./grid { CellSize, ClassMap, Frame, Grid, max_coordinate }
+import ./class_map { ClassMap }
+import ./grid { CellSize, Frame, Grid, Span, max_coordinate }
 import ./words { NoData, is_blank, next_word }
 
 pub data Malformed { reason: Text }
@@ -130,11 +131,12 @@ pub fn of_classes(map: ClassMap) -> List<u8> {
     """
 
   var text = copy header.bytes
-  text.grow_by(2 * map.classes.size, ' ')
+  text.grow_by(2 * columns * rows, ' ')
   text[header.size..].parallel_chunks(2 * columns, (start, edit line) => {
-    for column in 0..columns {
-      line[2 * column] = '0' + u8(Int(map.classes[start / 2 + column]))
-    }
+    for column in 0..columns { line[2 * column] = '0' }
+    map.each_run(Span { row: start / line.size, from: 0, to: columns }, (from, to, class) => {
+      for column in from..to { line[2 * column] = '0' + u8(Int(class)) }
+    })
 
     line[line.size - 1] = '\n'
   })

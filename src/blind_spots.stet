@@ -1,6 +1,7 @@
 // Groups the unknown cells into areas, which show where the drone should fly next.
 import graph
-import ./grid { ClassMap, Span }
+import ./class_map { ClassMap }
+import ./grid { Span }
 
 // Unknown cells that are joined by their sides. The box around them is measured in cells.
 pub data BlindSpot { cell_count: Int, left: Int, top: Int, right: Int, bottom: Int }

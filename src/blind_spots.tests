@@ -1,4 +1,5 @@
 import random
+import ./cells { Class }
 import ./sketch { drawn }
 
 test "cells are joined by their sides and not by their corners" {
@@ -19,13 +20,16 @@ fn flood(edit unknown: Set<(Int, Int)>, x: Int, y: Int) -> Int {
 }
 
 test "the areas are those of a flood fill" (seed: u64) {
-  var rng = random.new(seed), map = drawn(["........"; 8]), unknown = Set<(Int, Int)>()
+  var rng = random.new(seed)
+  var classes = List.filled(64, Class.unchanged)
+  var unknown = Set<(Int, Int)>()
   for _ in 0..rng.below(80) {
     i = rng.below(64)
-    map.classes[i] = :unknown
+    classes[i] = :unknown
     unknown.add((i % 8, i / 8))
   }
 
   sizes = List.filled_by(64, i => flood(edit unknown, i % 8, i / 8)).filter(size => size > 0)
-  expect find(map).map(spot => spot.cell_count) == sizes.sorted().reversed()
+  expect find(sketch.map_of(sketch.frame_of(8, 8), classes)).map(spot => spot.cell_count)
+    == sizes.sorted().reversed()
 }

@@ -4,7 +4,9 @@
 // A street is a rectangle along each leg of its centre line, with a wedge to round the outside of
 // each bend. A cell counts if any part of it is in the street. Everything is measured in cells.
 import ./barrier { Obstacle }
-import ./grid { ClassMap, Frame, Point, Span, first_centre }
+import ./cells { Class }
+import ./class_map { ClassMap }
+import ./grid { Frame, Point, Span, first_centre }
 
 // Distances that differ by less than this are the same, apart from rounding.
 const hair = 1e-6
@@ -16,8 +18,8 @@ const half_diagonal = F64(0.5).sqrt()
 data Leg { start: Point, direction: Point, length: F64, inward: Point?, onward: Point? }
 
 // Where a cell lies across the street: its centre's distance to the right of the centre line, and
-// how far it reaches to each side of that.
-data Placement { column: Int, offset: F64, reach: F64 }
+// how far it reaches to each side of that. It's `at_bend` if another leg affects those.
+data Placement { column: Int, class: Class, offset: F64, reach: F64, at_bend: Bool }
 
 pub data Obstacles { changed: List<Obstacle> = [], unknown: List<Obstacle> = [] }
 
@@ -51,7 +53,7 @@ fn reach_at_bend(direction: Point, other: Point) -> F64 {
 }
 
 // Returns none unless the cell is beside this leg, or in the wedge at its end.
-fn Leg.place(self, row: Int, column: Int) -> Placement? {
+inline fn Leg.place(self, row: Int, column: Int, class: Class) -> Placement? {
   (x, y) = (F64(column) + 0.5 - @start.x, F64(row) + 0.5 - @start.y)
   along = x * @direction.x + y * @direction.y
   if along > @length and @onward is some(onward) {
@@ -60,7 +62,13 @@ fn Leg.place(self, row: Int, column: Int) -> Placement? {
     distance = (past_x * past_x + past_y * past_y).sqrt()
     turns_right = onward.y * @direction.x - onward.x * @direction.y > 0.0
     offset = if turns_right { -distance } else { distance }
-    return Placement { column, offset, reach: reach_at_bend(@direction, onward) }
+    return Placement {
+      column,
+      class,
+      offset,
+      reach: reach_at_bend(@direction, onward),
+      at_bend: true,
+    }
   }
 
   if along < 0.0 and @inward is not none { return none }
@@ -72,7 +80,14 @@ fn Leg.place(self, row: Int, column: Int) -> Placement? {
     reach = max(reach, reach_at_bend(@direction, onward))
   }
 
-  Placement { column, offset: y * @direction.x - x * @direction.y, reach }
+  at_bend = (passes_start and @inward is not none) or (passes_end and @onward is not none)
+  Placement { column, class, offset: y * @direction.x - x * @direction.y, reach, at_bend }
+}
+
+// Returns none unless the cell is in the street.
+fn Leg.place_within(self, half_width: F64, row: Int, column: Int, class: Class) -> Placement? {
+  placement = try @place(row, column, class)
+  if placement.offset.abs() - placement.reach < half_width - hair { placement } else { none }
 }
 
 // Returns spans with all the cells that are within `radius` of both this leg and the map, and more.
@@ -108,7 +123,7 @@ fn keep_nearest(edit placements: List<Placement>) {
     if nearest.last() is some(last) and last.column == placement.column {
       is_nearer = placement.offset.abs() < last.offset.abs() - hair
       nearest[nearest.size - 1] = Placement {
-        column: last.column,
+        ..last,
         offset: if is_nearer { placement.offset } else { last.offset },
         reach: max(placement.reach, last.reach),
       }
@@ -120,54 +135,99 @@ fn keep_nearest(edit placements: List<Placement>) {
   placements = nearest
 }
 
-// Joins the cell to the last obstacle, if it's the next in that row.
-fn add_cell(edit obstacles: List<Obstacle>, cell: Obstacle) {
+// Joins the span to the last obstacle, if it's the next in that row.
+fn add_span(edit obstacles: List<Obstacle>, next: Obstacle) {
   if obstacles.last() is some(last)
-      and (last.span.row, last.span.to) == (cell.span.row, cell.span.from) {
+      and (last.span.row, last.span.to) == (next.span.row, next.span.from) {
     obstacles[obstacles.size - 1] = Obstacle {
-      span: Span { ..last.span, to: cell.span.to },
-      to_left: min(last.to_left, cell.to_left),
-      to_right: min(last.to_right, cell.to_right),
+      span: Span { ..last.span, to: next.span.to },
+      to_left: min(last.to_left, next.to_left),
+      to_right: min(last.to_right, next.to_right),
     }
   } else {
-    obstacles.push(cell)
+    obstacles.push(next)
+  }
+}
+
+// Adds the cells from `first` to `last`, which have the same class and reach. Their offsets have to
+// go in one direction, so that the cell nearest to each kerb is one of those two.
+fn Obstacles.add(
+  edit self,
+  row: Int,
+  first: Placement,
+  last: Placement,
+  half_width: F64,
+  frame: Frame,
+) {
+  (leftmost, rightmost) = if first.offset < last.offset {
+    (first.offset, last.offset)
+  } else {
+    (last.offset, first.offset)
+  }
+
+  edit kind = if first.class is :unknown { @unknown } else { @changed }
+  add_span(edit kind, Obstacle {
+    span: Span { row, from: first.column, to: last.column + 1 },
+    to_left: frame.millimetres(max(half_width + leftmost - first.reach, 0.0)),
+    to_right: frame.millimetres(max(half_width - rightmost - first.reach, 0.0)),
+  })
+}
+
+// Adds a run of one class that only this leg is near. Away from its bends a leg is a rectangle, so
+// the cells between two of its own are in it too.
+fn Obstacles.add_run(edit self, run: Span, class: Class, leg: Leg, half_width: F64, frame: Frame) {
+  var from = run.from, to = run.to
+  while from < to {
+    from += 1
+    first = leg.place_within(half_width, run.row, from - 1, class) else continue
+    var last = first
+    while not first.at_bend and from < to {
+      if leg.place_within(half_width, run.row, to - 1, class) is some(placement) {
+        if not placement.at_bend { (last, from) = (placement, to) }
+        break
+      }
+
+      to -= 1
+    }
+
+    @add(run.row, first, last, half_width, frame)
   }
 }
 
 // Cells off the map are unknown, but those that are far from it are left out.
-pub fn obstacles(line: [Point], half_width: F64, map: ClassMap) -> Obstacles {
+pub simd fn obstacles(line: [Point], half_width: F64, map: ClassMap) -> Obstacles {
   legs = legs_of(line)
+  var found = Obstacles {}
   var nearby = List<(Span, Int)>()
   for i, leg in legs {
     for span in leg.surroundings(half_width + 2.0, map.frame) { nearby.push((span, i)) }
   }
 
-  nearby.sort_by_int(((span, _)) => span.row)
-  var found = Obstacles {}, placements = List<Placement>()
-  for group in nearby.chunks_by(((span, _)) => span.row) {
-    row = group[0].0.row
-    placements.clear()
-    for (span, i) in group {
-      for column in span.from..span.to {
-        if map.class_at(row, column) is :unchanged { continue }
-        placement = legs[i].place(row, column) else continue
-        if placement.offset.abs() - placement.reach < half_width - hair {
-          placements.push(placement)
-        }
-      }
+  if legs.size > 1 { nearby.sort_by_int(((span, _)) => span.row) }
+  var placements = List<Placement>()
+  for at, (span, i) in nearby {
+    row = span.row
+    ends_row = at + 1 == nearby.size or nearby[at + 1].0.row != row
+    if ends_row and placements.is_empty() {
+      map.each_run(span, (from, to, class) => {
+        found.add_run(Span { row, from, to }, class, legs[i], half_width, map.frame)
+      })
+
+      continue
     }
 
-    if group.size > 1 { keep_nearest(edit placements) }
-    for placement in placements {
-      Placement { column, offset, reach } = placement
-      cell = Obstacle {
-        span: Span { row, from: column, to: column + 1 },
-        to_left: map.frame.millimetres(max(half_width + offset - reach, 0.0)),
-        to_right: map.frame.millimetres(max(half_width - offset - reach, 0.0)),
+    map.each_run(span, (from, to, class) => {
+      for column in from..to {
+        if legs[i].place_within(half_width, row, column, class) is some(cell) {
+          placements.push(cell)
+        }
       }
+    })
 
-      edit kind = if map.class_at(row, column) is :unknown { found.unknown } else { found.changed }
-      add_cell(edit kind, cell)
+    if ends_row {
+      keep_nearest(edit placements)
+      for cell in placements { found.add(row, cell, cell, half_width, map.frame) }
+      placements.clear()
     }
   }
 

@@ -3,7 +3,7 @@ import parallel
 import ./blind_spots { BlindSpot }
 import ./buildings { Building, Percent }
 import ./cells { Calibration, Tolerance }
-import ./grid { ClassMap }
+import ./class_map { ClassMap }
 import ./outline { Outline }
 import ./streets { Passage, Street }
 import ./surveys { Patch, Surveys }

@@ -1,6 +1,5 @@
 // Where a map's cells lie on the ground.
-import parallel
-import ./cells { Class, Height, missing }
+import ./cells { Height, missing }
 
 // Coordinates and sizes are in metres. No projection of the Earth goes past this.
 pub const max_coordinate = 1e8
@@ -60,31 +59,6 @@ pub fn first_centre(position: F64) -> Int {
 }
 
 pub data Grid { frame: Frame, heights: List<Height> }
-
-pub data ClassMap { frame: Frame, classes: List<Class> }
-
-pub fn ClassMap.class_at(self, row: Int, column: Int) -> Class {
-  if not (0 <= row < @frame.rows and 0 <= column < @frame.columns) { return :unknown }
-  @classes[row * @frame.columns + column]
-}
-
-// Returns the cells of one class, as the longest spans possible, in order.
-pub fn ClassMap.runs(self, class: Class) -> List<Span> {
-  columns = @frame.columns
-  by_row = parallel.filled_by(@frame.rows, row => {
-    classes = @classes[row * columns..(row + 1) * columns]
-    var runs = List<Span>(), to = 0
-    while classes[to..].find(class) is some(skipped) {
-      from = to + skipped
-      to = from + (classes[from..].find_where(other => other != class) else (columns - from))
-      runs.push(Span { row, from, to })
-    }
-
-    runs
-  })
-
-  by_row.join([])
-}
 
 pub table Mismatch | message: Str {
   cell_size        | "the maps have different cell sizes"

@@ -4,7 +4,8 @@ import printf
 import ./buildings
 import ./cells { Class }
 import ./findings { Findings, Town }
-import ./grid { ClassMap, Frame, Point }
+import ./class_map { ClassMap }
+import ./grid { Frame, Point }
 import ./streets { Vehicle }
 
 // The map's longer side, in pixels.

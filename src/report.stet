@@ -126,7 +126,7 @@ fn area_section(found: Findings, min_area: Int) -> Text {
   unseen = frame.square_metres(found.blind_spots.sum(spot => spot.cell_count))
   columns: List<(Str, Align)> = [("Area m2", :right), ("South-west", :left), ("North-east", :left)]
   section("Unseen areas of {min_area} m2 or more", columns, rows)
-    + "\nUnseen in all: {unseen} of {frame.square_metres(found.map.classes.size)} m2\n"
+    + "\nUnseen in all: {unseen} of {frame.square_metres(frame.columns * frame.rows)} m2\n"
 }
 
 pub fn text(found: Findings, vehicles: [Vehicle], min_area: Int) -> Text {

@@ -1,6 +1,7 @@
 // Helpers with which tests describe a town.
 import ./cells { Class }
-import ./grid { ClassMap, Frame, Point }
+import ./class_map { Band, ClassMap }
+import ./grid { Frame, Point }
 import ./outline { Outline, Polygon }
 
 pub fn points(pairs: [(F64, F64)]) -> List<Point> { pairs.map(((x, y)) => Point { x, y }) }
@@ -22,7 +23,26 @@ pub fn drawn(rows: [Str]) -> ClassMap {
     }
   }
 
-  north = F64(rows.size)
-  frame = Frame { columns: rows[0].size, rows: rows.size, west: 0.0, north, cell_size: 1.0 }
-  ClassMap { frame, classes }
+  map_of(frame_of(rows[0].size, rows.size), classes)
+}
+
+pub fn frame_of(columns: Size, rows: Size) -> Frame {
+  Frame { columns, rows, west: 0.0, north: F64(rows), cell_size: 1.0 }
+}
+
+pub fn map_of(frame: Frame, classes: [Class]) -> ClassMap {
+  bands = List.filled_by(class_map.band_count(frame), number => {
+    (top, bottom) = class_map.band_rows(frame, number)
+    var band = Band()
+    for row in top..bottom { band.add_row(classes.chunk(row, frame.columns)) }
+    band
+  })
+
+  ClassMap { frame, bands }
+}
+
+// A plain map has a class for each cell.
+pub fn class_at(frame: Frame, classes: [Class], row: Int, column: Int) -> Class {
+  if not (0 <= row < frame.rows and 0 <= column < frame.columns) { return :unknown }
+  classes[row * frame.columns + column]
 }

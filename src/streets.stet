@@ -1,7 +1,8 @@
 // Says which vehicles can get from one end of a street to the other. Widths are in millimetres.
 import ./barrier { Clearance }
 import ./corridor
-import ./grid { ClassMap, Frame, Point }
+import ./class_map { ClassMap }
+import ./grid { Frame, Point }
 
 pub type Width = Int where 1 <= it <= 1_000_000
 

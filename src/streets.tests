@@ -94,7 +94,7 @@ fn check_against_a_disc(seed: u64, max_turn: F64) {
   }
 
   frame = Frame { columns: 40, rows: 40, west: 0.0, north: 40.0, cell_size: 1.0 }
-  passage = Street { name: "a", width: 6000, lines: [line] }.assess(ClassMap { frame, classes })
+  passage = Street { name: "a", width: 6000, lines: [line] }.assess(sketch.map_of(frame, classes))
   found = F64(passage.at_least) / 1000.0
 
   // The model's steps can put it 0.3 m to either side of the best path. On a bend, the width that's

@@ -1,7 +1,9 @@
 // The two surveys on the same cells, and the offset between them.
+import parallel
 import sorted
 import ./cells { Calibration, Class, Height, Offset, Tolerance, missing }
-import ./grid { ClassMap, Frame, Grid }
+import ./class_map { Band, ClassMap }
+import ./grid { Frame, Grid }
 import ./outline { Outline }
 
 pub data Surveys { frame: Frame, before: List<Height>, after: List<Height> }
@@ -13,13 +15,20 @@ pub fn Surveys.new(take before: Grid, take after: Grid) -> Surveys {
 }
 
 pub fn Surveys.classify(self, calibration: Calibration) -> ClassMap {
-  var classes = List.filled(@before.size, Class.unchanged)
-  classes.parallel_chunks(1 << 16, (start, edit part) => {
-    end = start + part.size
-    cells.classify(@before[start..end], @after[start..end], calibration, edit part)
+  bands = parallel.filled_by(class_map.band_count(@frame), number => {
+    (top, bottom) = class_map.band_rows(@frame, number)
+    var band = Band(), classes = List.filled(@frame.columns, Class.unchanged)
+    for row in top..bottom {
+      (start, end) = (row * @frame.columns, (row + 1) * @frame.columns)
+      cells.classify(@before[start..end], @after[start..end], calibration, edit classes)
+      band.add_row(classes)
+    }
+
+    band.finish()
+    band
   })
 
-  ClassMap { frame: @frame, classes }
+  ClassMap { frame: @frame, bands }
 }
 
 // A patch of stable ground. It has no offset if none of its cells is in both surveys.
