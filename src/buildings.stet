@@ -1,8 +1,8 @@
 // Judges each building by the cells inside its outline, and ranks them.
-import ./cells { Calibration, Tally }
+import ./cells { Tally }
+import ./footprints { Footprint }
 import ./grid { Point }
 import ./outline { Outline }
-import ./surveys { Surveys }
 
 pub type Percent = Int where 1 <= it <= 100
 
@@ -24,34 +24,21 @@ fn status_of(tally: Tally, cell_count: Int, min_coverage: Percent) -> Status {
   if tally.lost > 0 or tally.gained > 0 { :damaged } else { :intact }
 }
 
-pub fn assess(
-  outline: Outline,
-  maps: Surveys,
-  calibration: Calibration,
-  min_coverage: Percent,
-) -> Building {
-  claim if succeeds {
-    (result.status is :unseen)
-      == (result.tally.seen == 0 or result.tally.seen * 100 < result.cell_count * min_coverage)
-  }
+pub fn assess(outline: Outline, footprint: Footprint, min_coverage: Percent) -> Building {
+  claim (result.status is :unseen)
+    == (result.tally.seen == 0 or result.tally.seen * 100 < result.cell_count * min_coverage)
 
   // Rescuers aren't sent past a building that nobody saw, or that was seen to change.
-  claim if succeeds and result.status is :intact {
+  claim if result.status is :intact {
     result.tally.seen > 0 and result.tally.lost == 0 and result.tally.gained == 0
   }
 
   // Nor is a building called damaged without a change beyond the surveys' error.
-  claim if succeeds and result.status is :collapsed | :damaged {
+  claim if result.status is :collapsed | :damaged {
     result.tally.lost > 0 or result.tally.gained > 0
   }
 
-  var tally = Tally {}, cell_count = 0
-  for span in outline.spans(maps.frame) {
-    (start, end) = maps.frame.indexes(span)
-    tally.add(cells.tally(maps.before[start..end], maps.after[start..end], calibration))
-    cell_count += span.size()
-  }
-
+  Footprint { tally, cell_count } = footprint
   status = status_of(tally, cell_count, min_coverage)
   Building { name: outline.name, place: outline.middle(), cell_count, tally, status }
 }

@@ -1,6 +1,7 @@
-import ./cells { Height, missing }
+import ./cells { Calibration, Height, missing }
 import ./grid { Frame }
 import ./sketch { box }
+import ./surveys { Surveys }
 
 // Judges the first `length` metres of a row of cells that were all 9 m high.
 fn building(after: [Height], length: F64 = 5.0, name: Str = "a") -> Building {
@@ -10,7 +11,9 @@ fn building(after: [Height], length: F64 = 5.0, name: Str = "a") -> Building {
     after,
   }
 
-  assess(box(name, 0.0, 0.0, length, 1.0), maps, Calibration { offset: 0, tolerance: 500 }, 80)
+  outline = box(name, 0.0, 0.0, length, 1.0)
+  (_, footprints) = maps.classify(Calibration { offset: 0, tolerance: 500 }, [outline])
+  assess(outline, footprints[0], 80)
 }
 
 test "the status follows what was lost" {

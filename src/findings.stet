@@ -24,7 +24,7 @@ pub data Findings {
 pub fn compare(maps: Surveys, town: Town, tolerance: Tolerance, min_coverage: Percent) -> Findings {
   patches = parallel.map(town.stable_ground, outline => maps.measure_patch(outline))
   calibration = Calibration { offset: surveys.common_offset(patches, tolerance), tolerance }
-  map = maps.classify(calibration)
+  (map, footprints) = maps.classify(calibration, town.buildings)
   passages = parallel.map(town.streets, street => street.assess(map))
   spots = blind_spots.find(map)
   Findings {
@@ -33,9 +33,9 @@ pub fn compare(maps: Surveys, town: Town, tolerance: Tolerance, min_coverage: Pe
     patches,
     passages,
     blind_spots: spots,
-    buildings: parallel.map(
-      town.buildings,
-      outline => buildings.assess(outline, maps, calibration, min_coverage),
+    buildings: parallel.filled_by(
+      footprints.size,
+      i => buildings.assess(town.buildings[i], footprints[i], min_coverage),
     ),
   }
 }

@@ -53,10 +53,13 @@ pub fn Frame.cubic_metres(self, millimetres: Int) -> Int {
   Int((side * side * millimetres + cubic_metre / 2) / cubic_metre)
 }
 
-// Returns the first row or column whose centre is at or past a position that's measured in cells.
-pub fn first_centre(position: F64) -> Int {
-  (position - 0.5).ceil().to_int() else panic("coordinates and cell sizes are bounded")
+// Converts a whole number of cells.
+pub fn whole(cells: F64) -> Int {
+  cells.to_int() else panic("coordinates and cell sizes are bounded")
 }
+
+// Returns the first row or column whose centre is at or past a position that's measured in cells.
+pub fn first_centre(position: F64) -> Int { whole((position - 0.5).ceil()) }
 
 pub data Grid { frame: Frame, heights: List<Height> }
 
@@ -71,7 +74,7 @@ const slack = 0.01
 
 fn whole_cells(cells: F64) -> Int {
   if (cells - cells.round()).abs() > slack { fail Mismatch.lattice }
-  cells.round().to_int() else panic("coordinates and cell sizes are bounded")
+  whole(cells.round())
 }
 
 // Returns the grid's heights for the cells of another frame. Those that it lacks are missing.

@@ -23,20 +23,46 @@ pub data TooLarge { name: Text }
 // Cells off the map are visited too, so a stray point could otherwise take all of the memory.
 const max_edge_rows = 1_000_000
 
+// Returns the first row whose centres the outline may cover, and the row after its last.
+pub simd fn Outline.rows(self, frame: Frame) -> (Int, Int) {
+  var top = Int.max_value(), bottom = Int.min_value()
+  for polygon in @polygons {
+    for ring in polygon.rings {
+      var last = first_centre(frame.to_cells(ring[ring.size - 1]).y)
+      for corner in ring {
+        row = first_centre(frame.to_cells(corner).y)
+        if (row - last).abs() > max_edge_rows { fail TooLarge { name: @name } }
+        (top, bottom, last) = (min(top, row), max(bottom, row), row)
+      }
+    }
+  }
+
+  (top, bottom)
+}
+
+// A side in cells, which crosses the centres of its first row and of those before its end row.
+data Edge { top: Point, bottom: Point, first_row: Int, end_row: Int }
+
+// Going from north to south gives neighbours the same rounding on a wall that they share.
+inline fn Edge.new(a: Point, b: Point, from_row: Int, to_row: Int) -> Edge {
+  (top, bottom) = if a.y < b.y { (a, b) } else { (b, a) }
+  first_row = max(first_centre(top.y), from_row)
+  Edge { top, bottom, first_row, end_row: min(first_centre(bottom.y), to_row) }
+}
+
+inline fn Edge.x_at(self, row: F64) -> F64 {
+  @top.x + (row + 0.5 - @top.y) * (@bottom.x - @top.x) / (@bottom.y - @top.y)
+}
+
 // Returns each (row, column) at which a line through a row's centres goes in or out, in order.
-fn Polygon.crossings(self, frame: Frame) -> List<(Int, Int)>? {
+fn Polygon.crossings(self, frame: Frame, from_row: Int, to_row: Int) -> List<(Int, Int)> {
   var crossings = List<(Int, Int)>()
   for ring in @rings {
     for i, corner in ring {
       (a, b) = (frame.to_cells(corner), frame.to_cells(ring[(i + 1) % ring.size]))
-
-      // Going from north to south gives neighbours the same rounding on a wall that they share.
-      (top, bottom) = if a.y < b.y { (a, b) } else { (b, a) }
-      (first_row, end_row) = (first_centre(top.y), first_centre(bottom.y))
-      if end_row - first_row > max_edge_rows { return none }
-      for row in first_row..end_row {
-        x = top.x + (F64(row) + 0.5 - top.y) * (bottom.x - top.x) / (bottom.y - top.y)
-        crossings.push((row, first_centre(x)))
+      edge = Edge(a, b, from_row, to_row)
+      for row in edge.first_row..edge.end_row {
+        crossings.push((row, first_centre(edge.x_at(F64(row)))))
       }
     }
   }
@@ -45,11 +71,11 @@ fn Polygon.crossings(self, frame: Frame) -> List<(Int, Int)>? {
   crossings
 }
 
-// Returns each cell once, even where polygons overlap, and includes those that are off the map.
-pub fn Outline.spans(self, frame: Frame) -> List<Span> {
+// Returns each cell of those rows once, even where polygons overlap.
+fn Outline.spans_between(self, frame: Frame, from_row: Int, to_row: Int) -> List<Span> {
   var pieces = List<Span>()
   for polygon in @polygons {
-    crossings = polygon.crossings(frame) else fail TooLarge { name: @name }
+    crossings = polygon.crossings(frame, from_row, to_row)
     for pair in crossings.chunks(2) {
       piece = Span { row: pair[0].0, from: pair[0].1, to: pair[1].1 }
       if piece.size() > 0 { pieces.push(piece) }
@@ -67,4 +93,67 @@ pub fn Outline.spans(self, frame: Frame) -> List<Span> {
   }
 
   spans
+}
+
+// Returns all of the outline's cells, including those that are off the map.
+pub fn Outline.spans(self, frame: Frame) -> List<Span> {
+  (top, bottom) = @rows(frame)
+  @spans_between(frame, top, bottom)
+}
+
+const batch_rows = 64
+
+// Where a ring crosses each of some rows, on its way south and on its way north. There's room to
+// write eight at a time.
+pub type Sides { columns: [[F64; batch_rows + 8]; 2] }
+
+pub fn Sides.new() -> Sides { Sides { columns: [[0.0; batch_rows + 8]; 2] } }
+
+// Returns false unless the ring crosses each row just twice, as most buildings do. The rows have to
+// be among the ring's own, so it crosses each at least once each way.
+inline fn Sides.trace(edit self, ring: [Point], frame: Frame, from_row: Int, to_row: Int) -> Bool {
+  var crossings = 0, a = frame.to_cells(ring[ring.size - 1])
+  for corner in ring {
+    b = frame.to_cells(corner)
+    edge = Edge(a, b, from_row, to_row)
+    edit side = @columns[Int(a.y < b.y)]
+    for row in edge.first_row..edge.end_row by 8 {
+      edit columns = side[row - from_row..row - from_row + 8]
+      (first, left) = (F64(row), F64(edge.end_row - row))
+      for k in 0..8 {
+        column = (edge.x_at(first + F64(k)) - 0.5).ceil()
+        columns[k] = if F64(k) < left { column } else { columns[k] }
+      }
+    }
+
+    (crossings, a) = (crossings + max(edge.end_row - edge.first_row, 0), b)
+  }
+
+  crossings == 2 * (to_row - from_row)
+}
+
+// Calls `f` with the outline's spans in some of the rows that `rows` gives. A span may be empty.
+pub inline fn Outline.each_span(
+  self,
+  frame: Frame,
+  from_row: Int,
+  to_row: Int,
+  edit sides: Sides,
+  f: fn(Span),
+) {
+  var top = from_row
+  while top < to_row and @polygons.size == 1 and @polygons[0].rings.size == 1 {
+    bottom = min(top + batch_rows, to_row)
+    if not sides.trace(@polygons[0].rings[0], frame, top, bottom) { break }
+    for k in 0..bottom - top {
+      (a, b) = (grid.whole(sides.columns[0][k]), grid.whole(sides.columns[1][k]))
+      f(Span { row: top + k, from: min(a, b), to: max(a, b) })
+    }
+
+    top = bottom
+  }
+
+  if top < to_row {
+    for span in @spans_between(frame, top, to_row) { f(span) }
+  }
 }

@@ -54,3 +54,22 @@ test "the spans are the cells whose centres are in any of the polygons" (seed: u
   expect spans.flat_map(span => List.filled_by(span.size(), i => (span.row, span.from + i)))
     == expected
 }
+
+test "tracing a ring a few rows at a time gives the same spans" (seed: u64) {
+  var rng = random.new(seed), sides = Sides(), found = List<Span>()
+  corners = List.filled_by(rng.between(3, 6), _ => Point {
+    x: F64(rng.between(-99, 99)) / 6.0,
+    y: F64(rng.between(-600, 600)) / 6.0,
+  })
+
+  shape = Outline { name: "a", polygons: [Polygon { rings: [corners] }] }
+  (top, bottom) = shape.rows(frame)
+  step = rng.between(1, 150)
+  for row in top..bottom by step {
+    shape.each_span(frame, row, min(row + step, bottom), edit sides, span => {
+      if span.size() > 0 { found.push(span) }
+    })
+  }
+
+  expect found == shape.spans(frame)
+}

@@ -3,6 +3,7 @@ import parallel
 import sorted
 import ./cells { Calibration, Class, Height, Offset, Tolerance, missing }
 import ./class_map { Band, ClassMap }
+import ./footprints { Footprint }
 import ./grid { Frame, Grid }
 import ./outline { Outline }
 
@@ -14,21 +15,35 @@ pub fn Surveys.new(take before: Grid, take after: Grid) -> Surveys {
   Surveys { frame, before: heights, after: after.heights_in(frame) }
 }
 
-pub fn Surveys.classify(self, calibration: Calibration) -> ClassMap {
-  bands = parallel.filled_by(class_map.band_count(@frame), number => {
+// Classifies every cell, and adds up those of each outline.
+pub fn Surveys.classify(
+  self,
+  calibration: Calibration,
+  outlines: [Outline],
+) -> (ClassMap, List<Footprint>) {
+  plan = footprints.Plan(outlines, @frame)
+  results = parallel.filled_by(class_map.band_count(@frame), number => {
     (top, bottom) = class_map.band_rows(@frame, number)
-    var band = Band(), classes = List.filled(@frame.columns, Class.unchanged)
+    var band = Band(), counter = plan.counter(number, outlines)
+    var classes = List.filled(@frame.columns, Class.unchanged)
     for row in top..bottom {
-      (start, end) = (row * @frame.columns, (row + 1) * @frame.columns)
-      cells.classify(@before[start..end], @after[start..end], calibration, edit classes)
+      (before, after) = (@before.chunk(row, @frame.columns), @after.chunk(row, @frame.columns))
+      cells.classify(before, after, calibration, edit classes)
       band.add_row(classes)
+      counter.add_row(row - top, before, after, classes, calibration)
     }
 
     band.finish()
-    band
+    (band, counter.finish())
   })
 
-  ClassMap { frame: @frame, bands }
+  var map = ClassMap { frame: @frame, bands: [] }, totals = List.filled(outlines.size, Footprint {})
+  for (band, parts) in take results {
+    plan.add_parts(map.bands.size, parts, edit totals)
+    map.bands.push(band)
+  }
+
+  (map, totals)
 }
 
 // A patch of stable ground. It has no offset if none of its cells is in both surveys.

@@ -1,3 +1,7 @@
+import random
+import ./grid { Point }
+import ./outline { Polygon }
+import ./plain
 import ./sketch { box }
 
 fn offset_of(offsets: [Offset?]) -> Offset {
@@ -28,4 +32,32 @@ test "most of the patches that were seen have to agree" {
 test "shifting the values shifts their median" (values: List<i16>, shift: i16) {
   expect median(values.map(value => Offset(Int(value) + shift)))
     == median(values.map(value => Offset(value))).map(middle => Offset(middle + shift))
+}
+
+test "an outline's cells add up as they do one at a time" (seed: u64) {
+  var rng = random.new(seed)
+  frame = sketch.frame_of(rng.between(1, 200), rng.between(1, 6))
+  rarity = [2, 30, 500][rng.below(3)]
+  before = List.filled(frame.columns * frame.rows, Height(0))
+  after = before.map(_ => if rng.below(rarity) > 0 {
+    Height(0)
+  } else {
+    [Height(missing), -9, 9][rng.below(3)]
+  })
+
+  corners = List.filled_by(rng.between(3, 6), _ => Point {
+    x: rng.float() * 240.0 - 20.0,
+    y: rng.float() * 12.0 - 3.0,
+  })
+
+  outline = Outline { name: "a", polygons: [Polygon { rings: [corners] }] }
+  calibration = Calibration { offset: 1, tolerance: 2 }
+  var expected = Footprint {}
+  for span in outline.spans(frame) {
+    (start, end) = frame.indexes(span)
+    expected.tally.add(plain.tally(before[start..end], after[start..end], calibration))
+    expected.cell_count += span.size()
+  }
+
+  expect Surveys { frame, before, after }.classify(calibration, [outline]).1 == [expected]
 }

@@ -1,0 +1,95 @@
+// Adds up the cells of every outline while the rows go by, so that no row has to be kept.
+import masks
+import parallel
+import cpu/simd512
+import ./cells { Calibration, Class, Height, Tally }
+import ./class_map
+import ./grid { Frame }
+import ./outline { Outline, Sides }
+
+// The count includes cells that are off the map.
+pub data Footprint { tally: Tally = Tally {}, cell_count: Int = 0 }
+
+// Each outline's first row and the row after its last, and the outlines that each band has a part
+// of. The first and last bands also take the rows that are off the map.
+pub type Plan { frame: Frame, rows: List<(Int, Int)>, by_band: List<List<Int>> }
+
+pub fn Plan.new(outlines: [Outline], frame: Frame) -> Plan {
+  rows = parallel.map(outlines, outline => outline.rows(frame))
+  (shift, last_row) = (class_map.band_shift(frame), frame.rows - 1)
+  var by_band = List.filled(class_map.band_count(frame), List<Int>())
+  for i, (top, bottom) in rows {
+    for band in top.clamp(0, last_row) >> shift..=(bottom - 1).clamp(0, last_row) >> shift {
+      by_band[band].push(i)
+    }
+  }
+
+  Plan { frame, rows, by_band }
+}
+
+// Adds what a band's counter found to the outlines' totals.
+pub fn Plan.add_parts(self, band: Int, parts: [Footprint], edit totals: [Footprint]) {
+  for part, i in @by_band[band] {
+    totals[i].tally.add(parts[part].tally)
+    totals[i].cell_count += parts[part].cell_count
+  }
+}
+
+// The cells of one part, in one row of the map.
+data Piece { from: u32, to: u32, part: u32 }
+
+// Works on one band. A part is what an outline has in it. Its cells count as seen and unchanged
+// until their row says otherwise.
+pub type Counter { parts: List<Footprint>, by_row: List<List<Piece>> }
+
+pub simd fn Plan.counter(self, band: Int, outlines: [Outline]) -> Counter {
+  simd512.enable()
+  (top, bottom) = class_map.band_rows(@frame, band)
+  var parts = List<Footprint>(), by_row = List.filled(bottom - top, List<Piece>()), sides = Sides()
+  for part, i in @by_band[band] {
+    from_row = if top == 0 { @rows[i].0 } else { max(@rows[i].0, top) }
+    to_row = if bottom == @frame.rows { @rows[i].1 } else { min(@rows[i].1, bottom) }
+    var cell_count = 0, seen = 0
+    outlines[i].each_span(@frame, from_row, to_row, edit sides, span => {
+      cell_count += span.size()
+      (from, to) = (max(span.from, 0), min(span.to, @frame.columns))
+      if top <= span.row < bottom and from < to {
+        seen += to - from
+        by_row[span.row - top].push(Piece { from: u32(from), to: u32(to), part: u32(part) })
+      }
+    })
+
+    parts.push(Footprint { tally: Tally { seen }, cell_count })
+  }
+
+  Counter { parts, by_row }
+}
+
+inline fn is_unchanged(classes: [Class], from: Size, to: Size) -> Bool {
+  if to - from > 64 or from + 64 > classes.size {
+    return classes[from..to].all(class => class is :unchanged)
+  }
+
+  block = classes[from..from + 64]
+  masks.bitmask_x64(k => block[k] is not :unchanged).trailing_zeros() >= to - from
+}
+
+// The row counts from the band's first.
+pub simd fn Counter.add_row(
+  edit self,
+  row: Int,
+  before: [Height],
+  after: [Height],
+  classes: [Class],
+  calibration: Calibration,
+) {
+  simd512.enable()
+  for Piece { from, to, part } in @by_row[row] {
+    if is_unchanged(classes, from, to) { continue }
+    edit tally = @parts[part].tally
+    tally.seen -= to - from
+    tally.add(cells.tally(before[from..to], after[from..to], calibration))
+  }
+}
+
+pub fn Counter.finish(take self) -> List<Footprint> { take @parts }
