@@ -1,9 +1,7 @@
 // Esri ASCII grids: a header of names and numbers, and then the heights in metres, north row first.
-import parallel
-import ./cells { Height }
 import ./class_map { ClassMap }
-import ./grid { CellSize, Frame, Grid, Span, max_coordinate }
-import ./words { NoData, is_blank, next_word }
+import ./grid { CellSize, Frame, Span, max_coordinate }
+import ./words { NoData, next_word }
 
 pub data Malformed { reason: Text }
 
@@ -13,11 +11,13 @@ const header_names: List<Text> = [
 
 type Header { values: Map<Text, List<u8>>, size: Size }
 
-fn Header.parse(text: [u8]) -> Header {
+// Returns none if the header may go on in the rest of the file.
+fn Header.parse(text: [u8], is_whole: Bool) -> Header? {
   var values = Map<Text, List<u8>>(), at: Size = 0
   loop {
     size = at
     name = next_word(text, edit at).first_items(20).utf8_lossy().lower_ascii()
+    if at == text.size and not is_whole { return none }
     if not header_names.has(name) { return Header { values, size } }
     if values.has(name) { fail Malformed { reason: "the header has {name} twice" } }
     values[name] = copy next_word(text, edit at)
@@ -60,62 +60,18 @@ fn Header.no_data(self) -> NoData {
   NoData.parse(word) else fail Malformed { reason: "nodata_value must be a number" }
 }
 
-// The piece has to begin with a blank.
-simd fn count_words(piece: [u8]) -> Int {
-  var count = 0
-  for i in 1..piece.size {
-    count += Int(is_blank(piece[i - 1]) & (not is_blank(piece[i])))
+// What a header says, and its size in bytes. A blank follows it, unless the file ends there.
+pub data Layout { frame: Frame, no_data: NoData, size: Size }
+
+// Returns none if it needs more than this start of the file.
+pub fn Layout.parse(start: [u8], is_whole: Bool) -> Layout? {
+  text = start.strip_prefix([0xef, 0xbb, 0xbf]) else start
+  header = try Header.parse(text, is_whole)
+  Layout {
+    frame: header.frame(),
+    no_data: header.no_data(),
+    size: header.size + start.size - text.size,
   }
-
-  count
-}
-
-// Cuts the text just before blanks, into pieces of at least `size` bytes, apart from the last.
-fn cut_between_words(text: [u8], size: Size) -> List<[u8]> {
-  require size > 0
-
-  var pieces = List<[u8]>(), start = 0
-  while start < text.size {
-    var end = min(start + size, text.size)
-    while end < text.size and not is_blank(text[end]) { end += 1 }
-    pieces.push(text[start..end])
-    start = end
-  }
-
-  pieces
-}
-
-// Counting the words first says where each piece's heights go, so all cores can read at once. It
-// also means that a false header can't make this allocate more than the file holds.
-pub fn parse(file: [u8], piece_size: Size = 1 << 18) -> Grid {
-  text = file.strip_prefix([0xef, 0xbb, 0xbf]) else file
-  header = Header.parse(text)
-  (frame, no_data) = (header.frame(), header.no_data())
-  pieces = cut_between_words(text[header.size..], piece_size)
-  var starts: List<Int> = [0], found = 0
-  for count in parallel.map(pieces, piece => count_words(piece)) {
-    found += count
-    starts.push(found)
-  }
-
-  expected = frame.columns * frame.rows
-  if found != expected {
-    fail Malformed { reason: "expected {expected} heights, but found {found}" }
-  }
-
-  var heights = List.filled(expected, Height(0))
-  parallel.parts(edit heights, starts, (k, edit part) => {
-    var at: Size = 0
-    count = words.read_heights(pieces[k], edit at, no_data, edit part)
-    if count < part.size { fail bad_height(starts[k] + count, frame) }
-  })
-
-  Grid { frame, heights }
-}
-
-fn bad_height(index: Int, frame: Frame) -> Malformed {
-  place = "row {index / frame.columns + 1}, column {index % frame.columns + 1}"
-  Malformed { reason: "{place}: expected nodata_value or a height from -9000 to 9000 metres" }
 }
 
 // Writes each class as its number: 0 is unchanged, 1 fallen, 2 buried and 3 unknown.

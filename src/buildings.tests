@@ -1,16 +1,14 @@
 import ./cells { Calibration, Height, missing }
-import ./grid { Frame }
+import ./grid_file { GridFile }
 import ./sketch { box }
 import ./surveys { Surveys }
 
 // Judges the first `length` metres of a row of cells that were all 9 m high.
 fn building(after: [Height], length: F64 = 5.0, name: Str = "a") -> Building {
-  maps = Surveys {
-    frame: Frame { columns: after.size, rows: 1, west: 0.0, north: 1.0, cell_size: 1.0 },
-    before: List.filled(after.size, Height(9000)),
-    after,
-  }
-
+  frame = sketch.frame_of(after.size, 1)
+  old_map = sketch.grid_text(frame, List.filled(after.size, Height(9000)))
+  new_map = sketch.grid_text(frame, after)
+  maps = Surveys(GridFile(old_map), GridFile(new_map))
   outline = box(name, 0.0, 0.0, length, 1.0)
   (_, footprints) = maps.classify(Calibration { offset: 0, tolerance: 500 }, [outline])
   assess(outline, footprints[0], 80)

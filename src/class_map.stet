@@ -79,8 +79,7 @@ pub data ClassMap { frame: Frame, bands: List<Band> }
 // Calls `f` with the columns and the class of each longest run in a span, in order, apart from
 // those that are unchanged. Cells off the map are unknown, and are runs of their own.
 pub inline fn ClassMap.each_run(self, span: Span, f: fn(Int, Int, Class)) {
-  (from, to) = (max(span.from, 0), min(span.to, @frame.columns))
-  if span.row < 0 or span.row >= @frame.rows or from >= to {
+  Span { from, to, .. } = @frame.clip(span) else {
     f(span.from, span.to, :unknown)
     return
   }

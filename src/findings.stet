@@ -22,7 +22,7 @@ pub data Findings {
 }
 
 pub fn compare(maps: Surveys, town: Town, tolerance: Tolerance, min_coverage: Percent) -> Findings {
-  patches = parallel.map(town.stable_ground, outline => maps.measure_patch(outline))
+  patches = maps.measure_patches(town.stable_ground)
   calibration = Calibration { offset: surveys.common_offset(patches, tolerance), tolerance }
   (map, footprints) = maps.classify(calibration, town.buildings)
   passages = parallel.map(town.streets, street => street.assess(map))

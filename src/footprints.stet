@@ -4,7 +4,7 @@ import parallel
 import cpu/simd512
 import ./cells { Calibration, Class, Height, Tally }
 import ./class_map
-import ./grid { Frame }
+import ./grid { Frame, Span }
 import ./outline { Outline, Sides }
 
 // The count includes cells that are off the map.
@@ -52,10 +52,9 @@ pub simd fn Plan.counter(self, band: Int, outlines: [Outline]) -> Counter {
     var cell_count = 0, seen = 0
     outlines[i].each_span(@frame, from_row, to_row, edit sides, span => {
       cell_count += span.size()
-      (from, to) = (max(span.from, 0), min(span.to, @frame.columns))
-      if top <= span.row < bottom and from < to {
+      if @frame.clip(span) is some(Span { row, from, to }) {
         seen += to - from
-        by_row[span.row - top].push(Piece { from: u32(from), to: u32(to), part: u32(part) })
+        by_row[row - top].push(Piece { from: u32(from), to: u32(to), part: u32(part) })
       }
     })
 

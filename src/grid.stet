@@ -1,5 +1,4 @@
 // Where a map's cells lie on the ground.
-import ./cells { Height, missing }
 
 // Coordinates and sizes are in metres. No projection of the Earth goes past this.
 pub const max_coordinate = 1e8
@@ -18,11 +17,10 @@ pub data Span { row: Int, from: Int, to: Int }
 
 pub fn Span.size(self) -> Int { @to - @from }
 
-// Returns where the part of a span that's on the map starts and ends, in a list of all the cells.
-pub fn Frame.indexes(self, span: Span) -> (Int, Int) {
+// Returns the part of a span that's on the map, if any is.
+pub fn Frame.clip(self, span: Span) -> Span? {
   (from, to) = (max(span.from, 0), min(span.to, @columns))
-  if span.row < 0 or span.row >= @rows or from >= to { return (0, 0) }
-  (span.row * @columns + from, span.row * @columns + to)
+  if 0 <= span.row < @rows and from < to { Span { row: span.row, from, to } } else { none }
 }
 
 // Measures a place in cells from the north-west corner, so that y grows southward.
@@ -61,8 +59,6 @@ pub fn whole(cells: F64) -> Int {
 // Returns the first row or column whose centre is at or past a position that's measured in cells.
 pub fn first_centre(position: F64) -> Int { whole((position - 0.5).ceil()) }
 
-pub data Grid { frame: Frame, heights: List<Height> }
-
 pub table Mismatch | message: Str {
   cell_size        | "the maps have different cell sizes"
   lattice          | "the maps' cells don't line up"
@@ -77,27 +73,14 @@ fn whole_cells(cells: F64) -> Int {
   whole(cells.round())
 }
 
-// Returns the grid's heights for the cells of another frame. Those that it lacks are missing.
-pub fn Grid.heights_in(take self, target: Frame) -> List<Height> {
-  source = @frame
-  drift = (source.cell_size / target.cell_size - 1.0).abs() * F64(max(source.columns, source.rows))
+// Returns the column and the row of another frame in which this one's first cell lies.
+pub fn Frame.place_in(self, target: Frame) -> (Int, Int) {
+  drift = (@cell_size / target.cell_size - 1.0).abs() * F64(max(@columns, @rows))
   if drift > slack { fail Mismatch.cell_size }
-  left = whole_cells((source.west - target.west) / target.cell_size)
-  top = whole_cells((target.north - source.north) / target.cell_size)
-  if (left, top, source.columns, source.rows) == (0, 0, target.columns, target.rows) {
-    return take @heights
-  }
-
-  (from, to) = (max(left, 0), min(left + source.columns, target.columns))
-  (first_row, end_row) = (max(top, 0), min(top + source.rows, target.rows))
+  left = whole_cells((@west - target.west) / target.cell_size)
+  top = whole_cells((target.north - @north) / target.cell_size)
+  (from, to) = (max(left, 0), min(left + @columns, target.columns))
+  (first_row, end_row) = (max(top, 0), min(top + @rows, target.rows))
   if from >= to or first_row >= end_row { fail Mismatch.no_overlap }
-
-  var heights = List.filled(target.columns * target.rows, Height(missing))
-  for row in first_row..end_row {
-    there = (row - top) * source.columns - left
-    here = row * target.columns
-    heights[here + from..here + to].copy_from(@heights[there + from..there + to])
-  }
-
-  heights
+  (left, top)
 }

@@ -1,14 +1,6 @@
 const town = Frame { columns: 2, rows: 2, west: 10.0, north: 20.0, cell_size: 0.5 }
 
-fn in_town(frame: Frame) -> List<Height> { Grid { frame, heights: [1, 2, 3, 4] }.heights_in(town) }
-
-test "a map that covers part of the town leaves the rest missing" {
-  expect in_town(town) == [1, 2, 3, 4]
-  expect in_town(Frame { ..town, west: 10.001 }) == [1, 2, 3, 4]
-  expect in_town(Frame { ..town, west: 10.5 }) == [missing, 1, missing, 3]
-  expect in_town(Frame { ..town, north: 19.5 }) == [missing, missing, 1, 2]
-  expect in_town(Frame { ..town, west: 9.5, north: 20.5 }) == [4, missing, missing, missing]
-}
+fn in_town(frame: Frame) -> (Int, Int) { frame.place_in(town) }
 
 test "maps whose cells aren't the same places are refused" {
   expect in_town(Frame { ..town, cell_size: 0.51 }) fails Mismatch.cell_size

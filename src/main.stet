@@ -1,13 +1,14 @@
-// The command line and the files. No other module uses a port.
+// The command line and the files. Only grid_file.stet also uses those, to read the height maps.
 import cli
 import io
 import system
 import ./ascii_grid
 import ./buildings { Percent }
 import ./cells
-import ./findings { Town }
+import ./findings { Findings, Town }
 import ./geojson
-import ./grid { Grid }
+import ./grid
+import ./grid_file { GridFile, Source }
 import ./outline
 import ./picture
 import ./report
@@ -65,17 +66,37 @@ fn read_bytes(file: cli.File) -> List<u8> {
   }
 }
 
-fn read_surveys(options: Options) -> Surveys {
-  before = read_grid(options.before)
-  after = read_grid(options.after)
-  Surveys(before, after) catch e {
-    fail Failure { problem: :not_comparable, message: e.message }
-  }
+fn compare_once(
+  before: Source,
+  after: Source,
+  town: Town,
+  options: Options,
+  is_careful: Bool,
+) -> Findings {
+  tolerance = cells.combined_error(options.before_error.units, options.after_error.units)
+  before.fail_if_changed(() => after.fail_if_changed(() => {
+    maps = if is_careful {
+      Surveys(GridFile.checked(before), GridFile.checked(after))
+    } else {
+      Surveys(GridFile(before), GridFile(after))
+    }
+
+    findings.compare(maps, town, tolerance, options.min_coverage)
+  }))
 }
 
-fn read_grid(file: cli.File) -> Grid {
-  bytes = read_bytes(file)
-  ascii_grid.parse(bytes) catch e { fail bad_input(file, e.reason) }
+// The first try reads the two maps side by side, and fails at whatever it happens to meet first.
+// The second checks each in turn, so the same files always get the same complaint.
+fn compare(town: Town, options: Options) -> Findings {
+  before = Source.open(options.before.text(), options.before.path())
+  after = Source.open(options.after.text(), options.after.path()) catch e {
+    _ = GridFile.checked(before)
+    fail e
+  }
+
+  compare_once(before, after, town, options, is_careful: false) catch _ {
+    compare_once(before, after, town, options, is_careful: true)
+  }
 }
 
 fn read_outlines(file: cli.File) -> List<outline.Outline> {
@@ -114,10 +135,11 @@ fn run(options: Options) {
     streets: read_streets(options.streets, options.street_width),
   }
 
-  maps = read_surveys(options)
-  tolerance = cells.combined_error(options.before_error.units, options.after_error.units)
-  found = findings.compare(maps, town, tolerance, options.min_coverage) catch e {
+  found = compare(town, options) catch e {
     fail match e {
+      io.Error(error) => Failure { problem: :bad_input, message: "{error.unquoted()}" }
+      grid_file.BadGrid(bad) => Failure { problem: :bad_input, message: bad.message }
+      grid.Mismatch(reason) => Failure { problem: :not_comparable, message: reason.message }
       surveys.NoOffset(reason) => Failure { problem: :not_comparable, message: reason.message }
       outline.TooLarge(shape) => Failure {
         problem: :bad_input,

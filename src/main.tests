@@ -153,3 +153,28 @@ test "surveys that can't be compared give no report" with scenarios {
     expect run_command(command) == refusal(1, "the maps have different cell sizes")
   })
 }
+
+test "a wrong height is refused even if it's off the old map" with scenarios {
+  in_village(() => {
+    write_file(
+      "after.asc",
+      contents("after.asc").replace("nrows 9", "nrows 10").replace("yllcorner 0", "yllcorner -1")
+        + "x ".repeat(16),
+    )
+    expect run_command(command) == refusal(
+      2,
+      "after.asc: row 10, column 1: expected nodata_value or a height from -9000 to 9000 metres",
+    )
+  })
+}
+
+test "the old map's mistakes come before the new one's" with scenarios {
+  in_village(() => {
+    write_file("before.asc", contents("before.asc").trim_end() + "x")
+    change_file("after.asc", "cellsize 1", each("cellsize 2", "cellsize x", "cellsize 1 1"))
+    expect run_command(command.replace("after.asc", each("after.asc", "x"))) == refusal(
+      2,
+      "before.asc: row 9, column 16: expected nodata_value or a height from -9000 to 9000 metres",
+    )
+  })
+}

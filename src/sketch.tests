@@ -1,7 +1,8 @@
 // Helpers with which tests describe a town.
-import ./cells { Class }
+import ./cells { Class, Height, missing }
 import ./class_map { Band, ClassMap }
 import ./grid { Frame, Point }
+import ./grid_file { Source }
 import ./outline { Outline, Polygon }
 
 pub fn points(pairs: [(F64, F64)]) -> List<Point> { pairs.map(((x, y)) => Point { x, y }) }
@@ -45,4 +46,16 @@ pub fn map_of(frame: Frame, classes: [Class]) -> ClassMap {
 pub fn class_at(frame: Frame, classes: [Class], row: Int, column: Int) -> Class {
   if not (0 <= row < frame.rows and 0 <= column < frame.columns) { return :unknown }
   classes[row * frame.columns + column]
+}
+
+pub fn grid_text(frame: Frame, heights: [Height]) -> Source {
+  Frame { columns, rows, west, north, cell_size } = frame
+  var text = "ncols {columns} nrows {rows} cellsize {cell_size}\n"
+  text.add("xllcorner {west} yllcorner {north - F64(rows) * cell_size}\n")
+  for i, height in heights {
+    text.add(if height == missing { "-9999" } else { "{F64(height) / 1000.0}" })
+    text.add(if (i + 1) % columns == 0 { "\n" } else { " " })
+  }
+
+  Source.of("a", text.into_bytes())
 }

@@ -9,14 +9,12 @@ fn offset_of(offsets: [Offset?]) -> Offset {
 }
 
 test "a patch's offset ignores a parked truck, and cells that are missing or off the map" {
-  surveys = Surveys {
-    frame: Frame { columns: 5, rows: 1, west: 0.0, north: 1.0, cell_size: 1.0 },
-    before: [0, 100, 200, missing, 0],
-    after: [700, 810, 4000, 0, missing],
-  }
-
-  expect surveys.measure_patch(box("a", -2.0, -2.0, 9.0, 9.0)).offset == 710
-  expect surveys.measure_patch(box("a", 3.0, 0.0, 9.0, 1.0)).offset is none
+  frame = sketch.frame_of(5, 1)
+  before = sketch.grid_text(frame, [0, 100, 200, missing, 0])
+  after = sketch.grid_text(frame, [700, 810, 4000, 0, missing])
+  outlines = [box("a", -2.0, -2.0, 9.0, 9.0), box("b", 3.0, 0.0, 9.0, 1.0)]
+  expect Surveys(GridFile(before), GridFile(after)).measure_patches(outlines)
+    == [Patch { name: "a", offset: 710 }, Patch { name: "b", offset: none }]
 }
 
 test "most of the patches that were seen have to agree" {
@@ -54,10 +52,36 @@ test "an outline's cells add up as they do one at a time" (seed: u64) {
   calibration = Calibration { offset: 1, tolerance: 2 }
   var expected = Footprint {}
   for span in outline.spans(frame) {
-    (start, end) = frame.indexes(span)
-    expected.tally.add(plain.tally(before[start..end], after[start..end], calibration))
     expected.cell_count += span.size()
+    Span { row, from, to } = frame.clip(span) else continue
+    (start, end) = (row * frame.columns + from, row * frame.columns + to)
+    expected.tally.add(plain.tally(before[start..end], after[start..end], calibration))
   }
 
-  expect Surveys { frame, before, after }.classify(calibration, [outline]).1 == [expected]
+  (old_map, new_map) = (sketch.grid_text(frame, before), sketch.grid_text(frame, after))
+  expect Surveys(GridFile(old_map), GridFile(new_map)).classify(calibration, [outline]).1
+    == [expected]
+}
+
+const town = Frame { columns: 2, rows: 2, west: 10.0, north: 20.0, cell_size: 0.5 }
+
+fn in_town(frame: Frame) -> List<Height> {
+  (before, after) = (sketch.grid_text(town, [0, 0, 0, 0]), sketch.grid_text(frame, [1, 2, 3, 4]))
+  maps = Surveys(GridFile(before), GridFile(after))
+  var row = Row(town), heights = List<Height>()
+  for number in 0..2 {
+    maps.read_row(number, 2, edit row)
+    heights.extend(row.after)
+  }
+
+  heights
+}
+
+test "a map that covers part of the town leaves the rest missing" {
+  expect in_town(town) == [1, 2, 3, 4]
+  expect in_town(Frame { ..town, west: 10.001 }) == [1, 2, 3, 4]
+  expect in_town(Frame { ..town, west: 10.5 }) == [missing, 1, missing, 3]
+  expect in_town(Frame { ..town, north: 19.5 }) == [missing, missing, 1, 2]
+  expect in_town(Frame { ..town, west: 9.5, north: 20.5 }) == [4, missing, missing, missing]
+  expect in_town(Frame { ..town, west: 10.5, columns: 1, rows: 4 }) == [missing, 1, missing, 2]
 }

@@ -14,7 +14,7 @@ pub fn NoData.parse(word: [u8]) -> NoData? {
   NoData { millimetres: millimetres(word), value: F32(try word.to_float()) }
 }
 
-pub fn is_blank(byte: u8) -> Bool { byte <= ' ' }
+fn is_blank(byte: u8) -> Bool { byte <= ' ' }
 
 pub inline fn skip_blanks(text: [u8], from: Size) -> Size {
   var at = from
@@ -29,6 +29,48 @@ pub inline fn next_word(text: [u8], edit at: Size) -> [u8] {
   while end < text.size and not is_blank(text[end]) { end += 1 }
   at = end
   text[start..end]
+}
+
+// Counts the words that follow a blank.
+pub simd fn count_words(text: [u8]) -> Size {
+  simd512.enable()
+  var total: Size = 0
+  for at in 0..text.size by 64 { total += firsts_after(text, at).count_ones() }
+  total
+}
+
+// Has a bit for each of 64 bytes that's a blank with a word after it.
+inline fn firsts_after(text: [u8], at: Size) -> u64 {
+  if at + 65 <= text.size {
+    block = text[at..at + 65]
+    return masks.bitmask_x64(k => is_blank(block[k]))
+      & masks.bitmask_x64(k => not is_blank(block[k + 1]))
+  }
+
+  var firsts: u64 = 0
+  for i in at..text.size - 1 {
+    if is_blank(text[i]) and not is_blank(text[i + 1]) { firsts |= u64(1) << (i - at) }
+  }
+
+  firsts
+}
+
+// Of the words that follow a blank, returns where number `first` starts, and each `step` after it.
+pub simd fn word_starts(text: [u8], first: Size, step: Size) -> List<Size> {
+  simd512.enable()
+  var found = List<Size>(), to_skip: Int = first
+  for at in 0..text.size by 64 {
+    var firsts = firsts_after(text, at)
+    while to_skip < firsts.count_ones() {
+      for _ in 0..to_skip { firsts = masks.clear_first_set_bit(firsts) }
+      found.push(at + firsts.trailing_zeros() + 1)
+      to_skip = step
+    }
+
+    to_skip -= firsts.count_ones()
+  }
+
+  found
 }
 
 fn is_nan(word: [u8]) -> Bool {

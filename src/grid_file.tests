@@ -1,24 +1,37 @@
 import ./cells { missing }
 
+// Reads every row, and looks for the rows in pieces of that size.
+fn parse(text: Str, piece_size: Size = 1000) -> (Frame, List<Height>) {
+  source = Source.of("a", copy text.bytes)
+  file = GridFile(source, piece_size)
+  Frame { columns, rows, .. } = file.frame()
+  var heights = List.filled(columns * rows, Height(0)), buffer = Buffer()
+  for row in 0..rows {
+    file.read_row(row, rows, edit buffer, edit heights.chunk(row, columns))
+  }
+
+  (file.frame(), heights)
+}
+
 fn one_row(words: [Text], more_header: Str = "") -> Text {
   "ncols {words.size}\nnrows 1\nxllcorner 0\nyllcorner 0\ncellsize 1\n{more_header}\n{words.join(" ")}"
 }
 
-fn height(word: Str, more_header: Str = "") -> Height {
-  parse(one_row([word], more_header)).heights[0]
-}
+fn height(word: Str, more_header: Str = "") -> Height { parse(one_row([word], more_header)).1[0] }
 
 fn complaint(text: Str) -> Text {
-  _ = parse(text) catch e { return e.reason }
+  source = Source.of("a", copy text.bytes)
+  _ = GridFile.checked(source) catch BadGrid(e) { return e.message.trim_prefix("a: ") }
   "none"
 }
 
 test "a grid from Windows, placed by its corner cell's centre" {
   text = "\u{feff}NCOLS 2\r\nNROWS 2\r\nXLLCENTER 10.25\r\nYLLCENTER 20.25\r\nCELLSIZE 0.5\r\n 1 2.5\r\n-9999\t-3\r\n"
-  expect parse(text) == Grid {
-    frame: Frame { columns: 2, rows: 2, west: 10.0, north: 21.0, cell_size: 0.5 },
-    heights: [1000, 2500, missing, -3000],
-  }
+  expect parse(text)
+    == (
+      Frame { columns: 2, rows: 2, west: 10.0, north: 21.0, cell_size: 0.5 },
+      [1000, 2500, missing, -3000],
+    )
 }
 
 test height {
@@ -61,5 +74,20 @@ test "a wrong header is refused" {
 test "heights read back, wherever the text is cut" (first: Height, rest: List<Height>, cut: u8) {
   heights = [first] + rest
   words = heights.map(value => if value == missing { "-9999" } else { "{F64(value) / 1000.0}" })
-  expect parse(one_row(words), Int(cut) + 1).heights == heights
+  expect parse(one_row(words), Int(cut) + 1).1 == heights
+}
+
+test "a row needn't be a line" (columns: u8, cut: u8) {
+  heights = List.filled_by(3 * (Int(columns) + 1), i => Height(i * 1000))
+  var text = "ncols {heights.size / 3} nrows 3 xllcorner 0 yllcorner 0 cellsize 1"
+  for i in 0..heights.size {
+    text.add(if i % 7 == 3 { "\n{i}" } else { " {i}" })
+  }
+
+  expect parse(text, Int(cut) + 1).1 == heights
+}
+
+test "a header may be of any length" {
+  padding = " ".repeat(each(440..470))
+  expect parse(padding + one_row(["1", "-2"], "nodata_value -2")).1 == [1000, missing]
 }

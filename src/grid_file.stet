@@ -1,0 +1,184 @@
+// Reads a height map a few rows at a time, on any core, so that it's never all in memory.
+import cores
+import io
+import ./ascii_grid { Layout }
+import ./cells { Height }
+import ./grid { Frame }
+import ./words
+
+// The message names the file.
+pub data BadGrid { message: Text }
+
+// A pipe can only be read once, and in order, so its bytes are kept.
+type Bytes = on_disk(io.File) | in_memory(List<u8>)
+
+pub type Source { name: Text, bytes: Bytes }
+
+pub fn Source.of(name: Str, take bytes: List<u8>) -> Source {
+  Source { name, bytes: :in_memory(bytes) }
+}
+
+pub fn Source.open(name: Str, path: Path) -> Source {
+  file = io.open(path)
+  stat = file.stat()
+  if stat.kind is :file and stat.size > 0 { return Source { name, bytes: :on_disk(file) } }
+  Source.of(name, file.read_all())
+}
+
+// Fails if another program changes the file while `f` runs.
+pub fn Source.fail_if_changed<T: Owned, E>(self, f: fn() -> T fails E | io.Error) -> T {
+  match @bytes {
+    :on_disk(file) => file.fail_if_changed(f)
+    :in_memory(_) => f()
+  }
+}
+
+fn Source.size(self) -> Size {
+  match @bytes {
+    :on_disk(file) => file.size()
+    :in_memory(bytes) => bytes.size
+  }
+}
+
+fn Source.read(self, at: Size, edit into: [u8]) {
+  match @bytes {
+    :on_disk(file) => if file.read_at(at, edit into) < into.size { fail file.error(:changed) }
+    :in_memory(bytes) => into.copy_from(bytes[at..at + into.size])
+  }
+}
+
+fn Source.bytes_between(self, from: Size, to: Size) -> List<u8> {
+  var bytes = List.filled(to - from, u8(0))
+  @read(from, edit bytes)
+  bytes
+}
+
+fn Source.complaint(self, reason: Str) -> BadGrid { BadGrid { message: "{@name}: {reason}" } }
+
+fn Source.layout(self, size: Size) -> Layout {
+  var wanted = 512
+  loop {
+    start = @bytes_between(0, min(wanted, size))
+    layout = Layout.parse(start, is_whole: start.size == size) catch e { fail @complaint(e.reason) }
+    if layout is some(found) { return found }
+    wanted *= 4
+  }
+}
+
+// Finds each row by counting words, since a line needn't be a row. The count comes first, so that a
+// false header can't make anything allocate more than the file holds.
+fn Source.count_rows(self, layout: Layout, size: Size, piece_size: Size) -> List<Size> {
+  require piece_size > 0
+
+  // A piece has a word if it has the blank just before it.
+  places =
+    List.filled_by((size - layout.size).ceil_div(piece_size), k => layout.size + k * piece_size)
+  counts =
+    cores.map(places, at => words.count_words(@bytes_between(at, min(at + piece_size + 1, size))))
+  (columns, expected, found) =
+    (layout.frame.columns, layout.frame.columns * layout.frame.rows, counts.sum())
+  if found != expected {
+    fail @complaint("expected {expected} heights, but found {found}")
+  }
+
+  var pieces = List<(Size, Size)>(), before = 0
+  for k, count in counts {
+    to_next_row = (-before).floor_mod(columns)
+    if to_next_row < count { pieces.push((places[k], to_next_row)) }
+    before += count
+  }
+
+  starts = cores
+    .map(pieces, ((at, first)) => {
+      words.word_starts(@bytes_between(at, min(at + piece_size + 1, size)), first, columns)
+        .map(start => Size(at + start))
+    })
+    .flatten()
+
+  if starts.size != layout.frame.rows { fail @complaint("it changed while it was being read") }
+  starts
+}
+
+// `row_starts` says where each row's text starts, and then where the file ends.
+pub type GridFile { source: read Source, layout: Layout, row_starts: List<Size> }
+
+// This is about as much text as stays in a core's own cache.
+const read_size = 1 << 17
+
+pub fn GridFile.new(source: Source, piece_size: Size = read_size) -> GridFile {
+  size = source.size()
+  layout = source.layout(size)
+  var row_starts = source.count_rows(layout, size, piece_size)
+  row_starts.push(size)
+  GridFile { source, layout, row_starts }
+}
+
+pub fn GridFile.frame(self) -> Frame { @layout.frame }
+
+// The text that one core has read, from one place in a file up to another.
+pub type Buffer { bytes: List<u8>, from: Size, to: Size }
+
+pub fn Buffer.new() -> Buffer { Buffer { bytes: [], from: 0, to: 0 } }
+
+// Reads one row. It may read ahead as far as `end_row`.
+pub fn GridFile.read_row(
+  self,
+  row: Size,
+  end_row: Size,
+  edit buffer: Buffer,
+  edit heights: [Height],
+) {
+  require heights.size == @layout.frame.columns
+
+  (start, end) = (@row_starts[row], @row_starts[row + 1])
+  if start < buffer.from or end > buffer.to {
+    var last = row + 1
+    while last < end_row and @row_starts[last + 1] - start <= read_size { last += 1 }
+
+    // The system copies faster from a whole cache line.
+    (buffer.from, buffer.to) = (start - start % 64, @row_starts[last])
+    if buffer.bytes.size < buffer.to - buffer.from {
+      buffer.bytes = List.filled((buffer.to - buffer.from) * 17 / 16, u8(0))
+    }
+
+    @source.read(buffer.from, edit buffer.bytes[..buffer.to - buffer.from])
+  }
+
+  text = buffer.bytes[start - buffer.from..end - buffer.from]
+  var at: Size = 0
+  count = words.read_heights(text, edit at, @layout.no_data, edit heights)
+  if count < heights.size or words.skip_blanks(text, at) < text.size {
+    place = "row {row + 1}, column {count + 1}"
+    fail @source.complaint("{place}: expected nodata_value or a height from -9000 to 9000 metres")
+  }
+}
+
+// Fails at the first word of those rows that isn't a height.
+pub fn GridFile.check_rows(self, from_row: Size, to_row: Size) {
+  batch = (1 << 20).ceil_div(@layout.frame.columns)
+  firsts = List.filled_by((to_row - from_row).ceil_div(batch), k => from_row + k * batch)
+
+  // Failing inside the map could cancel an earlier batch, and so hide the first complaint.
+  complaints = cores.map(firsts, first => {
+    end_row = min(first + batch, to_row)
+    var buffer = Buffer(), heights = List.filled(@layout.frame.columns, Height(0))
+    for row in first..end_row {
+      @read_row(row, end_row, edit buffer, edit heights) catch BadGrid(complaint) {
+        return some(complaint)
+      }
+    }
+
+    none
+  })
+
+  for complaint in complaints {
+    if complaint is some(first) { fail first }
+  }
+}
+
+// Opens a grid, and reads all of it to find anything that's wrong.
+pub fn GridFile.checked(source: Source) -> GridFile {
+  file = GridFile(source)
+  file.check_rows(0, file.frame().rows)
+  file
+}
