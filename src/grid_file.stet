@@ -99,18 +99,69 @@ fn Source.count_rows(self, layout: Layout, size: Size, piece_size: Size) -> List
   starts
 }
 
+// A long line's end is first looked for within this many bytes of where it would be if the line
+// were as long as the last.
+const leeway = 512
+
+// Returns where the lines start whose line feeds are in a range. It may miss some, and it gives up
+// at one that's shorter than `shortest`.
+fn Source.line_starts(self, from: Size, to: Size, size: Size, shortest: Int) -> List<Size> {
+  var starts = List<Size>(), buffer = List.filled(32 * leeway, u8(0)), at = from, length = 0
+  while at < to {
+    is_hop = length > 8 * leeway and at + length - leeway < size
+    start = if is_hop { at + length - leeway } else { at }
+    edit text = buffer[..min(if is_hop { 2 * leeway } else { buffer.size }, size - start)]
+    @read(start, edit text)
+    var done = 0
+    length = 0
+    while text[done..].find('\n') is some(skipped) {
+      done += skipped + 1
+      if starts.last() is some(last) { length = start + done - last }
+      if start + done > to or 0 < length < shortest { return starts }
+      starts.push(start + done)
+    }
+
+    if done > 0 { at = start + done } else if not is_hop { at += text.size }
+  }
+
+  starts
+}
+
+// Guesses that each line is a row, which takes very little reading. Every byte after the header is
+// in one of the rows, so if the guess is wrong, `read_row` fails on at least one of them.
+fn Source.guess_rows(self, layout: Layout, size: Size) -> List<Size>? {
+  Frame { columns, rows, .. } = layout.frame
+  body = size - layout.size
+  if body / 2 < columns * rows { return none }
+  part_size = max(body.ceil_div(8), 1 << 20)
+  firsts = List.filled_by(body.ceil_div(part_size), k => layout.size + k * part_size)
+  var starts = cores
+    .map(firsts, from => @line_starts(from, min(from + part_size, size), size, 2 * columns))
+    .flatten()
+  if starts.size < rows { return none }
+  starts.truncate(rows)
+  starts[0] = layout.size
+  starts
+}
+
 // `row_starts` says where each row's text starts, and then where the file ends.
 pub type GridFile { source: read Source, layout: Layout, row_starts: List<Size> }
 
 // This is about as much text as stays in a core's own cache.
 const read_size = 1 << 17
 
-pub fn GridFile.new(source: Source, piece_size: Size = read_size) -> GridFile {
+// Its rows are only known to be the right ones once all of them have been read without a failure.
+pub fn GridFile.new(source: Source) -> GridFile {
   size = source.size()
   layout = source.layout(size)
-  var row_starts = source.count_rows(layout, size, piece_size)
-  row_starts.push(size)
-  GridFile { source, layout, row_starts }
+  starts = source.guess_rows(layout, size) else source.count_rows(layout, size, read_size)
+  GridFile { source, layout, row_starts: starts + [size] }
+}
+
+fn GridFile.counted(source: Source, piece_size: Size) -> GridFile {
+  size = source.size()
+  layout = source.layout(size)
+  GridFile { source, layout, row_starts: source.count_rows(layout, size, piece_size) + [size] }
 }
 
 pub fn GridFile.frame(self) -> Frame { @layout.frame }
@@ -176,9 +227,9 @@ pub fn GridFile.check_rows(self, from_row: Size, to_row: Size) {
   }
 }
 
-// Opens a grid, and reads all of it to find anything that's wrong.
+// Opens a grid without guessing, and reads all of it to find anything that's wrong.
 pub fn GridFile.checked(source: Source) -> GridFile {
-  file = GridFile(source)
+  file = GridFile.counted(source, read_size)
   file.check_rows(0, file.frame().rows)
   file
 }

@@ -1,9 +1,10 @@
+import random
 import ./cells { missing }
 
 // Reads every row, and looks for the rows in pieces of that size.
 fn parse(text: Str, piece_size: Size = 1000) -> (Frame, List<Height>) {
   source = Source.of("a", copy text.bytes)
-  file = GridFile(source, piece_size)
+  file = GridFile.counted(source, piece_size)
   Frame { columns, rows, .. } = file.frame()
   var heights = List.filled(columns * rows, Height(0)), buffer = Buffer()
   for row in 0..rows {
@@ -90,4 +91,17 @@ test "a row needn't be a line" (columns: u8, cut: u8) {
 test "a header may be of any length" {
   padding = " ".repeat(each(440..470))
   expect parse(padding + one_row(["1", "-2"], "nodata_value -2")).1 == [1000, missing]
+}
+
+test "long lines are found, whether or not they're as long as the last" (seed: u64) {
+  var rng = random.new(seed), expected = List<Size>()
+  var text = "ncols 2 nrows 12 xllcorner 0 yllcorner 0 cellsize 1"
+  for row in 0..12 {
+    expected.push(if row == 0 { text.size } else { text.size + 2 })
+    text.add("\r\n1{" ".repeat([9000, 9000, 9300, 12_000][rng.below(4)])}2")
+  }
+
+  text.add(["", "\n", "\n\n\n"][rng.below(3)])
+  source = Source.of("a", text.into_bytes())
+  expect source.guess_rows(source.layout(source.size()), source.size()) == expected
 }

@@ -85,8 +85,8 @@ fn compare_once(
   }))
 }
 
-// The first try reads the two maps side by side, and fails at whatever it happens to meet first.
-// The second checks each in turn, so the same files always get the same complaint.
+// The first try guesses where the rows are, and fails at whatever it happens to meet first. The
+// second checks each map in turn, so the same files always get the same complaint.
 fn compare(town: Town, options: Options) -> Findings {
   before = Source.open(options.before.text(), options.before.path())
   after = Source.open(options.after.text(), options.after.path()) catch e {

@@ -178,3 +178,14 @@ test "the old map's mistakes come before the new one's" with scenarios {
     )
   })
 }
+
+test "lines that only look like rows change nothing" with scenarios {
+  in_village(() => {
+    change_file(
+      "after.asc",
+      "12\n   14    15    15",
+      each("\n12 14 15 15", "12 14\n15 15", "12 14 15 15"),
+    )
+    expect run_command(command) == CommandResult { stdout: contents("report.txt") }
+  })
+}
