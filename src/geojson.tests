@@ -55,3 +55,35 @@ test "a street with no length, or a width that's wrong, is refused" {
     ..,
   }
 }
+
+test "a short number is read as any other is" (whole: u32, fraction: u32, places: u8) {
+  written = "{whole}.{"{fraction}".pad_start(places % 12, '0')}"
+  expect short_number(written) == if written.size <= 15 { written.to_float() } else { none }
+  expect short_number("{whole}") == F64(whole)
+}
+
+fn feature(properties: Str) -> Text {
+  """
+    \{"properties":{properties},"geometry":\{"type":"Polygon","coordinates":{square}}}
+    """
+}
+
+fn outcome(text: Str, piece_size: Size) -> Text {
+  found = outlines(text, piece_size) catch e { return "{e}" }
+  "{found}"
+}
+
+test "a collection that's read in pieces has the same shapes, or the same complaint" {
+  plain = feature("null")
+  odd = each(plain, feature(`{"name":"}, {"}`), feature(`{"a":[{},{}]}`), "\{}", "{plain},")
+  opening = each("", `"crs":[{},{}],`, `"type":1,`)
+  ending = each("", `,"type":1`, `,"features":[]`, `,"more":[{},{}]`)
+  text = "\{{opening}\"features\":[{plain}, {odd},\n{plain},{plain}]{ending}}"
+  for piece_size in [1, 150] { expect outcome(text, piece_size) == outcome(text, text.size) }
+}
+
+test "an ordinary collection is read in pieces" {
+  text = "\{\"features\":[{feature("null")}, {feature("null")}],\"type\":1}"
+  pieces = cut_between_features(text, 1)
+  expect (pieces.size, read_pieces(pieces, outline_of).size) == (2, 2)
+}
