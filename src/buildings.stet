@@ -1,8 +1,6 @@
 // Judges each building by the cells inside its outline, and ranks them.
 import ./cells { Tally }
 import ./footprints { Footprint }
-import ./grid { Point }
-import ./outline { Outline }
 
 pub type Percent = Int where 1 <= it <= 100
 
@@ -16,7 +14,7 @@ pub table Status | text: Str {
   intact         | "intact"
 }
 
-pub data Building { name: Text, place: Point, cell_count: Int, tally: Tally, status: Status }
+pub data Building { cell_count: Int, tally: Tally, status: Status }
 
 fn status_of(tally: Tally, cell_count: Int, min_coverage: Percent) -> Status {
   if tally.seen == 0 or i128(tally.seen) * 100 < i128(cell_count) * min_coverage { return :unseen }
@@ -24,7 +22,7 @@ fn status_of(tally: Tally, cell_count: Int, min_coverage: Percent) -> Status {
   if tally.lost > 0 or tally.gained > 0 { :damaged } else { :intact }
 }
 
-pub fn assess(outline: Outline, footprint: Footprint, min_coverage: Percent) -> Building {
+pub fn assess(footprint: Footprint, min_coverage: Percent) -> Building {
   claim (result.status is :unseen)
     == (result.tally.seen == 0 or result.tally.seen * 100 < result.cell_count * min_coverage)
 
@@ -40,7 +38,7 @@ pub fn assess(outline: Outline, footprint: Footprint, min_coverage: Percent) -> 
 
   Footprint { tally, cell_count } = footprint
   status = status_of(tally, cell_count, min_coverage)
-  Building { name: outline.name, place: outline.middle(), cell_count, tally, status }
+  Building { cell_count, tally, status }
 }
 
 // It's rounded down, so that an unseen building never seems to meet the minimum.
@@ -48,25 +46,27 @@ pub fn Building.percent_seen(self) -> Int {
   if @cell_count == 0 { 0 } else { @tally.seen * 100 / @cell_count }
 }
 
-spec fn is_listed(building: Building, list: [Building]) -> Bool {
-  any listed in list { identical(listed, building) }
-}
-
-// An unseen building is ranked too, by what it was seen to lose.
-pub fn rank(buildings: [Building]) -> List<Building> {
-  claim every building in buildings {
-    if building.tally.lost > 0 { is_listed(building, result) }
+// Returns positions in the list. An unseen building is ranked too, by what it was seen to lose.
+pub fn rank(buildings: [Building]) -> List<Int> {
+  claim every i in result { 0 <= i < buildings.size }
+  claim every i in 0..buildings.size {
+    if buildings[i].tally.lost > 0 { result.has(i) }
   }
 
-  claim every i in 1..result.size { result[i - 1].tally.lost >= result[i].tally.lost }
+  claim every k in 1..result.size {
+    buildings[result[k - 1]].tally.lost >= buildings[result[k]].tally.lost
+  }
 
-  buildings
-    .filter(building => building.tally.lost > 0 or building.tally.gained > 0)
-    .sorted_by(building => (-building.tally.lost, -building.tally.gained))
+  positions(buildings)
+    .filter(i => buildings[i].tally.lost > 0 or buildings[i].tally.gained > 0)
+    .sorted_by(i => (-buildings[i].tally.lost, -buildings[i].tally.gained))
 }
 
-pub fn with_status(buildings: [Building], status: Status) -> List<Building> {
-  claim every building in buildings { is_listed(building, result) == (building.status == status) }
+// Returns positions in the list.
+pub fn with_status(buildings: [Building], status: Status) -> List<Int> {
+  claim every i in 0..buildings.size { result.has(i) == (buildings[i].status == status) }
 
-  buildings.filter(building => building.status == status)
+  positions(buildings).filter(i => buildings[i].status == status)
 }
+
+fn positions(buildings: [Building]) -> List<Int> { List.filled_by(buildings.size, i => i) }

@@ -4,14 +4,14 @@ import ./sketch { box }
 import ./surveys { Surveys }
 
 // Judges the first `length` metres of a row of cells that were all 9 m high.
-fn building(after: [Height], length: F64 = 5.0, name: Str = "a") -> Building {
+fn building(after: [Height], length: F64 = 5.0) -> Building {
   frame = sketch.frame_of(after.size, 1)
   old_map = sketch.grid_text(frame, List.filled(after.size, Height(9000)))
   new_map = sketch.grid_text(frame, after)
   maps = Surveys(GridFile(old_map), GridFile(new_map))
-  outline = box(name, 0.0, 0.0, length, 1.0)
+  outline = box("a", 0.0, 0.0, length, 1.0)
   (_, footprints) = maps.classify(Calibration { offset: 0, tolerance: 500 }, [outline])
-  assess(outline, footprints[0], 80)
+  assess(footprints[0], 80)
 }
 
 test "the status follows what was lost" {
@@ -45,14 +45,15 @@ test "a building that's too small to have a cell is unseen" {
 
 test "ties are ranked by gained volume, and then stay in order" {
   town = [
-    building([9000, 9000], 2.0, "intact"),
-    building([9000, 9900], 2.0, "buried"),
-    building([8000, 9000], 2.0, "b"),
-    building([9000, 8000], 2.0, "a"),
-    building([8000, 9900], 2.0, "heaped"),
-    building([0, missing], 2.0, "glimpsed"),
+    ("intact", building([9000, 9000], 2.0)),
+    ("buried", building([9000, 9900], 2.0)),
+    ("b", building([8000, 9000], 2.0)),
+    ("a", building([9000, 8000], 2.0)),
+    ("heaped", building([8000, 9900], 2.0)),
+    ("glimpsed", building([0, missing], 2.0)),
   ]
 
-  expect rank(town).map(each => each.name) == ["glimpsed", "heaped", "b", "a", "buried"]
+  expect rank(town.map(each => each.1)).map(i => town[i].0)
+    == ["glimpsed", "heaped", "b", "a", "buried"]
   expect rank([]).is_empty()
 }

@@ -11,12 +11,14 @@ import ./surveys { Patch, Surveys }
 // What the planners drew.
 pub data Town { stable_ground: List<Outline>, buildings: List<Outline>, streets: List<Street> }
 
-// The patches, buildings and passages are in the same order as the town's.
+// The patches, buildings and passages are in the same order as the town's, and the ranking has
+// positions in that order.
 pub data Findings {
   map: ClassMap,
   calibration: Calibration,
   patches: List<Patch>,
   buildings: List<Building>,
+  ranking: List<Int>,
   passages: List<Passage>,
   blind_spots: List<BlindSpot>,
 }
@@ -25,17 +27,14 @@ pub fn compare(maps: Surveys, town: Town, tolerance: Tolerance, min_coverage: Pe
   patches = maps.measure_patches(town.stable_ground)
   calibration = Calibration { offset: surveys.common_offset(patches, tolerance), tolerance }
   (map, footprints) = maps.classify(calibration, town.buildings)
-  passages = parallel.map(town.streets, street => street.assess(map))
-  spots = blind_spots.find(map)
-  Findings {
-    map,
-    calibration,
-    patches,
-    passages,
-    blind_spots: spots,
-    buildings: parallel.filled_by(
-      footprints.size,
-      i => buildings.assess(town.buildings[i], footprints[i], min_coverage),
-    ),
-  }
+  (passages, (judged, ranking, spots)) = parallel.both_complete(
+    () => parallel.map(town.streets, street => street.assess(map)),
+    () => {
+      judged = footprints.map(footprint => buildings.assess(footprint, min_coverage))
+      ranking = buildings.rank(judged)
+      (judged, ranking, blind_spots.find(map))
+    },
+  )
+
+  Findings { map, calibration, patches, buildings: judged, ranking, passages, blind_spots: spots }
 }

@@ -148,7 +148,8 @@ fn run(options: Options) {
     }
   }
 
-  io.with_stdout(add => add(report.text(found, options.vehicles, options.min_area))) catch e {
+  pieces = report.pieces(found, town, options.vehicles, options.min_area)
+  io.with_stdout(add => for piece in pieces { add(piece) }) catch e {
     fail Failure { problem: :lost_output, message: "the report is incomplete: {e.unquoted()}" }
   }
 

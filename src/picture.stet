@@ -1,7 +1,6 @@
 // The findings as an SVG map, with north at the top.
 import markup
 import printf
-import ./buildings
 import ./cells { Class }
 import ./findings { Findings, Town }
 import ./class_map { ClassMap }
@@ -73,8 +72,8 @@ pub fn svg(found: Findings, town: Town, vehicles: [Vehicle]) -> Text {
     layers.push(shape("buildings {found.buildings[i].status.name}", outline.name, path))
   }
 
-  for i, building in buildings.rank(found.buildings).first_items(ranks_shown) {
-    (x, y) = pixel(building.place, frame)
+  for i, building in found.ranking.first_items(ranks_shown) {
+    (x, y) = pixel(town.buildings[building].middle(), frame)
     layers.push("<text class='rank' x='{x}' y='{y}'>{i + 1}</text>\n")
   }
 

@@ -1,52 +1,52 @@
 // The findings as text for a terminal.
 import unicode { Align }
-import ./buildings { Building }
-import ./findings { Findings }
+import ./buildings { Status }
+import ./findings { Findings, Town }
 import ./grid { Point }
 import ./streets { Access, Passage, Vehicle }
+import ./tables { Cells }
 
 fn metres(millimetres: Int) -> Text { "{F64(millimetres) / 1000.0} m" }
 
 fn position(place: Point) -> Text { "{place.x.to_fixed(0)},{place.y.to_fixed(0)}" }
 
-fn section(title: Str, columns: [(Str, Align)], rows: [List<Text>]) -> Text {
-  if rows.is_empty() { return "{title}: none\n" }
-  var lines: List<List<Text>> = [columns.map(column => "{column.0}")]
-  lines.extend(rows)
-  "{title}: {rows.size}\n{unicode.format_table(lines, columns.map(column => column.1))}"
+// The text is kept in pieces, since joining them would only take time.
+type Report { pieces: List<List<u8>> }
+
+fn Report.add(edit self, text: Str) { @pieces.push(copy text.bytes) }
+
+fn Report.add_table(
+  edit self,
+  title: Str,
+  columns: [(Str, Align)],
+  row_count: Size,
+  fill: pure fn(Int, edit Cells),
+) {
+  if row_count == 0 {
+    @add("\n{title}: none\n")
+  } else {
+    @add("\n{title}: {row_count}\n")
+    @pieces.append(tables.format(columns, row_count, fill))
+  }
 }
 
-fn calibration_section(found: Findings) -> Text {
+fn Report.add_calibration(edit self, found: Findings) {
   (offset, tolerance) = (found.calibration.offset, found.calibration.tolerance)
-  var rows = List<List<Text>>()
-  for patch in found.patches {
-    if patch.agrees_with(offset, tolerance) { continue }
-    rows.push([patch.name, patch.offset.map(own => metres(own)) else "unseen"])
-  }
-
-  summary = """
-    Offset removed: {metres(offset)} (stable patches that agree: {found.patches.size - rows.size} of {found.patches.size})
+  doubtful = found.patches.filter(patch => not patch.agrees_with(offset, tolerance))
+  @add("""
+    Offset removed: {metres(offset)} (stable patches that agree: {found.patches.size - doubtful.size} of {found.patches.size})
     Combined survey error: {metres(tolerance)}
 
-    """
-  if rows.is_empty() { return summary }
-  "{summary}\n" + section("Stable patches to check", [("Patch", :left), ("Offset", :right)], rows)
+    """)
+  if doubtful.is_empty() { return }
+  columns: List<(Str, Align)> = [("Patch", :left), ("Offset", :right)]
+  @add_table("Stable patches to check", columns, doubtful.size, (i, edit row) => {
+    row.add(doubtful[i].name)
+    row.add(doubtful[i].offset.map(own => metres(own)) else "unseen")
+  })
 }
 
-fn ranking_section(found: Findings) -> Text {
-  var rows = List<List<Text>>()
-  for i, building in buildings.rank(found.buildings) {
-    rows.push([
-      "{i + 1}",
-      building.name,
-      building.status.text,
-      "{found.map.frame.cubic_metres(building.tally.lost)}",
-      "{found.map.frame.cubic_metres(building.tally.gained)}",
-      "{building.percent_seen()}%",
-      position(building.place),
-    ])
-  }
-
+fn Report.add_ranking(edit self, found: Findings, town: Town) {
   columns: List<(Str, Align)> = [
     ("Rank", :right),
     ("Building", :left),
@@ -56,16 +56,26 @@ fn ranking_section(found: Findings) -> Text {
     ("Seen", :right),
     ("At", :left),
   ]
-  section("Buildings by lost volume", columns, rows)
+  @add_table("Buildings by lost volume", columns, found.ranking.size, (i, edit row) => {
+    (building, outline) = (found.buildings[found.ranking[i]], town.buildings[found.ranking[i]])
+    row.add("{i + 1}")
+    row.add(outline.name)
+    row.add(building.status.text)
+    row.add("{found.map.frame.cubic_metres(building.tally.lost)}")
+    row.add("{found.map.frame.cubic_metres(building.tally.gained)}")
+    row.add("{building.percent_seen()}%")
+    row.add(position(outline.middle()))
+  })
 }
 
-fn building_section(title: Str, listed: [Building]) -> Text {
-  var rows = List<List<Text>>()
-  for building in listed {
-    rows.push([building.name, "{building.percent_seen()}%", position(building.place)])
-  }
-
-  section(title, [("Building", :left), ("Seen", :right), ("At", :left)], rows)
+fn Report.add_buildings(edit self, title: Str, status: Status, found: Findings, town: Town) {
+  listed = buildings.with_status(found.buildings, status)
+  columns: List<(Str, Align)> = [("Building", :left), ("Seen", :right), ("At", :left)]
+  @add_table(title, columns, listed.size, (i, edit row) => {
+    row.add(town.buildings[listed[i]].name)
+    row.add("{found.buildings[listed[i]].percent_seen()}%")
+    row.add(position(town.buildings[listed[i]].middle()))
+  })
 }
 
 fn vehicles_with(access: Access, passage: Passage, vehicles: [Vehicle]) -> Text {
@@ -73,29 +83,27 @@ fn vehicles_with(access: Access, passage: Passage, vehicles: [Vehicle]) -> Text 
   if names.is_empty() { "-" } else { names.join(", ") }
 }
 
-fn street_row(passage: Passage, place: Point?, vehicles: [Vehicle]) -> List<Text> {
+fn add_street(edit row: Cells, passage: Passage, place: Point?, vehicles: [Vehicle]) {
   var width = metres(passage.at_most)
   if passage.at_least < passage.at_most { width = "{metres(passage.at_least)} to {width}" }
-  [
-    passage.name,
-    width,
-    vehicles_with(:too_narrow, passage, vehicles),
-    vehicles_with(:unseen, passage, vehicles),
-    vehicles_with(:open, passage, vehicles),
-    place.map(position) else "off the map",
-  ]
-}
-
-fn street_sections(passages: [Passage], vehicles: [Vehicle]) -> Text {
-  var narrow = List<List<Text>>(), unseen = List<List<Text>>()
-  for passage in passages.sorted_by(each => (each.at_most, each.at_least)) {
-    match passage.worst_access(vehicles) {
-      :too_narrow => narrow.push(street_row(passage, passage.pinch, vehicles))
-      :unseen => unseen.push(street_row(passage, passage.doubt, vehicles))
-      :open => {}
-    }
+  row.add(passage.name)
+  row.add(width)
+  for access in [Access.too_narrow, :unseen, :open] {
+    row.add(vehicles_with(access, passage, vehicles))
   }
 
+  row.add(place.map(position) else "off the map")
+}
+
+fn streets_with(access: Access, passages: [Passage], vehicles: [Vehicle]) -> List<Passage> {
+  passages
+    .filter(passage => passage.worst_access(vehicles) == access)
+    .sorted_by(passage => (passage.at_most, passage.at_least))
+}
+
+fn Report.add_streets(edit self, passages: [Passage], vehicles: [Vehicle]) {
+  narrow = streets_with(:too_narrow, passages, vehicles)
+  unseen = streets_with(:unseen, passages, vehicles)
   columns: List<(Str, Align)> = [
     ("Street", :left),
     ("Width left", :right),
@@ -104,39 +112,41 @@ fn street_sections(passages: [Passage], vehicles: [Vehicle]) -> Text {
     ("Open to", :left),
     ("Near", :left),
   ]
-  sections = [
-    section("Streets too narrow", columns, narrow),
-    section("Unseen streets", columns, unseen),
-    "Streets open to every vehicle: {passages.size - narrow.size - unseen.size} of {passages.size}\n",
-  ]
-  sections.join("\n")
+  @add_table("Streets too narrow", columns, narrow.size, (i, edit row) => {
+    add_street(edit row, narrow[i], narrow[i].pinch, vehicles)
+  })
+
+  @add_table("Unseen streets", columns, unseen.size, (i, edit row) => {
+    add_street(edit row, unseen[i], unseen[i].doubt, vehicles)
+  })
+
+  @add(
+    "\nStreets open to every vehicle: {passages.size - narrow.size - unseen.size} of {passages.size}\n"
+  )
 }
 
-fn area_section(found: Findings, min_area: Int) -> Text {
-  frame = found.map.frame
-  var rows = List<List<Text>>()
-  for spot in found.blind_spots {
-    area = frame.square_metres(spot.cell_count)
-    if area < min_area { break }
-    south_west = frame.to_ground(Point { x: F64(spot.left), y: F64(spot.bottom) })
-    north_east = frame.to_ground(Point { x: F64(spot.right), y: F64(spot.top) })
-    rows.push(["{area}", position(south_west), position(north_east)])
-  }
-
-  unseen = frame.square_metres(found.blind_spots.sum(spot => spot.cell_count))
+fn Report.add_areas(edit self, found: Findings, min_area: Int) {
+  (frame, spots) = (found.map.frame, found.blind_spots)
+  count = spots.partition_point(spot => frame.square_metres(spot.cell_count) >= min_area)
   columns: List<(Str, Align)> = [("Area m2", :right), ("South-west", :left), ("North-east", :left)]
-  section("Unseen areas of {min_area} m2 or more", columns, rows)
-    + "\nUnseen in all: {unseen} of {frame.square_metres(frame.columns * frame.rows)} m2\n"
+  @add_table("Unseen areas of {min_area} m2 or more", columns, count, (i, edit row) => {
+    spot = spots[i]
+    row.add("{frame.square_metres(spot.cell_count)}")
+    row.add(position(frame.to_ground(Point { x: F64(spot.left), y: F64(spot.bottom) })))
+    row.add(position(frame.to_ground(Point { x: F64(spot.right), y: F64(spot.top) })))
+  })
+
+  unseen = frame.square_metres(spots.sum(spot => spot.cell_count))
+  @add("\nUnseen in all: {unseen} of {frame.square_metres(frame.columns * frame.rows)} m2\n")
 }
 
-pub fn text(found: Findings, vehicles: [Vehicle], min_area: Int) -> Text {
-  sections = [
-    calibration_section(found),
-    ranking_section(found),
-    building_section("Unseen buildings", buildings.with_status(found.buildings, :unseen)),
-    street_sections(found.passages, vehicles),
-    area_section(found, min_area),
-    building_section("Intact buildings", buildings.with_status(found.buildings, :intact)),
-  ]
-  sections.join("\n")
+pub fn pieces(found: Findings, town: Town, vehicles: [Vehicle], min_area: Int) -> List<List<u8>> {
+  var report = Report { pieces: [] }
+  report.add_calibration(found)
+  report.add_ranking(found, town)
+  report.add_buildings("Unseen buildings", :unseen, found, town)
+  report.add_streets(found.passages, vehicles)
+  report.add_areas(found, min_area)
+  report.add_buildings("Intact buildings", :intact, found, town)
+  take report.pieces
 }
