@@ -1,6 +1,7 @@
 // Esri ASCII grids: a header of names and numbers, and then the heights in metres, north row first.
 import ./class_map { ClassMap }
 import ./grid { CellSize, Frame, Span, max_coordinate }
+import ./pieces
 import ./words { NoData, next_word }
 
 pub data Malformed { reason: Text }
@@ -74,8 +75,10 @@ pub fn Layout.parse(start: [u8], is_whole: Bool) -> Layout? {
   }
 }
 
+const piece_size = 1 << 18
+
 // Writes each class as its number: 0 is unchanged, 1 fallen, 2 buried and 3 unknown.
-pub fn of_classes(map: ClassMap) -> List<u8> {
+pub fn write_classes<E>(map: ClassMap, add: nonblocking fn([u8]) fails E) fails E {
   Frame { columns, rows, west, north, cell_size } = map.frame
   header = """
     ncols {columns}
@@ -86,16 +89,16 @@ pub fn of_classes(map: ClassMap) -> List<u8> {
 
     """
 
-  var text = copy header.bytes
-  text.grow_by(2 * columns * rows, ' ')
-  text[header.size..].parallel_chunks(2 * columns, (start, edit line) => {
-    for column in 0..columns { line[2 * column] = '0' }
-    map.each_run(Span { row: start / line.size, from: 0, to: columns }, (from, to, class) => {
-      for column in from..to { line[2 * column] = '0' + u8(Int(class)) }
-    })
-
-    line[line.size - 1] = '\n'
+  add(header)
+  unchanged = "0 ".repeat(columns - 1) + "0\n"
+  step = piece_size.ceil_div(unchanged.size)
+  pieces.write(rows.ceil_div(step), add, (number, edit text) => {
+    for row in number * step..min((number + 1) * step, rows) {
+      text.extend(unchanged)
+      edit line = text[text.size - unchanged.size..]
+      map.each_run(Span { row, from: 0, to: columns }, (from, to, class) => {
+        for column in from..to { line[2 * column] = '0' + u8(Int(class)) }
+      })
+    }
   })
-
-  text
 }

@@ -1,6 +1,5 @@
 // The class of every cell. Few cells differ from the one before, so only those are stored.
 import masks
-import parallel
 import cpu/simd512
 import ./cells { Class }
 import ./grid { Frame, Span }
@@ -106,20 +105,35 @@ pub inline fn ClassMap.each_run(self, span: Span, f: fn(Int, Int, Class)) {
   if to < span.to { f(to, span.to, :unknown) }
 }
 
-// Returns one band's cells of a class that isn't unchanged, as the longest spans possible, in
-// order.
-pub fn ClassMap.runs_in_band(self, number: Int, wanted: Class) -> List<Span> {
+// Calls `f` with one band's cells of a class, as the longest spans possible, in order.
+pub inline fn ClassMap.each_run_in_band(self, number: Int, wanted: Class, f: fn(Span)) {
   (top, bottom) = band_rows(@frame, number)
-  var runs = List<Span>()
+  (band, strips) = (@bands[number], @frame.columns.ceil_div(strip_size))
+  var is_open = wanted is :unchanged, edges = List<Int>()
   for row in top..bottom {
-    @each_run(Span { row, from: 0, to: @frame.columns }, (from, to, class) => {
-      if class == wanted { runs.push(Span { row, from, to }) }
-    })
-  }
+    starts = band.starts[(row - top) * strips..]
+    edges.grow_to(starts[strips] - starts[0] + 2, 0)
 
-  runs
+    // Every change is written, and only those that start or end a run are kept, to save a branch.
+    edges[0] = 0
+    var count = Int(is_open)
+    for strip in 0..strips {
+      for change in band.changes[starts[strip]..starts[strip + 1]] {
+        is_wanted = change & 3 == Int(wanted)
+        edges[count] = strip * strip_size + change / 4
+        (count, is_open) = (count + Int(is_open != is_wanted), is_wanted)
+      }
+    }
+
+    edges[count] = @frame.columns
+    for k in 0..count by 2 {
+      if edges[k] < edges[k + 1] { f(Span { row, from: edges[k], to: edges[k + 1] }) }
+    }
+  }
 }
 
 pub fn ClassMap.runs(self, class: Class) -> List<Span> {
-  parallel.filled_by(@bands.size, number => @runs_in_band(number, class)).flatten()
+  var runs = List<Span>()
+  for number in 0..@bands.size { @each_run_in_band(number, class, run => runs.push(run)) }
+  runs
 }

@@ -1,5 +1,6 @@
 // The command line and the files. Only grid_file.stet also uses those, to read the height maps.
 import cli
+import file_changes
 import io
 import system
 import ./ascii_grid
@@ -120,8 +121,38 @@ fn check_output(output: cli.File, options: Options) {
   }
 }
 
-fn save(file: cli.File, bytes: [u8]) {
-  io.save(file.path(), bytes) catch e {
+// The system writes fastest in whole blocks of this size, and a Writer writes once it has as much.
+const block_size = 1 << 18
+
+fn add_in_blocks(edit out: file_changes.Writer, text: [u8]) {
+  var rest = text
+  while not rest.is_empty() {
+    part = rest.first_items(block_size - out.position() % block_size)
+    out.add(part)
+    rest = rest[part.size..]
+  }
+}
+
+type Output = map(read Town, [Vehicle]) | classes
+
+fn Output.write<E>(self, found: Findings, add: nonblocking fn([u8]) fails E) fails E {
+  match self {
+    :map(town, vehicles) => picture.write_svg(found, town, vehicles, add)
+    :classes => ascii_grid.write_classes(found.map, add)
+  }
+}
+
+fn save(file: cli.File, output: Output, found: Findings) {
+  {
+    file_changes.save_by_writer(file.path(), out => {
+      output.write(found, text => add_in_blocks(edit out, text))
+    }) catch io.Error { reason: :invalid, .. } {
+      // A device can only be saved to in one piece.
+      var whole = List<u8>()
+      output.write(found, text => whole.extend(text))
+      io.save(file.path(), whole)
+    }
+  } catch e {
     fail Failure { problem: :lost_output, message: "{e.unquoted()}" }
   }
 }
@@ -153,8 +184,8 @@ fn run(options: Options) {
     fail Failure { problem: :lost_output, message: "the report is incomplete: {e.unquoted()}" }
   }
 
-  if options.map is some(file) { save(file, picture.svg(found, town, options.vehicles)) }
-  if options.classes is some(file) { save(file, ascii_grid.of_classes(found.map)) }
+  if options.map is some(file) { save(file, :map(town, options.vehicles), found) }
+  if options.classes is some(file) { save(file, :classes, found) }
 }
 
 fn main() -> u8 {

@@ -189,3 +189,14 @@ test "lines that only look like rows change nothing" with scenarios {
     expect run_command(command) == CommandResult { stdout: contents("report.txt") }
   })
 }
+
+test "the classes are only saved if the map was, but not the other way round" with scenarios {
+  in_village(() => {
+    expect run_command("{command} --map nowhere/map.svg --classes saved.asc").exit_code == 3
+    expect read_file("saved.asc") is none
+    expect run_command("{command} --map map.svg --classes nowhere/saved.asc").exit_code == 3
+    expect contents("map.svg").ends_with("</svg>\n")
+    expect run_command("{command} --map same --classes same").exit_code == 0
+    expect contents("same") == contents("classes.asc")
+  })
+}

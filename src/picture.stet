@@ -4,7 +4,8 @@ import printf
 import ./cells { Class }
 import ./findings { Findings, Town }
 import ./class_map { ClassMap }
-import ./grid { Frame, Point }
+import ./grid { Frame, Point, Span }
+import ./pieces
 import ./streets { Vehicle }
 
 // The map's longer side, in pixels.
@@ -17,23 +18,110 @@ const style: Html = embed "picture-style.html"
 
 fn scale(frame: Frame) -> F64 { side / F64(max(frame.columns, frame.rows)) }
 
-fn pixel(place: Point, frame: Frame) -> (Text, Text) {
+fn pixel(place: Point, frame: Frame) -> Point {
   position = frame.to_cells(place)
-  ((position.x * scale(frame)).to_fixed(2), (position.y * scale(frame)).to_fixed(2))
+  Point { x: position.x * scale(frame), y: position.y * scale(frame) }
 }
 
-fn path_through(line: [Point], frame: Frame) -> Text {
-  "M" + line.map(place => pixel(place, frame)).map(((x, y)) => "{x} {y}").join("L")
+// Adds `value.to_fixed(2)`, which is only needed off the picture or very near a tie.
+inline fn add_coordinate(edit text: Text, value: F64) {
+  nearest = (value * 100.0 + 0.5).floor()
+  if 0.0 < value <= side and (value * 100.0 - nearest).abs() < 0.4999 {
+    hundredths = grid.whole(nearest)
+    text.add("{hundredths / 100}.")
+    text.push('0' + u8(hundredths / 10 % 10))
+    text.push('0' + u8(hundredths % 10))
+  } else {
+    text.add(value.to_fixed(2))
+  }
+}
+
+simd fn add_line(edit path: Text, line: [Point], frame: Frame) {
+  path.reserve(16 * line.size)
+  for i, place in line {
+    Point { x, y } = pixel(place, frame)
+    path.push(if i == 0 { 'M' } else { 'L' })
+    add_coordinate(edit path, x)
+    path.push(' ')
+    add_coordinate(edit path, y)
+  }
 }
 
 fn shape(class: Str, name: Str, path: Str) -> Html {
   "<path class='{class}' d='{path}'><title>{printf.replace_control_chars(name)}</title></path>\n"
 }
 
-fn cell_layer(map: ClassMap, class: Class) -> Html {
+const four_digits: List<u32> = List.filled_by(10_000, n => n.zero_pad(4).bytes.load_le32(0))
+
+// Writes a number and the byte after it, and returns where they end. It may write up to eight
+// bytes.
+inline fn put_number(edit text: [u8], at: Size, number: Size, after: u8) -> Size {
+  var end = at
+  if 0 < number < 100_000_000 {
+    digits = u64(four_digits[number / 10_000]) | (u64(four_digits[number % 10_000]) << 32)
+    zeros = (digits & 0x0f0f_0f0f_0f0f_0f0f).trailing_zeros() / 8
+    text.store_le64(at, digits >> (8 * zeros))
+    end += 8 - zeros
+  } else {
+    written = "{number}"
+    end += written.size
+    text[at..end].copy_from(written)
+  }
+
+  text[end] = after
+  end + 1
+}
+
+// A row or a column has at most ten digits.
+const longest_run = 48
+
+inline fn put_run(edit text: [u8], at: Size, run: Span) -> Size {
+  text[at] = 'M'
+  var end = put_number(edit text, at + 1, run.from, ' ')
+  end = put_number(edit text, end, run.row, 'h')
+  end = put_number(edit text, end, run.size(), 'v')
+  text[end..end + 2].copy_from("1H")
+  put_number(edit text, end + 2, run.from, 'z')
+}
+
+// Each run is a rectangle. The path has only numbers in it, so nothing needs escaping.
+simd fn add_runs(edit path: List<u8>, map: ClassMap, band: Int, class: Class) {
+  var end = path.size
+  map.each_run_in_band(band, class, run => {
+    if end + longest_run > path.size { path.grow_by(100 * longest_run, 0) }
+    end = put_run(edit path, end, run)
+  })
+
+  path.truncate(end)
+}
+
+fn street_shape(i: Int, found: Findings, town: Town, vehicles: [Vehicle]) -> Html {
   var path = ""
-  for run in map.runs(class) { path.add("M{run.from} {run.row}h{run.size()}v1H{run.from}z") }
-  "<path class='{class.name}' transform='scale({scale(map.frame)})' d='{path}'/>\n"
+  for line in town.streets[i].lines { add_line(edit path, line, found.map.frame) }
+  shape("streets {found.passages[i].worst_access(vehicles).name}", town.streets[i].name, path)
+}
+
+fn building_shape(i: Int, found: Findings, town: Town) -> Html {
+  var path = ""
+  for polygon in town.buildings[i].polygons {
+    for ring in polygon.rings {
+      add_line(edit path, ring, found.map.frame)
+      path.add("z")
+    }
+  }
+
+  shape("buildings {found.buildings[i].status.name}", town.buildings[i].name, path)
+}
+
+const shapes_per_piece = 256
+
+fn write_shapes<E>(count: Size, add: nonblocking fn([u8]) fails E, shape_at: pure fn(Int) -> Html)
+    fails E {
+  pieces.write(count.ceil_div(shapes_per_piece), add, (number, edit text) => {
+    for i in number * shapes_per_piece..min((number + 1) * shapes_per_piece, count) {
+      text.extend(shape_at(i).text())
+    }
+  })
 }
 
 fn legend(top: F64) -> List<Html> {
@@ -58,34 +146,35 @@ fn legend(top: F64) -> List<Html> {
   parts
 }
 
-pub fn svg(found: Findings, town: Town, vehicles: [Vehicle]) -> Text {
-  frame = found.map.frame
-  var layers = [Class.unknown, :buried, :fallen].map(class => cell_layer(found.map, class))
-  for i, street in town.streets {
-    path = street.lines.map(line => path_through(line, frame)).join("")
-    layers.push(shape("streets {found.passages[i].worst_access(vehicles).name}", street.name, path))
-  }
-
-  for i, outline in town.buildings {
-    rings = outline.polygons.flat_map(polygon => polygon.rings)
-    path = rings.map(ring => "{path_through(ring, frame)}z").join("")
-    layers.push(shape("buildings {found.buildings[i].status.name}", outline.name, path))
-  }
-
-  for i, building in found.ranking.first_items(ranks_shown) {
-    (x, y) = pixel(town.buildings[building].middle(), frame)
-    layers.push("<text class='rank' x='{x}' y='{y}'>{i + 1}</text>\n")
-  }
-
+pub fn write_svg<E>(
+  found: Findings,
+  town: Town,
+  vehicles: [Vehicle],
+  add: nonblocking fn([u8]) fails E,
+) fails E {
+  (map, frame) = (found.map, found.map.frame)
   (width, height) = (F64(frame.columns) * scale(frame), F64(frame.rows) * scale(frame))
-  picture: Html = """
+  add("""
     <svg xmlns='http://www.w3.org/2000/svg' viewBox='0 0 {side} {height + 100.0}'>
-    {style}<rect width='100%' height='100%' fill='white'/>
+    {style.text()}<rect width='100%' height='100%' fill='white'/>
     <svg width='{width}' height='{height}'>
     <rect class='unchanged' width='100%' height='100%'/>
-    {layers}</svg>
-    {legend(height)}</svg>
 
-    """
-  picture.text()
+    """)
+  for class in [Class.unknown, :buried, :fallen] {
+    add("<path class='{class.name}' transform='scale({scale(frame)})' d='")
+    pieces.write(map.bands.size, add, (band, edit path) => add_runs(edit path, map, band, class))
+    add("'/>\n")
+  }
+
+  write_shapes(town.streets.size, add, i => street_shape(i, found, town, vehicles))
+  write_shapes(town.buildings.size, add, i => building_shape(i, found, town))
+  for i, building in found.ranking.first_items(ranks_shown) {
+    Point { x, y } = pixel(town.buildings[building].middle(), frame)
+    add("<text class='rank' x='{x.to_fixed(2)}' y='{y.to_fixed(2)}'>{i + 1}</text>\n")
+  }
+
+  add("</svg>\n")
+  for part in legend(height) { add(part.text()) }
+  add("</svg>\n")
 }
