@@ -10,7 +10,7 @@ import ./words
 pub data BadGrid { message: Text }
 
 // A pipe can only be read once, and in order, so its bytes are kept.
-type Bytes = on_disk(io.File) | in_memory(List<u8>)
+type Bytes = on_disk(io.File, Path) | in_memory(List<u8>)
 
 pub type Source { name: Text, bytes: Bytes }
 
@@ -21,28 +21,28 @@ pub fn Source.of(name: Str, take bytes: List<u8>) -> Source {
 pub fn Source.open(name: Str, path: Path) -> Source {
   file = io.open(path)
   stat = file.stat()
-  if stat.kind is :file and stat.size > 0 { return Source { name, bytes: :on_disk(file) } }
+  if stat.kind is :file and stat.size > 0 { return Source { name, bytes: :on_disk(file, path) } }
   Source.of(name, file.read_all())
 }
 
 // Fails if another program changes the file while `f` runs.
 pub fn Source.fail_if_changed<T: Owned, E>(self, f: fn() -> T fails E | io.Error) -> T {
   match @bytes {
-    :on_disk(file) => file.fail_if_changed(f)
+    :on_disk(file, _) => file.fail_if_changed(f)
     :in_memory(_) => f()
   }
 }
 
 fn Source.size(self) -> Size {
   match @bytes {
-    :on_disk(file) => file.size()
+    :on_disk(file, _) => file.size()
     :in_memory(bytes) => bytes.size
   }
 }
 
 fn Source.read(self, at: Size, edit into: [u8]) {
   match @bytes {
-    :on_disk(file) => if file.read_at(at, edit into) < into.size { fail file.error(:changed) }
+    :on_disk(file, _) => if file.read_at(at, edit into) < into.size { fail file.error(:changed) }
     :in_memory(bytes) => into.copy_from(bytes[at..at + into.size])
   }
 }
@@ -127,17 +127,44 @@ fn Source.line_starts(self, from: Size, to: Size, size: Size, shortest: Int) -> 
   starts
 }
 
+// Cores that share an open file slow each other's short reads, so each part opens its own.
+fn Source.all_line_starts(self, from: Size, size: Size, shortest: Int) -> List<Size> {
+  part_size = max((size - from).ceil_div(8), 1 << 20)
+  firsts = List.filled_by((size - from).ceil_div(part_size), k => from + k * part_size)
+  parts = cores.map(firsts, first => {
+    to = min(first + part_size, size)
+    if firsts.size > 1 and @bytes is :on_disk(_, path) {
+      own = Source { name: @name, bytes: :on_disk(io.open(path), path) }
+      own.line_starts(first, to, size, shortest)
+    } else {
+      @line_starts(first, to, size, shortest)
+    }
+  })
+
+  parts.flatten()
+}
+
+// The lines are probably all as long as the first, if the file's size and a few line feeds agree.
+fn Source.even_line_starts(self, layout: Layout, size: Size) -> List<Size>? {
+  Frame { columns, rows, .. } = layout.frame
+  ahead = min(layout.size + 32 * columns, size)
+  [first, second, ..] = @line_starts(layout.size, ahead, size, 2 * columns) else return none
+  if (size - first) % rows != 0 or (size - first) / rows != second - first { return none }
+  starts = List.filled_by(rows, row => Size(first + (second - first) * row))
+  for row in 1..rows by rows.ceil_div(16) {
+    if @bytes_between(starts[row] - 1, starts[row]) != "\n".bytes { return none }
+  }
+
+  starts
+}
+
 // Guesses that each line is a row, which takes very little reading. Every byte after the header is
 // in one of the rows, so if the guess is wrong, `read_row` fails on at least one of them.
 fn Source.guess_rows(self, layout: Layout, size: Size) -> List<Size>? {
   Frame { columns, rows, .. } = layout.frame
   body = size - layout.size
   if body / 2 < columns * rows { return none }
-  part_size = max(body.ceil_div(8), 1 << 20)
-  firsts = List.filled_by(body.ceil_div(part_size), k => layout.size + k * part_size)
-  var starts = cores
-    .map(firsts, from => @line_starts(from, min(from + part_size, size), size, 2 * columns))
-    .flatten()
+  var starts = @even_line_starts(layout, size) else @all_line_starts(layout.size, size, 2 * columns)
   if starts.size < rows { return none }
   starts.truncate(rows)
   starts[0] = layout.size
@@ -202,6 +229,40 @@ pub fn GridFile.read_row(
     place = "row {row + 1}, column {count + 1}"
     fail @source.complaint("{place}: expected nodata_value or a height from -9000 to 9000 metres")
   }
+}
+
+// Reads some of a row's heights from whichever of its ends is nearer, and doesn't check the rest.
+// Returns false if it should be read whole, because it's short or isn't as even as was hoped.
+pub fn GridFile.read_part(
+  self,
+  row: Size,
+  from: Size,
+  edit buffer: Buffer,
+  edit heights: [Height],
+) -> Bool {
+  (start, end, columns) = (@row_starts[row], @row_starts[row + 1], @layout.frame.columns)
+  (to, to_end) = (from + heights.size, columns - from)
+  size = Int(i128(end - start) * (min(to, to_end) + 2) / columns) * 33 / 32 + 64
+  if size >= end - start { return false }
+
+  // Only words that follow a blank are counted, which leaves out one whose start was cut off.
+  buffer.bytes.grow_to(size + 1, 0)
+  (buffer.from, buffer.to) = (0, 0)
+  edit text = buffer.bytes[..size + 1]
+  var skipped: Int = from
+  text[0] = ' '
+  if to <= to_end {
+    @source.read(start, edit text[1..])
+  } else {
+    @source.read(end - size - 1, edit text)
+    skipped = words.count_words(text) - to_end
+  }
+
+  if skipped < 0 { return false }
+  [first] = words.word_starts(text, skipped, text.size) else return false
+  var at = first
+  words.read_heights(text, edit at, @layout.no_data, edit heights) == heights.size
+    and (to > to_end or at < text.size)
 }
 
 // Fails at the first word of those rows that isn't a height.

@@ -105,3 +105,30 @@ test "long lines are found, whether or not they're as long as the last" (seed: u
   source = Source.of("a", text.into_bytes())
   expect source.guess_rows(source.layout(source.size()), source.size()) == expected
 }
+
+test "a part of a row is read rightly, or not at all" (seed: u64) {
+  var rng = random.new(seed), buffer = Buffer()
+  longest = [9, 1000, 8999][rng.below(3)]
+  heights = List.filled_by(200, i => Height(1000 * rng.below(if i < 100 { longest } else { 9 })))
+  text = one_row(heights.map(height => "{height / 1000}")) + ["", "\n"][rng.below(2)]
+  source = Source.of("a", text.into_bytes())
+  file = GridFile.counted(source, 1000)
+  for _ in 0..20 {
+    from = rng.below(200)
+    var part = List.filled(rng.between(1, 200 - from), Height(0))
+    if file.read_part(0, from, edit buffer, edit part) {
+      expect part == heights[from..from + part.size]
+    } else {
+      expect longest > 9 or part.size > 20
+    }
+  }
+}
+
+test "lines of one length are found from the file's size, but it isn't enough" {
+  header = "ncols 2 nrows 3 xllcorner 0 yllcorner 0 cellsize 1"
+  even = Source.of("a", copy "{header}\n10 2\n3 40\n50 6\n".bytes)
+  expect even.even_line_starts(even.layout(even.size()), even.size())
+    == [header.size + 1, header.size + 6, header.size + 11]
+  uneven = Source.of("a", copy "{header}\n10 2\n3 4\n50 60\n".bytes)
+  expect uneven.even_line_starts(uneven.layout(uneven.size()), uneven.size()) is none
+}

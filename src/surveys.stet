@@ -51,6 +51,16 @@ fn Surveys.read_row(self, number: Size, end_row: Size, edit row: Row) {
   }
 }
 
+// Reads at least the cells of a span.
+fn Surveys.read_span(self, span: Span, edit row: Row) {
+  Span { row: number, from, to } = span
+  own = Span { row: number - @top, from: from - @left, to: to - @left }
+  is_read = @after.frame().clip(own) == own
+    and @before.read_part(number, from, edit row.old_text, edit row.before[from..to])
+    and @after.read_part(own.row, own.from, edit row.new_text, edit row.after[from..to])
+  if not is_read { @read_row(number, number + 1, edit row) }
+}
+
 // Classifies every cell, and adds up those of each outline. It reads all of both files.
 pub fn Surveys.classify(
   self,
@@ -125,7 +135,12 @@ fn median(take values: List<Offset>) -> Offset? {
 fn Surveys.differences(self, spans: [(Span, Int)]) -> List<(Int, List<Offset>)> {
   var row = Row(@frame), found = List<(Int, List<Offset>)>()
   for group in spans.chunks_by(((span, _)) => span.row) {
-    @read_row(group[0].0.row, group[0].0.row + 1, edit row)
+    var around = copy group[0].0
+    for (span, _) in group {
+      (around.from, around.to) = (min(around.from, span.from), max(around.to, span.to))
+    }
+
+    @read_span(around, edit row)
     for (span, patch) in group {
       var differences = List<Offset>()
       for i in span.from..span.to {
