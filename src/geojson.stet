@@ -2,7 +2,7 @@
 import json { Node }
 import parallel
 import ./grid { Point, max_coordinate }
-import ./outline { Outline, Polygon }
+import ./outline { Outline }
 import ./streets { Street, Width }
 
 const powers_of_ten: [F64; 16] = [
@@ -42,8 +42,20 @@ fn point(node: Node) -> Point {
   Point { x: coordinate(node.item(0)), y: coordinate(node.item(1)) }
 }
 
-fn polygon(node: Node) -> Polygon {
-  Polygon { rings: node.list(min_items: 1, f: ring => ring.list(min_items: 3, f: point)) }
+// Adds a polygon's rings to an outline, or starts the outline with them.
+fn add_polygon(edit outline: Outline?, node: Node, feature: Node) {
+  var is_hole = false
+  _ = node.list(min_items: 1, f: ring => {
+    var corners = ring.list(min_items: 3, f: point)
+    if edit outline is some(so_far) {
+      so_far.add_ring(corners, is_hole)
+    } else {
+      corners.shrink_to_fit()
+      outline = Outline(name_of(feature), corners)
+    }
+
+    is_hole = true
+  })
 }
 
 // It's empty if the feature has no name of its own.
@@ -124,13 +136,15 @@ const usual_piece_size = 1 << 16
 fn outline_of(feature: Node) -> Outline {
   geometry = feature.at("geometry")
   coordinates = geometry.at("coordinates")
-  polygons: List<Polygon> = match geometry.at("type").as_text() {
-    some("Polygon") => [polygon(coordinates)]
-    some("MultiPolygon") => coordinates.list(min_items: 1, f: polygon)
+  var outline: Outline? = none
+  match geometry.at("type").as_text() {
+    some("Polygon") => add_polygon(edit outline, coordinates, feature)
+    some("MultiPolygon") =>
+      _ = coordinates.list(min_items: 1, f: polygon => add_polygon(edit outline, polygon, feature))
     else => fail geometry.error("must be a Polygon or a MultiPolygon")
   }
 
-  Outline { name: name_of(feature), polygons }
+  (take outline) else panic("a polygon has a ring")
 }
 
 pub fn outlines(text: [u8], piece_size: Size = usual_piece_size) -> List<Outline> {

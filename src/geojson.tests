@@ -14,6 +14,14 @@ test "polygons are read, alone or in groups" {
   expect outlines(collection("MultiPolygon", "[{square}]")) == expected
 }
 
+test "a polygon's later rings are its holes" {
+  corners = "[[0,0],[2,0],[2,1.5],[0,1.5]]"
+  var expected = box("#1", 0.0, 0.0, 2.0, 1.5)
+  for is_hole in [true, false, true] { expected.add_ring(sketch.ring(0.0, 0.0, 2.0, 1.5), is_hole) }
+  polygon = "[{corners},{corners}]"
+  expect outlines(collection("MultiPolygon", "[{polygon},{polygon}]")) == [expected]
+}
+
 fn name_given(members: Str) -> Text { outlines(collection("Polygon", square, members))[0].name }
 
 test name_given {
@@ -68,9 +76,9 @@ fn feature(properties: Str) -> Text {
     """
 }
 
-fn outcome(text: Str, piece_size: Size) -> Text {
-  found = outlines(text, piece_size) catch e { return "{e}" }
-  "{found}"
+fn outcome(text: Str, piece_size: Size) -> (List<Outline>, Text) {
+  found = outlines(text, piece_size) catch e { return ([], "{e}") }
+  (found, "")
 }
 
 test "a collection that's read in pieces has the same shapes, or the same complaint" {

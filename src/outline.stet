@@ -1,14 +1,41 @@
 // Finds the cells that an outline covers, which are those whose centres are inside it.
 import ./grid { Frame, Point, Span, first_centre }
 
-// An outer ring and its holes. A ring's last point is joined to its first.
-pub data Polygon { rings: List<List<Point>> }
+// Where a ring starts among an outline's corners. One that isn't a hole starts a new polygon.
+data Ring { start: Size, is_hole: Bool }
 
-pub data Outline { name: Text, polygons: List<Polygon> }
+// Polygons, each of which is an outer ring and its holes. A ring's last point is joined to its
+// first. Most outlines have just one ring, so their corners are all that they have to store.
+pub type Outline { pub name: Text, corners: List<Point>, later_rings: List<Ring> }
+
+pub Outline is Equal
+
+pub fn Outline.new(take name: Text, take first_ring: List<Point>) -> Outline {
+  Outline { name, corners: first_ring, later_rings: [] }
+}
+
+pub fn Outline.add_ring(edit self, ring: [Point], is_hole: Bool) {
+  @later_rings.push(Ring { start: @corners.size, is_hole })
+  @corners.extend(ring)
+}
+
+pub fn Outline.ring_count(self) -> Size { @later_rings.size + 1 }
+
+pub inline fn Outline.ring(self, number: Size) -> [Point] {
+  start = if number == 0 { 0 } else { @later_rings[number - 1].start }
+  @corners[start..@later_rings.get(number)?.start else @corners.size]
+}
+
+// Starts loading the name and the corners, which are elsewhere in memory.
+pub inline fn Outline.prefetch(self) {
+  @name.bytes.prefetch(0)
+  @corners.prefetch(0)
+  @corners.prefetch(@corners.size - 1)
+}
 
 // The middle of the box around the outline's first part.
 pub fn Outline.middle(self) -> Point {
-  ring = @polygons[0].rings[0]
+  ring = @ring(0)
   var low = ring[0], high = ring[0]
   for corner in ring {
     low = Point { x: min(low.x, corner.x), y: min(low.y, corner.y) }
@@ -26,14 +53,13 @@ const max_edge_rows = 1_000_000
 // Returns the first row whose centres the outline may cover, and the row after its last.
 pub simd fn Outline.rows(self, frame: Frame) -> (Int, Int) {
   var top = Int.max_value(), bottom = Int.min_value()
-  for polygon in @polygons {
-    for ring in polygon.rings {
-      var last = first_centre(frame.to_cells(ring[ring.size - 1]).y)
-      for corner in ring {
-        row = first_centre(frame.to_cells(corner).y)
-        if (row - last).abs() > max_edge_rows { fail TooLarge { name: @name } }
-        (top, bottom, last) = (min(top, row), max(bottom, row), row)
-      }
+  for number in 0..@ring_count() {
+    ring = @ring(number)
+    var last = first_centre(frame.to_cells(ring[ring.size - 1]).y)
+    for corner in ring {
+      row = first_centre(frame.to_cells(corner).y)
+      if (row - last).abs() > max_edge_rows { fail TooLarge { name: @name } }
+      (top, bottom, last) = (min(top, row), max(bottom, row), row)
     }
   }
 
@@ -54,32 +80,36 @@ inline fn Edge.x_at(self, row: F64) -> F64 {
   @top.x + (row + 0.5 - @top.y) * (@bottom.x - @top.x) / (@bottom.y - @top.y)
 }
 
-// Returns each (row, column) at which a line through a row's centres goes in or out, in order.
-fn Polygon.crossings(self, frame: Frame, from_row: Int, to_row: Int) -> List<(Int, Int)> {
-  var crossings = List<(Int, Int)>()
-  for ring in @rings {
-    for i, corner in ring {
-      (a, b) = (frame.to_cells(corner), frame.to_cells(ring[(i + 1) % ring.size]))
-      edge = Edge(a, b, from_row, to_row)
-      for row in edge.first_row..edge.end_row {
-        crossings.push((row, first_centre(edge.x_at(F64(row)))))
-      }
+// Adds each (row, column) at which a line through a row's centres goes in or out of a ring.
+fn add_crossings(
+  edit crossings: List<(Int, Int)>,
+  ring: [Point],
+  frame: Frame,
+  from_row: Int,
+  to_row: Int,
+) {
+  for i, corner in ring {
+    (a, b) = (frame.to_cells(corner), frame.to_cells(ring[(i + 1) % ring.size]))
+    edge = Edge(a, b, from_row, to_row)
+    for row in edge.first_row..edge.end_row {
+      crossings.push((row, first_centre(edge.x_at(F64(row)))))
     }
   }
-
-  crossings.sort()
-  crossings
 }
 
 // Returns each cell of those rows once, even where polygons overlap.
 fn Outline.spans_between(self, frame: Frame, from_row: Int, to_row: Int) -> List<Span> {
-  var pieces = List<Span>()
-  for polygon in @polygons {
-    crossings = polygon.crossings(frame, from_row, to_row)
+  var pieces = List<Span>(), crossings = List<(Int, Int)>()
+  for number in 0..@ring_count() {
+    add_crossings(edit crossings, @ring(number), frame, from_row, to_row)
+    if @later_rings.get(number) is some(next) and next.is_hole { continue }
+    crossings.sort()
     for pair in crossings.chunks(2) {
       piece = Span { row: pair[0].0, from: pair[0].1, to: pair[1].1 }
       if piece.size() > 0 { pieces.push(piece) }
     }
+
+    crossings.clear()
   }
 
   pieces.sort_by(piece => (piece.row, piece.from))
@@ -142,9 +172,9 @@ pub inline fn Outline.each_span(
   f: fn(Span),
 ) {
   var top = from_row
-  while top < to_row and @polygons.size == 1 and @polygons[0].rings.size == 1 {
+  while top < to_row and @later_rings.is_empty() {
     bottom = min(top + batch_rows, to_row)
-    if not sides.trace(@polygons[0].rings[0], frame, top, bottom) { break }
+    if not sides.trace(@corners, frame, top, bottom) { break }
     for k in 0..bottom - top {
       (a, b) = (grid.whole(sides.columns[0][k]), grid.whole(sides.columns[1][k]))
       f(Span { row: top + k, from: min(a, b), to: max(a, b) })

@@ -4,8 +4,9 @@ import ./sketch { box, ring }
 const frame = Frame { columns: 3, rows: 3, west: 0.0, north: 3.0, cell_size: 1.0 }
 
 test "a courtyard isn't part of its building" {
-  polygon = Polygon { rings: [ring(0.0, 0.0, 3.0, 3.0), ring(1.0, 1.0, 2.0, 2.0)] }
-  expect Outline { name: "a", polygons: [polygon] }.spans(frame) == [
+  var outline = box("a", 0.0, 0.0, 3.0, 3.0)
+  outline.add_ring(ring(1.0, 1.0, 2.0, 2.0), is_hole: true)
+  expect outline.spans(frame) == [
     Span { row: 0, from: 0, to: 3 },
     Span { row: 1, from: 0, to: 1 },
     Span { row: 1, from: 2, to: 3 },
@@ -49,8 +50,9 @@ test "the spans are the cells whose centres are in any of the polygons" (seed: u
     }
   }
 
-  spans =
-    Outline { name: "a", polygons: rings.map(corners => Polygon { rings: [corners] }) }.spans(frame)
+  var outline = Outline("a", rings[0])
+  for corners in rings[1..] { outline.add_ring(corners, is_hole: false) }
+  spans = outline.spans(frame)
   expect spans.flat_map(span => List.filled_by(span.size(), i => (span.row, span.from + i)))
     == expected
 }
@@ -62,7 +64,7 @@ test "tracing a ring a few rows at a time gives the same spans" (seed: u64) {
     y: F64(rng.between(-600, 600)) / 6.0,
   })
 
-  shape = Outline { name: "a", polygons: [Polygon { rings: [corners] }] }
+  shape = Outline("a", corners)
   (top, bottom) = shape.rows(frame)
   step = rng.between(1, 150)
   for row in top..bottom by step {

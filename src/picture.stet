@@ -103,11 +103,9 @@ fn street_shape(i: Int, found: Findings, town: Town, vehicles: [Vehicle]) -> Htm
 
 fn building_shape(i: Int, found: Findings, town: Town) -> Html {
   var path = ""
-  for polygon in town.buildings[i].polygons {
-    for ring in polygon.rings {
-      add_line(edit path, ring, found.map.frame)
-      path.add("z")
-    }
+  for number in 0..town.buildings[i].ring_count() {
+    add_line(edit path, town.buildings[i].ring(number), found.map.frame)
+    path.add("z")
   }
 
   shape("buildings {found.buildings[i].status.name}", town.buildings[i].name, path)

@@ -46,6 +46,15 @@ fn Report.add_calibration(edit self, found: Findings) {
   })
 }
 
+// A table visits the buildings out of order, so this starts loading those that are soon to come.
+inline fn prefetch(to_come: [Int], found: Findings, town: Town) {
+  if to_come.size > 8 {
+    found.buildings.prefetch(to_come[8])
+    town.buildings.prefetch(to_come[8])
+    town.buildings[to_come[4]].prefetch()
+  }
+}
+
 fn Report.add_ranking(edit self, found: Findings, town: Town) {
   columns: List<(Str, Align)> = [
     ("Rank", :right),
@@ -57,6 +66,7 @@ fn Report.add_ranking(edit self, found: Findings, town: Town) {
     ("At", :left),
   ]
   @add_table("Buildings by lost volume", columns, found.ranking.size, (i, edit row) => {
+    prefetch(found.ranking[i..], found, town)
     (building, outline) = (found.buildings[found.ranking[i]], town.buildings[found.ranking[i]])
     row.add("{i + 1}")
     row.add(outline.name)
@@ -72,6 +82,7 @@ fn Report.add_buildings(edit self, title: Str, status: Status, found: Findings, 
   listed = buildings.with_status(found.buildings, status)
   columns: List<(Str, Align)> = [("Building", :left), ("Seen", :right), ("At", :left)]
   @add_table(title, columns, listed.size, (i, edit row) => {
+    prefetch(listed[i..], found, town)
     row.add(town.buildings[listed[i]].name)
     row.add("{found.buildings[listed[i]].percent_seen()}%")
     row.add(position(town.buildings[listed[i]].middle()))

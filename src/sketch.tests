@@ -3,7 +3,7 @@ import ./cells { Class, Height, missing }
 import ./class_map { Band, ClassMap }
 import ./grid { Frame, Point }
 import ./grid_file { Source }
-import ./outline { Outline, Polygon }
+import ./outline { Outline }
 
 pub fn points(pairs: [(F64, F64)]) -> List<Point> { pairs.map(((x, y)) => Point { x, y }) }
 
@@ -12,7 +12,7 @@ pub fn ring(west: F64, south: F64, east: F64, north: F64) -> List<Point> {
 }
 
 pub fn box(name: Str, west: F64, south: F64, east: F64, north: F64) -> Outline {
-  Outline { name, polygons: [Polygon { rings: [ring(west, south, east, north)] }] }
+  Outline(name, ring(west, south, east, north))
 }
 
 // Each letter is a cell of 1 m: . is unchanged, v fallen, # buried and ? unknown.

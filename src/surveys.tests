@@ -1,6 +1,5 @@
 import random
 import ./grid { Point }
-import ./outline { Polygon }
 import ./plain
 import ./sketch { box }
 
@@ -48,7 +47,7 @@ test "an outline's cells add up as they do one at a time" (seed: u64) {
     y: rng.float() * 12.0 - 3.0,
   })
 
-  outline = Outline { name: "a", polygons: [Polygon { rings: [corners] }] }
+  outline = Outline("a", corners)
   calibration = Calibration { offset: 1, tolerance: 2 }
   var expected = Footprint {}
   for span in outline.spans(frame) {
