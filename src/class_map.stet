@@ -28,42 +28,63 @@ pub fn band_rows(frame: Frame, number: Int) -> (Int, Int) {
   (number << band_shift(frame), min((number + 1) << band_shift(frame), frame.rows))
 }
 
+// Cells are compared 64 at a time, and a pass takes this many of those blocks.
+const pass_blocks = 64
+
+// Has a bit for each cell whose class isn't that of the one before. There may be fewer than 64.
+inline fn differences(classes: [Class], at: Size, first_differs: Bool) -> u64 {
+  if at > 0 and at + 64 <= classes.size {
+    block = classes[at - 1..at + 64]
+    return masks.bitmask_x64(k => block[k] != block[k + 1])
+  }
+
+  var bits = u64(Int(if at == 0 { first_differs } else { classes[at - 1] != classes[at] }))
+  for i in at + 1..min(at + 64, classes.size) {
+    bits |= u64(Int(classes[i - 1] != classes[i])) << (i - at)
+  }
+
+  bits
+}
+
+// Which blocks have changes, and how many, is hard to predict. So this lists those blocks without a
+// branch, and then writes their changes four at a time, even if there are fewer.
 pub simd fn Band.add_row(edit self, classes: [Class]) {
   simd512.enable()
-  var last = class_of(@changes[@changes.size - 1]), found = [Change(0); strip_size + 4]
-  for strip in classes.chunks(strip_size) {
-    var count: Size = 0, at: Size = 0
-    while at + 64 <= strip.size {
-      block = strip[at..at + 64]
-      low = masks.bitmask_x64(k => block[k] is :fallen | :unknown)
-      high = masks.bitmask_x64(k => block[k] is :buried | :unknown)
-      var differs =
-        (low ^ ((low <<% 1) | u64(Int(last) & 1))) | (high ^ ((high <<% 1) | u64(Int(last) >> 1)))
-      end = count + differs.count_ones()
-
-      // Four are written at a time, even if there are fewer, so the branch is easy to predict.
-      loop {
-        for k in 0..4 {
-          lane = (differs | (1 << 63)).trailing_zeros()
-          found[count + k] = Change((at + lane) * 4 + Int(block[lane]))
-          differs = masks.clear_first_set_bit(differs)
-        }
-
-        count += 4
-        if differs == 0 { break }
+  first_differs = classes[0] != class_of(@changes[@changes.size - 1])
+  var busy = [(u64(0), Size(0)); pass_blocks]
+  for first in 0..classes.size by 64 * pass_blocks {
+    end = min(first + 64 * pass_blocks, classes.size)
+    var busy_count: Size = 0, size = @changes.size, next = size
+    for strip in first..end by strip_size {
+      for at in strip..min(strip + strip_size, end) by 64 {
+        bits = differences(classes, at, first_differs)
+        busy[busy_count] = (bits, at)
+        busy_count += Int(bits != 0)
+        size += bits.count_ones()
       }
 
-      (count, last, at) = (end, block[63], at + 64)
+      @starts.push(u32(size))
     }
 
-    for i in at..strip.size {
-      found[count] = Change(i * 4 + Int(strip[i]))
-      count += Int(strip[i] != last)
-      last = strip[i]
+    @changes.grow_to(size + 4, 0)
+    edit changes = @changes[..]
+    for (bits, at) in busy[..busy_count] {
+      var rest = bits, to = next
+      next += bits.count_ones()
+      last = bits.bit_width() - 1
+      while to < next {
+        edit four = changes[to..to + 4]
+        for k in 0..4 {
+          i = at + min(rest.trailing_zeros(), last)
+          four[k] = Change((i & (strip_size - 1)) * 4 + Int(classes[i]))
+          rest = masks.clear_first_set_bit(rest)
+        }
+
+        to += 4
+      }
     }
 
-    @changes.extend(found[..count])
-    @starts.push(u32(@changes.size))
+    @changes.truncate(size)
   }
 }
 

@@ -2,7 +2,7 @@
 import masks
 import parallel
 import cpu/simd512
-import ./cells { Calibration, Class, Height, Tally }
+import ./cells { Calibration, Class, Height, Tally, missing }
 import ./class_map
 import ./grid { Frame, Span }
 import ./outline { Outline, Sides }
@@ -46,6 +46,7 @@ pub simd fn Plan.counter(self, band: Int, outlines: [Outline]) -> Counter {
   simd512.enable()
   (top, bottom) = class_map.band_rows(@frame, band)
   var parts = List<Footprint>(), by_row = List.filled(bottom - top, List<Piece>()), sides = Sides()
+  parts.reserve_exact(@by_band[band].size)
   for part, i in @by_band[band] {
     from_row = if top == 0 { @rows[i].0 } else { max(@rows[i].0, top) }
     to_row = if bottom == @frame.rows { @rows[i].1 } else { min(@rows[i].1, bottom) }
@@ -64,13 +65,36 @@ pub simd fn Plan.counter(self, band: Int, outlines: [Outline]) -> Counter {
   Counter { parts, by_row }
 }
 
-inline fn is_unchanged(classes: [Class], from: Size, to: Size) -> Bool {
-  if to - from > 64 or from + 64 > classes.size {
-    return classes[from..to].all(class => class is :unchanged)
+// Most pieces fit in this many lanes.
+const lanes = 64
+
+inline fn may_have_changed(piece: Piece, classes: [Class]) -> Bool {
+  (from, size) = (Int(piece.from), Int(piece.to) - piece.from)
+  if size > lanes or from + lanes > classes.size { return true }
+  block = classes[from..from + lanes]
+  masks.bitmask_x64(k => block[k] is not :unchanged).trailing_zeros() < size
+}
+
+// A loop of a fixed length is quicker, so a short piece is padded with missing cells.
+inline fn tally_piece(
+  piece: Piece,
+  before: [Height],
+  after: [Height],
+  calibration: Calibration,
+) -> Tally {
+  (from, to) = (Int(piece.from), Int(piece.to))
+  if to - from > lanes or from + lanes > before.size {
+    return cells.tally(before[from..to], after[from..to], calibration)
   }
 
-  block = classes[from..from + 64]
-  masks.bitmask_x64(k => block[k] is not :unchanged).trailing_zeros() >= to - from
+  (window, size) = (before[from..from + lanes], i32(to - from))
+  var padded = [Height(missing); lanes]
+  for k in 0..lanes {
+    height = window[k]
+    padded[k] = if i32(k) < size { height } else { missing }
+  }
+
+  cells.tally(padded, after[from..from + lanes], calibration)
 }
 
 // The row counts from the band's first.
@@ -83,11 +107,20 @@ pub simd fn Counter.add_row(
   calibration: Calibration,
 ) {
   simd512.enable()
-  for Piece { from, to, part } in @by_row[row] {
-    if is_unchanged(classes, from, to) { continue }
-    edit tally = @parts[part].tally
-    tally.seen -= to - from
-    tally.add(cells.tally(before[from..to], after[from..to], calibration))
+
+  // Which pieces changed is hard to predict, so they're moved to the front without a branch.
+  edit pieces = @by_row[row][..]
+  var count = 0
+  for i in 0..pieces.size {
+    piece = pieces[i]
+    pieces[count] = piece
+    count += Int(may_have_changed(piece, classes))
+  }
+
+  for piece in pieces[..count] {
+    edit tally = @parts[piece.part].tally
+    tally.seen -= piece.to - piece.from
+    tally.add(tally_piece(piece, before, after, calibration))
   }
 }
 
