@@ -94,7 +94,29 @@ pub fn Band.finish(edit self) {
   @starts.shrink_to_fit()
 }
 
+// Passes over up to 32 of a strip's changes that are at or before a place in it.
+inline fn Band.skip_to(self, place: Size, start: Size, end: Size) -> Size {
+  if start + 32 > @changes.size { return start }
+  (block, last) = (@changes[start..start + 32], Change(place * 4 + 3))
+  min(start + masks.bitmask_x32(k => block[k] > last).trailing_zeros(), end)
+}
+
 pub data ClassMap { frame: Frame, bands: List<Band> }
+
+// Returns a row's band, and that band's starts from the row's first strip on.
+inline fn ClassMap.row_starts(self, row: Size) -> (read Band, [u32]) {
+  shift = band_shift(@frame)
+  band = @bands[row >> shift]
+  (band, band.starts[(row & ((1 << shift) - 1)) * @frame.columns.ceil_div(strip_size)..])
+}
+
+// Starts loading what `each_run` will need for a span.
+pub inline fn ClassMap.prefetch(self, span: Span) {
+  Span { row, from, .. } = @frame.clip(span) else return
+  (band, starts) = @row_starts(row)
+  band.changes.prefetch(starts[from / strip_size])
+  band.changes.prefetch(starts[from / strip_size] + 31)
+}
 
 // Calls `f` with the columns and the class of each longest run in a span, in order, apart from
 // those that are unchanged. Cells off the map are unknown, and are runs of their own.
@@ -105,12 +127,11 @@ pub inline fn ClassMap.each_run(self, span: Span, f: fn(Int, Int, Class)) {
   }
 
   if span.from < from { f(span.from, from, :unknown) }
-  shift = band_shift(@frame)
-  band = @bands[span.row >> shift]
-  starts = band.starts[(span.row & ((1 << shift) - 1)) * @frame.columns.ceil_div(strip_size)..]
-  var start = from, class = class_of(band.changes[starts[from / strip_size] - 1])
+  (band, starts) = @row_starts(span.row)
+  first = band.skip_to(from % strip_size, starts[from / strip_size], starts[from / strip_size + 1])
+  var start = from, class = class_of(band.changes[first - 1])
   for strip in from / strip_size..=(to - 1) / strip_size {
-    for change in band.changes[starts[strip]..starts[strip + 1]] {
+    for change in band.changes[max(starts[strip], first)..starts[strip + 1]] {
       column = strip * strip_size + change / 4
       if column >= to { break }
       if column > start {

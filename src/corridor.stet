@@ -85,7 +85,13 @@ inline fn Leg.place(self, row: Int, column: Int, class: Class) -> Placement? {
 }
 
 // Returns none unless the cell is in the street.
-fn Leg.place_within(self, half_width: F64, row: Int, column: Int, class: Class) -> Placement? {
+inline fn Leg.place_within(
+  self,
+  half_width: F64,
+  row: Int,
+  column: Int,
+  class: Class,
+) -> Placement? {
   placement = try @place(row, column, class)
   if placement.offset.abs() - placement.reach < half_width - hair { placement } else { none }
 }
@@ -96,6 +102,7 @@ fn Leg.surroundings(self, radius: F64, frame: Frame) -> List<Span> {
   top = max(min(@start.y, end_y), 0.0) - radius
   bottom = min(max(@start.y, end_y), F64(frame.rows)) + radius
   var spans = List<Span>()
+  spans.reserve(max(first_centre(bottom) - first_centre(top), 0))
   for row in first_centre(top)..first_centre(bottom) {
     // This is the stretch of the leg that's near the row.
     down = F64(row) + 0.5 - @start.y
@@ -136,7 +143,7 @@ fn keep_nearest(edit placements: List<Placement>) {
 }
 
 // Joins the span to the last obstacle, if it's the next in that row.
-fn add_span(edit obstacles: List<Obstacle>, next: Obstacle) {
+inline fn add_span(edit obstacles: List<Obstacle>, next: Obstacle) {
   if obstacles.last() is some(last)
       and (last.span.row, last.span.to) == (next.span.row, next.span.from) {
     obstacles[obstacles.size - 1] = Obstacle {
@@ -151,7 +158,7 @@ fn add_span(edit obstacles: List<Obstacle>, next: Obstacle) {
 
 // Adds the cells from `first` to `last`, which have the same class and reach. Their offsets have to
 // go in one direction, so that the cell nearest to each kerb is one of those two.
-fn Obstacles.add(
+inline fn Obstacles.add(
   edit self,
   row: Int,
   first: Placement,
@@ -175,7 +182,14 @@ fn Obstacles.add(
 
 // Adds a run of one class that only this leg is near. Away from its bends a leg is a rectangle, so
 // the cells between two of its own are in it too.
-fn Obstacles.add_run(edit self, run: Span, class: Class, leg: Leg, half_width: F64, frame: Frame) {
+simd fn Obstacles.add_run(
+  edit self,
+  run: Span,
+  class: Class,
+  leg: Leg,
+  half_width: F64,
+  frame: Frame,
+) {
   var from = run.from, to = run.to
   while from < to {
     from += 1
@@ -206,6 +220,7 @@ pub simd fn obstacles(line: [Point], half_width: F64, map: ClassMap) -> Obstacle
   if legs.size > 1 { nearby.sort_by_int(((span, _)) => span.row) }
   var placements = List<Placement>()
   for at, (span, i) in nearby {
+    if at + 8 < nearby.size { map.prefetch(nearby[at + 8].0) }
     row = span.row
     ends_row = at + 1 == nearby.size or nearby[at + 1].0.row != row
     if ends_row and placements.is_empty() {
