@@ -1,6 +1,8 @@
 // Reads a grid's words as heights, in whole millimetres.
 //
-// `parse_height` says what a word means. `read_heights` has quicker ways for the usual words.
+// `parse_height` says what a word means. `read_heights` tries three quicker ways first, each of
+// which takes more kinds of word than the last: `read_aligned`, `read_short` and `read_decimal`.
+import hint
 import masks
 import cpu/simd512
 import ./cells { Height, max_height, missing }
@@ -78,7 +80,7 @@ fn is_nan(word: [u8]) -> Bool {
 }
 
 // Reads a plain decimal under 10,000, such as -12.345, which is what nearly every height is.
-fn short_decimal(word: [u8]) -> Int? {
+inline fn short_decimal(word: [u8]) -> Int? {
   is_negative = word.first() == '-'
   start = Int(is_negative)
   var at = start, value = 0
@@ -105,12 +107,12 @@ fn short_decimal(word: [u8]) -> Int? {
 }
 
 // Halves are rounded away from zero.
-fn millimetres(word: [u8]) -> Int? {
+inline fn millimetres(word: [u8]) -> Int? {
   if short_decimal(word) is some(value) { return value }
   ((try word.to_float()) * 1000.0).round().to_int()
 }
 
-fn parse_height(word: [u8], no_data: NoData) -> Height? {
+inline fn parse_height(word: [u8], no_data: NoData) -> Height? {
   if millimetres(word) is some(value) and -max_height <= value <= max_height {
     return if value == no_data.millimetres { missing } else { Height(value) }
   }
@@ -171,11 +173,87 @@ inline fn read_aligned(text: [u8], absent: Height, edit heights: [Height]) -> Si
 
 const each_byte: u64 = 0x0101_0101_0101_0101
 
+// Has the top bit of each byte that's more than 9.
+inline fn not_digits(digits: u64) -> u64 {
+  (((digits & (each_byte * 0x7f)) + each_byte * 0x76) | digits) & (each_byte * 0x80)
+}
+
+// Turns eight digits, one in each byte and the lowest first, into their number.
+inline fn join_digits(digits: u64) -> u32 {
+  pairs = ((digits *% (10 << 8 | 1)) >> 8) & 0x00ff_00ff_00ff_00ff
+  fours = ((pairs *% (100 << 16 | 1)) >> 16) & 0x0000_ffff_0000_ffff
+  u32((fours *% (10_000 << 32 | 1)) >> 32)
+}
+
+// Reads the first eight words that end in 64 bytes, if they have up to eight bytes and three
+// places, as 1234.567 and -1.5 do. Returns how many came before one that doesn't, and where they
+// end.
+inline fn read_short(
+  text: [u8],
+  blanks: u64,
+  absent: Height,
+  edit heights: [Height],
+) -> (Size, Size) {
+  require text.size == 96, heights.size == 8
+
+  var firsts = ~blanks & ((blanks <<% 1) | 1), lasts = blanks & (~blanks <<% 1)
+  var loaded = [u64(0); 8], sizes = [u64(0); 8], ends = [Size(0); 9]
+  available = min(lasts.count_ones(), 8)
+  for k in 0..8 {
+    (first, end) = (firsts.trailing_zeros(), lasts.trailing_zeros())
+    (loaded[k], sizes[k], ends[k + 1]) = (text.load_le64(first), u64(end - first), end)
+    (firsts, lasts) = (masks.clear_first_set_bit(firsts), masks.clear_first_set_bit(lasts))
+  }
+
+  var values = [Height(0); 8], wrong: u64 = 1 << 8
+  for k in 0..8 {
+    // The word moves to the top of its lane without its sign, and then its point is squeezed out.
+    is_negative = loaded[k] & 0xff == '-'
+    shift = (64 -% (sizes[k] <<% 3)) & 63
+    word = ((loaded[k] ^ (each_byte * '0')) & (if is_negative { ~u64(0xff) } else { ~u64(0) }))
+      <<% Int(shift)
+    point = not_digits(word) >> 7
+    before = if point == 0 { 0 } else { word & (point -% 1) }
+    after = word & ~(point *% 0xff) & ~before
+    scale: u64 = if point == 1 << 32 {
+      1
+    } else if point == 1 << 40 {
+      10
+    } else if point == 1 << 48 {
+      100
+    } else {
+      1000
+    }
+
+    size = u64(join_digits((before <<% 8) | after)) * scale
+
+    // The lowest bit of the byte where the first digit has to be, or 0 for a lone sign.
+    first = (if is_negative { u64(0x100) } else { 1 }) <<% Int(shift)
+    is_right = (sizes[k] <= 8)
+      & (first != 0)
+      & (first != point)
+      & (size <= max_height)
+      & ((point == 0) | (scale != 1000))
+      & (word & (point *% 0xff) == point *% ('.' ^ '0'))
+    wrong |= if is_right { 0 } else { u64(1) << k }
+    magnitude = i32(min(size, max_height))
+    values[k] = if is_negative { -magnitude } else { magnitude }
+  }
+
+  for k in 0..8 {
+    heights[k] = if values[k] == absent { missing } else { values[k] }
+  }
+
+  // With this branch, the next block can start before these words have been checked.
+  if wrong.trailing_zeros() >= available { return (available, ends[available]) }
+  hint.cold_path()
+  (wrong.trailing_zeros(), ends[wrong.trailing_zeros()])
+}
+
 // Returns the values of eight digits, one in each byte, and how many of them really are digits.
 inline fn leading_digits(text: [u8], at: Size) -> (u64, Size) {
   digits = text.load_le64(at) ^ (each_byte * '0')
-  others = (((digits & (each_byte * 0x7f)) + each_byte * 0x76) | digits) & (each_byte * 0x80)
-  (digits, others.trailing_zeros() / 8)
+  (digits, not_digits(digits).trailing_zeros() / 8)
 }
 
 // Reads a plain decimal of any width from the front of 32 bytes, if it ends within them.
@@ -197,9 +275,7 @@ inline fn read_decimal(text: [u8]) -> Height? {
   }
 
   if not is_blank(text[end]) { return none }
-  pairs = ((digits *% (10 << 8 | 1)) >> 8) & 0x00ff_00ff_00ff_00ff
-  fours = ((pairs *% (100 << 16 | 1)) >> 16) & 0x0000_ffff_0000_ffff
-  rounded = Int((((fours *% (10_000 << 32 | 1)) >> 32) + 5) / 10)
+  rounded = (Int(join_digits(digits)) + 5) / 10
   if rounded > max_height { return none }
   Height(if sign == 1 { -rounded } else { rounded })
 }
@@ -229,7 +305,19 @@ pub simd fn read_heights(
       (start, count) = (start + 128, count + 16)
     }
 
+    var is_aligned = false
+    while start + 96 <= text.size and count + 8 <= heights.size and not is_aligned {
+      block = text[start..start + 96]
+      blanks = masks.bitmask_x64(k => is_blank(block[k]))
+      if blanks.count_ones() < 7 { break }
+      (taken, size) = read_short(block, blanks, absent, edit heights[count..count + 8])
+      if taken == 0 { break }
+      (start, count) = (start + size, count + taken)
+      is_aligned = blanks == each_byte and text[start - 4] == '.'
+    }
+
     if count == heights.size { break }
+    if is_aligned { continue }
 
     // Finding a block's words first lets the processor work on several of them at once.
     if start + 96 <= text.size {
@@ -265,6 +353,12 @@ pub simd fn read_heights(
       repeats = rest.common_prefix(text[first..]).size / stride
       heights[count..count + repeats].fill(missing)
       (start, count) = (start + stride * repeats, count + repeats)
+    } else {
+      // So do words such as 5.1e+02, which the quicker ways would only be tried on in vain.
+      for _ in 0..min(32, heights.size - count) {
+        heights[count] = parse_height(next_word(text, edit start), no_data) else return count
+        count += 1
+      }
     }
   }
 

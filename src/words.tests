@@ -21,6 +21,7 @@ fn any_word(edit rng: random.Rng, style: Int) -> Text {
     1 => "{rng.between(-8999, 8999)}.{any_digits(edit rng, rng.below(30))}"
     2 => "{rng.between(-99, 99)}.{any_digits(edit rng, rng.below(5))}"
     3 => any_digits(edit rng, rng.between(1, 3))
+    4 => "{rng.between(-8999, 8999)}.{any_digits(edit rng, rng.between(1, 3))}"
     else => "{any_digits(edit rng, 3)}.{any_digits(edit rng, 3)}"
   }
 }
@@ -60,7 +61,9 @@ test "the heights are the plain version's, however many are read at a time" (see
 
 test "no wrong byte gets past the vector code" {
   no_data = NoData.parse("-9999") else panic("it's a number")
-  var text = "512.345 ".repeat(32).into_bytes(), heights = List.filled(40, Height(0)), at: Size = 0
+  var text = each("512.345 ", "1234.567 ", "-1.5 ", "12 ").repeat(64).into_bytes()
+  var heights = List.filled(80, Height(0))
+  var at: Size = 0
   text[each(56..72)] = each(0, ' ', '!', '-', '.', '/', '0', '9', ':', 0xb0, 0xff)
   count = read_heights(text, edit at, no_data, edit heights)
   expect heights[..count] == plain_heights(text, no_data)
