@@ -18,6 +18,7 @@
 - Heights are rounded to whole millimetres. One that's more than 9,000 m from zero is refused, since it's probably an undeclared no-data value.
 - NaN is no data, and so is -9999 if the header names no other value.
 - Coordinates are within 100,000 km of zero. Cell sizes and widths are from 1 mm to 1 km.
+- If a height map changes while it's being read, it's read once more, and refused if it changes again.
 - The old map sets the extent. A cell is unknown if either map lacks it. Maps that are more than a hundredth of a cell out of line are refused.
 - A patch's offset is the median over its cells, and the surveys' offset is the median over the patches. More than half of the patches that were seen have to be within the combined error of it, or there's no report. Those that aren't, or weren't seen, are listed.
 - A cell that's lower by more than the combined error is fallen, and one that's higher is buried. Its whole change then counts. Gained volume never cancels lost volume.
@@ -32,4 +33,4 @@
 - A street whose centre line leaves the map is never open.
 - An unseen area is unknown cells that are joined by their sides.
 - The SVG map numbers the first 50 ranks, and colours each street for the widest vehicle.
-- An output replaces an existing file, unless that's an input. The report is printed before anything is saved.
+- An output replaces an existing file, unless that's an input. The report is printed before anything is saved, and the classes aren't saved if the map can't be.

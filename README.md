@@ -37,12 +37,22 @@ That prints [a report](test/village/report.txt), which includes:
 
 `--classes FILE` saves the cells' classes as a grid, and `--help` lists the other options. The exit
 code is 1 if the surveys can't be compared, 2 for a wrong option or file, and 3 if an output was lost.
-On four cores, 100 million cells (2.5 km square at 25 cm) take about 2 seconds and 1.6 GB.
+
+## Speed
+
+On four cores with AVX-512, a city of 256 million cells (4 km square at 25 cm) and 50,000 buildings
+takes 0.17 s and 43 MB, if its 4 GB of files are in the system's cache. Saving the map and the classes
+adds about 0.15 s. `PROGRAM=… slow/city.py` makes that city in the current folder, and times it.
+
+A height map is read once, a few rows at a time, if it's a file with a row on each line. Other line
+breaks take three or four passes, and a pipe is held in memory. Heights such as 512.345 are the
+quickest to read. Others of up to eight characters take about twice as long in all, and longer ones
+up to eight times as long.
 
 ## What's proved
 
-- The vector code gives the same cell classes and whole-number volume sums as the plain version in
-  src/plain.stet, for any run of cells.
+- The vector code in src/cells.stet gives the same cell classes and whole-number volume sums as
+  the plain version in src/plain.stet, for any run of cells.
 - A cell that both surveys saw is unchanged exactly when its change is within the combined error, and
   unchanged cells never add up to any volume.
 - A building is unseen exactly when none or too few of its counted cells were seen. It's then picked
@@ -57,7 +67,10 @@ On four cores, 100 million cells (2.5 km square at 25 cm) take about 2 seconds a
 - Reading the files, lining the maps up and finding the offset.
 - Finding, counting and adding up a building's cells, and rounding its volume to cubic metres.
 - Measuring the width that's left in a street, against a model that drives a disc along it.
+- Storing the classes as runs, and reading them back.
 - The unseen areas, the printed report and the saved files.
 
+The fast ways to read heights and shapes, trace outlines, measure streets and lay out tables are each
+tested against a plain way.
 test/large_town.py also compares the built program with a plain version in Python, on 16 million cells.
 Indexes and sums that the compiler can't prove safe are checked at run time.
