@@ -4,7 +4,6 @@
 // every gap in the chain is too narrow for it. Measuring straight across the street would miss two
 // heaps that each cover half of it, one just after the other.
 import masks
-import cpu/simd512
 import ./grid { Frame, Span }
 import ./streets { Width }
 
@@ -168,7 +167,6 @@ simd fn widest(
   street_width: Width,
   frame: Frame,
 ) -> Int {
-  simd512.enable()
   var best: Int = street_width, pending = List<Int>()
   for obstacle in obstacles { best = min(best, max(obstacle.to_left, obstacle.to_right)) }
   loop {
@@ -210,7 +208,6 @@ simd fn pinch_of(
   width: Int,
   frame: Frame,
 ) -> Span? {
-  simd512.enable()
   (limit, shift) = (square_for(width, frame), tile_side(width, frame).trailing_zeros())
   var pending = List<Int>()
   for number in 0..groups.size {

@@ -1,7 +1,6 @@
 // What happened to each cell between the two surveys. All heights are in whole millimetres.
 //
 // The loops here are vector code. plain.stet says what they have to compute.
-import cpu/simd512
 import ./plain
 
 // No place on Earth is farther than this from sea level.
@@ -62,7 +61,6 @@ pub simd fn classify(
   require after.size == before.size, classes.size == before.size
   claim same as plain.classify
 
-  simd512.enable()
   Calibration { offset, tolerance } = calibration
   for i in 0..before.size {
     rise: i32 = after[i] - before[i] - offset

@@ -1,6 +1,5 @@
 // The class of every cell. Few cells differ from the one before, so only those are stored.
 import masks
-import cpu/simd512
 import ./cells { Class }
 import ./grid { Frame, Span }
 
@@ -49,7 +48,6 @@ inline fn differences(classes: [Class], at: Size, first_differs: Bool) -> u64 {
 // Which blocks have changes, and how many, is hard to predict. So this lists those blocks without a
 // branch, and then writes their changes four at a time, even if there are fewer.
 pub simd fn Band.add_row(edit self, classes: [Class]) {
-  simd512.enable()
   first_differs = classes[0] != class_of(@changes[@changes.size - 1])
   var busy = [(u64(0), Size(0)); pass_blocks]
   for first in 0..classes.size by 64 * pass_blocks {

@@ -1,7 +1,6 @@
 // Adds up the cells of every outline while the rows go by, so that no row has to be kept.
 import masks
 import parallel
-import cpu/simd512
 import ./cells { Calibration, Class, Height, Tally, missing }
 import ./class_map
 import ./grid { Frame, Span }
@@ -43,7 +42,6 @@ data Piece { from: u32, to: u32, part: u32 }
 pub type Counter { parts: List<Footprint>, by_row: List<List<Piece>> }
 
 pub simd fn Plan.counter(self, band: Int, outlines: [Outline]) -> Counter {
-  simd512.enable()
   (top, bottom) = class_map.band_rows(@frame, band)
   var parts = List<Footprint>(), by_row = List.filled(bottom - top, List<Piece>()), sides = Sides()
   parts.reserve_exact(@by_band[band].size)
@@ -106,8 +104,6 @@ pub simd fn Counter.add_row(
   classes: [Class],
   calibration: Calibration,
 ) {
-  simd512.enable()
-
   // Which pieces changed is hard to predict, so they're moved to the front without a branch.
   edit pieces = @by_row[row][..]
   var count = 0

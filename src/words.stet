@@ -2,9 +2,7 @@
 //
 // `parse_height` says what a word means. `read_heights` tries three quicker ways first, each of
 // which takes more kinds of word than the last: `read_aligned`, `read_short` and `read_decimal`.
-import hint
 import masks
-import cpu/simd512
 import ./cells { Height, max_height, missing }
 
 // The value that marks a missing height. Writers print it with varying digits, so it's compared as
@@ -35,7 +33,6 @@ pub inline fn next_word(text: [u8], edit at: Size) -> [u8] {
 
 // Counts the words that follow a blank.
 pub simd fn count_words(text: [u8]) -> Size {
-  simd512.enable()
   var total: Size = 0
   for at in 0..text.size by 64 { total += firsts_after(text, at).count_ones() }
   total
@@ -59,7 +56,6 @@ inline fn firsts_after(text: [u8], at: Size) -> u64 {
 
 // Of the words that follow a blank, returns where number `first` starts, and each `step` after it.
 pub simd fn word_starts(text: [u8], first: Size, step: Size) -> List<Size> {
-  simd512.enable()
   var found = List<Size>(), to_skip: Int = first
   for at in 0..text.size by 64 {
     var firsts = firsts_after(text, at)
@@ -246,7 +242,6 @@ inline fn read_short(
 
   // With this branch, the next block can start before these words have been checked.
   if wrong.trailing_zeros() >= available { return (available, ends[available]) }
-  hint.cold_path()
   (wrong.trailing_zeros(), ends[wrong.trailing_zeros()])
 }
 
@@ -290,7 +285,6 @@ pub simd fn read_heights(
 ) -> Size {
   require at <= text.size
 
-  simd512.enable()
   absent = Height.of(no_data.millimetres else missing) else Height(missing)
   var start = at, count: Size = 0
   while count < heights.size {
