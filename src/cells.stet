@@ -52,6 +52,28 @@ pub fn combined_error(before: SurveyError, after: SurveyError) -> Tolerance {
   Tolerance((before * before + after * after).isqrt())
 }
 
+// A Class in a variable isn't vectorized, so the wide lanes work with its number.
+inline fn class_number(before: Height, after: Height, calibration: Calibration) -> u8 {
+  Calibration { offset, tolerance } = calibration
+  (low, high) = (offset - tolerance, offset + tolerance)
+  rise: i32 = after - before
+  is_unknown = min(before, after) == missing
+  number: i32 = if is_unknown { 3 } else if rise < low { 1 } else if rise > high { 2 } else { 0 }
+  u8(number)
+}
+
+inline fn class_with(number: u8) -> Class {
+  if number == 3 {
+    :unknown
+  } else if number == 1 {
+    :fallen
+  } else if number == 2 {
+    :buried
+  } else {
+    :unchanged
+  }
+}
+
 pub simd fn classify(
   before: [Height],
   after: [Height],
@@ -61,21 +83,38 @@ pub simd fn classify(
   require after.size == before.size, classes.size == before.size
   claim same as plain.classify
 
-  Calibration { offset, tolerance } = calibration
-  for i in 0..before.size {
-    rise: i32 = after[i] - before[i] - offset
-    drop: i32 = -rise
-
-    // Keep this as one chain. With a Class in a variable, most of the loop isn't vectorized.
-    classes[i] = if min(before[i], after[i]) == missing {
-      :unknown
-    } else if drop > tolerance {
-      :fallen
-    } else if rise > tolerance {
-      :buried
-    } else {
-      :unchanged
+  var at: Size = 0
+  while at + 64 <= before.size {
+    invariant every i in 0..at {
+      classes[i] == plain.class_of(before[i], after[i], calibration)
     }
+
+    var numbers = [u8(0); 64]
+    for k in 0..64 {
+      invariant every j in 0..k {
+        numbers[j] == Int(plain.class_of(before[at + j], after[at + j], calibration))
+      }
+
+      numbers[k] = class_number(before[at + k], after[at + k], calibration)
+    }
+
+    for k in 0..64 {
+      invariant every i in 0..at + k {
+        classes[i] == plain.class_of(before[i], after[i], calibration)
+      }
+
+      classes[at + k] = class_with(numbers[k])
+    }
+
+    at += 64
+  }
+
+  for last in at..before.size {
+    invariant every i in 0..last {
+      classes[i] == plain.class_of(before[i], after[i], calibration)
+    }
+
+    classes[last] = class_with(class_number(before[last], after[last], calibration))
   }
 }
 
