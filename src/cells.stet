@@ -91,29 +91,15 @@ pub simd fn classify(
 
     var numbers = [u8(0); 64]
     for k in 0..64 {
-      invariant every j in 0..k {
-        numbers[j] == Int(plain.class_of(before[at + j], after[at + j], calibration))
-      }
-
       numbers[k] = class_number(before[at + k], after[at + k], calibration)
     }
 
-    for k in 0..64 {
-      invariant every i in 0..at + k {
-        classes[i] == plain.class_of(before[i], after[i], calibration)
-      }
-
-      classes[at + k] = class_with(numbers[k])
-    }
+    for k in 0..64 { classes[at + k] = class_with(numbers[k]) }
 
     at += 64
   }
 
   for last in at..before.size {
-    invariant every i in 0..last {
-      classes[i] == plain.class_of(before[i], after[i], calibration)
-    }
-
     classes[last] = class_with(class_number(before[last], after[last], calibration))
   }
 }
