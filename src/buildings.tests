@@ -1,5 +1,5 @@
 import ./cells { Calibration, Height, missing }
-import ./grid_file { GridFile }
+import ./grid_file { GridFile, Source }
 import ./sketch { box }
 import ./surveys { Surveys }
 
@@ -36,6 +36,23 @@ test "too little coverage is unseen, whatever the rest shows" {
 test "the part of a building that's off the map counts as not seen" {
   overhanging = building([9000, 9000], 3.0)
   expect (overhanging.status, overhanging.percent_seen()) == (:unseen, 66)
+}
+
+test "a building that's mostly off any edge of a map of several bands is unseen" {
+  header = "ncols 1100 nrows 1100 xllcorner 0 yllcorner 0 cellsize 1\n"
+  flat = Source.of("a", (header + ("0 ".repeat(1100) + "\n").repeat(1100)).into_bytes())
+  outlines = [
+    box("south", 0.0, -8.0, 10.0, 2.0),
+    box("north", 0.0, 1098.0, 10.0, 1108.0),
+    box("west", -8.0, 583.0, 2.0, 593.0),
+    box("east", 1098.0, 71.0, 1108.0, 81.0),
+  ]
+
+  maps = Surveys(GridFile(flat), GridFile(flat))
+  (map, footprints) = maps.classify(Calibration { offset: 0, tolerance: 0 }, outlines)
+  expect map.bands.size == 3
+  judged = footprints.map(footprint => assess(footprint, 80))
+  expect judged.map(one => (one.status, one.percent_seen())) == List.filled(4, (Status.unseen, 20))
 }
 
 test "a building that's too small to have a cell is unseen" {
