@@ -168,6 +168,39 @@ test "a wrong height is refused even if it's off the old map" with scenarios {
   })
 }
 
+// The lines of a new map that goes two cells past every edge of the old one, without its header.
+fn wider_rows() -> List<Text> {
+  margin = List.filled(2, "1 ".repeat(19) + "1")
+  margin + contents("after.asc").lines()[5..].map(line => "1 1 {line} 1 1") + margin
+}
+
+fn run_on_wider(rows: [Text]) -> CommandResult {
+  header = "ncols 20 nrows 13 xllcorner -2 yllcorner -2 cellsize 1"
+  write_file("after.asc", "{header}\n{rows.join("\n")}\n")
+  run_command(command)
+}
+
+test "every row of a larger new map is checked, on every side" with scenarios {
+  in_village(() => {
+    good = wider_rows()
+    expect run_on_wider(good) == CommandResult { stdout: contents("report.txt") }
+    wanted = "expected nodata_value or a height from -9000 to 9000 metres"
+    for row, line in good {
+      spoilt: List<(Text, Text)> = [
+        ("x{line}", "row {row + 1}, column 1: {wanted}"),
+        ("{line}x", "row {row + 1}, column 20: {wanted}"),
+        ("1 {line}", "expected 260 heights, but found 261"),
+        ("{line[2..]}", "expected 260 heights, but found 259"),
+      ]
+      for (text, complaint) in spoilt {
+        var rows = copy good
+        rows[row] = text
+        expect run_on_wider(rows) == refusal(2, "after.asc: {complaint}")
+      }
+    }
+  })
+}
+
 test "the old map's mistakes come before the new one's" with scenarios {
   in_village(() => {
     write_file("before.asc", contents("before.asc").trim_end() + "x")
