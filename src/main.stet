@@ -87,7 +87,8 @@ fn compare_once(
 }
 
 // The first try guesses where the rows are, and fails at whatever it happens to meet first. The
-// second checks each map in turn, so the same files always get the same complaint.
+// second checks each map in turn, so the same files always get the same complaint. Any try is
+// repeated if it finds that a map has changed for the first time.
 fn compare(town: Town, options: Options) -> Findings {
   before = Source.open(options.before.text(), options.before.path())
   after = Source.open(options.after.text(), options.after.path()) catch e {
@@ -95,8 +96,18 @@ fn compare(town: Town, options: Options) -> Findings {
     fail e
   }
 
-  compare_once(before, after, town, options, is_careful: false) catch _ {
-    compare_once(before, after, town, options, is_careful: true)
+  var is_careful = false, changed = List<Text>()
+  loop {
+    return compare_once(before, after, town, options, is_careful) catch e {
+      if e is io.Error(error) and error.reason is :changed and not changed.has(error.path) {
+        changed.push(error.path)
+      } else if is_careful {
+        fail e
+      }
+
+      is_careful = true
+      continue
+    }
   }
 }
 
