@@ -22,18 +22,28 @@ fn status_of(tally: Tally, cell_count: Int, min_coverage: Percent) -> Status {
   if tally.lost > 0 or tally.gained > 0 { :damaged } else { :intact }
 }
 
+// Says that a building has these cells, and the status that they call for.
+pub spec fn Building.is_verdict_on(self, footprint: Footprint, min_coverage: Percent) -> Bool {
+  Footprint { tally, cell_count } = footprint
+  is_covered = tally.seen > 0 and tally.seen * 100 >= cell_count * min_coverage
+  @tally == tally
+    and @cell_count == cell_count
+    and (@status is :unseen) == not is_covered
+    and (@status is :intact) == (is_covered and tally.lost == 0 and tally.gained == 0)
+    and (@status is :collapsed) == (is_covered and tally.lost >= 1000 * tally.seen)
+}
+
 pub fn assess(footprint: Footprint, min_coverage: Percent) -> Building {
-  claim (result.status is :unseen)
-    == (result.tally.seen == 0 or result.tally.seen * 100 < result.cell_count * min_coverage)
+  claim result.is_verdict_on(footprint, min_coverage)
 
   // Rescuers aren't sent past a building that nobody saw, or that was seen to change.
   claim if result.status is :intact {
-    result.tally.seen > 0 and result.tally.lost == 0 and result.tally.gained == 0
+    footprint.tally.seen > 0 and footprint.tally.lost == 0 and footprint.tally.gained == 0
   }
 
   // Nor is a building called damaged without a change beyond the surveys' error.
   claim if result.status is :collapsed | :damaged {
-    result.tally.lost > 0 or result.tally.gained > 0
+    footprint.tally.lost > 0 or footprint.tally.gained > 0
   }
 
   Footprint { tally, cell_count } = footprint
@@ -46,13 +56,39 @@ pub fn Building.percent_seen(self) -> Int {
   if @cell_count == 0 { 0 } else { @tally.seen * 100 / @cell_count }
 }
 
+// The share that's printed is under the minimum for exactly the unseen buildings.
+pub proof fn share_agrees_with_status(footprint: Footprint, min_coverage: Percent) {
+  require footprint.tally.seen <= footprint.cell_count
+  require footprint.tally.seen <= 1 << 48  // No disk holds a map of more cells.
+
+  spec building = assess(footprint, min_coverage)
+  claim (building.percent_seen() < min_coverage) == (building.status is :unseen)
+}
+
+// Ties go by gained volume, and then by the file's order.
+spec fn outranks(buildings: [Building], first: Int, second: Int) -> Bool {
+  require 0 <= first < buildings.size, 0 <= second < buildings.size
+
+  (a, b) = (buildings[first].tally, buildings[second].tally)
+  if a.lost != b.lost { return a.lost > b.lost }
+  if a.gained != b.gained { a.gained > b.gained } else { first < second }
+}
+
+// It has just the buildings that lost or gained volume, in order. None outranks itself, so none is
+// there twice.
+pub spec fn is_ranking(ranking: [Int], buildings: [Building]) -> Bool {
+  (every i in ranking { 0 <= i < buildings.size })
+    and (every i, building in buildings {
+      ranking.has(i) == (building.tally.lost > 0 or building.tally.gained > 0)
+    })
+    and every later in 0..ranking.size {
+      every earlier in 0..later { outranks(buildings, ranking[earlier], ranking[later]) }
+    }
+}
+
 // Returns positions in the list. An unseen building is ranked too, by what it was seen to lose.
 pub fn rank(buildings: [Building]) -> List<Int> {
-  claim every i in result { 0 <= i < buildings.size }
-  claim every i in 0..buildings.size {
-    if buildings[i].tally.lost > 0 { result.has(i) }
-  }
-
+  claim is_ranking(result, buildings)
   claim every k in 1..result.size {
     buildings[result[k - 1]].tally.lost >= buildings[result[k]].tally.lost
   }
@@ -65,6 +101,8 @@ pub fn rank(buildings: [Building]) -> List<Int> {
 // Returns positions in the list.
 pub fn with_status(buildings: [Building], status: Status) -> List<Int> {
   claim every i in 0..buildings.size { result.has(i) == (buildings[i].status == status) }
+  claim every i in result { 0 <= i < buildings.size }
+  claim every k in 1..result.size { result[k - 1] < result[k] }
 
   positions(buildings).filter(i => buildings[i].status == status)
 }

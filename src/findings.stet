@@ -24,6 +24,24 @@ pub data Findings {
 }
 
 pub fn compare(maps: Surveys, town: Town, tolerance: Tolerance, min_coverage: Percent) -> Findings {
+  // Each building is judged by its own cells, which were classified with the reported calibration.
+  claim if succeeds {
+    any Surveys.classify(_, used, _) returned (_, found) {
+      used == result.calibration
+        and found.size == result.buildings.size
+        and every i, footprint in found {
+          result.buildings[i].is_verdict_on(footprint, min_coverage)
+        }
+    }
+  }
+
+  claim if succeeds { buildings.is_ranking(result.ranking, result.buildings) }
+  claim if succeeds {
+    every i in result.ranking { result.buildings[i].status is not :intact }
+  }
+
+  claim if succeeds { result.calibration.tolerance == tolerance }
+
   patches = maps.measure_patches(town.stable_ground)
   calibration = Calibration { offset: surveys.common_offset(patches, tolerance), tolerance }
   (map, footprints) = maps.classify(calibration, town.buildings)
