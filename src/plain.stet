@@ -34,6 +34,107 @@ proof fn compare_squares(a: Int, b: Int) {
   claim if 0 <= a <= b { a * a <= b * b }
 }
 
+// Says that a survey saw the same cells as another, and reads higher by `lift` in each.
+pub spec fn is_raised(raised: [Height], heights: [Height], lift: Int) -> Bool {
+  raised.size == heights.size and every i in 0..heights.size {
+    if heights[i] == missing {
+      raised[i] == missing
+    } else {
+      missing < raised[i] and raised[i] == heights[i] + lift
+    }
+  }
+}
+
+// Raising either survey changes no class and no volume, once the offset has followed it.
+pub proof fn offset_is_removed(
+  before: [Height],
+  after: [Height],
+  raised_before: [Height],
+  raised_after: [Height],
+  lifts: (Int, Int),
+  first: Calibration,
+  second: Calibration,
+) {
+  require after.size == before.size
+  require is_raised(raised_before, before, lifts.0), is_raised(raised_after, after, lifts.1)
+  require second.offset == first.offset + lifts.1 - lifts.0, second.tolerance == first.tolerance
+  claim every i in 0..before.size {
+    class_of(raised_before[i], raised_after[i], second) == class_of(before[i], after[i], first)
+  }
+
+  claim tally(raised_before, raised_after, second) == tally(before, after, first)
+
+  prove every measure: Measure {
+    total(measure, raised_before, raised_after, second, 0, before.size)
+      == total(measure, before, after, first, 0, before.size)
+  } by {
+    prove every i in 0..before.size + 1 {
+      total(measure, raised_before, raised_after, second, 0, i)
+        == total(measure, before, after, first, 0, i)
+    }
+  }
+
+  same_tallies(tally(raised_before, raised_after, second), tally(before, after, first))
+}
+
+// One of the five numbers in a Tally.
+pub type Measure = seen | fallen | buried | lost | gained
+
+pub spec fn Measure.of(self, found: Tally) -> Int {
+  match self {
+    :seen => found.seen
+    :fallen => found.fallen
+    :buried => found.buried
+    :lost => found.lost
+    :gained => found.gained
+  }
+}
+
+proof fn same_tallies(a: Tally, b: Tally) {
+  require every measure: Measure { measure.of(a) == measure.of(b) }
+  claim a == b
+
+  prove Measure.seen.of(a) == Measure.seen.of(b)
+  prove Measure.fallen.of(a) == Measure.fallen.of(b)
+  prove Measure.buried.of(a) == Measure.buried.of(b)
+  prove Measure.lost.of(a) == Measure.lost.of(b)
+  prove Measure.gained.of(a) == Measure.gained.of(b)
+}
+
+// What one cell adds to a measure.
+pub spec fn amount(
+  measure: Measure,
+  before: Height,
+  after: Height,
+  calibration: Calibration,
+) -> Int {
+  (class, rise) = (class_of(before, after, calibration), Int(after) - calibration.offset - before)
+  match measure {
+    :seen => Int(class is not :unknown)
+    :fallen => Int(class is :fallen)
+    :buried => Int(class is :buried)
+    :lost => if class is :fallen { -rise } else { 0 }
+    :gained => if class is :buried { rise } else { 0 }
+  }
+}
+
+// Adds up a row's cells, from one column up to another. Those that it doesn't have add nothing.
+pub spec fn total(
+  measure: Measure,
+  before: [Height],
+  after: [Height],
+  calibration: Calibration,
+  from: Int,
+  to: Int,
+) -> Int {
+  decreases to - from
+
+  if to <= from { return 0 }
+  earlier = total(measure, before, after, calibration, from, to - 1)
+  if not (0 < to <= min(before.size, after.size)) { return earlier }
+  earlier + amount(measure, before[to - 1], after[to - 1], calibration)
+}
+
 pub fn classify(
   before: [Height],
   after: [Height],
@@ -48,6 +149,9 @@ pub fn classify(
 pub fn tally(before: [Height], after: [Height], calibration: Calibration) -> Tally {
   require after.size == before.size
   claim result.seen <= before.size
+  claim every measure: Measure {
+    measure.of(result) == total(measure, before, after, calibration, 0, before.size)
+  }
 
   // However many small changes there are, they never add up to damage.
   claim if every i in 0..before.size {
@@ -58,6 +162,12 @@ pub fn tally(before: [Height], after: [Height], calibration: Calibration) -> Tal
 
   var seen = 0, fallen = 0, buried = 0, lost = 0, gained = 0
   for i in 0..before.size {
+    invariant seen == total(:seen, before, after, calibration, 0, i)
+    invariant fallen == total(:fallen, before, after, calibration, 0, i)
+    invariant buried == total(:buried, before, after, calibration, 0, i)
+    invariant lost == total(:lost, before, after, calibration, 0, i)
+    invariant gained == total(:gained, before, after, calibration, 0, i)
+
     class = class_of(before[i], after[i], calibration)
     corrected = Int(after[i]) - calibration.offset
     if class is not :unknown { seen += 1 }

@@ -1,4 +1,6 @@
 // The two surveys on the same cells, and the offset between them.
+part proofs/surveys
+
 import cores
 import parallel
 import sorted
@@ -8,6 +10,7 @@ import ./footprints { Footprint }
 import ./grid { Frame, Span }
 import ./grid_file { Buffer, GridFile }
 import ./outline { Outline }
+import ./plain
 
 // The new map's first cell is in column `left` and row `top` of the old one.
 pub type Surveys { frame: Frame, before: GridFile, after: GridFile, left: Int, top: Int }
@@ -110,6 +113,8 @@ fn Surveys.classify_band(
 pub data Patch { name: Text, offset: Offset? }
 
 pub fn Patch.agrees_with(self, offset: Offset, tolerance: Tolerance) -> Bool {
+  claim result == (@offset is some(its) and offset - tolerance <= its <= offset + tolerance)
+
   @offset is some(own) and (own - offset).abs() <= tolerance
 }
 
@@ -118,16 +123,57 @@ pub table NoOffset | message: Str {
   disputed         | "the patches of stable ground don't agree on an offset"
 }
 
+// Says that sorting the values would put this one at that position.
+spec fn is_nth(values: [Offset], position: Int, value: Int) -> Bool {
+  values.count(other => other < value) <= position < values.count(other => other <= value)
+}
+
+// The library proves nothing about the order that it leaves, so its answer is checked.
+fn nth(values: [Offset], position: Size) -> Offset {
+  require position < values.size
+  claim is_nth(values, position, result)
+
+  var shuffled = copy values
+  sorted.select_nth(edit shuffled, position, (a, b) => a < b)
+  value = shuffled[position]
+  (below, up_to) = (values.count(other => other < value), values.count(other => other <= value))
+  if below <= position < up_to { value } else { panic("select_nth finds that value") }
+}
+
 // A half is rounded down and not toward zero, so shifting the values shifts the median as much.
-fn median(take values: List<Offset>) -> Offset? {
+spec fn is_median(values: [Offset], middle: Int) -> Bool {
+  opaque
+
+  claim if result { not values.is_empty() }
+
+  any low: Offset, high: Offset {
+    is_nth(values, (values.size - 1) / 2, low)
+      and is_nth(values, values.size / 2, high)
+      and 2 * middle <= low + high <= 2 * middle + 1
+  }
+}
+
+fn median(values: [Offset]) -> Offset? {
+  claim if result is some(middle) { is_median(values, middle) } else { values.is_empty() }
+
   if values.is_empty() { return none }
-  var sum = 0
-  for middle in [(values.size - 1) / 2, values.size / 2] {
-    sorted.select_nth(edit values, middle, (a, b) => a < b)
-    sum += values[middle]
+  (low, high) = (nth(values, (values.size - 1) / 2), nth(values, values.size / 2))
+  Offset((Int(low) + high).floor_div(2))
+}
+
+// How much higher the new survey reads, in each cell that both saw.
+fn rises(before: [Height], after: [Height]) -> List<Offset> {
+  require after.size == before.size
+  claim result == rises_before(before, after, before.size)
+
+  var found = List<Offset>()
+  for i in 0..before.size {
+    invariant found == rises_before(before, after, i)
+
+    if min(before[i], after[i]) != missing { found.push(after[i] - before[i]) }
   }
 
-  Offset(sum.floor_div(2))
+  found
 }
 
 // Returns each span's differences, for the cells that both surveys saw. The spans are in order of
@@ -141,15 +187,8 @@ fn Surveys.differences(self, spans: [(Span, Int)]) -> List<(Int, List<Offset>)> 
     }
 
     @read_span(around, edit row)
-    for (span, patch) in group {
-      var differences = List<Offset>()
-      for i in span.from..span.to {
-        if min(row.before[i], row.after[i]) != missing {
-          differences.push(row.after[i] - row.before[i])
-        }
-      }
-
-      found.push((patch, differences))
+    for (Span { from, to, .. }, patch) in group {
+      found.push((patch, rises(row.before[from..to], row.after[from..to])))
     }
   }
 
@@ -182,8 +221,26 @@ pub fn Surveys.measure_patches(self, outlines: [Outline]) -> List<Patch> {
   })
 }
 
+spec fn offsets_of(patches: [Patch]) -> [Offset] { patches.filter_map(patch => patch.offset) }
+
+spec fn has_majority(patches: [Patch], offset: Offset, tolerance: Tolerance) -> Bool {
+  opaque
+
+  2 * patches.count(patch => patch.agrees_with(offset, tolerance)) > offsets_of(patches).size
+}
+
 // Each patch has one vote, so a large one that did move can't outweigh the others.
 pub fn common_offset(patches: [Patch], tolerance: Tolerance) -> Offset {
+  claim if succeeds {
+    is_median(offsets_of(patches), result) and has_majority(patches, result, tolerance)
+  }
+
+  claim if fails {
+    offsets_of(patches).is_empty() or any middle: Offset {
+      is_median(offsets_of(patches), middle) and not has_majority(patches, middle, tolerance)
+    }
+  }
+
   offsets = patches.filter_map(patch => patch.offset)
   offset = median(offsets) else fail NoOffset.unseen
   votes = patches.count(patch => patch.agrees_with(offset, tolerance))
