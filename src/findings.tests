@@ -1,0 +1,155 @@
+// Compares generated towns with a model that follows NOTES.md, a cell at a time.
+import random
+import ./buildings { Status }
+import ./cells { Class, Height, Tally, missing }
+import ./grid { Frame, Span }
+import ./grid_file { GridFile }
+import ./sketch
+import ./surveys { NoOffset }
+
+const tolerance = 5
+
+// Some cells, counted from the old map's north-west corner, which is at (0, 0).
+data Area { left: Int, top: Int, columns: Size, rows: Size }
+
+fn Area.cells(self) -> List<(Int, Int)> {
+  List.filled_by(@columns * @rows, i => (@left + i % @columns, @top + i / @columns))
+}
+
+fn Area.outline(self) -> Outline {
+  sketch.box("a", F64(@left), F64(-@top - @rows), F64(@left + @columns), F64(-@top))
+}
+
+data Survey { area: Area, heights: Map<(Int, Int), Int> }
+
+fn Survey.source(self, lift: Int) -> grid_file.Source {
+  Area { left, top, columns, rows } = @area
+  frame = Frame { columns, rows, west: F64(left), north: F64(-top), cell_size: 1.0 }
+  heights =
+    @area.cells().map(cell => Height(@heights.get(cell).map(own => own + lift) else missing))
+  sketch.grid_text(frame, heights)
+}
+
+data Model { before: Survey, after: Survey, patches: List<Area>, houses: List<Area> }
+
+fn any_area(edit rng: random.Rng, near: Area) -> Area {
+  Area {
+    left: rng.between(-3, near.columns),
+    top: rng.between(-1, near.rows - 1),
+    columns: rng.between(1, [4, 80][rng.below(2)]),
+    rows: rng.between(1, 3),
+  }
+}
+
+fn any_model(edit rng: random.Rng) -> Model {
+  town = Area { left: 0, top: 0, columns: rng.between(8, 140), rows: rng.between(4, 7) }
+  flown = Area {
+    left: rng.between(-3, 3),
+    top: rng.between(-1, 1),
+    columns: town.columns + rng.between(-4, 4),
+    rows: town.rows + rng.between(-1, 2),
+  }
+
+  var before = Survey { area: town, heights: Map() }, after = Survey { area: flown, heights: Map() }
+  (rarity, noise) = ([6, 30, 500][rng.below(3)], [0, tolerance, 4 * tolerance][rng.below(3)])
+  for (x, y) in town.cells() {
+    if rng.below(rarity) > 0 { before.heights[(x, y)] = 37 * x - 101 * y }
+  }
+
+  for (x, y) in flown.cells() {
+    change = if rng.below(rarity) > 0 {
+      rng.between(-noise, noise)
+    } else {
+      rng.between(-9, 3) * 1000
+    }
+
+    if rng.below(rarity) > 0 { after.heights[(x, y)] = 37 * x - 101 * y + change }
+  }
+
+  patches = List.filled_by(rng.between(1, 5), _ => any_area(edit rng, town))
+  Model { before, after, patches, houses: List.filled_by(8, _ => any_area(edit rng, town)) }
+}
+
+fn Model.rise(self, cell: (Int, Int)) -> Int? {
+  (try @after.heights.get(cell)) - (try @before.heights.get(cell))
+}
+
+fn middle(values: [Int]) -> Int? {
+  if values.is_empty() { return none }
+  in_order = values.sorted()
+  (in_order[(values.size - 1) / 2] + in_order[values.size / 2]).floor_div(2)
+}
+
+fn Model.offset(self) -> Int {
+  votes = @patches.filter_map(patch => middle(patch.cells().filter_map(cell => @rise(cell))))
+  offset = middle(votes) else fail NoOffset.unseen
+  against = votes.count(vote => (vote - offset).abs() > tolerance)
+  if 2 * against >= votes.size { fail NoOffset.disputed }
+  offset
+}
+
+fn Model.class(self, cell: (Int, Int), offset: Int) -> Class {
+  rise = @rise(cell) else return :unknown
+  if (rise - offset).abs() <= tolerance { return :unchanged }
+  if rise < offset { :fallen } else { :buried }
+}
+
+fn Model.building(self, house: Area, offset: Int) -> Building {
+  changes = house.cells().filter_map(cell => @rise(cell)).map(rise => rise - offset)
+  drops = changes.filter(change => change < -tolerance)
+  heaps = changes.filter(change => change > tolerance)
+  (cell_count, seen, lost) = (house.cells().size, changes.size, -drops.sum())
+  var status = Status.intact
+  if drops.size + heaps.size > 0 { status = :damaged }
+  if lost >= 1000 * seen { status = :collapsed }
+  if 5 * seen < 4 * cell_count { status = :unseen }
+  tally = Tally { seen, fallen: drops.size, buried: heaps.size, lost, gained: heaps.sum() }
+  Building { cell_count, tally, status }
+}
+
+fn Model.findings(self, old_lift: Int, new_lift: Int) -> Findings {
+  (old_map, new_map) = (@before.source(old_lift), @after.source(new_lift))
+  town = Town {
+    stable_ground: @patches.map(patch => patch.outline()),
+    buildings: @houses.map(house => house.outline()),
+    streets: [
+      Street { name: "a", width: 3000, lines: [sketch.points([(3.0, -2.0), (8.0, -2.5)])] },
+    ],
+  }
+
+  compare(Surveys(GridFile(old_map), GridFile(new_map)), town, tolerance, 80)
+}
+
+fn classes_in(map: ClassMap) -> List<Class> {
+  var classes = List.filled(map.frame.columns * map.frame.rows, Class.unchanged)
+  for class in [Class.fallen, :buried, :unknown] {
+    for Span { row, from, to } in map.runs(class) {
+      classes.chunk(row, map.frame.columns)[from..to].fill(class)
+    }
+  }
+
+  classes
+}
+
+test "the findings are the model's, however far each survey is raised or lowered" (seed: u64) {
+  var rng = random.new(seed)
+  model = any_model(edit rng)
+
+  // These make the heights' text short, long, negative or of the quickest form.
+  lifts = [0, 500_000, rng.between(-9000, 9000), rng.between(-8_900_000, 8_900_000)]
+  (old_lift, new_lift) = (lifts[rng.below(4)], lifts[rng.below(4)])
+  offset = model.offset() catch reason {
+    expect model.findings(old_lift, new_lift) fails NoOffset(found) and found == reason
+    return
+  }
+
+  (level, raised) = (model.findings(0, 0), model.findings(old_lift, new_lift))
+  expect raised.calibration.offset == offset + new_lift - old_lift
+  for found in [level, raised] {
+    expect found.buildings == model.houses.map(house => model.building(house, offset))
+    expect classes_in(found.map) == model.before.area.cells().map(cell => model.class(cell, offset))
+  }
+
+  expect (raised.ranking, raised.passages, raised.blind_spots)
+    == (level.ranking, level.passages, level.blind_spots)
+}
