@@ -82,6 +82,7 @@ pub simd fn classify(
 ) {
   require after.size == before.size, classes.size == before.size
   claim same as plain.classify
+  claim plain.is_classified(classes, before, after, calibration)
 
   var at: Size = 0
   while at + 64 <= before.size {
@@ -110,6 +111,9 @@ const block_size = 96
 pub simd fn tally(before: [Height], after: [Height], calibration: Calibration) -> Tally {
   require after.size == before.size
   claim same as plain.tally
+  claim every measure: plain.Measure {
+    measure.of(result) == plain.total(measure, before, after, calibration, 0, before.size)
+  }
 
   Calibration { offset, tolerance } = calibration
   var total = Tally {}, at: Size = 0
@@ -122,9 +126,13 @@ pub simd fn tally(before: [Height], after: [Height], calibration: Calibration) -
 
       // It changes by at most two heights and the offset, so a block's sums can't overflow.
       invariant max(lost, gained) <= 4 * max_height * (i - at)
-      invariant total.seen + seen == plain.tally.after(i).seen
-      invariant total.fallen + fallen == plain.tally.after(i).fallen
-      invariant total.buried + buried == plain.tally.after(i).buried
+      invariant total.seen + seen == plain.total(:seen, before, after, calibration, 0, i)
+      invariant total.fallen + fallen == plain.total(:fallen, before, after, calibration, 0, i)
+      invariant total.buried + buried == plain.total(:buried, before, after, calibration, 0, i)
+      invariant total.lost + lost == plain.total(:lost, before, after, calibration, 0, i)
+      invariant total.gained + gained == plain.total(:gained, before, after, calibration, 0, i)
+
+      // So the totals only overflow where the plain version's do.
       invariant total.lost + lost == plain.tally.after(i).lost
       invariant total.gained + gained == plain.tally.after(i).gained
 

@@ -135,6 +135,17 @@ pub spec fn total(
   earlier + amount(measure, before[to - 1], after[to - 1], calibration)
 }
 
+pub spec fn is_classified(
+  classes: [Class],
+  before: [Height],
+  after: [Height],
+  calibration: Calibration,
+) -> Bool {
+  classes.size == before.size
+    and after.size == before.size
+    and every i in 0..classes.size { classes[i] == class_of(before[i], after[i], calibration) }
+}
+
 pub fn classify(
   before: [Height],
   after: [Height],

@@ -96,9 +96,13 @@ fn Surveys.classify_band(
   calibration: Calibration,
   take counter: footprints.Counter,
 ) -> (Band, List<Footprint>) {
+  proved require counter.suits(@frame, number)
+
   (top, bottom) = class_map.band_rows(@frame, number)
   var band = Band(), row = Row(@frame), classes = List.filled(@frame.columns, Class.unchanged)
   for at in top..bottom {
+    invariant counter.suits(@frame, number)
+
     @read_row(at, bottom, edit row)
     cells.classify(row.before, row.after, calibration, edit classes)
     band.add_row(classes)
