@@ -27,6 +27,23 @@ pub fn band_rows(frame: Frame, number: Int) -> (Int, Int) {
   (number << band_shift(frame), min((number + 1) << band_shift(frame), frame.rows))
 }
 
+// Says that a band answers for a row. The first and the last also do for those off the map.
+pub spec fn has_row(frame: Frame, number: Int, row: Int) -> Bool {
+  height = 1 << band_shift(frame)
+  number * height <= max(min(row, frame.rows - 1), 0) < (number + 1) * height
+}
+
+// Every row, on the map or off it, is in just one band.
+pub proof fn one_band_has_each_row(frame: Frame, row: Int) {
+  require frame.rows > 0
+  claim any number in 0..band_count(frame) { has_row(frame, number, row) }
+  claim every a: Int, b: Int {
+    if has_row(frame, a, row) and has_row(frame, b, row) { a == b }
+  }
+
+  prove has_row(frame, max(min(row, frame.rows - 1), 0) / (1 << band_shift(frame)), row)
+}
+
 // Cells are compared 64 at a time, and a pass takes this many of those blocks.
 const pass_blocks = 64
 

@@ -15,13 +15,72 @@ pub data Footprint { tally: Tally = Tally {}, cell_count: Int = 0 }
 // Each outline's first row and the row after its last, and the outlines that each band has a part
 // of. The first and last bands also take the rows that are off the map.
 pub type Plan { pub readonly frame: Frame, rows: List<(Int, Int)>, by_band: List<List<Int>> }
+  claim @by_band.size == class_map.band_count(@frame)
+  claim every band, members in @by_band { lists_all(members, band, @rows, @rows.size, @frame) }
+
+// Says that a band lists each of the first outlines that has a row in it, and none twice.
+spec fn lists_all(members: [Int], band: Int, rows: [(Int, Int)], count: Int, frame: Frame) -> Bool {
+  (every i in members { 0 <= i < count })
+    and (every k in 0..members.size {
+      every j in 0..k { members[j] < members[k] }
+    })
+    and every i in 0..min(count, rows.size) {
+      if meets(rows[i], frame, band) { members.has(i) }
+    }
+}
+
+spec fn meets(rows: (Int, Int), frame: Frame, band: Int) -> Bool {
+  opaque
+
+  any row in rows.0..rows.1 { class_map.has_row(frame, band, row) }
+}
+
+// Returns the first band that some rows are in, and the one after the last.
+fn bands_of(rows: (Int, Int), frame: Frame) -> (Int, Int) {
+  claim every band: Int {
+    if meets(rows, frame, band) { result.0 <= band < result.1 }
+  }
+
+  (shift, last_row) = (class_map.band_shift(frame), frame.rows - 1)
+  (rows.0.clamp(0, last_row) >> shift, ((rows.1 - 1).clamp(0, last_row) >> shift) + 1)
+}
+
+// Returns those of some rows that are in a band.
+fn rows_in_band(rows: (Int, Int), frame: Frame, band: Int) -> (Int, Int) {
+  proved require 0 <= band < class_map.band_count(frame)
+  claim is_share(result, rows, frame, band)
+
+  (top, bottom) = class_map.band_rows(frame, band)
+  from = if top == 0 { rows.0 } else { max(rows.0, top) }
+  to = if bottom == frame.rows { rows.1 } else { min(rows.1, bottom) }
+  (from, to)
+}
+
+spec fn is_share(share: (Int, Int), rows: (Int, Int), frame: Frame, band: Int) -> Bool {
+  opaque
+
+  every row: Int {
+    (share.0 <= row < share.1) == (rows.0 <= row < rows.1 and class_map.has_row(frame, band, row))
+  }
+}
 
 pub fn Plan.new(outlines: [Outline], frame: Frame) -> Plan {
+  claim if succeeds { result.is_for(outlines) and identical(result.frame, frame) }
+
   rows = parallel.map(outlines, outline => outline.rows(frame))
-  (shift, last_row) = (class_map.band_shift(frame), frame.rows - 1)
   var by_band = List.filled(class_map.band_count(frame), List<Int>())
-  for i, (top, bottom) in rows {
-    for band in top.clamp(0, last_row) >> shift..=(bottom - 1).clamp(0, last_row) >> shift {
+  for i, own in rows {
+    invariant by_band.size == class_map.band_count(frame)
+    invariant every band, members in by_band { lists_all(members, band, rows, i, frame) }
+
+    spec earlier = by_band
+    (first, end) = bands_of(own, frame)
+    for band in first..end {
+      invariant by_band.size == earlier.size
+      invariant every k, members in by_band {
+        members == if first <= k < band { earlier[k] + [i] } else { earlier[k] }
+      }
+
       by_band[band].push(i)
     }
   }
@@ -29,11 +88,35 @@ pub fn Plan.new(outlines: [Outline], frame: Frame) -> Plan {
   Plan { frame, rows, by_band }
 }
 
+pub spec fn Plan.is_for(self, outlines: [Outline]) -> Bool {
+  @rows.size == outlines.size
+    and every i, outline in outlines { outline.rows(@frame) returns own and own == @rows[i] }
+}
+
 // Adds what a band's counter found to the outlines' totals.
 pub fn Plan.add_parts(self, band: Int, parts: [Footprint], edit totals: [Footprint]) {
+  require 0 <= band < @by_band.size and parts.size == @by_band[band].size
+  claim is_added(totals, old totals, @by_band[band], parts)
+
   for part, i in @by_band[band] {
+    invariant is_added(totals, old totals, @by_band[band][..part], parts)
+
     totals[i].tally.add(parts[part].tally)
     totals[i].cell_count += parts[part].cell_count
+  }
+}
+
+// Says that each part has been added to its own outline, and that no other outline has changed.
+spec fn is_added(now: [Footprint], was: [Footprint], members: [Int], parts: [Footprint]) -> Bool {
+  now.size == was.size
+    and members.size <= parts.size
+    and (every i in 0..now.size { members.has(i) or now[i] == was[i] })
+    and every part, i in members { 0 <= i < now.size and is_sum(now[i], was[i], parts[part]) }
+}
+
+spec fn is_sum(sum: Footprint, a: Footprint, b: Footprint) -> Bool {
+  sum.cell_count == a.cell_count + b.cell_count and every measure: Measure {
+    measure.of(sum.tally) == measure.of(a.tally) + measure.of(b.tally)
   }
 }
 
@@ -56,8 +139,7 @@ pub simd fn Plan.counter(self, band: Int, outlines: [Outline]) -> Counter {
   var parts = List<Footprint>(), by_row = List.filled(bottom - top, List<Piece>()), sides = Sides()
   parts.reserve_exact(@by_band[band].size)
   for part, i in @by_band[band] {
-    from_row = if top == 0 { @rows[i].0 } else { max(@rows[i].0, top) }
-    to_row = if bottom == @frame.rows { @rows[i].1 } else { min(@rows[i].1, bottom) }
+    (from_row, to_row) = rows_in_band(@rows[i], @frame, band)
     var cell_count = 0, seen = 0
     outlines[i].each_span(@frame, from_row, to_row, edit sides, span => {
       cell_count += span.size()
