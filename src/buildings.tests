@@ -10,8 +10,8 @@ fn building(after: [Height], length: F64 = 5.0) -> Building {
   new_map = sketch.grid_text(frame, after)
   maps = Surveys(GridFile(old_map), GridFile(new_map))
   outline = box("a", 0.0, 0.0, length, 1.0)
-  (_, footprints) = maps.classify(Calibration { offset: 0, tolerance: 500 }, [outline])
-  assess(footprints[0], 80)
+  census = maps.classify(Calibration { offset: 0, tolerance: 500 }, [outline])
+  assess(census.footprints[0], 80)
 }
 
 test "the status follows what was lost" {
@@ -49,9 +49,9 @@ test "a building that's mostly off any edge of a map of several bands is unseen"
   ]
 
   maps = Surveys(GridFile(flat), GridFile(flat))
-  (map, footprints) = maps.classify(Calibration { offset: 0, tolerance: 0 }, outlines)
-  expect map.bands.size == 3
-  judged = footprints.map(footprint => assess(footprint, 80))
+  census = maps.classify(Calibration { offset: 0, tolerance: 0 }, outlines)
+  expect census.map.bands.size == 3
+  judged = census.footprints.map(footprint => assess(footprint, 80))
   expect judged.map(one => (one.status, one.percent_seen())) == List.filled(4, (Status.unseen, 20))
 }
 

@@ -6,7 +6,7 @@ import ./cells { Calibration, Tolerance }
 import ./class_map { ClassMap }
 import ./outline { Outline }
 import ./streets { Passage, Street }
-import ./surveys { Patch, Surveys }
+import ./surveys { Census, Patch, Surveys }
 
 // What the planners drew.
 pub data Town { stable_ground: List<Outline>, buildings: List<Outline>, streets: List<Street> }
@@ -26,10 +26,10 @@ pub data Findings {
 pub fn compare(maps: Surveys, town: Town, tolerance: Tolerance, min_coverage: Percent) -> Findings {
   // Each building is judged by its own cells, which were classified with the reported calibration.
   claim if succeeds {
-    any Surveys.classify(_, used, _) returned (_, found) {
+    any Surveys.classify(_, used, _) returned census {
       used == result.calibration
-        and found.size == result.buildings.size
-        and every i, footprint in found {
+        and census.footprints.size == result.buildings.size
+        and every i, footprint in census.footprints {
           result.buildings[i].is_verdict_on(footprint, min_coverage)
         }
     }
@@ -44,7 +44,7 @@ pub fn compare(maps: Surveys, town: Town, tolerance: Tolerance, min_coverage: Pe
 
   patches = maps.measure_patches(town.stable_ground)
   calibration = Calibration { offset: surveys.common_offset(patches, tolerance), tolerance }
-  (map, footprints) = maps.classify(calibration, town.buildings)
+  Census { map, footprints, .. } = maps.classify(calibration, town.buildings)
   (passages, (judged, ranking, spots)) = parallel.both_complete(
     () => parallel.map(town.streets, street => street.assess(map)),
     () => {

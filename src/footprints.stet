@@ -14,7 +14,11 @@ pub data Footprint { tally: Tally = Tally {}, cell_count: Int = 0 }
 
 // Each outline's first row and the row after its last, and the outlines that each band has a part
 // of. The first and last bands also take the rows that are off the map.
-pub type Plan { pub readonly frame: Frame, rows: List<(Int, Int)>, by_band: List<List<Int>> }
+pub type Plan {
+  pub readonly frame: Frame,
+  pub readonly rows: List<(Int, Int)>,
+  pub readonly by_band: List<List<Int>>,
+}
   claim @by_band.size == class_map.band_count(@frame)
   claim every band, members in @by_band { lists_all(members, band, @rows, @rows.size, @frame) }
 
@@ -125,34 +129,86 @@ data Piece { from: u32, to: u32, part: u32 }
 
 // Works on one band. A part is what an outline has in it. Its cells count as seen and unchanged
 // until their row says otherwise.
-pub type Counter { parts: List<Footprint>, by_row: List<List<Piece>> }
+pub type Counter {
+  parts: List<Footprint>,
+  by_row: List<List<Piece>>,
+  pub readonly record: ProofOnly<Record>,
+}
+  claim @by_row.size == @record.bottom - @record.top
+  claim is_counted(@parts, @record)
+  claim every row in @record.readings.size..@by_row.size { is_filed(@by_row[row], row, @record) }
 
-pub spec fn Counter.suits(self, frame: Frame, band: Int) -> Bool {
-  (top, bottom) = class_map.band_rows(frame, band)
-  @by_row.size == bottom - top and every pieces in @by_row { fits(pieces, frame.columns) }
+// Files the pieces that an outline has in some of a band's rows, as that band's next part.
+inline fn trace_part(
+  outlines: [Outline],
+  outline: Int,
+  rows: (Int, Int),
+  frame: Frame,
+  top: Int,
+  part: Int,
+  edit sides: Sides,
+  edit by_row: [List<Piece>],
+  record: ProofOnly<Record>,
+) -> (Footprint, ProofOnly<Traced>) {
+  proved require record.top == top and record.bottom == top + by_row.size
+  proved require 0 <= top and record.bottom <= frame.rows and record.columns == frame.columns
+  proved require record.traced.size == part and record.readings.is_empty()
+  proved require every row, pieces in by_row { is_filed(pieces, row, record) }
+  claim result.1.outline == outline and result.1.rows == rows
+  claim result.0.cell_count == size_of(result.1.spans)
+  claim result.0.tally.seen == record.unread(result.1.spans)
+  claim result.0.tally == Tally { seen: result.0.tally.seen }
+  claim every row, pieces in by_row { is_filed(pieces, row, record.and_then(result.1)) }
+
+  var cell_count = 0, seen = 0
+  var traced: ProofOnly<Traced> = proof_only(Traced { outline, rows, spans: [] })
+  prove every row, pieces in by_row { is_filed(pieces, row, record.and_then(traced)) }
+  outlines[outline].each_span(frame, rows.0, rows.1, edit sides, span => {
+    invariant cell_count == size_of(traced.spans) and seen == record.unread(traced.spans)
+    invariant every row, pieces in by_row { is_filed(pieces, row, record.and_then(traced)) }
+
+    cell_count += span.size()
+    proof file_everywhere(by_row, record, traced, span)
+    if frame.clip(span) is some(Span { row, from, to }) {
+      seen += to - from
+      by_row[row - top].push(Piece { from: u32(from), to: u32(to), part: u32(part) })
+    }
+
+    traced = with_span(traced, span)
+  })
+
+  (Footprint { tally: Tally { seen }, cell_count }, traced)
 }
 
 pub simd fn Plan.counter(self, band: Int, outlines: [Outline]) -> Counter {
-  claim result.suits(@frame, band)
+  require 0 <= band < @by_band.size
+  claim result.record.readings.is_empty() and result.record.is_of_band(band, @rows, @frame)
+  claim result.record.members() == @by_band[band] and result.record.columns == @frame.columns
+  claim (result.record.top, result.record.bottom) == class_map.band_rows(@frame, band)
 
   (top, bottom) = class_map.band_rows(@frame, band)
   var parts = List<Footprint>(), by_row = List.filled(bottom - top, List<Piece>()), sides = Sides()
+  spec var record = Record { top, bottom, columns: @frame.columns, traced: [], readings: [] }
   parts.reserve_exact(@by_band[band].size)
   for part, i in @by_band[band] {
-    (from_row, to_row) = rows_in_band(@rows[i], @frame, band)
-    var cell_count = 0, seen = 0
-    outlines[i].each_span(@frame, from_row, to_row, edit sides, span => {
-      cell_count += span.size()
-      if @frame.clip(span) is some(Span { row, from, to }) {
-        seen += to - from
-        by_row[row - top].push(Piece { from: u32(from), to: u32(to), part: u32(part) })
-      }
-    })
+    invariant record
+      == Record { top, bottom, columns: @frame.columns, traced: record.traced, readings: [] }
+    invariant record.traced.size == part and is_counted(parts, record)
+    invariant every row, pieces in by_row { is_filed(pieces, row, record) }
+    invariant every k, traced in record.traced {
+      traced.outline == @by_band[band][k]
+        and is_share(traced.rows, @rows[traced.outline], @frame, band)
+    }
 
-    parts.push(Footprint { tally: Tally { seen }, cell_count })
+    rows = rows_in_band(@rows[i], @frame, band)
+    (footprint, traced) =
+      trace_part(outlines, i, rows, @frame, top, part, edit sides, edit by_row, proof_only(record))
+    proof nothing_read(traced.spans, record)
+    parts.push(footprint)
+    spec record = record.and_then(traced)
   }
 
-  Counter { parts, by_row }
+  Counter { parts, by_row, record: proof_only(record) }
 }
 
 // Most pieces fit in this many lanes.
@@ -203,26 +259,21 @@ inline fn tally_piece(
   found
 }
 
-// The row counts from the band's first.
-pub simd fn Counter.add_row(
-  edit self,
-  row: Int,
+// Corrects the parts for one row's pieces, and leaves those in a mess.
+inline fn correct(
+  edit parts: [Footprint],
+  edit pieces: [Piece],
   before: [Height],
   after: [Height],
   classes: [Class],
   calibration: Calibration,
 ) {
-  proved require plain.is_classified(classes, before, after, calibration)
-  proved require 0 <= row < @by_row.size and fits(@by_row[row], before.size)
-  claim is_corrected(@parts, old @parts, (old @by_row)[row], Reading { before, after, calibration })
-  claim @by_row.size == old @by_row.size and fits(@by_row[row], before.size)
-  claim every other in 0..@by_row.size { other == row or @by_row[other] == (old @by_row)[other] }
-
+  proved require plain.is_classified(classes, before, after, calibration), fits(pieces, before.size)
   spec reading = Reading { before, after, calibration }
-  spec all = @by_row[row]
+  claim is_corrected(parts, old parts, old pieces, reading)
 
   // Which pieces changed is hard to predict, so they're moved to the front without a branch.
-  edit pieces = @by_row[row][..]
+  spec all = pieces
   var count = 0
   for i in 0..pieces.size {
     invariant 0 <= count <= i and pieces.size == all.size and fits(pieces, before.size)
@@ -239,15 +290,42 @@ pub simd fn Counter.add_row(
   }
 
   for at, piece in pieces[..count] {
-    invariant is_corrected(@parts, old @parts, pieces[..at], reading)
+    invariant is_corrected(parts, old parts, pieces[..at], reading)
 
-    spec earlier = @parts
-    edit tally = @parts[piece.part].tally
+    spec earlier = parts
+    edit tally = parts[piece.part].tally
     tally.seen -= piece.to - piece.from
     tally.add(tally_piece(piece, before, after, calibration))
-    proof correct_one_more(@parts, earlier, old @parts, pieces[..at], piece, reading)
+    proof correct_one_more(parts, earlier, old parts, pieces[..at], piece, reading)
     prove pieces[..at + 1] == pieces[..at] + [piece]
   }
 }
 
-pub fn Counter.finish(take self) -> List<Footprint> { take @parts }
+// The row counts from the band's first.
+pub simd fn Counter.add_row(
+  edit self,
+  row: Int,
+  before: [Height],
+  after: [Height],
+  classes: [Class],
+  calibration: Calibration,
+) {
+  proved require row == @record.readings.size and @record.top + row < @record.bottom
+  proved require plain.is_classified(classes, before, after, calibration)
+  proved require classes.size == @record.columns
+  claim @record == (old @record).after_reading(Reading { before, after, calibration })
+
+  spec was = @parts
+  spec pieces = @by_row[row]
+  correct(edit @parts, edit @by_row[row], before, after, classes, calibration)
+  proof count_one_more(@parts, was, pieces, @record, Reading { before, after, calibration })
+  @record = proof_only(@record.after_reading(Reading { before, after, calibration }))
+}
+
+pub fn Counter.finish(take self) -> List<Footprint> {
+  proved require @record.top + @record.readings.size == @record.bottom
+  claim is_final(result, (old self).record)
+
+  prove every traced in @record.traced { @record.unread(traced.spans) == 0 }
+  take @parts
+}

@@ -6,7 +6,7 @@ import parallel
 import sorted
 import ./cells { Calibration, Class, Height, Offset, Tolerance, missing }
 import ./class_map { Band, ClassMap }
-import ./footprints { Footprint }
+import ./footprints { Footprint, Record }
 import ./grid { Frame, Span }
 import ./grid_file { Buffer, GridFile }
 import ./outline { Outline }
@@ -64,44 +64,120 @@ fn Surveys.read_span(self, span: Span, edit row: Row) {
   if not is_read { @read_row(number, number + 1, edit row) }
 }
 
+// Only the proofs keep the records, which have each band's heights and the outlines' spans in it.
+pub data Census { map: ClassMap, footprints: List<Footprint>, records: ProofOnly<List<Record>> }
+
+// Says that a band has a reading of each of its rows, which used this calibration.
+spec fn is_read(record: Record, calibration: Calibration) -> Bool {
+  record.top + record.readings.size == record.bottom
+    and every reading in record.readings { reading.calibration == calibration }
+}
+
+// Says that each footprint has the plain totals of its outline's cells, in the bands that the
+// census has. `rows` has each outline's first row and the row after its last.
+spec fn Census.is_sound(self, rows: [(Int, Int)], calibration: Calibration) -> Bool {
+  @records.size == @map.bands.size
+    and (every i, footprint in @footprints { footprints.adds_up(footprint, i, @records) })
+    and every band, record in @records {
+      record.is_of_band(band, rows, @map.frame) and is_read(record, calibration)
+    }
+}
+
+// Says that it has every band and every outline.
+spec fn Census.is_whole(self, frame: Frame, outlines: [Outline]) -> Bool {
+  identical(@map.frame, frame)
+    and @map.bands.size == class_map.band_count(frame)
+    and @footprints.size == outlines.size
+}
+
 // Classifies every cell, and adds up those of each outline. It reads all of both files.
-pub fn Surveys.classify(
-  self,
-  calibration: Calibration,
-  outlines: [Outline],
-) -> (ClassMap, List<Footprint>) {
+pub fn Surveys.classify(self, calibration: Calibration, outlines: [Outline]) -> Census {
+  claim if succeeds { result.is_whole(@frame, outlines) }
+  claim if succeeds {
+    any footprints.Plan.new(_, _) returned plan {
+      plan.is_for(outlines)
+        and identical(plan.frame, @frame)
+        and result.is_sound(plan.rows, calibration)
+    }
+  }
+
   plan = footprints.Plan(outlines, @frame)
   rows = @after.frame().rows
   @after.check_rows(0, max(-@top, 0))
   @after.check_rows(min(@frame.rows - @top, rows), rows)
+  @classify_bands(calibration, outlines, plan)
+}
+
+fn Surveys.classify_bands(
+  self,
+  calibration: Calibration,
+  outlines: [Outline],
+  plan: footprints.Plan,
+) -> Census {
+  proved require identical(plan.frame, @frame)
+  claim if succeeds { result.is_sound(plan.rows, calibration) }
+  claim if succeeds { result.is_whole(@frame, outlines) }
 
   numbers = List.filled_by(class_map.band_count(@frame), number => number)
-  nothing = (ClassMap { frame: @frame, bands: [] }, List.filled(outlines.size, Footprint {}))
-  cores.fold(
-    numbers,
-    :in_order,
-    nothing,
-    number => @classify_band(number, calibration, plan.counter(number, outlines)),
-    (edit found, take result) => {
-      (band, parts) = take result
-      plan.add_parts(found.0.bands.size, parts, edit found.1)
-      found.0.bands.push(band)
-    },
-  )
+  results = cores.map(numbers, number => @classify_band(number, calibration, outlines, plan))
+  prove every k, done in results { done.is_sound(k, plan, calibration) }
+  var census = Census {
+    map: ClassMap { frame: @frame, bands: [] },
+    footprints: List.filled(outlines.size, Footprint {}),
+    records: proof_only([]),
+  }
+
+  for number, done in take results {
+    invariant census.map.bands.size == number and census.footprints.size == outlines.size
+    invariant identical(census.map.frame, @frame) and census.is_sound(plan.rows, calibration)
+
+    prove done.is_sound(number, plan, calibration)
+    BandCensus { band, parts, record } = take done
+    spec was = census.footprints
+    plan.add_parts(number, parts, edit census.footprints)
+    proof footprints.add_one_more(census.footprints, was, parts, census.records, record)
+    census.map.bands.push(band)
+    census.records = proof_only(census.records + [record])
+  }
+
+  census
+}
+
+data BandCensus { band: Band, parts: List<Footprint>, record: ProofOnly<Record> }
+
+spec fn BandCensus.is_sound(
+  self,
+  number: Int,
+  plan: footprints.Plan,
+  calibration: Calibration,
+) -> Bool {
+  opaque
+
+  footprints.is_final(@parts, @record)
+    and is_read(@record, calibration)
+    and @record.is_of_band(number, plan.rows, plan.frame)
+    and plan.by_band.get(number) is some(members)
+    and members == @record.members()
 }
 
 fn Surveys.classify_band(
   self,
   number: Int,
   calibration: Calibration,
-  take counter: footprints.Counter,
-) -> (Band, List<Footprint>) {
-  proved require counter.suits(@frame, number)
+  outlines: [Outline],
+  plan: footprints.Plan,
+) -> BandCensus {
+  proved require identical(plan.frame, @frame)
+  claim if succeeds { result.is_sound(number, plan, calibration) }
 
+  var counter = plan.counter(number, outlines)
+  spec start = counter.record
   (top, bottom) = class_map.band_rows(@frame, number)
   var band = Band(), row = Row(@frame), classes = List.filled(@frame.columns, Class.unchanged)
   for at in top..bottom {
-    invariant counter.suits(@frame, number)
+    invariant counter.record == Record { ..start, readings: counter.record.readings }
+    invariant counter.record.readings.size == at - top
+    invariant every reading in counter.record.readings { reading.calibration == calibration }
 
     @read_row(at, bottom, edit row)
     cells.classify(row.before, row.after, calibration, edit classes)
@@ -110,7 +186,9 @@ fn Surveys.classify_band(
   }
 
   band.finish()
-  (band, counter.finish())
+  record = counter.record
+  prove record.is_of_band(number, plan.rows, plan.frame)
+  BandCensus { band, parts: counter.finish(), record }
 }
 
 // A patch of stable ground. It has no offset if none of its cells is in both surveys.

@@ -58,7 +58,7 @@ test "an outline's cells add up as they do one at a time" (seed: u64) {
   }
 
   (old_map, new_map) = (sketch.grid_text(frame, before), sketch.grid_text(frame, after))
-  expect Surveys(GridFile(old_map), GridFile(new_map)).classify(calibration, [outline]).1
+  expect Surveys(GridFile(old_map), GridFile(new_map)).classify(calibration, [outline]).footprints
     == [expected]
 }
 

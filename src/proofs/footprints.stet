@@ -8,6 +8,86 @@ spec fn Reading.total(self, measure: Measure, from: Int, to: Int) -> Int {
   plain.total(measure, @before, @after, @calibration, from, to)
 }
 
+// The spans that an outline gave when it was asked for some of its rows.
+pub spec data Traced { outline: Int, rows: (Int, Int), spans: List<Span> }
+
+spec fn Traced.and_then(self, last: Span) -> Traced { Traced { ..self, spans: @spans + [last] } }
+
+fn with_span(traced: ProofOnly<Traced>, span: Span) -> ProofOnly<Traced> {
+  proof_only(traced.and_then(span))
+}
+
+// All that a band's counter has been given. Only the proofs keep it.
+pub spec data Record {
+  top: Int,
+  bottom: Int,
+  columns: Int,
+  traced: List<Traced>,
+  readings: List<Reading>,
+}
+
+pub spec fn Record.members(self) -> [Int] { @traced.map(traced => traced.outline) }
+
+spec fn Record.and_then(self, last: Traced) -> Record {
+  Record { ..self, traced: @traced + [last] }
+}
+
+pub spec fn Record.after_reading(self, last: Reading) -> Record {
+  Record { ..self, readings: @readings + [last] }
+}
+
+// Says that every outline was asked, once, for just those of its rows that are in this band.
+pub spec fn Record.is_of_band(self, band: Int, rows: [(Int, Int)], frame: Frame) -> Bool {
+  opaque
+
+  height = 1 << class_map.band_shift(frame)
+  @top == band * height
+    and @bottom == min(@top + height, frame.rows)
+    and @columns == frame.columns
+    and lists_all(@members(), band, rows, rows.size, frame)
+    and every traced in @traced {
+      rows.get(traced.outline) is some(all) and is_share(traced.rows, all, frame, band)
+    }
+}
+
+spec fn size_of(spans: [Span]) -> Int { spans.sum(span => span.to - span.from) }
+
+// The plain total of some spans' cells, in the rows that have been read.
+spec fn total_read(
+  measure: Measure,
+  spans: [Span],
+  readings: [Reading],
+  top: Int,
+  columns: Int,
+) -> Int {
+  last = spans.last() else return 0
+  earlier = total_read(measure, spans[..spans.size - 1], readings, top, columns)
+  reading = readings.get(last.row - top) else return earlier
+  earlier + reading.total(measure, max(last.from, 0), min(last.to, columns))
+}
+
+spec fn Record.total(self, measure: Measure, spans: [Span]) -> Int {
+  total_read(measure, spans, @readings, @top, @columns)
+}
+
+spec fn Record.spans_of(self, outline: Int) -> [Span] {
+  if @members().find(outline) is some(part) { @traced[part].spans } else { [] }
+}
+
+// Says that an outline's footprint counts all of its spans' cells, and has the plain totals of
+// those that are on the map.
+pub spec fn adds_up(footprint: Footprint, outline: Int, records: [Record]) -> Bool {
+  opaque
+
+  claim if records.is_empty() and footprint == Footprint {} { result }
+
+  footprint.cell_count == records.sum(record => size_of(record.spans_of(outline)))
+    and every measure: Measure {
+      measure.of(footprint.tally)
+        == records.sum(record => record.total(measure, record.spans_of(outline)))
+    }
+}
+
 // What some cells count for until their row has been read.
 spec fn assumed(measure: Measure, size: Int) -> Int {
   if measure is :seen { size } else { 0 }
@@ -145,4 +225,168 @@ proof fn correct_one_more(
   claim is_corrected(now, was, pieces + [piece], reading)
 
   one_more_piece(pieces, piece, reading)
+}
+
+// Counts the cells on the map that some spans have in a range of rows.
+spec fn cells_in(spans: [Span], top: Int, bottom: Int, columns: Int) -> Int {
+  claim if bottom <= top { result == 0 }
+
+  last = spans.last() else return 0
+  own = if top <= last.row < bottom { max(min(last.to, columns) - max(last.from, 0), 0) } else { 0 }
+  cells_in(spans[..spans.size - 1], top, bottom, columns) + own
+}
+
+spec fn Record.unread(self, spans: [Span]) -> Int {
+  cells_in(spans, @top + @readings.size, @bottom, @columns)
+}
+
+// Says that each part has the totals of its cells that were read, and assumes the rest.
+spec fn is_counted(parts: [Footprint], record: Record) -> Bool {
+  parts.size == record.traced.size and every part, traced in record.traced {
+    parts[part].cell_count == size_of(traced.spans) and every measure: Measure {
+      measure.of(parts[part].tally)
+        == record.total(measure, traced.spans) + assumed(measure, record.unread(traced.spans))
+    }
+  }
+}
+
+pub spec fn is_final(parts: [Footprint], record: Record) -> Bool {
+  is_counted(parts, record) and record.top + record.readings.size == record.bottom
+}
+
+spec fn columns_in_row(row: Int, spans: [Span], columns: Int) -> [Columns] {
+  last = spans.last() else return []
+  earlier = columns_in_row(row, spans[..spans.size - 1], columns)
+  (from, to) = (max(last.from, 0), min(last.to, columns))
+  if last.row == row and from < to { earlier + [Columns { from, to }] } else { earlier }
+}
+
+// Says that a row's pieces are what each part's spans have in it.
+spec fn is_filed(pieces: [Piece], row: Int, record: Record) -> Bool {
+  fits(pieces, record.columns) and every part: Int {
+    columns_of(part, pieces)
+      == if record.traced.get(part) is some(traced) {
+        columns_in_row(record.top + row, traced.spans, record.columns)
+      } else {
+        []
+      }
+  }
+}
+
+proof fn file_one_more(
+  now: [Piece],
+  was: [Piece],
+  row: Int,
+  record: Record,
+  traced: Traced,
+  span: Span,
+) {
+  spec from = max(span.from, 0)
+  spec to = min(span.to, record.columns)
+
+  require is_filed(was, row, record.and_then(traced))
+  require if span.row == record.top + row and from < to {
+    now.last() is some(last)
+      and now == was + [last]
+      and last.from == from
+      and last.to == to
+      and last.part == record.traced.size
+  } else {
+    now == was
+  }
+
+  claim is_filed(now, row, record.and_then(traced.and_then(span)))
+}
+
+proof fn file_everywhere(by_row: [List<Piece>], record: Record, traced: Traced, span: Span) {
+  spec from = max(span.from, 0)
+  spec to = min(span.to, record.columns)
+  spec next = record.and_then(traced.and_then(span))
+
+  require every row, pieces in by_row { is_filed(pieces, row, record.and_then(traced)) }
+
+  claim every row, pieces in by_row {
+    if span.row != record.top + row or from >= to { is_filed(pieces, row, next) }
+  } by {
+    file_one_more(pieces, pieces, row, record, traced, span)
+  }
+
+  claim every piece: Piece {
+    if by_row.get(span.row - record.top) is some(pieces)
+        and piece.from == from
+        and from < to
+        and piece.to == to
+        and piece.part == record.traced.size {
+      is_filed(pieces + [piece], span.row - record.top, next)
+    }
+  } by {
+    row = span.row - record.top
+    file_one_more(by_row[row] + [piece], by_row[row], row, record, traced, span)
+  }
+}
+
+proof fn nothing_read(spans: [Span], record: Record) {
+  require record.readings.is_empty()
+  claim every measure: Measure { record.total(measure, spans) == 0 }
+
+  if spans.size > 0 { nothing_read(spans[..spans.size - 1], record) }
+}
+
+proof fn read_one_more(measure: Measure, spans: [Span], record: Record, reading: Reading) {
+  spec row = record.top + record.readings.size
+  spec next = record.after_reading(reading)
+
+  require row < record.bottom
+
+  claim next.total(measure, spans) + assumed(measure, next.unread(spans))
+    == record.total(measure, spans)
+      + assumed(measure, record.unread(spans))
+      + correction(measure, columns_in_row(row, spans, record.columns), reading)
+
+  if spans.size > 0 {
+    read_one_more(measure, spans[..spans.size - 1], record, reading)
+  }
+}
+
+proof fn count_one_more(
+  now: [Footprint],
+  was: [Footprint],
+  pieces: [Piece],
+  record: Record,
+  reading: Reading,
+) {
+  require is_counted(was, record), is_filed(pieces, record.readings.size, record)
+  require is_corrected(now, was, pieces, reading), record.top + record.readings.size < record.bottom
+  require was.size <= Int.max_value()
+  claim is_counted(now, record.after_reading(reading))
+
+  next = record.after_reading(reading)
+  prove every part, traced in record.traced {
+    every measure: Measure {
+      measure.of(now[part].tally)
+        == next.total(measure, traced.spans) + assumed(measure, next.unread(traced.spans))
+    }
+  } by {
+    read_one_more(measure, traced.spans, record, reading)
+  }
+}
+
+pub proof fn add_one_more(
+  now: [Footprint],
+  was: [Footprint],
+  parts: [Footprint],
+  records: [Record],
+  record: Record,
+) {
+  require every i, footprint in was { adds_up(footprint, i, records) }
+  require is_final(parts, record), is_added(now, was, record.members(), parts)
+  claim every i, footprint in now { adds_up(footprint, i, records + [record]) } by {
+    prove adds_up(was[i], i, records)
+    if record.members().find(i) is some(part) { prove is_sum(now[i], was[i], parts[part]) }
+    prove now[i].cell_count == was[i].cell_count + size_of(record.spans_of(i))
+    prove every measure: Measure {
+      measure.of(now[i].tally)
+        == measure.of(was[i].tally) + record.total(measure, record.spans_of(i))
+    }
+  }
 }
