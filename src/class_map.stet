@@ -1,4 +1,6 @@
 // The class of every cell. Few cells differ from the one before, so only those are stored.
+part proofs/class_map
+
 import masks
 import ./cells { Class }
 import ./grid { Frame, Span }
@@ -13,9 +15,21 @@ fn class_of(change: Change) -> Class { Class.all[change & 3] }
 
 // Some whole rows, which one core works on. `changes` has the cells whose class isn't that of the
 // cell before, after one for an unchanged cell. `starts` says where each strip's begin, and end.
-pub type Band { changes: List<Change>, starts: List<u32> }
+pub type Band {
+  changes: List<Change>,
+  starts: List<u32>,
+  pub readonly rows: ProofOnly<List<List<Class>>>,
+}
+  claim @changes.size > 0 and @starts.size > 0 and @starts[@starts.size - 1] == @changes.size
+  claim every number, row in @rows {
+    stores_row(@changes, @starts, number * strips_in(row.size), row)
+  }
 
-pub fn Band.new() -> Band { Band { changes: [0], starts: [1] } }
+pub fn Band.new() -> Band { Band { changes: [0], starts: [1], rows: proof_only([]) } }
+
+pub spec fn Band.has_width(self, columns: Int) -> Bool {
+  @starts.size == @rows.size * strips_in(columns) + 1
+}
 
 // A band has a power of two of rows, and about a million cells.
 pub fn band_shift(frame: Frame) -> Size { Size(max(20 - Int(frame.columns).bit_width(), 0)) }
@@ -49,6 +63,9 @@ const pass_blocks = 64
 
 // Has a bit for each cell whose class isn't that of the one before. There may be fewer than 64.
 inline fn differences(classes: [Class], at: Size, first_differs: Bool) -> u64 {
+  proved require at < classes.size
+  claim is_mask(result, classes, first_differs, at)
+
   if at > 0 and at + 64 <= classes.size {
     block = classes[at - 1..at + 64]
     return masks.bitmask_x64(k => block[k] != block[k + 1])
@@ -56,55 +73,154 @@ inline fn differences(classes: [Class], at: Size, first_differs: Bool) -> u64 {
 
   var bits = u64(Int(if at == 0 { first_differs } else { classes[at - 1] != classes[at] }))
   for i in at + 1..min(at + 64, classes.size) {
-    bits |= u64(Int(classes[i - 1] != classes[i])) << (i - at)
+    invariant every k in 0..64 {
+      has_bit(bits, k) == (at + k < i and differs(classes, first_differs, at + k))
+    }
+
+    proof set_bit_if(bits, i - at, classes[i - 1] != classes[i])
+    bits |= if classes[i - 1] != classes[i] { u64(1) <<% (i - at) } else { 0 }
   }
 
   bits
 }
 
-// Which blocks have changes, and how many, is hard to predict. So this lists those blocks without a
-// branch, and then writes their changes four at a time, even if there are fewer.
+// How many changes a block has is hard to predict, so they're written four at a time, even if there
+// are fewer. Returns where they end.
+inline fn write_block(
+  edit changes: [Change],
+  start: Size,
+  bits: u64,
+  at: Size,
+  classes: [Class],
+  line: ProofOnly<Line>,
+) -> Size {
+  proved require line.classes == classes and line.is_block(bits, at) and start == line.position(at)
+  proved require line.is_written(changes, at)
+  claim line.is_written(changes, at + 64) and result == line.position(at + 64)
+
+  proof count_bits(bits, line, at, 0)
+  (end, last) = (start + bits.count_ones(), bits.bit_width() - 1)
+  var rest = bits, to = start
+  spec var done = 0
+  while to < end {
+    invariant line.is_rest(rest, at, done) and line.position(at + done) == min(to, end)
+    invariant line.is_written(changes, at + done)
+
+    for k in 0..4 {
+      invariant line.is_rest(rest, at, done) and line.position(at + done) == min(to + k, end)
+      invariant line.is_written(changes, at + done)
+
+      i = at + min(rest.trailing_zeros(), last)
+      spec was = changes
+      changes[to + k] = Change((i & (strip_size - 1)) * 4 + Int(classes[i]))
+      proof next_bit(rest, line, at, done)
+      prove rest == 0 or has_bit(bits, rest.trailing_zeros())
+      prove rest == 0 or i == at + rest.trailing_zeros()
+      proof write_one(changes, was, to + k, line, at + done, at + after_first(rest))
+      spec done = after_first(rest)
+      rest = masks.clear_first_set_bit(rest)
+    }
+
+    to += 4
+  }
+
+  proof pass_over(changes, line, at + done, at + 64)
+  end
+}
+
+// A block's differences, and its first column.
+type Block = (u64, Size)
+
+// Which blocks have changes is hard to predict too, so they're listed without a branch. This adds
+// where each strip's changes will end, and returns how many blocks it listed.
+inline fn list_blocks(
+  edit busy: [Block; pass_blocks],
+  edit starts: List<u32>,
+  edit size: Size,
+  first: Size,
+  end: Size,
+  classes: [Class],
+  first_differs: Bool,
+  line: ProofOnly<Line>,
+) -> Size {
+  proved require line.classes == classes and line.first_differs == first_differs
+  proved require first % strip_size == 0 and first < end <= classes.size
+  proved require end % strip_size == 0 or end == classes.size
+  proved require size == line.position(first) and line.has_starts(starts, first)
+  claim size == line.position(end) and line.has_starts(starts, end)
+  claim line.is_listed(busy, result, first, end)
+
+  var count: Size = 0
+  for strip in first..end by strip_size {
+    invariant size == line.position(min(strip, end)) and line.has_starts(starts, min(strip, end))
+    invariant line.is_listed(busy, count, first, min(strip, end))
+
+    for at in strip..min(strip + strip_size, end) by 64 {
+      invariant size == line.position(min(at, end))
+        and line.is_listed(busy, count, first, min(at, end))
+
+      bits = differences(classes, at, first_differs)
+      proof count_bits(bits, line, at, 0)
+      proof list_one(busy, count, bits, line, first, at, min(at + 64, end))
+      busy[count] = (bits, at)
+      count += Int(bits != 0)
+      size += bits.count_ones()
+    }
+
+    prove size == line.position(min(strip + strip_size, end))
+    prove line.is_listed(busy, count, first, min(strip + strip_size, end))
+    starts.push(u32(size))
+  }
+
+  count
+}
+
 pub simd fn Band.add_row(edit self, classes: [Class]) {
+  proved require @has_width(classes.size)
+  claim @rows == old @rows + [classes] and @has_width(classes.size)
+
   first_differs = classes[0] != class_of(@changes[@changes.size - 1])
+  line: ProofOnly<Line> =
+    proof_only(Line { classes, first_differs, changes: @changes, starts: @starts })
   var busy = [(u64(0), Size(0)); pass_blocks]
   for first in 0..classes.size by 64 * pass_blocks {
+    invariant line.is_stored(@changes, @starts, min(first, classes.size))
+
     end = min(first + 64 * pass_blocks, classes.size)
-    var busy_count: Size = 0, size = @changes.size, next = size
-    for strip in first..end by strip_size {
-      for at in strip..min(strip + strip_size, end) by 64 {
-        bits = differences(classes, at, first_differs)
-        busy[busy_count] = (bits, at)
-        busy_count += Int(bits != 0)
-        size += bits.count_ones()
-      }
-
-      @starts.push(u32(size))
-    }
-
+    var size: Size = @changes.size, next = size
+    count =
+      list_blocks(edit busy, edit @starts, edit size, first, end, classes, first_differs, line)
+    spec short = @changes
     @changes.grow_to(size + 4, 0)
-    edit changes = @changes[..]
-    for (bits, at) in busy[..busy_count] {
-      var rest = bits, to = next
-      next += bits.count_ones()
-      last = bits.bit_width() - 1
-      while to < next {
-        edit four = changes[to..to + 4]
-        for k in 0..4 {
-          i = at + min(rest.trailing_zeros(), last)
-          four[k] = Change((i & (strip_size - 1)) * 4 + Int(classes[i]))
-          rest = masks.clear_first_set_bit(rest)
-        }
+    proof keep_written(@changes, short, line, first)
+    for k, (bits, at) in busy[..count] {
+      invariant line.is_written(@changes, reached(busy, k, first))
+      invariant next == line.position(reached(busy, k, first))
 
-        to += 4
-      }
+      proof pass_over(@changes, line, reached(busy, k, first), at)
+      next = write_block(edit @changes, next, bits, at, classes, line)
     }
 
+    proof pass_over(@changes, line, reached(busy, count, first), end)
+    spec long = @changes
     @changes.truncate(size)
+    proof keep_written(@changes, long, line, end)
   }
+
+  proof row_is_stored(@changes, @starts, line)
+  prove every number, row in @rows {
+    stores_row(@changes, @starts, number * strips_in(row.size), row)
+  } by {
+    row_stays(@changes, @starts, line, number * strips_in(row.size), row)
+  }
+
+  @rows = proof_only(@rows + [classes])
 }
 
 // Gives back the room that was set aside for more rows.
 pub fn Band.finish(edit self) {
+  claim @rows == old @rows
+
   @changes.shrink_to_fit()
   @starts.shrink_to_fit()
 }

@@ -3,7 +3,7 @@ import ./sketch
 
 test "every cell's class reads back, from any span" (seed: u64) {
   var rng = random.new(seed), classes = List<Class>()
-  frame = sketch.frame_of([1, 63, 64, 512, 700, 1100][rng.below(6)], rng.between(1, 3))
+  frame = sketch.frame_of([1, 63, 64, 512, 700, 1100, 4096, 4200][rng.below(8)], rng.between(1, 3))
   longest = [1, 10, 900][rng.below(3)]
   while classes.size < frame.columns * frame.rows {
     classes.grow_by(rng.between(1, longest), Class.all[rng.below(4)])

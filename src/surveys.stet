@@ -176,6 +176,7 @@ fn Surveys.classify_band(
   var band = Band(), row = Row(@frame), classes = List.filled(@frame.columns, Class.unchanged)
   for at in top..bottom {
     invariant counter.record == Record { ..start, readings: counter.record.readings }
+    invariant band.has_width(@frame.columns)
     invariant counter.record.readings.size == at - top
     invariant every reading in counter.record.readings { reading.calibration == calibration }
 
