@@ -227,6 +227,11 @@ pub fn Band.finish(edit self) {
 
 // Passes over up to 32 of a strip's changes that are at or before a place in it.
 inline fn Band.skip_to(self, place: Size, start: Size, end: Size) -> Size {
+  claim if start <= end { start <= result <= end }
+  claim if start < result {
+    @changes.get(result - 1) is some(passed) and passed / 4 <= place
+  }
+
   if start + 32 > @changes.size { return start }
   (block, last) = (@changes[start..start + 32], Change(place * 4 + 3))
   min(start + masks.bitmask_x32(k => block[k] > last).trailing_zeros(), end)
@@ -234,11 +239,37 @@ inline fn Band.skip_to(self, place: Size, start: Size, end: Size) -> Size {
 
 pub data ClassMap { frame: Frame, bands: List<Band> }
 
+// The classes that were added as one of the map's rows.
+pub spec fn ClassMap.row(self, row: Int) -> [Class] {
+  opaque
+
+  height = 1 << band_shift(@frame)
+  band = @bands.get(row / height) else return []
+  band.rows.get(row % height) else []
+}
+
+// Says that all of some cells have a class, provided that the whole of their row was added.
+spec fn ClassMap.are_all(self, row: Int, from: Int, to: Int, class: Class) -> Bool {
+  is_off_map = not (0 <= row < @frame.rows) or min(to, @frame.columns) <= max(from, 0)
+  if is_off_map { return class is :unknown }
+  @row(row).size != @frame.columns or is_run(@row(row), from, to, class)
+}
+
 // Returns a row's band, and that band's starts from the row's first strip on.
 inline fn ClassMap.row_starts(self, row: Size) -> (read Band, [u32]) {
+  claim if @row(row).size == @frame.columns and @frame.columns > 0 {
+    stores_row(result.0.changes, result.1, 0, @row(row))
+  }
+
   shift = band_shift(@frame)
   band = @bands[row >> shift]
-  (band, band.starts[(row & ((1 << shift) - 1)) * @frame.columns.ceil_div(strip_size)..])
+  number = row & ((1 << shift) - 1)
+  prove number == row % (1 << shift) and row >> shift == row / (1 << shift)
+  first = number * @frame.columns.ceil_div(strip_size)
+  prove @row(row) == (band.rows.get(number) else [])
+  prove first == number * strips_in(@frame.columns)
+  proof skip_starts(band.changes, band.starts, first, @row(row))
+  (band, band.starts[first..])
 }
 
 // Starts loading what `each_run` will need for a span.
@@ -249,33 +280,64 @@ pub inline fn ClassMap.prefetch(self, span: Span) {
   band.changes.prefetch(starts[from / strip_size] + 31)
 }
 
+// Passes on the cells from `start` up to `end`, unless they're unchanged, and moves past them.
+inline fn ClassMap.pass_on(
+  self,
+  row: Int,
+  edit start: Int,
+  end: Int,
+  class: Class,
+  f: fn(Int, Int, Class),
+) {
+  proved require @are_all(row, start, end, class)
+
+  if class is not :unchanged { f(start, end, class) }
+  start = end
+}
+
 // Calls `f` with the columns and the class of each longest run in a span, in order, apart from
 // those that are unchanged. Cells off the map are unknown, and are runs of their own.
+//
+// Only `pass_on` may call `f` or move `start`, so that its proof covers every cell.
 pub inline fn ClassMap.each_run(self, span: Span, f: fn(Int, Int, Class)) {
-  Span { from, to, .. } = @frame.clip(span) else {
-    f(span.from, span.to, :unknown)
-    return
-  }
+  var start = span.from
+  if @frame.clip(span) is some(Span { row, from, to }) {
+    if start < from { @pass_on(row, edit start, from, :unknown, f) }
+    (band, starts) = @row_starts(row)
+    first =
+      band.skip_to(from % strip_size, starts[from / strip_size], starts[from / strip_size + 1])
+    var class = class_of(band.changes[first - 1])
+    spec walk = Walk { changes: band.changes, starts, row: @row(row), from, to, first }
+    spec is_whole = walk.row.size == @frame.columns
+    prove if is_whole { walk.is_at_strip(from / strip_size, start, class) } by { begin_walk(walk) }
+    for strip in from / strip_size..(to - 1) / strip_size + 1 {
+      invariant from <= start < to and if is_whole { walk.is_at_strip(strip, start, class) }
 
-  if span.from < from { f(span.from, from, :unknown) }
-  (band, starts) = @row_starts(span.row)
-  first = band.skip_to(from % strip_size, starts[from / strip_size], starts[from / strip_size + 1])
-  var start = from, class = class_of(band.changes[first - 1])
-  for strip in from / strip_size..=(to - 1) / strip_size {
-    for change in band.changes[max(starts[strip], first)..starts[strip + 1]] {
-      column = strip * strip_size + change / 4
-      if column >= to { break }
-      if column > start {
-        if class is not :unchanged { f(start, column, class) }
-        start = column
+      next = max(starts[strip], first)
+      for k, change in band.changes[next..starts[strip + 1]] {
+        invariant from <= start < to and if is_whole { walk.is_at(strip, next + k, start, class) }
+
+        proof take_step(walk, strip, next + k, start, class)
+        column = strip * strip_size + change / 4
+        if column >= to { break }
+        if column > start { @pass_on(row, edit start, column, class, f) }
+        class = class_of(change)
       }
 
-      class = class_of(change)
+      proof end_strip(walk, strip, start, class)
     }
+
+    @pass_on(row, edit start, to, class, f)
+    if to < span.to { @pass_on(row, edit start, span.to, :unknown, f) }
+  } else {
+    @pass_on(span.row, edit start, span.to, :unknown, f)
   }
 
-  if class is not :unchanged { f(start, to, class) }
-  if to < span.to { f(to, span.to, :unknown) }
+  leaves_none_out(span, start)
+}
+
+fn leaves_none_out(span: Span, end: Int) {
+  proved require end == span.to
 }
 
 // Calls `f` with one band's cells of a class, as the longest spans possible, in order.

@@ -30,3 +30,22 @@ test "a run goes on across strips, but not across rows or bands" {
   expect map.bands.size == 2
   expect map.runs(:buried) == List.filled_by(3, row => Span { row, from: 0, to: 1 << 18 })
 }
+
+test "the runs of a class are its cells, in the longest spans possible" (seed: u64) {
+  var rng = random.new(seed), classes = List<Class>(), expected = List<Span>()
+  frame = sketch.frame_of([1, 3, 64, 512, 1100][rng.below(5)], rng.between(1, 4))
+  (longest, wanted) = ([1, 10, 900][rng.below(3)], Class.all[rng.below(4)])
+  while classes.size < frame.columns * frame.rows {
+    classes.grow_by(rng.between(1, longest), Class.all[rng.below(4)])
+  }
+
+  for row in 0..frame.rows {
+    var from = 0
+    for run in classes.chunk(row, frame.columns).chunks_by(class => class) {
+      if run[0] == wanted { expected.push(Span { row, from, to: from + run.size }) }
+      from += run.size
+    }
+  }
+
+  expect sketch.map_of(frame, classes).runs(wanted) == expected
+}

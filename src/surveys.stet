@@ -73,14 +73,33 @@ spec fn is_read(record: Record, calibration: Calibration) -> Bool {
     and every reading in record.readings { reading.calibration == calibration }
 }
 
-// Says that each footprint has the plain totals of its outline's cells, in the bands that the
-// census has. `rows` has each outline's first row and the row after its last.
+// Says that a band has the plain version's classes of the rows that were read.
+spec fn has_classes(band: Band, record: Record) -> Bool {
+  band.rows.size == record.readings.size and every row, reading in record.readings {
+    band.rows[row].size == record.columns
+      and plain.is_classified(band.rows[row], reading.before, reading.after, reading.calibration)
+  }
+}
+
+// Says that the classes and the footprints are the plain version's, in the bands that the census
+// has. `rows` has each outline's first row and the row after its last.
 spec fn Census.is_sound(self, rows: [(Int, Int)], calibration: Calibration) -> Bool {
   @records.size == @map.bands.size
     and (every i, footprint in @footprints { footprints.adds_up(footprint, i, @records) })
     and every band, record in @records {
-      record.is_of_band(band, rows, @map.frame) and is_read(record, calibration)
+      record.is_of_band(band, rows, @map.frame)
+        and is_read(record, calibration)
+        and has_classes(@map.bands[band], record)
     }
+}
+
+spec fn Census.has_row(self, row: Int, calibration: Calibration) -> Bool {
+  opaque
+
+  @records.get(row / (1 << class_map.band_shift(@map.frame))) is some(record)
+    and record.readings.get(row - record.top) is some(reading)
+    and reading.before.size == @map.frame.columns
+    and plain.is_classified(@map.row(row), reading.before, reading.after, calibration)
 }
 
 // Says that it has every band and every outline.
@@ -94,6 +113,10 @@ spec fn Census.is_whole(self, frame: Frame, outlines: [Outline]) -> Bool {
 pub fn Surveys.classify(self, calibration: Calibration, outlines: [Outline]) -> Census {
   claim if succeeds { result.is_whole(@frame, outlines) }
   claim if succeeds {
+    every row in 0..@frame.rows { result.has_row(row, calibration) }
+  }
+
+  claim if succeeds {
     any footprints.Plan.new(_, _) returned plan {
       plan.is_for(outlines)
         and identical(plan.frame, @frame)
@@ -105,7 +128,12 @@ pub fn Surveys.classify(self, calibration: Calibration, outlines: [Outline]) -> 
   rows = @after.frame().rows
   @after.check_rows(0, max(-@top, 0))
   @after.check_rows(min(@frame.rows - @top, rows), rows)
-  @classify_bands(calibration, outlines, plan)
+  census = @classify_bands(calibration, outlines, plan)
+  prove every row in 0..@frame.rows { census.has_row(row, calibration) } by {
+    map_has_row(census, plan.rows, calibration, row)
+  }
+
+  census
 }
 
 fn Surveys.classify_bands(
@@ -155,6 +183,7 @@ spec fn BandCensus.is_sound(
 
   footprints.is_final(@parts, @record)
     and is_read(@record, calibration)
+    and has_classes(@band, @record)
     and @record.is_of_band(number, plan.rows, plan.frame)
     and plan.by_band.get(number) is some(members)
     and members == @record.members()
@@ -176,7 +205,7 @@ fn Surveys.classify_band(
   var band = Band(), row = Row(@frame), classes = List.filled(@frame.columns, Class.unchanged)
   for at in top..bottom {
     invariant counter.record == Record { ..start, readings: counter.record.readings }
-    invariant band.has_width(@frame.columns)
+    invariant band.has_width(@frame.columns) and has_classes(band, counter.record)
     invariant counter.record.readings.size == at - top
     invariant every reading in counter.record.readings { reading.calibration == calibration }
 

@@ -307,3 +307,97 @@ proof fn row_stays(changes: [Change], starts: [u32], line: Line, first: Int, row
     }
   }
 }
+
+proof fn skip_starts(changes: [Change], starts: [u32], first: Int, row: [Class]) {
+  claim if stores_row(changes, starts, first, row) {
+    0 <= first <= starts.size and stores_row(changes, starts[first..], 0, row)
+  } by {
+    prove every number in 0..strips_in(row.size) {
+      strip_of(starts[first..], 0, number, row.size) == strip_of(starts, first, number, row.size)
+    }
+  }
+}
+
+// A walk over a row's cells from one column up to another, which begins at the change `first`.
+spec data Walk {
+  changes: List<Change>,
+  starts: List<u32>,
+  row: List<Class>,
+  from: Int,
+  to: Int,
+  first: Int,
+}
+
+spec fn Walk.strip(self, number: Int) -> Strip { strip_of(@starts, 0, number, @row.size) }
+
+spec fn Walk.is_valid(self) -> Bool {
+  strip = @strip(@from / strip_size)
+  stores_row(@changes, @starts, 0, @row)
+    and 0 <= @from < @to <= @row.size
+    and (if strip.start <= strip.end { strip.start <= @first <= strip.end })
+}
+
+// Says that change `k` is next, and that the cells from `start` up to it have this class.
+spec fn Walk.is_at(self, number: Int, k: Int, start: Int, class: Class) -> Bool {
+  opaque
+
+  strip = @strip(number)
+  @is_valid()
+    and 0 <= number * strip_size < @to
+    and max(strip.start, @first) <= k <= strip.end
+    and @from <= start
+    and @changes.get(k - 1) is some(last)
+    and class == class_of(last)
+    and is_run(@row, start, strip.column(@changes, k), class)
+}
+
+spec fn Walk.is_at_strip(self, number: Int, start: Int, class: Class) -> Bool {
+  if number * strip_size >= @to { return is_run(@row, start, @to, class) }
+  @is_at(number, max(@strip(number).start, @first), start, class)
+}
+
+proof fn run_before(walk: Walk, number: Int, k: Int) {
+  spec strip = walk.strip(number)
+
+  require walk.is_valid(), 0 <= number * strip_size < walk.to
+
+  claim 0 < strip.start <= strip.end <= walk.changes.size
+  claim if strip.start <= k <= strip.end { strip.has_run(walk.changes, walk.row, k) }
+
+  prove strip.stores(walk.changes, walk.row)
+}
+
+proof fn begin_walk(walk: Walk) {
+  spec number = walk.from / strip_size
+
+  require walk.is_valid()
+  require if walk.strip(number).start < walk.first {
+    walk.changes.get(walk.first - 1) is some(passed) and passed / 4 <= walk.from % strip_size
+  }
+
+  claim walk.changes.get(walk.first - 1) is some(last)
+    and walk.is_at_strip(number, walk.from, class_of(last))
+
+  run_before(walk, number, walk.first)
+}
+
+proof fn take_step(walk: Walk, number: Int, k: Int, start: Int, class: Class) {
+  claim if walk.is_at(number, k, start, class)
+      and k < walk.strip(number).end
+      and walk.changes.get(k) is some(change) {
+    column = number * strip_size + change / 4
+    is_run(walk.row, start, column, class)
+      and column <= (number + 1) * strip_size
+      and walk.is_at(number, k + 1, max(start, column), class_of(change))
+  } by {
+    run_before(walk, number, k)
+    run_before(walk, number, k + 1)
+  }
+}
+
+proof fn end_strip(walk: Walk, number: Int, start: Int, class: Class) {
+  spec end = walk.strip(number).end
+  claim if walk.is_at(number, end, start, class) { walk.is_at_strip(number + 1, start, class) } by {
+    if (number + 1) * strip_size < walk.to { run_before(walk, number + 1, end) }
+  }
+}

@@ -143,3 +143,20 @@ pub proof fn vote_follows(patches: [Patch], shifted: [Patch], shift: Int, tolera
     same_votes(patches, shifted, a, b, tolerance)
   }
 }
+
+// Each row that `each_run` reads back has the plain classes of the heights that were read for it.
+proof fn map_has_row(census: Census, rows: [(Int, Int)], calibration: Calibration, row: Int) {
+  spec frame = census.map.frame
+
+  require census.is_sound(rows, calibration), census.map.bands.size == class_map.band_count(frame)
+  require 0 <= row < frame.rows
+
+  claim census.has_row(row, calibration)
+
+  height = 1 << class_map.band_shift(frame)
+  prove 0 <= row / height < census.records.size
+  record = census.records[row / height]
+  prove record.is_of_band(row / height, rows, frame)
+  prove record.top + row % height == row and row < record.bottom
+  prove census.map.row(row) == census.map.bands[row / height].rows[row % height]
+}
