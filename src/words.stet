@@ -2,6 +2,8 @@
 //
 // `parse_height` says what a word means. `read_heights` tries three quicker ways first, each of
 // which takes more kinds of word than the last: `read_aligned`, `read_short` and `read_decimal`.
+part proofs/words
+
 import masks
 import ./cells { Height, max_height, missing }
 
@@ -75,12 +77,60 @@ fn is_nan(word: [u8]) -> Bool {
   word.equals_no_case_ascii("nan") or word.equals_no_case_ascii("-nan")
 }
 
+// Says that a word is a plain decimal of up to eight whole digits, such as -12.3456, and that it's
+// nearest to this many millimetres. Halves are rounded away from zero.
+spec fn spells(text: [u8], start: Int, end: Int, value: Int) -> Bool {
+  opaque
+
+  claim if result {
+    0 <= start < end <= text.size and every i in start..end { text[i] > ' ' }
+  }
+
+  any point in start..end + 1 { spells_with(text, start, point, end, value) }
+}
+
+// A word with no point has it at its end.
+spec fn spells_with(text: [u8], start: Int, point: Int, end: Int, value: Int) -> Bool {
+  if not (0 <= start < point <= end <= text.size) { return false }
+  first = start + Int(text[start] == '-')
+  tenths = 100_000_000 * four_digits(text, point - 8, first, end)
+    + 10_000 * four_digits(text, point - 4, first, end)
+    + four_digits(text, point + 1, first, end)
+  first < point <= first + 8
+    and (every i in first..end {
+      if i == point { text[i] == '.' } else { '0' <= text[i] <= '9' }
+    })
+    and value == if first > start { -((tenths + 5) / 10) } else { (tenths + 5) / 10 }
+}
+
+spec fn four_digits(text: [u8], at: Int, first: Int, end: Int) -> Int {
+  1000 * digit_at(text, at, first, end)
+    + 100 * digit_at(text, at + 1, first, end)
+    + 10 * digit_at(text, at + 2, first, end)
+    + digit_at(text, at + 3, first, end)
+}
+
+// A number has zeros before its first digit and after its end.
+spec fn digit_at(text: [u8], at: Int, first: Int, end: Int) -> Int {
+  if max(first, 0) <= at < min(end, text.size) { Int(text[at]) - '0' } else { 0 }
+}
+
+// Says that a word spells a height, which is missing if it's the one that marks no data.
+spec fn reads_as(text: [u8], start: Int, end: Int, absent: Height, height: Height) -> Bool {
+  value = if height == missing { absent } else { height }
+  value != missing and (height == missing or height != absent) and spells(text, start, end, value)
+}
+
 // Reads a plain decimal under 10,000, such as -12.345, which is what nearly every height is.
 inline fn short_decimal(word: [u8]) -> Int? {
+  claim if result is some(found) { spells(word, 0, word.size, found) }
+
   is_negative = word.first() == '-'
   start = Int(is_negative)
   var at = start, value = 0
   while at < word.size and at < start + 4 and word[at].is_digit() {
+    invariant start <= at <= start + 4 and value == four_digits(word, at - 4, start, word.size)
+
     value = value * 10 + (word[at] - '0')
     at += 1
   }
@@ -99,6 +149,7 @@ inline fn short_decimal(word: [u8]) -> Int? {
   }
 
   rounded = (value + 5) / 10
+  proof has_point(word, 0, at, word.size, if is_negative { -rounded } else { rounded })
   if is_negative { -rounded } else { rounded }
 }
 
@@ -133,27 +184,52 @@ type Pair = i16 where 0 <= it <= 200
 type Three = i32 where 0 <= it <= 2200
 type NarrowThree = i16 where 0 <= it <= 2200
 
+// Joins the digits of eight words in pairs, and then in threes. The mask has the bytes that are
+// wrong.
+inline fn read_threes(text: [u8], at: Size) -> (u64, [Three; 16]) {
+  require at + 64 <= text.size
+  claim every k in 0..result.0.trailing_zeros() / 8 {
+    is_aligned_word(text, at + 8 * k, 1000 * result.1[2 * k] + result.1[2 * k + 1])
+  }
+
+  var bytes = [u8(0); 64], digits = [Digit(0); 64], pairs = [Pair(0); 32], threes = [Three(0); 16]
+  for k in 0..64 { bytes[k] = text[at + k] -% lowest[k] }
+  wrong = masks.bitmask_x64(k => bytes[k] > spread[k])
+  for k in 0..64 { digits[k] = min(bytes[k], 9) }
+  for k in 0..32 {
+    pairs[k] = i16(digits[2 * k]) * i16(weight[2 * k % 4])
+      + i16(digits[2 * k + 1]) * i16(weight[(2 * k + 1) % 4])
+  }
+
+  for k in 0..16 { threes[k] = i32(pairs[2 * k]) * 10 + i32(pairs[2 * k + 1]) }
+  prove every k in 0..16 {
+    threes[k] == 100 * digits[4 * k] + 10 * digits[4 * k + 1] + digits[4 * k + 2]
+  }
+
+  prove every k in 0..wrong.trailing_zeros() { fits_place(text[at + k], k % 8, digits[k]) } by {
+    prove not has_bit(wrong, k)
+    in_range_fits(text[at + k], k)
+  }
+
+  prove every k in 0..wrong.trailing_zeros() / 8 {
+    is_aligned_word(text, at + 8 * k, 1000 * threes[2 * k] + threes[2 * k + 1])
+  } by {
+    eight_places(text, at + 8 * k, digits[8 * k..8 * k + 8])
+  }
+
+  (wrong, threes)
+}
+
 // Reads 16 words such as 512.345, and returns how many came before one of another form. The heights
 // from that one on mean nothing.
 inline fn read_aligned(text: [u8], absent: Height, edit heights: [Height]) -> Size {
   require text.size == 128, heights.size == 16
-
-  // Pairs of digits are joined, then threes, and then the metres and the millimetres.
-  var wrong = [u64(0); 2], threes = [[Three(0); 16]; 2]
-  for half in 0..2 {
-    var bytes = [u8(0); 64], digits = [Digit(0); 64], pairs = [Pair(0); 32]
-    for k in 0..64 { bytes[k] = text[64 * half + k] -% lowest[k] }
-    wrong[half] = masks.bitmask_x64(k => bytes[k] > spread[k])
-    for k in 0..64 { digits[k] = min(bytes[k], 9) }
-    for k in 0..32 {
-      pairs[k] = i16(digits[2 * k]) * i16(weight[2 * k % 4])
-        + i16(digits[2 * k + 1]) * i16(weight[(2 * k + 1) % 4])
-    }
-
-    for k in 0..16 {
-      threes[half][k] = i32(pairs[2 * k]) * 10 + i32(pairs[2 * k + 1])
-    }
+  claim result <= 16 and every k in 0..result {
+    reads_as(text, 8 * k, 8 * k + 7, absent, heights[k]) and is_blank(text[8 * k + 7])
   }
+
+  var wrong = [u64(0); 2], threes = [[Three(0); 16]; 2]
+  for half in 0..2 { (wrong[half], threes[half]) = read_threes(text, 64 * half) }
 
   var parts = [NarrowThree(0); 32], values = [Height(0); 16]
   for k in 0..16 { parts[k] = NarrowThree(threes[0][k]) }
@@ -161,6 +237,11 @@ inline fn read_aligned(text: [u8], absent: Height, edit heights: [Height]) -> Si
   for k in 0..16 { values[k] = i32(parts[2 * k]) * 1000 + i32(parts[2 * k + 1]) }
   for k in 0..16 {
     heights[k] = if values[k] == absent { missing } else { values[k] }
+  }
+
+  prove every k in 0..wrong[0].trailing_zeros() / 8 { is_aligned_word(text, 8 * k, values[k]) }
+  prove every k in 0..wrong[1].trailing_zeros() / 8 {
+    is_aligned_word(text, 64 + 8 * k, values[8 + k])
   }
 
   if wrong[0] | wrong[1] == 0 { return 16 }
@@ -176,6 +257,10 @@ inline fn not_digits(digits: u64) -> u64 {
 
 // Turns eight digits, one in each byte and the lowest first, into their number.
 inline fn join_digits(digits: u64) -> u32 {
+  claim if every k in 0..8 { byte_of(digits, k) <= 9 } {
+    result == 10_000 * four_bytes(digits, 0) + four_bytes(digits, 4)
+  }
+
   pairs = ((digits *% (10 << 8 | 1)) >> 8) & 0x00ff_00ff_00ff_00ff
   fours = ((pairs *% (100 << 16 | 1)) >> 16) & 0x0000_ffff_0000_ffff
   u32((fours *% (10_000 << 32 | 1)) >> 32)
@@ -247,6 +332,13 @@ inline fn read_short(
 
 // Returns the values of eight digits, one in each byte, and how many of them really are digits.
 inline fn leading_digits(text: [u8], at: Size) -> (u64, Size) {
+  require at + 8 <= text.size
+  claim result.1 <= 8
+  claim every i in at..at + result.1 { '0' <= text[i] <= '9' }
+  claim every k in 0..result.1 { byte_of(result.0, k) == text[at + k] - '0' }
+
+  proof loaded_word_has_bytes(text, at)
+  proof digits_lead(text.load_le64(at))
   digits = text.load_le64(at) ^ (each_byte * '0')
   (digits, not_digits(digits).trailing_zeros() / 8)
 }
@@ -254,13 +346,18 @@ inline fn leading_digits(text: [u8], at: Size) -> (u64, Size) {
 // Reads a plain decimal of any width from the front of 32 bytes, if it ends within them.
 inline fn read_decimal(text: [u8]) -> Height? {
   require text.size == 32
+  claim if result is some(height) {
+    height != missing and any end in 0..32 { spells(text, 0, end, height) and is_blank(text[end]) }
+  }
 
   sign = Int(text[0] == '-')
   (metres, size) = leading_digits(text, sign)
   if not (1 <= size <= 4) { return none }
   var digits = (metres <<% (64 - 8 * size)) >> 32, end = sign + size
+  proof move_digits(metres, size, 0, 0)
   if text[end] == '.' {
     (fraction, places) = leading_digits(text, end + 1)
+    proof move_digits(metres, size, fraction, min(places, 4))
     digits |= (fraction & ((u64(1) << (8 * min(places, 4))) - 1)) << 32
     end += 1 + places
     if places == 8 {
@@ -272,6 +369,7 @@ inline fn read_decimal(text: [u8]) -> Height? {
   if not is_blank(text[end]) { return none }
   rounded = (Int(join_digits(digits)) + 5) / 10
   if rounded > max_height { return none }
+  proof decimal_is_spelt(text, sign + size, end, digits)
   Height(if sign == 1 { -rounded } else { rounded })
 }
 
