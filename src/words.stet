@@ -266,6 +266,39 @@ inline fn join_digits(digits: u64) -> u32 {
   u32((fours *% (10_000 << 32 | 1)) >> 32)
 }
 
+// Takes a word in the low bytes of a lane. Returns whether it's a plain decimal of up to eight
+// bytes and three places, its digits, and how many millimetres the last of them stands for.
+inline fn squeeze(loaded: u64, length: u64) -> (Bool, u64, u64) {
+  claim result.2 <= 1000
+
+  // The word moves to the top of its lane without its sign, and then its point is squeezed out.
+  is_negative = loaded & 0xff == '-'
+  shift = (64 -% (length <<% 3)) & 63
+  word =
+    ((loaded ^ (each_byte * '0')) & (if is_negative { ~u64(0xff) } else { ~u64(0) })) <<% Int(shift)
+  point = not_digits(word) >> 7
+  before = if point == 0 { 0 } else { word & (point -% 1) }
+  after = word & ~(point *% 0xff) & ~before
+  scale: u64 = if point == 1 << 32 {
+    1
+  } else if point == 1 << 40 {
+    10
+  } else if point == 1 << 48 {
+    100
+  } else {
+    1000
+  }
+
+  // The lowest bit of the byte where the first digit has to be, or 0 for a lone sign.
+  first = (if is_negative { u64(0x100) } else { 1 }) <<% Int(shift)
+  is_right = (length <= 8)
+    & (first != 0)
+    & (first != point)
+    & ((point == 0) | (scale != 1000))
+    & (word & (point *% 0xff) == point *% ('.' ^ '0'))
+  (is_right, (before <<% 8) | after, scale)
+}
+
 // Reads the first eight words that end in 64 bytes, if they have up to eight bytes and three
 // places, as 1234.567 and -1.5 do. Returns how many came before one that doesn't, and where they
 // end.
@@ -276,11 +309,27 @@ inline fn read_short(
   edit heights: [Height],
 ) -> (Size, Size) {
   require text.size == 96, heights.size == 8
+  proved require every k in 0..64 { has_bit(blanks, k) == is_blank(text[k]) }
+  claim any ends: [Size; 9] {
+    are_next(text, ends, result.0, absent, heights) and ends[result.0] == result.1
+  }
 
   var firsts = ~blanks & ((blanks <<% 1) | 1), lasts = blanks & (~blanks <<% 1)
   var loaded = [u64(0); 8], sizes = [u64(0); 8], ends = [Size(0); 9]
   available = min(lasts.count_ones(), 8)
+  proof edges_of_words(text, blanks)
+  spec word_count = lasts.count_ones()
   for k in 0..8 {
+    invariant ends[0] == 0
+      and if k <= available {
+        lasts.count_ones() == word_count - k and are_edges(firsts, lasts, text, ends[k])
+      }
+
+    invariant every j in 0..min(k, available) {
+      is_loaded(text, ends[j], ends[j + 1], loaded[j], sizes[j])
+    }
+
+    proof next_edges(firsts, lasts, text, ends[k])
     (first, end) = (firsts.trailing_zeros(), lasts.trailing_zeros())
     (loaded[k], sizes[k], ends[k + 1]) = (text.load_le64(first), u64(end - first), end)
     (firsts, lasts) = (masks.clear_first_set_bit(firsts), masks.clear_first_set_bit(lasts))
@@ -288,42 +337,43 @@ inline fn read_short(
 
   var values = [Height(0); 8], wrong: u64 = 1 << 8
   for k in 0..8 {
-    // The word moves to the top of its lane without its sign, and then its point is squeezed out.
-    is_negative = loaded[k] & 0xff == '-'
-    shift = (64 -% (sizes[k] <<% 3)) & 63
-    word = ((loaded[k] ^ (each_byte * '0')) & (if is_negative { ~u64(0xff) } else { ~u64(0) }))
-      <<% Int(shift)
-    point = not_digits(word) >> 7
-    before = if point == 0 { 0 } else { word & (point -% 1) }
-    after = word & ~(point *% 0xff) & ~before
-    scale: u64 = if point == 1 << 32 {
-      1
-    } else if point == 1 << 40 {
-      10
-    } else if point == 1 << 48 {
-      100
-    } else {
-      1000
+    invariant has_bit(wrong, 8) and every j in 0..min(k, available) {
+      has_bit(wrong, j)
+        or (values[j] != missing and spells(text, ends[j + 1] - sizes[j], ends[j + 1], values[j]))
     }
 
-    size = u64(join_digits((before <<% 8) | after)) * scale
+    (is_plain, digits, scale) = squeeze(loaded[k], sizes[k])
+    size = u64(join_digits(digits)) * scale
+    is_right = is_plain & (size <= max_height)
+    prove if k < available and is_plain {
+      spells(
+        text,
+        ends[k + 1] - sizes[k],
+        ends[k + 1],
+        if loaded[k] & 0xff == '-' { -Int(size) } else { Int(size) },
+      )
+    } by {
+      squeezed_is_spelt(text, ends[k + 1] - sizes[k], loaded[k], sizes[k])
+    }
 
-    // The lowest bit of the byte where the first digit has to be, or 0 for a lone sign.
-    first = (if is_negative { u64(0x100) } else { 1 }) <<% Int(shift)
-    is_right = (sizes[k] <= 8)
-      & (first != 0)
-      & (first != point)
-      & (size <= max_height)
-      & ((point == 0) | (scale != 1000))
-      & (word & (point *% 0xff) == point *% ('.' ^ '0'))
+    proof set_bit_if(wrong, k, not is_right)
     wrong |= if is_right { 0 } else { u64(1) << k }
     magnitude = i32(min(size, max_height))
-    values[k] = if is_negative { -magnitude } else { magnitude }
+    values[k] = if loaded[k] & 0xff == '-' { -magnitude } else { magnitude }
   }
 
   for k in 0..8 {
     heights[k] = if values[k] == absent { missing } else { values[k] }
   }
+
+  prove every k in 0..min(wrong.trailing_zeros(), available) {
+    is_next(text, ends[k], ends[k + 1], absent, heights[k])
+  } by {
+    prove not has_bit(wrong, k) and is_loaded(text, ends[k], ends[k + 1], loaded[k], sizes[k])
+    starts_at(text, ends[k], ends[k + 1] - sizes[k], ends[k + 1], absent, heights[k])
+  }
+
+  prove are_next(text, ends, min(wrong.trailing_zeros(), available), absent, heights)
 
   // With this branch, the next block can start before these words have been checked.
   if wrong.trailing_zeros() >= available { return (available, ends[available]) }

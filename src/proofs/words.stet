@@ -97,3 +97,206 @@ proof fn decimal_is_spelt(text: [u8], point: Int, end: Int, digits: u64) {
   prove four_bytes(digits, 4) == four_digits(text, point + 1, first, end)
   has_point(text, 0, point, end, if first == 1 { -rounded } else { rounded })
 }
+
+// Says that a word has this many places, and that `digits` has its digits in its top bytes.
+spec fn is_squeezed(loaded: u64, length: Int, places: Int, digits: u64) -> Bool {
+  require 1 <= length <= 8, 0 <= places <= 3
+
+  first = Int(byte_of(loaded, 0) == '-')
+  point = if places == 0 { length } else { length - places - 1 }
+  first < point
+    and (every i in 0..8 {
+      if first <= i < length {
+        if i == point { byte_of(loaded, i) == '.' } else { '0' <= byte_of(loaded, i) <= '9' }
+      }
+    })
+    and every k in 0..8 {
+      i = point + places - 8 + k + Int(k >= 8 - places)
+      byte_of(digits, k) == if first <= i < length { byte_of(loaded, i) - '0' } else { 0 }
+    }
+}
+
+spec fn places_for(scale: u64) -> Int {
+  if scale == 1 { 3 } else if scale == 10 { 2 } else { Int(scale == 100) }
+}
+
+spec fn squeezes_well(loaded: u64, length: Int) -> Bool {
+  require 1 <= length <= 8
+
+  (is_plain, digits, scale) = squeeze(loaded, u64(length))
+  every places in 0..4 {
+    if is_plain and places_for(scale) == places { is_squeezed(loaded, length, places, digits) }
+  }
+}
+
+proof fn squeezes(loaded: u64, length: u64) {
+  spec found = squeeze(loaded, length)
+
+  require length > 0, found.0
+
+  claim length <= 8 and found.2 is 1 | 10 | 100 | 1000
+  claim is_squeezed(loaded, Int(length), places_for(found.2), found.1)
+
+  // All of the lengths at once are too much for a proof by bits.
+  if length == 1 { prove squeezes_well(loaded, 1) by bits }
+  if length == 2 { prove squeezes_well(loaded, 2) by bits }
+  if length == 3 { prove squeezes_well(loaded, 3) by bits }
+  if length == 4 { prove squeezes_well(loaded, 4) by bits }
+  if length == 5 { prove squeezes_well(loaded, 5) by bits }
+  if length == 6 { prove squeezes_well(loaded, 6) by bits }
+  if length == 7 { prove squeezes_well(loaded, 7) by bits }
+  if length == 8 { prove squeezes_well(loaded, 8) by bits }
+}
+
+proof fn squeezed_is_spelt(text: [u8], start: Int, loaded: u64, length: u64) {
+  spec found = squeeze(loaded, length)
+  spec size = Int(join_digits(found.1)) * found.2
+
+  require length > 0, found.0, 0 <= start, start + 8 <= text.size, loaded == text.load_le64(start)
+
+  claim spells(text, start, start + length, if loaded & 0xff == '-' { -size } else { size })
+
+  squeezes(loaded, length)
+  loaded_word_has_bytes(text, start)
+  prove (loaded & 0xff == '-') == (byte_of(loaded, 0) == '-')
+  digits_are_spelt(text, start, loaded, Int(length), found.1, found.2)
+}
+
+proof fn digits_are_spelt(
+  text: [u8],
+  start: Int,
+  loaded: u64,
+  length: Int,
+  digits: u64,
+  scale: u64,
+) {
+  spec size = (10_000 * four_bytes(digits, 0) + four_bytes(digits, 4)) * scale
+
+  require 1 <= length <= 8, scale is 1 | 10 | 100 | 1000, 0 <= start, start + 8 <= text.size
+  require is_squeezed(loaded, length, places_for(scale), digits)
+  require every k in 0..8 { byte_of(loaded, k) == text[start + k] }
+
+  claim every k in 0..8 { byte_of(digits, k) <= 9 }
+  claim spells(text, start, start + length, if text[start] == '-' { -size } else { size })
+
+  (places, first, end) = (places_for(scale), start + Int(text[start] == '-'), start + length)
+  point = if places == 0 { end } else { end - places - 1 }
+  prove every i in first..end {
+    if i == point { text[i] == '.' } else { '0' <= text[i] <= '9' }
+  } by {
+    prove byte_of(loaded, i - start) == text[i]
+  }
+
+  prove every k in 0..8 {
+    byte_of(digits, k) == digit_at(text, point + places - 8 + k + Int(k >= 8 - places), first, end)
+  }
+
+  prove 100_000_000 * four_digits(text, point - 8, first, end)
+        + 10_000 * four_digits(text, point - 4, first, end)
+        + four_digits(text, point + 1, first, end)
+      == 10 * size by {
+    cases places
+  }
+
+  has_point(text, start, point, end, if text[start] == '-' { -size } else { size })
+}
+
+spec fn are_blank(text: [u8], from: Int, to: Int) -> Bool {
+  0 <= from <= to <= text.size and every i in from..to { is_blank(text[i]) }
+}
+
+// Says where the first word from a place on starts and ends.
+spec fn is_word(text: [u8], from: Int, start: Int, end: Int) -> Bool {
+  are_blank(text, from, start)
+    and start <= end <= text.size
+    and (every i in start..end { not is_blank(text[i]) })
+    and (end == text.size or (start < end and is_blank(text[end])))
+}
+
+// Says that the first word from a place on ends with a blank at `end`, and spells this height.
+spec fn is_next(text: [u8], from: Int, end: Int, absent: Height, height: Height) -> Bool {
+  opaque
+
+  end < text.size and any start in from..end {
+    is_word(text, from, start, end) and reads_as(text, start, end, absent, height)
+  }
+}
+
+proof fn starts_at(text: [u8], from: Int, start: Int, end: Int, absent: Height, height: Height) {
+  require are_blank(text, from, start), reads_as(text, start, end, absent, height)
+  require end < text.size, is_blank(text[end])
+  claim is_next(text, from, end, absent, height)
+
+  prove is_word(text, from, start, end)
+}
+
+spec fn are_next(text: [u8], ends: [Size], count: Int, absent: Height, heights: [Height]) -> Bool {
+  0 <= count < ends.size
+    and count <= heights.size
+    and ends[0] == 0
+    and every k in 0..count { is_next(text, ends[k], ends[k + 1], absent, heights[k]) }
+}
+
+spec fn is_loaded(text: [u8], from: Int, end: Int, loaded: u64, length: u64) -> Bool {
+  text.size == 96
+    and length > 0
+    and end < 64
+    and is_word(text, from, end - length, end)
+    and loaded == text.load_le64(end - length)
+}
+
+// Says that a mask has a bit for each word that starts in the first 64 bytes, from a place on.
+spec fn are_firsts(firsts: u64, text: [u8], from: Int) -> Bool {
+  text.size == 96 and 0 <= from < 96 and (from == 0 or is_blank(text[from])) and every i in 0..64 {
+    has_bit(firsts, i)
+      == (i >= from and not is_blank(text[i]) and (i == 0 or is_blank(text[i - 1])))
+  }
+}
+
+// Says too that another has a bit for the blank after each of those words.
+spec fn are_edges(firsts: u64, lasts: u64, text: [u8], from: Int) -> Bool {
+  opaque
+
+  are_firsts(firsts, text, from) and every i in 0..64 {
+    has_bit(lasts, i) == (i > from and is_blank(text[i]) and not is_blank(text[i - 1]))
+  }
+}
+
+proof fn edges_of_words(text: [u8], blanks: u64) {
+  spec firsts = ~blanks & ((blanks <<% 1) | 1)
+  spec lasts = blanks & (~blanks <<% 1)
+
+  require text.size == 96, every k in 0..64 { has_bit(blanks, k) == is_blank(text[k]) }
+
+  claim are_firsts(firsts, text, 0) and are_edges(firsts, lasts, text, 0)
+
+  prove every i in 0..64 {
+    has_bit(firsts, i) == (not has_bit(blanks, i) and (i == 0 or has_bit(blanks, i - 1)))
+      and has_bit(lasts, i) == (i > 0 and has_bit(blanks, i) and not has_bit(blanks, i - 1))
+  } by bits
+}
+
+proof fn blank_until_first(firsts: u64, text: [u8], from: Int) {
+  require are_firsts(firsts, text, from)
+  claim are_blank(text, from, max(firsts.trailing_zeros(), from))
+
+  prove every i in from..firsts.trailing_zeros() { is_blank(text[i]) } by {
+    prove not has_bit(firsts, i)
+  }
+}
+
+proof fn next_edges(firsts: u64, lasts: u64, text: [u8], from: Int) {
+  spec first = firsts.trailing_zeros()
+  spec end = lasts.trailing_zeros()
+  spec later = masks.clear_first_set_bit(lasts)
+  claim if lasts != 0 { later.count_ones() == lasts.count_ones() - 1 }
+  claim if lasts != 0 and are_edges(firsts, lasts, text, from) {
+    is_word(text, from, first, end)
+      and are_edges(masks.clear_first_set_bit(firsts), later, text, end)
+  } by {
+    blank_until_first(firsts, text, from)
+    prove has_bit(lasts, end)
+    prove first < end and has_bit(firsts, first)
+    prove every i in first..end { not is_blank(text[i]) } by { prove not has_bit(lasts, i) }
+  }
+}
