@@ -19,6 +19,8 @@ pub fn NoData.parse(word: [u8]) -> NoData? {
 fn is_blank(byte: u8) -> Bool { byte <= ' ' }
 
 pub inline fn skip_blanks(text: [u8], from: Size) -> Size {
+  claim if from <= text.size { result == word_start(text, from) }
+
   var at = from
   while at < text.size and is_blank(text[at]) { at += 1 }
   at
@@ -26,6 +28,10 @@ pub inline fn skip_blanks(text: [u8], from: Size) -> Size {
 
 // Moves `at` past the next word. At the end of the text, that's empty.
 pub inline fn next_word(text: [u8], edit at: Size) -> [u8] {
+  claim if old at <= text.size {
+    is_word(text, old at, at - result.size, at) and result == text[at - result.size..at]
+  }
+
   start = skip_blanks(text, at)
   var end = start
   while end < text.size and not is_blank(text[end]) { end += 1 }
@@ -423,6 +429,118 @@ inline fn read_decimal(text: [u8]) -> Height? {
   Height(if sign == 1 { -rounded } else { rounded })
 }
 
+// Reads the plain decimals that start in 64 bytes. Finding them first lets the processor work on
+// several at once. Returns false if it stopped before the last.
+inline fn read_decimals(
+  text: [u8],
+  edit start: Size,
+  absent: Height,
+  edit heights: [Height],
+  edit count: Size,
+  words: ProofOnly<Words>,
+) -> Bool {
+  proved require words.text == text
+    and words.absent() == absent
+    and words.are_read(heights, count, start)
+  claim words.are_read(heights, count, start)
+
+  block = text[start..start + 96]
+  blanks = masks.bitmask_x64(k => is_blank(block[k]))
+  var firsts = ~blanks & ((blanks <<% 1) | 1)
+  proof edges_of_words(block, blanks)
+  spec var done = 0
+  while firsts != 0 and count < heights.size {
+    invariant are_firsts(firsts, block, done) and words.are_read(heights, count, start + done)
+    invariant every i in 63..done { not is_blank(block[i]) }
+
+    first = firsts.trailing_zeros()
+    height = read_decimal(block[first..first + 32]) else break
+    heights[count] = if height == absent { missing } else { height }
+    proof decimal_is_next(block, firsts, done, absent, height)
+    proof read_next(words, heights, count, start, 96, done, word_end(block, first))
+    spec done = word_end(block, first)
+    count += 1
+    firsts = masks.clear_first_set_bit(firsts)
+  }
+
+  proof blank_until_first(firsts, block, done)
+  spec stop = max(min(firsts.trailing_zeros(), 63), done)
+  prove every i in start + done..start + stop { is_blank(text[i]) } by {
+    prove text[i] == block[i - start]
+  }
+
+  proof pass_blanks(text, start + done, start + stop)
+  if firsts != 0 {
+    prove has_bit(firsts, firsts.trailing_zeros())
+    start += firsts.trailing_zeros()
+    return false
+  }
+
+  var end: Size = 63
+  while not is_blank(block[end]) {
+    invariant 63 <= end <= stop
+
+    end += 1
+  }
+
+  start += end
+  true
+}
+
+// The words of a text, from one place on.
+spec data Words { text: List<u8>, from: Int, no_data: NoData }
+
+spec fn word_start(text: [u8], at: Int) -> Int {
+  decreases text.size - at
+  claim if 0 <= at <= text.size {
+    are_blank(text, at, result) and (result == text.size or not is_blank(text[result]))
+  }
+
+  if 0 <= at < text.size and text[at] <= ' ' { word_start(text, at + 1) } else { at }
+}
+
+spec fn word_end(text: [u8], at: Int) -> Int {
+  decreases text.size - at
+  claim if 0 <= at <= text.size {
+    at <= result <= text.size
+      and (result == text.size or is_blank(text[result]))
+      and every i in at..result { not is_blank(text[i]) }
+  }
+
+  if 0 <= at < text.size and text[at] > ' ' { word_end(text, at + 1) } else { at }
+}
+
+spec fn Words.start(self, number: Int) -> Int {
+  word_start(@text, if number <= 0 { @from } else { word_end(@text, @start(number - 1)) })
+}
+
+spec fn Words.absent(self) -> Height {
+  if @no_data.millimetres is some(value) and missing < value <= max_height {
+    Height(value)
+  } else {
+    missing
+  }
+}
+
+// Says that `parse_height` gives this for one of the words, or else that the word spells it.
+spec fn Words.has(self, number: Int, height: Height?) -> Bool {
+  opaque
+
+  start = @start(number)
+  end = word_end(@text, start)
+  (0 <= start <= end <= @text.size <= 1 << 48
+      and parse_height(@text[start..end], @no_data) == height)
+    or (height is some(found) and reads_as(@text, start, end, @absent(), found))
+}
+
+// Says that the first heights are the first words', and that only blanks are left before the next.
+spec fn Words.are_read(self, heights: [Height], count: Int, at: Int) -> Bool {
+  0 <= count <= heights.size
+    and 0 <= at <= @text.size <= 1 << 48
+    and word_start(@text, at) == @start(count)
+    and every k in 0..count { @has(k, heights[k]) }
+}
+
 // Reads the next words as heights, and moves `at` past them. Returns how many it read, which is too
 // few if the text ends or a word isn't a height.
 pub simd fn read_heights(
@@ -432,13 +550,26 @@ pub simd fn read_heights(
   edit heights: [Height],
 ) -> Size {
   require at <= text.size
+  spec given = Words { text, from: old at, no_data }
+  claim result <= heights.size and every k in 0..result { given.has(k, heights[k]) }
+  claim if result < heights.size {
+    given.has(result, none)
+  } else {
+    word_start(text, at) == given.start(result)
+  }
 
+  words: ProofOnly<Words> = proof_only(Words { text, from: at, no_data })
   absent = Height.of(no_data.millimetres else missing) else Height(missing)
   var start = at, count: Size = 0
   while count < heights.size {
+    invariant words.are_read(heights, count, start)
+
     start = skip_blanks(text, start)
     while start + 128 <= text.size and count + 16 <= heights.size {
+      invariant words.are_read(heights, count, start)
+
       taken = read_aligned(text[start..start + 128], absent, edit heights[count..count + 16])
+      proof read_aligned_block(words, heights, count, start, taken)
       if taken < 16 {
         (start, count) = (start + 8 * taken, count + taken)
         break
@@ -449,10 +580,13 @@ pub simd fn read_heights(
 
     var is_aligned = false
     while start + 96 <= text.size and count + 8 <= heights.size and not is_aligned {
+      invariant words.are_read(heights, count, start)
+
       block = text[start..start + 96]
       blanks = masks.bitmask_x64(k => is_blank(block[k]))
       if blanks.count_ones() < 7 { break }
       (taken, size) = read_short(block, blanks, absent, edit heights[count..count + 8])
+      proof read_short_block(words, heights, count, start, taken, size)
       if taken == 0 { break }
       (start, count) = (start + size, count + taken)
       is_aligned = blanks == each_byte and text[start - 4] == '.'
@@ -461,29 +595,12 @@ pub simd fn read_heights(
     if count == heights.size { break }
     if is_aligned { continue }
 
-    // Finding a block's words first lets the processor work on several of them at once.
     if start + 96 <= text.size {
-      block = text[start..start + 96]
-      blanks = masks.bitmask_x64(k => is_blank(block[k]))
-      var firsts = ~blanks & ((blanks <<% 1) | 1)
-      while firsts != 0 and count < heights.size {
-        first = firsts.trailing_zeros()
-        height = read_decimal(block[first..first + 32]) else break
-        heights[count] = if height == absent { missing } else { height }
-        count += 1
-        firsts = masks.clear_first_set_bit(firsts)
-      }
-
-      if firsts == 0 {
-        start += 63
-        while not is_blank(text[start]) { start += 1 }
-        continue
-      }
-
-      start += firsts.trailing_zeros()
+      if read_decimals(text, edit start, absent, edit heights, edit count, words) { continue }
       if count == heights.size { break }
     }
 
+    proof parse_next(words, heights, count, start)
     word = next_word(text, edit start)
     heights[count] = parse_height(word, no_data) else break
     count += 1
@@ -492,12 +609,21 @@ pub simd fn read_heights(
     if heights[count - 1] == missing and start < text.size {
       (first, stride) = (start - word.size, word.size + 1)
       rest = text[first + stride..].first_items(stride * (heights.size - count))
-      repeats = rest.common_prefix(text[first..]).size / stride
+      same = rest.common_prefix(text[first..]).size
+      repeats = same / stride
+      prove every i in first..first + same { text[i + stride] == text[i] } by {
+        prove rest[i - first] == text[first..][i - first]
+      }
+
+      proof repeat_word(words, count - 1, first, start, repeats)
       heights[count..count + repeats].fill(missing)
       (start, count) = (start + stride * repeats, count + repeats)
     } else {
       // So do words such as 5.1e+02, which the quicker ways would only be tried on in vain.
       for _ in 0..min(32, heights.size - count) {
+        invariant words.are_read(heights, count, start)
+
+        proof parse_next(words, heights, count, start)
         heights[count] = parse_height(next_word(text, edit start), no_data) else return count
         count += 1
       }

@@ -300,3 +300,183 @@ proof fn next_edges(firsts: u64, lasts: u64, text: [u8], from: Int) {
     prove every i in first..end { not is_blank(text[i]) } by { prove not has_bit(lasts, i) }
   }
 }
+
+proof fn pass_blanks(text: [u8], from: Int, to: Int) {
+  require are_blank(text, from, to)
+  claim word_start(text, from) == word_start(text, to)
+}
+
+proof fn only_word(text: [u8], from: Int, start: Int, end: Int) {
+  require is_word(text, from, start, end)
+  claim start == word_start(text, from) and end == word_end(text, start)
+}
+
+// A word spells the same in a whole text as in a block of it.
+proof fn spells_in_whole(text: [u8], at: Int, size: Int, start: Int, end: Int, value: Int) {
+  require 0 <= at, 0 <= size, at + size <= text.size, spells(text[at..at + size], start, end, value)
+  claim spells(text, at + start, at + end, value)
+
+  block = text[at..at + size]
+  prove every point in start..end + 1 {
+    if spells_with(block, start, point, end, value) { spells(text, at + start, at + end, value) }
+  } by {
+    first = start + Int(block[start] == '-')
+    prove every i in at..at + size { text[i] == block[i - at] }
+    prove every i in point - 8..point + 5 {
+      digit_at(block, i, first, end) == digit_at(text, at + i, at + first, at + end)
+    }
+
+    has_point(text, at + start, at + point, at + end, value)
+  }
+}
+
+// One more height has been read, from the block of `size` bytes that starts at `at`.
+proof fn read_next(
+  words: Words,
+  heights: [Height],
+  count: Int,
+  at: Int,
+  size: Int,
+  from: Int,
+  end: Int,
+) {
+  require 0 <= at, 0 <= size, at + size <= words.text.size
+  require words.are_read(heights, count, at + from), count < heights.size
+  require is_next(words.text[at..at + size], from, end, words.absent(), heights[count])
+  claim words.are_read(heights, count + 1, at + end)
+
+  (text, absent, height) = (words.text, words.absent(), heights[count])
+  block = text[at..at + size]
+  prove every start in from..end {
+    if is_word(block, from, start, end) and reads_as(block, start, end, absent, height) {
+      words.has(count, height) and word_end(text, words.start(count)) == at + end
+    }
+  } by {
+    spells_in_whole(text, at, size, start, end, if height == missing { absent } else { height })
+    prove every i in at..at + size { text[i] == block[i - at] }
+    only_word(text, at + from, at + start, at + end)
+  }
+}
+
+proof fn read_aligned_block(words: Words, heights: [Height], count: Int, at: Int, taken: Int) {
+  require words.are_read(heights, count, at),
+    at + 128 <= words.text.size,
+    count + 16 <= heights.size
+
+  spec block = words.text[at..at + 128]
+
+  require 0 <= taken <= 16,
+    every k in 0..taken {
+      reads_as(block, 8 * k, 8 * k + 7, words.absent(), heights[count..count + 16][k])
+        and is_blank(block[8 * k + 7])
+    }
+
+  claim words.are_read(heights, count + taken, at + 8 * taken)
+
+  if taken > 0 {
+    k = taken - 1
+    read_aligned_block(words, heights, count, at, k)
+    starts_at(block, 8 * k, 8 * k, 8 * k + 7, words.absent(), heights[count..count + 16][k])
+    read_next(words, heights, count + k, at, 128, 8 * k, 8 * k + 7)
+    pass_blanks(words.text, at + 8 * k + 7, at + 8 * taken)
+  }
+}
+
+proof fn read_short_block(
+  words: Words,
+  heights: [Height],
+  count: Int,
+  at: Int,
+  taken: Int,
+  size: Int,
+) {
+  require words.are_read(heights, count, at), at + 96 <= words.text.size, count + 8 <= heights.size
+
+  spec block = words.text[at..at + 96]
+  spec eight = heights[count..count + 8]
+
+  require any ends: [Size; 9] {
+    are_next(block, ends, taken, words.absent(), eight) and ends[taken] == size
+  }
+
+  claim words.are_read(heights, count + taken, at + size)
+
+  prove every ends: [Size; 9] {
+    if are_next(block, ends, taken, words.absent(), eight) {
+      words.are_read(heights, count + taken, at + ends[taken])
+    }
+  } by {
+    read_each(words, heights, count, at, ends, taken)
+  }
+}
+
+proof fn read_each(words: Words, heights: [Height], count: Int, at: Int, ends: [Size], taken: Int) {
+  require words.are_read(heights, count, at), at + 96 <= words.text.size, count + 8 <= heights.size
+  require are_next(words.text[at..at + 96], ends, taken, words.absent(), heights[count..count + 8])
+  claim words.are_read(heights, count + taken, at + ends[taken])
+
+  if taken > 0 {
+    read_each(words, heights, count, at, ends, taken - 1)
+    read_next(words, heights, count + taken - 1, at, 96, ends[taken - 1], ends[taken])
+  }
+}
+
+proof fn decimal_is_next(block: [u8], firsts: u64, from: Int, absent: Height, value: Height) {
+  require are_firsts(firsts, block, from), firsts != 0, value != missing
+
+  spec first = firsts.trailing_zeros()
+  spec front = block[first..first + 32]
+  spec end = word_end(block, first)
+  spec height = if value == absent { Height(missing) } else { value }
+
+  require any size in 0..32 { spells(front, 0, size, value) and is_blank(front[size]) }
+
+  claim is_next(block, from, end, absent, height)
+  claim are_firsts(masks.clear_first_set_bit(firsts), block, end)
+
+  prove has_bit(firsts, first)
+  blank_until_first(firsts, block, from)
+  prove every size in 0..32 {
+    if spells(front, 0, size, value) and is_blank(front[size]) {
+      end == first + size and spells(block, first, end, value)
+    }
+  } by {
+    spells_in_whole(block, first, 32, 0, size, value)
+  }
+
+  starts_at(block, from, first, end, absent, height)
+}
+
+proof fn parse_next(words: Words, heights: [Height], count: Int, at: Int) {
+  require words.are_read(heights, count, at)
+
+  spec start = word_start(words.text, at)
+  spec end = word_end(words.text, start)
+  claim words.has(count, parse_height(words.text[start..end], words.no_data))
+  claim word_start(words.text, end) == words.start(count + 1)
+}
+
+// Words with the same bytes are as missing as the first.
+proof fn repeat_word(words: Words, number: Int, start: Int, end: Int, repeats: Int) {
+  spec text = words.text
+  spec stride = end - start + 1
+
+  decreases repeats
+  require text.size <= 1 << 48, number >= 0, repeats >= 0, end + stride * repeats < text.size
+  require words.start(number) == start, is_word(text, start, start, end)
+  require parse_height(text[start..end], words.no_data) == Height(missing)
+  require every i in start..start + stride * repeats { text[i + stride] == text[i] }
+
+  claim every k in number..number + repeats + 1 { words.has(k, Height(missing)) }
+  claim word_start(text, end + stride * repeats) == words.start(number + repeats + 1)
+
+  only_word(text, start, start, end)
+  prove words.has(number, Height(missing))
+  if repeats > 0 {
+    prove stride * repeats >= stride
+    prove every i in end + 1..end + stride + 1 { text[i] == text[i - stride] }
+    prove text[end + 1..end + stride] == text[start..end]
+    only_word(text, end, end + 1, end + stride)
+    repeat_word(words, number + 1, end + 1, end + stride, repeats - 1)
+  }
+}
