@@ -3,6 +3,7 @@
 //
 // A street is a rectangle along each leg of its centre line, with a wedge to round the outside of
 // each bend. A cell counts if any part of it is in the street. Everything is measured in cells.
+import math { pi }
 import ./barrier { Obstacle }
 import ./cells { Class }
 import ./class_map { ClassMap }
@@ -41,6 +42,18 @@ fn legs_of(line: [Point]) -> List<Leg> {
   }
 
   legs
+}
+
+// A line has to turn through more than half a circle before it can run into itself.
+fn may_meet_itself(legs: [Leg]) -> Bool {
+  var heading = 0.0, least = 0.0, most = 0.0
+  for i in 1..legs.size {
+    (a, b) = (legs[i - 1].direction, legs[i].direction)
+    heading += (a.x * b.y - a.y * b.x).atan2(a.x * b.x + a.y * b.y)
+    (least, most) = (min(least, heading), max(most, heading))
+  }
+
+  most - least > pi + hair
 }
 
 // A cell is square, so it reaches as far along the street as across it.
@@ -120,6 +133,47 @@ fn Leg.surroundings(self, radius: F64, frame: Frame) -> List<Span> {
   }
 
   spans
+}
+
+// Returns a cell's offset if it's in the wedge on the inside of the bend at this leg's start. Only
+// very short legs leave any of that outside their own rectangles.
+fn Leg.inner_offset(self, half_width: F64, row: Int, column: Int) -> F64? {
+  inward = try @inward
+  (x, y) = (F64(column) + 0.5 - @start.x, F64(row) + 0.5 - @start.y)
+  if x * inward.x + y * inward.y >= 0.0 or x * @direction.x + y * @direction.y <= 0.0 {
+    return none
+  }
+
+  distance = x.hypot(y)
+  if distance - half_diagonal >= half_width { return none }
+  turns_right = @direction.y * inward.x - @direction.x * inward.y > 0.0
+  if turns_right { distance } else { -distance }
+}
+
+// Where a street runs into itself, one leg's left kerb joins another's right, so the nearest leg
+// doesn't say which kerb a cell leads to. All the width between its offsets is then in doubt.
+fn doubts(placements: [Placement], row: Int, legs: [Leg], half_width: F64) -> List<Placement> {
+  var found = List<Placement>()
+  bends = legs.filter(leg => (leg.start.y - F64(row)).abs() < half_width + 2.0)
+  for column, cell in placements.group_by(placement => placement.column) {
+    var sides = cell.map(placement => (placement.offset, placement.reach))
+    for leg in bends {
+      if leg.inner_offset(half_width, row, column) is some(offset) {
+        sides.push((offset, half_diagonal))
+      }
+    }
+
+    if sides.size == 1 { continue }
+    var left = F64.infinity(), right = -F64.infinity()
+    for (middle, half) in sides {
+      (left, right) = (min(left, middle - half), max(right, middle + half))
+    }
+
+    (offset, reach) = ((left + right) / 2.0, (right - left) / 2.0)
+    found.push(Placement { column, class: :unknown, offset, reach, at_bend: true })
+  }
+
+  found
 }
 
 // Leaves one placement for each cell, in order. Where legs overlap, the nearest gives the offset.
@@ -211,6 +265,7 @@ simd fn Obstacles.add_run(
 // Cells off the map are unknown, but those that are far from it are left out.
 pub simd fn obstacles(line: [Point], half_width: F64, map: ClassMap) -> Obstacles {
   legs = legs_of(line)
+  may_meet = may_meet_itself(legs)
   var found = Obstacles {}
   var nearby = List<(Span, Int)>()
   for i, leg in legs {
@@ -240,7 +295,10 @@ pub simd fn obstacles(line: [Point], half_width: F64, map: ClassMap) -> Obstacle
     })
 
     if ends_row {
+      has_doubts = may_meet and not placements.is_empty()
+      doubtful = if has_doubts { doubts(placements, row, legs, half_width) } else { [] }
       keep_nearest(edit placements)
+      placements.append(doubtful)
       for cell in placements { found.add(row, cell, cell, half_width, map.frame) }
       placements.clear()
     }

@@ -21,8 +21,9 @@ fn plain_obstacles(line: [Point], half_width: F64, frame: Frame, classes: [Class
       }
     }
 
+    doubtful = if may_meet_itself(legs) { doubts(placements, row, legs, half_width) } else { [] }
     keep_nearest(edit placements)
-    for placement in placements {
+    for placement in placements + doubtful {
       Placement { column, offset, reach, class, .. } = placement
       edit kind = if class is :unknown { found.unknown } else { found.changed }
       add_span(edit kind, Obstacle {
@@ -41,7 +42,7 @@ test "measuring a run by its ends agrees with measuring every cell" (seed: u64) 
   frame = sketch.frame_of(30, 30)
   while classes.size < 900 { classes.grow_by(rng.between(1, 20), Class.all[rng.below(4)]) }
   steps = [1, 7][rng.below(2)]
-  line = List.filled_by(rng.between(2, 4), _ => Point {
+  line = List.filled_by(rng.between(2, 5), _ => Point {
     x: F64(rng.between(-3 * steps, 33 * steps)) / F64(steps),
     y: F64(rng.between(-3 * steps, 33 * steps)) / F64(steps),
   })

@@ -60,14 +60,18 @@ fn can_drive(diameter: F64, line: [Point], heaps: [Point]) -> Bool {
   while pending.pop() is some((x, y)) {
     if replace(edit is_tried[y * 200 + x], true) { continue }
     p = Point { x: F64(x) / 5.0, y: F64(y) / 5.0 }
-    var room = 3.0 - min(distance_to_leg(p, line[0], line[1]), distance_to_leg(p, line[1], line[2]))
+    var room = -1.0
+    for i in 1..line.size {
+      room = max(room, 3.0 - distance_to_leg(p, line[i - 1], line[i]))
+    }
+
     for heap in heaps {
       room =
         min(room, max((p.x - heap.x).abs() - 0.5, 0.0).hypot(max((p.y - heap.y).abs() - 0.5, 0.0)))
     }
 
     if room < diameter / 2.0 { continue }
-    if (x, y) == step_at[2] { return true }
+    if (x, y) == step_at.last() { return true }
     pending.extend([(x - 1, y), (x + 1, y), (x, y - 1), (x, y + 1)])
   }
 
@@ -112,3 +116,69 @@ test "a cell that only grazes the next leg is measured from its own" {
 }
 
 test "a point in the middle of a straight street isn't a bend" { check_against_a_disc(5655, 0.0) }
+
+// Its legs may be shorter than it is wide, as where a curve was drawn with many points. A loop
+// keeps turning one way, so it often crosses itself.
+fn check_a_winding_street(seed: u64, is_loop: Bool) {
+  var rng = random.new(seed), heading = rng.float() * 6.3
+  var line = points([(20.0 - 12.0 * heading.cos(), 20.0 - 12.0 * heading.sin())])
+  (bends, max_turn) = (rng.between(2, 5), [0.3, 0.8, 1.6][rng.below(3)])
+  for leg in 0..=bends {
+    length = if leg == 0 or leg == bends {
+      9.0
+    } else {
+      0.2 + rng.float() * if is_loop { 3.5 * max_turn } else { 2.3 }
+    }
+
+    line.push(Point {
+      x: line[leg].x + length * heading.cos(),
+      y: line[leg].y + length * heading.sin(),
+    })
+
+    turn = rng.float() * 2.0 - 1.0
+    heading += if is_loop { (4.7 + turn) / F64(bends) } else { turn * max_turn }
+  }
+
+  var classes = List.filled(1600, Class.unchanged), heaps = List<Point>()
+  for _ in 0..rng.between(1, 16) {
+    (row, column) = (rng.between(14, 25), rng.between(14, 25))
+    heap = Point { x: F64(column) + 0.5, y: 39.5 - F64(row) }
+
+    // The model's disc starts and stops on the centre line, so it needs room there.
+    if [line[0], line[bends + 1]].any(end => (heap.x - end.x).hypot(heap.y - end.y) < 4.0) {
+      continue
+    }
+
+    classes[row * 40 + column] = Class.all[rng.between(1, 3)]
+    heaps.push(heap)
+  }
+
+  found = F64(
+    widths(sketch.map_of(sketch.frame_of(40, 40), classes), 6000, line.map(p => (p.x, p.y))).0
+  ) / 1000.0
+  if found > 0.6 { expect can_drive(found - 0.6, line, heaps) }
+}
+
+test "a disc of the width that's found can drive along a winding street" (
+  seed: u64,
+  is_loop: Bool,
+) {
+  check_a_winding_street(seed, is_loop)
+}
+
+test "a knot in the centre line doesn't hide a barrier" {
+  check_a_winding_street(each(5375, 11_453, 22_921, 53_453), is_loop: false)
+}
+
+test "nor does one that's much smaller than the street is wide" {
+  check_a_winding_street(each(72, 9119, 11_429), is_loop: true)
+}
+
+test "a street isn't open if it's walled off where its loop joins it" {
+  var rows = List<Str>.filled(24, "....................")
+  line = [(16.0, 24.0), (16.0, 4.0), (4.0, 4.0), (4.0, 16.0), (16.0, 16.0)]
+  expect widths(drawn(rows), 6000, line) == (6000, 6000)
+  for row in 4..8 { rows[row] = "...........#........" }
+  rows[8] = "...........#########"
+  expect widths(drawn(rows), 6000, line).0 == 0
+}
