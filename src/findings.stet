@@ -41,6 +41,12 @@ pub fn compare(maps: Surveys, town: Town, tolerance: Tolerance, min_coverage: Pe
   }
 
   claim if succeeds { result.calibration.tolerance == tolerance }
+  claim if succeeds {
+    surveys.common_offset(result.patches, tolerance) == result.calibration.offset
+  }
+
+  claim before Surveys.classify(_, _, outlines) { identical(outlines, town.buildings[..]) }
+  claim before Surveys.measure_patches(_, outlines) { identical(outlines, town.stable_ground[..]) }
 
   patches = maps.measure_patches(town.stable_ground)
   calibration = Calibration { offset: surveys.common_offset(patches, tolerance), tolerance }

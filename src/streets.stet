@@ -62,7 +62,16 @@ fn is_off_map(position: Point, frame: Frame) -> Bool {
     and -0.5 <= position.y <= F64(frame.rows) + 0.5)
 }
 
+spec fn leaves_map(line: [Point], frame: Frame) -> Bool {
+  any place in line { is_off_map(frame.to_cells(place), frame) }
+}
+
 pub fn Street.assess(self, map: ClassMap) -> Passage {
+  claim result.at_least <= @width and result.at_most <= @width
+
+  // No vehicle is sent along a street that leaves the map.
+  claim if @lines.any(places => leaves_map(places, map.frame)) { result.at_least <= 0 }
+
   frame = map.frame
   var best = Clearance { width: @width, pinch: none }, worst = best
   for places in @lines {
