@@ -132,9 +132,9 @@ pub simd fn tally(before: [Height], after: [Height], calibration: Calibration) -
       invariant total.lost + lost == plain.total(:lost, before, after, calibration, 0, i)
       invariant total.gained + gained == plain.total(:gained, before, after, calibration, 0, i)
 
-      // So the totals only overflow where the plain version's do.
+      // The volumes only overflow where the plain version's do.
       invariant total.lost + lost == plain.tally.after(i).lost
-      invariant total.gained + gained == plain.tally.after(i).gained
+        and total.gained + gained == plain.tally.after(i).gained
 
       is_seen = min(before[i], after[i]) != missing
       difference: i32 = after[i] - before[i] - offset

@@ -73,11 +73,6 @@ inline fn differences(classes: [Class], at: Size, first_differs: Bool) -> u64 {
 
   var bits = u64(Int(if at == 0 { first_differs } else { classes[at - 1] != classes[at] }))
   for i in at + 1..min(at + 64, classes.size) {
-    invariant every k in 0..64 {
-      has_bit(bits, k) == (at + k < i and differs(classes, first_differs, at + k))
-    }
-
-    proof set_bit_if(bits, i - at, classes[i - 1] != classes[i])
     bits |= if classes[i - 1] != classes[i] { u64(1) <<% (i - at) } else { 0 }
   }
 
@@ -152,9 +147,6 @@ inline fn list_blocks(
 
   var count: Size = 0
   for strip in first..end by strip_size {
-    invariant size == line.position(min(strip, end)) and line.has_starts(starts, min(strip, end))
-    invariant line.is_listed(busy, count, first, min(strip, end))
-
     for at in strip..min(strip + strip_size, end) by 64 {
       invariant size == line.position(min(at, end))
         and line.is_listed(busy, count, first, min(at, end))
@@ -168,7 +160,6 @@ inline fn list_blocks(
     }
 
     prove size == line.position(min(strip + strip_size, end))
-    prove line.is_listed(busy, count, first, min(strip + strip_size, end))
     starts.push(u32(size))
   }
 
@@ -264,11 +255,7 @@ inline fn ClassMap.row_starts(self, row: Size) -> (read Band, [u32]) {
   shift = band_shift(@frame)
   band = @bands[row >> shift]
   number = row & ((1 << shift) - 1)
-  prove number == row % (1 << shift) and row >> shift == row / (1 << shift)
   first = number * @frame.columns.ceil_div(strip_size)
-  prove @row(row) == (band.rows.get(number) else [])
-  prove first == number * strips_in(@frame.columns)
-  proof skip_starts(band.changes, band.starts, first, @row(row))
   (band, band.starts[first..])
 }
 

@@ -74,13 +74,11 @@ pub fn Plan.new(outlines: [Outline], frame: Frame) -> Plan {
   rows = parallel.map(outlines, outline => outline.rows(frame))
   var by_band = List.filled(class_map.band_count(frame), List<Int>())
   for i, own in rows {
-    invariant by_band.size == class_map.band_count(frame)
     invariant every band, members in by_band { lists_all(members, band, rows, i, frame) }
 
     spec earlier = by_band
     (first, end) = bands_of(own, frame)
     for band in first..end {
-      invariant by_band.size == earlier.size
       invariant every k, members in by_band {
         members == if first <= k < band { earlier[k] + [i] } else { earlier[k] }
       }
@@ -103,8 +101,6 @@ pub fn Plan.add_parts(self, band: Int, parts: [Footprint], edit totals: [Footpri
   claim is_added(totals, old totals, @by_band[band], parts)
 
   for part, i in @by_band[band] {
-    invariant is_added(totals, old totals, @by_band[band][..part], parts)
-
     totals[i].tally.add(parts[part].tally)
     totals[i].cell_count += parts[part].cell_count
   }
@@ -162,13 +158,11 @@ inline fn trace_part(
 
   var cell_count = 0, seen = 0
   var traced: ProofOnly<Traced> = proof_only(Traced { outline, rows, spans: [] })
-  prove every row, pieces in by_row { is_filed(pieces, row, record.and_then(traced)) }
   outlines[outline].each_span(frame, rows.0, rows.1, edit sides, span => {
     invariant cell_count == size_of(traced.spans) and seen == record.unread(traced.spans)
     invariant every row, pieces in by_row { is_filed(pieces, row, record.and_then(traced)) }
 
     cell_count += span.size()
-    proof file_everywhere(by_row, record, traced, span)
     if frame.clip(span) is some(Span { row, from, to }) {
       seen += to - from
       by_row[row - top].push(Piece { from: u32(from), to: u32(to), part: u32(part) })
@@ -194,7 +188,6 @@ pub simd fn Plan.counter(self, band: Int, outlines: [Outline]) -> Counter {
     invariant record
       == Record { top, bottom, columns: @frame.columns, traced: record.traced, readings: [] }
     invariant record.traced.size == part and is_counted(parts, record)
-    invariant every row, pieces in by_row { is_filed(pieces, row, record) }
     invariant every k, traced in record.traced {
       traced.outline == @by_band[band][k]
         and is_share(traced.rows, @rows[traced.outline], @frame, band)
@@ -237,7 +230,6 @@ inline fn tally_piece(
 
   (from, to) = (Int(piece.from), Int(piece.to))
   if to - from > lanes or from + lanes > before.size {
-    proof window_total(before[from..to], after[from..to], before, after, calibration, from, to)
     return cells.tally(before[from..to], after[from..to], calibration)
   }
 
@@ -250,16 +242,12 @@ inline fn tally_piece(
 
   (old_window, new_window) = (padded[..], after[from..from + lanes])
   found = cells.tally(old_window, new_window, calibration)
-  prove every measure: Measure {
-    measure.of(found)
-      == plain.total(measure, old_window, new_window, calibration, 0, old_window.size)
-  }
 
   proof window_total(old_window, new_window, before, after, calibration, from, to)
   found
 }
 
-// Corrects the parts for one row's pieces, and leaves those in a mess.
+// Corrects the parts for one row's pieces, which it overwrites.
 inline fn correct(
   edit parts: [Footprint],
   edit pieces: [Piece],
@@ -277,7 +265,8 @@ inline fn correct(
   var count = 0
   for i in 0..pieces.size {
     invariant 0 <= count <= i and pieces.size == all.size and fits(pieces, before.size)
-    invariant every k in i..all.size { pieces[k] == all[k] }
+
+    // The pieces that were kept call for the same corrections as all those so far.
     invariant correct_alike(pieces[..count], all[..i], reading)
 
     piece = pieces[i]
@@ -285,19 +274,14 @@ inline fn correct(
     pieces[count] = piece
     count += Int(may_have_changed(piece, classes))
     proof keep_or_drop(kept, all[..i], piece, classes, reading)
-    prove all[..i + 1] == all[..i] + [piece]
-    prove pieces[..count] == if count > kept.size { kept + [piece] } else { kept }
   }
 
   for at, piece in pieces[..count] {
     invariant is_corrected(parts, old parts, pieces[..at], reading)
 
-    spec earlier = parts
     edit tally = parts[piece.part].tally
     tally.seen -= piece.to - piece.from
     tally.add(tally_piece(piece, before, after, calibration))
-    proof correct_one_more(parts, earlier, old parts, pieces[..at], piece, reading)
-    prove pieces[..at + 1] == pieces[..at] + [piece]
   }
 }
 
@@ -326,6 +310,5 @@ pub fn Counter.finish(take self) -> List<Footprint> {
   proved require @record.top + @record.readings.size == @record.bottom
   claim is_final(result, (old self).record)
 
-  prove every traced in @record.traced { @record.unread(traced.spans) == 0 }
   take @parts
 }

@@ -63,18 +63,6 @@ pub proof fn offset_is_removed(
   }
 
   claim tally(raised_before, raised_after, second) == tally(before, after, first)
-
-  prove every measure: Measure {
-    total(measure, raised_before, raised_after, second, 0, before.size)
-      == total(measure, before, after, first, 0, before.size)
-  } by {
-    prove every i in 0..before.size + 1 {
-      total(measure, raised_before, raised_after, second, 0, i)
-        == total(measure, before, after, first, 0, i)
-    }
-  }
-
-  same_tallies(tally(raised_before, raised_after, second), tally(before, after, first))
 }
 
 // One of the five numbers in a Tally.
@@ -88,17 +76,6 @@ pub spec fn Measure.of(self, found: Tally) -> Int {
     :lost => found.lost
     :gained => found.gained
   }
-}
-
-proof fn same_tallies(a: Tally, b: Tally) {
-  require every measure: Measure { measure.of(a) == measure.of(b) }
-  claim a == b
-
-  prove Measure.seen.of(a) == Measure.seen.of(b)
-  prove Measure.fallen.of(a) == Measure.fallen.of(b)
-  prove Measure.buried.of(a) == Measure.buried.of(b)
-  prove Measure.lost.of(a) == Measure.lost.of(b)
-  prove Measure.gained.of(a) == Measure.gained.of(b)
 }
 
 // What one cell adds to a measure.

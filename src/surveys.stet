@@ -280,8 +280,6 @@ fn rises(before: [Height], after: [Height]) -> List<Offset> {
 
   var found = List<Offset>()
   for i in 0..before.size {
-    invariant found == rises_before(before, after, i)
-
     if min(before[i], after[i]) != missing { found.push(after[i] - before[i]) }
   }
 

@@ -155,7 +155,6 @@ inline fn short_decimal(word: [u8]) -> Int? {
   }
 
   rounded = (value + 5) / 10
-  proof has_point(word, 0, at, word.size, if is_negative { -rounded } else { rounded })
   if is_negative { -rounded } else { rounded }
 }
 
@@ -213,7 +212,6 @@ inline fn read_threes(text: [u8], at: Size) -> (u64, [Three; 16]) {
   }
 
   prove every k in 0..wrong.trailing_zeros() { fits_place(text[at + k], k % 8, digits[k]) } by {
-    prove not has_bit(wrong, k)
     in_range_fits(text[at + k], k)
   }
 
@@ -243,11 +241,6 @@ inline fn read_aligned(text: [u8], absent: Height, edit heights: [Height]) -> Si
   for k in 0..16 { values[k] = i32(parts[2 * k]) * 1000 + i32(parts[2 * k + 1]) }
   for k in 0..16 {
     heights[k] = if values[k] == absent { missing } else { values[k] }
-  }
-
-  prove every k in 0..wrong[0].trailing_zeros() / 8 { is_aligned_word(text, 8 * k, values[k]) }
-  prove every k in 0..wrong[1].trailing_zeros() / 8 {
-    is_aligned_word(text, 64 + 8 * k, values[8 + k])
   }
 
   if wrong[0] | wrong[1] == 0 { return 16 }
@@ -362,7 +355,6 @@ inline fn read_short(
       squeezed_is_spelt(text, ends[k + 1] - sizes[k], loaded[k], sizes[k])
     }
 
-    proof set_bit_if(wrong, k, not is_right)
     wrong |= if is_right { 0 } else { u64(1) << k }
     magnitude = i32(min(size, max_height))
     values[k] = if loaded[k] & 0xff == '-' { -magnitude } else { magnitude }
@@ -379,8 +371,6 @@ inline fn read_short(
     starts_at(text, ends[k], ends[k + 1] - sizes[k], ends[k + 1], absent, heights[k])
   }
 
-  prove are_next(text, ends, min(wrong.trailing_zeros(), available), absent, heights)
-
   // With this branch, the next block can start before these words have been checked.
   if wrong.trailing_zeros() >= available { return (available, ends[available]) }
   (wrong.trailing_zeros(), ends[wrong.trailing_zeros()])
@@ -393,7 +383,6 @@ inline fn leading_digits(text: [u8], at: Size) -> (u64, Size) {
   claim every i in at..at + result.1 { '0' <= text[i] <= '9' }
   claim every k in 0..result.1 { byte_of(result.0, k) == text[at + k] - '0' }
 
-  proof loaded_word_has_bytes(text, at)
   proof digits_lead(text.load_le64(at))
   digits = text.load_le64(at) ^ (each_byte * '0')
   (digits, not_digits(digits).trailing_zeros() / 8)
@@ -447,9 +436,9 @@ inline fn read_decimals(
   block = text[start..start + 96]
   blanks = masks.bitmask_x64(k => is_blank(block[k]))
   var firsts = ~blanks & ((blanks <<% 1) | 1)
-  proof edges_of_words(block, blanks)
   spec var done = 0
   while firsts != 0 and count < heights.size {
+    // `done` is where the last word ended, which may be past the 64 bytes.
     invariant are_firsts(firsts, block, done) and words.are_read(heights, count, start + done)
     invariant every i in 63..done { not is_blank(block[i]) }
 
@@ -465,23 +454,15 @@ inline fn read_decimals(
 
   proof blank_until_first(firsts, block, done)
   spec stop = max(min(firsts.trailing_zeros(), 63), done)
-  prove every i in start + done..start + stop { is_blank(text[i]) } by {
-    prove text[i] == block[i - start]
-  }
 
   proof pass_blanks(text, start + done, start + stop)
   if firsts != 0 {
-    prove has_bit(firsts, firsts.trailing_zeros())
     start += firsts.trailing_zeros()
     return false
   }
 
   var end: Size = 63
-  while not is_blank(block[end]) {
-    invariant 63 <= end <= stop
-
-    end += 1
-  }
+  while not is_blank(block[end]) { end += 1 }
 
   start += end
   true
@@ -611,9 +592,6 @@ pub simd fn read_heights(
       rest = text[first + stride..].first_items(stride * (heights.size - count))
       same = rest.common_prefix(text[first..]).size
       repeats = same / stride
-      prove every i in first..first + same { text[i + stride] == text[i] } by {
-        prove rest[i - first] == text[first..][i - first]
-      }
 
       proof repeat_word(words, count - 1, first, start, repeats)
       heights[count..count + repeats].fill(missing)

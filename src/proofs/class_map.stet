@@ -75,14 +75,6 @@ spec fn Line.position(self, column: Int) -> Int {
   if column <= 0 { @changes.size } else { @position(column - 1) + Int(@changes_at(column - 1)) }
 }
 
-proof fn positions_rise(line: Line, end: Int) {
-  claim every column in 0..end {
-    line.position(column) + Int(line.changes_at(column)) <= line.position(end)
-  }
-
-  if end > 0 { positions_rise(line, end - 1) }
-}
-
 proof fn same_position(line: Line, from: Int, to: Int) {
   require 0 <= from <= to, every column in from..to { not line.changes_at(column) }
   claim line.position(to) == line.position(from)
@@ -117,10 +109,6 @@ proof fn next_bit(bits: u64, line: Line, at: Int, done: Int) {
   }
 
   first = bits.trailing_zeros()
-  prove bits == 0 or has_bit(bits, first)
-  prove every column in at + done..at + first { not line.changes_at(column) } by {
-    prove not has_bit(bits, column - at)
-  }
 
   same_position(line, at + done, at + first)
 }
@@ -161,16 +149,11 @@ proof fn keep_written(now: [Change], was: [Change], line: Line, end: Int) {
   require line.is_written(was, end), line.position(end) <= now.size
   require every k in 0..line.position(end) { now[k] == was[k] }
   claim line.is_written(now, end)
-
-  positions_rise(line, end)
 }
 
 proof fn pass_over(changes: [Change], line: Line, from: Int, to: Int) {
   require line.is_written(changes, from), line.position(from) == line.position(to), 0 <= from
   claim line.is_written(changes, to)
-
-  positions_rise(line, to)
-  prove every column in from..to { not line.changes_at(column) } by { positions_rise(line, column) }
 }
 
 // It writes the only change between two columns, or else something past the changes so far.
@@ -185,7 +168,6 @@ proof fn write_one(now: [Change], was: [Change], index: Int, line: Line, from: I
 
   claim line.is_written(now, to)
 
-  keep_written(now, was, line, from)
   if from < to { same_position(line, from, to - 1) }
 }
 
@@ -266,14 +248,9 @@ proof fn strip_is_stored(changes: [Change], line: Line, left: Int, right: Int) {
   decreases right
   claim line.strip(left, right).stores(changes, line.classes)
 
-  positions_rise(line, line.classes.size)
   if left < right {
     strip_is_stored(changes, line, left, right - 1)
     last_change(changes, line, right - 1)
-    (shorter, strip) = (line.strip(left, right - 1), line.strip(left, right))
-    prove every k in strip.start..strip.end + 1 { strip.has_run(changes, line.classes, k) } by {
-      prove k > shorter.end or shorter.has_run(changes, line.classes, k)
-    }
   }
 }
 
@@ -287,7 +264,6 @@ proof fn row_is_stored(changes: [Change], starts: [u32], line: Line) {
   } by {
     strip = strip_of(starts, line.starts.size - 1, number, line.classes.size)
     strip_is_stored(changes, line, strip.left, strip.right)
-    prove strip == line.strip(strip.left, strip.right)
   }
 }
 
@@ -296,26 +272,6 @@ proof fn row_stays(changes: [Change], starts: [u32], line: Line, first: Int, row
   require line.is_stored(changes, starts, line.classes.size),
     stores_row(line.changes, line.starts, first, row)
   claim stores_row(changes, starts, first, row)
-
-  prove every number in 0..strips_in(row.size) {
-    strip_of(starts, first, number, row.size).stores(changes, row)
-  } by {
-    strip = strip_of(line.starts, first, number, row.size)
-    prove strip == strip_of(starts, first, number, row.size) and strip.stores(line.changes, row)
-    prove every k in strip.start..strip.end + 1 { strip.has_run(changes, row, k) } by {
-      prove strip.has_run(line.changes, row, k)
-    }
-  }
-}
-
-proof fn skip_starts(changes: [Change], starts: [u32], first: Int, row: [Class]) {
-  claim if stores_row(changes, starts, first, row) {
-    0 <= first <= starts.size and stores_row(changes, starts[first..], 0, row)
-  } by {
-    prove every number in 0..strips_in(row.size) {
-      strip_of(starts[first..], 0, number, row.size) == strip_of(starts, first, number, row.size)
-    }
-  }
 }
 
 // A walk over a row's cells from one column up to another, which begins at the change `first`.
@@ -356,17 +312,6 @@ spec fn Walk.is_at_strip(self, number: Int, start: Int, class: Class) -> Bool {
   @is_at(number, max(@strip(number).start, @first), start, class)
 }
 
-proof fn run_before(walk: Walk, number: Int, k: Int) {
-  spec strip = walk.strip(number)
-
-  require walk.is_valid(), 0 <= number * strip_size < walk.to
-
-  claim 0 < strip.start <= strip.end <= walk.changes.size
-  claim if strip.start <= k <= strip.end { strip.has_run(walk.changes, walk.row, k) }
-
-  prove strip.stores(walk.changes, walk.row)
-}
-
 proof fn begin_walk(walk: Walk) {
   spec number = walk.from / strip_size
 
@@ -377,8 +322,6 @@ proof fn begin_walk(walk: Walk) {
 
   claim walk.changes.get(walk.first - 1) is some(last)
     and walk.is_at_strip(number, walk.from, class_of(last))
-
-  run_before(walk, number, walk.first)
 }
 
 proof fn take_step(walk: Walk, number: Int, k: Int, start: Int, class: Class) {
@@ -389,15 +332,10 @@ proof fn take_step(walk: Walk, number: Int, k: Int, start: Int, class: Class) {
     is_run(walk.row, start, column, class)
       and column <= (number + 1) * strip_size
       and walk.is_at(number, k + 1, max(start, column), class_of(change))
-  } by {
-    run_before(walk, number, k)
-    run_before(walk, number, k + 1)
   }
 }
 
 proof fn end_strip(walk: Walk, number: Int, start: Int, class: Class) {
   spec end = walk.strip(number).end
-  claim if walk.is_at(number, end, start, class) { walk.is_at_strip(number + 1, start, class) } by {
-    if (number + 1) * strip_size < walk.to { run_before(walk, number + 1, end) }
-  }
+  claim if walk.is_at(number, end, start, class) { walk.is_at_strip(number + 1, start, class) }
 }

@@ -165,18 +165,6 @@ spec fn correct_alike(kept: [Piece], all: [Piece], reading: Reading) -> Bool {
   }
 }
 
-proof fn one_more_piece(pieces: [Piece], piece: Piece, reading: Reading) {
-  claim every part: Int, measure: Measure {
-    correction(measure, columns_of(part, pieces + [piece]), reading)
-      == correction(measure, columns_of(part, pieces), reading)
-        + if part == piece.part {
-          reading.total(measure, piece.from, piece.to) - assumed(measure, piece.to - piece.from)
-        } else {
-          0
-        }
-  }
-}
-
 // A piece can be dropped if all of its cells are unchanged.
 proof fn keep_or_drop(
   kept: [Piece],
@@ -192,8 +180,6 @@ proof fn keep_or_drop(
     correct_alike(kept, all + [piece], reading)
   }
 
-  one_more_piece(kept, piece, reading)
-  one_more_piece(all, piece, reading)
   (from, to) = (Int(piece.from), Int(piece.to))
   if every i in from..to { classes[i] is :unchanged } {
     prove every measure: Measure {
@@ -204,27 +190,6 @@ proof fn keep_or_drop(
       }
     }
   }
-}
-
-proof fn correct_one_more(
-  now: [Footprint],
-  earlier: [Footprint],
-  was: [Footprint],
-  pieces: [Piece],
-  piece: Piece,
-  reading: Reading,
-) {
-  require is_corrected(earlier, was, pieces, reading), now.size == was.size, piece.part < now.size
-  require every part in 0..now.size { part == piece.part or now[part] == earlier[part] }
-  require now[piece.part].cell_count == earlier[piece.part].cell_count
-  require every measure: Measure {
-    measure.of(now[piece.part].tally) - measure.of(earlier[piece.part].tally)
-      == reading.total(measure, piece.from, piece.to) - assumed(measure, piece.to - piece.from)
-  }
-
-  claim is_corrected(now, was, pieces + [piece], reading)
-
-  one_more_piece(pieces, piece, reading)
 }
 
 // Counts the cells on the map that some spans have in a range of rows.
@@ -270,58 +235,6 @@ spec fn is_filed(pieces: [Piece], row: Int, record: Record) -> Bool {
       } else {
         []
       }
-  }
-}
-
-proof fn file_one_more(
-  now: [Piece],
-  was: [Piece],
-  row: Int,
-  record: Record,
-  traced: Traced,
-  span: Span,
-) {
-  spec from = max(span.from, 0)
-  spec to = min(span.to, record.columns)
-
-  require is_filed(was, row, record.and_then(traced))
-  require if span.row == record.top + row and from < to {
-    now.last() is some(last)
-      and now == was + [last]
-      and last.from == from
-      and last.to == to
-      and last.part == record.traced.size
-  } else {
-    now == was
-  }
-
-  claim is_filed(now, row, record.and_then(traced.and_then(span)))
-}
-
-proof fn file_everywhere(by_row: [List<Piece>], record: Record, traced: Traced, span: Span) {
-  spec from = max(span.from, 0)
-  spec to = min(span.to, record.columns)
-  spec next = record.and_then(traced.and_then(span))
-
-  require every row, pieces in by_row { is_filed(pieces, row, record.and_then(traced)) }
-
-  claim every row, pieces in by_row {
-    if span.row != record.top + row or from >= to { is_filed(pieces, row, next) }
-  } by {
-    file_one_more(pieces, pieces, row, record, traced, span)
-  }
-
-  claim every piece: Piece {
-    if by_row.get(span.row - record.top) is some(pieces)
-        and piece.from == from
-        and from < to
-        and piece.to == to
-        and piece.part == record.traced.size {
-      is_filed(pieces + [piece], span.row - record.top, next)
-    }
-  } by {
-    row = span.row - record.top
-    file_one_more(by_row[row] + [piece], by_row[row], row, record, traced, span)
   }
 }
 

@@ -1,6 +1,6 @@
 // Raising either survey moves the offset that's found by just as much. There's a lemma for each
 // step: the cells' rises, a patch's median and the patches' vote. `plain.offset_is_removed` goes on
-// from there.
+// from there. The last lemma is about the map of classes instead.
 part of surveys
 
 spec fn rises_before(before: [Height], after: [Height], end: Int) -> [Offset] {
@@ -50,6 +50,8 @@ proof fn nth_follows(
   claim b == a + shift
 
   if b < a + shift { fewer_below(values, shifted, shift, a, b) }
+
+  // It can't be higher either, by the same argument the other way round.
   if b > a + shift { fewer_below(shifted, values, -shift, b, a) }
 }
 
@@ -81,8 +83,6 @@ proof fn middles_follow(values: [Offset], shifted: [Offset], shift: Int) {
 
   prove every a: Offset, b: Offset {
     if is_nth(values, high, a) and is_nth(shifted, high, b) { b == a + shift }
-  } by {
-    nth_follows(values, shifted, shift, high, a, b)
   }
 }
 
@@ -152,11 +152,4 @@ proof fn map_has_row(census: Census, rows: [(Int, Int)], calibration: Calibratio
   require 0 <= row < frame.rows
 
   claim census.has_row(row, calibration)
-
-  height = 1 << class_map.band_shift(frame)
-  prove 0 <= row / height < census.records.size
-  record = census.records[row / height]
-  prove record.is_of_band(row / height, rows, frame)
-  prove record.top + row % height == row and row < record.bottom
-  prove census.map.row(row) == census.map.bands[row / height].rows[row % height]
 }

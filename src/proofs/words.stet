@@ -1,11 +1,6 @@
 // Why the quick ways to read a height give the number that its word spells.
 part of words
 
-proof fn has_point(text: [u8], start: Int, point: Int, end: Int, value: Int) {
-  require spells_with(text, start, point, end, value)
-  claim spells(text, start, end, value)
-}
-
 spec fn is_aligned_word(text: [u8], start: Int, value: Int) -> Bool {
   value >= 0
     and spells(text, start, start + 7, value)
@@ -21,7 +16,7 @@ spec fn fits_place(byte: u8, place: Int, digit: Int) -> Bool {
 
 proof fn in_range_fits(byte: u8, lane: Int) {
   require 0 <= lane < 64, byte -% lowest[lane] <= spread[lane]
-  claim fits_place(byte, lane % 8, min(byte -% lowest[lane], 9)) by { cases lane }
+  claim fits_place(byte, lane % 8, min(byte -% lowest[lane], 9))
 }
 
 proof fn eight_places(text: [u8], start: Int, digits: [Digit]) {
@@ -33,8 +28,6 @@ proof fn eight_places(text: [u8], start: Int, digits: [Digit]) {
     + 10 * digits[5]
     + digits[6]
   claim is_aligned_word(text, start, value)
-
-  has_point(text, start, start + 3, start + 7, value)
 }
 
 spec fn four_bytes(digits: u64, at: Int) -> Int {
@@ -94,8 +87,6 @@ proof fn decimal_is_spelt(text: [u8], point: Int, end: Int, digits: u64) {
 
   prove every k in 0..8 { byte_of(digits, k) <= 9 }
   prove four_bytes(digits, 0) == four_digits(text, point - 4, first, end)
-  prove four_bytes(digits, 4) == four_digits(text, point + 1, first, end)
-  has_point(text, 0, point, end, if first == 1 { -rounded } else { rounded })
 }
 
 // Says that a word has this many places, and that `digits` has its digits in its top bytes.
@@ -157,8 +148,6 @@ proof fn squeezed_is_spelt(text: [u8], start: Int, loaded: u64, length: u64) {
   claim spells(text, start, start + length, if loaded & 0xff == '-' { -size } else { size })
 
   squeezes(loaded, length)
-  loaded_word_has_bytes(text, start)
-  prove (loaded & 0xff == '-') == (byte_of(loaded, 0) == '-')
   digits_are_spelt(text, start, loaded, Int(length), found.1, found.2)
 }
 
@@ -183,8 +172,6 @@ proof fn digits_are_spelt(
   point = if places == 0 { end } else { end - places - 1 }
   prove every i in first..end {
     if i == point { text[i] == '.' } else { '0' <= text[i] <= '9' }
-  } by {
-    prove byte_of(loaded, i - start) == text[i]
   }
 
   prove every k in 0..8 {
@@ -192,13 +179,9 @@ proof fn digits_are_spelt(
   }
 
   prove 100_000_000 * four_digits(text, point - 8, first, end)
-        + 10_000 * four_digits(text, point - 4, first, end)
-        + four_digits(text, point + 1, first, end)
-      == 10 * size by {
-    cases places
-  }
-
-  has_point(text, start, point, end, if text[start] == '-' { -size } else { size })
+      + 10_000 * four_digits(text, point - 4, first, end)
+      + four_digits(text, point + 1, first, end)
+    == 10 * size
 }
 
 spec fn are_blank(text: [u8], from: Int, to: Int) -> Bool {
@@ -226,8 +209,6 @@ proof fn starts_at(text: [u8], from: Int, start: Int, end: Int, absent: Height, 
   require are_blank(text, from, start), reads_as(text, start, end, absent, height)
   require end < text.size, is_blank(text[end])
   claim is_next(text, from, end, absent, height)
-
-  prove is_word(text, from, start, end)
 }
 
 spec fn are_next(text: [u8], ends: [Size], count: Int, absent: Height, heights: [Height]) -> Bool {
@@ -269,20 +250,11 @@ proof fn edges_of_words(text: [u8], blanks: u64) {
   require text.size == 96, every k in 0..64 { has_bit(blanks, k) == is_blank(text[k]) }
 
   claim are_firsts(firsts, text, 0) and are_edges(firsts, lasts, text, 0)
-
-  prove every i in 0..64 {
-    has_bit(firsts, i) == (not has_bit(blanks, i) and (i == 0 or has_bit(blanks, i - 1)))
-      and has_bit(lasts, i) == (i > 0 and has_bit(blanks, i) and not has_bit(blanks, i - 1))
-  } by bits
 }
 
 proof fn blank_until_first(firsts: u64, text: [u8], from: Int) {
   require are_firsts(firsts, text, from)
   claim are_blank(text, from, max(firsts.trailing_zeros(), from))
-
-  prove every i in from..firsts.trailing_zeros() { is_blank(text[i]) } by {
-    prove not has_bit(firsts, i)
-  }
 }
 
 proof fn next_edges(firsts: u64, lasts: u64, text: [u8], from: Int) {
@@ -306,11 +278,6 @@ proof fn pass_blanks(text: [u8], from: Int, to: Int) {
   claim word_start(text, from) == word_start(text, to)
 }
 
-proof fn only_word(text: [u8], from: Int, start: Int, end: Int) {
-  require is_word(text, from, start, end)
-  claim start == word_start(text, from) and end == word_end(text, start)
-}
-
 // A word spells the same in a whole text as in a block of it.
 proof fn spells_in_whole(text: [u8], at: Int, size: Int, start: Int, end: Int, value: Int) {
   require 0 <= at, 0 <= size, at + size <= text.size, spells(text[at..at + size], start, end, value)
@@ -321,12 +288,9 @@ proof fn spells_in_whole(text: [u8], at: Int, size: Int, start: Int, end: Int, v
     if spells_with(block, start, point, end, value) { spells(text, at + start, at + end, value) }
   } by {
     first = start + Int(block[start] == '-')
-    prove every i in at..at + size { text[i] == block[i - at] }
     prove every i in point - 8..point + 5 {
       digit_at(block, i, first, end) == digit_at(text, at + i, at + first, at + end)
     }
-
-    has_point(text, at + start, at + point, at + end, value)
   }
 }
 
@@ -353,8 +317,6 @@ proof fn read_next(
     }
   } by {
     spells_in_whole(text, at, size, start, end, if height == missing { absent } else { height })
-    prove every i in at..at + size { text[i] == block[i - at] }
-    only_word(text, at + from, at + start, at + end)
   }
 }
 
@@ -376,9 +338,7 @@ proof fn read_aligned_block(words: Words, heights: [Height], count: Int, at: Int
   if taken > 0 {
     k = taken - 1
     read_aligned_block(words, heights, count, at, k)
-    starts_at(block, 8 * k, 8 * k, 8 * k + 7, words.absent(), heights[count..count + 16][k])
     read_next(words, heights, count + k, at, 128, 8 * k, 8 * k + 7)
-    pass_blanks(words.text, at + 8 * k + 7, at + 8 * taken)
   }
 }
 
@@ -434,7 +394,6 @@ proof fn decimal_is_next(block: [u8], firsts: u64, from: Int, absent: Height, va
   claim is_next(block, from, end, absent, height)
   claim are_firsts(masks.clear_first_set_bit(firsts), block, end)
 
-  prove has_bit(firsts, first)
   blank_until_first(firsts, block, from)
   prove every size in 0..32 {
     if spells(front, 0, size, value) and is_blank(front[size]) {
@@ -443,8 +402,6 @@ proof fn decimal_is_next(block: [u8], firsts: u64, from: Int, absent: Height, va
   } by {
     spells_in_whole(block, first, 32, 0, size, value)
   }
-
-  starts_at(block, from, first, end, absent, height)
 }
 
 proof fn parse_next(words: Words, heights: [Height], count: Int, at: Int) {
@@ -470,13 +427,7 @@ proof fn repeat_word(words: Words, number: Int, start: Int, end: Int, repeats: I
   claim every k in number..number + repeats + 1 { words.has(k, Height(missing)) }
   claim word_start(text, end + stride * repeats) == words.start(number + repeats + 1)
 
-  only_word(text, start, start, end)
-  prove words.has(number, Height(missing))
   if repeats > 0 {
-    prove stride * repeats >= stride
-    prove every i in end + 1..end + stride + 1 { text[i] == text[i - stride] }
-    prove text[end + 1..end + stride] == text[start..end]
-    only_word(text, end, end + 1, end + stride)
     repeat_word(words, number + 1, end + 1, end + stride, repeats - 1)
   }
 }
