@@ -41,7 +41,7 @@ code is 1 if the surveys can't be compared, 2 for a wrong option or file, and 3 
 ## Speed
 
 On four cores with AVX-512, a city of 256 million cells (4 km square at 25 cm) and 50,000 buildings
-takes 0.17 s and 43 MB, if its 4 GB of files are in the system's cache. Saving the map and the classes
+takes 0.17 s and 44 MB, if its 4 GB of files are in the system's cache. Saving the map and the classes
 adds about 0.15 s. `PROGRAM=… slow/city.py` makes that city in the current folder, and times it.
 
 A height map is read once, a few rows at a time, if it's a file with a row on each line. Other line
@@ -51,26 +51,63 @@ up to eight times as long.
 
 ## What's proved
 
-- The vector code in src/cells.stet gives the same cell classes and whole-number volume sums as
-  the plain version in src/plain.stet, for any run of cells.
+The claims are beside the code, and their longer definitions and lemmas are in src/proofs/. They
+cover the runs that don't panic.
+
+**Reading heights**
+- A row's words are read in order, with none skipped or read twice. Each height is the decimal that
+  its word spells, to the nearest millimetre, or else what the word-at-a-time reader makes of it.
+  Reading only stops early at a word that that reader refuses.
+- The proof stops there. That reader's handling of exponents, no data and the height limit is only
+  tested, and so are reading the header, finding the rows and lining the maps up.
+
+**Classes and volumes**
 - A cell that both surveys saw is unchanged exactly when its change is within the combined error, and
   unchanged cells never add up to any volume.
-- A building is unseen exactly when none or too few of its counted cells were seen. It's then picked
-  for the unseen list, and never for the intact one. One that was found to lose or gain volume is never
-  intact, and no other is called damaged or collapsed.
-- Every building that was found to lose volume is ranked, and never below one that lost less.
+- Every row of the map is stored with the classes that the plain version in src/plain.stet gives its
+  heights. The streets and the saved grid read back just those, and unknown for cells off the map.
+- Each of a building's rows is counted in exactly one band of rows, even if it's off the map. Its
+  counts and whole-number volumes are the plain version's, over all the cells that were traced for it.
+- These start from the heights that were read and the cells that were traced. That those are the
+  right row's heights, and the cells inside the right outline, is only tested.
+
+**Buildings**
+- A building is judged by its own counts. It's unseen exactly when none or too few of its cells were
+  seen. It's then picked for the unseen list and never for the intact one, and its share seen is
+  under the minimum.
+- Any other has likely collapsed exactly when its seen cells lost 1 m on average, and is intact
+  exactly when they lost and gained nothing.
+- The ranking has each building that lost or gained volume once, and no other. It's in order of lost
+  volume, then of gained volume, and then of the file.
+
+**The offset**
+- The offset that's removed is the median of the patches', and most of those that were seen agree
+  with it. The patches are only refused if none was seen, or there's no such majority.
+- Raising either survey by whole millimetres moves the cells' differences, a patch's median and the
+  common offset to match, and doesn't change whether the patches agree. Once the offset has moved
+  to match, no class or volume changes.
+- Each of those steps is proved alone. Gathering a patch's cells, and so that a whole run's findings
+  stay the same, is only tested.
+
+**Streets**
 - A street is only open to vehicles that fit the width that was measured with unknown cells in the
   way. It's too narrow for exactly those that don't fit even without them.
+- A street that's found to leave the map is open to none.
+- Measuring the width is only tested, against a model that drives a disc along straight, bent,
+  winding and looping streets. That model would miss an error of less than 0.6 m.
 
-## What's only tested
+## What's checked at run time
 
-- Reading the files, lining the maps up and finding the offset.
-- Finding, counting and adding up a building's cells, and rounding its volume to cubic metres.
-- Measuring the width that's left in a street, against a model that drives a disc along it.
-- Storing the classes as runs, and reading them back.
+- Each median, since the library that selects it has no proof of its answer.
+- Indexes and sums that the compiler can't prove safe.
+
+## What else is only tested
+
+- Reading the shapes, and rounding volumes to cubic metres.
 - The unseen areas, the printed report and the saved files.
+- A height map that changes while it's read, which is tried before each file operation in turn.
 
-The fast ways to read heights and shapes, trace outlines, measure streets and lay out tables are each
-tested against a plain way.
-test/large_town.py also compares the built program with a plain version in Python, on 16 million cells.
-Indexes and sums that the compiler can't prove safe are checked at run time.
+The fast ways to read shapes, trace outlines, measure streets and lay out tables are each tested
+against a plain way. src/findings.tests compares generated towns with a model, at many offsets. Two
+scripts compare the built program with plain versions in Python: test/large_town.py on 16 million
+cells, and test/odd_towns.py on towns of several bands, at several offsets and in several formats.
