@@ -65,7 +65,8 @@ cover the runs that don't panic.
 - A cell that both surveys saw is unchanged exactly when its change is within the combined error, and
   unchanged cells never add up to any volume.
 - Every row of the map is stored with the classes that the plain version in src/plain.stet gives its
-  heights. The streets and the saved grid read back just those, and unknown for cells off the map.
+  heights. The runs that are read back for the streets and the saved grid have just those classes,
+  or unknown off the map, and leave no cell out. Passing on the changed ones is only tested.
 - Each of a building's rows is counted in exactly one band of rows, even if it's off the map. Its
   counts and whole-number volumes are the plain version's, over all the cells that were traced for it.
 - These start from the heights that were read and the cells that were traced. That those are the
