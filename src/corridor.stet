@@ -278,7 +278,7 @@ pub simd fn obstacles(line: [Point], half_width: F64, map: ClassMap) -> Obstacle
     if at + 8 < nearby.size { map.prefetch(nearby[at + 8].0) }
     row = span.row
     ends_row = at + 1 == nearby.size or nearby[at + 1].0.row != row
-    if ends_row and placements.is_empty() {
+    if ends_row and placements.is_empty() and not may_meet {
       map.each_run(span, (from, to, class) => {
         found.add_run(Span { row, from, to }, class, legs[i], half_width, map.frame)
       })

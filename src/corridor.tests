@@ -37,7 +37,7 @@ fn plain_obstacles(line: [Point], half_width: F64, frame: Frame, classes: [Class
   found
 }
 
-test "measuring a run by its ends agrees with measuring every cell" (seed: u64) {
+fn check_against_every_cell(seed: u64) {
   var rng = random.new(seed), classes = List<Class>()
   frame = sketch.frame_of(30, 30)
   while classes.size < 900 { classes.grow_by(rng.between(1, 20), Class.all[rng.below(4)]) }
@@ -50,4 +50,12 @@ test "measuring a run by its ends agrees with measuring every cell" (seed: u64) 
   half_width = F64(rng.between(1, 24)) / 4.0
   expect obstacles(line, half_width, sketch.map_of(frame, classes))
     == plain_obstacles(line, half_width, frame, classes)
+}
+
+test "measuring a run by its ends agrees with measuring every cell" (seed: u64) {
+  check_against_every_cell(seed)
+}
+
+test "a row that only one leg is near may have doubts too" {
+  check_against_every_cell(14_006_519_884_075_264_095)
 }
