@@ -47,6 +47,13 @@ test "a street in several parts is as wide as its narrowest" {
   }
 }
 
+test "a street isn't open if it's walled off where two of its parts meet" {
+  lines = [points([(0.0, 2.0), (4.0, 2.0)]), points([(4.0, 2.0), (8.0, 2.0)])]
+  map = drawn(["..#.....", "...#....", "....#...", ".....#.."])
+  passage = Street { name: "a", width: 4000, lines }.assess(map)
+  expect (passage.at_least, passage.at_most) == (0, 0)
+}
+
 fn distance_to_leg(p: Point, a: Point, b: Point) -> F64 {
   (x, y) = (b.x - a.x, b.y - a.y)
   share = (((p.x - a.x) * x + (p.y - a.y) * y) / (x * x + y * y)).clamp(0.0, 1.0)
