@@ -189,3 +189,65 @@ test "a street isn't open if it's walled off where its loop joins it" {
   rows[8] = "...........#########"
   expect widths(drawn(rows), 6000, line).0 == 0
 }
+
+// Cuts a line with one bend near that bend, as a map that was drawn in pieces does. The parts are
+// in any order and direction. Either a side road leaves from one of the cuts, or they leave small
+// gaps.
+fn in_parts(edit rng: random.Rng, line: [Point]) -> List<List<Point>> {
+  var cuts = List.filled_by(rng.between(1, 4), _ => F64(rng.between(-12, 12)) / 3.0).sorted()
+  cuts.dedup()
+  has_side_road = rng.below(2) == 0
+  gap = if has_side_road { 0.0 } else { [0.0, 1e-9, 0.2][rng.below(3)] }
+  var parts = List<List<Point>>(), from = -15.0
+  for to in cuts + [15.0] {
+    var part: List<Point> = [place_on(line, from), place_on(line, to)]
+    if from < 0.0 < to { part.insert(1, line[1]) }
+    if rng.below(2) == 0 { part.reverse() }
+    parts.push(part)
+    from = to + gap
+  }
+
+  if has_side_road {
+    (start, x, y) = (place_on(line, cuts[0]), line[2].x - line[0].x, line[2].y - line[0].y)
+    parts.push([start, Point { x: start.x - y / 3.0, y: start.y + x / 3.0 }])
+  }
+
+  rng.shuffle(edit parts)
+  parts
+}
+
+// Returns the place that's so many metres past the bend of a line whose legs are 15 m long.
+fn place_on(line: [Point], metres: F64) -> Point {
+  (bend, end, share) = (line[1], line[if metres < 0.0 { 0 } else { 2 }], metres.abs() / 15.0)
+  Point { x: bend.x + (end.x - bend.x) * share, y: bend.y + (end.y - bend.y) * share }
+}
+
+test "cutting a street into parts hides no barrier, and makes none" (seed: u64, is_bent: Bool) {
+  var rng = random.new(seed), classes = List.filled(1600, Class.unchanged), heaps = List<Point>()
+  (heading, slant) = (rng.float() * 6.3, rng.float() * 3.2)
+  onward = if is_bent { heading + rng.float() * 2.0 - 1.0 } else { heading }
+  line = points([
+    (20.0 - 15.0 * heading.cos(), 20.0 - 15.0 * heading.sin()),
+    (20.0, 20.0),
+    (20.0 + 15.0 * onward.cos(), 20.0 + 15.0 * onward.sin()),
+  ])
+
+  // A broken wall lies across the middle, at any slant.
+  for step in -7..=7 {
+    if rng.below(4) == 0 { continue }
+    (x, y) = ((20.0 + F64(step) * slant.cos()).floor(), (20.0 + F64(step) * slant.sin()).floor())
+    classes[(39 - y.to_int_clamped(0, 39)) * 40 + x.to_int_clamped(0, 39)] = :buried
+    heaps.push(Point { x: x + 0.5, y: y + 0.5 })
+  }
+
+  (map, lines) = (sketch.map_of(sketch.frame_of(40, 40), classes), in_parts(edit rng, line))
+  found = Street { name: "a", width: 6000, lines }.assess(map).at_least
+  if found > 600 { expect can_drive(F64(found - 600) / 1000.0, line, heaps) }
+
+  // A straight street's width is exact, apart from rounding.
+  if not is_bent {
+    alone = lines.map(part => Street { name: "a", width: 6000, lines: [part] }.assess(map).at_least)
+    whole = Street { name: "a", width: 6000, lines: [line] }.assess(map).at_least
+    expect (found - min(whole, alone.min() else whole)).abs() <= 1
+  }
+}
