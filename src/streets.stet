@@ -3,6 +3,7 @@ import ./barrier { Clearance }
 import ./corridor
 import ./class_map { ClassMap }
 import ./grid { Frame, Point }
+import ./joints
 
 pub type Width = Int where 1 <= it <= 1_000_000
 
@@ -74,7 +75,9 @@ pub fn Street.assess(self, map: ClassMap) -> Passage {
 
   frame = map.frame
   var best = Clearance { width: @width, pinch: none }, worst = best
-  for places in @lines {
+
+  // The parts are still judged alone, since a vehicle could cut between two that lie side by side.
+  for places in @lines + joints.joined(@lines, @width / 2) {
     line = places.map(place => frame.to_cells(place))
     found = corridor.obstacles(line, F64(@width) / 2000.0 / frame.cell_size, map)
     hopeful = barrier.clearance(found.changed, @width, frame)

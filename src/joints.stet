@@ -1,0 +1,74 @@
+// Joins up a street that was drawn in parts, since a barrier may lie across the place where two
+// meet.
+import graph
+import ./grid { Point }
+
+// Part k starts at end 2k, and finishes at end 2k + 1. `inward` is the way that it leaves the end.
+data End { place: Point, inward: Point }
+
+// Two ends that could be joined. The gap is in whole millimetres, and `bend` is -1 for straight on.
+data Joint { first: Int, second: Int, gap: Int, bend: F64 }
+
+fn gap_between(a: Point, b: Point) -> Int {
+  grid.whole(((a.x - b.x).hypot(a.y - b.y) * 1000.0).floor())
+}
+
+fn start_of(line: [Point]) -> End {
+  next = line.first_where(place => place != line[0]) else panic("a line has two different points")
+  (x, y) = (next.x - line[0].x, next.y - line[0].y)
+  End { place: line[0], inward: Point { x: x / x.hypot(y), y: y / x.hypot(y) } }
+}
+
+// The nearest come first, and then the straightest.
+fn joints_within(ends: [End], reach: Int) -> List<Joint> {
+  eastward = List.filled_by(ends.size, i => i).sorted_by(i => ends[i].place.x)
+  var joints = List<Joint>()
+  for k, first in eastward {
+    for second in eastward[k + 1..] {
+      (a, b) = (ends[first], ends[second])
+      if (b.place.x - a.place.x) * 1000.0 > F64(reach) { break }
+      gap = gap_between(a.place, b.place)
+      bend = a.inward.x * b.inward.x + a.inward.y * b.inward.y
+      if gap < reach { joints.push(Joint { first, second, gap, bend }) }
+    }
+  }
+
+  joints.sorted_by(joint => (joint.gap, joint.bend))
+}
+
+// Returns the end that each end is joined to, if any. A ring is left open at one of its joints.
+fn partners_of(ends: [End], reach: Int) -> List<Int?> {
+  var partners = List<Int?>.filled(ends.size, none), is_taken = List.filled(ends.size, false)
+  var chains = graph.UnionFind.new()
+  for Joint { first, second, gap, .. } in joints_within(ends, reach) {
+    if is_taken[first] or is_taken[second] { continue }
+    is_new = chains.union(first / 2, second / 2)
+    if is_new { (partners[first], partners[second]) = (second, first) }
+    if is_new or gap == 0 { (is_taken[first], is_taken[second]) = (true, true) }
+  }
+
+  partners
+}
+
+// Returns the lines that two or more parts make, where their ends are under `reach` millimetres
+// from each other. At a fork, a line goes on by the straightest way.
+pub fn joined(parts: [List<Point>], reach: Int) -> List<List<Point>> {
+  if parts.size == 1 { return [] }
+  ends = parts.flat_map(part => [start_of(part), start_of(part.reversed())])
+  partners = partners_of(ends, reach)
+  var lines = List<List<Point>>(), is_used = List.filled(parts.size, false)
+  for first, partner in partners {
+    if partner is not none or partners[first ^ 1] is none or is_used[first / 2] { continue }
+    var line: List<Point> = [ends[first].place], next = some(first)
+    while next is some(end) {
+      part = if end % 2 == 0 { copy parts[end / 2] } else { parts[end / 2].reversed() }
+      line.extend(if gap_between(line[line.size - 1], part[0]) == 0 { part[1..] } else { part })
+      (is_used[end / 2], next) = (true, partners[end ^ 1])
+    }
+
+    if gap_between(line[0], line[line.size - 1]) == 0 { line[line.size - 1] = line[0] }
+    lines.push(line)
+  }
+
+  lines
+}
