@@ -190,6 +190,13 @@ test "a street isn't open if it's walled off where its loop joins it" {
   expect widths(drawn(rows), 6000, line).0 == 0
 }
 
+test "a street isn't open if it's walled off at a corner that its line overshoots" {
+  line = [(0.0, 12.0), (14.0, 12.0), (12.0, 12.0), (12.0, 0.0)]
+  expect widths(drawn(List<Str>.filled(24, "........................")), 6000, line) == (6000, 6000)
+  wall = List.filled_by(24, row => ".".repeat(23 - row) + "#" + ".".repeat(row))
+  expect widths(drawn(wall.map(row => row[..])), 6000, line).0 == 0
+}
+
 // Cuts a line with one bend near that bend, as a map that was drawn in pieces does. The parts are
 // in any order and direction. Either a side road leaves from one of the cuts, or they leave small
 // gaps.
