@@ -197,6 +197,58 @@ test "a street isn't open if it's walled off at a corner that its line overshoot
   expect widths(drawn(wall.map(row => row[..])), 6000, line).0 == 0
 }
 
+const compass: List<(F64, F64)> = [
+  (1.0, 0.0),
+  (1.0, 1.0),
+  (0.0, 1.0),
+  (-1.0, 1.0),
+  (-1.0, 0.0),
+  (-1.0, -1.0),
+  (0.0, -1.0),
+  (1.0, -1.0),
+]
+
+// A line that's snapped to a grid has exact ties, right angles and reversals.
+test "a disc of the width that's found can drive along a snapped line" (seed: u64) {
+  var rng = random.new(seed), heading = rng.below(8)
+  var line = points([(20.0 - 10.0 * compass[heading].0, 20.0 - 10.0 * compass[heading].1)])
+  bends = rng.between(2, 3)
+  for leg in 0..=bends {
+    length = if leg == 0 or leg == bends { 10.0 } else { F64(rng.between(1, 6)) / 2.0 }
+    (x, y) = compass[heading]
+    line.push(Point { x: line[leg].x + length * x, y: line[leg].y + length * y })
+    heading = (heading + if rng.below(3) == 0 { 4 } else { rng.below(8) }) % 8
+  }
+
+  ends = [line[0], line[bends + 1]]
+  heaps = any_wall(edit rng, gaps: rng.below(2) == 0)
+    .filter(heap => ends.all(end => (heap.x - end.x).hypot(heap.y - end.y) >= 4.0))
+  found = Street { name: "a", width: 6000, lines: [line] }.assess(map_with(heaps)).at_least
+  if found > 600 { expect can_drive(F64(found - 600) / 1000.0, line, heaps) }
+}
+
+// Returns the centres of a wall's cells. It lies across the middle of the square, at any slant.
+fn any_wall(edit rng: random.Rng, gaps: Bool) -> List<Point> {
+  slant = rng.float() * 3.2
+  var heaps = List<Point>()
+  for step in -7..=7 {
+    if gaps and rng.below(4) == 0 { continue }
+    (x, y) = (20.0 + F64(step) * slant.cos(), 20.0 + F64(step) * slant.sin())
+    heaps.push(Point { x: x.floor() + 0.5, y: y.floor() + 0.5 })
+  }
+
+  heaps
+}
+
+fn map_with(heaps: [Point]) -> ClassMap {
+  var classes = List.filled(1600, Class.unchanged)
+  for Point { x, y } in heaps {
+    classes[(39 - y.to_int_clamped(0, 39)) * 40 + x.to_int_clamped(0, 39)] = :buried
+  }
+
+  sketch.map_of(sketch.frame_of(40, 40), classes)
+}
+
 // Cuts a line with one bend near that bend, as a map that was drawn in pieces does. The parts are
 // in any order and direction. Either a side road leaves from one of the cuts, or they leave small
 // gaps.
@@ -230,8 +282,8 @@ fn place_on(line: [Point], metres: F64) -> Point {
 }
 
 test "cutting a street into parts hides no barrier, and makes none" (seed: u64, is_bent: Bool) {
-  var rng = random.new(seed), classes = List.filled(1600, Class.unchanged), heaps = List<Point>()
-  (heading, slant) = (rng.float() * 6.3, rng.float() * 3.2)
+  var rng = random.new(seed)
+  heading = rng.float() * 6.3
   onward = if is_bent { heading + rng.float() * 2.0 - 1.0 } else { heading }
   line = points([
     (20.0 - 15.0 * heading.cos(), 20.0 - 15.0 * heading.sin()),
@@ -239,15 +291,8 @@ test "cutting a street into parts hides no barrier, and makes none" (seed: u64, 
     (20.0 + 15.0 * onward.cos(), 20.0 + 15.0 * onward.sin()),
   ])
 
-  // A broken wall lies across the middle, at any slant.
-  for step in -7..=7 {
-    if rng.below(4) == 0 { continue }
-    (x, y) = ((20.0 + F64(step) * slant.cos()).floor(), (20.0 + F64(step) * slant.sin()).floor())
-    classes[(39 - y.to_int_clamped(0, 39)) * 40 + x.to_int_clamped(0, 39)] = :buried
-    heaps.push(Point { x: x + 0.5, y: y + 0.5 })
-  }
-
-  (map, lines) = (sketch.map_of(sketch.frame_of(40, 40), classes), in_parts(edit rng, line))
+  heaps = any_wall(edit rng, gaps: true)
+  (map, lines) = (map_with(heaps), in_parts(edit rng, line))
   found = Street { name: "a", width: 6000, lines }.assess(map).at_least
   if found > 600 { expect can_drive(F64(found - 600) / 1000.0, line, heaps) }
 
