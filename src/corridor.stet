@@ -3,7 +3,6 @@
 //
 // A street is a rectangle along each leg of its centre line, with a wedge to round the outside of
 // each bend. A cell counts if any part of it is in the street. Everything is measured in cells.
-import math { pi }
 import ./barrier { Obstacle }
 import ./cells { Class }
 import ./class_map { ClassMap }
@@ -44,7 +43,8 @@ fn legs_of(line: [Point]) -> List<Leg> {
   legs
 }
 
-// A line has to turn through more than half a circle before it can run into itself.
+// A line has to turn through half a circle before it can run into itself. One that goes back along
+// itself turns by just that, or by a degree less if its points were rounded.
 fn may_meet_itself(legs: [Leg]) -> Bool {
   var heading = 0.0, least = 0.0, most = 0.0
   for i in 1..legs.size {
@@ -53,7 +53,7 @@ fn may_meet_itself(legs: [Leg]) -> Bool {
     (least, most) = (min(least, heading), max(most, heading))
   }
 
-  most - least > pi + hair
+  most - least > F64(179).to_radians()
 }
 
 // A cell is square, so it reaches as far along the street as across it.
