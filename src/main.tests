@@ -79,6 +79,13 @@ test "a vehicle that exactly fits gets through" with scenarios {
   })
 }
 
+test "a street that was always too narrow isn't said to be off the map" with scenarios {
+  in_village(() => {
+    expect run_command("{command} --vehicle crane=5").stdout
+      .contains("High Street         4 m  crane           -            quad, truck  all along\n")
+  })
+}
+
 test "vehicles and streets need widths" with scenarios {
   in_village(() => {
     expect run_command(command.replace("truck=3", "truck")).exit_code == 2
