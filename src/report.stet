@@ -3,7 +3,7 @@ import unicode { Align }
 import ./buildings { Status }
 import ./findings { Findings, Town }
 import ./grid { Point }
-import ./streets { Access, Passage, Vehicle }
+import ./streets { Access, Passage, Place, Vehicle }
 import ./tables { Cells }
 
 fn metres(millimetres: Int) -> Text { "{F64(millimetres) / 1000.0} m" }
@@ -94,7 +94,7 @@ fn vehicles_with(access: Access, passage: Passage, vehicles: [Vehicle]) -> Text 
   if names.is_empty() { "-" } else { names.join(", ") }
 }
 
-fn add_street(edit row: Cells, passage: Passage, place: Point?, vehicles: [Vehicle]) {
+fn add_street(edit row: Cells, passage: Passage, place: Place, vehicles: [Vehicle]) {
   var width = metres(passage.at_most)
   if passage.at_least < passage.at_most { width = "{metres(passage.at_least)} to {width}" }
   row.add(passage.name)
@@ -103,7 +103,10 @@ fn add_street(edit row: Cells, passage: Passage, place: Point?, vehicles: [Vehic
     row.add(vehicles_with(access, passage, vehicles))
   }
 
-  row.add(place.map(position) else "off the map")
+  match place {
+    :near(point) => row.add(position(point))
+    :off_map => row.add("off the map")
+  }
 }
 
 fn streets_with(access: Access, passages: [Passage], vehicles: [Vehicle]) -> List<Passage> {

@@ -32,9 +32,14 @@ pub Vehicle is FromText {
 }
 
 // The width that's left is `at_least` if every unknown cell is in the way, and `at_most` if none
-// is. The pinch is where the street is narrowest in the second case, and the doubt in the first,
-// unless it leaves the map.
-pub data Passage { name: Text, at_least: Int, at_most: Int, pinch: Point?, doubt: Point? }
+// is. The pinch is where the street is narrowest in the second case, and the doubt in the first.
+pub data Passage { name: Text, at_least: Int, at_most: Int, pinch: Place, doubt: Place }
+
+pub type Place = near(Point) | off_map
+
+fn place_of(clearance: Clearance, frame: Frame) -> Place {
+  if clearance.pinch is some(span) { :near(frame.middle_of(span)) } else { :off_map }
+}
 
 pub type Access = open | too_narrow | unseen
 
@@ -73,6 +78,11 @@ pub fn Street.assess(self, map: ClassMap) -> Passage {
   // No vehicle is sent along a street that leaves the map.
   claim if @lines.any(places => leaves_map(places, map.frame)) { result.at_least <= 0 }
 
+  // Nor are planners told that a street is off the map when it's on it.
+  claim if result.pinch is :off_map or result.doubt is :off_map {
+    @lines.any(places => leaves_map(places, map.frame))
+  }
+
   frame = map.frame
   var best = Clearance { width: @width, pinch: none }, worst = best
 
@@ -98,7 +108,7 @@ pub fn Street.assess(self, map: ClassMap) -> Passage {
     name: @name,
     at_least: worst.width,
     at_most: best.width,
-    pinch: best.pinch.map(span => frame.middle_of(span)),
-    doubt: worst.pinch.map(span => frame.middle_of(span)),
+    pinch: place_of(best, frame),
+    doubt: place_of(worst, frame),
   }
 }

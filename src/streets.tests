@@ -42,8 +42,8 @@ test "a street in several parts is as wide as its narrowest" {
     name: "a",
     at_least: 1000,
     at_most: 1000,
-    pinch: Point { x: 0.5, y: 1.5 },
-    doubt: Point { x: 0.5, y: 1.5 },
+    pinch: :near(Point { x: 0.5, y: 1.5 }),
+    doubt: :near(Point { x: 0.5, y: 1.5 }),
   }
 }
 
