@@ -105,6 +105,7 @@ fn add_street(edit row: Cells, passage: Passage, place: Place, vehicles: [Vehicl
 
   match place {
     :near(point) => row.add(position(point))
+    :all_along => row.add("all along")
     :off_map => row.add("off the map")
   }
 }

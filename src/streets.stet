@@ -35,10 +35,11 @@ pub Vehicle is FromText {
 // is. The pinch is where the street is narrowest in the second case, and the doubt in the first.
 pub data Passage { name: Text, at_least: Int, at_most: Int, pinch: Place, doubt: Place }
 
-pub type Place = near(Point) | off_map
+// A street that nothing narrows is equally narrow all along.
+pub type Place = near(Point) | all_along | off_map
 
 fn place_of(clearance: Clearance, frame: Frame) -> Place {
-  if clearance.pinch is some(span) { :near(frame.middle_of(span)) } else { :off_map }
+  if clearance.pinch is some(span) { :near(frame.middle_of(span)) } else { :all_along }
 }
 
 pub type Access = open | too_narrow | unseen
@@ -99,16 +100,14 @@ pub fn Street.assess(self, map: ClassMap) -> Passage {
 
     if hopeful.width < best.width { best = hopeful }
     if wary.width < worst.width { worst = wary }
-    if line.any(position => is_off_map(position, frame)) {
-      worst = Clearance { width: 0, pinch: none }
-    }
   }
 
+  is_cut_off = @lines.any(places => places.any(place => is_off_map(frame.to_cells(place), frame)))
   Passage {
     name: @name,
-    at_least: worst.width,
+    at_least: if is_cut_off { 0 } else { worst.width },
     at_most: best.width,
     pinch: place_of(best, frame),
-    doubt: place_of(worst, frame),
+    doubt: if is_cut_off { :off_map } else { place_of(worst, frame) },
   }
 }
