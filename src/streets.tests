@@ -303,3 +303,10 @@ test "cutting a street into parts hides no barrier, and makes none" (seed: u64, 
     expect (found - min(whole, alone.min() else whole)).abs() <= 1
   }
 }
+
+test "a street is narrowest at a heap, and not halfway along the rubble that faces it" {
+  clear = ".".repeat(100)
+  map = drawn(["..#{clear[3..]}", "..#{clear[3..]}", clear, "#".repeat(100)])
+  street = Street { name: "a", width: 4000, lines: [points([(0.0, 2.0), (100.0, 2.0)])] }
+  expect street.assess(map).pinch is :near(place) and place.x < 10.0
+}
