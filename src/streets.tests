@@ -310,3 +310,29 @@ test "a street is narrowest at a heap, and not halfway along the rubble that fac
   street = Street { name: "a", width: 4000, lines: [points([(0.0, 2.0), (100.0, 2.0)])] }
   expect street.assess(map).pinch is :near(place) and place.x < 10.0
 }
+
+// The street is 12 m wide and 180 m long. Rubble or holes may line its kerbs, but leave over 5 m,
+// and one heap leaves less.
+test "the place that's given is within a street's width or two of the narrowest" (seed: u64) {
+  var rng = random.new(seed)
+  heading = F64(rng.below(4)) * 90.0 + [0.0, 2.0, 90.0][rng.below(3)] * rng.float()
+  (x, y) = (heading.to_radians().cos(), heading.to_radians().sin())
+  (heap_at, heap_side) = (F64(rng.between(-80, 80)), [-1.0, 1.0][rng.below(2)])
+  (heap_reach, class) = (F64(rng.between(2, 6)), Class.all[rng.between(1, 3)])
+  (left_share, right_share) = ([0.0, 0.7, 1.0][rng.below(3)], [0.0, 0.7, 1.0][rng.below(3)])
+  var classes = List<Class>()
+  for cell in 0..200 * 200 {
+    (east, north) = (F64(cell % 200) - 99.5, 99.5 - F64(cell / 200))
+    (along, across) = (east * x + north * y, east * y - north * x)
+    share = if across < 0.0 { left_share } else { right_share }
+    is_lined = 3.5 < across.abs() < 8.0 and rng.float() < share
+    is_heap = (along - heap_at).abs() < 1.5 and -8.0 < across * heap_side < heap_reach
+    classes.push(if is_lined or is_heap { class } else { :unchanged })
+  }
+
+  line = points([(100.0 - 90.0 * x, 100.0 - 90.0 * y), (100.0 + 90.0 * x, 100.0 + 90.0 * y)])
+  map = sketch.map_of(sketch.frame_of(200, 200), classes)
+  passage = Street { name: "a", width: 12_000, lines: [line] }.assess(map)
+  expect (if class is :unknown { passage.doubt } else { passage.pinch }) is :near(place)
+    and (place.x - 100.0 - heap_at * x).hypot(place.y - 100.0 - heap_at * y) < 18.0
+}
