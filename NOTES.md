@@ -32,6 +32,7 @@
 - Each street is judged alone, from end to end, so turns between streets aren't checked. A cell is in a street if any part of it is. On a bend, the width left may be understated.
 - A street in several parts is as wide as its narrowest part, and as the lines that they make where their ends are less than half its width apart. The nearest ends are joined first, and at a fork the straightest. Turns into other branches, and longer gaps, aren't checked.
 - A street that turns through more than 179 degrees may run into itself, or back along itself. A cell that's beside several of its legs then puts all the width between its places on them in doubt, so the street may be listed as unseen.
+- The place that's given for a street is beside its narrowest gap, or on the barrier that closes it. If there are several, only one is given.
 - A street that nothing has narrowed, but that was always too narrow for a vehicle, is listed as too narrow "all along".
 - A street whose centre line leaves the map is never open.
 - An unseen area is unknown cells that are joined by their sides.

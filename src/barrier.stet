@@ -27,57 +27,106 @@ fn tile_side(width: Int, frame: Frame) -> Int {
   side
 }
 
-// Returns the last obstacle of a chain that stops a vehicle of this width.
-fn find_barrier(obstacles: [Obstacle], width: Int, frame: Frame) -> Span? {
-  side = tile_side(width, frame)
-  var is_reached = obstacles.map(obstacle => obstacle.to_left < width)
-  var pending = List<Int>(), tiles = Map<(Int, Int), List<Int>>()
-  for i, obstacle in obstacles {
-    span = obstacle.span
-    if is_reached[i] {
-      pending.push(i)
-      continue
-    }
+// The obstacles that no chain has reached yet, in tiles that suit vehicles up to some width.
+type Waiting { side: Int, tiles: Map<(Int, Int), List<Int>>, is_reached: List<Bool> }
 
+fn Waiting.new(obstacles: [Obstacle], max_width: Int, frame: Frame) -> Waiting {
+  side = tile_side(max_width, frame)
+  var tiles = Map<(Int, Int), List<Int>>()
+  for i, Obstacle { span, .. } in obstacles {
     for x in span.from.floor_div(side)..=(span.to - 1).floor_div(side) {
       tiles.get_or_insert((x, span.row.floor_div(side)), []).push(i)
     }
   }
 
-  while pending.pop() is some(i) {
-    span = obstacles[i].span
-    if obstacles[i].to_right < width { return span }
-    for y in span.row.floor_div(side) - 1..=span.row.floor_div(side) + 1 {
-      for x in span.from.floor_div(side) - 1..=(span.to - 1).floor_div(side) + 1 {
-        edit tile = tiles.get((x, y)) else continue
-        for other in tile {
-          if not is_reached[other] and gap(span, obstacles[other].span, frame) < width {
-            is_reached[other] = true
-            pending.push(other)
-          }
-        }
+  Waiting { side, tiles, is_reached: List.filled(obstacles.size, false) }
+}
 
-        tile.retain(other => not is_reached[other])
-      }
-    }
+// Takes out and returns those that a vehicle of this width can't pass on their left.
+fn Waiting.reach_from_kerb(edit self, obstacles: [Obstacle], width: Int) -> List<Int> {
+  var found = List<Int>()
+  for i, obstacle in obstacles {
+    if obstacle.to_left < width and not replace(edit @is_reached[i], true) { found.push(i) }
   }
 
-  none
+  found
+}
+
+// Takes out those whose gap to a span is narrower than `width`, and calls `f` with each.
+fn Waiting.reach(
+  edit self,
+  span: Span,
+  obstacles: [Obstacle],
+  width: Int,
+  frame: Frame,
+  f: fn(Int),
+) {
+  for y in span.row.floor_div(@side) - 1..=span.row.floor_div(@side) + 1 {
+    for x in span.from.floor_div(@side) - 1..=(span.to - 1).floor_div(@side) + 1 {
+      edit tile = @tiles.get((x, y)) else continue
+      for other in tile {
+        if not @is_reached[other] and gap(span, obstacles[other].span, frame) < width {
+          @is_reached[other] = true
+          f(other)
+        }
+      }
+
+      tile.retain(other => not @is_reached[other])
+    }
+  }
+}
+
+// Takes out and returns all that a vehicle has to keep on its left, or none if it's stopped.
+fn Waiting.left_side(edit self, obstacles: [Obstacle], width: Int, frame: Frame) -> List<Int>? {
+  var found = List<Int>(), pending = @reach_from_kerb(obstacles, width)
+  while pending.pop() is some(i) {
+    if obstacles[i].to_right < width { return none }
+    found.push(i)
+    @reach(obstacles[i].span, obstacles, width, frame, other => pending.push(other))
+  }
+
+  found
 }
 
 // Tries widths until it has the widest that fits. This suits a street of any size.
-fn clearance_by_tiles(obstacles: [Obstacle], street_width: Width, frame: Frame) -> Clearance {
-  var fits = 0, too_wide = street_width + 1, pinch: Span? = none
+fn widest_by_trial(obstacles: [Obstacle], street_width: Width, frame: Frame) -> Int {
+  var fits = 0, too_wide = street_width + 1
   while fits + 1 < too_wide {
     width = (fits + too_wide) / 2
-    if find_barrier(obstacles, width, frame) is some(span) {
-      (too_wide, pinch) = (width, span)
-    } else {
-      fits = width
-    }
+    var waiting = Waiting(obstacles, width, frame)
+    if waiting.left_side(obstacles, width, frame) is none { too_wide = width } else { fits = width }
   }
 
-  Clearance { width: fits, pinch }
+  fits
+}
+
+// Its ends are positions among the obstacles, and its length is in metres.
+data Chain { first: Int, last: Int, length: F64 }
+
+fn is_shorter(a: Chain, b: Chain) -> Bool { (a.length, a.last) < (b.length, b.last) }
+
+// Returns an obstacle that the widest vehicle has to brush past. It's the start of a chain that
+// leads from that vehicle's left side to the right kerb, and stops any that's wider. If the street
+// is walled off, it's the chain's end. Short chains grow first, so that none wanders along the
+// rubble at the right kerb.
+fn pinch_of(obstacles: [Obstacle], fits: Int, frame: Frame) -> Span {
+  var waiting = Waiting(obstacles, fits + 1, frame)
+  left = waiting.left_side(obstacles, fits, frame) else panic("that vehicle gets through")
+  starts = left + waiting.reach_from_kerb(obstacles, fits + 1)
+  var chains = Heap.of(starts.map(i => Chain { first: i, last: i, length: 0.0 }), is_shorter)
+  loop {
+    chain = chains.pop(is_shorter) else panic("a wider vehicle is stopped")
+    Obstacle { span, to_right, .. } = obstacles[chain.last]
+    if to_right <= fits {
+      return if fits == 0 { span } else { obstacles[chain.first].span }
+    }
+
+    waiting.reach(span, obstacles, fits + 1, frame, last => {
+      (a, b) = (frame.middle_of(span), frame.middle_of(obstacles[last].span))
+      length = chain.length + (a.x - b.x).hypot(a.y - b.y)
+      chains.push(Chain { first: chain.first, last, length }, is_shorter)
+    })
+  }
 }
 
 // An ordinary street has so few obstacles that it's quicker to compare each with all the others, in
@@ -201,39 +250,14 @@ simd fn widest(
   }
 }
 
-// Returns what `find_barrier` does, by following the chains in the same order.
-simd fn pinch_of(
-  take groups: List<Group>,
-  obstacles: [Obstacle],
-  width: Int,
-  frame: Frame,
-) -> Span? {
-  (limit, shift) = (square_for(width, frame), tile_side(width, frame).trailing_zeros())
-  var pending = List<Int>()
-  for number in 0..groups.size {
-    edit group = groups[number]
-    group.reach(masks.bitmask_x16(k => group.to_left[k] < width), number * lanes, edit pending)
-  }
-
-  while pending.pop() is some(i) {
-    if obstacles[i].to_right < width { return obstacles[i].span }
-    (had, first_tile) = (pending.size, (obstacles[i].span.from >> shift) - 1)
-    spread(edit groups, i, limit, edit pending)
-    if pending.size - had > 1 {
-      pending[had..].sort_by(other => {
-        span = obstacles[other].span
-        (span.row >> shift, max(span.from >> shift, first_tile))
-      })
-    }
-  }
-
-  none
-}
-
 pub fn clearance(obstacles: [Obstacle], street_width: Width, frame: Frame) -> Clearance {
   if obstacles.is_empty() { return Clearance { width: street_width, pinch: none } }
-  groups = groups_of(obstacles) else return clearance_by_tiles(obstacles, street_width, frame)
-  width = widest(groups, obstacles, street_width, frame)
+  width = if take groups_of(obstacles) is some(groups) {
+    widest(groups, obstacles, street_width, frame)
+  } else {
+    widest_by_trial(obstacles, street_width, frame)
+  }
+
   if width == street_width { return Clearance { width, pinch: none } }
-  Clearance { width, pinch: pinch_of(groups, obstacles, width + 1, frame) }
+  Clearance { width, pinch: pinch_of(obstacles, width, frame) }
 }

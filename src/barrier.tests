@@ -17,6 +17,12 @@ test "a vehicle takes the widest way round" {
     == Span { row: 99, from: 0, to: 60 }
 }
 
+test "the pinch is at the gap that a vehicle squeezes through, and not where the chain ends" {
+  middle = List.filled_by(99, row => heap(row, 30, 31))
+  expect clearance([heap(0, 0, 10)] + middle + [heap(99, 30, 60)], 6000, frame)
+    == Clearance { width: 2000, pinch: Span { row: 0, from: 0, to: 10 } }
+}
+
 test "heaps on opposite sides narrow the street, though they aren't level with each other" {
   expect width_past([heap(0, 0, 30), heap(1, 30, 60)]) == 0
   expect width_past([heap(0, 0, 30), heap(5, 33, 60)]) == 500
@@ -44,7 +50,7 @@ test "the search agrees with trying every pair of obstacles" (seed: u64) {
   expect width_past(obstacles) == expected
 }
 
-test "the vector search finds the same width and pinch as the tiles" (seed: u64) {
+test "the vector search finds the same width as trying widths does" (seed: u64) {
   var rng = random.new(seed), obstacles = List<Obstacle>()
   cell_size = [0.001, 0.0333, 0.25, 7.0][rng.below(4)]
   scaled = Frame { ..frame, cell_size }
@@ -60,5 +66,5 @@ test "the vector search finds the same width and pinch as the tiles" (seed: u64)
   }
 
   width = scaled.millimetres(60.0)
-  expect clearance(obstacles, width, scaled) == clearance_by_tiles(obstacles, width, scaled)
+  expect clearance(obstacles, width, scaled).width == widest_by_trial(obstacles, width, scaled)
 }

@@ -196,10 +196,18 @@ fn keep_nearest(edit placements: List<Placement>) {
   placements = nearest
 }
 
-// Joins the span to the last obstacle, if it's the next in that row.
-inline fn add_span(edit obstacles: List<Obstacle>, next: Obstacle) {
+// Rows are cut at each multiple of the street's width, so that an obstacle's middle says where it
+// is. Returns the first cut that's at or past a column.
+inline fn next_cut(column: Int, half_width: F64) -> Int {
+  column + (-column).floor_mod(grid.whole((2.0 * half_width).ceil()))
+}
+
+// Joins the span to the last obstacle, if it's the next in that row and there's no cut between
+// them.
+inline fn add_span(edit obstacles: List<Obstacle>, next: Obstacle, half_width: F64) {
   if obstacles.last() is some(last)
-      and (last.span.row, last.span.to) == (next.span.row, next.span.from) {
+      and (last.span.row, last.span.to) == (next.span.row, next.span.from)
+      and next_cut(next.span.from, half_width) != next.span.from {
     obstacles[obstacles.size - 1] = Obstacle {
       span: Span { ..last.span, to: next.span.to },
       to_left: min(last.to_left, next.to_left),
@@ -227,11 +235,15 @@ inline fn Obstacles.add(
   }
 
   edit kind = if first.class is :unknown { @unknown } else { @changed }
-  add_span(edit kind, Obstacle {
-    span: Span { row, from: first.column, to: last.column + 1 },
-    to_left: frame.millimetres(max(half_width + leftmost - first.reach, 0.0)),
-    to_right: frame.millimetres(max(half_width - rightmost - first.reach, 0.0)),
-  })
+  add_span(
+    edit kind,
+    Obstacle {
+      span: Span { row, from: first.column, to: last.column + 1 },
+      to_left: frame.millimetres(max(half_width + leftmost - first.reach, 0.0)),
+      to_right: frame.millimetres(max(half_width - rightmost - first.reach, 0.0)),
+    },
+    half_width,
+  )
 }
 
 // Adds a run of one class that only this leg is near. Away from its bends a leg is a rectangle, so
@@ -280,7 +292,12 @@ pub simd fn obstacles(line: [Point], half_width: F64, map: ClassMap) -> Obstacle
     ends_row = at + 1 == nearby.size or nearby[at + 1].0.row != row
     if ends_row and placements.is_empty() and not may_meet {
       map.each_run(span, (from, to, class) => {
-        found.add_run(Span { row, from, to }, class, legs[i], half_width, map.frame)
+        var start = from
+        while start < to {
+          end = min(next_cut(start + 1, half_width), to)
+          found.add_run(Span { row, from: start, to: end }, class, legs[i], half_width, map.frame)
+          start = end
+        }
       })
 
       continue

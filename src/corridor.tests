@@ -26,11 +26,15 @@ fn plain_obstacles(line: [Point], half_width: F64, frame: Frame, classes: [Class
     for placement in placements + doubtful {
       Placement { column, offset, reach, class, .. } = placement
       edit kind = if class is :unknown { found.unknown } else { found.changed }
-      add_span(edit kind, Obstacle {
-        span: Span { row, from: column, to: column + 1 },
-        to_left: frame.millimetres(max(half_width + offset - reach, 0.0)),
-        to_right: frame.millimetres(max(half_width - offset - reach, 0.0)),
-      })
+      add_span(
+        edit kind,
+        Obstacle {
+          span: Span { row, from: column, to: column + 1 },
+          to_left: frame.millimetres(max(half_width + offset - reach, 0.0)),
+          to_right: frame.millimetres(max(half_width - offset - reach, 0.0)),
+        },
+        half_width,
+      )
     }
   }
 
