@@ -1,0 +1,51 @@
+#!/usr/bin/env python3
+"""Runs the built program on a street that was flown at 2.5 cm, with patchy changes along both sides.
+
+It has over half a million obstacles, so comparing each with all of its neighbours takes minutes.
+"""
+import json
+import os
+import random
+import subprocess
+
+CELL, LENGTH, BREADTH = 0.025, 200, 14  # All are in metres.
+SECONDS = 30
+OPTIONS = """before.asc after.asc --buildings b.json --streets s.json --stable g.json
+    --before-error 0.1 --after-error 0.1 --vehicle crane=11""".split()
+rng = random.Random(1)
+
+
+def write_grid(name, rows):
+    with open(name, "w") as file:
+        file.write(f"ncols {len(rows[0])} nrows {len(rows)} cellsize {CELL}\n")
+        file.write("xllcorner 0 yllcorner 0 nodata_value 9\n")
+        file.writelines(" ".join(row) + "\n" for row in rows)
+
+
+def write_shapes(name, kind, shapes):
+    features = [{"geometry": {"type": kind, "coordinates": shape}} for shape in shapes]
+    with open(name, "w") as file:
+        json.dump({"features": features}, file)
+
+
+def width_left(rows, line):
+    write_grid("before.asc", ["0" * len(rows[0])] * len(rows))
+    write_grid("after.asc", rows)
+    write_shapes("b.json", "Polygon", [])
+    write_shapes("g.json", "Polygon", [[[[0, 0], [0.5, 0], [0.5, 0.5], [0, 0.5]]]])
+    write_shapes("s.json", "LineString", [line])
+    command = [os.environ["PROGRAM"], *OPTIONS, "--street-width", "12"]
+    report = subprocess.run(command, capture_output=True, text=True, check=True, timeout=SECONDS)
+    [row] = [row for row in report.stdout.splitlines() if row.startswith("#1 ")]
+    return row.split("  crane")[0].split("  -")[0][2:].strip()
+
+
+def patchy(height):
+    """Returns rows from north to south, in which only the middle 4 m and the margins are clear."""
+    columns, rows = round(LENGTH / CELL), round(BREADTH / CELL)
+    is_patchy = [2 < abs((row + 0.5) * CELL - BREADTH / 2) < 6 for row in range(rows)]
+    return [rng.choices("0" + height, [7, 3], k=columns) if it else "0" * columns for it in is_patchy]
+
+
+eastward = [[0, BREADTH / 2], [LENGTH, BREADTH / 2]]
+assert width_left(patchy("2"), eastward) == "4 m"
