@@ -1,7 +1,7 @@
 #!/usr/bin/env python3
-"""Runs the built program on a street that was flown at 2.5 cm, with patchy changes along both sides.
+"""Runs the built program on streets that were flown at 2.5 cm, with patchy cells along both sides.
 
-It has over half a million obstacles, so comparing each with all of its neighbours takes minutes.
+Each has over half a million obstacles, so comparing each with all of its neighbours takes minutes.
 """
 import json
 import os
@@ -49,3 +49,19 @@ def patchy(height):
 
 eastward = [[0, BREADTH / 2], [LENGTH, BREADTH / 2]]
 assert width_left(patchy("2"), eastward) == "4 m"
+
+# The cells may be unknown, and the street may run either way along the columns.
+northward = [[y, x] for x, y in eastward]
+assert width_left(list(zip(*patchy("9"))), northward) == "4 m to 12 m"
+
+# Its line may have many points, and a wall may close it at the far end.
+walled = [[*row[:-1], "2"] for row in patchy("2")]
+assert width_left(walled, [[LENGTH - x, BREADTH / 2] for x in range(0, LENGTH + 1, 5)]) == "0 m"
+
+# It may be slanted, so that no box that's drawn around one side leaves out the other.
+side = round(60 / CELL)
+slanted = [
+    ["2" if 114 <= abs(row - column) <= 339 and rng.random() < 0.7 else "0" for column in range(side)]
+    for row in range(side)
+]
+assert width_left(slanted, [[5, 55], [55, 5]]) == "3.995 m"
