@@ -6,6 +6,7 @@
 import masks
 import ./grid { Frame, Span }
 import ./streets { Width }
+import ./thicket { Thicket }
 
 // Its distances from the two kerbs are in millimetres.
 pub data Obstacle { span: Span, to_left: Size, to_right: Size }
@@ -13,88 +14,41 @@ pub data Obstacle { span: Span, to_left: Size, to_right: Size }
 // The pinch is one of the obstacles where the street is narrowest, if any narrows it.
 pub data Clearance { width: Int, pinch: Span? }
 
-fn gap(a: Span, b: Span, frame: Frame) -> Int {
-  across = F64(max(max(a.from - b.to, b.from - a.to), 0))
-  down = F64(max((a.row - b.row).abs() - 1, 0))
-  frame.millimetres((across * across + down * down).sqrt())
+fn thicket_of(obstacles: [Obstacle], frame: Frame) -> Thicket {
+  Thicket(obstacles.map(obstacle => obstacle.span), frame)
 }
 
-// Two obstacles with a gap that's narrower than `width` are in the same square tile of this side,
-// or in neighbouring ones.
-fn tile_side(width: Int, frame: Frame) -> Int {
-  var side = 8
-  while frame.millimetres(F64(side)) < width { side *= 2 }
-  side
-}
-
-// The obstacles that no chain has reached yet, in tiles that suit vehicles up to some width.
-type Waiting { side: Int, tiles: Map<(Int, Int), List<Int>>, is_reached: List<Bool> }
-
-fn Waiting.new(obstacles: [Obstacle], max_width: Int, frame: Frame) -> Waiting {
-  side = tile_side(max_width, frame)
-  var tiles = Map<(Int, Int), List<Int>>()
-  for i, Obstacle { span, .. } in obstacles {
-    for x in span.from.floor_div(side)..=(span.to - 1).floor_div(side) {
-      tiles.get_or_insert((x, span.row.floor_div(side)), []).push(i)
-    }
-  }
-
-  Waiting { side, tiles, is_reached: List.filled(obstacles.size, false) }
-}
-
-// Takes out and returns those that a vehicle of this width can't pass on their left.
-fn Waiting.reach_from_kerb(edit self, obstacles: [Obstacle], width: Int) -> List<Int> {
-  var found = List<Int>()
+// Takes the obstacles that are nearer to the left kerb than `width`.
+fn take_by_kerb(edit waiting: Thicket, obstacles: [Obstacle], width: Int) -> List<Int> {
+  var taken = List<Int>()
   for i, obstacle in obstacles {
-    if obstacle.to_left < width and not replace(edit @is_reached[i], true) { found.push(i) }
+    if obstacle.to_left < width and waiting.take_one(i) { taken.push(i) }
   }
 
-  found
+  taken
 }
 
-// Takes out those whose gap to a span is narrower than `width`, and calls `f` with each.
-fn Waiting.reach(
-  edit self,
-  span: Span,
-  obstacles: [Obstacle],
-  width: Int,
-  frame: Frame,
-  f: fn(Int),
-) {
-  for y in span.row.floor_div(@side) - 1..=span.row.floor_div(@side) + 1 {
-    for x in span.from.floor_div(@side) - 1..=(span.to - 1).floor_div(@side) + 1 {
-      edit tile = @tiles.get((x, y)) else continue
-      for other in tile {
-        if not @is_reached[other] and gap(span, obstacles[other].span, frame) < width {
-          @is_reached[other] = true
-          f(other)
-        }
-      }
-
-      tile.retain(other => not @is_reached[other])
-    }
-  }
-}
-
-// Takes out and returns all that a vehicle has to keep on its left, or none if it's stopped.
-fn Waiting.left_side(edit self, obstacles: [Obstacle], width: Int, frame: Frame) -> List<Int>? {
-  var found = List<Int>(), pending = @reach_from_kerb(obstacles, width)
+// Takes all that a vehicle has to keep on its left. Returns none if it's stopped.
+fn take_left_side(edit waiting: Thicket, obstacles: [Obstacle], width: Int) -> List<Int>? {
+  var taken = List<Int>(), pending = take_by_kerb(edit waiting, obstacles, width)
   while pending.pop() is some(i) {
     if obstacles[i].to_right < width { return none }
-    found.push(i)
-    @reach(obstacles[i].span, obstacles, width, frame, other => pending.push(other))
+    taken.push(i)
+    waiting.take_near(obstacles[i].span, width, edit pending)
   }
 
-  found
+  taken
 }
 
 // Tries widths until it has the widest that fits. This suits a street of any size.
 fn widest_by_trial(obstacles: [Obstacle], street_width: Width, frame: Frame) -> Int {
+  all = thicket_of(obstacles, frame)
   var fits = 0, too_wide = street_width + 1
   while fits + 1 < too_wide {
+    var waiting = copy all
     width = (fits + too_wide) / 2
-    var waiting = Waiting(obstacles, width, frame)
-    if waiting.left_side(obstacles, width, frame) is none { too_wide = width } else { fits = width }
+    is_stopped = take_left_side(edit waiting, obstacles, width) is none
+    if is_stopped { too_wide = width } else { fits = width }
   }
 
   fits
@@ -110,9 +64,9 @@ fn is_shorter(a: Chain, b: Chain) -> Bool { (a.length, a.last) < (b.length, b.la
 // is walled off, it's the chain's end. Short chains grow first, so that none wanders along the
 // rubble at the right kerb.
 fn pinch_of(obstacles: [Obstacle], fits: Int, frame: Frame) -> Span {
-  var waiting = Waiting(obstacles, fits + 1, frame)
-  left = waiting.left_side(obstacles, fits, frame) else panic("that vehicle gets through")
-  starts = left + waiting.reach_from_kerb(obstacles, fits + 1)
+  var waiting = thicket_of(obstacles, frame), next = List<Int>()
+  left = take_left_side(edit waiting, obstacles, fits) else panic("that vehicle gets through")
+  starts = left + take_by_kerb(edit waiting, obstacles, fits + 1)
   var chains = Heap.of(starts.map(i => Chain { first: i, last: i, length: 0.0 }), is_shorter)
   loop {
     chain = chains.pop(is_shorter) else panic("a wider vehicle is stopped")
@@ -121,11 +75,12 @@ fn pinch_of(obstacles: [Obstacle], fits: Int, frame: Frame) -> Span {
       return if fits == 0 { span } else { obstacles[chain.first].span }
     }
 
-    waiting.reach(span, obstacles, fits + 1, frame, last => {
+    waiting.take_near(span, fits + 1, edit next)
+    while next.pop() is some(last) {
       (a, b) = (frame.middle_of(span), frame.middle_of(obstacles[last].span))
       length = chain.length + (a.x - b.x).hypot(a.y - b.y)
       chains.push(Chain { first: chain.first, last, length }, is_shorter)
-    })
+    }
   }
 }
 

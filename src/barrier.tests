@@ -28,6 +28,11 @@ test "heaps on opposite sides narrow the street, though they aren't level with e
   expect width_past([heap(0, 0, 30), heap(5, 33, 60)]) == 500
 }
 
+fn gap(a: Span, b: Span) -> Int {
+  across = F64(max(max(a.from - b.to, b.from - a.to), 0))
+  frame.millimetres(across.hypot(F64(max((a.row - b.row).abs() - 1, 0))))
+}
+
 test "the search agrees with trying every pair of obstacles" (seed: u64) {
   var rng = random.new(seed), obstacles = List<Obstacle>()
   for _ in 0..rng.below(30) {
@@ -40,7 +45,7 @@ test "the search agrees with trying every pair of obstacles" (seed: u64) {
   for _ in obstacles {
     for i, a in obstacles {
       for j, b in obstacles {
-        widest[i] = min(widest[i], max(widest[j], gap(a.span, b.span, frame)))
+        widest[i] = min(widest[i], max(widest[j], gap(a.span, b.span)))
       }
 
       expected = min(expected, max(widest[i], a.to_right))
