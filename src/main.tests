@@ -243,8 +243,16 @@ test "the classes are only saved if the map was, but not the other way round" wi
     expect read_file("saved.asc") is none
     expect run_command("{command} --map map.svg --classes nowhere/saved.asc").exit_code == 3
     expect contents("map.svg").ends_with("</svg>\n")
-    expect run_command("{command} --map same --classes same").exit_code == 0
-    expect contents("same") == contents("classes.asc")
+  })
+}
+
+test "one output can't replace the other" with scenarios {
+  in_village(() => {
+    (name, earlier) = (each("same", "./same"), each(none, some("an earlier map")))
+    if earlier is some(text) { write_file("same", text) }
+    expect run_command("{command} --map same --classes {name}")
+      == refusal(2, "{name}: the map and the classes can't be saved in the same file")
+    expect read_file("same") == earlier
   })
 }
 
