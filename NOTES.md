@@ -37,4 +37,4 @@
 - A street whose centre line leaves the map is never open.
 - An unseen area is unknown cells that are joined by their sides.
 - The SVG map numbers the first 50 ranks, and colours each street for the widest vehicle.
-- An output replaces an existing file, unless that's an input. The report is printed before anything is saved, and the classes aren't saved if the map can't be.
+- An output replaces an existing file, unless that's an input or the other output. The report is printed before anything is saved, and the classes aren't saved if the map can't be.

@@ -132,6 +132,20 @@ fn check_output(output: cli.File, options: Options) {
   }
 }
 
+// Neither has to exist yet. A device, such as /dev/null, can take both.
+fn check_outputs_differ(options: Options) {
+  (some(map), some(classes)) = (options.map, options.classes) else return
+  is_same = (io.is_within(map.path(), classes.path())
+      and io.is_within(classes.path(), map.path())
+      and (io.stat(map.path())?.kind else :file) is :file) catch e {
+    fail Failure { problem: :bad_input, message: "{e.unquoted()}" }
+  }
+
+  if is_same {
+    fail bad_input(classes, "the map and the classes can't be saved in the same file")
+  }
+}
+
 // The system writes fastest in whole blocks of this size, and a Writer writes once it has as much.
 const block_size = 1 << 18
 
@@ -171,6 +185,7 @@ fn save(file: cli.File, output: Output, found: Findings) {
 fn run(options: Options) {
   if options.map is some(file) { check_output(file, options) }
   if options.classes is some(file) { check_output(file, options) }
+  check_outputs_differ(options)
   town = Town {
     stable_ground: read_outlines(options.stable),
     buildings: read_outlines(options.buildings),
@@ -196,6 +211,7 @@ fn run(options: Options) {
   }
 
   if options.map is some(file) { save(file, :map(town, options.vehicles), found) }
+  check_outputs_differ(options)  // A link that led nowhere may now lead to the map.
   if options.classes is some(file) { save(file, :classes, found) }
 }
 
