@@ -112,6 +112,15 @@ test "the map shows each finding, with names escaped" with scenarios {
   })
 }
 
+test "a name can't put a character that XML forbids in the map" with scenarios {
+  in_village(() => {
+    (file, name) = each(("buildings.geojson", "School"), ("streets.geojson", "High Street"))
+    change_file(file, name, each(`a\u0000`, `a\u001f`, `a\ufffe`, `a\uffff`))
+    expect run_command("{command} --map map.svg").exit_code == 0
+    expect contents("map.svg").contains("<title>a\u{fffd}</title>")
+  })
+}
+
 test "the classes are saved as a grid" with scenarios {
   in_village(() => {
     expect run_command("{command} --classes saved.asc").exit_code == 0
