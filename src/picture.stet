@@ -117,7 +117,7 @@ fn write_shapes<E>(count: Size, add: nonblocking fn([u8]) fails E, shape_at: pur
     fails E {
   pieces.write(count.ceil_div(shapes_per_piece), add, (number, edit text) => {
     for i in number * shapes_per_piece..min((number + 1) * shapes_per_piece, count) {
-      text.extend(shape_at(i).text())
+      text.extend(shape_at(i).xml())
     }
   })
 }
