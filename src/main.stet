@@ -133,8 +133,7 @@ fn check_output(output: cli.File, options: Options) {
 }
 
 // Neither has to exist yet. A device, such as /dev/null, can take both.
-fn check_outputs_differ(options: Options) {
-  (some(map), some(classes)) = (options.map, options.classes) else return
+fn check_outputs_differ(map: cli.File, classes: cli.File) {
   is_same = (io.is_within(map.path(), classes.path())
       and io.is_within(classes.path(), map.path())
       and (io.stat(map.path())?.kind else :file) is :file) catch e {
@@ -184,8 +183,11 @@ fn save(file: cli.File, output: Output, found: Findings) {
 
 fn run(options: Options) {
   if options.map is some(file) { check_output(file, options) }
-  if options.classes is some(file) { check_output(file, options) }
-  check_outputs_differ(options)
+  if options.classes is some(file) {
+    check_output(file, options)
+    if options.map is some(map) { check_outputs_differ(map, file) }
+  }
+
   town = Town {
     stable_ground: read_outlines(options.stable),
     buildings: read_outlines(options.buildings),
@@ -211,8 +213,11 @@ fn run(options: Options) {
   }
 
   if options.map is some(file) { save(file, :map(town, options.vehicles), found) }
-  check_outputs_differ(options)  // A link that led nowhere may now lead to the map.
-  if options.classes is some(file) { save(file, :classes, found) }
+  if options.classes is some(file) {
+    // A link that led nowhere may now lead to the map.
+    if options.map is some(map) { check_outputs_differ(map, file) }
+    save(file, :classes, found)
+  }
 }
 
 fn main() -> u8 {
