@@ -2,9 +2,12 @@
 
 ## Open questions
 - **Is the offset only vertical?** It's taken to be one height for the whole town. Flat ground can't show a sideways shift, so the maps have to be lined up already. A tilt shows as patches that disagree.
-- **How do the two errors combine?** As the root of the sum of their squares, which is usual for independent surveys. Their plain sum would hide more small damage.
+- **How do the two errors combine?** As the root of the sum of their squares, which is usual for independent surveys. Their plain sum would hide more small damage. But each error is given as a bound, and only the sum rules out false damage: with errors of 0.1 m, a roof that reads 0.1 m high and then 0.1 m low is listed as damaged.
 - **What is too little coverage?** Less than 80% of a building's cells, unless the user gives another share.
 - **Can a vehicle drive over a low change?** It's assumed that none can. Every buried or fallen cell is in the way, even a lone one, or a car that has moved.
+- **Should streets be joined to each other?** Each feature is judged alone. If a road is split into two features, as OpenStreetMap does at junctions, rubble that lies slantwise across the join can close the road and leave both of them open. So can rubble in a long gap between one street's parts, or across a turn into one of its branches. The alternative is to check every way through each junction, and list those that are blocked.
+- **Should the same map be refused as both surveys?** It's accepted, and everything is then intact and open. So is any part of a new map that was filled in from the old one.
+- **Are two stable patches enough?** Even one is accepted. Two can be twice the combined error apart and both agree with their median, so if one of them moved, the offset can be wrong by the whole combined error with no warning.
 
 ## Rules that must always hold
 1. A building with too little coverage is listed as unseen, and never as intact.
@@ -18,6 +21,7 @@
 - Heights are rounded to whole millimetres. One that's more than 9,000 m from zero is refused, since it's probably an undeclared no-data value.
 - NaN is no data, and so is -9999 if the header names no other value.
 - Coordinates are within 100,000 km of zero. Cell sizes and widths are from 1 mm to 1 km.
+- A height map that was cut short is refused, unless the cut is inside its very last height.
 - If a height map changes while it's being read, it's read once more, and refused if it changes again.
 - The old map sets the extent. A cell is unknown if either map lacks it. Maps that are more than a hundredth of a cell out of line are refused.
 - A patch's offset is the median over its cells, and the surveys' offset is the median over the patches. More than half of the patches that were seen have to be within the combined error of it, or there's no report. Those that aren't, or weren't seen, are listed.
@@ -29,7 +33,7 @@
 - A feature is named by its `name` property, or else its `id`, or else its number in the file.
 - A shape that can't be used stops the run, and is never skipped. That includes an outline with a side that crosses more than a million rows.
 - A vehicle is a disc of its width, so its length and turning circle aren't considered. An exact fit gets through.
-- Each street is judged alone, from end to end, so turns between streets aren't checked. A cell is in a street if any part of it is. On a bend, the width left may be understated.
+- Each street is judged alone, from end to end, so turns between streets aren't checked. A cell is in a street if any part of it is. On a bend, the width left may be understated, and a vehicle may cut across where the two legs overlap.
 - A street in several parts is as wide as its narrowest part, and as the lines that they make where their ends are less than half its width apart. The nearest ends are joined first, and at a fork the straightest. Turns into other branches, and longer gaps, aren't checked.
 - A street that turns through more than 179 degrees may run into itself, or back along itself. A cell that's beside several of its legs then puts all the width between its places on them in doubt, so the street may be listed as unseen.
 - The place that's given for a street is beside its narrowest gap, or on the barrier that closes it. If there are several, only one is given.

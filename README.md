@@ -32,8 +32,10 @@ That prints [a report](test/village/report.txt), which includes:
   cover only part of the old one.
 - **Buildings and stable ground** are GeoJSON feature collections of polygons.
 - **Streets** are centre lines, each with a `width` property, unless you give `--street-width`.
-- **A survey's error** is the most that its heights may be wrong by. If you give a typical error
-  instead, noise will show as damage.
+  Each is judged alone, so draw a road as one feature: rubble across the join of two may be missed.
+- **A survey's error** is the most that its heights may be wrong by. The two combine as the root of
+  the sum of their squares, so noise shows as damage where both are near their worst in opposite
+  directions. If you give a typical error instead, much more of it will.
 
 `--classes FILE` saves the cells' classes as a grid, and `--help` lists the other options. The exit
 code is 1 if the surveys can't be compared, 2 for a wrong option or file, and 3 if an output was lost.
@@ -41,8 +43,8 @@ code is 1 if the surveys can't be compared, 2 for a wrong option or file, and 3 
 ## Speed
 
 On four cores with AVX-512, a city of 256 million cells (4 km square at 25 cm) and 50,000 buildings
-takes 0.17 s and 44 MB, if its 4 GB of files are in the system's cache. Saving the map and the classes
-adds about 0.15 s. `PROGRAM=… slow/city.py` makes that city in the current folder, and times it.
+takes about 0.4 s and 44 MB, if its 4 GB of files are in the system's cache. Saving the map and the
+classes adds about 0.35 s. `PROGRAM=… slow/city.py` makes that city in the current folder, and times it.
 
 A height map is read once, a few rows at a time, if it's a file with a row on each line. Other line
 breaks take three or four passes, and a pipe is held in memory. Heights such as 512.345 are the
@@ -91,11 +93,13 @@ cover the runs that don't panic.
   stay the same, is only tested.
 
 **Streets**
-- A street is only open to vehicles that fit the width that was measured with unknown cells in the
-  way. It's too narrow for exactly those that don't fit even without them.
-- A street that's found to leave the map is open to none.
-- Measuring the width is only tested, against a model that drives a disc along straight, bent,
-  winding and looping streets. That model would miss an error of less than 0.6 m.
+- A street is only open to vehicles that fit the least width that it was found to have. It's too
+  narrow for exactly those that don't fit the most.
+- A street that's found to leave the map is open to none, and no other is given the place "off the map".
+- Finding those two widths is only tested, and that includes counting unknown cells as in the way for
+  the least. The model drives a disc along straight, bent, winding, looping and doubled-back streets,
+  and those that are drawn in parts. It would miss an error of less than 0.6 m.
+- Finding the place where a street is narrowest is only tested too.
 
 ## What's checked at run time
 
@@ -112,3 +116,4 @@ The fast ways to read shapes, trace outlines, measure streets and lay out tables
 against a plain way. src/findings.tests compares generated towns with a model, at many offsets. Two
 scripts compare the built program with plain versions in Python: test/large_town.py on 16 million
 cells, and test/odd_towns.py on towns of several bands, at several offsets and in several formats.
+test/fine_streets.py runs it on streets with half a million obstacles each, under a time limit.
