@@ -135,6 +135,17 @@ test "an output can't replace an input" with scenarios {
   })
 }
 
+test "one file isn't taken for both surveys, though a copy is" with scenarios {
+  in_village(() => {
+    name = each("before.asc", "./before.asc")
+    expect run_command("{command.replace("after.asc", name)} --map map.svg --classes saved.asc")
+      == refusal(2, "{name}: the old and the new survey are the same file")
+    expect read_file("map.svg") is none and read_file("saved.asc") is none
+    write_file("after.asc", contents("before.asc"))
+    expect run_command(command).stdout.contains("Intact buildings: 5\n")
+  })
+}
+
 test "the report is printed even if an output can't be saved" with scenarios {
   in_village(() => {
     ended = run_command("{command} --map nowhere/map.svg")
