@@ -6,7 +6,6 @@
 - **What is too little coverage?** Less than 80% of a building's cells, unless the user gives another share.
 - **Can a vehicle drive over a low change?** It's assumed that none can. Every buried or fallen cell is in the way, even a lone one, or a car that has moved.
 - **Should streets be joined to each other?** Each feature is judged alone. If a road is split into two features, as OpenStreetMap does at junctions, rubble that lies slantwise across the join can close the road and leave both of them open. So can rubble in a long gap between one street's parts, or across a turn into one of its branches. The alternative is to check every way through each junction, and list those that are blocked.
-- **Should the same map be refused as both surveys?** It's accepted, and everything is then intact and open. So is any part of a new map that was filled in from the old one.
 - **Are two stable patches enough?** Even one is accepted. Two can be twice the combined error apart and both agree with their median, so if one of them moved, the offset can be wrong by the whole combined error with no warning.
 
 ## Rules that must always hold

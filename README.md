@@ -29,7 +29,8 @@ That prints [a report](test/village/report.txt), which includes:
 
 - **All files** use one projected coordinate system in metres, such as a UTM zone.
 - **Height maps** are Esri ASCII grids whose cells have the same size and line up. The new one may
-  cover only part of the old one.
+  cover only part of the old one. The same file is refused as both, by whatever path or link. But a
+  copy of the old map looks unchanged, and so does any part of a new one that was filled in from it.
 - **Buildings and stable ground** are GeoJSON feature collections of polygons.
 - **Streets** are centre lines, each with a `width` property, unless you give `--street-width`.
   Each is judged alone, so draw a road as one feature: rubble across the join of two may be missed.

@@ -122,13 +122,15 @@ fn read_streets(file: cli.File, usual_width: StreetWidth?) -> List<Street> {
   geojson.centre_lines(bytes, width) catch e { fail bad_input(file, "{e}") }
 }
 
+fn is_same_file(first: cli.File, second: cli.File) -> Bool {
+  io.is_same_file(first.path(), second.path()) catch e {
+    fail Failure { problem: :bad_input, message: "{e.unquoted()}" }
+  }
+}
+
 fn check_output(output: cli.File, options: Options) {
   for input in [options.before, options.after, options.buildings, options.streets, options.stable] {
-    is_input = io.is_same_file(output.path(), input.path()) catch e {
-      fail Failure { problem: :bad_input, message: "{e.unquoted()}" }
-    }
-
-    if is_input { fail bad_input(output, "an output can't replace an input") }
+    if is_same_file(output, input) { fail bad_input(output, "an output can't replace an input") }
   }
 }
 
@@ -182,6 +184,10 @@ fn save(file: cli.File, output: Output, found: Findings) {
 }
 
 fn run(options: Options) {
+  if is_same_file(options.before, options.after) {
+    fail bad_input(options.after, "the old and the new survey are the same file")
+  }
+
   if options.map is some(file) { check_output(file, options) }
   if options.classes is some(file) {
     check_output(file, options)
