@@ -367,3 +367,42 @@ test "each map may change once" with scenarios {
     expect endings_with_second_change("before.asc") == [report_raised_by(0)]
   })
 }
+
+// Each patch of stable ground is one cell, which has risen by so many millimetres, or is unseen.
+fn run_with_patches(rises: [Int?]) -> CommandResult {
+  header = "ncols {rises.size} nrows 1 xllcorner 0 yllcorner 0 cellsize 1\n"
+  heights = rises.map(rise => rise.map(own => "{F64(own) / 1000.0}") else "-9999")
+  write_file("before.asc", header + "0 ".repeat(rises.size))
+  write_file("after.asc", header + heights.join(" "))
+  write_features("stable.geojson", List.filled_by(rises.size, x => {
+    feature("", "Polygon", "[[[{x}, 0], [{x + 1}, 0], [{x + 1}, 1], [{x}, 1]]]")
+  }))
+
+  run_command(command)
+}
+
+fn feature(properties: Str, kind: Str, coordinates: Str) -> Text {
+  geometry = "\{\"type\": \"{kind}\", \"coordinates\": {coordinates}}"
+  "\{\"properties\": \{{properties}}, \"geometry\": {geometry}}"
+}
+
+fn write_features(name: Str, features: [Text]) {
+  write_file(name, `{"features": [` + features.join(", ") + "]}")
+}
+
+// Returns the line that follows the combined error, which is 0.5 m.
+fn warning_in(ended: CommandResult) -> Text { ended.stdout.lines()[2] }
+
+fn warning_of(metres: F64) -> Text {
+  "Warning: the stable patches that agree are {metres} m apart, so the offset may be wrong"
+}
+
+test "two patches that agree with the offset but not with each other get a warning" with scenarios {
+  in_village(() => {
+    ended = run_with_patches([0, 800])
+    expect ended.stdout.starts_with("Offset removed: 0.4 m (stable patches that agree: 2 of 2)\n")
+    expect (ended.exit_code, warning_in(ended)) == (0, warning_of(0.8))
+    expect warning_in(run_with_patches([0, 501])) == warning_of(0.501)
+    expect warning_in(run_with_patches([0, 500])) == ""
+  })
+}
