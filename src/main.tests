@@ -1,4 +1,5 @@
 // These tests run the real main on a simulated machine, which has the files of a small village.
+import random
 import sim
 import tasks
 import server/scenarios { CommandResult, read_file, run_command, write_file }
@@ -404,5 +405,28 @@ test "two patches that agree with the offset but not with each other get a warni
     expect (ended.exit_code, warning_in(ended)) == (0, warning_of(0.8))
     expect warning_in(run_with_patches([0, 501])) == warning_of(0.501)
     expect warning_in(run_with_patches([0, 500])) == ""
+  })
+}
+
+test "there's a warning exactly when any two patches that agree are too far apart" (seed: u64)
+    with scenarios {
+  var rng = random.new(seed)
+  lift = rng.between(-8_000_000, 8_000_000)
+  rises = List.filled_by(rng.between(1, 9), _ => {
+    if rng.below(8) == 0 { none } else { some(lift + 100 * rng.between(-7, 7) + rng.below(2)) }
+  })
+
+  seen = rises.filter_map(rise => rise).sorted()
+  agreeing = seen.filter(rise => {
+    (rise - (seen[(seen.size - 1) / 2] + seen[seen.size / 2]).floor_div(2)).abs() <= 500
+  })
+
+  in_village(() => {
+    ended = run_with_patches(rises)
+    expect ended.exit_code == if 2 * agreeing.size > seen.size { 0 } else { 1 }
+    if ended.exit_code == 0 {
+      apart = agreeing[agreeing.size - 1] - agreeing[0]
+      expect warning_in(ended) == if apart > 500 { warning_of(F64(apart) / 1000.0) } else { "" }
+    }
   })
 }
