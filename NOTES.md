@@ -6,7 +6,6 @@
 - **What is too little coverage?** Less than 80% of a building's cells, unless the user gives another share.
 - **Can a vehicle drive over a low change?** It's assumed that none can. Every buried or fallen cell is in the way, even a lone one, or a car that has moved.
 - **Should streets be joined to each other?** Each feature is judged alone. If a road is split into two features, as OpenStreetMap does at junctions, rubble that lies slantwise across the join can close the road and leave both of them open. So can rubble in a long gap between one street's parts, or across a turn into one of its branches. The alternative is to check every way through each junction, and list those that are blocked.
-- **Are two stable patches enough?** Even one is accepted. Two can be twice the combined error apart and both agree with their median, so if one of them moved, the offset can be wrong by the whole combined error with no warning.
 
 ## Rules that must always hold
 1. A building with too little coverage is listed as unseen, and never as intact.
@@ -24,6 +23,7 @@
 - If a height map changes while it's being read, it's read once more, and refused if it changes again.
 - The old map sets the extent. A cell is unknown if either map lacks it. Maps that are more than a hundredth of a cell out of line are refused.
 - A patch's offset is the median over its cells, and the surveys' offset is the median over the patches. More than half of the patches that were seen have to be within the combined error of it, or there's no report. Those that aren't, or weren't seen, are listed.
+- One stable patch is enough. If the highest and the lowest of those that agree differ by more than the combined error, the report warns of it. The offset, the findings and the exit code don't depend on that.
 - A cell that's lower by more than the combined error is fallen, and one that's higher is buried. Its whole change then counts. Gained volume never cancels lost volume.
 - A building's cells are those whose centres are in its outline, on the map or off it. One with no cells is unseen.
 - A building with enough coverage has likely collapsed if its seen cells lost 1 m on average. Otherwise it's damaged if any of them changed, and intact if none did.

@@ -4,6 +4,7 @@ import ./buildings { Status }
 import ./findings { Findings, Town }
 import ./grid { Point }
 import ./streets { Access, Passage, Place, Vehicle }
+import ./surveys
 import ./tables { Cells }
 
 fn metres(millimetres: Int) -> Text { "{F64(millimetres) / 1000.0} m" }
@@ -38,6 +39,11 @@ fn Report.add_calibration(edit self, found: Findings) {
     Combined survey error: {metres(tolerance)}
 
     """)
+  if surveys.excess_spread(found.patches, offset, tolerance) is some(spread) {
+    @add("Warning: the stable patches that agree are {metres(spread)} apart,")
+    @add(" so the offset may be wrong\n")
+  }
+
   if doubtful.is_empty() { return }
   columns: List<(Str, Align)> = [("Patch", :left), ("Offset", :right)]
   @add_table("Stable patches to check", columns, doubtful.size, (i, edit row) => {

@@ -357,3 +357,33 @@ pub fn common_offset(patches: [Patch], tolerance: Tolerance) -> Offset {
   if votes * 2 <= offsets.size { fail NoOffset.disputed }
   offset
 }
+
+// The offsets of the patches that agree with the common one.
+spec fn votes_for(patches: [Patch], offset: Offset, tolerance: Tolerance) -> [Offset] {
+  offsets_of(patches).filter(own => offset - tolerance <= own <= offset + tolerance)
+}
+
+// Two patches can be twice the tolerance apart, and both agree with the offset between them.
+// Returns how far apart those that agree are, if that's more than the tolerance.
+pub fn excess_spread(patches: [Patch], offset: Offset, tolerance: Tolerance) -> Int? {
+  spec votes = votes_for(patches, offset, tolerance)
+
+  claim every a in votes {
+    every b in votes { a - b <= (result else tolerance) }
+  }
+
+  claim if result is some(spread) {
+    spread > tolerance and any a in votes {
+      any b in votes { a - b == spread }
+    }
+  }
+
+  agreeing = patches.filter_map(patch => if patch.agrees_with(offset, tolerance) {
+    patch.offset
+  } else {
+    none
+  })
+
+  spread = Int(try agreeing.max()) - (try agreeing.min())
+  if spread > tolerance { spread } else { none }
+}

@@ -1,6 +1,6 @@
 // Raising either survey moves the offset that's found by just as much. There's a lemma for each
-// step: the cells' rises, a patch's median and the patches' vote. `plain.offset_is_removed` goes on
-// from there. The last lemma is about the map of classes instead.
+// step: the cells' rises, a patch's median, the patches' vote and their spread.
+// `plain.offset_is_removed` goes on from there. The last lemma is about the map of classes instead.
 part of surveys
 
 spec fn rises_before(before: [Height], after: [Height], end: Int) -> [Offset] {
@@ -142,6 +142,36 @@ pub proof fn vote_follows(patches: [Patch], shifted: [Patch], shift: Int, tolera
   } by {
     same_votes(patches, shifted, a, b, tolerance)
   }
+}
+
+proof fn votes_follow(
+  patches: [Patch],
+  shifted: [Patch],
+  a: Offset,
+  b: Offset,
+  tolerance: Tolerance,
+) {
+  require all_follow(shifted, patches, b - a)
+  claim is_shifted(votes_for(shifted, b, tolerance), votes_for(patches, a, tolerance), b - a)
+
+  last = patches.size - 1
+  if last >= 0 {
+    votes_follow(patches[..last], shifted[..last], a, b, tolerance)
+  }
+}
+
+// The warning stays the same, once the offset has moved with the patches.
+pub proof fn spread_stays(
+  patches: [Patch],
+  shifted: [Patch],
+  a: Offset,
+  b: Offset,
+  tolerance: Tolerance,
+) {
+  require all_follow(shifted, patches, b - a)
+  claim excess_spread(shifted, b, tolerance) == excess_spread(patches, a, tolerance)
+
+  votes_follow(patches, shifted, a, b, tolerance)
 }
 
 // Each row that `each_run` reads back has the plain classes of the heights that were read for it.
