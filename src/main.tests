@@ -3,6 +3,7 @@ import random
 import sim
 import tasks
 import server/scenarios { CommandResult, read_file, run_command, write_file }
+import ./sketch { street }
 
 const village = embed "../test/village/"
 
@@ -428,5 +429,108 @@ test "there's a warning exactly when any two patches that agree are too far apar
       apart = agreeing[agreeing.size - 1] - agreeing[0]
       expect warning_in(ended) == if apart > 500 { warning_of(F64(apart) / 1000.0) } else { "" }
     }
+  })
+}
+
+// Each letter is a cell of 1 m: . is unchanged, # buried and ? unknown.
+fn write_town(rows: [Str], roads: [Street]) {
+  header = "ncols {rows[0].size} nrows {rows.size} xllcorner 0 yllcorner 0 cellsize 1\n"
+  heights = rows.join("\n").replace(".", "10 ").replace("#", "12 ").replace("?", "-9999 ")
+  write_file("before.asc", header + "10 ".repeat(rows[0].size * rows.size))
+  write_file("after.asc", header + heights)
+  write_features("buildings.geojson", [])
+  write_features("stable.geojson", [feature("", "Polygon", "[[[0, 0], [2, 0], [2, 1], [0, 1]]]")])
+  write_features("streets.geojson", roads.map(road => {
+    lines = road.lines.map(line => line.map(place => "[{place.x}, {place.y}]").join(", "))
+    properties = "\"name\": \"{road.name}\", \"width\": {F64(road.width) / 1000.0}"
+    feature(properties, "MultiLineString", "[[{lines.join("], [")}]]")
+  }))
+}
+
+// Returns the report from its count of open streets up to the unseen areas.
+fn joins_for(vehicles: Str) -> Text {
+  report = run_command("{command.cut_text(" --vehicle").0} --vehicle {vehicles}").stdout
+  (_, some(rest)) = report.cut_text("open to every vehicle: ") else panic("it counts the streets")
+  rest.cut_text("\n\nUnseen areas").0
+}
+
+// Rubble lies slantwise across the place 8,4. Its third cell is given.
+fn write_slanted_wall(third: Str, roads: [Street]) {
+  var rows = List.filled(12, ".".repeat(16))
+  for k in 6..10 {
+    rows[k] = ".".repeat(k) + (if k == 8 { third } else { "#" }) + ".".repeat(15 - k)
+  }
+
+  write_town(rows.map(row => row[..]), roads)
+}
+
+fn west() -> Street { street("West", 4000, [(0.0, 4.0), (8.0, 4.0)]) }
+fn east() -> Street { street("East", 4000, [(8.0, 4.0), (16.0, 4.0)]) }
+
+test "a road that's walled off where two streets join is listed" with scenarios {
+  in_village(() => {
+    write_slanted_wall("#", [west(), east()])
+    expect joins_for("car=2") == """
+      2 of 2
+
+      Joins to check: 1
+      Join         Width left  Too narrow for  Unknown for  Open to  Near
+      West / East         0 m  car             -            -        8,4
+      """
+  })
+}
+
+test "a join may be unknown for one vehicle and too narrow for another" with scenarios {
+  in_village(() => {
+    write_slanted_wall("?", [east(), west()])
+    expect joins_for("bike=1 --vehicle car=2") == """
+      2 of 2
+
+      Joins to check: 1
+      Join             Width left  Too narrow for  Unknown for  Open to  Near
+      East / West  0 m to 1.414 m  car             bike         -        8,4
+      """
+  })
+}
+
+test "a turn is a join too" with scenarios {
+  in_village(() => {
+    write_slanted_wall("#", [west(), street("North", 4000, [(8.0, 4.0), (8.0, 12.0)])])
+    expect joins_for("car=2") == """
+      2 of 2
+
+      Joins to check: 1
+      Join          Width left  Too narrow for  Unknown for  Open to  Near
+      West / North         0 m  car             -            -        8,4
+      """
+  })
+}
+
+test "the way through a join carries on past a short street" with scenarios {
+  in_village(() => {
+    write_slanted_wall("#", [
+      street("West", 4000, [(7.0, 4.0), (0.0, 4.0)]),
+      street("Bridge", 4000, [(7.0, 4.0), (9.0, 4.0)]),
+      street("East", 4000, [(16.0, 4.0), (9.0, 4.0)]),
+    ])
+    expect joins_for("bike=1") == """
+      3 of 3
+
+      Joins to check: 2
+      Join           Width left  Too narrow for  Unknown for  Open to  Near
+      West / Bridge         0 m  bike            -            -        7,4
+      Bridge / East         0 m  bike            -            -        9,4
+      """
+  })
+}
+
+test "a join that's no worse than its streets isn't listed" with scenarios {
+  in_village(() => {
+    (clear, wall) = ("........................", "....#...................")
+    write_town(List.filled_by(12, row => if 2 <= row < 7 { wall[..] } else { clear[..] }), [
+      street("Avenue", 8000, [(0.0, 6.0), (16.0, 6.0)]),
+      street("Lane", 4000, [(16.0, 6.0), (24.0, 6.0)]),
+    ])
+    expect joins_for("truck=3 --vehicle crane=3.5") == "1 of 2"
   })
 }

@@ -4,6 +4,7 @@ import ./class_map { Band, ClassMap }
 import ./grid { Frame, Point }
 import ./grid_file { Source }
 import ./outline { Outline }
+import ./streets { Street, Width }
 
 pub fn points(pairs: [(F64, F64)]) -> List<Point> { pairs.map(((x, y)) => Point { x, y }) }
 
@@ -13,6 +14,10 @@ pub fn ring(west: F64, south: F64, east: F64, north: F64) -> List<Point> {
 
 pub fn box(name: Str, west: F64, south: F64, east: F64, north: F64) -> Outline {
   Outline(name, ring(west, south, east, north))
+}
+
+pub fn street(name: Str, width: Width, line: [(F64, F64)]) -> Street {
+  Street { name, width, lines: [points(line)] }
 }
 
 // Each letter is a cell of 1 m: . is unchanged, v fallen, # buried and ? unknown.
