@@ -3,6 +3,7 @@ import random
 import sim
 import tasks
 import server/scenarios { CommandResult, read_file, run_command, write_file }
+import ./roads
 import ./sketch { street }
 
 const village = embed "../test/village/"
@@ -433,14 +434,14 @@ test "there's a warning exactly when any two patches that agree are too far apar
 }
 
 // Each letter is a cell of 1 m: . is unchanged, # buried and ? unknown.
-fn write_town(rows: [Str], roads: [Street]) {
+fn write_town(rows: [Str], drawn: [Street]) {
   header = "ncols {rows[0].size} nrows {rows.size} xllcorner 0 yllcorner 0 cellsize 1\n"
   heights = rows.join("\n").replace(".", "10 ").replace("#", "12 ").replace("?", "-9999 ")
   write_file("before.asc", header + "10 ".repeat(rows[0].size * rows.size))
   write_file("after.asc", header + heights)
   write_features("buildings.geojson", [])
   write_features("stable.geojson", [feature("", "Polygon", "[[[0, 0], [2, 0], [2, 1], [0, 1]]]")])
-  write_features("streets.geojson", roads.map(road => {
+  write_features("streets.geojson", drawn.map(road => {
     lines = road.lines.map(line => line.map(place => "[{place.x}, {place.y}]").join(", "))
     properties = "\"name\": \"{road.name}\", \"width\": {F64(road.width) / 1000.0}"
     feature(properties, "MultiLineString", "[[{lines.join("], [")}]]")
@@ -455,13 +456,13 @@ fn joins_for(vehicles: Str) -> Text {
 }
 
 // Rubble lies slantwise across the place 8,4. Its third cell is given.
-fn write_slanted_wall(third: Str, roads: [Street]) {
+fn write_slanted_wall(third: Str, drawn: [Street]) {
   var rows = List.filled(12, ".".repeat(16))
   for k in 6..10 {
     rows[k] = ".".repeat(k) + (if k == 8 { third } else { "#" }) + ".".repeat(15 - k)
   }
 
-  write_town(rows.map(row => row[..]), roads)
+  write_town(rows.map(row => row[..]), drawn)
 }
 
 fn west() -> Street { street("West", 4000, [(0.0, 4.0), (8.0, 4.0)]) }
@@ -532,5 +533,26 @@ test "a join that's no worse than its streets isn't listed" with scenarios {
       street("Lane", 4000, [(16.0, 6.0), (24.0, 6.0)]),
     ])
     expect joins_for("truck=3 --vehicle crane=3.5") == "1 of 2"
+  })
+}
+
+test "a vehicle can drive along any road whose streets are open and whose joins aren't listed" (
+  seed: u64,
+) with scenarios {
+  var rng = random.new(seed)
+  road = roads.any_road(edit rng)
+  heaps = sketch.any_wall(edit rng, gaps: rng.below(2) == 0)
+  rows = List.filled_by(40, row => {
+    centres = List.filled_by(40, column => grid.Point { x: F64(column) + 0.5, y: 39.5 - F64(row) })
+    centres.map(cell => if heaps.has(cell) { "#" } else { "." }).join("")
+  })
+
+  in_village(() => {
+    write_town(rows.map(row => row[..]), road.streets(edit rng))
+    for metres in [1.0, 2.0, 3.0] {
+      if joins_for("car={metres}") == "{road.widths.size} of {road.widths.size}" {
+        expect road.lets_through(metres - 0.4, heaps)
+      }
+    }
   })
 }

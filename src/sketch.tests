@@ -1,4 +1,5 @@
 // Helpers with which tests describe a town.
+import random
 import ./cells { Class, Height, missing }
 import ./class_map { Band, ClassMap }
 import ./grid { Frame, Point }
@@ -45,6 +46,28 @@ pub fn map_of(frame: Frame, classes: [Class]) -> ClassMap {
   })
 
   ClassMap { frame, bands }
+}
+
+// Returns the centres of a wall's cells. It lies across the middle of a 40 m square, at any slant.
+pub fn any_wall(edit rng: random.Rng, gaps: Bool) -> List<Point> {
+  slant = rng.float() * 3.2
+  var heaps = List<Point>()
+  for step in -7..=7 {
+    if gaps and rng.below(4) == 0 { continue }
+    (x, y) = (20.0 + F64(step) * slant.cos(), 20.0 + F64(step) * slant.sin())
+    heaps.push(Point { x: x.floor() + 0.5, y: y.floor() + 0.5 })
+  }
+
+  heaps
+}
+
+pub fn map_with(heaps: [Point]) -> ClassMap {
+  var classes = List.filled(1600, Class.unchanged)
+  for Point { x, y } in heaps {
+    classes[(39 - y.to_int_clamped(0, 39)) * 40 + x.to_int_clamped(0, 39)] = :buried
+  }
+
+  map_of(frame_of(40, 40), classes)
 }
 
 // A plain map has a class for each cell.

@@ -1,6 +1,6 @@
 import random
 import ./cells { Class }
-import ./sketch { drawn, points }
+import ./sketch { any_wall, drawn, map_with, points }
 
 fn widths(map: ClassMap, width: Width, line: [(F64, F64)]) -> (Int, Int) {
   passage = Street { name: "a", width, lines: [points(line)] }.assess(map)
@@ -225,28 +225,6 @@ test "a disc of the width that's found can drive along a snapped line" (seed: u6
     .filter(heap => ends.all(end => (heap.x - end.x).hypot(heap.y - end.y) >= 4.0))
   found = Street { name: "a", width: 6000, lines: [line] }.assess(map_with(heaps)).at_least
   if found > 600 { expect can_drive(F64(found - 600) / 1000.0, line, heaps) }
-}
-
-// Returns the centres of a wall's cells. It lies across the middle of the square, at any slant.
-fn any_wall(edit rng: random.Rng, gaps: Bool) -> List<Point> {
-  slant = rng.float() * 3.2
-  var heaps = List<Point>()
-  for step in -7..=7 {
-    if gaps and rng.below(4) == 0 { continue }
-    (x, y) = (20.0 + F64(step) * slant.cos(), 20.0 + F64(step) * slant.sin())
-    heaps.push(Point { x: x.floor() + 0.5, y: y.floor() + 0.5 })
-  }
-
-  heaps
-}
-
-fn map_with(heaps: [Point]) -> ClassMap {
-  var classes = List.filled(1600, Class.unchanged)
-  for Point { x, y } in heaps {
-    classes[(39 - y.to_int_clamped(0, 39)) * 40 + x.to_int_clamped(0, 39)] = :buried
-  }
-
-  sketch.map_of(sketch.frame_of(40, 40), classes)
 }
 
 // Cuts a line with one bend near that bend, as a map that was drawn in pieces does. The parts are
