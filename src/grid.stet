@@ -9,6 +9,16 @@ pub type CellSize = F64 where 0.001 <= it <= 1000.0
 // A place on the ground, in metres east and north unless it came from `to_cells`.
 pub data Point { x: F64, y: F64 }
 
+pub fn Point.distance_to(self, other: Point) -> F64 {
+  (x, y) = (other.x - @x, other.y - @y)
+  (x * x + y * y).sqrt()
+}
+
+// Returns the place that's this share of the way to another.
+pub fn Point.toward(self, other: Point, share: F64) -> Point {
+  Point { x: @x + (other.x - @x) * share, y: @y + (other.y - @y) * share }
+}
+
 // Rows count from the north edge and columns from the west.
 pub data Frame { columns: Size, rows: Size, west: F64, north: F64, cell_size: CellSize }
 

@@ -4,7 +4,7 @@ import graph
 import ./grid { Point }
 
 // Part k starts at end 2k, and finishes at end 2k + 1. `inward` is the way that it leaves the end.
-data End { place: Point, inward: Point }
+pub data End { place: Point, inward: Point }
 
 // Two ends that could be joined. The gap is in whole millimetres, and `bend` is -1 for straight on.
 data Joint { first: Int, second: Int, gap: Int, bend: F64 }
@@ -18,6 +18,8 @@ fn start_of(line: [Point]) -> End {
   (x, y) = (next.x - line[0].x, next.y - line[0].y)
   End { place: line[0], inward: Point { x: x / x.hypot(y), y: y / x.hypot(y) } }
 }
+
+pub fn ends_of(line: [Point]) -> [End; 2] { [start_of(line), start_of(line.reversed())] }
 
 // The nearest come first, and then the straightest.
 fn joints_within(ends: [End], reach: Int) -> List<Joint> {
@@ -54,7 +56,7 @@ fn partners_of(ends: [End], reach: Int) -> List<Int?> {
 // from each other. At a fork, a line goes on by the straightest way.
 pub fn joined(parts: [List<Point>], reach: Int) -> List<List<Point>> {
   if parts.size == 1 { return [] }
-  ends = parts.flat_map(part => [start_of(part), start_of(part.reversed())])
+  ends = parts.flat_map(part => ends_of(part))
   partners = partners_of(ends, reach)
   var lines = List<List<Point>>(), is_used = List.filled(parts.size, false)
   for first, partner in partners {
