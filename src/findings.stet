@@ -4,6 +4,7 @@ import ./blind_spots { BlindSpot }
 import ./buildings { Building, Percent }
 import ./cells { Calibration, Tolerance }
 import ./class_map { ClassMap }
+import ./joins { Join }
 import ./outline { Outline }
 import ./streets { Passage, Street }
 import ./surveys { Census, Patch, Surveys }
@@ -20,6 +21,7 @@ pub data Findings {
   buildings: List<Building>,
   ranking: List<Int>,
   passages: List<Passage>,
+  joins: List<Join>,
   blind_spots: List<BlindSpot>,
 }
 
@@ -60,5 +62,15 @@ pub fn compare(maps: Surveys, town: Town, tolerance: Tolerance, min_coverage: Pe
     },
   )
 
-  Findings { map, calibration, patches, buildings: judged, ranking, passages, blind_spots: spots }
+  joined = joins.find(town.streets, map)
+  Findings {
+    map,
+    calibration,
+    patches,
+    buildings: judged,
+    ranking,
+    passages,
+    joins: joined,
+    blind_spots: spots,
+  }
 }

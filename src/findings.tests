@@ -113,7 +113,8 @@ fn Model.findings(self, old_lift: Int, new_lift: Int) -> Findings {
     stable_ground: @patches.map(patch => patch.outline()),
     buildings: @houses.map(house => house.outline()),
     streets: [
-      Street { name: "a", width: 3000, lines: [sketch.points([(3.0, -2.0), (8.0, -2.5)])] },
+      sketch.street("a", 3000, [(3.0, -2.0), (8.0, -2.5)]),
+      sketch.street("b", 4000, [(8.0, -2.5), (20.0, -2.0)]),
     ],
   }
 
@@ -150,6 +151,6 @@ test "the findings are the model's, however far each survey is raised or lowered
     expect classes_in(found.map) == model.before.area.cells().map(cell => model.class(cell, offset))
   }
 
-  expect (raised.ranking, raised.passages, raised.blind_spots)
-    == (level.ranking, level.passages, level.blind_spots)
+  expect (raised.ranking, raised.passages, raised.joins, raised.blind_spots)
+    == (level.ranking, level.passages, level.joins, level.blind_spots)
 }

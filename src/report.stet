@@ -3,6 +3,7 @@ import unicode { Align }
 import ./buildings { Status }
 import ./findings { Findings, Town }
 import ./grid { Point }
+import ./joins
 import ./streets { Access, Passage, Place, Vehicle }
 import ./surveys
 import ./tables { Cells }
@@ -100,7 +101,18 @@ fn vehicles_with(access: Access, passage: Passage, vehicles: [Vehicle]) -> Text 
   if names.is_empty() { "-" } else { names.join(", ") }
 }
 
-fn add_street(edit row: Cells, passage: Passage, place: Place, vehicles: [Vehicle]) {
+fn passage_columns(subject: Str) -> List<(Str, Align)> {
+  [
+    (subject, :left),
+    ("Width left", :right),
+    ("Too narrow for", :left),
+    ("Unknown for", :left),
+    ("Open to", :left),
+    ("Near", :left),
+  ]
+}
+
+fn add_passage(edit row: Cells, passage: Passage, place: Place, vehicles: [Vehicle]) {
   var width = metres(passage.at_most)
   if passage.at_least < passage.at_most { width = "{metres(passage.at_least)} to {width}" }
   row.add(passage.name)
@@ -125,25 +137,26 @@ fn streets_with(access: Access, passages: [Passage], vehicles: [Vehicle]) -> Lis
 fn Report.add_streets(edit self, passages: [Passage], vehicles: [Vehicle]) {
   narrow = streets_with(:too_narrow, passages, vehicles)
   unseen = streets_with(:unseen, passages, vehicles)
-  columns: List<(Str, Align)> = [
-    ("Street", :left),
-    ("Width left", :right),
-    ("Too narrow for", :left),
-    ("Unknown for", :left),
-    ("Open to", :left),
-    ("Near", :left),
-  ]
+  columns = passage_columns("Street")
   @add_table("Streets too narrow", columns, narrow.size, (i, edit row) => {
-    add_street(edit row, narrow[i], narrow[i].pinch, vehicles)
+    add_passage(edit row, narrow[i], narrow[i].pinch, vehicles)
   })
 
   @add_table("Unseen streets", columns, unseen.size, (i, edit row) => {
-    add_street(edit row, unseen[i], unseen[i].doubt, vehicles)
+    add_passage(edit row, unseen[i], unseen[i].doubt, vehicles)
   })
 
   @add(
     "\nStreets open to every vehicle: {passages.size - narrow.size - unseen.size} of {passages.size}\n"
   )
+}
+
+fn Report.add_joins(edit self, found: Findings, vehicles: [Vehicle]) {
+  listed = joins.to_check(found.joins, found.passages, vehicles)
+  if listed.is_empty() { return }
+  @add_table("Joins to check", passage_columns("Join"), listed.size, (i, edit row) => {
+    add_passage(edit row, listed[i].passage, :near(listed[i].place), vehicles)
+  })
 }
 
 fn Report.add_areas(edit self, found: Findings, min_area: Int) {
@@ -167,6 +180,7 @@ pub fn pieces(found: Findings, town: Town, vehicles: [Vehicle], min_area: Int) -
   report.add_ranking(found, town)
   report.add_buildings("Unseen buildings", :unseen, found, town)
   report.add_streets(found.passages, vehicles)
+  report.add_joins(found, vehicles)
   report.add_areas(found, min_area)
   report.add_buildings("Intact buildings", :intact, found, town)
   take report.pieces

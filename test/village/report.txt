@@ -26,6 +26,10 @@ East Street  2 m to 4 m  -               truck        quad     12,5
 
 Streets open to every vehicle: 1 of 3
 
+Joins to check: 1
+Join                       Width left  Too narrow for  Unknown for  Open to  Near
+High Street / East Street         2 m  truck           -            quad     9,4
+
 Unseen areas of 10 m2 or more: 1
 Area m2  South-west  North-east
      17  10,4        15,9

@@ -1,0 +1,59 @@
+// Rubble across the place where two streets meet can close a road, and leave each of them open.
+import parallel
+import ./class_map { ClassMap }
+import ./grid { Point }
+import ./network { Network }
+import ./streets { Access, Passage, Street, Vehicle }
+import ./way
+
+// Its two streets are positions in the file, and its place is the first one's end.
+pub data Join { first: Size, second: Size, place: Point, passage: Passage }
+
+pub fn find(streets: [Street], map: ClassMap) -> List<Join> {
+  network = Network(streets)
+  parallel.map(network.joins(), ((a, b)) => {
+    (first, second) = (network.ends[a].street, network.ends[b].street)
+    name = "{streets[first].name} / {streets[second].name}"
+    passage = way.assess(name, network.way_through(a, b), map)
+    Join { first, second, place: network.ends[a].place, passage }
+  })
+}
+
+table is_worse(access: Access, than: Access) -> Bool {
+  :too_narrow | :unseen or :open => true
+  :unseen     | :open            => true
+  _           | _                => false
+}
+
+// The passages are those of all the streets.
+fn Join.hinders(self, vehicle: Vehicle, passages: [Passage]) -> Bool {
+  access = @passage.access(vehicle)
+  is_worse(access, passages[@first].access(vehicle))
+    and is_worse(access, passages[@second].access(vehicle))
+}
+
+// Says that a vehicle fits both of the join's streets, by their least widths or by their most, and
+// doesn't fit the join by the same measure.
+spec fn Join.is_a_trap(self, vehicle: Vehicle, passages: [Passage]) -> Bool {
+  passages.get(@first) is some(a)
+    and passages.get(@second) is some(b)
+    and (@passage.at_most < vehicle.width <= min(a.at_most, b.at_most)
+      or @passage.at_least
+        < vehicle.width
+        <= min(min(a.at_least, b.at_least), min(a.at_most, b.at_most)))
+}
+
+// Returns the joins at which some vehicle fares worse than on each street alone, narrowest first.
+pub fn to_check(joins: [Join], passages: [Passage], vehicles: [Vehicle]) -> List<Join> {
+  claim every join in joins {
+    if vehicles.any(vehicle => join.is_a_trap(vehicle, passages)) {
+      any listed in result { identical(listed, join) }
+    }
+  }
+
+  claim every join in result { vehicles.any(vehicle => join.is_a_trap(vehicle, passages)) }
+
+  joins
+    .filter(join => vehicles.any(vehicle => join.hinders(vehicle, passages)))
+    .sorted_by(join => (join.passage.at_most, join.passage.at_least, join.first, join.second))
+}
