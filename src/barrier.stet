@@ -205,14 +205,17 @@ simd fn widest(
   }
 }
 
-pub fn clearance(obstacles: [Obstacle], street_width: Width, frame: Frame) -> Clearance {
-  if obstacles.is_empty() { return Clearance { width: street_width, pinch: none } }
-  width = if take groups_of(obstacles) is some(groups) {
+pub fn width_left(obstacles: [Obstacle], street_width: Width, frame: Frame) -> Int {
+  if obstacles.is_empty() { return street_width }
+  if take groups_of(obstacles) is some(groups) {
     widest(groups, obstacles, street_width, frame)
   } else {
     widest_by_trial(obstacles, street_width, frame)
   }
+}
 
+pub fn clearance(obstacles: [Obstacle], street_width: Width, frame: Frame) -> Clearance {
+  width = width_left(obstacles, street_width, frame)
   if width == street_width { return Clearance { width, pinch: none } }
   Clearance { width, pinch: pinch_of(obstacles, width, frame) }
 }

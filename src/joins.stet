@@ -14,8 +14,10 @@ pub fn find(streets: [Street], map: ClassMap) -> List<Join> {
   parallel.map(network.joins(), ((a, b)) => {
     (first, second) = (network.ends[a].street, network.ends[b].street)
     name = "{streets[first].name} / {streets[second].name}"
-    passage = way.assess(name, network.way_through(a, b), map)
-    Join { first, second, place: network.ends[a].place, passage }
+    (at_least, at_most) = way.widths_left(network.way_through(a, b), map)
+    place = network.ends[a].place
+    passage = Passage { name, at_least, at_most, pinch: :near(place), doubt: :near(place) }
+    Join { first, second, place, passage }
   })
 }
 

@@ -28,6 +28,8 @@ pub fn any_road(edit rng: random.Rng) -> Road {
   Road { line, widths: List.filled_by(links + 2, _ => Width(500 * rng.between(8, widest))) }
 }
 
+pub fn Road.is_straight(self) -> Bool { @line.all(place => @measure(0, place).2 < 1e-9) }
+
 // They're in any order and direction.
 pub fn Road.streets(self, edit rng: random.Rng) -> List<Street> {
   var drawn = List.filled_by(@widths.size, i => {

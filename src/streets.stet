@@ -64,7 +64,7 @@ pub fn Passage.worst_access(self, vehicles: [Vehicle]) -> Access {
 }
 
 // A line that was cut at the map's edge may end a little past it.
-fn is_off_map(position: Point, frame: Frame) -> Bool {
+pub fn is_off_map(position: Point, frame: Frame) -> Bool {
   not (-0.5 <= position.x <= F64(frame.columns) + 0.5
     and -0.5 <= position.y <= F64(frame.rows) + 0.5)
 }

@@ -1,7 +1,10 @@
 // Judges the way through a join, which runs along two or more streets.
+import ./barrier
 import ./class_map { ClassMap }
-import ./grid { Point }
-import ./streets { Passage, Street, Width }
+import ./corridor { Obstacles }
+import ./grid { Frame, Point }
+import ./roadway { Roadway }
+import ./streets { Width }
 
 // Some of one street's centre line.
 pub data Stretch { width: Width, line: List<Point> }
@@ -25,8 +28,28 @@ fn Way.of(stretches: [Stretch]) -> Way {
   way
 }
 
-pub fn assess(name: Str, stretches: [Stretch], map: ClassMap) -> Passage {
-  way = Way.of(stretches)
+fn widths_past(found: Obstacles, width: Width, frame: Frame) -> (Int, Int) {
+  at_most = barrier.width_left(found.changed, width, frame)
+  if found.unknown.is_empty() { return (at_most, at_most) }
+  (barrier.width_left(found.changed + found.unknown, width, frame), at_most)
+}
+
+// Returns the width that's left if every unknown cell is in the way, and if none is.
+pub fn widths_left(stretches: [Stretch], map: ClassMap) -> (Int, Int) {
+  (way, frame) = (Way.of(stretches), map.frame)
+  line = way.line.map(place => frame.to_cells(place))
   narrowest = stretches.map(stretch => stretch.width).min() else panic("a way has stretches")
-  Street { name, width: narrowest, lines: [way.line] }.assess(map)
+  found = corridor.obstacles(line, F64(narrowest) / 2000.0 / frame.cell_size, map)
+  var (at_least, at_most) = widths_past(found, narrowest, frame)
+
+  // So far it's been one street of the narrowest width. A wider street may have a better way round.
+  if at_least < narrowest and way.widths.any(width => width > narrowest) {
+    roadway = Roadway(way.line, way.widths)
+    (least, most) = widths_past(roadway.obstacles(narrowest, map), narrowest, frame)
+    at_most = max(at_most, most)
+    if not roadway.crosses_itself { at_least = max(at_least, least) }
+  }
+
+  is_cut_off = line.any(position => streets.is_off_map(position, frame))
+  (if is_cut_off { 0 } else { at_least }, at_most)
 }

@@ -1,0 +1,89 @@
+import random
+import ./roads { Road }
+import ./sketch { drawn, map_with, points }
+import ./streets { Street }
+
+fn stretch(width: Width, line: [(F64, F64)]) -> Stretch { Stretch { width, line: points(line) } }
+
+fn stretches_of(road: Road) -> List<Stretch> {
+  List.filled_by(road.widths.size, i => Stretch {
+    width: road.widths[i],
+    line: road.line[i..i + 2],
+  })
+}
+
+// An avenue of 8 m runs east to 16,6, where a lane of 4 m leaves it. Each block of rubble is given
+// by its west, south, east and north sides.
+fn avenue_to(lane: [(F64, F64)], blocks: [(Int, Int, Int, Int)]) -> (Int, Int) {
+  var heaps = List<Point>()
+  for (west, south, east, north) in blocks {
+    for x in west..east {
+      for y in south..north { heaps.push(Point { x: F64(x) + 0.5, y: F64(y) + 0.5 }) }
+    }
+  }
+
+  stretches = [stretch(8000, [(0.0, 6.0), (16.0, 6.0)]), stretch(4000, [(16.0, 6.0)] + lane)]
+  widths_left(stretches, map_with(heaps))
+}
+
+test "a vehicle can use all of a wide street's width" {
+  expect avenue_to([(24.0, 6.0)], []) == (4000, 4000)
+  expect avenue_to([(24.0, 6.0)], [(4, 5, 5, 10)]) == (3000, 3000)
+}
+
+test "but not the ground beside a narrow one" {
+  expect avenue_to([(24.0, 6.0)], [(16, 4, 17, 7)]) == (1000, 1000)
+}
+
+test "rubble in a wide street can close the mouth of a narrow one" {
+  expect avenue_to([(24.0, 6.0)], [(15, 4, 16, 8)]) == (0, 0)
+  expect avenue_to([(24.0, 6.0)], [(14, 4, 15, 8)]) == (1000, 1000)
+  expect avenue_to([(24.0, 6.0)], [(14, 5, 15, 7)]) == (1414, 1414)
+}
+
+test "a vehicle can turn straight into a lane from the near side of an avenue" {
+  expect avenue_to([(16.0, 20.0)], [(12, 2, 13, 7)]) == (3000, 3000)
+}
+
+test "a way that crosses itself is only known to be open within its narrowest width" {
+  loop_road = [(24.0, 6.0), (24.0, 16.0), (11.0, 16.0), (11.0, 0.0)]
+  expect avenue_to(loop_road, [(2, 5, 3, 10)]) == (1000, 3000)
+}
+
+test "unknown cells may be in the way, and a way that leaves the map is never open" {
+  map = drawn(["......", "......", ".?....", ".?....", ".#....", ".#...."])
+  avenue = stretch(6000, [(0.0, 3.0), (5.0, 3.0)])
+  expect widths_left([avenue, stretch(4000, [(5.0, 3.0), (6.0, 3.0)])], map) == (2000, 4000)
+  expect widths_left([avenue, stretch(4000, [(5.0, 3.0), (9.0, 3.0)])], map) == (0, 4000)
+}
+
+fn any_rubble(edit rng: random.Rng) -> List<Point> {
+  if rng.below(2) == 0 { return sketch.any_wall(edit rng, gaps: rng.below(4) > 0) }
+  List.filled_by(rng.between(1, 12), _ => {
+    Point { x: F64(rng.between(16, 23)) + 0.5, y: F64(rng.between(16, 23)) + 0.5 }
+  })
+}
+
+test "a way of one width is judged just as a street is" (seed: u64) {
+  var rng = random.new(seed)
+  (road, map) = (roads.any_road(edit rng), map_with(any_rubble(edit rng)))
+  passage = Street { name: "a", width: 6000, lines: [road.line] }.assess(map)
+  expect widths_left(stretches_of(road).map(own => Stretch { ..own, width: 6000 }), map)
+    == (passage.at_least, passage.at_most)
+}
+
+test "the width that's found is that of the widest disc that can drive through" (seed: u64) {
+  var rng = random.new(seed)
+  (road, heaps) = (roads.any_road(edit rng), any_rubble(edit rng))
+  (at_least, at_most) = widths_left(stretches_of(road), map_with(heaps))
+  if at_least > 400 {
+    expect road.lets_through(F64(at_least - 400) / 1000.0, heaps)
+  }
+
+  // A width may be understated on a bend, if the way has one width as a street does. So it may if
+  // several bends make the way cross itself, or leave a speck between its streets.
+  is_exact = road.is_straight() or (road.widths is [a, b] and a != b)
+  if is_exact and road.widths.all(width => at_most < width) {
+    expect not road.lets_through(F64(at_most + 700) / 1000.0, heaps)
+  }
+}
