@@ -30,10 +30,12 @@ pub fn any_road(edit rng: random.Rng) -> Road {
 
 pub fn Road.is_straight(self) -> Bool { @line.all(place => @measure(0, place).2 < 1e-9) }
 
-// They're in any order and direction.
+// They're in any order and direction, and may stop a little short of each other or overshoot.
 pub fn Road.streets(self, edit rng: random.Rng) -> List<Street> {
   var drawn = List.filled_by(@widths.size, i => {
-    line = if rng.below(2) == 0 { copy @line[i..i + 2] } else { @line[i..i + 2].reversed() }
+    (a, b, slip) = (@line[i], @line[i + 1], [0.0, 0.0, 0.03, -0.03][rng.below(4)])
+    var line: List<Point> = [a, a.toward(b, 1.0 + slip / a.distance_to(b))]
+    if rng.below(2) == 0 { line.reverse() }
     Street { name: "a", width: @widths[i], lines: [line] }
   })
 

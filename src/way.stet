@@ -12,8 +12,33 @@ pub data Stretch { width: Width, line: List<Point> }
 // Each leg of the line has its own width.
 data Way { line: List<Point>, widths: List<Width> }
 
+// Leaves out as much of the line's start as only leads toward a place.
+fn start_beside(edit line: List<Point>, place: Point) {
+  while line is [a, b, ..] {
+    (x, y) = (b.x - a.x, b.y - a.y)
+    (along, whole) = ((place.x - a.x) * x + (place.y - a.y) * y, x * x + y * y)
+    if along < whole {
+      if along > 0.0 { line[0] = a.toward(b, along / whole) }
+      return
+    }
+
+    _ = line.remove(0)
+  }
+}
+
+// Streets that overshoot each other would make the way go back along itself, which puts it in
+// doubt. The narrower is cut back first.
+fn cut_overshoot(edit before: Stretch, edit after: Stretch) {
+  before.line.reverse()
+  if before.width < after.width { start_beside(edit before.line, after.line[0]) }
+  start_beside(edit after.line, before.line[0])
+  start_beside(edit before.line, after.line[0])
+  before.line.reverse()
+}
+
 // A gap between two stretches is as wide as the narrower. Points within a millimetre are merged.
-fn Way.of(stretches: [Stretch]) -> Way {
+fn Way.of(take stretches: List<Stretch>) -> Way {
+  for k in 1..stretches.size { cut_overshoot(edit stretches[k - 1], edit stretches[k]) }
   var way = Way { line: [stretches[0].line[0]], widths: [] }
   for k, stretch in stretches {
     for i, place in stretch.line {

@@ -57,6 +57,29 @@ test "unknown cells may be in the way, and a way that leaves the map is never op
   expect widths_left([avenue, stretch(4000, [(5.0, 3.0), (9.0, 3.0)])], map) == (0, 4000)
 }
 
+test "a gap between two streets is part of the way, and is as wide as the narrower" {
+  stretches = [stretch(4000, [(0.0, 2.0), (2.0, 2.0)]), stretch(3000, [(3.0, 2.0), (5.0, 2.0)])]
+  expect widths_left(stretches, drawn([".....", ".....", "..#..", "..#.."])) == (1500, 1500)
+}
+
+test "streets that overshoot each other don't put the rubble at their join in doubt" {
+  map = drawn(["....#...", "........", "........", "........"])
+  west = stretch(4000, [(0.0, 2.0), (each(4.01, 5.0), 2.0)])
+  east = stretch(each(4000, 5000), [(4.0, 2.0), (4.2, 2.0), (4.2, 2.0), (8.0, 2.0)])
+  expect widths_left([west, east], map) == (3000, 3000)
+}
+
+test "it's the wider of two streets that has the ground where they overlap" {
+  map = drawn([".........", ".........", "....#....", "....#....", ".........", "........."])
+  (west, east) = each((6000, 4000), (4000, 6000))
+  from = if west > east { 4.5 } else { 3.0 }
+  stretches = [
+    stretch(Width(west), [(0.0, 3.0), (from + 1.5, 3.0)]),
+    stretch(Width(east), [(from, 3.0), (9.0, 3.0)]),
+  ]
+  expect widths_left(stretches, map) == (1414, 1414)
+}
+
 fn any_rubble(edit rng: random.Rng) -> List<Point> {
   if rng.below(2) == 0 { return sketch.any_wall(edit rng, gaps: rng.below(4) > 0) }
   List.filled_by(rng.between(1, 12), _ => {
