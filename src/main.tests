@@ -481,6 +481,21 @@ test "a road that's walled off where two streets join is listed" with scenarios 
   })
 }
 
+test "the map marks just the joins that are listed, and explains the mark" with scenarios {
+  in_village(() => {
+    write_slanted_wall("#", [Street { ..west(), name: "<W>" }, east()])
+    _ = joins_for("car=2 --map map.svg")
+    map = contents("map.svg")
+    expect map.contains("class='join' d='M500.00 500.00m")
+    expect map.contains("<title>&lt;W&gt; / East</title>")
+    expect map.count("class='join'") == 2 and map.contains(">join to check</text>")
+
+    write_slanted_wall(".", [west(), east()])
+    expect joins_for("bike=1.414 --map map.svg") == "2 of 2"
+    expect not contents("map.svg").contains("class='join'")
+  })
+}
+
 test "a join may be unknown for one vehicle and too narrow for another" with scenarios {
   in_village(() => {
     write_slanted_wall("?", [east(), west()])

@@ -14,4 +14,5 @@ text { font: 14px sans-serif; dominant-baseline: central }
 .unseen { stroke: #2447a8; stroke-dasharray: 6 3 }
 .too_narrow { stroke: #b3001b }
 .open { stroke: #9ccfb0 }
+.join { fill: none; stroke: #7a1fa2; stroke-width: 3; pointer-events: all }
 </style>

@@ -5,6 +5,7 @@ import ./cells { Class }
 import ./findings { Findings, Town }
 import ./class_map { ClassMap }
 import ./grid { Frame, Point, Span }
+import ./joins
 import ./pieces
 import ./streets { Vehicle }
 
@@ -111,6 +112,11 @@ fn building_shape(i: Int, found: Findings, town: Town) -> Html {
   shape("buildings {found.buildings[i].status.name}", town.buildings[i].name, path)
 }
 
+// It's a diamond around a pixel, and leaves the rubble there in sight.
+fn join_shape(name: Str, middle: Point) -> Html {
+  shape("join", name, "M{middle.x.to_fixed(2)} {middle.y.to_fixed(2)}m-10 0l10 -10l10 10l-10 10z")
+}
+
 const shapes_per_piece = 256
 
 fn write_shapes<E>(count: Size, add: nonblocking fn([u8]) fails E, shape_at: pure fn(Int) -> Html)
@@ -122,7 +128,7 @@ fn write_shapes<E>(count: Size, add: nonblocking fn([u8]) fails E, shape_at: pur
   })
 }
 
-fn legend(top: F64) -> List<Html> {
+fn legend(top: F64, has_joins: Bool) -> List<Html> {
   groups: List<(Str, List<Str>)> = [
     ("Cells", ["fallen", "buried", "unknown"]),
     ("Buildings", ["collapsed", "damaged", "unseen", "intact"]),
@@ -138,6 +144,12 @@ fn legend(top: F64) -> List<Html> {
       sample = if group == "Streets" { "M{x} {y}h24" } else { "M{x} {y - 7.0}h24v14h-24z" }
       parts.push(shape("{group.lower_ascii()} {class}", class, sample))
       parts.push("<text x='{x + 32}' y='{y}'>{class.replace("_", " ")}</text>\n")
+    }
+
+    if group == "Streets" and has_joins {
+      x = 110 + 130 * classes.size
+      parts.push(join_shape("join to check", Point { x: F64(x + 12), y }))
+      parts.push("<text x='{x + 32}' y='{y}'>join to check</text>\n")
     }
   }
 
@@ -167,12 +179,17 @@ pub fn write_svg<E>(
 
   write_shapes(town.streets.size, add, i => street_shape(i, found, town, vehicles))
   write_shapes(town.buildings.size, add, i => building_shape(i, found, town))
+  listed = joins.to_check(found.joins, found.passages, vehicles)
+  write_shapes(listed.size, add, i => {
+    join_shape(listed[i].passage.name, pixel(listed[i].place, frame))
+  })
+
   for i, building in found.ranking.first_items(ranks_shown) {
     Point { x, y } = pixel(town.buildings[building].middle(), frame)
     add("<text class='rank' x='{x.to_fixed(2)}' y='{y.to_fixed(2)}'>{i + 1}</text>\n")
   }
 
   add("</svg>\n")
-  for part in legend(height) { add(part.text()) }
+  for part in legend(height, has_joins: not listed.is_empty()) { add(part.text()) }
   add("</svg>\n")
 }
