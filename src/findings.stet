@@ -6,14 +6,14 @@ import ./cells { Calibration, Tolerance }
 import ./class_map { ClassMap }
 import ./joins { Join }
 import ./outline { Outline }
-import ./streets { Passage, Street }
+import ./streets { Passage, Street, Vehicle }
 import ./surveys { Census, Patch, Surveys }
 
 // What the planners drew.
 pub data Town { stable_ground: List<Outline>, buildings: List<Outline>, streets: List<Street> }
 
 // The patches, buildings and passages are in the same order as the town's, and the ranking has
-// positions in that order.
+// positions in that order. The joins are just those to check.
 pub data Findings {
   map: ClassMap,
   calibration: Calibration,
@@ -25,7 +25,13 @@ pub data Findings {
   blind_spots: List<BlindSpot>,
 }
 
-pub fn compare(maps: Surveys, town: Town, tolerance: Tolerance, min_coverage: Percent) -> Findings {
+pub fn compare(
+  maps: Surveys,
+  town: Town,
+  vehicles: [Vehicle],
+  tolerance: Tolerance,
+  min_coverage: Percent,
+) -> Findings {
   // Each building is judged by its own cells, which were classified with the reported calibration.
   claim if succeeds {
     any Surveys.classify(_, used, _) returned census {
@@ -62,7 +68,7 @@ pub fn compare(maps: Surveys, town: Town, tolerance: Tolerance, min_coverage: Pe
     },
   )
 
-  joined = joins.find(town.streets, map)
+  listed = joins.to_check(joins.measure(town.streets, vehicles, map), passages, vehicles)
   Findings {
     map,
     calibration,
@@ -70,7 +76,7 @@ pub fn compare(maps: Surveys, town: Town, tolerance: Tolerance, min_coverage: Pe
     buildings: judged,
     ranking,
     passages,
-    joins: joined,
+    joins: listed,
     blind_spots: spots,
   }
 }

@@ -5,6 +5,7 @@ import ./cells { Class, Height, Tally, missing }
 import ./grid { Frame, Span }
 import ./grid_file { GridFile }
 import ./sketch
+import ./streets { Width }
 import ./surveys { NoOffset }
 
 const tolerance = 5
@@ -118,7 +119,8 @@ fn Model.findings(self, old_lift: Int, new_lift: Int) -> Findings {
     ],
   }
 
-  compare(Surveys(GridFile(old_map), GridFile(new_map)), town, tolerance, 80)
+  vehicles = [500, 1000, 2000].map(width => Vehicle { name: "a", width: Width(width) })
+  compare(Surveys(GridFile(old_map), GridFile(new_map)), town, vehicles, tolerance, 80)
 }
 
 fn classes_in(map: ClassMap) -> List<Class> {

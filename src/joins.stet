@@ -9,16 +9,23 @@ import ./way
 // Its two streets are positions in the file, and its place is the first one's end.
 pub data Join { first: Size, second: Size, place: Point, passage: Passage }
 
-pub fn find(streets: [Street], map: ClassMap) -> List<Join> {
+// Most joins are on clear ground, so they're no worse for these vehicles than their streets are.
+// Those are left out, which saves most of the time.
+pub fn measure(streets: [Street], vehicles: [Vehicle], map: ClassMap) -> List<Join> {
+  widest = vehicles.map(vehicle => vehicle.width).max() else return []
   network = Network(streets)
-  parallel.map(network.joins(), ((a, b)) => {
+  found = parallel.map(network.joins(), ((a, b)) => {
+    stretches = network.way_through(a, b)
+    if way.is_clear_between(stretches, widest, map) { return none }
     (first, second) = (network.ends[a].street, network.ends[b].street)
     name = "{streets[first].name} / {streets[second].name}"
-    (at_least, at_most) = way.widths_left(network.way_through(a, b), map)
+    (at_least, at_most) = way.widths_left(stretches, map)
     place = network.ends[a].place
     passage = Passage { name, at_least, at_most, pinch: :near(place), doubt: :near(place) }
-    Join { first, second, place, passage }
+    some(Join { first, second, place, passage })
   })
+
+  found.filter_map(join => join)
 }
 
 table is_worse(access: Access, than: Access) -> Bool {

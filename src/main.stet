@@ -82,7 +82,7 @@ fn compare_once(
       Surveys(GridFile(before), GridFile(after))
     }
 
-    findings.compare(maps, town, tolerance, options.min_coverage)
+    findings.compare(maps, town, options.vehicles, tolerance, options.min_coverage)
   }))
 }
 

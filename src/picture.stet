@@ -5,7 +5,6 @@ import ./cells { Class }
 import ./findings { Findings, Town }
 import ./class_map { ClassMap }
 import ./grid { Frame, Point, Span }
-import ./joins
 import ./pieces
 import ./streets { Vehicle }
 
@@ -179,9 +178,8 @@ pub fn write_svg<E>(
 
   write_shapes(town.streets.size, add, i => street_shape(i, found, town, vehicles))
   write_shapes(town.buildings.size, add, i => building_shape(i, found, town))
-  listed = joins.to_check(found.joins, found.passages, vehicles)
-  write_shapes(listed.size, add, i => {
-    join_shape(listed[i].passage.name, pixel(listed[i].place, frame))
+  write_shapes(found.joins.size, add, i => {
+    join_shape(found.joins[i].passage.name, pixel(found.joins[i].place, frame))
   })
 
   for i, building in found.ranking.first_items(ranks_shown) {
@@ -190,6 +188,6 @@ pub fn write_svg<E>(
   }
 
   add("</svg>\n")
-  for part in legend(height, has_joins: not listed.is_empty()) { add(part.text()) }
+  for part in legend(height, has_joins: not found.joins.is_empty()) { add(part.text()) }
   add("</svg>\n")
 }

@@ -3,7 +3,7 @@ import unicode { Align }
 import ./buildings { Status }
 import ./findings { Findings, Town }
 import ./grid { Point }
-import ./joins
+import ./joins { Join }
 import ./streets { Access, Passage, Place, Vehicle }
 import ./surveys
 import ./tables { Cells }
@@ -151,8 +151,7 @@ fn Report.add_streets(edit self, passages: [Passage], vehicles: [Vehicle]) {
   )
 }
 
-fn Report.add_joins(edit self, found: Findings, vehicles: [Vehicle]) {
-  listed = joins.to_check(found.joins, found.passages, vehicles)
+fn Report.add_joins(edit self, listed: [Join], vehicles: [Vehicle]) {
   if listed.is_empty() { return }
   @add_table("Joins to check", passage_columns("Join"), listed.size, (i, edit row) => {
     add_passage(edit row, listed[i].passage, :near(listed[i].place), vehicles)
@@ -180,7 +179,7 @@ pub fn pieces(found: Findings, town: Town, vehicles: [Vehicle], min_area: Int) -
   report.add_ranking(found, town)
   report.add_buildings("Unseen buildings", :unseen, found, town)
   report.add_streets(found.passages, vehicles)
-  report.add_joins(found, vehicles)
+  report.add_joins(found.joins, vehicles)
   report.add_areas(found, min_area)
   report.add_buildings("Intact buildings", :intact, found, town)
   take report.pieces

@@ -2,7 +2,7 @@
 import ./barrier
 import ./class_map { ClassMap }
 import ./corridor { Obstacles }
-import ./grid { Frame, Point }
+import ./grid { Frame, Point, Span, first_centre }
 import ./roadway { Roadway }
 import ./streets { Width }
 
@@ -77,4 +77,31 @@ pub fn widths_left(stretches: [Stretch], map: ClassMap) -> (Int, Int) {
 
   is_cut_off = line.any(position => streets.is_off_map(position, frame))
   (if is_cut_off { 0 } else { at_least }, at_most)
+}
+
+// Says that the way is just two streets, with so much unchanged ground round their join that a
+// vehicle of up to this width can leave either kerb of one, and cross to the other in the middle.
+pub fn is_clear_between(stretches: [Stretch], widest: Width, map: ClassMap) -> Bool {
+  [before, after] = stretches else return false
+  (end, frame) = (before.line[before.line.size - 1], map.frame)
+  half_street = F64(max(before.width, after.width)) / 2000.0
+  half_vehicle = F64(min(widest, min(before.width, after.width))) / 2000.0
+  room = (half_street - half_vehicle).hypot(half_vehicle) + half_vehicle
+  metres = room + end.distance_to(after.line[0])
+
+  // A cell more takes in those that are only partly in the circle.
+  (middle, radius) = (frame.to_cells(end), metres / frame.cell_size + 1.0)
+  var is_clear = true
+  for row in first_centre(middle.y - radius)..first_centre(middle.y + radius) {
+    down = F64(row) + 0.5 - middle.y
+    across = max(radius * radius - down * down, 0.0).sqrt()
+    span = Span { row, from: first_centre(middle.x - across), to: first_centre(middle.x + across) }
+    if span.from < span.to {
+      map.each_run(span, (_, _, _) => { is_clear = false })
+    }
+
+    if not is_clear { return false }
+  }
+
+  true
 }

@@ -110,3 +110,27 @@ test "the width that's found is that of the widest disc that can drive through" 
     expect not road.lets_through(F64(at_most + 700) / 1000.0, heaps)
   }
 }
+
+// Rubble is cleared from the join outward, and only as far as it has to be.
+test "a disc that gets along both streets can drive through a join that's on clear ground" (
+  seed: u64,
+) {
+  var rng = random.new(seed), road = roads.any_road(edit rng), heaps = List<Point>()
+  while road.widths.size > 2 { road = roads.any_road(edit rng) }
+  (stretches, widest) = (stretches_of(road), Width(500 * rng.between(2, 8)))
+  for _ in 0..30 {
+    heaps.push(Point { x: F64(rng.between(14, 25)) + 0.5, y: F64(rng.between(14, 25)) + 0.5 })
+  }
+
+  heaps.sort_by(heap => -heap.distance_to(road.line[1]))
+  while not is_clear_between(stretches, widest, map_with(heaps)) {
+    _ = heaps.pop() else panic("a join with no rubble is clear")
+  }
+
+  var fits: Int = widest
+  for Stretch { width, line } in stretches {
+    fits = min(fits, Street { name: "a", width, lines: [line] }.assess(map_with(heaps)).at_least)
+  }
+
+  if fits > 400 { expect road.lets_through(F64(fits - 400) / 1000.0, heaps) }
+}
