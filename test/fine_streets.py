@@ -34,10 +34,14 @@ def width_left(rows, line):
     write_shapes("b.json", "Polygon", [])
     write_shapes("g.json", "Polygon", [[[[0, 0], [0.5, 0], [0.5, 0.5], [0, 0.5]]]])
     write_shapes("s.json", "LineString", [line])
-    command = [os.environ["PROGRAM"], *OPTIONS, "--street-width", "12"]
+    return width_in_row("#1 ")
+
+
+def width_in_row(name, *more):
+    command = [os.environ["PROGRAM"], *OPTIONS, "--street-width", "12", *more]
     report = subprocess.run(command, capture_output=True, text=True, check=True, timeout=SECONDS)
-    [row] = [row for row in report.stdout.splitlines() if row.startswith("#1 ")]
-    return row.split("  crane")[0].split("  -")[0][2:].strip()
+    [row] = [row for row in report.stdout.splitlines() if row.startswith(name)]
+    return row.split("  crane")[0].split("  -")[0][len(name) :].strip()
 
 
 def patchy(height):
@@ -65,3 +69,15 @@ slanted = [
     for row in range(side)
 ]
 assert width_left(slanted, [[5, 55], [55, 5]]) == "3.995 m"
+
+# It may be two streets of different widths, with a slanted wall that only closes their join.
+rows = patchy("2")
+for number, row in enumerate(rows):
+    column = len(row) // 2 + number - len(rows) // 2
+    rows[number] = [*row[:column], "2", *row[column + 1 :]]
+assert width_left(rows, eastward) == "0 m"
+middle = [LENGTH / 2, BREADTH / 2]
+west, east = [{"geometry": {"type": "LineString", "coordinates": [end, middle]}} for end in eastward]
+with open("s.json", "w") as file:
+    json.dump({"features": [west, {**east, "properties": {"width": 10}}]}, file)
+assert width_in_row("#1 / #2", "--vehicle", "quad=1") == "0 m"
