@@ -48,6 +48,31 @@ pub fn map_of(frame: Frame, classes: [Class]) -> ClassMap {
   ClassMap { frame, bands }
 }
 
+const compass: List<(F64, F64)> = [
+  (1.0, 0.0),
+  (1.0, 1.0),
+  (0.0, 1.0),
+  (-1.0, 1.0),
+  (-1.0, 0.0),
+  (-1.0, -1.0),
+  (0.0, -1.0),
+  (1.0, -1.0),
+]
+
+pub fn any_snapped_line(edit rng: random.Rng) -> List<Point> {
+  var heading = rng.below(8)
+  var line = points([(20.0 - 10.0 * compass[heading].0, 20.0 - 10.0 * compass[heading].1)])
+  bends = rng.between(2, 3)
+  for leg in 0..=bends {
+    length = if leg == 0 or leg == bends { 10.0 } else { F64(rng.between(1, 6)) / 2.0 }
+    (x, y) = compass[heading]
+    line.push(Point { x: line[leg].x + length * x, y: line[leg].y + length * y })
+    heading = (heading + if rng.below(3) == 0 { 4 } else { rng.below(8) }) % 8
+  }
+
+  line
+}
+
 // Returns the centres of a wall's cells. It lies across the middle of a 40 m square, at any slant.
 pub fn any_wall(edit rng: random.Rng, gaps: Bool) -> List<Point> {
   slant = rng.float() * 3.2

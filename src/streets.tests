@@ -197,30 +197,11 @@ test "a street isn't open if it's walled off at a corner that its line overshoot
   expect widths(drawn(wall.map(row => row[..])), 6000, line).0 == 0
 }
 
-const compass: List<(F64, F64)> = [
-  (1.0, 0.0),
-  (1.0, 1.0),
-  (0.0, 1.0),
-  (-1.0, 1.0),
-  (-1.0, 0.0),
-  (-1.0, -1.0),
-  (0.0, -1.0),
-  (1.0, -1.0),
-]
-
 // A line that's snapped to a grid has exact ties, right angles and reversals.
 test "a disc of the width that's found can drive along a snapped line" (seed: u64) {
-  var rng = random.new(seed), heading = rng.below(8)
-  var line = points([(20.0 - 10.0 * compass[heading].0, 20.0 - 10.0 * compass[heading].1)])
-  bends = rng.between(2, 3)
-  for leg in 0..=bends {
-    length = if leg == 0 or leg == bends { 10.0 } else { F64(rng.between(1, 6)) / 2.0 }
-    (x, y) = compass[heading]
-    line.push(Point { x: line[leg].x + length * x, y: line[leg].y + length * y })
-    heading = (heading + if rng.below(3) == 0 { 4 } else { rng.below(8) }) % 8
-  }
-
-  ends = [line[0], line[bends + 1]]
+  var rng = random.new(seed)
+  line = sketch.any_snapped_line(edit rng)
+  ends = [line[0], line[line.size - 1]]
   heaps = any_wall(edit rng, gaps: rng.below(2) == 0)
     .filter(heap => ends.all(end => (heap.x - end.x).hypot(heap.y - end.y) >= 4.0))
   found = Street { name: "a", width: 6000, lines: [line] }.assess(map_with(heaps)).at_least

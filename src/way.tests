@@ -134,3 +134,17 @@ test "a disc that gets along both streets can drive through a join that's on cle
 
   if fits > 400 { expect road.lets_through(F64(fits - 400) / 1000.0, heaps) }
 }
+
+// A line that's snapped to a grid has exact ties, right angles and reversals.
+test "a disc of the width that's found can drive along a snapped way" (seed: u64) {
+  var rng = random.new(seed)
+  line = sketch.any_snapped_line(edit rng)
+  road = Road { line, widths: List.filled_by(line.size - 1, _ => Width(1000 * rng.between(3, 8))) }
+  ends = [line[0], line[line.size - 1]]
+  heaps = any_rubble(edit rng).filter(heap => ends.all(end => heap.distance_to(end) >= 5.0))
+  (at_least, at_most) = widths_left(stretches_of(road), map_with(heaps))
+  expect at_least <= at_most
+  if at_least > 400 {
+    expect road.lets_through(F64(at_least - 400) / 1000.0, heaps)
+  }
+}
