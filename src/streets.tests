@@ -124,6 +124,11 @@ test "a cell that only grazes the next leg is measured from its own" {
 
 test "a point in the middle of a straight street isn't a bend" { check_against_a_disc(5655, 0.0) }
 
+test "rubble that's level with a point on a straight line stays on its own side" {
+  map = map_with(points([(20.5, 22.5), (22.5, 21.5)]))
+  expect widths(map, 4000, [(20.0, 20.0), (21.5, 21.5), (31.5, 31.5)]) == (1000, 1000)
+}
+
 // Its legs may be shorter than it is wide, as where a curve was drawn with many points. A loop
 // keeps turning one way, so it often crosses itself.
 fn check_a_winding_street(seed: u64, is_loop: Bool) {
