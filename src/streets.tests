@@ -129,6 +129,16 @@ test "rubble that's level with a point on a straight line stays on its own side"
   expect widths(map, 4000, [(20.0, 20.0), (21.5, 21.5), (31.5, 31.5)]) == (1000, 1000)
 }
 
+test "more points on a straight line change no width, even if they're on the grid" (seed: u64) {
+  var rng = random.new(seed)
+  (x, y) = (F64(rng.between(-3, 3)) / 2.0, [-1.5, -1.0, -0.5, 0.5, 1.0, 1.5][rng.below(6)])
+  steps = List.filled_by(21, i => F64(i) - 10.0).filter(k => k.abs() == 10.0 or rng.below(2) == 0)
+  line = steps.map(k => (20.0 + k * x, 20.0 + k * y))
+  map = map_with(any_wall(edit rng, gaps: true))
+  whole = widths(map, 6000, [line[0], line[line.size - 1]]).0
+  expect (widths(map, 6000, line).0 - whole).abs() <= 1
+}
+
 // Its legs may be shorter than it is wide, as where a curve was drawn with many points. A loop
 // keeps turning one way, so it often crosses itself.
 fn check_a_winding_street(seed: u64, is_loop: Bool) {
