@@ -73,8 +73,12 @@ inline fn Leg.place(self, row: Int, column: Int, class: Class) -> Placement? {
     (past_x, past_y) = (x - @direction.x * @length, y - @direction.y * @length)
     if past_x * onward.x + past_y * onward.y > hair { return none }
     distance = (past_x * past_x + past_y * past_y).sqrt()
+
+    // Where the line goes straight on, a cell that's level with the point may be on either side.
+    is_gentle = onward.x * @direction.x + onward.y * @direction.y > 0.5
     turns_right = onward.y * @direction.x - onward.x * @direction.y > 0.0
-    offset = if turns_right { -distance } else { distance }
+    is_left = if is_gentle { past_y * @direction.x < past_x * @direction.y } else { turns_right }
+    offset = if is_left { -distance } else { distance }
     return Placement {
       column,
       class,
