@@ -25,13 +25,13 @@ pub type Roadway {
 }
 
 fn rectangle(leg: Segment, width: Width) -> Shape {
-  aside = leg.direction().perpendicular().scale(F64(width) / 2000.0)
+  aside = leg.direction.perpendicular().scale(F64(width) / 2000.0)
   Shape([leg.from - aside, leg.to - aside, leg.to + aside, leg.from + aside])
 }
 
 // Returns none if the bend is too slight to leave a gap between the legs' rectangles.
 fn wedge(leg: Segment, next: Segment, width: Width) -> Shape? {
-  (a, b, radius) = (leg.direction(), next.direction(), F64(width) / 2000.0)
+  (a, b, radius) = (leg.direction, next.direction, F64(width) / 2000.0)
   turn = a.cross(b).atan2(a.dot(b))
   if turn.abs() * radius < shapes.hair { return none }
   start = if turn > 0.0 {
@@ -64,11 +64,11 @@ pub fn Roadway.new(line: [Point], widths: [Width]) -> Roadway {
 
   origin = line[0]
   places = line.map(place => Vec2 { x: place.x - origin.x, y: place.y - origin.y })
-  var legs = List.filled_by(widths.size, i => Segment { from: places[i], to: places[i + 1] })
+  var legs = List.filled_by(widths.size, i => Segment(places[i], places[i + 1]))
   (first, last) = (legs[0], legs[legs.size - 1])
-  far = legs.sum(leg => leg.length()) + F64(widths.max() else panic("it has widths")) / 500.0
-  legs.insert(0, Segment { from: first.from - first.direction().scale(far), to: first.from })
-  legs.push(Segment { from: last.to, to: last.to + last.direction().scale(far) })
+  far = legs.sum(leg => leg.length) + F64(widths.max() else panic("it has widths")) / 500.0
+  legs.insert(0, Segment(first.from - first.direction.scale(far), first.from))
+  legs.push(Segment(last.to, last.to + last.direction.scale(far)))
 
   var ground = List<Shape>()
   for i, width in widths {

@@ -7,20 +7,21 @@ pub const hair = 1e-7
 
 pub type Vector = Vec2<F64>
 
-pub data Segment { from: Vector, to: Vector }
+pub data Segment { from: Vector, to: Vector, length: F64, direction: Vector }
 
-pub fn Segment.length(self) -> F64 { (@to - @from).length() }
-
-pub fn Segment.direction(self) -> Vector { (@to - @from).scale(1.0 / @length()) }
+pub fn Segment.new(from: Vector, to: Vector) -> Segment {
+  length = (to - from).length()
+  Segment { from, to, length, direction: (to - from).scale(1.0 / length) }
+}
 
 pub fn Segment.at(self, share: F64) -> Vector { @from.mix(@to, share) }
 
 // How far a place is to the left of the segment's line.
-pub fn Segment.offset_of(self, place: Vector) -> F64 { @direction().cross(place - @from) }
+pub fn Segment.offset_of(self, place: Vector) -> F64 { @direction.cross(place - @from) }
 
 pub fn Segment.distance_to(self, place: Vector) -> F64 {
-  share = (place - @from).dot(@to - @from) / (@to - @from).length_squared()
-  (place - @at(share.clamp(0.0, 1.0))).length()
+  along = (place - @from).dot(@direction).clamp(0.0, @length)
+  (place - @from - @direction.scale(along)).length()
 }
 
 fn Segment.straddles(self, other: Segment) -> Bool {
@@ -50,10 +51,7 @@ pub type Shape { sides: List<Segment> }
 // The corners have to go anticlockwise round a convex shape.
 pub fn Shape.new(corners: [Vector]) -> Shape {
   Shape {
-    sides: List.filled_by(corners.size, i => Segment {
-      from: corners[i],
-      to: corners[(i + 1) % corners.size],
-    }),
+    sides: List.filled_by(corners.size, i => Segment(corners[i], corners[(i + 1) % corners.size])),
   }
 }
 
@@ -67,7 +65,7 @@ pub fn Shape.of_span(span: Span, frame: Frame) -> Shape {
 
 // Returns the distance from the shape's sides to the nearest segment, but no more than a limit.
 pub fn Shape.gap_to(self, segments: [Segment], limit: F64) -> F64 {
-  (corner, reach) = (@sides[0].from, @sides.sum(side => side.length()) / 2.0)
+  (corner, reach) = (@sides[0].from, @sides.sum(side => side.length) / 2.0)
   var gap = limit
   for segment in segments {
     if segment.distance_to(corner) - reach >= gap { continue }
@@ -96,13 +94,13 @@ pub fn edge_of(shapes: [Shape]) -> List<Segment> {
   var edge = List<Segment>()
   for shape in shapes {
     for own in shape.sides {
-      outward = own.direction().perpendicular().scale(-hair)
-      side = Segment { from: own.from + outward, to: own.to + outward }
+      outward = own.direction.perpendicular().scale(-hair)
+      side = Segment(own.from + outward, own.to + outward)
       covered = shapes.filter_map(other => other.overlap(side)).sorted_by(((enters, _)) => enters)
       var reached = 0.0
       for (enters, leaves) in covered + [(1.0, 1.0)] {
-        if (enters - reached) * side.length() > hair {
-          edge.push(Segment { from: side.at(reached), to: side.at(enters) })
+        if (enters - reached) * side.length > hair {
+          edge.push(Segment(side.at(reached), side.at(enters)))
         }
 
         reached = max(reached, leaves)

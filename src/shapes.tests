@@ -14,7 +14,7 @@ test "an edge leaves out the sides that are shared or covered, at any angle" (de
   turn = F64(degrees).to_radians()
   for (west, south, length) in [(4.0, 0.0, 20.0), (3.0, 0.5, 20.0), (3.0, 0.0, 21.0)] {
     edge = edge_of([box(0.0, 0.0, 4.0, 4.0, turn), box(west, south, 6.0, 1.0, turn)])
-    expect (edge.sum(side => side.length()) - length).abs() < 1e-5
+    expect (edge.sum(side => side.length) - length).abs() < 1e-5
   }
 }
 
