@@ -1,21 +1,22 @@
 # Notes
 
 ## Open questions
-- **Is the offset only vertical?** It's taken to be one height for the whole town. Flat ground can't show a sideways shift, so the maps have to be lined up already. A tilt shows as patches that disagree.
-- **How do the two errors combine?** As the root of the sum of their squares, which is usual for independent surveys. Their plain sum would hide more small damage. But each error is given as a bound, and only the sum rules out false damage: with errors of 0.1 m, a roof that reads 0.1 m high and then 0.1 m low is listed as damaged.
-- **What is too little coverage?** Less than 80% of a building's cells, unless the user gives another share.
-- **Can a vehicle drive over a low change?** It's assumed that none can. Every buried or fallen cell is in the way, even a lone one, or a car that has moved.
-- **Should streets be joined to each other?** Each feature is judged alone. If a road is split into two features, as OpenStreetMap does at junctions, rubble that lies slantwise across the join can close the road and leave both of them open. So can rubble in a long gap between one street's parts, or across a turn into one of its branches. The alternative is to check every way through each junction, and list those that are blocked.
+- **Should a join be listed for a fault in a third street?** It is, as the ticket's words have it: a way carries on past a short street, but is only compared with the join's own two. So the village lists High Street / East Street for rubble in West Street, and a map of many short streets gets a long table. The alternative is to compare it with every street in its way.
 
 ## Rules that must always hold
 1. A building with too little coverage is listed as unseen, and never as intact.
 2. A change within the combined survey error is never counted as damage, and a larger one always is.
 3. Cell classes and whole-number volumes match a plain version exactly.
-4. An offset between the surveys changes no finding.
+4. An offset between the surveys changes no finding, and that includes the joins and the warning about the patches.
 5. Every building that lost volume is ranked, and never below one that lost less.
 6. A street is only called open to a vehicle if there's a way through it, as wide as that vehicle, on ground that was seen to be unchanged.
+7. Within the limits that README.md gives, a vehicle can get through any unlisted join of two streets that are open to it, on ground that was seen to be unchanged.
 
 ## Other rules
+- The offset is only vertical, and is one height for the whole town, so the maps have to be lined up already. A tilt shows as patches that disagree.
+- The two errors combine as the root of the sum of their squares.
+- Too little coverage is less than 80% of a building's cells, unless the user gives another share.
+- Any changed cell is in a vehicle's way, even a lone one, or a car that has moved.
 - Heights are rounded to whole millimetres. One that's more than 9,000 m from zero is refused, since it's probably an undeclared no-data value.
 - NaN is no data, and so is -9999 if the header names no other value.
 - Coordinates are within 100,000 km of zero. Cell sizes and widths are from 1 mm to 1 km.
@@ -32,12 +33,18 @@
 - A feature is named by its `name` property, or else its `id`, or else its number in the file.
 - A shape that can't be used stops the run, and is never skipped. That includes an outline with a side that crosses more than a million rows.
 - A vehicle is a disc of its width, so its length and turning circle aren't considered. An exact fit gets through.
-- Each street is judged alone, from end to end, so turns between streets aren't checked. A cell is in a street if any part of it is. On a bend, the width left may be understated, and a vehicle may cut across where the two legs overlap.
+- Each street is judged alone, from end to end, and a join never changes its row. A cell is in a street if any part of it is. On a bend, the width left may be understated, and a vehicle may cut across where the two legs overlap.
 - A street in several parts is as wide as its narrowest part, and as the lines that they make where their ends are less than half its width apart. The nearest ends are joined first, and at a fork the straightest. Turns into other branches, and longer gaps, aren't checked.
 - A street that turns through more than 179 degrees may run into itself, or back along itself. A cell that's beside several of its legs then puts all the width between its places on them in doubt, so the street may be listed as unseen.
 - The place that's given for a street is beside its narrowest gap, or on the barrier that closes it. If there are several, only one is given.
 - A street that nothing has narrowed, but that was always too narrow for a vehicle, is listed as too narrow "all along".
 - A street whose centre line leaves the map is never open.
+- Each two ends that meet are a join, so two streets may have several, even at one place. A part that's shorter than it's wide is only joined at its nearer end.
+- A way follows a street's own parts first, by the nearest end and then the straightest. Among other streets it takes the straightest, then the nearest, and then the first in the file. It stops if it comes round to a part that it has followed, or to the join's other part.
+- A gap in a way isn't counted in its 30 m. It's as wide as the narrower street, and so is the outside of a turn. Where streets overshoot each other, the narrower is cut back.
+- A way is judged as a street is, so one that leaves the map is never open. If its width changes and it crosses itself, or would if it went straight on, it's only known to be open within its narrowest street's width.
+- In comparing a join with its streets, too narrow is worse than unknown, which is worse than open.
+- A join is named in the file's order, and placed at its first street's end. Joins are sorted by their most width, then their least, and then the file's order of their first and second streets.
 - An unseen area is unknown cells that are joined by their sides.
-- The SVG map numbers the first 50 ranks, and colours each street for the widest vehicle.
+- The SVG map numbers the first 50 ranks, and colours each street for the widest vehicle. Its legend only has the mark for joins if one is listed.
 - An output replaces an existing file, unless that's an input or the other output. The report is printed before anything is saved, and the classes aren't saved if the map can't be.

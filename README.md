@@ -2,8 +2,8 @@
 
 Compares a town's height maps from before and after an earthquake, for rescue planners. It removes
 the offset between the two surveys, and classifies each cell as unchanged, fallen, buried or unknown.
-Then it ranks buildings by lost volume, and lists the streets that are too narrow for your vehicles
-and the buildings, streets and areas that are still unseen.
+Then it ranks buildings by lost volume, and lists the streets and joins that are too narrow for your
+vehicles, and the buildings, streets and areas that are still unseen.
 
 ## Running it
 
@@ -31,9 +31,9 @@ That prints [a report](test/village/report.txt), which includes:
 - **Height maps** are Esri ASCII grids whose cells have the same size and line up. The new one may
   cover only part of the old one. The same file is refused as both, by whatever path or link. But a
   copy of the old map looks unchanged, and so does any part of a new one that was filled in from it.
-- **Buildings and stable ground** are GeoJSON feature collections of polygons.
+- **Buildings and stable ground** are GeoJSON feature collections of polygons. There's a warning if
+  the patches that agree with the offset are more than the combined error apart.
 - **Streets** are centre lines, each with a `width` property, unless you give `--street-width`.
-  Each is judged alone, so draw a road as one feature: rubble across the join of two may be missed.
 - **A survey's error** is the most that its heights may be wrong by. The two combine as the root of
   the sum of their squares, so noise shows as damage where both are near their worst in opposite
   directions. If you give a typical error instead, much more of it will.
@@ -41,11 +41,28 @@ That prints [a report](test/village/report.txt), which includes:
 `--classes FILE` saves the cells' classes as a grid, and `--help` lists the other options. The exit
 code is 1 if the surveys can't be compared, 2 for a wrong option or file, and 3 if an output was lost.
 
+## Joins
+
+Rubble across the place where two streets meet can close a road, and leave each of them open. A join
+is where an end of a street, or of any of its parts, is less than half the narrower street's width
+from an end of another. Turns count. The way through it runs 30 m along each street, and carries on
+into the straightest street where one ends sooner. Each street in it keeps its own width.
+
+If some vehicle fares worse on that way than on each of the two streets alone, the join is listed
+under `Joins to check`, and is a purple diamond on the saved map. These aren't checked:
+
+- barriers that reach beyond those 30 m
+- longer gaps between two ends
+- a street that ends partway along another
+- turns between one street's own branches
+
 ## Speed
 
 On four cores with AVX-512, a city of 256 million cells (4 km square at 25 cm) and 50,000 buildings
-takes about 0.4 s and 44 MB, if its 4 GB of files are in the system's cache. Saving the map and the
-classes adds about 0.35 s. `PROGRAM=… slow/city.py` makes that city in the current folder, and times it.
+takes about 0.6 s and 44 MB, if its 4 GB of files are in the system's cache. Saving the map and the
+classes adds about 0.5 s. `PROGRAM=… slow/city.py` makes that city in the current folder, and times it.
+Its 25,000 joins take 0.1 s of that. Joins take 3 to 4 s there if the streets have mixed widths, and
+are all curved or all cut into pieces of 10 m.
 
 A height map is read once, a few rows at a time, if it's a file with a row on each line. Other line
 breaks take three or four passes, and a pipe is held in memory. Heights such as 512.345 are the
@@ -87,9 +104,11 @@ cover the runs that don't panic.
 **The offset**
 - The offset that's removed is the median of the patches', and most of those that were seen agree
   with it. The patches are only refused if none was seen, or there's no such majority.
+- The spread for the warning is found exactly when two patches that agree are more than the combined
+  error apart, and is the greatest such difference.
 - Raising either survey by whole millimetres moves the cells' differences, a patch's median and the
   common offset to match, and doesn't change whether the patches agree. Once the offset has moved
-  to match, no class or volume changes.
+  to match, no class or volume changes, and nor does that spread.
 - Each of those steps is proved alone. Gathering a patch's cells, and so that a whole run's findings
   stay the same, is only tested.
 
@@ -101,6 +120,13 @@ cover the runs that don't panic.
   the least. The model drives a disc along straight, bent, winding, looping and doubled-back streets,
   and those that are drawn in parts. It would miss an error of less than 0.6 m.
 - Finding the place where a street is narrowest is only tested too.
+
+**Joins**
+- Of the joins that were measured, one is picked for the list exactly when the widths that were found
+  make it worse for some vehicle than each of its two streets.
+- Finding the joins and their ways, passing over those on clear ground, measuring the rest and sorting
+  them are only tested. A second model drives a disc along roads of two to four streets, of mixed
+  widths. It would miss an error of less than 0.4 m, and may miss one of up to 1 m.
 
 ## What's checked at run time
 
@@ -117,4 +143,5 @@ The fast ways to read shapes, trace outlines, measure streets and lay out tables
 against a plain way. src/findings.tests compares generated towns with a model, at many offsets. Two
 scripts compare the built program with plain versions in Python: test/large_town.py on 16 million
 cells, and test/odd_towns.py on towns of several bands, at several offsets and in several formats.
-test/fine_streets.py runs it on streets with half a million obstacles each, under a time limit.
+test/fine_streets.py runs it on streets with half a million obstacles each, and on a join of two,
+under a time limit.
