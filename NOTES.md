@@ -1,19 +1,21 @@
 # Notes
 
 ## Open questions
-- **Should a join be listed for a fault in a third street?** It is, as the ticket's words have it: a way carries on past a short street, but is only compared with the join's own two. So the village lists High Street / East Street for rubble in West Street, and a map of many short streets gets a long table. The alternative is to compare it with every street in its way.
+None.
 
 ## Rules that must always hold
 1. A building with too little coverage is listed as unseen, and never as intact.
-2. A change within the combined survey error is never counted as damage, and a larger one always is.
+2. A change within the combined survey error is never counted as damage, and a larger one always is, unless a sideways error makes its cell doubtful.
 3. Cell classes and whole-number volumes match a plain version exactly.
 4. An offset between the surveys changes no finding, and that includes the joins and the warning about the patches.
 5. Every building that lost volume is ranked, and never below one that lost less.
 6. A street is only called open to a vehicle if there's a way through it, as wide as that vehicle, on ground that was seen to be unchanged.
 7. Within the limits that README.md gives, a vehicle can get through any unlisted join of two streets that are open to it, on ground that was seen to be unchanged.
+8. A sideways error only turns fallen or buried cells into doubtful ones. It never opens a street to a vehicle.
+9. Moving the new map, and giving that shift, changes no finding.
 
 ## Other rules
-- The offset is only vertical, and is one height for the whole town, so the maps have to be lined up already. A tilt shows as patches that disagree.
+- The offset is one height for the whole town, and the shift is one distance that the user gives. A tilt shows as patches that disagree.
 - The two errors combine as the root of the sum of their squares.
 - Too little coverage is less than 80% of a building's cells, unless the user gives another share.
 - Any changed cell is in a vehicle's way, even a lone one, or a car that has moved.
@@ -22,7 +24,14 @@
 - Coordinates are within 100,000 km of zero. Cell sizes and widths are from 1 mm to 1 km.
 - A height map that was cut short is refused, unless the cut is inside its very last height.
 - If a height map changes while it's being read, it's read once more, and refused if it changes again.
-- The old map sets the extent. A cell is unknown if either map lacks it. Maps that are more than a hundredth of a cell out of line are refused.
+- The old map sets the extent and the cells. A cell is unknown if either map lacks it.
+- The shift is removed before anything else. Maps that then overlap by no more than a hundredth of the smaller cell are refused.
+- If the new cells are no larger, an old cell's new height is the mean of those whose centres lie in it, rounded down to a millimetre. Otherwise it's that of the one that holds its centre. It has none if any of those is missing, or would lie beyond the new map's edge.
+- A centre that's within a micrometre of an edge, or exactly that far, belongs to the cell east or north of it. Corners are taken to a tenth of a micrometre, and cell sizes to twelve decimal places.
+- The reach is the sideways error in old cells, rounded up, and is 20 at most. A cell's neighbourhood is the old map's cells within that many rows and columns, so new heights beyond the old map's edge are no part of it.
+- A fallen or buried cell is doubtful instead if each of its two heights is within the combined error of the other survey's range in its neighbourhood, with the offset removed. A range has every height that its own survey has there, even where the other has none.
+- A doubtful cell counts as an unknown one for buildings, streets and joins, but is no part of the unseen areas. The sideways error has no effect on the patches or the offset.
+- A shift or a sideways error that's finer than a millimetre is refused, and not rounded. A reach of over 20 is refused even if the maps don't overlap.
 - A patch's offset is the median over its cells, and the surveys' offset is the median over the patches. More than half of the patches that were seen have to be within the combined error of it, or there's no report. Those that aren't, or weren't seen, are listed.
 - One stable patch is enough. If the highest and the lowest of those that agree differ by more than the combined error, the report warns of it. The offset, the findings and the exit code don't depend on that.
 - A cell that's lower by more than the combined error is fallen, and one that's higher is buried. Its whole change then counts. Gained volume never cancels lost volume.
@@ -43,6 +52,7 @@
 - A way follows a street's own parts first, by the nearest end and then the straightest. Among other streets it takes the straightest, then the nearest, and then the first in the file. It stops if it comes round to a part that it has followed, or to the join's other part.
 - A gap in a way isn't counted in its 30 m. It's as wide as the narrower street, and so is the outside of a turn. Where streets overshoot each other, the narrower is cut back.
 - A way is judged as a street is, so one that leaves the map is never open. If its width changes and it crosses itself, or would if it went straight on, it's only known to be open within its narrowest street's width.
+- A join is only compared with its own two streets, so a fault in a third street in its way lists it too.
 - In comparing a join with its streets, too narrow is worse than unknown, which is worse than open.
 - A join is named in the file's order, and placed at its first street's end. Joins are sorted by their most width, then their least, and then the file's order of their first and second streets.
 - An unseen area is unknown cells that are joined by their sides.
