@@ -1,0 +1,96 @@
+// Which of the new map's cells give each old cell its height.
+//
+// Lengths are in whole picometres, so that a float's error can't take a centre across an edge.
+import ./grid { Frame, Mismatch }
+
+const metre = 1_000_000_000_000
+const micrometre = metre / 1_000_000
+
+type Side = Int where 0 < it <= 1000 * metre
+
+fn side_of(frame: Frame) -> Side { Side(grid.whole((frame.cell_size * F64(metre)).round())) }
+
+// A float only has a large coordinate to a tenth of a micrometre.
+fn position_of(coordinate: F64) -> i128 {
+  tenths = grid.whole(((coordinate - coordinate.floor()) * 1e7).round())
+  i128(grid.whole(coordinate.floor())) * metre + tenths * (micrometre / 10)
+}
+
+// It points east or north from the old map's north-west corner, and the new map's is at `start`.
+// Each map's cells are numbered along it from that map's own corner, and go on past its edges.
+data Axis { old_side: Side, new_side: Side, start: i128 }
+
+// Says that a centre belongs to a cell, which begins at `edge`. It's doubled, to keep it whole.
+spec fn holds(edge: Int, side: Int, twice_centre: Int) -> Bool {
+  2 * (edge - micrometre) <= twice_centre < 2 * (edge + side - micrometre)
+}
+
+// Returns the first new cell whose centre is in an old cell, or past it.
+fn Axis.first_centre(self, cell: Int) -> Int {
+  short = 2 * (i128(cell) * @old_side - micrometre - @start) - @new_side
+  Int(-(-short).floor_div(2 * @new_side))
+}
+
+// Returns the first new cell that an old one needs, and the one after the last.
+fn Axis.sources(self, cell: Int) -> (Int, Int) {
+  claim result.0 < result.1
+  claim if @new_side <= @old_side {
+    every own: Int {
+      (result.0 <= own < result.1)
+        == holds(cell * @old_side, @old_side, 2 * @start + (2 * own + 1) * @new_side)
+    }
+  } else {
+    result.1 == result.0 + 1
+      and holds(@start + result.0 * @new_side, @new_side, (2 * cell + 1) * @old_side)
+  }
+
+  if @new_side <= @old_side { return (@first_centre(cell), @first_centre(cell + 1)) }
+  past = 2 * (i128(cell) * @old_side + micrometre - @start) + @old_side
+  holder = Int(past.floor_div(2 * @new_side))
+  (holder, holder + 1)
+}
+
+// Each map has so many cells along the axis, or back along it if they're negative. Headers are
+// rounded, so maps that share just a hundredth of a cell only touch.
+fn Axis.overlaps(self, old_count: Int, new_count: Int) -> Bool {
+  (old_end, new_end) = (i128(old_count) * @old_side, @start + i128(new_count) * @new_side)
+  from = max(min(0, old_end), min(@start, new_end))
+  to = min(max(0, old_end), max(@start, new_end))
+  100 * (to - from) > min(@old_side, @new_side)
+}
+
+// The new rows or columns that each old one needs, from the old one `first` on. It leaves out those
+// that need any beyond the new map's edge.
+pub data Sources { first: Size, ranges: List<(Size, Size)> }
+
+fn Sources.new(old_count: Size, new_count: Size, range_for: fn(Int) -> (Int, Int)) -> Sources {
+  var found = Sources { first: 0, ranges: [] }
+  for cell in 0..old_count {
+    (from, to) = range_for(cell)
+    if from < 0 { found.first = cell + 1 } else if to <= new_count { found.ranges.push((from, to)) }
+  }
+
+  found
+}
+
+pub fn Sources.get(self, cell: Size) -> (Size, Size)? { @ranges.get(cell - @first) }
+
+pub data Overlay { columns: Sources, rows: Sources }
+
+pub fn Overlay.new(before: Frame, after: Frame) -> Overlay {
+  (old_side, new_side) = (side_of(before), side_of(after))
+  east = Axis { old_side, new_side, start: position_of(after.west) - position_of(before.west) }
+  north = Axis { old_side, new_side, start: position_of(after.north) - position_of(before.north) }
+  if not (east.overlaps(before.columns, after.columns)
+      and north.overlaps(-before.rows, -after.rows)) {
+    fail Mismatch.no_overlap
+  }
+
+  Overlay {
+    columns: Sources(before.columns, after.columns, column => east.sources(column)),
+    rows: Sources(before.rows, after.rows, row => {
+      (from, to) = north.sources(-1 - row)
+      (-to, -from)
+    }),
+  }
+}

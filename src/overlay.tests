@@ -1,0 +1,47 @@
+const town = Frame { columns: 3, rows: 3, west: 500_000.1, north: 99_000_000.7, cell_size: 0.3 }
+
+// The new map's north-west corner is so many metres east and north of the town's.
+fn over_town(count: Size, cell_size: grid.CellSize, east: F64, north: F64) -> Overlay {
+  Overlay(town, Frame {
+    columns: count,
+    rows: count,
+    west: town.west + east,
+    north: town.north + north,
+    cell_size,
+  })
+}
+
+test "an old cell needs the finer cells whose centres lie in it, and all of them" {
+  expect over_town(4, 0.21, 0.0, 0.0).columns.ranges == [(0, 1), (1, 3), (3, 4)]
+  expect over_town(8, 0.1, 0.0, 0.0).rows.ranges == [(0, 3), (3, 6)]
+  expect over_town(8, 0.1, 0.1, 0.0).columns == Sources { first: 1, ranges: [(2, 5), (5, 8)] }
+  expect over_town(2, 0.1, 0.3, 0.0).columns.ranges.is_empty()
+}
+
+test "an old cell needs just the coarser cell that holds its centre" {
+  expect over_town(2, 0.5, 0.0, 0.0).columns.ranges == [(0, 1), (0, 1), (1, 2)]
+  expect over_town(1, 0.5, 0.0, -0.2).rows == Sources { first: 1, ranges: [(0, 1)] }
+}
+
+test "a new centre within a micrometre of an edge belongs to the old cell east or north of it" {
+  short = each(-2, -1, 0, 1, 2)
+  metres = 0.15 - F64(short) / 1e6
+  Overlay { columns, rows } = over_town(3, 0.3, metres, metres)
+  expect columns.get(1) == if short <= 1 { (0, 1) } else { (1, 2) }
+  expect rows.get(1) == if short <= 1 { (2, 3) } else { (1, 2) }
+}
+
+test "an old centre within a micrometre of an edge belongs to the new cell east or north of it" {
+  short = each(-2, -1, 0, 1, 2)
+  past = F64(short) / 1e6
+  Overlay { columns, rows } = over_town(2, 0.6, past - 0.15, past + 0.15)
+  expect columns.get(1) == if short <= 1 { (1, 2) } else { (0, 1) }
+  expect rows.get(1) == if short <= 1 { (0, 1) } else { (1, 2) }
+}
+
+test "maps that only touch don't overlap, on any side" {
+  (east, north) = each((1.0, 0.0), (-1.0, 0.0), (0.0, 1.0), (0.0, -1.0))
+  apart = each(0.897, 0.9, 1000.0)
+  expect over_town(3, 0.3, apart * east, apart * north) fails Mismatch.no_overlap
+  _ = over_town(3, 0.3, 0.896 * east, 0.896 * north)
+}
