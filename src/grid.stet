@@ -68,29 +68,3 @@ pub fn whole(cells: F64) -> Int {
 
 // Returns the first row or column whose centre is at or past a position that's measured in cells.
 pub fn first_centre(position: F64) -> Int { whole((position - 0.5).ceil()) }
-
-pub table Mismatch | message: Str {
-  cell_size        | "the maps have different cell sizes"
-  lattice          | "the maps' cells don't line up"
-  no_overlap       | "the maps don't overlap"
-}
-
-// Headers are rounded, so two maps line up if they're never farther apart than this part of a cell.
-const slack = 0.01
-
-fn whole_cells(cells: F64) -> Int {
-  if (cells - cells.round()).abs() > slack { fail Mismatch.lattice }
-  whole(cells.round())
-}
-
-// Returns the column and the row of another frame in which this one's first cell lies.
-pub fn Frame.place_in(self, target: Frame) -> (Int, Int) {
-  drift = (@cell_size / target.cell_size - 1.0).abs() * F64(max(@columns, @rows))
-  if drift > slack { fail Mismatch.cell_size }
-  left = whole_cells((@west - target.west) / target.cell_size)
-  top = whole_cells((target.north - @north) / target.cell_size)
-  (from, to) = (max(left, 0), min(left + @columns, target.columns))
-  (first_row, end_row) = (max(top, 0), min(top + @rows, target.rows))
-  if from >= to or first_row >= end_row { fail Mismatch.no_overlap }
-  (left, top)
-}

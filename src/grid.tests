@@ -1,13 +1,5 @@
 const town = Frame { columns: 2, rows: 2, west: 10.0, north: 20.0, cell_size: 0.5 }
 
-fn in_town(frame: Frame) -> (Int, Int) { frame.place_in(town) }
-
-test "maps whose cells aren't the same places are refused" {
-  expect in_town(Frame { ..town, cell_size: 0.51 }) fails Mismatch.cell_size
-  expect in_town(Frame { ..town, north: 20.25 }) fails Mismatch.lattice
-  expect in_town(Frame { ..town, west: 11.0 }) fails Mismatch.no_overlap
-}
-
 test "volumes are rounded to the nearest cubic metre" {
   expect town.cubic_metres(1999) == 0
   expect town.cubic_metres(2000) == 1

@@ -8,9 +8,9 @@ import ./buildings { Percent }
 import ./cells
 import ./findings { Findings, Town }
 import ./geojson
-import ./grid
 import ./grid_file { GridFile, Source }
 import ./outline
+import ./overlay
 import ./picture
 import ./report
 import ./streets { Street, Vehicle, Width }
@@ -24,7 +24,7 @@ type Vehicles = List<Vehicle> where it.size > 0
 // streets and places still unseen. All files must use the same coordinates, in metres.
 data Options {
   before: cli.File,            // the old height map, as an Esri ASCII grid
-  after: cli.File,             // the new one, whose cells line up with the old one's
+  after: cli.File,             // the new one, with any cell size and corner
   buildings: cli.File,         // building outlines, as GeoJSON
   streets: cli.File,           // street centre lines, as GeoJSON, each with a width
   stable: cli.File,            // patches of ground that didn't move, as GeoJSON
@@ -204,7 +204,10 @@ fn run(options: Options) {
     fail match e {
       io.Error(error) => Failure { problem: :bad_input, message: "{error.unquoted()}" }
       grid_file.BadGrid(bad) => Failure { problem: :bad_input, message: bad.message }
-      grid.Mismatch(reason) => Failure { problem: :not_comparable, message: reason.message }
+      overlay.NoOverlap(_) => Failure {
+        problem: :not_comparable,
+        message: "the maps don't overlap",
+      }
       surveys.NoOffset(reason) => Failure { problem: :not_comparable, message: reason.message }
       outline.TooLarge(shape) => Failure {
         problem: :bad_input,

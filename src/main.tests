@@ -3,6 +3,7 @@ import random
 import sim
 import tasks
 import server/scenarios { CommandResult, read_file, run_command, write_file }
+import ./grid
 import ./roads
 import ./sketch { street }
 
@@ -186,8 +187,8 @@ test "surveys that can't be compared give no report" with scenarios {
   in_village(() => {
     change_file("after.asc", "yllcorner 0", "yllcorner 3")
     expect run_command(command) == refusal(1, "no patch of stable ground is in both surveys")
-    change_file("after.asc", "cellsize 1", "cellsize 2")
-    expect run_command(command) == refusal(1, "the maps have different cell sizes")
+    change_file("after.asc", "yllcorner 3", "yllcorner 9")
+    expect run_command(command) == refusal(1, "the maps don't overlap")
   })
 }
 
@@ -234,6 +235,19 @@ test "every row of a larger new map is checked, on every side" with scenarios {
         rows[row] = text
         expect run_on_wider(rows) == refusal(2, "after.asc: {complaint}")
       }
+    }
+  })
+}
+
+test "every row of the new map is checked, even if its cells are finer or coarser" with scenarios {
+  in_village(() => {
+    header = "ncols 50 nrows 30 xllcorner -1 yllcorner -1.3 cellsize {each(0.3, 0.4, 0.9, 2.5)}"
+    for row in 0..30 {
+      var rows = List.filled(30, "1 ".repeat(49) + "1")
+      rows[row] = "1 ".repeat(49) + "x"
+      write_file("after.asc", "{header}\n{rows.join("\n")}\n")
+      wanted = "expected nodata_value or a height from -9000 to 9000 metres"
+      expect run_command(command) == refusal(2, "after.asc: row {row + 1}, column 50: {wanted}")
     }
   })
 }
@@ -441,6 +455,10 @@ fn write_town(rows: [Str], drawn: [Street]) {
   write_file("after.asc", header + heights)
   write_features("buildings.geojson", [])
   write_features("stable.geojson", [feature("", "Polygon", "[[[0, 0], [2, 0], [2, 1], [0, 1]]]")])
+  write_streets(drawn)
+}
+
+fn write_streets(drawn: [Street]) {
   write_features("streets.geojson", drawn.map(road => {
     lines = road.lines.map(line => line.map(place => "[{place.x}, {place.y}]").join(", "))
     properties = "\"name\": \"{road.name}\", \"width\": {F64(road.width) / 1000.0}"
@@ -569,5 +587,131 @@ test "a vehicle can drive along any road whose streets are open and whose joins 
         expect road.lets_through(metres - 0.4, heaps)
       }
     }
+  })
+}
+
+// A rectangle's west, south, east and north sides, in metres.
+type Sides = (F64, F64, F64, F64)
+
+// Writes a map of level ground with blocks on it. Each block has its height, and the last one wins.
+fn write_map(name: Str, extent: Sides, cell_size: F64, ground: F64, blocks: [(Sides, F64)]) {
+  (west, south, east, north) = extent
+  (columns, rows) = (grid.whole((east - west) / cell_size), grid.whole((north - south) / cell_size))
+  var text = "ncols {columns} nrows {rows} xllcorner {west} yllcorner {south} cellsize {cell_size}"
+  for row in 0..rows {
+    for column in 0..columns {
+      (x, y) = (west + (F64(column) + 0.5) * cell_size, north - (F64(row) + 0.5) * cell_size)
+      block = blocks.last_where(((box, _)) => box.0 < x < box.2 and box.1 < y < box.3)
+      text.add("{if column == 0 { "\n" } else { " " }}{block.map(found => found.1) else ground}")
+    }
+  }
+
+  write_file(name, text)
+}
+
+fn write_boxes(file: Str, boxes: [(Str, Sides)]) {
+  write_features(file, boxes.map(((name, (west, south, east, north))) => {
+    ring = "[[[{west}, {south}], [{east}, {south}], [{east}, {north}], [{west}, {north}]]]"
+    feature("\"name\": \"{name}\"", "Polygon", ring)
+  }))
+}
+
+const hamlet: Sides = (0.0, 0.0, 16.0, 12.0)
+const hall: Sides = (4.0, 6.0, 9.0, 10.0)
+
+// Writes all but the new map. The ground is at 10 m, and each building has its roof's height.
+fn write_hamlet(houses: [(Str, Sides, F64)], drawn: [Street]) {
+  write_map("before.asc", hamlet, 1.0, 10.0, houses.map(((_, box, roof)) => (box, roof)))
+  write_boxes("buildings.geojson", houses.map(((name, box, _)) => (name, box)))
+  write_boxes("stable.geojson", [("Yard", (6.0, 0.0, 9.0, 1.0))])
+  write_streets(drawn)
+}
+
+fn hamlet_report(options: Str = "") -> Text {
+  ended = run_command("{command.replace("quad=1.5", "bike=1")} {options}")
+  expect (ended.exit_code, ended.stderr) == (0, "")
+  ended.stdout
+}
+
+fn hamlet_road() -> Street { street("Road", 3000, [(3.0, 3.5), (13.0, 3.5)]) }
+
+test "finer cells are averaged and rounded down, and one that's missing is enough" with scenarios {
+  in_village(() => {
+    write_hamlet(
+      [
+        ("Hall", hall, 16.0),
+        ("Court", (11.0, 6.0, 13.0, 8.0), 10.0),
+        ("Deck", (11.0, 9.0, 13.0, 11.0), 10.0),
+      ],
+      [hamlet_road()],
+    )
+    write_map("after.asc", hamlet, 0.5, -10.0, [
+      ((4.0, 6.0, 7.5, 10.0), -4.0),
+      ((11.0, 9.0, 12.0, 10.0), -9.5),
+      ((11.0, 9.0, 11.5, 9.5), -9.499),
+      ((11.0, 6.0, 12.0, 7.0), -10.5),
+      ((11.0, 6.0, 11.5, 6.5), -10.501),
+      ((5.0, 3.0, 5.5, 3.5), -9999.0),
+    ])
+    expect hamlet_report() == """
+      Offset removed: -20 m (stable patches that agree: 1 of 1)
+      Combined survey error: 0.5 m
+
+      Buildings by lost volume: 2
+      Rank  Building  Status            Lost m3  Gained m3  Seen  At
+         1  Hall      likely collapsed       36          0  100%  7,8
+         2  Court     damaged                 1          0  100%  12,7
+
+      Unseen buildings: none
+
+      Streets too narrow: none
+
+      Unseen streets: 1
+      Street  Width left  Too narrow for  Unknown for  Open to  Near
+      Road    1 m to 3 m  -               truck        bike     6,4
+
+      Streets open to every vehicle: 0 of 1
+
+      Unseen areas of 10 m2 or more: none
+
+      Unseen in all: 1 of 192 m2
+
+      Intact buildings: 1
+      Building  Seen  At
+      Deck      100%  12,10
+
+      """
+  })
+}
+
+test "a coarser cell gives its height to the old cells whose centres it holds" with scenarios {
+  in_village(() => {
+    write_hamlet([("Hall", hall, 16.0)], [])
+    write_map("after.asc", (0.5, 0.5, 14.5, 12.5), 2.0, 10.0, [((4.5, 6.5, 8.5, 10.5), 16.0)])
+    expect hamlet_report() == """
+      Offset removed: 0 m (stable patches that agree: 1 of 1)
+      Combined survey error: 0.5 m
+
+      Buildings by lost volume: 1
+      Rank  Building  Status            Lost m3  Gained m3  Seen  At
+         1  Hall      likely collapsed       24          0  100%  7,8
+
+      Unseen buildings: none
+
+      Streets too narrow: none
+
+      Unseen streets: none
+
+      Streets open to every vehicle: 0 of 0
+
+      Unseen areas of 10 m2 or more: 1
+      Area m2  South-west  North-east
+           24  14,0        16,12
+
+      Unseen in all: 24 of 192 m2
+
+      Intact buildings: none
+
+      """
   })
 }

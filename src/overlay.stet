@@ -1,7 +1,7 @@
 // Which of the new map's cells give each old cell its height.
 //
 // Lengths are in whole picometres, so that a float's error can't take a centre across an edge.
-import ./grid { Frame, Mismatch }
+import ./grid { Frame }
 
 const metre = 1_000_000_000_000
 const micrometre = metre / 1_000_000
@@ -75,6 +75,13 @@ fn Sources.new(old_count: Size, new_count: Size, range_for: fn(Int) -> (Int, Int
 
 pub fn Sources.get(self, cell: Size) -> (Size, Size)? { @ranges.get(cell - @first) }
 
+// Returns the first new one that any old one needs, and the one after the last.
+pub fn Sources.used(self) -> (Size, Size) {
+  if @ranges.is_empty() { (0, 0) } else { (@ranges[0].0, @ranges[@ranges.size - 1].1) }
+}
+
+pub data NoOverlap {}
+
 pub data Overlay { columns: Sources, rows: Sources }
 
 pub fn Overlay.new(before: Frame, after: Frame) -> Overlay {
@@ -83,7 +90,7 @@ pub fn Overlay.new(before: Frame, after: Frame) -> Overlay {
   north = Axis { old_side, new_side, start: position_of(after.north) - position_of(before.north) }
   if not (east.overlaps(before.columns, after.columns)
       and north.overlaps(-before.rows, -after.rows)) {
-    fail Mismatch.no_overlap
+    fail NoOverlap {}
   }
 
   Overlay {

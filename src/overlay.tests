@@ -42,6 +42,6 @@ test "an old centre within a micrometre of an edge belongs to the new cell east 
 test "maps that only touch don't overlap, on any side" {
   (east, north) = each((1.0, 0.0), (-1.0, 0.0), (0.0, 1.0), (0.0, -1.0))
   apart = each(0.897, 0.9, 1000.0)
-  expect over_town(3, 0.3, apart * east, apart * north) fails Mismatch.no_overlap
+  expect over_town(3, 0.3, apart * east, apart * north) fails NoOverlap {}
   _ = over_town(3, 0.3, 0.896 * east, 0.896 * north)
 }

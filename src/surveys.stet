@@ -11,56 +11,36 @@ import ./grid { Frame, Span }
 import ./grid_file { Buffer, GridFile }
 import ./outline { Outline }
 import ./plain
+import ./resampled { Resampled, Scratch }
 
-// The new map's first cell is in column `left` and row `top` of the old one.
-pub type Surveys { frame: Frame, before: GridFile, after: GridFile, left: Int, top: Int }
+pub type Surveys { frame: Frame, before: GridFile, after: Resampled }
 
-// The old map says how far the town goes.
+// The old map says how far the town goes, and what its cells are.
 pub fn Surveys.new(take before: GridFile, take after: GridFile) -> Surveys {
   frame = before.frame()
-  (left, top) = after.frame().place_in(frame)
-  Surveys { frame, before, after, left, top }
+  Surveys { frame, before, after: Resampled(after, frame) }
 }
 
 // One row of both surveys, on the old map's cells, and the space that a core needs to read it.
-type Row {
-  before: List<Height>,
-  after: List<Height>,
-  unshifted: List<Height>,
-  old_text: Buffer,
-  new_text: Buffer,
-}
+type Row { before: List<Height>, after: List<Height>, old_text: Buffer, new_text: Scratch }
 
 fn Row.new(frame: Frame) -> Row {
   before = List.filled(frame.columns, Height(0))
   after = List.filled(frame.columns, Height(missing))
-  Row { before, after, unshifted: [], old_text: Buffer(), new_text: Buffer() }
+  Row { before, after, old_text: Buffer(), new_text: Scratch() }
 }
 
 // The cells that the new map lacks are missing. It may read ahead as far as `end_row`.
 fn Surveys.read_row(self, number: Size, end_row: Size, edit row: Row) {
   @before.read_row(number, end_row, edit row.old_text, edit row.before)
-  Frame { columns, rows, .. } = @after.frame()
-  (own_number, own_end) = (number - @top, min(end_row - @top, rows))
-  if not (0 <= own_number < rows) {
-    row.after.fill(missing)
-  } else if @left >= 0 and @left + columns <= @frame.columns {
-    @after.read_row(own_number, own_end, edit row.new_text, edit row.after[@left..@left + columns])
-  } else {
-    row.unshifted.grow_to(columns, 0)
-    @after.read_row(own_number, own_end, edit row.new_text, edit row.unshifted)
-    (from, to) = (max(@left, 0), min(@left + columns, @frame.columns))
-    row.after[from..to].copy_from(row.unshifted[from - @left..to - @left])
-  }
+  @after.read_row(number, end_row, edit row.new_text, edit row.after)
 }
 
 // Reads at least the cells of a span.
 fn Surveys.read_span(self, span: Span, edit row: Row) {
   Span { row: number, from, to } = span
-  own = Span { row: number - @top, from: from - @left, to: to - @left }
-  is_read = @after.frame().clip(own) == own
+  is_read = @after.read_part(number, from, edit row.new_text, edit row.after[from..to])
     and @before.read_part(number, from, edit row.old_text, edit row.before[from..to])
-    and @after.read_part(own.row, own.from, edit row.new_text, edit row.after[from..to])
   if not is_read { @read_row(number, number + 1, edit row) }
 }
 
@@ -125,9 +105,7 @@ pub fn Surveys.classify(self, calibration: Calibration, outlines: [Outline]) -> 
   }
 
   plan = footprints.Plan(outlines, @frame)
-  rows = @after.frame().rows
-  @after.check_rows(0, max(-@top, 0))
-  @after.check_rows(min(@frame.rows - @top, rows), rows)
+  @after.check_unused_rows()
   census = @classify_bands(calibration, outlines, plan)
   prove every row in 0..@frame.rows { census.has_row(row, calibration) } by {
     map_has_row(census, plan.rows, calibration, row)

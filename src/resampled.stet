@@ -1,0 +1,89 @@
+// Reads the new map as if it had the old one's cells.
+import ./cells { Height, missing }
+import ./grid { Frame }
+import ./grid_file { Buffer, GridFile }
+import ./means { Totals }
+import ./overlay { Overlay, Sources }
+
+// If the columns line up, each old one needs a new one of its own, and just that.
+pub type Resampled { file: GridFile, columns: Sources, rows: Sources, columns_line_up: Bool }
+
+pub fn Resampled.new(take file: GridFile, target: Frame) -> Resampled {
+  Overlay { columns, rows } = Overlay(target, file.frame())
+  (from, to) = columns.used()
+  Resampled { file, columns, rows, columns_line_up: to - from == columns.ranges.size }
+}
+
+// The space that a core needs to read it. The totals are those of the new rows in `summed`.
+pub type Scratch { text: Buffer, heights: List<Height>, totals: Totals, summed: (Size, Size)? }
+
+pub fn Scratch.new() -> Scratch {
+  Scratch { text: Buffer(), heights: [], totals: Totals(), summed: none }
+}
+
+// Reads one of the old map's rows. It may read ahead as far as `end_row`.
+pub fn Resampled.read_row(
+  self,
+  row: Size,
+  end_row: Size,
+  edit scratch: Scratch,
+  edit heights: [Height],
+) {
+  (first, end) = @rows.get(row) else {
+    heights.fill(missing)
+    return
+  }
+
+  (left, right) = (@columns.first, @columns.first + @columns.ranges.size)
+  heights[..left].fill(missing)
+  heights[right..].fill(missing)
+  (width, ahead) = (@file.frame().columns, (@rows.get(end_row - 1) else @rows.used()).1)
+  is_one_to_one = @columns_line_up and end == first + 1
+  if is_one_to_one and right - left == width {
+    @file.read_row(first, ahead, edit scratch.text, edit heights[left..right])
+    return
+  }
+
+  scratch.heights.grow_to(width, 0)
+  if is_one_to_one {
+    @file.read_row(first, ahead, edit scratch.text, edit scratch.heights)
+    (from, to) = @columns.used()
+    heights[left..right].copy_from(scratch.heights[from..to])
+    return
+  }
+
+  if scratch.summed != (first, end) {
+    scratch.totals.restart(width)
+    for own in first..end {
+      @file.read_row(own, ahead, edit scratch.text, edit scratch.heights)
+      scratch.totals.add_row(scratch.heights)
+    }
+
+    scratch.summed = (first, end)
+  }
+
+  for i, (from, to) in @columns.ranges { heights[left + i] = scratch.totals.mean(from, to) }
+}
+
+// Reads some of a row's heights, from a column on. Returns false if it should be read whole.
+pub fn Resampled.read_part(
+  self,
+  row: Size,
+  from: Size,
+  edit scratch: Scratch,
+  edit heights: [Height],
+) -> Bool {
+  (first, end) = @rows.get(row) else return false
+  (own_from, _) = @columns.get(from) else return false
+  @columns_line_up
+    and end == first + 1
+    and @columns.get(from + heights.size - 1) is not none
+    and @file.read_part(first, own_from, edit scratch.text, edit heights)
+}
+
+// Fails at any word that isn't a height, in the rows that no old row needs.
+pub fn Resampled.check_unused_rows(self) {
+  (first, end) = @rows.used()
+  @file.check_rows(0, first)
+  @file.check_rows(end, @file.frame().rows)
+}

@@ -1,0 +1,88 @@
+import random
+import ./sketch
+
+// A map whose lengths are whole centimetres.
+data Layout { columns: Size, rows: Size, west: Int, north: Int, side: Int }
+
+fn Layout.frame(self) -> Frame {
+  (west, north) = (F64(50_000_000 + @west) / 100.0, F64(410_000_000 + @north) / 100.0)
+  Frame { columns: @columns, rows: @rows, west, north, cell_size: F64(@side) / 100.0 }
+}
+
+// Returns the column and the row that hold the centre of another map's cell.
+fn Layout.holder(self, other: Layout, column: Int, row: Int) -> (Int, Int) {
+  east = 2 * (other.west - @west) + (2 * column + 1) * other.side
+  north = 2 * (other.north - @north) - (2 * row + 1) * other.side
+  (east.floor_div(2 * @side), -1 - north.floor_div(2 * @side))
+}
+
+fn Layout.height(self, heights: [Height], cell: (Int, Int)) -> Height {
+  (column, row) = cell
+  if 0 <= column < @columns and 0 <= row < @rows {
+    heights[row * @columns + column]
+  } else {
+    missing
+  }
+}
+
+// The plain version hands each new cell to its old one, including those beyond the edges.
+fn plain_heights(before: Layout, after: Layout, heights: [Height]) -> List<Height> {
+  var handed = Map<(Int, Int), List<Int>>()
+  for row in -1..=after.rows {
+    for column in -1..=after.columns {
+      handed.get_or_insert(before.holder(after, column, row), [])
+        .push(after.height(heights, (column, row)))
+    }
+  }
+
+  List.filled_by(before.columns * before.rows, i => {
+    (column, row) = (i % before.columns, i / before.columns)
+    if after.side > before.side {
+      return after.height(heights, after.holder(before, column, row))
+    }
+
+    own = handed.get((column, row)) else return Height(missing)
+    Height(if own.has(missing) { missing } else { own.sum().floor_div(own.size) })
+  })
+}
+
+test "cells of any size and corner give the plain version's heights, in whole rows or parts" (
+  seed: u64,
+) {
+  var rng = random.new(seed)
+  before = Layout {
+    columns: rng.between(3, 60),
+    rows: rng.between(3, 5),
+    west: 0,
+    north: 0,
+    side: 30,
+  }
+
+  side = [10, 15, 29, 30, 30, 31, 60, rng.between(8, 100)][rng.below(8)]
+  after = Layout {
+    columns: (30 * before.columns + rng.between(-30, 90)).ceil_div(side),
+    rows: (30 * before.rows + rng.between(-30, 90)).ceil_div(side),
+    west: 5 * rng.between(-9, 9),
+    north: 5 * rng.between(-9, 9),
+    side,
+  }
+
+  heights = List.filled_by(after.columns * after.rows, _ => {
+    Height(if rng.below(40) == 0 { missing } else { rng.between(-9000, 9000) })
+  })
+
+  source = sketch.grid_text(after.frame(), heights)
+  (map, expected) =
+    (Resampled(GridFile(source), before.frame()), plain_heights(before, after, heights))
+  var scratch = Scratch(), found = List.filled(before.columns, Height(1))
+  for row in 0..before.rows {
+    wanted = expected.chunk(row, before.columns)
+    from = rng.below(before.columns - 1)
+    if map.read_part(row, from, edit scratch, edit found[from..from + 2]) {
+      expect found[from..from + 2] == wanted[from..from + 2]
+    }
+
+    map.read_row(row, before.rows, edit scratch, edit found)
+    expect found == wanted
+  }
+}
