@@ -10,7 +10,7 @@ import ./findings { Findings, Town }
 import ./geojson
 import ./grid_file { GridFile, Source }
 import ./outline
-import ./overlay
+import ./overlay { Shift }
 import ./picture
 import ./report
 import ./streets { Street, Vehicle, Width }
@@ -31,6 +31,7 @@ data Options {
   before_error: Metres,        // the most that an old height may be wrong by
   after_error: Metres,         // the most that a new height may be wrong by
   vehicles: Vehicles,          // a vehicle and the width that it needs, as in ambulance=2.5
+  shift: Shift?,               // how far east and north the new map shows things, as in -2,0.25
   street_width: StreetWidth?,  // the width of a street that has none of its own
   min_coverage: Percent = 80,  // a building with less coverage than this is unseen
   min_area: Size = 10,         // the smallest unseen area to list, in square metres
@@ -44,6 +45,7 @@ Options is cli.Cli {
   before_error as "--before-error METRES"
   after_error as "--after-error METRES"
   vehicles as "--vehicle VEHICLE"
+  shift as "--shift EAST,NORTH"
   street_width as "--street-width METRES"
   min_area as "--min-area M2"
   min_coverage as "--min-coverage PERCENT"
@@ -75,11 +77,12 @@ fn compare_once(
   is_careful: Bool,
 ) -> Findings {
   tolerance = cells.combined_error(options.before_error.units, options.after_error.units)
+  shift = options.shift else Shift {}
   before.fail_if_changed(() => after.fail_if_changed(() => {
     maps = if is_careful {
-      Surveys(GridFile.checked(before), GridFile.checked(after))
+      Surveys(GridFile.checked(before), GridFile.checked(after), shift)
     } else {
-      Surveys(GridFile(before), GridFile(after))
+      Surveys(GridFile(before), GridFile(after), shift)
     }
 
     findings.compare(maps, town, options.vehicles, tolerance, options.min_coverage)
@@ -216,7 +219,7 @@ fn run(options: Options) {
     }
   }
 
-  pieces = report.pieces(found, town, options.vehicles, options.min_area)
+  pieces = report.pieces(found, town, options.vehicles, options.min_area, options.shift)
   io.with_stdout(add => for piece in pieces { add(piece) }) catch e {
     fail Failure { problem: :lost_output, message: "the report is incomplete: {e.unquoted()}" }
   }

@@ -715,3 +715,70 @@ test "a coarser cell gives its height to the old cells whose centres it holds" w
       """
   })
 }
+
+test "a known shift is removed before anything else" with scenarios {
+  in_village(() => {
+    write_hamlet([("Hall", hall, 16.0)], [hamlet_road()])
+    write_map("after.asc", hamlet, 1.0, 12.0, [((2.0, 7.0, 7.0, 11.0), 18.0)])
+    expect hamlet_report("--shift -2,1") == """
+      Shift removed: -2 m east, 1 m north
+      Offset removed: 2 m (stable patches that agree: 1 of 1)
+      Combined survey error: 0.5 m
+
+      Buildings by lost volume: none
+
+      Unseen buildings: none
+
+      Streets too narrow: none
+
+      Unseen streets: none
+
+      Streets open to every vehicle: 1 of 1
+
+      Unseen areas of 10 m2 or more: 1
+      Area m2  South-west  North-east
+           38  0,0         16,12
+
+      Unseen in all: 38 of 192 m2
+
+      Intact buildings: 1
+      Building  Seen  At
+      Hall      100%  7,8
+
+      """
+    write_map("after.asc", hamlet, 1.0, 10.0, [(hall, 16.0)])
+    expect run_command("{command} --shift 20,0") == refusal(1, "the maps don't overlap")
+  })
+}
+
+test "moving the new map, and giving that shift, changes nothing else" with scenarios {
+  in_village(() => {
+    _ = run_command("{command} --map unmoved.svg")
+    (east, north) = (each(0.0, 0.5, -1000.0), each(0.0, -0.001, 1000.0))
+    change_file("after.asc", "xllcorner 0", "xllcorner {east}")
+    change_file("after.asc", "yllcorner 0", "yllcorner {north}")
+    expect run_command("{command} --shift {east},{north} --classes saved.asc --map map.svg")
+      == CommandResult {
+        stdout: "Shift removed: {east} m east, {north} m north\n{contents("report.txt")}",
+      }
+
+    expect contents("saved.asc") == contents("classes.asc")
+    expect contents("map.svg") == contents("unmoved.svg")
+  })
+}
+
+fn check_is_refused(option: Str, value: Str) {
+  ended = run_command("{command} --map map.svg --classes saved.asc {option} {value}")
+  expect (ended.exit_code, ended.stdout) == (2, "")
+  expect ended.stderr.lines()[0].contains(option)
+  expect read_file("map.svg") is none and read_file("saved.asc") is none
+}
+
+test "a wrong shift is refused by name" with scenarios {
+  in_village(() => {
+    check_is_refused(
+      "--shift",
+      each("", "1", "1,", ",1", "1,2,3", "x,1", "nan,0", "0.0005,0", "1000.001,0", "0,-1000.001"),
+    )
+  })
+}

@@ -3,7 +3,30 @@
 // Lengths are in whole picometres, so that a float's error can't take a centre across an edge.
 import ./grid { Frame }
 
+pub type Metres = Decimal(3)
+pub type Distance = Metres where -1000 <= it <= 1000
+
+// How many metres east and north the new map shows things, from where the old one does.
+pub data Shift { east: Distance = 0, north: Distance = 0 }
+
+pub Shift is Shown {
+  fn text(self) -> Text { "{@east},{@north}" }
+}
+
+pub Shift is FromText {
+  misfit = "must be metres east and north, as in -2,0.25, each to the millimetre and within 1000"
+
+  fn read(text: Str) -> Shift? {
+    (east, some(north)) = text.cut(',') else return none
+    Shift {
+      east: try Distance.of(try Metres.read(east)),
+      north: try Distance.of(try Metres.read(north)),
+    }
+  }
+}
+
 const metre = 1_000_000_000_000
+const millimetre = metre / 1000
 const micrometre = metre / 1_000_000
 
 type Side = Int where 0 < it <= 1000 * metre
@@ -19,6 +42,10 @@ fn position_of(coordinate: F64) -> i128 {
 // It points east or north from the old map's north-west corner, and the new map's is at `start`.
 // Each map's cells are numbered along it from that map's own corner, and go on past its edges.
 data Axis { old_side: Side, new_side: Side, start: i128 }
+
+fn start_of(old_corner: F64, new_corner: F64, shift: Distance) -> i128 {
+  position_of(new_corner) - shift.units * millimetre - position_of(old_corner)
+}
 
 // Says that a centre belongs to a cell, which begins at `edge`. It's doubled, to keep it whole.
 spec fn holds(edge: Int, side: Int, twice_centre: Int) -> Bool {
@@ -84,10 +111,10 @@ pub data NoOverlap {}
 
 pub data Overlay { columns: Sources, rows: Sources }
 
-pub fn Overlay.new(before: Frame, after: Frame) -> Overlay {
+pub fn Overlay.new(before: Frame, after: Frame, shift: Shift = Shift {}) -> Overlay {
   (old_side, new_side) = (side_of(before), side_of(after))
-  east = Axis { old_side, new_side, start: position_of(after.west) - position_of(before.west) }
-  north = Axis { old_side, new_side, start: position_of(after.north) - position_of(before.north) }
+  east = Axis { old_side, new_side, start: start_of(before.west, after.west, shift.east) }
+  north = Axis { old_side, new_side, start: start_of(before.north, after.north, shift.north) }
   if not (east.overlaps(before.columns, after.columns)
       and north.overlaps(-before.rows, -after.rows)) {
     fail NoOverlap {}

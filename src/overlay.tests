@@ -1,3 +1,5 @@
+import random
+
 const town = Frame { columns: 3, rows: 3, west: 500_000.1, north: 99_000_000.7, cell_size: 0.3 }
 
 // The new map's north-west corner is so many metres east and north of the town's.
@@ -44,4 +46,21 @@ test "maps that only touch don't overlap, on any side" {
   apart = each(0.897, 0.9, 1000.0)
   expect over_town(3, 0.3, apart * east, apart * north) fails NoOverlap {}
   _ = over_town(3, 0.3, 0.896 * east, 0.896 * north)
+}
+
+test "a shift undoes a move exactly, even for centres at the very limit of an edge" (seed: u64) {
+  var rng = random.new(seed)
+  (east, north) = (rng.between(-1_000_000, 1_000_000), rng.between(-1_000_000, 1_000_000))
+  cell_size = grid.CellSize([0.1, 0.3, 0.6][rng.below(3)])
+  gap = 0.15 + F64(rng.between(-1, 1)) / 1e6
+  moved = Frame {
+    columns: 9,
+    rows: 9,
+    west: town.west + gap + F64(east) / 1000.0,
+    north: town.north + gap + F64(north) / 1000.0,
+    cell_size,
+  }
+
+  expect Overlay(town, moved, Shift { east: Metres.units(east), north: Metres.units(north) })
+    == over_town(9, cell_size, gap, gap)
 }

@@ -4,6 +4,7 @@ import ./buildings { Status }
 import ./findings { Findings, Town }
 import ./grid { Point }
 import ./joins { Join }
+import ./overlay { Shift }
 import ./streets { Access, Passage, Place, Vehicle }
 import ./surveys
 import ./tables { Cells }
@@ -173,8 +174,18 @@ fn Report.add_areas(edit self, found: Findings, min_area: Int) {
   @add("\nUnseen in all: {unseen} of {frame.square_metres(frame.columns * frame.rows)} m2\n")
 }
 
-pub fn pieces(found: Findings, town: Town, vehicles: [Vehicle], min_area: Int) -> List<List<u8>> {
+pub fn pieces(
+  found: Findings,
+  town: Town,
+  vehicles: [Vehicle],
+  min_area: Int,
+  shift: Shift?,
+) -> List<List<u8>> {
   var report = Report { pieces: [] }
+  if shift is some(Shift { east, north }) {
+    report.add("Shift removed: {metres(east.units)} east, {metres(north.units)} north\n")
+  }
+
   report.add_calibration(found)
   report.add_ranking(found, town)
   report.add_buildings("Unseen buildings", :unseen, found, town)

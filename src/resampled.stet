@@ -3,13 +3,13 @@ import ./cells { Height, missing }
 import ./grid { Frame }
 import ./grid_file { Buffer, GridFile }
 import ./means { Totals }
-import ./overlay { Overlay, Sources }
+import ./overlay { Overlay, Shift, Sources }
 
 // If the columns line up, each old one needs a new one of its own, and just that.
 pub type Resampled { file: GridFile, columns: Sources, rows: Sources, columns_line_up: Bool }
 
-pub fn Resampled.new(take file: GridFile, target: Frame) -> Resampled {
-  Overlay { columns, rows } = Overlay(target, file.frame())
+pub fn Resampled.new(take file: GridFile, target: Frame, shift: Shift) -> Resampled {
+  Overlay { columns, rows } = Overlay(target, file.frame(), shift)
   (from, to) = columns.used()
   Resampled { file, columns, rows, columns_line_up: to - from == columns.ranges.size }
 }

@@ -73,7 +73,7 @@ test "cells of any size and corner give the plain version's heights, in whole ro
 
   source = sketch.grid_text(after.frame(), heights)
   (map, expected) =
-    (Resampled(GridFile(source), before.frame()), plain_heights(before, after, heights))
+    (Resampled(GridFile(source), before.frame(), Shift {}), plain_heights(before, after, heights))
   var scratch = Scratch(), found = List.filled(before.columns, Height(1))
   for row in 0..before.rows {
     wanted = expected.chunk(row, before.columns)

@@ -10,15 +10,20 @@ import ./footprints { Footprint, Record }
 import ./grid { Frame, Span }
 import ./grid_file { Buffer, GridFile }
 import ./outline { Outline }
+import ./overlay { Shift }
 import ./plain
 import ./resampled { Resampled, Scratch }
 
 pub type Surveys { frame: Frame, before: GridFile, after: Resampled }
 
 // The old map says how far the town goes, and what its cells are.
-pub fn Surveys.new(take before: GridFile, take after: GridFile) -> Surveys {
+pub fn Surveys.new(
+  take before: GridFile,
+  take after: GridFile,
+  shift: Shift = Shift {},
+) -> Surveys {
   frame = before.frame()
-  Surveys { frame, before, after: Resampled(after, frame) }
+  Surveys { frame, before, after: Resampled(after, frame, shift) }
 }
 
 // One row of both surveys, on the old map's cells, and the space that a core needs to read it.
