@@ -77,7 +77,7 @@ pub fn Layout.parse(start: [u8], is_whole: Bool) -> Layout? {
 
 const piece_size = 1 << 18
 
-// Writes each class as its number: 0 is unchanged, 1 fallen, 2 buried and 3 unknown.
+// Writes each class as its number: 0 is unchanged, 1 fallen, 2 buried, 3 unknown and 4 doubtful.
 pub fn write_classes<E>(map: ClassMap, add: nonblocking fn([u8]) fails E) fails E {
   Frame { columns, rows, west, north, cell_size } = map.frame
   header = """

@@ -22,7 +22,11 @@ pub type Tolerance = i32 where 0 <= it <= 2 * max_height
 
 pub data Calibration { offset: Offset, tolerance: Tolerance }
 
-pub type Class = unchanged | fallen | buried | unknown
+// A doubtful cell's change may only be due to the maps being out of line.
+pub type Class = unchanged | fallen | buried | unknown | doubtful
+
+// Such a cell may be in a vehicle's way, but isn't known to be.
+pub inline fn Class.is_uncertain(self) -> Bool { self is :unknown | :doubtful }
 
 pub type Total = Int where it >= 0
 

@@ -8,10 +8,10 @@ import ./grid { Frame, Span }
 // Rows are cut into strips of this many cells, so that a column can be found without a long search.
 const strip_size = 512
 
-// A cell's place in its strip, times four, plus its class.
+// A cell's place in its strip, times eight, plus its class.
 type Change = u16
 
-fn class_of(change: Change) -> Class { Class.all[change & 3] }
+fn class_of(change: Change) -> Class { Class.all[change & 7] }
 
 // Some whole rows, which one core works on. `changes` has the cells whose class isn't that of the
 // cell before, after one for an unchanged cell. `starts` says where each strip's begin, and end.
@@ -107,7 +107,7 @@ inline fn write_block(
 
       i = at + min(rest.trailing_zeros(), last)
       spec was = changes
-      changes[to + k] = Change((i & (strip_size - 1)) * 4 + Int(classes[i]))
+      changes[to + k] = Change((i & (strip_size - 1)) * 8 + Int(classes[i]))
       proof next_bit(rest, line, at, done)
       prove rest == 0 or has_bit(bits, rest.trailing_zeros())
       prove rest == 0 or i == at + rest.trailing_zeros()
@@ -220,11 +220,11 @@ pub fn Band.finish(edit self) {
 inline fn Band.skip_to(self, place: Size, start: Size, end: Size) -> Size {
   claim if start <= end { start <= result <= end }
   claim if start < result {
-    @changes.get(result - 1) is some(passed) and passed / 4 <= place
+    @changes.get(result - 1) is some(passed) and passed / 8 <= place
   }
 
   if start + 32 > @changes.size { return start }
-  (block, last) = (@changes[start..start + 32], Change(place * 4 + 3))
+  (block, last) = (@changes[start..start + 32], Change(place * 8 + 7))
   min(start + masks.bitmask_x32(k => block[k] > last).trailing_zeros(), end)
 }
 
@@ -305,7 +305,7 @@ pub inline fn ClassMap.each_run(self, span: Span, f: fn(Int, Int, Class)) {
         invariant from <= start < to and if is_whole { walk.is_at(strip, next + k, start, class) }
 
         proof take_step(walk, strip, next + k, start, class)
-        column = strip * strip_size + change / 4
+        column = strip * strip_size + change / 8
         if column >= to { break }
         if column > start { @pass_on(row, edit start, column, class, f) }
         class = class_of(change)
@@ -341,8 +341,8 @@ pub inline fn ClassMap.each_run_in_band(self, number: Int, wanted: Class, f: fn(
     var count = Int(is_open)
     for strip in 0..strips {
       for change in band.changes[starts[strip]..starts[strip + 1]] {
-        is_wanted = change & 3 == Int(wanted)
-        edges[count] = strip * strip_size + change / 4
+        is_wanted = change & 7 == Int(wanted)
+        edges[count] = strip * strip_size + change / 8
         (count, is_open) = (count + Int(is_open != is_wanted), is_wanted)
       }
     }

@@ -21,6 +21,7 @@ data Leg { start: Point, direction: Point, length: F64, inward: Point?, onward: 
 // how far it reaches to each side of that. It's `at_bend` if another leg affects those.
 data Placement { column: Int, class: Class, offset: F64, reach: F64, at_bend: Bool }
 
+// Doubtful cells count as unknown.
 pub data Obstacles { changed: List<Obstacle> = [], unknown: List<Obstacle> = [] }
 
 fn legs_of(line: [Point]) -> List<Leg> {
@@ -238,7 +239,7 @@ inline fn Obstacles.add(
     (last.offset, first.offset)
   }
 
-  edit kind = if first.class is :unknown { @unknown } else { @changed }
+  edit kind = if first.class.is_uncertain() { @unknown } else { @changed }
   add_span(
     edit kind,
     Obstacle {

@@ -4,6 +4,7 @@ import ./buildings { Status }
 import ./cells { Class, Height, Tally, missing }
 import ./grid { Frame, Span }
 import ./grid_file { GridFile }
+import ./roads
 import ./sketch
 import ./streets { Width }
 import ./surveys { NoOffset }
@@ -155,4 +156,32 @@ test "the findings are the model's, however far each survey is raised or lowered
 
   expect (raised.ranking, raised.passages, raised.joins, raised.blind_spots)
     == (level.ranking, level.passages, level.joins, level.blind_spots)
+}
+
+fn passages_and_joins(drawn: [Street], classes: [Class]) -> List<Passage> {
+  map = sketch.map_of(sketch.frame_of(40, 40), classes)
+  measured = joins.measure(drawn, [Vehicle { name: "a", width: 3000 }], map)
+  drawn.map(street => street.assess(map)) + measured.map(join => join.passage)
+}
+
+test "to a street or a join, a doubtful cell is an unknown one, and never opens it" (seed: u64) {
+  var rng = random.new(seed), classes = List<Class>()
+  winding = Street { name: "a", width: 4000, lines: [sketch.any_snapped_line(edit rng)] }
+  drawn = roads.any_road(edit rng).streets(edit rng) + [winding]
+  while classes.size < 1600 {
+    classes.grow_by(rng.below(150), :unchanged)
+    for _ in 0..rng.below(6) { classes.push(Class.all[rng.between(1, 4)]) }
+  }
+
+  found = passages_and_joins(drawn, classes)
+  for other in [Class.fallen, :buried, :unknown] {
+    without = passages_and_joins(drawn, classes.map(class => if class is :doubtful {
+      other
+    } else {
+      class
+    }))
+
+    expect found.map(passage => passage.at_least) == without.map(passage => passage.at_least)
+    if other is :unknown { expect found == without }
+  }
 }

@@ -9,7 +9,7 @@ spec data Strip { start: Int, end: Int, left: Int, right: Int }
 // The column of a change. Those of other strips count as being at this one's edges.
 spec fn Strip.column(self, changes: [Change], k: Int) -> Int {
   if k < @start { return @left }
-  if k < @end and 0 <= k < changes.size { @left + changes[k] / 4 } else { @right }
+  if k < @end and 0 <= k < changes.size { @left + changes[k] / 8 } else { @right }
 }
 
 // Says that the changes are in order, and that each cell has the class of the last one before it.
@@ -126,7 +126,7 @@ proof fn count_bits(bits: u64, line: Line, at: Int, done: Int) {
 }
 
 spec fn Line.is_change(self, change: Change, column: Int) -> Bool {
-  change / 4 == column % strip_size and @classes.get(column) == class_of(change)
+  change / 8 == column % strip_size and @classes.get(column) == class_of(change)
 }
 
 // Says that the earlier rows' changes are still there, and then those before a column of this one.
@@ -233,7 +233,7 @@ proof fn last_change(changes: [Change], line: Line, column: Int) {
     0 <= column < line.classes.size
   claim changes.get(line.position(column + 1) - 1) is some(change)
     and class_of(change) == line.classes[column]
-    and if line.changes_at(column) { change / 4 == column % strip_size }
+    and if line.changes_at(column) { change / 8 == column % strip_size }
 
   if column > 0 { last_change(changes, line, column - 1) }
 }
@@ -317,7 +317,7 @@ proof fn begin_walk(walk: Walk) {
 
   require walk.is_valid()
   require if walk.strip(number).start < walk.first {
-    walk.changes.get(walk.first - 1) is some(passed) and passed / 4 <= walk.from % strip_size
+    walk.changes.get(walk.first - 1) is some(passed) and passed / 8 <= walk.from % strip_size
   }
 
   claim walk.changes.get(walk.first - 1) is some(last)
@@ -328,7 +328,7 @@ proof fn take_step(walk: Walk, number: Int, k: Int, start: Int, class: Class) {
   claim if walk.is_at(number, k, start, class)
       and k < walk.strip(number).end
       and walk.changes.get(k) is some(change) {
-    column = number * strip_size + change / 4
+    column = number * strip_size + change / 8
     is_run(walk.row, start, column, class)
       and column <= (number + 1) * strip_size
       and walk.is_at(number, k + 1, max(start, column), class_of(change))
