@@ -20,7 +20,12 @@ pub type SurveyError = Int where 0 <= it <= max_height
 // The largest change that the surveys' errors can explain.
 pub type Tolerance = i32 where 0 <= it <= 2 * max_height
 
-pub data Calibration { offset: Offset, tolerance: Tolerance }
+pub const max_reach = 20
+
+// How many rows and columns the maps may still be out of line by.
+pub type Reach = Int where 0 <= it <= max_reach
+
+pub data Calibration { offset: Offset, tolerance: Tolerance, reach: Reach = 0 }
 
 // A doubtful cell's change may only be due to the maps being out of line.
 pub type Class = unchanged | fallen | buried | unknown | doubtful
@@ -58,7 +63,7 @@ pub fn combined_error(before: SurveyError, after: SurveyError) -> Tolerance {
 
 // A Class in a variable isn't vectorized, so the wide lanes work with its number.
 inline fn class_number(before: Height, after: Height, calibration: Calibration) -> u8 {
-  Calibration { offset, tolerance } = calibration
+  Calibration { offset, tolerance, .. } = calibration
   (low, high) = (offset - tolerance, offset + tolerance)
   rise: i32 = after - before
   is_unknown = min(before, after) == missing
@@ -119,7 +124,7 @@ pub simd fn tally(before: [Height], after: [Height], calibration: Calibration) -
     measure.of(result) == plain.total(measure, before, after, calibration, 0, before.size)
   }
 
-  Calibration { offset, tolerance } = calibration
+  Calibration { offset, tolerance, .. } = calibration
   var total = Tally {}, at: Size = 0
   while at < before.size {
     end = min(at + block_size, before.size)

@@ -2,7 +2,7 @@
 import parallel
 import ./blind_spots { BlindSpot }
 import ./buildings { Building, Percent }
-import ./cells { Calibration, Tolerance }
+import ./cells { Calibration, Reach, Tolerance }
 import ./class_map { ClassMap }
 import ./joins { Join }
 import ./outline { Outline }
@@ -30,6 +30,7 @@ pub fn compare(
   town: Town,
   vehicles: [Vehicle],
   tolerance: Tolerance,
+  reach: Reach,
   min_coverage: Percent,
 ) -> Findings {
   // Each building is judged by its own cells, which were classified with the reported calibration.
@@ -48,7 +49,10 @@ pub fn compare(
     every i in result.ranking { result.buildings[i].status is not :intact }
   }
 
-  claim if succeeds { result.calibration.tolerance == tolerance }
+  claim if succeeds {
+    result.calibration.tolerance == tolerance and result.calibration.reach == reach
+  }
+
   claim if succeeds {
     surveys.common_offset(result.patches, tolerance) == result.calibration.offset
   }
@@ -57,7 +61,7 @@ pub fn compare(
   claim before Surveys.measure_patches(_, outlines) { identical(outlines, town.stable_ground[..]) }
 
   patches = maps.measure_patches(town.stable_ground)
-  calibration = Calibration { offset: surveys.common_offset(patches, tolerance), tolerance }
+  calibration = Calibration { offset: surveys.common_offset(patches, tolerance), tolerance, reach }
   Census { map, footprints, .. } = maps.classify(calibration, town.buildings)
   (passages, (judged, ranking, spots)) = parallel.both_complete(
     () => parallel.map(town.streets, street => street.assess(map)),

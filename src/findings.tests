@@ -32,7 +32,13 @@ fn Survey.source(self, lift: Int) -> grid_file.Source {
   sketch.grid_text(frame, heights)
 }
 
-data Model { before: Survey, after: Survey, patches: List<Area>, houses: List<Area> }
+data Model {
+  before: Survey,
+  after: Survey,
+  patches: List<Area>,
+  houses: List<Area>,
+  reach: Reach = 0,
+}
 
 fn any_area(edit rng: random.Rng, near: Area) -> Area {
   Area {
@@ -90,14 +96,32 @@ fn Model.offset(self) -> Int {
   offset
 }
 
+fn Model.is_in_range(self, height: Int, survey: Survey, cell: (Int, Int)) -> Bool {
+  var near = List<Int>()
+  for y in max(cell.1 - @reach, 0)..min(cell.1 + @reach + 1, @before.area.rows) {
+    for x in max(cell.0 - @reach, 0)..min(cell.0 + @reach + 1, @before.area.columns) {
+      if survey.heights.get((x, y)) is some(own) { near.push(own) }
+    }
+  }
+
+  (some(lowest), some(highest)) = (near.min(), near.max()) else panic("the cell itself was seen")
+  lowest - tolerance <= height <= highest + tolerance
+}
+
 fn Model.class(self, cell: (Int, Int), offset: Int) -> Class {
   rise = @rise(cell) else return :unknown
   if (rise - offset).abs() <= tolerance { return :unchanged }
+  if @is_in_range(@after.heights[cell] - offset, @before, cell)
+      and @is_in_range(@before.heights[cell] + offset, @after, cell) {
+    return :doubtful
+  }
+
   if rise < offset { :fallen } else { :buried }
 }
 
 fn Model.building(self, house: Area, offset: Int) -> Building {
-  changes = house.cells().filter_map(cell => @rise(cell)).map(rise => rise - offset)
+  certain = house.cells().filter(cell => @class(cell, offset) is not :doubtful)
+  changes = certain.filter_map(cell => @rise(cell)).map(rise => rise - offset)
   drops = changes.filter(change => change < -tolerance)
   heaps = changes.filter(change => change > tolerance)
   (cell_count, seen, lost) = (house.cells().size, changes.size, -drops.sum())
@@ -121,12 +145,12 @@ fn Model.findings(self, old_lift: Int, new_lift: Int) -> Findings {
   }
 
   vehicles = [500, 1000, 2000].map(width => Vehicle { name: "a", width: Width(width) })
-  compare(Surveys(GridFile(old_map), GridFile(new_map)), town, vehicles, tolerance, 80)
+  compare(Surveys(GridFile(old_map), GridFile(new_map)), town, vehicles, tolerance, @reach, 80)
 }
 
 fn classes_in(map: ClassMap) -> List<Class> {
   var classes = List.filled(map.frame.columns * map.frame.rows, Class.unchanged)
-  for class in [Class.fallen, :buried, :unknown] {
+  for class in [Class.fallen, :buried, :unknown, :doubtful] {
     for Span { row, from, to } in map.runs(class) {
       classes.chunk(row, map.frame.columns)[from..to].fill(class)
     }
@@ -135,10 +159,7 @@ fn classes_in(map: ClassMap) -> List<Class> {
   classes
 }
 
-test "the findings are the model's, however far each survey is raised or lowered" (seed: u64) {
-  var rng = random.new(seed)
-  model = any_model(edit rng)
-
+fn check_at_any_height(model: Model, edit rng: random.Rng) {
   // These make the heights' text short, long, negative or of the quickest form.
   lifts = [0, 500_000, rng.between(-9000, 9000), rng.between(-8_900_000, 8_900_000)]
   (old_lift, new_lift) = (lifts[rng.below(4)], lifts[rng.below(4)])
@@ -156,6 +177,18 @@ test "the findings are the model's, however far each survey is raised or lowered
 
   expect (raised.ranking, raised.passages, raised.joins, raised.blind_spots)
     == (level.ranking, level.passages, level.joins, level.blind_spots)
+}
+
+test "the findings are the model's, however far each survey is raised or lowered" (seed: u64) {
+  var rng = random.new(seed)
+  model = any_model(edit rng)
+  check_at_any_height(model, edit rng)
+}
+
+test "they're the model's with a sideways error too" (seed: u64) {
+  var rng = random.new(seed), model = any_model(edit rng)
+  model.reach = Reach([1, 1, 2, 3, 20][rng.below(5)])
+  check_at_any_height(model, edit rng)
 }
 
 fn passages_and_joins(drawn: [Street], classes: [Class]) -> List<Passage> {

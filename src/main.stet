@@ -85,7 +85,7 @@ fn compare_once(
       Surveys(GridFile(before), GridFile(after), shift)
     }
 
-    findings.compare(maps, town, options.vehicles, tolerance, options.min_coverage)
+    findings.compare(maps, town, options.vehicles, tolerance, 0, options.min_coverage)
   }))
 }
 

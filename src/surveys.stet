@@ -4,8 +4,9 @@ part proofs/surveys
 import cores
 import parallel
 import sorted
-import ./cells { Calibration, Class, Height, Offset, Tolerance, missing }
+import ./cells { Calibration, Class, Height, Offset, Reach, Tolerance, missing }
 import ./class_map { Band, ClassMap }
+import ./doubt { Doubts, Window }
 import ./footprints { Footprint, Record }
 import ./grid { Frame, Span }
 import ./grid_file { Buffer, GridFile }
@@ -26,27 +27,60 @@ pub fn Surveys.new(
   Surveys { frame, before, after: Resampled(after, frame, shift) }
 }
 
-// One row of both surveys, on the old map's cells, and the space that a core needs to read it.
-type Row { before: List<Height>, after: List<Height>, old_text: Buffer, new_text: Scratch }
-
-fn Row.new(frame: Frame) -> Row {
-  before = List.filled(frame.columns, Height(0))
-  after = List.filled(frame.columns, Height(missing))
-  Row { before, after, old_text: Buffer(), new_text: Scratch() }
-}
+// The space that a core needs to read both surveys.
+data Reader { old_text: Buffer = Buffer(), new_text: Scratch = Scratch() }
 
 // The cells that the new map lacks are missing. It may read ahead as far as `end_row`.
-fn Surveys.read_row(self, number: Size, end_row: Size, edit row: Row) {
-  @before.read_row(number, end_row, edit row.old_text, edit row.before)
-  @after.read_row(number, end_row, edit row.new_text, edit row.after)
+fn Surveys.read_row(
+  self,
+  row: Size,
+  end_row: Size,
+  edit reader: Reader,
+  edit before: [Height],
+  edit after: [Height],
+) {
+  @before.read_row(row, end_row, edit reader.old_text, edit before)
+  @after.read_row(row, end_row, edit reader.new_text, edit after)
 }
 
-// Reads at least the cells of a span.
-fn Surveys.read_span(self, span: Span, edit row: Row) {
-  Span { row: number, from, to } = span
-  is_read = @after.read_part(number, from, edit row.new_text, edit row.after[from..to])
-    and @before.read_part(number, from, edit row.old_text, edit row.before[from..to])
-  if not is_read { @read_row(number, number + 1, edit row) }
+// Reads at least the cells of a span, into their places in a whole row.
+fn Surveys.read_span(
+  self,
+  span: Span,
+  edit reader: Reader,
+  edit before: [Height],
+  edit after: [Height],
+) {
+  Span { row, from, to } = span
+  is_read = @after.read_part(row, from, edit reader.new_text, edit after[from..to])
+    and @before.read_part(row, from, edit reader.old_text, edit before[from..to])
+  if not is_read {
+    @read_row(row, row + 1, edit reader, edit before, edit after)
+  }
+}
+
+// Moves the window south, until it has just the rows that are within reach of one.
+fn Surveys.slide(
+  self,
+  edit window: Window,
+  row: Size,
+  end_row: Size,
+  reach: Reach,
+  edit reader: Reader,
+) {
+  var before = List<Height>(), after = List<Height>()
+  while window.top < row - reach {
+    (before, after) = (window.before.remove(0), window.after.remove(0))
+    window.top += 1
+  }
+
+  for next in window.top + window.before.size..min(row + reach + 1, @frame.rows) {
+    before.grow_to(@frame.columns, 0)
+    after.grow_to(@frame.columns, 0)
+    @read_row(next, min(end_row + reach, @frame.rows), edit reader, edit before, edit after)
+    window.before.push(replace(edit before, []))
+    window.after.push(replace(edit after, []))
+  }
 }
 
 // Only the proofs keep the records, which have each band's heights and the outlines' spans in it.
@@ -185,17 +219,24 @@ fn Surveys.classify_band(
   var counter = plan.counter(number, outlines)
   spec start = counter.record
   (top, bottom) = class_map.band_rows(@frame, number)
-  var band = Band(), row = Row(@frame), classes = List.filled(@frame.columns, Class.unchanged)
+  var band = Band(), reader = Reader {}, classes = List.filled(@frame.columns, Class.unchanged)
+  var window = Window { top: max(top - calibration.reach, 0) }, doubts = Doubts()
   for at in top..bottom {
     invariant counter.record == Record { ..start, readings: counter.record.readings }
     invariant band.has_width(@frame.columns) and has_classes(band, counter.record)
     invariant counter.record.readings.size == at - top
     invariant every reading in counter.record.readings { reading.calibration == calibration }
 
-    @read_row(at, bottom, edit row)
-    cells.classify(row.before, row.after, calibration, edit classes)
+    @slide(edit window, at, bottom, calibration.reach, edit reader)
+    (before, after) = (window.before[at - window.top][..], window.after[at - window.top][..])
+    cells.classify(before, after, calibration, edit classes)
+    if calibration.reach > 0 {
+      doubts.mark(before, after, window, calibration, edit classes)
+    }
+
+    trusted = if calibration.reach > 0 { doubts.trusted[..] } else { after }
     band.add_row(classes)
-    counter.add_row(at - top, row.before, row.after, classes, calibration)
+    counter.add_row(at - top, before, trusted, classes, calibration)
   }
 
   band.finish()
@@ -272,16 +313,17 @@ fn rises(before: [Height], after: [Height]) -> List<Offset> {
 // Returns each span's differences, for the cells that both surveys saw. The spans are in order of
 // row.
 fn Surveys.differences(self, spans: [(Span, Int)]) -> List<(Int, List<Offset>)> {
-  var row = Row(@frame), found = List<(Int, List<Offset>)>()
+  var before = List.filled(@frame.columns, Height(0)), after = copy before
+  var reader = Reader {}, found = List<(Int, List<Offset>)>()
   for group in spans.chunks_by(((span, _)) => span.row) {
     var around = copy group[0].0
     for (span, _) in group {
       (around.from, around.to) = (min(around.from, span.from), max(around.to, span.to))
     }
 
-    @read_span(around, edit row)
+    @read_span(around, edit reader, edit before, edit after)
     for (Span { from, to, .. }, patch) in group {
-      found.push((patch, rises(row.before[from..to], row.after[from..to])))
+      found.push((patch, rises(before[from..to], after[from..to])))
     }
   }
 

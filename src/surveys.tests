@@ -67,10 +67,13 @@ const town = Frame { columns: 2, rows: 2, west: 10.0, north: 20.0, cell_size: 0.
 fn in_town(frame: Frame) -> List<Height> {
   (before, after) = (sketch.grid_text(town, [0, 0, 0, 0]), sketch.grid_text(frame, [1, 2, 3, 4]))
   maps = Surveys(GridFile(before), GridFile(after))
-  var row = Row(town), heights = List<Height>()
+  var reader = Reader {}
+  var old_row = [Height(0); 2]
+  var new_row = [Height(0); 2]
+  var heights = List<Height>()
   for number in 0..2 {
-    maps.read_row(number, 2, edit row)
-    heights.extend(row.after)
+    maps.read_row(number, 2, edit reader, edit old_row, edit new_row)
+    heights.extend(new_row)
   }
 
   heights
