@@ -2,6 +2,7 @@
 part proofs/class_map
 
 import masks
+import parallel
 import ./cells { Class }
 import ./grid { Frame, Span }
 
@@ -358,4 +359,14 @@ pub fn ClassMap.runs(self, class: Class) -> List<Span> {
   var runs = List<Span>()
   for number in 0..@bands.size { @each_run_in_band(number, class, run => runs.push(run)) }
   runs
+}
+
+pub fn ClassMap.count(self, class: Class) -> Int {
+  counts = parallel.filled_by(@bands.size, number => {
+    var count = 0
+    @each_run_in_band(number, class, run => { count += run.size() })
+    count
+  })
+
+  counts.sum()
 }

@@ -23,6 +23,7 @@ pub data Findings {
   passages: List<Passage>,
   joins: List<Join>,
   blind_spots: List<BlindSpot>,
+  doubtful_cells: Int,
 }
 
 pub fn compare(
@@ -72,6 +73,7 @@ pub fn compare(
     },
   )
 
+  doubtful_cells = if reach > 0 { map.count(:doubtful) } else { 0 }
   listed = joins.to_check(joins.measure(town.streets, vehicles, map), passages, vehicles)
   Findings {
     map,
@@ -82,5 +84,6 @@ pub fn compare(
     passages,
     joins: listed,
     blind_spots: spots,
+    doubtful_cells,
   }
 }

@@ -10,7 +10,7 @@ import ./findings { Findings, Town }
 import ./geojson
 import ./grid_file { GridFile, Source }
 import ./outline
-import ./overlay { Shift }
+import ./overlay { Shift, SidewaysError }
 import ./picture
 import ./report
 import ./streets { Street, Vehicle, Width }
@@ -23,20 +23,21 @@ type Vehicles = List<Vehicle> where it.size > 0
 // Compares height maps from before and after an earthquake, to show likely collapses, blocked
 // streets and places still unseen. All files must use the same coordinates, in metres.
 data Options {
-  before: cli.File,            // the old height map, as an Esri ASCII grid
-  after: cli.File,             // the new one, with any cell size and corner
-  buildings: cli.File,         // building outlines, as GeoJSON
-  streets: cli.File,           // street centre lines, as GeoJSON, each with a width
-  stable: cli.File,            // patches of ground that didn't move, as GeoJSON
-  before_error: Metres,        // the most that an old height may be wrong by
-  after_error: Metres,         // the most that a new height may be wrong by
-  vehicles: Vehicles,          // a vehicle and the width that it needs, as in ambulance=2.5
-  shift: Shift?,               // how far east and north the new map shows things, as in -2,0.25
+  before: cli.File,  // the old height map, as an Esri ASCII grid
+  after: cli.File,  // the new one, with any cell size and corner
+  buildings: cli.File,  // building outlines, as GeoJSON
+  streets: cli.File,  // street centre lines, as GeoJSON, each with a width
+  stable: cli.File,  // patches of ground that didn't move, as GeoJSON
+  before_error: Metres,  // the most that an old height may be wrong by
+  after_error: Metres,  // the most that a new height may be wrong by
+  vehicles: Vehicles,  // a vehicle and the width that it needs, as in ambulance=2.5
+  shift: Shift?,  // how far east and north the new map shows things, as in -2,0.25
+  sideways_error: SidewaysError = 0,  // the most that the maps may still be out of line
   street_width: StreetWidth?,  // the width of a street that has none of its own
   min_coverage: Percent = 80,  // a building with less coverage than this is unseen
-  min_area: Size = 10,         // the smallest unseen area to list, in square metres
-  map: cli.File?,              // save a map of the findings, as SVG
-  classes: cli.File?,          // save a grid of 0 unchanged, 1 fallen, 2 buried, 3 unknown
+  min_area: Size = 10,  // the smallest unseen area to list, in square metres
+  map: cli.File?,  // save a map of the findings, as SVG
+  classes: cli.File?,  // save a grid of 0 unchanged, 1 fallen, 2 buried, 3 unknown, 4 doubtful
 }
 
 Options is cli.Cli {
@@ -46,6 +47,7 @@ Options is cli.Cli {
   after_error as "--after-error METRES"
   vehicles as "--vehicle VEHICLE"
   shift as "--shift EAST,NORTH"
+  sideways_error as "--sideways-error METRES"
   street_width as "--street-width METRES"
   min_area as "--min-area M2"
   min_coverage as "--min-coverage PERCENT"
@@ -69,6 +71,8 @@ fn read_bytes(file: cli.File) -> List<u8> {
   }
 }
 
+data TooFar { cell_size: F64 }
+
 fn compare_once(
   before: Source,
   after: Source,
@@ -77,15 +81,13 @@ fn compare_once(
   is_careful: Bool,
 ) -> Findings {
   tolerance = cells.combined_error(options.before_error.units, options.after_error.units)
-  shift = options.shift else Shift {}
   before.fail_if_changed(() => after.fail_if_changed(() => {
-    maps = if is_careful {
-      Surveys(GridFile.checked(before), GridFile.checked(after), shift)
-    } else {
-      Surveys(GridFile(before), GridFile(after), shift)
-    }
-
-    findings.compare(maps, town, options.vehicles, tolerance, 0, options.min_coverage)
+    old_map = if is_careful { GridFile.checked(before) } else { GridFile(before) }
+    reach = overlay.reach_of(options.sideways_error, old_map.frame())
+      else fail TooFar { cell_size: old_map.frame().cell_size }
+    new_map = if is_careful { GridFile.checked(after) } else { GridFile(after) }
+    maps = Surveys(old_map, new_map, options.shift else Shift {})
+    findings.compare(maps, town, options.vehicles, tolerance, reach, options.min_coverage)
   }))
 }
 
@@ -207,6 +209,10 @@ fn run(options: Options) {
     fail match e {
       io.Error(error) => Failure { problem: :bad_input, message: "{error.unquoted()}" }
       grid_file.BadGrid(bad) => Failure { problem: :bad_input, message: bad.message }
+      TooFar(TooFar { cell_size }) => Failure {
+        problem: :bad_input,
+        message: "--sideways-error can't be over {cells.max_reach} old cells, which are {cell_size} m each",
+      }
       overlay.NoOverlap(_) => Failure {
         problem: :not_comparable,
         message: "the maps don't overlap",

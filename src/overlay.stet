@@ -1,6 +1,7 @@
 // Which of the new map's cells give each old cell its height.
 //
 // Lengths are in whole picometres, so that a float's error can't take a centre across an edge.
+import ./cells { Reach }
 import ./grid { Frame }
 
 pub type Metres = Decimal(3)
@@ -32,6 +33,20 @@ const micrometre = metre / 1_000_000
 type Side = Int where 0 < it <= 1000 * metre
 
 fn side_of(frame: Frame) -> Side { Side(grid.whole((frame.cell_size * F64(metre)).round())) }
+
+pub type SidewaysError = Metres where it >= 0
+
+// Returns none if it's too many cells.
+pub fn reach_of(error: SidewaysError, frame: Frame) -> Reach? {
+  spec length = error.units * millimetre
+  claim if result is some(reach) {
+    (reach - 1) * side_of(frame) < length <= reach * side_of(frame)
+  } else {
+    length > 20 * side_of(frame)
+  }
+
+  Reach.of((i128(error.units) * millimetre + side_of(frame) - 1) / side_of(frame))
+}
 
 // A float only has a large coordinate to a tenth of a micrometre.
 fn position_of(coordinate: F64) -> i128 {

@@ -64,3 +64,18 @@ test "a shift undoes a move exactly, even for centres at the very limit of an ed
   expect Overlay(town, moved, Shift { east: Metres.units(east), north: Metres.units(north) })
     == over_town(9, cell_size, gap, gap)
 }
+
+fn reach_in(error: SidewaysError, cell_size: grid.CellSize) -> Reach? {
+  reach_of(error, Frame { ..town, cell_size })
+}
+
+test reach_in {
+  0, 1.0                       => 0
+  0.001, 1000.0                => 1
+  2.1, 0.3                     => 7
+  2.101, 0.3                   => 8
+  1.4, 0.07                    => 20
+  20_000, 1000.0               => 20
+  20.001, 1.0                  => none
+  9_000_000_000_000_000, 0.001 => none
+}

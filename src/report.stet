@@ -171,7 +171,11 @@ fn Report.add_areas(edit self, found: Findings, min_area: Int) {
   })
 
   unseen = frame.square_metres(spots.sum(spot => spot.cell_count))
-  @add("\nUnseen in all: {unseen} of {frame.square_metres(frame.columns * frame.rows)} m2\n")
+  whole = frame.square_metres(frame.columns * frame.rows)
+  @add("\nUnseen in all: {unseen} of {whole} m2\n")
+  if found.calibration.reach > 0 {
+    @add("Doubtful in all: {frame.square_metres(found.doubtful_cells)} of {whole} m2\n")
+  }
 }
 
 pub fn pieces(
