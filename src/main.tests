@@ -930,3 +930,16 @@ test "a collapse is found with finer cells, a shift and a sideways error togethe
       """
   })
 }
+
+test "the map only has the doubtful colour if some cell is doubtful" with scenarios {
+  in_village(() => {
+    write_hamlet_out_of_line()
+    _ = hamlet_report("--sideways-error 1 --map map.svg")
+    map = contents("map.svg")
+    expect map.contains("class='doubtful' transform='scale(62.5)' d='M2 2h1v1H2zM7 2h1v1H7z")
+    expect map.contains(".doubtful \{ fill: #") and map.contains(">doubtful</text>")
+
+    _ = hamlet_report("--sideways-error 1 --shift 1,0 --map map.svg")
+    expect not contents("map.svg").contains("doubtful")
+  })
+}

@@ -15,6 +15,7 @@ const side = 1000.0
 const ranks_shown = 50
 
 const style: Html = embed "picture-style.html"
+const doubtful_style = "<style>.doubtful \{ fill: #2a9d9f }</style>\n"
 
 fn scale(frame: Frame) -> F64 { side / F64(max(frame.columns, frame.rows)) }
 
@@ -127,9 +128,11 @@ fn write_shapes<E>(count: Size, add: nonblocking fn([u8]) fails E, shape_at: pur
   })
 }
 
-fn legend(top: F64, has_joins: Bool) -> List<Html> {
+fn legend(top: F64, has_doubts: Bool, has_joins: Bool) -> List<Html> {
+  var kinds: List<Str> = ["fallen", "buried", "unknown"]
+  if has_doubts { kinds.push("doubtful") }
   groups: List<(Str, List<Str>)> = [
-    ("Cells", ["fallen", "buried", "unknown"]),
+    ("Cells", kinds),
     ("Buildings", ["collapsed", "damaged", "unseen", "intact"]),
     ("Streets", ["too_narrow", "unseen", "open"]),
   ]
@@ -170,7 +173,10 @@ pub fn write_svg<E>(
     <rect class='unchanged' width='100%' height='100%'/>
 
     """)
-  for class in [Class.unknown, :buried, :fallen] {
+  has_doubts = found.doubtful_cells > 0
+  if has_doubts { add(doubtful_style) }
+  for class in [Class.unknown, :doubtful, :buried, :fallen] {
+    if class is :doubtful and not has_doubts { continue }
     add("<path class='{class.name}' transform='scale({scale(frame)})' d='")
     pieces.write(map.bands.size, add, (band, edit path) => add_runs(edit path, map, band, class))
     add("'/>\n")
@@ -188,6 +194,6 @@ pub fn write_svg<E>(
   }
 
   add("</svg>\n")
-  for part in legend(height, has_joins: not found.joins.is_empty()) { add(part.text()) }
+  for part in legend(height, has_doubts, has_joins: not found.joins.is_empty()) { add(part.text()) }
   add("</svg>\n")
 }
