@@ -10,7 +10,7 @@ import ./grid { Frame, Span }
 const strip_size = 512
 
 // A cell's place in its strip, times eight, plus its class.
-type Change = u16
+type Change = u16 where it % 8 <= 4
 
 fn class_of(change: Change) -> Class { Class.all[change & 7] }
 
@@ -225,7 +225,7 @@ inline fn Band.skip_to(self, place: Size, start: Size, end: Size) -> Size {
   }
 
   if start + 32 > @changes.size { return start }
-  (block, last) = (@changes[start..start + 32], Change(place * 8 + 7))
+  (block, last) = (@changes[start..start + 32], u16(place * 8 + 7))
   min(start + masks.bitmask_x32(k => block[k] > last).trailing_zeros(), end)
 }
 

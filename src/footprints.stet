@@ -8,6 +8,7 @@ import ./class_map
 import ./grid { Frame, Span }
 import ./outline { Outline, Sides }
 import ./plain { Measure }
+import ./plain_doubt { Reading }
 
 // The count includes cells that are off the map.
 pub data Footprint { tally: Tally = Tally {}, cell_count: Int = 0 }
@@ -255,9 +256,12 @@ inline fn correct(
   after: [Height],
   classes: [Class],
   calibration: Calibration,
+  reading: ProofOnly<Reading>,
 ) {
-  proved require plain.is_classified(classes, before, after, calibration), fits(pieces, before.size)
-  spec reading = Reading { before, after, calibration }
+  proved require reading.has_classes(classes), fits(pieces, before.size)
+  proved require before == reading.before,
+    after == reading.trusted(),
+    calibration == reading.calibration
   claim is_corrected(parts, old parts, old pieces, reading)
 
   // Which pieces changed is hard to predict, so they're moved to the front without a branch.
@@ -285,7 +289,7 @@ inline fn correct(
   }
 }
 
-// The row counts from the band's first.
+// The row counts from the band's first. A doubtful cell's new height has to be missing.
 pub simd fn Counter.add_row(
   edit self,
   row: Int,
@@ -293,17 +297,20 @@ pub simd fn Counter.add_row(
   after: [Height],
   classes: [Class],
   calibration: Calibration,
+  reading: ProofOnly<Reading>,
 ) {
   proved require row == @record.readings.size and @record.top + row < @record.bottom
-  proved require plain.is_classified(classes, before, after, calibration)
-  proved require classes.size == @record.columns
-  claim @record == (old @record).after_reading(Reading { before, after, calibration })
+  proved require before == reading.before,
+    after == reading.trusted(),
+    calibration == reading.calibration
+  proved require reading.has_classes(classes), classes.size == @record.columns
+  claim @record == (old @record).after_reading(reading)
 
   spec was = @parts
   spec pieces = @by_row[row]
-  correct(edit @parts, edit @by_row[row], before, after, classes, calibration)
-  proof count_one_more(@parts, was, pieces, @record, Reading { before, after, calibration })
-  @record = proof_only(@record.after_reading(Reading { before, after, calibration }))
+  correct(edit @parts, edit @by_row[row], before, after, classes, calibration, reading)
+  proof count_one_more(@parts, was, pieces, @record, reading)
+  @record = proof_only(@record.after_reading(reading))
 }
 
 pub fn Counter.finish(take self) -> List<Footprint> {

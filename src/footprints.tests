@@ -32,7 +32,8 @@ fn count_in_bands(
     for row in top..bottom {
       heights[..reach].copy_from(after[row])
       plain.classify(before[..reach], after[row], calibration, edit classes[..reach])
-      counter.add_row(row - top, before, heights, classes, calibration)
+      spec reading = Reading { before, after: heights, old_rows: [], new_rows: [], calibration }
+      counter.add_row(row - top, before, heights, classes, calibration, proof_only(reading))
     }
 
     plan.add_parts(band, counter.finish(), edit totals)

@@ -13,6 +13,7 @@ import ./grid_file { Buffer, GridFile }
 import ./outline { Outline }
 import ./overlay { Shift }
 import ./plain
+import ./plain_doubt { Reading }
 import ./resampled { Resampled, Scratch }
 
 pub type Surveys { frame: Frame, before: GridFile, after: Resampled }
@@ -68,6 +69,9 @@ fn Surveys.slide(
   reach: Reach,
   edit reader: Reader,
 ) {
+  proved require window.has_width(@frame.columns)
+  claim if succeeds { window.has_width(@frame.columns) }
+
   var before = List<Height>(), after = List<Height>()
   while window.top < row - reach {
     (before, after) = (window.before.remove(0), window.after.remove(0))
@@ -95,8 +99,7 @@ spec fn is_read(record: Record, calibration: Calibration) -> Bool {
 // Says that a band has the plain version's classes of the rows that were read.
 spec fn has_classes(band: Band, record: Record) -> Bool {
   band.rows.size == record.readings.size and every row, reading in record.readings {
-    band.rows[row].size == record.columns
-      and plain.is_classified(band.rows[row], reading.before, reading.after, reading.calibration)
+    band.rows[row].size == record.columns and reading.has_classes(band.rows[row])
   }
 }
 
@@ -118,7 +121,8 @@ spec fn Census.has_row(self, row: Int, calibration: Calibration) -> Bool {
   @records.get(row / (1 << class_map.band_shift(@map.frame))) is some(record)
     and record.readings.get(row - record.top) is some(reading)
     and reading.before.size == @map.frame.columns
-    and plain.is_classified(@map.row(row), reading.before, reading.after, calibration)
+    and reading.calibration == calibration
+    and reading.has_classes(@map.row(row))
 }
 
 // Says that it has every band and every outline.
@@ -224,11 +228,12 @@ fn Surveys.classify_band(
   for at in top..bottom {
     invariant counter.record == Record { ..start, readings: counter.record.readings }
     invariant band.has_width(@frame.columns) and has_classes(band, counter.record)
-    invariant counter.record.readings.size == at - top
+    invariant counter.record.readings.size == at - top and window.has_width(@frame.columns)
     invariant every reading in counter.record.readings { reading.calibration == calibration }
 
     @slide(edit window, at, bottom, calibration.reach, edit reader)
     (before, after) = (window.before[at - window.top][..], window.after[at - window.top][..])
+    reading: ProofOnly<Reading> = proof_only(window.reading(before, after, calibration))
     cells.classify(before, after, calibration, edit classes)
     if calibration.reach > 0 {
       doubts.mark(before, after, window, calibration, edit classes)
@@ -236,7 +241,7 @@ fn Surveys.classify_band(
 
     trusted = if calibration.reach > 0 { doubts.trusted[..] } else { after }
     band.add_row(classes)
-    counter.add_row(at - top, before, trusted, classes, calibration)
+    counter.add_row(at - top, before, trusted, classes, calibration, reading)
   }
 
   band.finish()

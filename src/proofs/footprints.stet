@@ -1,13 +1,6 @@
 // Why the counters' totals are those of the plain version.
 part of footprints
 
-// One row of both surveys, and what it was compared with.
-pub spec data Reading { before: List<Height>, after: List<Height>, calibration: Calibration }
-
-spec fn Reading.total(self, measure: Measure, from: Int, to: Int) -> Int {
-  plain.total(measure, @before, @after, @calibration, from, to)
-}
-
 // The spans that an outline gave when it was asked for some of its rows.
 pub spec data Traced { outline: Int, rows: (Int, Int), spans: List<Span> }
 
@@ -174,7 +167,7 @@ proof fn keep_or_drop(
   reading: Reading,
 ) {
   require correct_alike(kept, all, reading), piece.from <= piece.to <= classes.size
-  require plain.is_classified(classes, reading.before, reading.after, reading.calibration)
+  require reading.has_classes(classes)
   claim correct_alike(kept + [piece], all + [piece], reading)
   claim if every i in Int(piece.from)..Int(piece.to) { classes[i] is :unchanged } {
     correct_alike(kept, all + [piece], reading)

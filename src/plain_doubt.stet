@@ -1,0 +1,66 @@
+// The plain version of the vector code in doubt.stet, a cell at a time. Only the proofs use it.
+import ./cells { Calibration, Class, Height, missing }
+import ./plain
+
+// One row of both surveys, each survey's rows that are within reach of it, and how they're
+// compared.
+pub spec data Reading {
+  before: List<Height>,
+  after: List<Height>,
+  old_rows: List<List<Height>>,
+  new_rows: List<List<Height>>,
+  calibration: Calibration,
+}
+
+// Says that some height that was seen, from one column up to another, is no higher than a limit.
+pub spec fn dips_to(limit: Int, rows: [List<Height>], from: Int, to: Int) -> Bool {
+  any column in from..to {
+    any row in rows {
+      row.get(column) is some(height) and height != missing and height <= limit
+    }
+  }
+}
+
+pub spec fn rises_to(limit: Int, rows: [List<Height>], from: Int, to: Int) -> Bool {
+  any column in from..to {
+    any row in rows {
+      row.get(column) is some(height) and height != missing and height >= limit
+    }
+  }
+}
+
+// Says that a height is within the tolerance of the range of a column's neighbourhood.
+pub spec fn Reading.is_in_range(self, height: Int, rows: [List<Height>], column: Int) -> Bool {
+  Calibration { tolerance, reach, .. } = @calibration
+  (from, to) = (max(column - reach, 0), min(column + reach + 1, @before.size))
+  dips_to(height + tolerance, rows, from, to) and rises_to(height - tolerance, rows, from, to)
+}
+
+pub spec fn Reading.is_doubtful(self, column: Int) -> Bool {
+  @calibration.reach > 0
+    and @before.get(column) is some(before)
+    and @after.get(column) is some(after)
+    and plain.class_of(before, after, @calibration) is :fallen | :buried
+    and @is_in_range(after - @calibration.offset, @old_rows, column)
+    and @is_in_range(before + @calibration.offset, @new_rows, column)
+}
+
+pub spec fn Reading.has_classes(self, classes: [Class]) -> Bool {
+  classes.size == @before.size and @after.size == @before.size and every i in 0..classes.size {
+    classes[i]
+      == if @is_doubtful(i) {
+        Class.doubtful
+      } else {
+        plain.class_of(@before[i], @after[i], @calibration)
+      }
+  }
+}
+
+// The new heights that count toward a building. A doubtful cell has none, like an unknown one.
+pub spec fn Reading.trusted(self) -> [Height] {
+  range_list(0, @after.size).map(i => if @is_doubtful(i) { Height(missing) } else { @after[i] })
+}
+
+pub spec fn Reading.total(self, measure: plain.Measure, from: Int, to: Int) -> Int {
+  plain.total(measure, @before, @trusted(), @calibration, from, to)
+}
