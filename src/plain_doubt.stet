@@ -64,3 +64,35 @@ pub spec fn Reading.trusted(self) -> [Height] {
 pub spec fn Reading.total(self, measure: plain.Measure, from: Int, to: Int) -> Int {
   plain.total(measure, @before, @trusted(), @calibration, from, to)
 }
+
+spec fn are_raised(raised: [List<Height>], rows: [List<Height>], lift: Int) -> Bool {
+  raised.size == rows.size and every k in 0..rows.size { plain.is_raised(raised[k], rows[k], lift) }
+}
+
+// Raising either survey leaves the same cells in doubt, once the offset has followed it. The
+// heights that are trusted are just raised too, so `plain.offset_is_removed` goes on from there.
+pub proof fn doubts_stay(first: Reading, second: Reading, lifts: (Int, Int)) {
+  require plain.is_raised(second.before, first.before, lifts.0)
+  require plain.is_raised(second.after, first.after, lifts.1)
+  require are_raised(second.old_rows, first.old_rows, lifts.0)
+  require are_raised(second.new_rows, first.new_rows, lifts.1)
+  require second.calibration.offset == first.calibration.offset + lifts.1 - lifts.0
+  require second.calibration
+    == Calibration { ..first.calibration, offset: second.calibration.offset }
+  claim every column: Int { second.is_doubtful(column) == first.is_doubtful(column) }
+  claim plain.is_raised(second.trusted(), first.trusted(), lifts.1)
+
+  range_follows(first.old_rows, second.old_rows, lifts.0)
+  range_follows(first.new_rows, second.new_rows, lifts.1)
+}
+
+proof fn range_follows(rows: [List<Height>], raised: [List<Height>], lift: Int) {
+  require are_raised(raised, rows, lift)
+  claim every limit: Int, from: Int, to: Int {
+    dips_to(limit + lift, raised, from, to) == dips_to(limit, rows, from, to)
+  }
+
+  claim every limit: Int, from: Int, to: Int {
+    rises_to(limit + lift, raised, from, to) == rises_to(limit, rows, from, to)
+  }
+}
