@@ -1,10 +1,11 @@
 #!/usr/bin/env python3
 """Times the built program, $PROGRAM, on a city 4 km square in cells of 25 cm.
 
-The city's 4 GB of files are written to the current folder, unless they're there already. An
+The city's 5 GB of files are written to the current folder, unless they're there already. An
 argument gives another side, in metres. The digests show whether two builds gave the same answers.
 """
 import hashlib
+import itertools
 import json
 import math
 import multiprocessing
@@ -117,8 +118,17 @@ def write_city():
             json.dump({"type": "FeatureCollection", "features": features}, file)
 
 
+def write_coarse(name):
+    """Copies every other row and column of a map, as cells of 50 cm."""
+    with open(f"{name}.asc", "rb") as fine, open(f"coarse-{name}.asc", "wb") as file:
+        file.write(f"ncols {SIDE // 2}\nnrows {SIDE // 2}\nxllcorner {WEST - 0.125}\n".encode())
+        file.write(f"yllcorner {NORTH - METRES + 0.125}\ncellsize 0.5\n".encode())
+        for line in itertools.islice(fine, 6, None, 2):
+            file.write(b" ".join(line.split()[::2]) + b"\n")
+
+
 def run(*more):
-    options = """before.asc after.asc --buildings buildings.geojson --streets streets.geojson
+    options = """--buildings buildings.geojson --streets streets.geojson
         --stable stable.geojson --before-error 0.1 --after-error 0.1
         --vehicle quad=1.5 --vehicle ambulance=2.5 --vehicle crane=3.5"""
     with open("report.txt", "w") as report:
@@ -135,9 +145,19 @@ if not os.path.exists("stable.geojson"):
     writer.start()
     writer.join()
 
-saving = ["--map", "map.svg", "--classes", "classes.asc"]
-for title, more in [("report alone", []), ("with map and classes", saving)]:
-    seconds, megabytes = sorted(run(*more) for _ in range(5))[2]
+for name in marks:
+    if not os.path.exists(f"coarse-{name}.asc"):
+        write_coarse(name)
+
+for title, more in [
+    ("finer new cells", "coarse-before.asc after.asc"),
+    ("coarser new cells", "before.asc coarse-after.asc"),
+    ("a reach of 1", "before.asc after.asc --shift 0.25,0 --sideways-error 0.25"),
+    ("a reach of 20", "before.asc after.asc --shift 4,3 --sideways-error 5"),
+    ("report alone", "before.asc after.asc"),
+    ("with map and classes", "before.asc after.asc --map map.svg --classes classes.asc"),
+]:
+    seconds, megabytes = sorted(run(*more.split()) for _ in range(5))[2]
     print(f"{title}: {seconds:.3f} s, {megabytes:.0f} MB")
 for name in ["report.txt", "map.svg", "classes.asc"]:
     with open(name, "rb") as file:
