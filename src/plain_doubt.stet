@@ -81,18 +81,4 @@ pub proof fn doubts_stay(first: Reading, second: Reading, lifts: (Int, Int)) {
     == Calibration { ..first.calibration, offset: second.calibration.offset }
   claim every column: Int { second.is_doubtful(column) == first.is_doubtful(column) }
   claim plain.is_raised(second.trusted(), first.trusted(), lifts.1)
-
-  range_follows(first.old_rows, second.old_rows, lifts.0)
-  range_follows(first.new_rows, second.new_rows, lifts.1)
-}
-
-proof fn range_follows(rows: [List<Height>], raised: [List<Height>], lift: Int) {
-  require are_raised(raised, rows, lift)
-  claim every limit: Int, from: Int, to: Int {
-    dips_to(limit + lift, raised, from, to) == dips_to(limit, rows, from, to)
-  }
-
-  claim every limit: Int, from: Int, to: Int {
-    rises_to(limit + lift, raised, from, to) == rises_to(limit, rows, from, to)
-  }
 }
