@@ -3,7 +3,8 @@
 Compares a town's height maps from before and after an earthquake, for rescue planners. It removes
 the offset between the two surveys, and classifies each cell as unchanged, fallen, buried or unknown.
 Then it ranks buildings by lost volume, and lists the streets and joins that are too narrow for your
-vehicles, and the buildings, streets and areas that are still unseen.
+vehicles, and the buildings, streets and areas that are still unseen. If the maps may be out of line,
+a change that this could explain is doubtful instead.
 
 ## Running it
 
@@ -28,7 +29,7 @@ That prints [a report](test/village/report.txt), which includes:
 "Intact" only means that the roof that was seen hasn't moved. It doesn't mean that a building is safe.
 
 - **All files** use one projected coordinate system in metres, such as a UTM zone.
-- **Height maps** are Esri ASCII grids whose cells have the same size and line up. The new one may
+- **Height maps** are Esri ASCII grids. The new one may have any cell size and corner, and may
   cover only part of the old one. The same file is refused as both, by whatever path or link. But a
   copy of the old map looks unchanged, and so does any part of a new one that was filled in from it.
 - **Buildings and stable ground** are GeoJSON feature collections of polygons. There's a warning if
@@ -38,8 +39,45 @@ That prints [a report](test/village/report.txt), which includes:
   the sum of their squares, so noise shows as damage where both are near their worst in opposite
   directions. If you give a typical error instead, much more of it will.
 
-`--classes FILE` saves the cells' classes as a grid, and `--help` lists the other options. The exit
-code is 1 if the surveys can't be compared, 2 for a wrong option or file, and 3 if an output was lost.
+`--classes FILE` saves the cells' classes as a grid: 0 is unchanged, 1 fallen, 2 buried, 3 unknown
+and 4 doubtful. `--help` lists the other options. The exit code is 1 if the surveys can't be compared,
+2 for a wrong option or file, and 3 if an output was lost.
+
+## Surveys that don't line up
+
+If the new map is even a little out sideways, the walls of standing buildings look like damage: fallen
+along one side of each, and buried along the other. Remove what you can measure, and allow for the rest.
+
+1. Find a few sharp things that didn't move, such as roof corners, in both maps and all over the town.
+   Take each one's old coordinates from its new ones.
+2. Give the middle values as `--shift EAST,NORTH`, each from -1000 to 1000 m. The new map is moved back
+   by that much before anything else.
+3. Give the most that any of them is still out by as `--sideways-error METRES`. Add about one of the
+   larger cells, since neither map places an edge better than that.
+
+Say that three corners are 1.8, 2 and 2.3 m farther west in the new map, and 0.9, 1 and 1.1 m farther
+north, in cells of 25 cm. A shift of -2,1 leaves up to about 0.3 m, so add:
+
+    --shift -2,1 --sideways-error 0.55
+
+Both are to the millimetre. The sideways error is rounded up to a **reach** of whole old cells, which is
+3 here, and may be 20 at most. A fallen or buried cell is **doubtful** instead if its new height is in
+the range of the old ones within that many rows and columns, and its old height is in the range of
+the new ones, give or take the combined error.
+
+A doubtful cell adds no volume or coverage, and may be in a vehicle's way. It isn't in the unseen areas,
+since the drone has been there, but has its own total, and is teal on the saved map. Don't give more
+than you need: small buildings become unseen, and real damage by a wall can become doubtful, which
+may leave its building listed as intact.
+
+Everything is judged on the old map's cells. An old cell's new height is the mean of the new cells whose
+centres lie in it, or if those are larger, the height of the one that holds its centre. It has none if
+even one of them is missing, or is beyond the new map's edge. There are two limits:
+
+- **A mean or a coarse cell can hide a thin obstacle,** such as a fallen pole, so a street that it
+  blocks may be called open.
+- **A rotation isn't removed.** It shows as a shift that differs across the town. Correct it first, or
+  give a sideways error that covers the worst of it.
 
 ## Joins
 
@@ -64,6 +102,10 @@ classes adds about 0.5 s. `PROGRAM=… slow/city.py` makes that city in the curr
 Its 25,000 joins take 0.1 s of that. Joins take 3 to 4 s there if the streets have mixed widths, and
 are all curved or all cut into pieces of 10 m.
 
+With cells of 50 cm in either map, the city takes 1 to 2 s. A sideways error makes it 1.3 s and 65 MB at
+a reach of 1, and 4 to 5 s and 82 MB at a reach of 20. Each core then keeps just the rows within reach,
+and reads some again. That costs more in a wide map: the same cells in 1,000 rows take 8 s and 420 MB.
+
 A height map is read once, a few rows at a time, if it's a file with a row on each line. Other line
 breaks take three or four passes, and a pipe is held in memory. Heights such as 512.345 are the
 quickest to read. Others of up to eight characters take about twice as long in all, and longer ones
@@ -79,18 +121,31 @@ cover the runs that don't panic.
   its word spells, to the nearest millimetre, or else what the word-at-a-time reader makes of it.
   Reading only stops early at a word that that reader refuses.
 - The proof stops there. That reader's handling of exponents, no data and the height limit is only
-  tested, and so are reading the header, finding the rows and lining the maps up.
+  tested, and so are reading the header and finding the rows.
+
+**Maps that don't line up**
+- Along each axis, an old cell is given exactly the new cells whose centres lie in it, or the larger one
+  that holds its own centre, with the micrometre's allowance at an edge.
+- A mean is that of the heights that were added up for it, rounded down. It's missing if any of them is.
+- The reach is the sideways error in old cells, rounded up, and is refused exactly when it's over 20.
+- These start from corners and cell sizes in whole numbers. Converting those, removing the shift,
+  finding the overlap and the new map's edges, and reading the right cells for each mean are only
+  tested. So is that moving the new map and giving that shift changes no finding.
 
 **Classes and volumes**
 - A cell that both surveys saw is unchanged exactly when its change is within the combined error, and
   unchanged cells never add up to any volume.
-- Every row of the map is stored with the classes that the plain version in src/plain.stet gives its
-  heights. The runs that are read back for the streets and the saved grid have just those classes,
-  or unknown off the map, and leave no cell out. Passing on the changed ones is only tested.
+- Every row of the map is stored with the classes that the plain version in src/plain.stet and
+  src/plain_doubt.stet gives its heights. The runs that are read back for the streets and the saved
+  grid have just those classes, or unknown off the map, and leave no cell out. Passing on the changed
+  ones is only tested.
+- A sideways error only turns fallen or buried cells into doubtful ones, which add to a building just
+  as unknown ones do.
 - Each of a building's rows is counted in exactly one band of rows, even if it's off the map. Its
   counts and whole-number volumes are the plain version's, over all the cells that were traced for it.
 - These start from the heights that were read and the cells that were traced. That those are the
-  right row's heights, and the cells inside the right outline, is only tested.
+  heights of the right row and of the rows within its reach, and the cells inside the right outline,
+  is only tested.
 
 **Buildings**
 - A building is judged by its own counts. It's unseen exactly when none or too few of its cells were
@@ -108,9 +163,9 @@ cover the runs that don't panic.
   error apart, and is the greatest such difference.
 - Raising either survey by whole millimetres moves the cells' differences, a patch's median and the
   common offset to match, and doesn't change whether the patches agree. Once the offset has moved
-  to match, no class or volume changes, and nor does that spread.
-- Each of those steps is proved alone. Gathering a patch's cells, and so that a whole run's findings
-  stay the same, is only tested.
+  to match, no class or volume changes, even with a sideways error, and nor does that spread.
+- Each of those steps is proved alone, from heights on the old map's cells. Gathering a patch's cells,
+  and so that a whole run's findings stay the same, is only tested.
 
 **Streets**
 - A street is only open to vehicles that fit the least width that it was found to have. It's too
@@ -119,7 +174,8 @@ cover the runs that don't panic.
 - Finding those two widths is only tested, and that includes counting unknown cells as in the way for
   the least. The model drives a disc along straight, bent, winding, looping and doubled-back streets,
   and those that are drawn in parts. It would miss an error of less than 0.6 m.
-- Finding the place where a street is narrowest is only tested too.
+- Finding the place where a street is narrowest is only tested too. So is that streets and joins take
+  a doubtful cell for an unknown one, and that a sideways error never opens one to a vehicle.
 
 **Joins**
 - Of the joins that were measured, one is picked for the list exactly when the widths that were found
@@ -136,12 +192,13 @@ cover the runs that don't panic.
 ## What else is only tested
 
 - Reading the shapes, and rounding volumes to cubic metres.
-- The unseen areas, the printed report and the saved files.
+- The unseen areas, the doubtful total, the printed report and the saved files.
 - A height map that changes while it's read, which is tried before each file operation in turn.
 
 The fast ways to read shapes, trace outlines, measure streets and lay out tables are each tested
-against a plain way. src/findings.tests compares generated towns with a model, at many offsets. Two
+against a plain way. src/findings.tests compares generated towns with a model, at many offsets. Three
 scripts compare the built program with plain versions in Python: test/large_town.py on 16 million
-cells, and test/odd_towns.py on towns of several bands, at several offsets and in several formats.
+cells, test/odd_towns.py on towns of several bands, at several offsets and in several formats, and
+test/shifted_towns.py on those with other cell sizes, shifts and sideways errors.
 test/fine_streets.py runs it on streets with half a million obstacles each, and on a join of two,
 under a time limit.
