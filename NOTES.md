@@ -1,7 +1,8 @@
 # Notes
 
 ## Open questions
-None.
+1. May a street be called open across a cell that lacks some of its heights? The ticket for `--min-fill` doesn't say, and rules 6 and 7 forbid it, since the gap could hide an obstacle. So a speckled map's streets stay unseen at any share.
+2. Should such a cell count as wholly seen in a building's coverage? The ticket doesn't say, and rule 1 forbids it, since a roof with a sixteenth of its heights could then be listed as intact. So it counts for the share that it has.
 
 ## Rules that must always hold
 1. A building with too little coverage is listed as unseen, and never as intact.
@@ -17,8 +18,9 @@ None.
 ## Other rules
 - The offset is one height for the whole town, and the shift is one distance that the user gives. A tilt shows as patches that disagree.
 - The two errors combine as the root of the sum of their squares.
-- Too little coverage is less than 80% of a building's cells, unless the user gives another share.
+- Too little coverage is less than 80% of a building's cells, unless the user gives another share. A cell that has a new height from just some of those that it needs counts for that share of a cell, there and in the Seen column. The share is exact up to ten new cells each way, and may otherwise be too low by under a 600-millionth of a cell.
 - Any changed cell is in a vehicle's way, even a lone one, or a car that has moved.
+- An unchanged cell that lacks any of its new heights counts as an unknown one for streets and joins. It's still saved and drawn as unchanged, and is no part of the unseen areas.
 - Heights are rounded to whole millimetres. One that's more than 9,000 m from zero is refused, since it's probably an undeclared no-data value.
 - NaN is no data, and so is -9999 if the header names no other value.
 - Coordinates are within 100,000 km of zero. Cell sizes and widths are from 1 mm to 1 km.
@@ -26,7 +28,8 @@ None.
 - If a height map changes while it's being read, it's read once more, and refused if it changes again.
 - The old map sets the extent and the cells. A cell is unknown if either map lacks it.
 - The shift is removed before anything else. Maps that then overlap by no more than a hundredth of the smaller cell are refused.
-- If the new cells are no larger, an old cell's new height is the mean of those whose centres lie in it, rounded down to a millimetre. Otherwise it's that of the one that holds its centre. It has none if any of those is missing, or would lie beyond the new map's edge.
+- If the new cells are no larger, an old cell's new height comes from those whose centres lie in it. Otherwise it comes from the one that holds its centre. Any that would lie beyond the new map's edge are missing.
+- An old cell has a new height if at least `--min-fill` percent of those are there, compared exactly, which is all of them by default. It's the mean of those that are there, rounded down to a millimetre. It's used as usual for the patches, the class and a sideways error's ranges, and the cell's whole area counts toward a volume.
 - A centre that's within a micrometre of an edge, or exactly that far, belongs to the cell east or north of it. Corners are taken to a tenth of a micrometre, and cell sizes to twelve decimal places.
 - The reach is the sideways error in old cells, rounded up, and is 20 at most. A cell's neighbourhood is the old map's cells within that many rows and columns, so new heights beyond the old map's edge are no part of it.
 - A fallen or buried cell is doubtful instead if each of its two heights is within the combined error of the other survey's range in its neighbourhood, with the offset removed. A range has every height that its own survey has there, even where the other has none.
@@ -36,7 +39,7 @@ None.
 - One stable patch is enough. If the highest and the lowest of those that agree differ by more than the combined error, the report warns of it. The offset, the findings and the exit code don't depend on that.
 - A cell that's lower by more than the combined error is fallen, and one that's higher is buried. Its whole change then counts. Gained volume never cancels lost volume.
 - A building's cells are those whose centres are in its outline, on the map or off it. One with no cells is unseen.
-- A building with enough coverage has likely collapsed if its seen cells lost 1 m on average. Otherwise it's damaged if any of them changed, and intact if none did.
+- A building with enough coverage has likely collapsed if its seen cells lost 1 m on average, each counted whole. Otherwise it's damaged if any of them changed, and intact if none did.
 - An unseen building that was seen to change is also in the ranking, marked unseen, with just the volume that was seen.
 - The ranking uses exact volumes, though it prints the nearest cubic metre. Ties go by gained volume, and then by the file's order.
 - A feature is named by its `name` property, or else its `id`, or else its number in the file.
