@@ -1,8 +1,6 @@
 // Judges each building by the cells inside its outline, and ranks them.
-import ./cells { Tally }
+import ./cells { Percent, Tally }
 import ./footprints { Footprint }
-
-pub type Percent = Int where 1 <= it <= 100
 
 // A building has likely collapsed if what was seen of it lost this many millimetres on average.
 const collapse_drop = 1000

@@ -20,6 +20,8 @@ pub type SurveyError = Int where 0 <= it <= max_height
 // The largest change that the surveys' errors can explain.
 pub type Tolerance = i32 where 0 <= it <= 2 * max_height
 
+pub type Percent = Int where 1 <= it <= 100
+
 pub const max_reach = 20
 
 // How many rows and columns the maps may still be out of line by.

@@ -1,8 +1,8 @@
 // Everything that a comparison of the two surveys finds.
 import parallel
 import ./blind_spots { BlindSpot }
-import ./buildings { Building, Percent }
-import ./cells { Calibration, Reach, Tolerance }
+import ./buildings { Building }
+import ./cells { Calibration, Percent, Reach, Tolerance }
 import ./class_map { ClassMap }
 import ./joins { Join }
 import ./outline { Outline }

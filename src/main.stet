@@ -4,8 +4,7 @@ import file_changes
 import io
 import system
 import ./ascii_grid
-import ./buildings { Percent }
-import ./cells
+import ./cells { Percent }
 import ./findings { Findings, Town }
 import ./geojson
 import ./grid_file { GridFile, Source }

@@ -1,8 +1,9 @@
 // Which of the new map's cells give each old cell its height.
 //
 // Lengths are in whole picometres, so that a float's error can't take a centre across an edge.
-import ./cells { Reach }
+import ./cells { Percent, Reach }
 import ./grid { Frame }
+import ./means
 
 pub type Metres = Decimal(3)
 pub type Distance = Metres where -1000 <= it <= 1000
@@ -101,24 +102,39 @@ fn Axis.overlaps(self, old_count: Int, new_count: Int) -> Bool {
   100 * (to - from) > min(@old_side, @new_side)
 }
 
-// The new rows or columns that each old one needs, from the old one `first` on. It leaves out those
-// that need any beyond the new map's edge.
-pub data Sources { first: Size, ranges: List<(Size, Size)> }
+// The new rows or columns that each old one needs, from the old one `first` on. Some may be beyond
+// the new map's edge, but it leaves out the old ones that need too many of those to have a height.
+pub data Sources { first: Size, ranges: List<(Int, Int)> }
 
-fn Sources.new(old_count: Size, new_count: Size, range_for: fn(Int) -> (Int, Int)) -> Sources {
+// Returns the part of a range that's in a map of so many rows or columns.
+pub inline fn within(range: (Int, Int), count: Size) -> (Size, Size) {
+  (range.0.clamp(0, count), range.1.clamp(0, count))
+}
+
+fn Sources.new(
+  old_count: Size,
+  new_count: Size,
+  min_fill: Percent,
+  range_for: fn(Int) -> (Int, Int),
+) -> Sources {
   var found = Sources { first: 0, ranges: [] }
   for cell in 0..old_count {
-    (from, to) = range_for(cell)
-    if from < 0 { found.first = cell + 1 } else if to <= new_count { found.ranges.push((from, to)) }
+    range = range_for(cell)
+    (from, to) = within(range, new_count)
+    if means.is_enough(to - from, range.1 - range.0, min_fill) {
+      found.ranges.push(range)
+    } else if found.ranges.is_empty() {
+      found.first = cell + 1
+    }
   }
 
   found
 }
 
-pub fn Sources.get(self, cell: Size) -> (Size, Size)? { @ranges.get(cell - @first) }
+pub fn Sources.get(self, cell: Size) -> (Int, Int)? { @ranges.get(cell - @first) }
 
 // Returns the first new one that any old one needs, and the one after the last.
-pub fn Sources.used(self) -> (Size, Size) {
+pub fn Sources.used(self) -> (Int, Int) {
   if @ranges.is_empty() { (0, 0) } else { (@ranges[0].0, @ranges[@ranges.size - 1].1) }
 }
 
@@ -126,7 +142,12 @@ pub data NoOverlap {}
 
 pub data Overlay { columns: Sources, rows: Sources }
 
-pub fn Overlay.new(before: Frame, after: Frame, shift: Shift = Shift {}) -> Overlay {
+pub fn Overlay.new(
+  before: Frame,
+  after: Frame,
+  shift: Shift = Shift {},
+  min_fill: Percent = 100,
+) -> Overlay {
   (old_side, new_side) = (side_of(before), side_of(after))
   east = Axis { old_side, new_side, start: start_of(before.west, after.west, shift.east) }
   north = Axis { old_side, new_side, start: start_of(before.north, after.north, shift.north) }
@@ -136,8 +157,8 @@ pub fn Overlay.new(before: Frame, after: Frame, shift: Shift = Shift {}) -> Over
   }
 
   Overlay {
-    columns: Sources(before.columns, after.columns, column => east.sources(column)),
-    rows: Sources(before.rows, after.rows, row => {
+    columns: Sources(before.columns, after.columns, min_fill, column => east.sources(column)),
+    rows: Sources(before.rows, after.rows, min_fill, row => {
       (from, to) = north.sources(-1 - row)
       (-to, -from)
     }),

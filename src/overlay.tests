@@ -3,14 +3,25 @@ import random
 const town = Frame { columns: 3, rows: 3, west: 500_000.1, north: 99_000_000.7, cell_size: 0.3 }
 
 // The new map's north-west corner is so many metres east and north of the town's.
-fn over_town(count: Size, cell_size: grid.CellSize, east: F64, north: F64) -> Overlay {
-  Overlay(town, Frame {
-    columns: count,
-    rows: count,
-    west: town.west + east,
-    north: town.north + north,
-    cell_size,
-  })
+fn over_town(
+  count: Size,
+  cell_size: grid.CellSize,
+  east: F64,
+  north: F64,
+  min_fill: Percent = 100,
+) -> Overlay {
+  Overlay(
+    town,
+    Frame {
+      columns: count,
+      rows: count,
+      west: town.west + east,
+      north: town.north + north,
+      cell_size,
+    },
+    Shift {},
+    min_fill,
+  )
 }
 
 test "an old cell needs the finer cells whose centres lie in it, and all of them" {
@@ -18,6 +29,13 @@ test "an old cell needs the finer cells whose centres lie in it, and all of them
   expect over_town(8, 0.1, 0.0, 0.0).rows.ranges == [(0, 3), (3, 6)]
   expect over_town(8, 0.1, 0.1, 0.0).columns == Sources { first: 1, ranges: [(2, 5), (5, 8)] }
   expect over_town(2, 0.1, 0.3, 0.0).columns.ranges.is_empty()
+}
+
+test "an old cell may need cells beyond the new map's edges, if enough are left" {
+  expect over_town(6, 0.1, 0.1, 0.0, 33).columns.ranges == [(-1, 2), (2, 5), (5, 8)]
+  expect over_town(6, 0.1, 0.1, 0.0, 34).columns.ranges == [(-1, 2), (2, 5)]
+  expect over_town(6, 0.1, 0.0, -0.1, 67).rows == Sources { first: 1, ranges: [(2, 5)] }
+  expect over_town(1, 0.1, 0.4, 0.0, 1).columns == Sources { first: 1, ranges: [(-1, 2)] }
 }
 
 test "an old cell needs just the coarser cell that holds its centre" {

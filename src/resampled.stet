@@ -1,21 +1,32 @@
 // Reads the new map as if it had the old one's cells.
-import ./cells { Height, missing }
+import ./cells { Height, Percent, missing }
 import ./grid { Frame }
 import ./grid_file { Buffer, GridFile }
 import ./means { Totals }
 import ./overlay { Overlay, Shift, Sources }
 
 // If the columns line up, each old one needs a new one of its own, and just that.
-pub type Resampled { file: GridFile, columns: Sources, rows: Sources, columns_line_up: Bool }
+pub type Resampled {
+  file: GridFile,
+  columns: Sources,
+  rows: Sources,
+  columns_line_up: Bool,
+  min_fill: Percent,
+}
 
-pub fn Resampled.new(take file: GridFile, target: Frame, shift: Shift) -> Resampled {
-  Overlay { columns, rows } = Overlay(target, file.frame(), shift)
+pub fn Resampled.new(
+  take file: GridFile,
+  target: Frame,
+  shift: Shift,
+  min_fill: Percent,
+) -> Resampled {
+  Overlay { columns, rows } = Overlay(target, file.frame(), shift, min_fill)
   (from, to) = columns.used()
-  Resampled { file, columns, rows, columns_line_up: to - from == columns.ranges.size }
+  Resampled { file, columns, rows, columns_line_up: to - from == columns.ranges.size, min_fill }
 }
 
 // The space that a core needs to read it. The totals are those of the new rows in `summed`.
-pub type Scratch { text: Buffer, heights: List<Height>, totals: Totals, summed: (Size, Size)? }
+pub type Scratch { text: Buffer, heights: List<Height>, totals: Totals, summed: (Int, Int)? }
 
 pub fn Scratch.new() -> Scratch {
   Scratch { text: Buffer(), heights: [], totals: Totals(), summed: none }
@@ -37,7 +48,8 @@ pub fn Resampled.read_row(
   (left, right) = (@columns.first, @columns.first + @columns.ranges.size)
   heights[..left].fill(missing)
   heights[right..].fill(missing)
-  (width, ahead) = (@file.frame().columns, (@rows.get(end_row - 1) else @rows.used()).1)
+  (width, row_count) = (@file.frame().columns, @file.frame().rows)
+  (_, ahead) = overlay.within(@rows.get(end_row - 1) else @rows.used(), row_count)
   is_one_to_one = @columns_line_up and end == first + 1
   if is_one_to_one and right - left == width {
     @file.read_row(first, ahead, edit scratch.text, edit heights[left..right])
@@ -54,7 +66,8 @@ pub fn Resampled.read_row(
 
   if scratch.summed != (first, end) {
     scratch.totals.restart(width)
-    for own in first..end {
+    (top, bottom) = overlay.within((first, end), row_count)
+    for own in top..bottom {
       @file.read_row(own, ahead, edit scratch.text, edit scratch.heights)
       scratch.totals.add_row(scratch.heights)
     }
@@ -62,7 +75,11 @@ pub fn Resampled.read_row(
     scratch.summed = (first, end)
   }
 
-  for i, (from, to) in @columns.ranges { heights[left + i] = scratch.totals.mean(from, to) }
+  for i, range in @columns.ranges {
+    (from, to) = overlay.within(range, width)
+    block = scratch.totals.block(from, to, needed: (range.1 - range.0) * (end - first))
+    heights[left + i] = block.mean(@min_fill)
+  }
 }
 
 // Reads some of a row's heights, from a column on. Returns false if it should be read whole.
@@ -83,7 +100,7 @@ pub fn Resampled.read_part(
 
 // Fails at any word that isn't a height, in the rows that no old row needs.
 pub fn Resampled.check_unused_rows(self) {
-  (first, end) = @rows.used()
+  (first, end) = overlay.within(@rows.used(), @file.frame().rows)
   @file.check_rows(0, first)
   @file.check_rows(end, @file.frame().rows)
 }

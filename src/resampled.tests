@@ -26,10 +26,15 @@ fn Layout.height(self, heights: [Height], cell: (Int, Int)) -> Height {
 }
 
 // The plain version hands each new cell to its old one, including those beyond the edges.
-fn plain_heights(before: Layout, after: Layout, heights: [Height]) -> List<Height> {
+fn plain_heights(
+  before: Layout,
+  after: Layout,
+  heights: [Height],
+  min_fill: Percent,
+) -> List<Height> {
   var handed = Map<(Int, Int), List<Int>>()
-  for row in -1..=after.rows {
-    for column in -1..=after.columns {
+  for row in -4..after.rows + 4 {
+    for column in -4..after.columns + 4 {
       handed.get_or_insert(before.holder(after, column, row), [])
         .push(after.height(heights, (column, row)))
     }
@@ -42,14 +47,14 @@ fn plain_heights(before: Layout, after: Layout, heights: [Height]) -> List<Heigh
     }
 
     own = handed.get((column, row)) else return Height(missing)
-    Height(if own.has(missing) { missing } else { own.sum().floor_div(own.size) })
+    there = own.filter(height => height != missing)
+    if there.size * 100 / own.size < min_fill { return Height(missing) }
+    Height(there.sum().floor_div(there.size))
   })
 }
 
-test "cells of any size and corner give the plain version's heights, in whole rows or parts" (
-  seed: u64,
-) {
-  var rng = random.new(seed)
+// One height in `rarity` is missing.
+fn check_any_layout(edit rng: random.Rng, rarity: Size, min_fill: Percent) {
   before = Layout {
     columns: rng.between(3, 60),
     rows: rng.between(3, 5),
@@ -68,12 +73,12 @@ test "cells of any size and corner give the plain version's heights, in whole ro
   }
 
   heights = List.filled_by(after.columns * after.rows, _ => {
-    Height(if rng.below(40) == 0 { missing } else { rng.between(-9000, 9000) })
+    Height(if rng.below(rarity) == 0 { missing } else { rng.between(-9000, 9000) })
   })
 
   source = sketch.grid_text(after.frame(), heights)
-  (map, expected) =
-    (Resampled(GridFile(source), before.frame(), Shift {}), plain_heights(before, after, heights))
+  map = Resampled(GridFile(source), before.frame(), Shift {}, min_fill)
+  expected = plain_heights(before, after, heights, min_fill)
   var scratch = Scratch(), found = List.filled(before.columns, Height(1))
   for row in 0..before.rows {
     wanted = expected.chunk(row, before.columns)
@@ -85,4 +90,18 @@ test "cells of any size and corner give the plain version's heights, in whole ro
     map.read_row(row, before.rows, edit scratch, edit found)
     expect found == wanted
   }
+}
+
+test "cells of any size and corner give the plain version's heights, in whole rows or parts" (
+  seed: u64,
+) {
+  var rng = random.new(seed)
+  check_any_layout(edit rng, 40, 100)
+}
+
+test "they do with any least share of heights too" (seed: u64) {
+  var rng = random.new(seed)
+  rarity = [2, 5, 40][rng.below(3)]
+  min_fill = Percent([1, 25, 50, 75, 76, rng.between(1, 100)][rng.below(6)])
+  check_any_layout(edit rng, rarity, min_fill)
 }

@@ -4,7 +4,7 @@ part proofs/surveys
 import cores
 import parallel
 import sorted
-import ./cells { Calibration, Class, Height, Offset, Reach, Tolerance, missing }
+import ./cells { Calibration, Class, Height, Offset, Percent, Reach, Tolerance, missing }
 import ./class_map { Band, ClassMap }
 import ./doubt { Doubts, Window }
 import ./footprints { Footprint, Record }
@@ -23,9 +23,10 @@ pub fn Surveys.new(
   take before: GridFile,
   take after: GridFile,
   shift: Shift = Shift {},
+  min_fill: Percent = 100,
 ) -> Surveys {
   frame = before.frame()
-  Surveys { frame, before, after: Resampled(after, frame, shift) }
+  Surveys { frame, before, after: Resampled(after, frame, shift, min_fill) }
 }
 
 // The space that a core needs to read both surveys.
