@@ -77,7 +77,8 @@ pub fn Layout.parse(start: [u8], is_whole: Bool) -> Layout? {
 
 const piece_size = 1 << 18
 
-// Writes each class as its number: 0 is unchanged, 1 fallen, 2 buried, 3 unknown and 4 doubtful.
+// Writes each class as a number: 0 is unchanged or patchy, 1 fallen, 2 buried, 3 unknown and 4
+// doubtful.
 pub fn write_classes<E>(map: ClassMap, add: nonblocking fn([u8]) fails E) fails E {
   Frame { columns, rows, west, north, cell_size } = map.frame
   header = """
@@ -97,7 +98,9 @@ pub fn write_classes<E>(map: ClassMap, add: nonblocking fn([u8]) fails E) fails 
       text.extend(unchanged)
       edit line = text[text.size - unchanged.size..]
       map.each_run(Span { row, from: 0, to: columns }, (from, to, class) => {
-        for column in from..to { line[2 * column] = '0' + u8(Int(class)) }
+        if class is not :patchy {
+          for column in from..to { line[2 * column] = '0' + u8(Int(class)) }
+        }
       })
     }
   })

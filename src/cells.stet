@@ -29,11 +29,12 @@ pub type Reach = Int where 0 <= it <= max_reach
 
 pub data Calibration { offset: Offset, tolerance: Tolerance, reach: Reach = 0 }
 
-// A doubtful cell's change may only be due to the maps being out of line.
-pub type Class = unchanged | fallen | buried | unknown | doubtful
+// A doubtful cell's change may only be due to the maps being out of line. A patchy cell is
+// unchanged too, but some of its new heights are missing. Only streets and joins tell those apart.
+pub type Class = unchanged | fallen | buried | unknown | doubtful | patchy
 
 // Such a cell may be in a vehicle's way, but isn't known to be.
-pub inline fn Class.is_uncertain(self) -> Bool { self is :unknown | :doubtful }
+pub inline fn Class.is_uncertain(self) -> Bool { self is :unknown | :doubtful | :patchy }
 
 pub type Total = Int where it >= 0
 

@@ -10,7 +10,7 @@ import ./grid { Frame, Span }
 const strip_size = 512
 
 // A cell's place in its strip, times eight, plus its class.
-type Change = u16 where it % 8 <= 4
+type Change = u16 where it % 8 <= 5
 
 fn class_of(change: Change) -> Class { Class.all[change & 7] }
 

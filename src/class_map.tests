@@ -6,7 +6,7 @@ test "every cell's class reads back, from any span" (seed: u64) {
   frame = sketch.frame_of([1, 63, 64, 512, 700, 1100, 4096, 4200][rng.below(8)], rng.between(1, 3))
   longest = [1, 10, 900][rng.below(3)]
   while classes.size < frame.columns * frame.rows {
-    classes.grow_by(rng.between(1, longest), Class.all[rng.below(5)])
+    classes.grow_by(rng.between(1, longest), Class.all[rng.below(6)])
   }
 
   from = rng.between(-3, frame.columns + 2)
@@ -34,9 +34,9 @@ test "a run goes on across strips, but not across rows or bands" {
 test "the runs of a class are its cells, in the longest spans possible" (seed: u64) {
   var rng = random.new(seed), classes = List<Class>(), expected = List<Span>()
   frame = sketch.frame_of([1, 3, 64, 512, 1100][rng.below(5)], rng.between(1, 4))
-  (longest, wanted) = ([1, 10, 900][rng.below(3)], Class.all[rng.below(5)])
+  (longest, wanted) = ([1, 10, 900][rng.below(3)], Class.all[rng.below(6)])
   while classes.size < frame.columns * frame.rows {
-    classes.grow_by(rng.between(1, longest), Class.all[rng.below(5)])
+    classes.grow_by(rng.between(1, longest), Class.all[rng.below(6)])
   }
 
   for row in 0..frame.rows {

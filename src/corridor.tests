@@ -25,7 +25,7 @@ fn plain_obstacles(line: [Point], half_width: F64, frame: Frame, classes: [Class
     keep_nearest(edit placements)
     for placement in placements + doubtful {
       Placement { column, offset, reach, class, .. } = placement
-      edit kind = if class is :unknown | :doubtful { found.unknown } else { found.changed }
+      edit kind = if class is :fallen | :buried { found.changed } else { found.unknown }
       add_span(
         edit kind,
         Obstacle {
@@ -44,7 +44,7 @@ fn plain_obstacles(line: [Point], half_width: F64, frame: Frame, classes: [Class
 fn check_against_every_cell(seed: u64) {
   var rng = random.new(seed), classes = List<Class>()
   frame = sketch.frame_of(30, 30)
-  while classes.size < 900 { classes.grow_by(rng.between(1, 20), Class.all[rng.below(5)]) }
+  while classes.size < 900 { classes.grow_by(rng.between(1, 20), Class.all[rng.below(6)]) }
   steps = [1, 7][rng.below(2)]
   line = List.filled_by(rng.between(2, 5), _ => Point {
     x: F64(rng.between(-3 * steps, 33 * steps)) / F64(steps),

@@ -3,11 +3,17 @@
 // The loops here are vector code. plain_doubt.stet says what they have to compute.
 import masks
 import ./cells { Calibration, Class, Height, Tolerance, max_height, missing }
+import ./gaps { Gap }
 import ./plain
 import ./plain_doubt { Reading, dips_to, rises_to }
 
-// Some whole rows of both surveys, from the row `top` on.
-pub data Window { top: Size, before: List<List<Height>> = [], after: List<List<Height>> = [] }
+// Some whole rows of both surveys, and the new one's gaps, from the row `top` on.
+pub data Window {
+  top: Size,
+  before: List<List<Height>> = [],
+  after: List<List<Height>> = [],
+  gaps: List<List<Gap>> = [],
+}
 
 pub spec fn Window.has_width(self, columns: Int) -> Bool {
   @after.size == @before.size
@@ -15,13 +21,14 @@ pub spec fn Window.has_width(self, columns: Int) -> Bool {
     and every row in @after { row.size == columns }
 }
 
+// It leaves out the gaps, which have no part in a doubt.
 pub spec fn Window.reading(
   self,
   before: [Height],
   after: [Height],
   calibration: Calibration,
 ) -> Reading {
-  Reading { before, after, old_rows: @before, new_rows: @after, calibration }
+  Reading { before, after, gaps: [], old_rows: @before, new_rows: @after, calibration }
 }
 
 // A neighbourhood's columns fit in this many lanes.

@@ -197,18 +197,20 @@ fn passages_and_joins(drawn: [Street], classes: [Class]) -> List<Passage> {
   drawn.map(street => street.assess(map)) + measured.map(join => join.passage)
 }
 
-test "to a street or a join, a doubtful cell is an unknown one, and never opens it" (seed: u64) {
+fn check_is_like_unknown(uncertain: Class, seed: u64) {
   var rng = random.new(seed), classes = List<Class>()
   winding = Street { name: "a", width: 4000, lines: [sketch.any_snapped_line(edit rng)] }
   drawn = roads.any_road(edit rng).streets(edit rng) + [winding]
   while classes.size < 1600 {
     classes.grow_by(rng.below(150), :unchanged)
-    for _ in 0..rng.below(6) { classes.push(Class.all[rng.between(1, 4)]) }
+    for _ in 0..rng.below(6) {
+      classes.push([Class.fallen, :buried, :unknown, uncertain][rng.below(4)])
+    }
   }
 
   found = passages_and_joins(drawn, classes)
   for other in [Class.fallen, :buried, :unknown] {
-    without = passages_and_joins(drawn, classes.map(class => if class is :doubtful {
+    without = passages_and_joins(drawn, classes.map(class => if class == uncertain {
       other
     } else {
       class
@@ -218,3 +220,9 @@ test "to a street or a join, a doubtful cell is an unknown one, and never opens 
     if other is :unknown { expect found == without }
   }
 }
+
+test "to a street or a join, a doubtful cell is an unknown one, and never opens it" (seed: u64) {
+  check_is_like_unknown(:doubtful, seed)
+}
+
+test "so is a patchy cell" (seed: u64) { check_is_like_unknown(:patchy, seed) }

@@ -32,7 +32,15 @@ fn count_in_bands(
     for row in top..bottom {
       heights[..reach].copy_from(after[row])
       plain.classify(before[..reach], after[row], calibration, edit classes[..reach])
-      spec reading = Reading { before, after: heights, old_rows: [], new_rows: [], calibration }
+      spec reading = Reading {
+        before,
+        after: heights,
+        gaps: [],
+        old_rows: [],
+        new_rows: [],
+        calibration,
+      }
+
       counter.add_row(row - top, before, heights, classes, calibration, proof_only(reading))
     }
 

@@ -1,5 +1,7 @@
-// The plain version of the vector code in doubt.stet, a cell at a time. Only the proofs use it.
+// The plain version of the vector code in doubt.stet and gaps.stet, a cell at a time. Only the
+// proofs use it.
 import ./cells { Calibration, Class, Height, missing }
+import ./gaps { Gap }
 import ./plain
 
 // One row of both surveys, each survey's rows that are within reach of it, and how they're
@@ -7,6 +9,7 @@ import ./plain
 pub spec data Reading {
   before: List<Height>,
   after: List<Height>,
+  gaps: List<Gap>,
   old_rows: List<List<Height>>,
   new_rows: List<List<Height>>,
   calibration: Calibration,
@@ -47,11 +50,14 @@ pub spec fn Reading.is_doubtful(self, column: Int) -> Bool {
 
 pub spec fn Reading.has_classes(self, classes: [Class]) -> Bool {
   classes.size == @before.size and @after.size == @before.size and every i in 0..classes.size {
+    class = plain.class_of(@before[i], @after[i], @calibration)
     classes[i]
       == if @is_doubtful(i) {
         Class.doubtful
+      } else if class is :unchanged and (@gaps.get(i) else 0) > 0 {
+        Class.patchy
       } else {
-        plain.class_of(@before[i], @after[i], @calibration)
+        class
       }
   }
 }

@@ -1,5 +1,6 @@
 // Reads the new map as if it had the old one's cells.
 import ./cells { Height, Percent, missing }
+import ./gaps { Gap, gap_of }
 import ./grid { Frame }
 import ./grid_file { Buffer, GridFile }
 import ./means { Totals }
@@ -32,14 +33,17 @@ pub fn Scratch.new() -> Scratch {
   Scratch { text: Buffer(), heights: [], totals: Totals(), summed: none }
 }
 
-// Reads one of the old map's rows. It may read ahead as far as `end_row`.
+// Reads one of the old map's rows, and its gaps if it has any. It may read ahead as far as
+// `end_row`.
 pub fn Resampled.read_row(
   self,
   row: Size,
   end_row: Size,
   edit scratch: Scratch,
   edit heights: [Height],
+  edit gaps: List<Gap>,
 ) {
+  gaps.clear()
   (first, end) = @rows.get(row) else {
     heights.fill(missing)
     return
@@ -78,7 +82,12 @@ pub fn Resampled.read_row(
   for i, range in @columns.ranges {
     (from, to) = overlay.within(range, width)
     block = scratch.totals.block(from, to, needed: (range.1 - range.0) * (end - first))
-    heights[left + i] = block.mean(@min_fill)
+    height = block.mean(@min_fill)
+    heights[left + i] = height
+    if height != missing and block.count < block.needed {
+      gaps.grow_to(heights.size, 0)
+      gaps[left + i] = gap_of(block.count, block.needed)
+    }
   }
 }
 

@@ -26,12 +26,13 @@ fn Layout.height(self, heights: [Height], cell: (Int, Int)) -> Height {
 }
 
 // The plain version hands each new cell to its old one, including those beyond the edges.
-fn plain_heights(
+// It returns each old cell's height and gap.
+fn plain_cells(
   before: Layout,
   after: Layout,
   heights: [Height],
   min_fill: Percent,
-) -> List<Height> {
+) -> List<(Height, Int)> {
   var handed = Map<(Int, Int), List<Int>>()
   for row in -4..after.rows + 4 {
     for column in -4..after.columns + 4 {
@@ -43,13 +44,14 @@ fn plain_heights(
   List.filled_by(before.columns * before.rows, i => {
     (column, row) = (i % before.columns, i / before.columns)
     if after.side > before.side {
-      return after.height(heights, after.holder(before, column, row))
+      return (after.height(heights, after.holder(before, column, row)), 0)
     }
 
-    own = handed.get((column, row)) else return Height(missing)
+    own = handed.get((column, row)) else return (Height(missing), 0)
     there = own.filter(height => height != missing)
-    if there.size * 100 / own.size < min_fill { return Height(missing) }
-    Height(there.sum().floor_div(there.size))
+    if there.size * 100 / own.size < min_fill { return (Height(missing), 0) }
+    gap = (own.count(height => height == missing) * gaps.whole_cell).ceil_div(own.size)
+    (Height(there.sum().floor_div(there.size)), gap)
   })
 }
 
@@ -78,17 +80,19 @@ fn check_any_layout(edit rng: random.Rng, rarity: Size, min_fill: Percent) {
 
   source = sketch.grid_text(after.frame(), heights)
   map = Resampled(GridFile(source), before.frame(), Shift {}, min_fill)
-  expected = plain_heights(before, after, heights, min_fill)
-  var scratch = Scratch(), found = List.filled(before.columns, Height(1))
+  expected = plain_cells(before, after, heights, min_fill)
+  var scratch = Scratch(), found = List.filled(before.columns, Height(1)), found_gaps = List<Gap>()
   for row in 0..before.rows {
-    wanted = expected.chunk(row, before.columns)
+    own = expected.chunk(row, before.columns)
+    (wanted, wanted_gaps) = (own.map(cell => cell.0), own.map(cell => cell.1))
     from = rng.below(before.columns - 1)
     if map.read_part(row, from, edit scratch, edit found[from..from + 2]) {
       expect found[from..from + 2] == wanted[from..from + 2]
     }
 
-    map.read_row(row, before.rows, edit scratch, edit found)
+    map.read_row(row, before.rows, edit scratch, edit found, edit found_gaps)
     expect found == wanted
+    expect found_gaps.map(gap => Int(gap)) == if wanted_gaps.sum() > 0 { wanted_gaps } else { [] }
   }
 }
 

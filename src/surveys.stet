@@ -8,6 +8,7 @@ import ./cells { Calibration, Class, Height, Offset, Percent, Reach, Tolerance, 
 import ./class_map { Band, ClassMap }
 import ./doubt { Doubts, Window }
 import ./footprints { Footprint, Record }
+import ./gaps { Gap }
 import ./grid { Frame, Span }
 import ./grid_file { Buffer, GridFile }
 import ./outline { Outline }
@@ -40,9 +41,10 @@ fn Surveys.read_row(
   edit reader: Reader,
   edit before: [Height],
   edit after: [Height],
+  edit new_gaps: List<Gap>,
 ) {
   @before.read_row(row, end_row, edit reader.old_text, edit before)
-  @after.read_row(row, end_row, edit reader.new_text, edit after)
+  @after.read_row(row, end_row, edit reader.new_text, edit after, edit new_gaps)
 }
 
 // Reads at least the cells of a span, into their places in a whole row.
@@ -57,7 +59,8 @@ fn Surveys.read_span(
   is_read = @after.read_part(row, from, edit reader.new_text, edit after[from..to])
     and @before.read_part(row, from, edit reader.old_text, edit before[from..to])
   if not is_read {
-    @read_row(row, row + 1, edit reader, edit before, edit after)
+    var unused = List<Gap>()
+    @read_row(row, row + 1, edit reader, edit before, edit after, edit unused)
   }
 }
 
@@ -73,18 +76,27 @@ fn Surveys.slide(
   proved require window.has_width(@frame.columns)
   claim if succeeds { window.has_width(@frame.columns) }
 
-  var before = List<Height>(), after = List<Height>()
+  var before = List<Height>(), after = List<Height>(), new_gaps = List<Gap>()
   while window.top < row - reach {
     (before, after) = (window.before.remove(0), window.after.remove(0))
+    new_gaps = window.gaps.remove(0)
     window.top += 1
   }
 
   for next in window.top + window.before.size..min(row + reach + 1, @frame.rows) {
     before.grow_to(@frame.columns, 0)
     after.grow_to(@frame.columns, 0)
-    @read_row(next, min(end_row + reach, @frame.rows), edit reader, edit before, edit after)
+    @read_row(
+      next,
+      min(end_row + reach, @frame.rows),
+      edit reader,
+      edit before,
+      edit after,
+      edit new_gaps,
+    )
     window.before.push(replace(edit before, []))
     window.after.push(replace(edit after, []))
+    window.gaps.push(replace(edit new_gaps, []))
   }
 }
 
@@ -234,12 +246,15 @@ fn Surveys.classify_band(
 
     @slide(edit window, at, bottom, calibration.reach, edit reader)
     (before, after) = (window.before[at - window.top][..], window.after[at - window.top][..])
-    reading: ProofOnly<Reading> = proof_only(window.reading(before, after, calibration))
+    new_gaps = window.gaps[at - window.top][..]
+    reading: ProofOnly<Reading> =
+      proof_only(Reading { ..window.reading(before, after, calibration), gaps: new_gaps })
     cells.classify(before, after, calibration, edit classes)
     if calibration.reach > 0 {
       doubts.mark(before, after, window, calibration, edit classes)
     }
 
+    gaps.mark(new_gaps, edit classes)
     trusted = if calibration.reach > 0 { doubts.trusted[..] } else { after }
     band.add_row(classes)
     counter.add_row(at - top, before, trusted, classes, calibration, reading)

@@ -70,9 +70,9 @@ fn in_town(frame: Frame) -> List<Height> {
   var reader = Reader {}
   var old_row = [Height(0); 2]
   var new_row = [Height(0); 2]
-  var heights = List<Height>()
+  var heights = List<Height>(), new_gaps = List<Gap>()
   for number in 0..2 {
-    maps.read_row(number, 2, edit reader, edit old_row, edit new_row)
+    maps.read_row(number, 2, edit reader, edit old_row, edit new_row, edit new_gaps)
     heights.extend(new_row)
   }
 

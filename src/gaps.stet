@@ -1,0 +1,29 @@
+// A cell may have a new height from just some of those that it needs. Nobody saw the rest of it.
+import ./cells { Class }
+
+// Gaps are in these parts of a cell, which the usual blocks of new cells divide exactly.
+pub const whole_cell = 25_200 * 25_200
+
+// How much of a cell's area its new height doesn't come from. It's 0 if the cell has no new height.
+// A row's gaps may be left out if they're all 0, so that whole rows cost nothing.
+pub type Gap = i32 where 0 <= it <= whole_cell
+
+// It's rounded up, so that no more counts as seen than was.
+pub fn gap_of(count: Int, needed: Int) -> Gap {
+  require 0 < count <= needed
+  claim (result - 1) * needed < (needed - count) * whole_cell <= result * needed
+  claim (result == 0) == (count == needed)
+
+  Gap((i128(needed - count) * whole_cell + needed - 1) / needed)
+}
+
+pub simd fn mark(gaps: [Gap], edit classes: [Class]) {
+  require gaps.size <= classes.size
+  claim every i, was in old classes {
+    classes[i] == if was is :unchanged and (gaps.get(i) else 0) > 0 { Class.patchy } else { was }
+  }
+
+  for i in 0..gaps.size {
+    classes[i] = if classes[i] is :unchanged and gaps[i] > 0 { :patchy } else { classes[i] }
+  }
+}
