@@ -1,6 +1,7 @@
 // Judges each building by the cells inside its outline, and ranks them.
 import ./cells { Percent, Tally }
 import ./footprints { Footprint }
+import ./gaps { whole_cell }
 
 // A building has likely collapsed if what was seen of it lost this many millimetres on average.
 const collapse_drop = 1000
@@ -14,8 +15,12 @@ pub table Status | text: Str {
 
 pub data Building { cell_count: Int, tally: Tally, status: Status }
 
+// A cell only counts toward coverage for the share of its new heights that it has.
+fn parts_seen(tally: Tally) -> i128 { i128(tally.seen) * whole_cell - tally.gaps }
+
 fn status_of(tally: Tally, cell_count: Int, min_coverage: Percent) -> Status {
-  if tally.seen == 0 or i128(tally.seen) * 100 < i128(cell_count) * min_coverage { return :unseen }
+  needed = i128(cell_count) * whole_cell * min_coverage
+  if tally.seen == 0 or parts_seen(tally) * 100 < needed { return :unseen }
   if tally.lost >= tally.seen * collapse_drop { return :collapsed }
   if tally.lost > 0 or tally.gained > 0 { :damaged } else { :intact }
 }
@@ -23,7 +28,8 @@ fn status_of(tally: Tally, cell_count: Int, min_coverage: Percent) -> Status {
 // Says that a building has these cells, and the status that they call for.
 pub spec fn Building.is_verdict_on(self, footprint: Footprint, min_coverage: Percent) -> Bool {
   Footprint { tally, cell_count } = footprint
-  is_covered = tally.seen > 0 and tally.seen * 100 >= cell_count * min_coverage
+  is_covered = tally.seen > 0
+    and (tally.seen * whole_cell - tally.gaps) * 100 >= cell_count * whole_cell * min_coverage
   @tally == tally
     and @cell_count == cell_count
     and (@status is :unseen) == not is_covered
@@ -51,13 +57,16 @@ pub fn assess(footprint: Footprint, min_coverage: Percent) -> Building {
 
 // It's rounded down, so that an unseen building never seems to meet the minimum.
 pub fn Building.percent_seen(self) -> Int {
-  if @cell_count == 0 { 0 } else { @tally.seen * 100 / @cell_count }
+  if @cell_count == 0 {
+    0
+  } else {
+    Int(parts_seen(@tally) * 100 / (i128(@cell_count) * whole_cell))
+  }
 }
 
 // The share that's printed is under the minimum for exactly the unseen buildings.
 pub proof fn share_agrees_with_status(footprint: Footprint, min_coverage: Percent) {
   require footprint.tally.seen <= footprint.cell_count
-  require footprint.tally.seen <= 1 << 48  // No disk holds a map of more cells.
 
   spec building = assess(footprint, min_coverage)
   claim (building.percent_seen() < min_coverage) == (building.status is :unseen)

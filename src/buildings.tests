@@ -1,4 +1,5 @@
 import ./cells { Calibration, Height, missing }
+import ./grid { Frame }
 import ./grid_file { GridFile, Source }
 import ./sketch { box }
 import ./surveys { Surveys }
@@ -31,6 +32,36 @@ test "too little coverage is unseen, whatever the rest shows" {
   expect building([9000, 9000, 9000, 9000, missing]).status == :intact
   expect building([9000, 9000, 9000, missing, missing]).status == :unseen
   expect building([0, 0, 0, missing, missing]).status == :unseen
+}
+
+// Judges five cells that were 9 m high, and now have nine heights each. So many of each cell's are
+// missing, and the rest are `roof`.
+fn speckled(lacking: [Int], roof: Height = 9000) -> (Status, Int, Int) {
+  frame = sketch.frame_of(5, 1)
+  old_map = sketch.grid_text(frame, List.filled(5, Height(9000)))
+  new_map = sketch.grid_text(
+    Frame { ..frame, columns: 15, rows: 3, cell_size: 1.0 / 3.0 },
+    List.filled_by(45, i => if i / 15 * 3 + i % 3 < lacking[i % 15 / 3] {
+      Height(missing)
+    } else {
+      roof
+    }),
+  )
+  maps = Surveys(GridFile(old_map), GridFile(new_map), min_fill: 1)
+  census = maps.classify(Calibration { offset: 0, tolerance: 500 }, [box("a", 0.0, 0.0, 5.0, 1.0)])
+  judged = assess(census.footprints[0], 80)
+  (judged.status, judged.percent_seen(), judged.tally.lost)
+}
+
+test speckled {
+  [1, 1, 1, 1, 1], 9000 => (:intact, 88, 0)
+  [2, 2, 2, 2, 1], 9000 => (:intact, 80, 0)
+  [9, 0, 0, 0, 0], 9000 => (:intact, 80, 0)
+  [2, 2, 2, 2, 2], 9000 => (:unseen, 77, 0)
+  [8, 8, 8, 8, 8], 9000 => (:unseen, 11, 0)
+  [8, 8, 8, 8, 8], 8000 => (:unseen, 11, 5000)
+  [1, 1, 1, 1, 1], 8000 => (:collapsed, 88, 5000)
+  [1, 1, 1, 1, 1], 8001 => (:damaged, 88, 4995)
 }
 
 test "the part of a building that's off the map counts as not seen" {

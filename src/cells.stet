@@ -39,13 +39,15 @@ pub inline fn Class.is_uncertain(self) -> Bool { self is :unknown | :doubtful | 
 pub type Total = Int where it >= 0
 
 // Counts of cells, with the height that the fallen ones lost and the buried ones gained. Those two
-// sums are volumes, in units of one cell's area by one millimetre.
+// sums are volumes, in units of one cell's area by one millimetre. `gaps` adds up those of the
+// cells that were seen.
 pub data Tally {
   seen: Total = 0,
   fallen: Total = 0,
   buried: Total = 0,
   lost: Total = 0,
   gained: Total = 0,
+  gaps: Total = 0,
 }
 
 pub fn Tally.add(edit self, other: Tally) {
@@ -54,6 +56,7 @@ pub fn Tally.add(edit self, other: Tally) {
   @buried += other.buried
   @lost += other.lost
   @gained += other.gained
+  @gaps += other.gaps
 }
 
 // Independent errors combine as the root of the sum of their squares.

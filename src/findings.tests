@@ -2,6 +2,7 @@
 import random
 import ./buildings { Status }
 import ./cells { Class, Height, Tally, missing }
+import ./gaps
 import ./grid { Frame, Span }
 import ./grid_file { GridFile }
 import ./roads
@@ -22,13 +23,26 @@ fn Area.outline(self) -> Outline {
   sketch.box("a", F64(@left), F64(-@top - @rows), F64(@left + @columns), F64(-@top))
 }
 
-data Survey { area: Area, heights: Map<(Int, Int), Int> }
+// Its file splits each cell so many times each way, and lacks so many of some cells' heights.
+data Survey {
+  area: Area,
+  heights: Map<(Int, Int), Int>,
+  split: Size = 1,
+  lacking: Map<(Int, Int), Int> = Map(),
+}
+
+fn Survey.lacks(self, cell: (Int, Int)) -> Int { @lacking.get(cell) else 0 }
 
 fn Survey.source(self, lift: Int) -> grid_file.Source {
-  Area { left, top, columns, rows } = @area
-  frame = Frame { columns, rows, west: F64(left), north: F64(-top), cell_size: 1.0 }
-  heights =
-    @area.cells().map(cell => Height(@heights.get(cell).map(own => own + lift) else missing))
+  (columns, rows) = (@area.columns * @split, @area.rows * @split)
+  (west, north) = (F64(@area.left), F64(-@area.top))
+  frame = Frame { columns, rows, west, north, cell_size: 1.0 / F64(@split) }
+  heights = Area { left: 0, top: 0, columns, rows }.cells().map(((x, y)) => {
+    cell = (@area.left + x / @split, @area.top + y / @split)
+    if y % @split * @split + x % @split < @lacks(cell) { return Height(missing) }
+    Height(@heights.get(cell).map(own => own + lift) else missing)
+  })
+
   sketch.grid_text(frame, heights)
 }
 
@@ -110,7 +124,10 @@ fn Model.is_in_range(self, height: Int, survey: Survey, cell: (Int, Int)) -> Boo
 
 fn Model.class(self, cell: (Int, Int), offset: Int) -> Class {
   rise = @rise(cell) else return :unknown
-  if (rise - offset).abs() <= tolerance { return :unchanged }
+  if (rise - offset).abs() <= tolerance {
+    return if @after.lacks(cell) > 0 { :patchy } else { :unchanged }
+  }
+
   if @is_in_range(@after.heights[cell] - offset, @before, cell)
       and @is_in_range(@before.heights[cell] + offset, @after, cell) {
     return :doubtful
@@ -125,11 +142,21 @@ fn Model.building(self, house: Area, offset: Int) -> Building {
   drops = changes.filter(change => change < -tolerance)
   heaps = changes.filter(change => change > tolerance)
   (cell_count, seen, lost) = (house.cells().size, changes.size, -drops.sum())
+  lacking = certain.filter(cell => @rise(cell) is not none).sum(cell => @after.lacks(cell))
+  per_cell = @after.split * @after.split
   var status = Status.intact
   if drops.size + heaps.size > 0 { status = :damaged }
   if lost >= 1000 * seen { status = :collapsed }
-  if 5 * seen < 4 * cell_count { status = :unseen }
-  tally = Tally { seen, fallen: drops.size, buried: heaps.size, lost, gained: heaps.sum() }
+  if 5 * (seen * per_cell - lacking) < 4 * cell_count * per_cell { status = :unseen }
+  tally = Tally {
+    seen,
+    fallen: drops.size,
+    buried: heaps.size,
+    lost,
+    gained: heaps.sum(),
+    gaps: lacking * gaps.whole_cell / per_cell,
+  }
+
   Building { cell_count, tally, status }
 }
 
@@ -145,12 +172,13 @@ fn Model.findings(self, old_lift: Int, new_lift: Int) -> Findings {
   }
 
   vehicles = [500, 1000, 2000].map(width => Vehicle { name: "a", width: Width(width) })
-  compare(Surveys(GridFile(old_map), GridFile(new_map)), town, vehicles, tolerance, @reach, 80)
+  maps = Surveys(GridFile(old_map), GridFile(new_map), min_fill: 1)
+  compare(maps, town, vehicles, tolerance, @reach, 80)
 }
 
 fn classes_in(map: ClassMap) -> List<Class> {
   var classes = List.filled(map.frame.columns * map.frame.rows, Class.unchanged)
-  for class in [Class.fallen, :buried, :unknown, :doubtful] {
+  for class in [Class.fallen, :buried, :unknown, :doubtful, :patchy] {
     for Span { row, from, to } in map.runs(class) {
       classes.chunk(row, map.frame.columns)[from..to].fill(class)
     }
@@ -188,6 +216,17 @@ test "the findings are the model's, however far each survey is raised or lowered
 test "they're the model's with a sideways error too" (seed: u64) {
   var rng = random.new(seed), model = any_model(edit rng)
   model.reach = Reach([1, 1, 2, 3, 20][rng.below(5)])
+  check_at_any_height(model, edit rng)
+}
+
+test "they're the model's with finer cells that lack some heights too" (seed: u64) {
+  var rng = random.new(seed), model = any_model(edit rng)
+  (split, rarity) = (rng.between(2, 3), [1, 3, 100][rng.below(3)])
+  (model.reach, model.after.split) = (Reach(rng.below(3)), split)
+  for cell in model.after.area.cells() {
+    if rng.below(rarity) == 0 { model.after.lacking[cell] = rng.below(split * split) }
+  }
+
   check_at_any_height(model, edit rng)
 }
 

@@ -5,6 +5,7 @@ import masks
 import parallel
 import ./cells { Calibration, Class, Height, Tally, missing }
 import ./class_map
+import ./gaps { Gap }
 import ./grid { Frame, Span }
 import ./outline { Outline, Sides }
 import ./plain { Measure }
@@ -254,6 +255,7 @@ inline fn correct(
   edit pieces: [Piece],
   before: [Height],
   after: [Height],
+  new_gaps: [Gap],
   classes: [Class],
   calibration: Calibration,
   reading: ProofOnly<Reading>,
@@ -261,6 +263,7 @@ inline fn correct(
   proved require reading.has_classes(classes), fits(pieces, before.size)
   proved require before == reading.before,
     after == reading.trusted(),
+    new_gaps == reading.gaps,
     calibration == reading.calibration
   claim is_corrected(parts, old parts, old pieces, reading)
 
@@ -286,6 +289,7 @@ inline fn correct(
     edit tally = parts[piece.part].tally
     tally.seen -= piece.to - piece.from
     tally.add(tally_piece(piece, before, after, calibration))
+    tally.gaps += gaps.total(before, after, new_gaps, piece.from, piece.to)
   }
 }
 
@@ -295,6 +299,7 @@ pub simd fn Counter.add_row(
   row: Int,
   before: [Height],
   after: [Height],
+  new_gaps: [Gap],
   classes: [Class],
   calibration: Calibration,
   reading: ProofOnly<Reading>,
@@ -302,13 +307,14 @@ pub simd fn Counter.add_row(
   proved require row == @record.readings.size and @record.top + row < @record.bottom
   proved require before == reading.before,
     after == reading.trusted(),
+    new_gaps == reading.gaps,
     calibration == reading.calibration
   proved require reading.has_classes(classes), classes.size == @record.columns
   claim @record == (old @record).after_reading(reading)
 
   spec was = @parts
   spec pieces = @by_row[row]
-  correct(edit @parts, edit @by_row[row], before, after, classes, calibration, reading)
+  correct(edit @parts, edit @by_row[row], before, after, new_gaps, classes, calibration, reading)
   proof count_one_more(@parts, was, pieces, @record, reading)
   @record = proof_only(@record.after_reading(reading))
 }

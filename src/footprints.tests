@@ -41,7 +41,7 @@ fn count_in_bands(
         calibration,
       }
 
-      counter.add_row(row - top, before, heights, classes, calibration, proof_only(reading))
+      counter.add_row(row - top, before, heights, [], classes, calibration, proof_only(reading))
     }
 
     plan.add_parts(band, counter.finish(), edit totals)

@@ -1,5 +1,6 @@
 // A cell may have a new height from just some of those that it needs. Nobody saw the rest of it.
-import ./cells { Class }
+import ./cells { Class, Height, Total, missing }
+import ./plain_doubt
 
 // Gaps are in these parts of a cell, which the usual blocks of new cells divide exactly.
 pub const whole_cell = 25_200 * 25_200
@@ -26,4 +27,17 @@ pub simd fn mark(gaps: [Gap], edit classes: [Class]) {
   for i in 0..gaps.size {
     classes[i] = if classes[i] is :unchanged and gaps[i] > 0 { :patchy } else { classes[i] }
   }
+}
+
+// Adds up the gaps of a row's cells that have both heights, from one column up to another.
+pub inline fn total(before: [Height], after: [Height], gaps: [Gap], from: Size, to: Size) -> Total {
+  claim result == plain_doubt.total_gap(before, after, gaps, from, to)
+
+  if gaps.is_empty() { return 0 }
+  var sum = 0
+  for i in from..to {
+    sum += if min(before[i], after[i]) == missing { 0 } else { gaps[i] }
+  }
+
+  sum
 }

@@ -65,8 +65,8 @@ pub proof fn offset_is_removed(
   claim tally(raised_before, raised_after, second) == tally(before, after, first)
 }
 
-// One of the five numbers in a Tally.
-pub type Measure = seen | fallen | buried | lost | gained
+// One of the six numbers in a Tally.
+pub type Measure = seen | fallen | buried | lost | gained | gaps
 
 pub spec fn Measure.of(self, found: Tally) -> Int {
   match self {
@@ -75,10 +75,11 @@ pub spec fn Measure.of(self, found: Tally) -> Int {
     :buried => found.buried
     :lost => found.lost
     :gained => found.gained
+    :gaps => found.gaps
   }
 }
 
-// What one cell adds to a measure.
+// What one cell's two heights add to a measure. `Reading.total` adds up the gaps.
 pub spec fn amount(
   measure: Measure,
   before: Height,
@@ -92,6 +93,7 @@ pub spec fn amount(
     :buried => Int(class is :buried)
     :lost => if class is :fallen { -rise } else { 0 }
     :gained => if class is :buried { rise } else { 0 }
+    :gaps => 0
   }
 }
 
@@ -105,6 +107,7 @@ pub spec fn total(
   to: Int,
 ) -> Int {
   decreases to - from
+  claim if measure is :gaps { result == 0 }
 
   if to <= from { return 0 }
   earlier = total(measure, before, after, calibration, from, to - 1)

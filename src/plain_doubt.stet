@@ -67,7 +67,26 @@ pub spec fn Reading.trusted(self) -> [Height] {
   range_list(0, @after.size).map(i => if @is_doubtful(i) { Height(missing) } else { @after[i] })
 }
 
+// Adds up the gaps of the cells that have both heights, from one column up to another.
+pub spec fn total_gap(
+  before: [Height],
+  after: [Height],
+  row_gaps: [Gap],
+  from: Int,
+  to: Int,
+) -> Int {
+  decreases to - from
+  claim if row_gaps.is_empty() { result == 0 }
+
+  if to <= from { return 0 }
+  is_seen =
+    (before.get(to - 1) else missing) != missing and (after.get(to - 1) else missing) != missing
+  total_gap(before, after, row_gaps, from, to - 1)
+    + if is_seen { row_gaps.get(to - 1) else 0 } else { 0 }
+}
+
 pub spec fn Reading.total(self, measure: plain.Measure, from: Int, to: Int) -> Int {
+  if measure is :gaps { return total_gap(@before, @trusted(), @gaps, from, to) }
   plain.total(measure, @before, @trusted(), @calibration, from, to)
 }
 

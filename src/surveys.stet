@@ -257,7 +257,7 @@ fn Surveys.classify_band(
     gaps.mark(new_gaps, edit classes)
     trusted = if calibration.reach > 0 { doubts.trusted[..] } else { after }
     band.add_row(classes)
-    counter.add_row(at - top, before, trusted, classes, calibration, reading)
+    counter.add_row(at - top, before, trusted, new_gaps, classes, calibration, reading)
   }
 
   band.finish()
