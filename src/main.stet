@@ -32,6 +32,7 @@ data Options {
   vehicles: Vehicles,  // a vehicle and the width that it needs, as in ambulance=2.5
   shift: Shift?,  // how far east and north the new map shows things, as in -2,0.25
   sideways_error: SidewaysError = 0,  // the most that the maps may still be out of line
+  min_fill: Percent = 100,  // an old cell with less of its new heights than this is unknown
   street_width: StreetWidth?,  // the width of a street that has none of its own
   min_coverage: Percent = 80,  // a building with less coverage than this is unseen
   min_area: Size = 10,  // the smallest unseen area to list, in square metres
@@ -47,6 +48,7 @@ Options is cli.Cli {
   vehicles as "--vehicle VEHICLE"
   shift as "--shift EAST,NORTH"
   sideways_error as "--sideways-error METRES"
+  min_fill as "--min-fill PERCENT"
   street_width as "--street-width METRES"
   min_area as "--min-area M2"
   min_coverage as "--min-coverage PERCENT"
@@ -85,7 +87,7 @@ fn compare_once(
     reach = overlay.reach_of(options.sideways_error, old_map.frame())
       else fail TooFar { cell_size: old_map.frame().cell_size }
     new_map = if is_careful { GridFile.checked(after) } else { GridFile(after) }
-    maps = Surveys(old_map, new_map, options.shift else Shift {})
+    maps = Surveys(old_map, new_map, options.shift else Shift {}, options.min_fill)
     findings.compare(maps, town, options.vehicles, tolerance, reach, options.min_coverage)
   }))
 }

@@ -10,6 +10,7 @@ diff report.txt printed
 
 "$PROGRAM" --help > printed
 grep -q usage printed
+grep -q -e '--min-fill PERCENT' printed
 
 # A link that leads nowhere until the map is saved doesn't let the classes replace it.
 ln -s map.svg link
