@@ -1,15 +1,17 @@
 // The mean heights of blocks of cells. Their rows are added up one at a time, and aren't kept.
-import ./cells { Height, Percent, missing }
+import ./cells { Height, Percent, Total, missing }
 
-// The sum of the heights that each column has, and how many those are.
+// The sum of the heights that each column has, and how many those are. They're measured up from
+// `missing`, so that it adds nothing, and no sum is negative, which makes dividing it quicker.
 pub type Totals {
-  sums: List<Int>,
+  sums: List<Total>,
   counts: List<u32>,
   pub readonly rows: ProofOnly<List<List<Height>>>,
 }
   claim @counts.size == @sums.size
   claim every column in 0..@sums.size {
-    @sums[column] == column_sum(@rows, column) and @counts[column] == column_count(@rows, column)
+    @counts[column] == column_count(@rows, column)
+      and @sums[column] + missing * column_count(@rows, column) == column_sum(@rows, column)
   }
 
 spec fn column_sum(rows: [List<Height>], column: Int) -> Int {
@@ -34,40 +36,39 @@ spec fn block_count(rows: [List<Height>], from: Int, to: Int) -> Int {
 
 pub fn Totals.new() -> Totals { Totals { sums: [], counts: [], rows: proof_only([]) } }
 
-pub fn Totals.restart(edit self, columns: Size) {
-  claim @rows.is_empty()
+// Starts again with one row. No row may be shorter than an earlier one.
+pub simd fn Totals.restart(edit self, heights: [Height]) {
+  require heights.size >= @sums.size
+  claim @rows == [heights]
 
-  @sums.clear()
-  @sums.grow_to(columns, 0)
-  @counts.clear()
-  @counts.grow_to(columns, 0)
-  @rows = proof_only([])
+  @sums.grow_to(heights.size, 0)
+  @counts.grow_to(heights.size, 0)
+  for i in 0..heights.size { @sums[i] = heights[i] - missing }
+  for i in 0..heights.size { @counts[i] = u32(Int(heights[i] != missing)) }
+  @rows = proof_only([heights])
 }
 
 pub simd fn Totals.add_row(edit self, heights: [Height]) {
   require heights.size == @sums.size, heights.size == @counts.size
   claim @rows == old @rows + [heights]
 
-  for i in 0..heights.size {
-    @sums[i] += if heights[i] == missing { 0 } else { heights[i] }
-  }
-
-  for i in 0..heights.size {
-    @counts[i] += if heights[i] == missing { 0 } else { 1 }
-  }
-
+  for i in 0..heights.size { @sums[i] += heights[i] - missing }
+  for i in 0..heights.size { @counts[i] += u32(Int(heights[i] != missing)) }
   @rows = proof_only(@rows + [heights])
 }
 
 // An old cell needs so many new heights. The sum and the count are of those that are there.
-pub data Block { needed: Int, sum: Int, count: Int }
+pub data Block { needed: Int, sum: Total, count: Total }
 
-pub inline fn Totals.block(self, from: Size, to: Size, needed: Int) -> Block {
+// Columns that are beyond an edge have no heights.
+pub inline fn Totals.block(self, from: Int, to: Int, needed: Int) -> Block {
+  require @counts.size == @sums.size
   claim result.needed == needed
-  claim result.sum == block_sum(@rows, from, to) and result.count == block_count(@rows, from, to)
+  claim result.count == block_count(@rows, from, to)
+  claim result.sum + missing * result.count == block_sum(@rows, from, to)
 
-  var sum = 0, count = 0
-  for column in from..to {
+  var sum: Total = 0, count: Total = 0
+  for column in max(from, 0)..min(to, @sums.size) {
     sum += @sums[column]
     count += @counts[column]
   }
@@ -76,16 +77,18 @@ pub inline fn Totals.block(self, from: Size, to: Size, needed: Int) -> Block {
 }
 
 pub inline fn is_enough(count: Int, needed: Int, min_fill: Percent) -> Bool {
-  100 * count >= min_fill * needed
+  claim if needed >= 0 { result == (100 * count >= min_fill * needed) }
+
+  count == needed or 100 * count >= min_fill * needed
 }
 
 // It's rounded down and not toward zero, so raising the heights raises it as much.
 pub inline fn Block.mean(self, min_fill: Percent) -> Height {
   claim if 100 * @count >= min_fill * @needed {
-    result * @count <= @sum < (result + 1) * @count
+    result * @count <= @sum + missing * @count < (result + 1) * @count
   } else {
     result == missing
   }
 
-  if is_enough(@count, @needed, min_fill) { Height(@sum.floor_div(@count)) } else { missing }
+  if is_enough(@count, @needed, min_fill) { Height(missing + @sum / @count) } else { missing }
 }

@@ -6,11 +6,13 @@ import ./grid_file { Buffer, GridFile }
 import ./means { Totals }
 import ./overlay { Overlay, Shift, Sources }
 
-// If the columns line up, each old one needs a new one of its own, and just that.
+// If the columns are single, each old one needs just one new one. If they line up, it's its own
+// too.
 pub type Resampled {
   file: GridFile,
   columns: Sources,
   rows: Sources,
+  columns_are_single: Bool,
   columns_line_up: Bool,
   min_fill: Percent,
 }
@@ -23,14 +25,21 @@ pub fn Resampled.new(
 ) -> Resampled {
   Overlay { columns, rows } = Overlay(target, file.frame(), shift, min_fill)
   (from, to) = columns.used()
-  Resampled { file, columns, rows, columns_line_up: to - from == columns.ranges.size, min_fill }
+  Resampled {
+    file,
+    columns,
+    rows,
+    columns_are_single: columns.ranges.all(range => range.1 == range.0 + 1),
+    columns_line_up: to - from == columns.ranges.size,
+    min_fill,
+  }
 }
 
-// The space that a core needs to read it. The totals are those of the new rows in `summed`.
-pub type Scratch { text: Buffer, heights: List<Height>, totals: Totals, summed: (Int, Int)? }
+// The space that a core needs to read it. `held` says which new row `heights` still has.
+pub type Scratch { text: Buffer, heights: List<Height>, totals: Totals, held: Int? }
 
 pub fn Scratch.new() -> Scratch {
-  Scratch { text: Buffer(), heights: [], totals: Totals(), summed: none }
+  Scratch { text: Buffer(), heights: [], totals: Totals(), held: none }
 }
 
 // Reads one of the old map's rows, and its gaps if it has any. It may read ahead as far as
@@ -54,39 +63,57 @@ pub fn Resampled.read_row(
   heights[right..].fill(missing)
   (width, row_count) = (@file.frame().columns, @file.frame().rows)
   (_, ahead) = overlay.within(@rows.get(end_row - 1) else @rows.used(), row_count)
-  is_one_to_one = @columns_line_up and end == first + 1
-  if is_one_to_one and right - left == width {
+  if @columns_line_up and end == first + 1 and right - left == width {
     @file.read_row(first, ahead, edit scratch.text, edit heights[left..right])
     return
   }
 
   scratch.heights.grow_to(width, 0)
-  if is_one_to_one {
-    @file.read_row(first, ahead, edit scratch.text, edit scratch.heights)
-    (from, to) = @columns.used()
-    heights[left..right].copy_from(scratch.heights[from..to])
+  if @columns_are_single and end == first + 1 {
+    if scratch.held != first {
+      @file.read_row(first, ahead, edit scratch.text, edit scratch.heights)
+    }
+
+    scratch.held = first
+    if @columns_line_up {
+      (from, to) = @columns.used()
+      heights[left..right].copy_from(scratch.heights[from..to])
+    } else {
+      for i, (own, _) in @columns.ranges { heights[left + i] = scratch.heights[own] }
+    }
+
     return
   }
 
-  if scratch.summed != (first, end) {
-    scratch.totals.restart(width)
-    (top, bottom) = overlay.within((first, end), row_count)
-    for own in top..bottom {
-      @file.read_row(own, ahead, edit scratch.text, edit scratch.heights)
+  scratch.held = none
+  (top, bottom) = overlay.within((first, end), row_count)
+  for own in top..bottom {
+    @file.read_row(own, ahead, edit scratch.text, edit scratch.heights)
+    if own == top {
+      scratch.totals.restart(scratch.heights)
+    } else {
       scratch.totals.add_row(scratch.heights)
     }
-
-    scratch.summed = (first, end)
   }
 
+  @take_means(scratch.totals, end - first, edit heights, edit gaps)
+}
+
+// The totals are those of the new rows that an old one needs, apart from any beyond the edge.
+fn Resampled.take_means(
+  self,
+  totals: Totals,
+  rows_needed: Int,
+  edit heights: [Height],
+  edit gaps: List<Gap>,
+) {
   for i, range in @columns.ranges {
-    (from, to) = overlay.within(range, width)
-    block = scratch.totals.block(from, to, needed: (range.1 - range.0) * (end - first))
-    height = block.mean(@min_fill)
-    heights[left + i] = height
-    if height != missing and block.count < block.needed {
+    (column, needed) = (@columns.first + i, (range.1 - range.0) * rows_needed)
+    block = totals.block(range.0, range.1, needed)
+    heights[column] = block.mean(@min_fill)
+    if block.count != needed and heights[column] != missing {
       gaps.grow_to(heights.size, 0)
-      gaps[left + i] = gap_of(block.count, block.needed)
+      gaps[column] = gap_of(block.count, needed)
     }
   }
 }
