@@ -1,7 +1,7 @@
 #!/usr/bin/env python3
 """Times the built program, $PROGRAM, on a city 4 km square in cells of 25 cm.
 
-The city's 5 GB of files are written to the current folder, unless they're there already. An
+The city's 7 GB of files are written to the current folder, unless they're there already. An
 argument gives another side, in metres. The digests show whether two builds gave the same answers.
 """
 import hashlib
@@ -127,6 +127,18 @@ def write_coarse(name):
             file.write(b" ".join(line.split()[::2]) + b"\n")
 
 
+def write_speckled():
+    """Copies the new map without 2% of its heights."""
+    own = random.Random(2)
+    with open("after.asc", "rb") as whole, open("speckled-after.asc", "wb") as file:
+        file.writelines(itertools.islice(whole, 6))
+        for line in whole:
+            words = line.split()
+            for column in own.sample(range(SIDE), SIDE // 50):
+                words[column] = b"-9999"
+            file.write(b" ".join(words) + b"\n")
+
+
 def run(*more):
     options = """--buildings buildings.geojson --streets streets.geojson
         --stable stable.geojson --before-error 0.1 --after-error 0.1
@@ -149,8 +161,13 @@ for name in marks:
     if not os.path.exists(f"coarse-{name}.asc"):
         write_coarse(name)
 
+if not os.path.exists("speckled-after.asc"):
+    write_speckled()
+
 for title, more in [
     ("finer new cells", "coarse-before.asc after.asc"),
+    ("specks", "coarse-before.asc speckled-after.asc"),
+    ("specks at a fill of 75", "coarse-before.asc speckled-after.asc --min-fill 75"),
     ("coarser new cells", "before.asc coarse-after.asc"),
     ("a reach of 1", "before.asc after.asc --shift 0.25,0 --sideways-error 0.25"),
     ("a reach of 20", "before.asc after.asc --shift 4,3 --sideways-error 5"),

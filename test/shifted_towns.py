@@ -1,8 +1,8 @@
 #!/usr/bin/env python3
 """Runs the built program on towns of several bands, whose new maps don't line up with the old ones.
 
-Every cell's class and every building's volumes are compared with a plain version that's written
-here. An argument says how many towns to try. All lengths are in millimetres.
+Every cell's class and every building's volumes and coverage are compared with a plain version
+that's written here. An argument says how many towns to try. All lengths are in millimetres.
 """
 import json
 import os
@@ -10,21 +10,23 @@ import random
 import re
 import subprocess
 import sys
+from fractions import Fraction
 
-TOWNS = int(sys.argv[1]) if len(sys.argv) > 1 else 4
+TOWNS = int(sys.argv[1]) if len(sys.argv) > 1 else 6
 SIDE, TOLERANCE, OFFSET = 1000, 500, -2345
 
-# Each has the old map's columns and rows, a band's rows, a new cell's side and the reach.
-KINDS = [(4200, 140, 128, 700, 2), (33_000, 45, 16, 1300, 20)]
-KINDS += [(16_400, 70, 32, 1000, 5), (8200, 70, 64, 500, 1)]
+# Each has the old map's columns and rows, a band's rows, a new cell's side, the reach and the fill.
+KINDS = [(4200, 140, 128, 700, 2, 100), (33_000, 45, 16, 1300, 20, 100)]
+KINDS += [(16_400, 70, 32, 1000, 5, 100), (8200, 70, 64, 500, 1, 100)]
+KINDS += [(8200, 70, 64, 400, 2, 50), (16_400, 36, 32, 500, 3, 75)]
 
 
 class Map:
-    """Its ground is at zero, and `marks` has its other cells."""
+    """Its ground is at zero, and `marks` has its other cells. `shares` has the partly seen ones."""
 
     def __init__(self, columns, rows, west, north, side):
         self.columns, self.rows, self.west, self.north, self.side = columns, rows, west, north, side
-        self.marks = {}
+        self.marks, self.shares = {}, {}
 
     def has(self, cell):
         return 0 <= cell[0] < self.columns and 0 <= cell[1] < self.rows
@@ -70,12 +72,15 @@ def sources(old, new, axis):
     return [found[i] for i in range(count)]
 
 
-def resample(old, new):
+def resample(old, new, fill):
     result, columns = Map(old.columns, old.rows, 0, 0, SIDE), sources(old, new, 0)
     for row, ys in enumerate(sources(old, new, 1)):
         for column, xs in enumerate(columns):
             own = [new.height((x, y)) for y in ys for x in xs]
-            mean = None if None in own else sum(own) // len(own)
+            there = [height for height in own if height is not None]
+            mean = sum(there) // len(there) if 100 * len(there) >= fill * len(own) else None
+            if len(there) < len(own):
+                result.shares[column, row] = Fraction(len(there), len(own))
             if mean != 0:
                 result.marks[column, row] = mean
     return result
@@ -108,7 +113,7 @@ def save_boxes(name, boxes):
 
 for seed in range(TOWNS):
     rng = random.Random(seed)
-    columns, rows, band, side, reach = KINDS[seed % len(KINDS)]
+    columns, rows, band, side, reach, fill = KINDS[seed % len(KINDS)]
     old = Map(columns, rows, 0, 0, SIDE)
     corner = [250 * rng.randint(-6, 6) for _ in range(2)]
     new = Map(columns * SIDE // side, rows * SIDE // side, *corner, side)
@@ -123,6 +128,10 @@ for seed in range(TOWNS):
         new.paint(x + east, y + north, size, rng.choice([height, height, height // 2, None]))
         buildings.append((column - 2, row - 2, column + 6, row + 6))
 
+    if fill < 100:
+        for _ in range(new.columns * new.rows // 20):
+            new.marks[rng.randrange(new.columns), rng.randrange(new.rows)] = None
+
     east, north = (rng.randint(-1_000_000, 1_000_000) for _ in range(2))
     old.save("before.asc")
     new.save("after.asc", OFFSET, east, north)
@@ -131,10 +140,10 @@ for seed in range(TOWNS):
     save_boxes("s.json", [])
     options = f"""before.asc after.asc --buildings b.json --streets s.json --stable g.json
         --before-error 0.4 --after-error 0.3 --vehicle truck=3 --classes classes.asc
-        --shift {east / 1000},{north / 1000} --sideways-error {reach}"""
+        --shift {east / 1000},{north / 1000} --sideways-error {reach} --min-fill {fill}"""
     report = subprocess.check_output([os.environ["PROGRAM"], *options.split()], text=True)
 
-    new = resample(old, new)
+    new = resample(old, new, fill)
     classes = [[plain_class(old, new, (x, y), reach) for x in range(columns)] for y in range(rows)]
     with open("classes.asc") as file:
         assert [list(map(int, line.split())) for line in file.readlines()[5:]] == classes, seed
@@ -151,3 +160,10 @@ for seed in range(TOWNS):
             volumes[number] = ((lost + 500) // 1000, (gained + 500) // 1000)
     ranking = re.findall(r"(?m)^ *\d+  #(\d+) +[a-z ]+ (\d+) +(\d+)", report)
     assert {int(n): (int(lost), int(gained)) for n, lost, gained in ranking} == volumes, seed
+
+    coverage = {}
+    for number, box in enumerate(buildings, 1):
+        seen = [(x, y) for x, y in cells(*box) if old.has((x, y)) and classes[y][x] < 3]
+        coverage[number] = 100 * sum(new.shares.get(cell, 1) for cell in seen) // len(cells(*box))
+    listed = re.findall(r"#(\d+) .* (\d+)%", report)
+    assert {int(n): int(percent) for n, percent in listed} == coverage, seed
