@@ -45,6 +45,11 @@ pub fn assess(footprint: Footprint, min_coverage: Percent) -> Building {
     footprint.tally.seen > 0 and footprint.tally.lost == 0 and footprint.tally.gained == 0
   }
 
+  // Nor past one with more gaps in its cells than the user allows it to have unseen.
+  claim if result.status is :intact and footprint.tally.seen <= footprint.cell_count {
+    100 * footprint.tally.gaps <= (100 - min_coverage) * footprint.cell_count * whole_cell
+  }
+
   // Nor is a building called damaged without a change beyond the surveys' error.
   claim if result.status is :collapsed | :damaged {
     footprint.tally.lost > 0 or footprint.tally.gained > 0
@@ -67,6 +72,7 @@ pub fn Building.percent_seen(self) -> Int {
 // The share that's printed is under the minimum for exactly the unseen buildings.
 pub proof fn share_agrees_with_status(footprint: Footprint, min_coverage: Percent) {
   require footprint.tally.seen <= footprint.cell_count
+  require footprint.tally.seen <= 1 << 48  // No disk holds a map of more cells.
 
   spec building = assess(footprint, min_coverage)
   claim (building.percent_seen() < min_coverage) == (building.status is :unseen)

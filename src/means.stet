@@ -8,7 +8,7 @@ pub type Totals {
   counts: List<u32>,
   pub readonly rows: ProofOnly<List<List<Height>>>,
 }
-  claim @counts.size == @sums.size
+  claim @counts.size == @sums.size and every row in @rows { row.size == @sums.size }
   claim every column in 0..@sums.size {
     @counts[column] == column_count(@rows, column)
       and @sums[column] + missing * column_count(@rows, column) == column_sum(@rows, column)
@@ -91,4 +91,21 @@ pub inline fn Block.mean(self, min_fill: Percent) -> Height {
   }
 
   if is_enough(@count, @needed, min_fill) { Height(missing + @sum / @count) } else { missing }
+}
+
+// A cell that has all its heights gets the same one, whatever the share.
+pub proof fn whole_block_ignores_share(block: Block, a: Percent, b: Percent) {
+  require 0 < block.count == block.needed
+  require block.count <= block.sum <= (cells.max_height - missing) * block.count
+  claim block.mean(a) == block.mean(b) and block.mean(a) != missing
+}
+
+// Raising the heights that are there raises their mean as much, and doesn't change whether it has
+// one.
+pub proof fn mean_follows(block: Block, raised: Block, lift: Int, min_fill: Percent) {
+  require block.needed > 0, raised.needed == block.needed, raised.count == block.count
+  require raised.sum == block.sum + lift * block.count, min(block.sum, raised.sum) >= block.count
+  claim if block.mean(min_fill) returns low and raised.mean(min_fill) returns high {
+    if low == missing { high == missing } else { high != missing and high == low + lift }
+  }
 }
