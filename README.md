@@ -72,12 +72,35 @@ may leave its building listed as intact.
 
 Everything is judged on the old map's cells. An old cell's new height is the mean of the new cells whose
 centres lie in it, or if those are larger, the height of the one that holds its centre. It has none if
-even one of them is missing, or is beyond the new map's edge. There are two limits:
+even one of them is missing, or is beyond the new map's edge, unless you give `--min-fill`. There are
+two limits:
 
 - **A mean or a coarse cell can hide a thin obstacle,** such as a fallen pole, so a street that it
   blocks may be called open.
 - **A rotation isn't removed.** It shows as a shift that differs across the town. Correct it first, or
   give a sideways error that covers the worst of it.
+
+## A new map with specks
+
+If the new cells are finer, a few scattered missing heights can blank much of the old map. With
+
+    --min-fill 75
+
+an old cell only needs 75% of its new heights, and gets the mean of those that are there. The share is
+a whole number from 1 to 100, and is 100 by default. It's compared exactly, so three of four are enough
+at 75 and not at 76. Heights beyond the new map's edge count as missing. Nothing is borrowed from a
+neighbour, so it changes nothing if the new cells are the same size or larger.
+
+A cell that lacks some is classified, saved and drawn as usual. Its whole area counts toward a volume,
+and it isn't in the unseen areas. But nobody saw the ground in its gaps, so:
+
+- **It only counts toward a building's coverage for the share that it has.** A roof that lacks 2% of
+  its heights is 98% seen. One that has a quarter of each cell's is 25% seen, and is listed as unseen.
+- **It never opens a street or a join.** If it's unchanged, it may still be in a vehicle's way, like an
+  unknown cell. So a speckled street can be listed as unseen though the map shows nothing on it.
+
+Don't give less than you need. At a wall, the mean of a few heights can be far from that of them all,
+which can show as damage or hide it.
 
 ## Joins
 
@@ -102,9 +125,12 @@ classes adds about 0.5 s. `PROGRAM=… slow/city.py` makes that city in the curr
 Its 25,000 joins take 0.1 s of that. Joins take 3 to 4 s there if the streets have mixed widths, and
 are all curved or all cut into pieces of 10 m.
 
-With cells of 50 cm in either map, the city takes 1 to 2 s. A sideways error makes it 1.3 s and 65 MB at
-a reach of 1, and 4 to 5 s and 82 MB at a reach of 20. Each core then keeps just the rows within reach,
-and reads some again. That costs more in a wide map: the same cells in 1,000 rows take 8 s and 420 MB.
+With cells of 50 cm in either map, the city takes under 1 s. If those are the old map's, and the new one
+lacks 2% of its heights in specks, it takes 1.3 s and 73 MB with `--min-fill 75`.
+
+A sideways error makes it 1.3 s and 65 MB at a reach of 1, and 4 to 5 s and 82 MB at a reach of 20. Each
+core then keeps just the rows within reach, and reads some again. That costs more in a wide map: the
+same cells in 1,000 rows take 8 s and 420 MB.
 
 A height map is read once, a few rows at a time, if it's a file with a row on each line. Other line
 breaks take three or four passes, and a pipe is held in memory. Heights such as 512.345 are the
@@ -126,31 +152,37 @@ cover the runs that don't panic.
 **Maps that don't line up**
 - Along each axis, an old cell is given exactly the new cells whose centres lie in it, or the larger one
   that holds its own centre, with the micrometre's allowance at an edge.
-- A mean is that of the heights that were added up for it, rounded down. It's missing if any of them is.
+- A mean is that of the heights that are there, among those that were added up for it, rounded down.
+  It's missing exactly when they're under the `--min-fill` share. With all its heights it's the same at
+  any share, and raising them by whole millimetres raises it as much.
+- A cell's gap is the share of its heights that it lacks, rounded up, and is zero only if it lacks none.
 - The reach is the sideways error in old cells, rounded up, and is refused exactly when it's over 20.
 - These start from corners and cell sizes in whole numbers. Converting those, removing the shift,
-  finding the overlap and the new map's edges, and reading the right cells for each mean are only
-  tested. So is that moving the new map and giving that shift changes no finding.
+  finding the overlap and the new map's edges, counting the heights that a cell needs, and reading the
+  right ones for each mean are only tested. So are copying a height where a cell needs just one, and
+  that moving the new map and giving that shift changes no finding.
 
 **Classes and volumes**
 - A cell that both surveys saw is unchanged exactly when its change is within the combined error, and
   unchanged cells never add up to any volume.
 - Every row of the map is stored with the classes that the plain version in src/plain.stet and
-  src/plain_doubt.stet gives its heights. The runs that are read back for the streets and the saved
-  grid have just those classes, or unknown off the map, and leave no cell out. Passing on the changed
-  ones is only tested.
+  src/plain_doubt.stet gives its heights and gaps. An unchanged cell with a gap is stored as patchy.
+  The runs that are read back for the streets and the saved grid have just those classes, or unknown
+  off the map, and leave no cell out. Passing on the changed and the patchy ones is only tested, and so
+  is saving a patchy cell as unchanged.
 - A sideways error only turns fallen or buried cells into doubtful ones, which add to a building just
   as unknown ones do.
 - Each of a building's rows is counted in exactly one band of rows, even if it's off the map. Its
-  counts and whole-number volumes are the plain version's, over all the cells that were traced for it.
-- These start from the heights that were read and the cells that were traced. That those are the
-  heights of the right row and of the rows within its reach, and the cells inside the right outline,
+  counts, gaps and whole-number volumes are the plain version's, over all the cells that were traced
+  for it.
+- These start from the heights and gaps that were read, and the cells that were traced. That they're
+  those of the right row and of the rows within its reach, and the cells inside the right outline,
   is only tested.
 
 **Buildings**
 - A building is judged by its own counts. It's unseen exactly when none or too few of its cells were
-  seen. It's then picked for the unseen list and never for the intact one, and its share seen is
-  under the minimum.
+  seen, once their gaps are taken off. It's then picked for the unseen list and never for the intact
+  one, and its share seen is under the minimum.
 - Any other has likely collapsed exactly when its seen cells lost 1 m on average, and is intact
   exactly when they lost and gained nothing.
 - The ranking has each building that lost or gained volume once, and no other. It's in order of lost
@@ -175,7 +207,7 @@ cover the runs that don't panic.
   the least. The model drives a disc along straight, bent, winding, looping and doubled-back streets,
   and those that are drawn in parts. It would miss an error of less than 0.6 m.
 - Finding the place where a street is narrowest is only tested too. So is that streets and joins take
-  a doubtful cell for an unknown one, and that a sideways error never opens one to a vehicle.
+  a doubtful or a patchy cell for an unknown one, and that neither ever opens one to a vehicle.
 
 **Joins**
 - Of the joins that were measured, one is picked for the list exactly when the widths that were found
@@ -199,6 +231,6 @@ The fast ways to read shapes, trace outlines, measure streets and lay out tables
 against a plain way. src/findings.tests compares generated towns with a model, at many offsets. Three
 scripts compare the built program with plain versions in Python: test/large_town.py on 16 million
 cells, test/odd_towns.py on towns of several bands, at several offsets and in several formats, and
-test/shifted_towns.py on those with other cell sizes, shifts and sideways errors.
+test/shifted_towns.py on those with other cell sizes, shifts, sideways errors and specks.
 test/fine_streets.py runs it on streets with half a million obstacles each, and on a join of two,
 under a time limit.
