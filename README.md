@@ -140,81 +140,79 @@ up to eight times as long.
 ## What's proved
 
 The claims are beside the code, and their longer definitions and lemmas are in src/proofs/. They
-cover the runs that don't panic.
+cover the runs that don't stop with an internal error.
+
+Each rule is proved from the numbers that its step is given. It's only tested that those are the right
+ones: your options, the right rows of each map and those within reach, and the cells inside each outline.
 
 **Reading heights**
-- A row's words are read in order, with none skipped or read twice. Each height is the decimal that
-  its word spells, to the nearest millimetre, or else what the word-at-a-time reader makes of it.
-  Reading only stops early at a word that that reader refuses.
-- The proof stops there. That reader's handling of exponents, no data and the height limit is only
-  tested, and so are reading the header and finding the rows.
+- A row's heights are read in order, with none skipped or read twice. The fast ways to read one give
+  the decimal that's written, to the nearest millimetre.
+- Whatever they can't take goes to a slower way, and only that can refuse a height. The slower way is
+  only tested, including exponents, no data and the height limit. So is reading the header.
 
 **Maps that don't line up**
 - Along each axis, an old cell is given exactly the new cells whose centres lie in it, or the larger one
-  that holds its own centre, with the micrometre's allowance at an edge.
-- A mean is that of the heights that are there, among those that were added up for it, rounded down.
-  It's missing exactly when they're under the `--min-fill` share. With all its heights it's the same at
-  any share, and raising them by whole millimetres raises it as much.
-- A cell's gap is the share of its heights that it lacks, rounded up, and is zero only if it lacks none.
+  that holds its own centre. A centre within a micrometre of an edge counts as east or north of it.
+- A cell's mean is that of the heights that are there, rounded down. It's missing exactly when they're
+  under the `--min-fill` share. With all its heights it's the same at any share, and raising them by
+  whole millimetres raises it as much.
+- The share of its heights that a cell lacks is rounded up, so it's zero only if it lacks none.
 - The reach is the sideways error in old cells, rounded up, and is refused exactly when it's over 20.
-- These start from corners and cell sizes in whole numbers. Converting those, removing the shift,
-  finding the overlap and the new map's edges, counting the heights that a cell needs, and reading the
-  right ones for each mean are only tested. So are copying a height where a cell needs just one, and
-  that moving the new map and giving that shift changes no finding.
+- Putting those to use is only tested: converting corners and cell sizes, removing the shift, finding the
+  overlap and the new map's edges, and giving each cell its own heights and the share that it lacks.
+  So is the rule that moving the new map and giving that shift changes no finding.
 
 **Classes and volumes**
 - A cell that both surveys saw is unchanged exactly when its change is within the combined error, and
   unchanged cells never add up to any volume.
-- Every row of the map is stored with the classes that the plain version in src/plain.stet and
-  src/plain_doubt.stet gives its heights and gaps. An unchanged cell with a gap is stored as patchy.
-  The runs that are read back for the streets and the saved grid have just those classes, or unknown
-  off the map, and leave no cell out. Passing on the changed and the patchy ones is only tested, and so
-  is saving a patchy cell as unchanged.
+- Every cell gets the class that the plain version gives it, in src/plain.stet and src/plain_doubt.stet.
+  An unchanged cell that lacks some of its new heights is marked as such.
+- The streets and the saved grid look up just those classes, or unknown off the map. That they then act
+  on every cell that's changed or marked, and save a marked one as unchanged, is only tested.
 - A sideways error only turns fallen or buried cells into doubtful ones, which add to a building just
   as unknown ones do.
-- Each of a building's rows is counted in exactly one band of rows, even if it's off the map. Its
-  counts, gaps and whole-number volumes are the plain version's, over all the cells that were traced
-  for it.
-- These start from the heights and gaps that were read, and the cells that were traced. That they're
-  those of the right row and of the rows within its reach, and the cells inside the right outline,
-  is only tested.
+- Each row of a building is counted once, even if it's off the map. Its coverage and its whole-number
+  volumes are the plain version's.
 
 **Buildings**
-- A building is judged by its own counts. It's unseen exactly when none or too few of its cells were
-  seen, once their gaps are taken off. It's then picked for the unseen list and never for the intact
-  one, and its share seen is under the minimum.
-- Any other has likely collapsed exactly when its seen cells lost 1 m on average, and is intact
-  exactly when they lost and gained nothing.
+- A building is unseen exactly when none or too few of its own cells were seen. A doubtful cell doesn't
+  count as seen, and one that lacks some heights counts for the share that it has.
+- An unseen building is picked for the unseen list and never for the intact one, and its share seen is
+  under the minimum.
+- Any other has likely collapsed exactly when its seen cells lost at least 1 m on average, and is intact
+  exactly when they lost and gained nothing. So an intact one may have changed where it wasn't seen.
 - The ranking has each building that lost or gained volume once, and no other. It's in order of lost
   volume, then of gained volume, and then of the file.
 
 **The offset**
-- The offset that's removed is the median of the patches', and most of those that were seen agree
-  with it. The patches are only refused if none was seen, or there's no such majority.
-- The spread for the warning is found exactly when two patches that agree are more than the combined
+- The offset that's removed is the median of the patches' offsets, which is checked on every run, and
+  most of those that were seen agree with it. They're only refused if none was seen, or there's no
+  such majority.
+- The distance for the warning is found exactly when two patches that agree are more than the combined
   error apart, and is the greatest such difference.
-- Raising either survey by whole millimetres moves the cells' differences, a patch's median and the
-  common offset to match, and doesn't change whether the patches agree. Once the offset has moved
-  to match, no class or volume changes, even with a sideways error, and nor does that spread.
-- Each of those steps is proved alone, from heights on the old map's cells. Gathering a patch's cells,
-  and so that a whole run's findings stay the same, is only tested.
+- Raising either survey by whole millimetres moves the offset to match. It changes no class or volume,
+  even with a sideways error, nor whether the patches agree, nor that distance. This is proved for each
+  step alone, so it's only tested that a whole run's findings stay the same.
 
 **Streets**
-- A street is only open to vehicles that fit the least width that it was found to have. It's too
-  narrow for exactly those that don't fit the most.
+- Each street is measured twice: its least width left has the unknown cells in the way, and its most
+  doesn't. It's only open to vehicles that fit the least, and is too narrow for exactly those that don't
+  fit the most.
 - A street that's found to leave the map is open to none, and no other is given the place "off the map".
-- Finding those two widths is only tested, and that includes counting unknown cells as in the way for
-  the least. The model drives a disc along straight, bent, winding, looping and doubled-back streets,
-  and those that are drawn in parts. It would miss an error of less than 0.6 m.
-- Finding the place where a street is narrowest is only tested too. So is that streets and joins take
-  a doubtful or a patchy cell for an unknown one, and that neither ever opens one to a vehicle.
+- The measuring is only tested, so it isn't proved that a vehicle can get through an open street. That
+  includes taking unknown, doubtful and marked cells as in the way, that a sideways error never opens a
+  street or a join, and finding the narrowest place.
+- The test drives a disc along straight, bent, winding, looping and doubled-back streets, and those
+  that are drawn in parts. It would miss an error of less than 0.6 m.
 
 **Joins**
-- Of the joins that were measured, one is picked for the list exactly when the widths that were found
-  make it worse for some vehicle than each of its two streets.
+- A join that was measured is picked for the list exactly when its widths make it worse for some
+  vehicle than each of its two streets.
 - Finding the joins and their ways, passing over those on clear ground, measuring the rest and sorting
-  them are only tested. A second model drives a disc along roads of two to four streets, of mixed
-  widths. It would miss an error of less than 0.4 m, and may miss one of up to 1 m.
+  them are only tested. So it isn't proved that a vehicle can get through an unlisted join.
+- That test drives a disc along roads of two to four streets, of mixed widths. It would miss an error
+  of less than 0.4 m, and may miss one of up to 1 m.
 
 ## What's checked at run time
 
