@@ -1208,3 +1208,56 @@ test "a roof that was mostly missed is unseen, though each of its cells has a he
     expect printed.ends_with("Unseen in all: 0 of 192 m2\n\nIntact buildings: none\n")
   })
 }
+
+// These move places that are given from the south-west corner of a map at 500000,4100000.
+fn in_zone(box: Sides) -> Sides { (box.0 + 5e5, box.1 + 41e5, box.2 + 5e5, box.3 + 41e5) }
+
+fn street_in_zone(name: Str, width: streets.Width, line: [(F64, F64)]) -> Street {
+  street(name, width, line.map(((x, y)) => (x + 5e5, y + 41e5)))
+}
+
+// Writes two square maps there, whose ground is at 500 m, with no buildings or streets.
+fn write_district(side: F64, before: [(Sides, F64)], after: [(Sides, F64)]) {
+  for (name, blocks) in [("before.asc", before), ("after.asc", after)] {
+    moved = blocks.map(((box, height)) => (in_zone(box), height))
+    write_map(name, in_zone((0.0, 0.0, side, side)), 1.0, 500.0, moved)
+  }
+
+  write_boxes("stable.geojson", [("Field", in_zone((0.0, 0.0, 8.0, 8.0)))])
+  write_boxes("buildings.geojson", [])
+  write_streets([])
+}
+
+fn check_is_walled_off(drawn: [Street]) {
+  write_district(100.0, [], [((50.0, 0.0, 51.0, 100.0), 503.0)])
+  write_streets(drawn)
+  expect joins_for("car=2") == """
+    2 of {drawn.size}
+
+    Joins to check: 1
+    Join         Width left  Too narrow for  Unknown for  Open to  Near
+    West / East         0 m  car             -            -        500051,4100050
+    """
+}
+
+test "a walled-off join is listed though a street's last point goes back" with scenarios {
+  in_village(() => check_is_walled_off([
+    street_in_zone("West", 8000, [(20.5, 20.0), (50.5, 50.0)]),
+    street_in_zone("East", 10_000, [(50.5, 50.0), (65.0, 65.0), (64.8, 64.9)]),
+  ]))
+}
+
+test "or the street ends in a hook" with scenarios {
+  in_village(() => check_is_walled_off([
+    street_in_zone("West", 10_000, [(20.0, 70.0), (50.5, 50.0)]),
+    street_in_zone("East", 12_000, [(50.5, 50.0), (69.0, 54.0), (70.0, 50.0), (60.0, 45.0)]),
+  ]))
+}
+
+test "or it leads to a third street, which comes back through the wall" with scenarios {
+  in_village(() => check_is_walled_off([
+    street_in_zone("West", 8000, [(30.5, 30.0), (50.5, 50.0)]),
+    street_in_zone("East", 8000, [(50.5, 50.0), (57.5, 57.0)]),
+    street_in_zone("Back", 8000, [(57.5, 57.0), (40.0, 46.0)]),
+  ]))
+}
