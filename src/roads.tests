@@ -1,10 +1,11 @@
 // A model of a road that's made of several streets, which knows nothing of kerbs or chains. It
 // drives a disc over a 40 m square, in steps of 20 cm.
+import math { pi }
 import random
 import ./grid { Point }
 import ./streets { Street, Width }
 
-// Each leg of the line is a street, and has its own width.
+// Each leg of the line has its own width.
 pub data Road { line: List<Point>, widths: List<Width> }
 
 fn moved(from: Point, heading: F64, metres: F64) -> Point {
@@ -28,9 +29,41 @@ pub fn any_road(edit rng: random.Rng) -> Road {
   Road { line, widths: List.filled_by(links + 2, _ => Width(500 * rng.between(8, widest))) }
 }
 
+// Returns a line whose first leg has this heading and length. It may go on to end in a slip of the
+// hand, a hook, a zigzag or a curve.
+pub fn any_turning_line(edit rng: random.Rng, from: Point, start: F64, length: F64) -> List<Point> {
+  var line: List<Point> = [from, moved(from, start, length)], heading = start
+  (kind, hand) = (rng.below(5), [-1.0, 1.0][rng.below(2)])
+  for leg in 1..=[0, 1, rng.between(1, 3), rng.between(1, 3), rng.between(3, 16)][kind] {
+    (turn, metres) = match kind {
+      1 => ([pi, pi * rng.float()][rng.below(2)], [0.05, 0.22, 1.0, 3.0][rng.below(4)])
+      2 => (0.5 + 1.7 * rng.float(), length * (0.1 + 0.6 * rng.float()))
+      3 => (pi * (2.0 * rng.float() - 1.0), length * (0.01 + 0.5 * rng.float()))
+      else => (0.25, length / 16.0)
+    }
+
+    heading += hand * turn
+    line.push(moved(line[leg], heading, metres))
+  }
+
+  line
+}
+
+// Two streets meet in the middle of the square, and the far end of each may turn any way.
+pub fn any_hooked_road(edit rng: random.Rng) -> Road {
+  (middle, heading) = (Point { x: 20.0, y: 20.0 }, rng.float() * 6.3)
+  back = any_turning_line(edit rng, middle, heading, 12.0)
+  on = any_turning_line(edit rng, middle, heading + pi + 3.0 * (rng.float() - 0.5), 12.0)
+  line = back.reversed() + on[1..]
+  if line.any(place => place.distance_to(middle) > 16.0) { return any_hooked_road(edit rng) }
+  widths = [back, on].flat_map(arm => List.filled(arm.size - 1, Width(1000 * rng.between(3, 7))))
+  Road { line, widths }
+}
+
 pub fn Road.is_straight(self) -> Bool { @line.all(place => @measure(0, place).2 < 1e-9) }
 
-// They're in any order and direction, and may stop a little short of each other or overshoot.
+// Each leg is a street. They're in any order and direction, and may stop a little short of each
+// other or overshoot.
 pub fn Road.streets(self, edit rng: random.Rng) -> List<Street> {
   var drawn = List.filled_by(@widths.size, i => {
     (a, b, slip) = (@line[i], @line[i + 1], [0.0, 0.0, 0.03, -0.03][rng.below(4)])
@@ -52,13 +85,15 @@ fn Road.measure(self, leg: Int, place: Point) -> (F64, F64, F64) {
   (along, along - length, ((place.x - a.x) * y - (place.y - a.y) * x).abs() / length)
 }
 
-// The road goes on past its ends, and the outside of a bend is as wide as its narrower street.
+// The road goes on past each end by half its width, so that a disc can stand there. The outside of
+// a bend is as wide as its narrower street.
 fn Road.covers(self, place: Point) -> Bool {
   for i, width in @widths {
     (past_start, past_end, aside) = @measure(i, place)
-    if past_start < -1e-9 and i > 0 { continue }
+    half = F64(width) / 2000.0
+    if past_start < if i == 0 { -half } else { -1e-9 } { continue }
     if past_end <= 0.0 or i == @widths.size - 1 {
-      if aside * 2000.0 <= F64(width) { return true }
+      if aside <= half and past_end <= half { return true }
     } else if @measure(i + 1, place).0 <= 0.0 {
       if past_end.hypot(aside) * 2000.0 <= F64(min(width, @widths[i + 1])) { return true }
     }

@@ -148,3 +148,14 @@ test "a disc of the width that's found can drive along a snapped way" (seed: u64
     expect road.lets_through(F64(at_least - 400) / 1000.0, heaps)
   }
 }
+
+test "a disc of the width that's found can drive along a way whose ends turn back" (seed: u64) {
+  var rng = random.new(seed)
+  road = roads.any_hooked_road(edit rng)
+  ends = [road.line[0], road.line[road.widths.size]]
+  heaps = any_rubble(edit rng).filter(heap => ends.all(end => heap.distance_to(end) >= 5.0))
+  (at_least, _) = widths_left(stretches_of(road), map_with(heaps))
+  if at_least > 400 {
+    expect road.lets_through(F64(at_least - 400) / 1000.0, heaps)
+  }
+}
