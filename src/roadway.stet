@@ -3,6 +3,7 @@
 // A cell's offset from the centre line doesn't say that, since rubble in a wide street can close
 // the mouth of a narrow one without touching its own kerbs. So this traces the kerbs, as the edge
 // of the ground that the legs and the bends cover. Everything is in metres from the way's start.
+import math { pi }
 import vectors { Vec2 }
 import ./barrier { Obstacle }
 import ./class_map { ClassMap }
@@ -14,19 +15,27 @@ import ./streets { Width }
 // The outside of a bend is rounded in steps of at most this many radians.
 const max_step = 0.05
 
-// If the way crosses itself, one leg's left kerb joins another's right, and a barrier may be
-// missed.
-pub type Roadway {
-  origin: Point,
-  ground: List<Shape>,
-  left: List<Segment>,
-  right: List<Segment>,
-  pub readonly crosses_itself: Bool,
-}
+data Kerbs { left: List<Segment>, right: List<Segment> }
+
+// A way is tangled if one leg's left kerb may join another's right, as where it crosses itself, or
+// ends inside a wider street. A barrier may then be missed.
+pub type Roadway { origin: Point, ground: List<Shape>, kerbs: Kerbs, pub readonly is_tangled: Bool }
 
 fn rectangle(leg: Segment, width: Width) -> Shape {
   aside = leg.direction.perpendicular().scale(F64(width) / 2000.0)
   Shape([leg.from - aside, leg.to - aside, leg.to + aside, leg.from + aside])
+}
+
+// Its arc goes anticlockwise from `start`, which is measured from the centre, by up to half a turn.
+fn sector(centre: Vector, start: Vector, turn: F64) -> Shape {
+  steps = grid.whole((turn / max_step).ceil())
+  var corners: List<Vector> = [centre]
+  for step in 0..=steps {
+    angle = turn * F64(step) / F64(steps)
+    corners.push(centre + start.rotate(Vec2 { x: angle.cos(), y: angle.sin() }))
+  }
+
+  Shape(corners)
 }
 
 // Returns none if the bend is too slight to leave a gap between the legs' rectangles.
@@ -40,14 +49,7 @@ fn wedge(leg: Segment, next: Segment, width: Width) -> Shape? {
     b.perpendicular().scale(radius)
   }
 
-  steps = grid.whole((turn.abs() / max_step).ceil())
-  var corners: List<Vector> = [leg.to]
-  for step in 0..=steps {
-    angle = turn.abs() * F64(step) / F64(steps)
-    corners.push(leg.to + start.rotate(Vec2 { x: angle.cos(), y: angle.sin() }))
-  }
-
-  Shape(corners)
+  sector(leg.to, start, turn.abs())
 }
 
 // Outside a bend, both legs are equally near, and the one that's more side-on has to decide.
@@ -57,35 +59,91 @@ fn is_on_left(place: Vector, legs: [Segment]) -> Bool {
   nearest.offset_of(place) > 0.0
 }
 
-// The way goes straight on past each end until it's well clear of itself, so that no kerb closes
-// it. Those two legs aren't part of its ground.
-pub fn Roadway.new(line: [Point], widths: [Width]) -> Roadway {
+// A shape that's added at one end of a way, so that no kerb closes it. It isn't part of the ground,
+// and a vehicle that gets into it has got through. Its leg, if it has one, leads away from the end.
+data Outlet { shape: Shape, leg: Segment?, tip: Vector, width: Width }
+
+fn Outlet.straight(leg: Segment, width: Width) -> Outlet {
+  Outlet { shape: rectangle(leg, width), leg, tip: leg.to, width }
+}
+
+// Returns an outlet that only rounds the end off, if a straight one would run into any of the other
+// shapes. The short legs of a curve stick out a little past its end, and that doesn't count.
+fn Outlet.rounded(leg: Segment, width: Width, others: [Shape]) -> Outlet? {
+  radius = F64(width) / 2000.0
+  ahead = rectangle(Segment(leg.from + leg.direction.scale(radius / 2.0), leg.to), width)
+  if not others.any(other => ahead.has_side_of(other)) { return none }
+  shape = sector(leg.from, leg.direction.perpendicular().scale(-radius), pi)
+  Outlet { shape, leg: none, tip: leg.from, width }
+}
+
+// The edge that's this near the tip isn't a kerb. The extra tenth takes in the bend before a last
+// leg that's very short.
+fn Outlet.reach(self) -> F64 { 1.1 * F64(@width) / 2000.0 }
+
+fn Outlet.opens(self, side: Segment) -> Bool {
+  max((side.from - @tip).length(), (side.to - @tip).length()) < @reach()
+}
+
+fn Outlet.is_beside(self, kerb: [Segment]) -> Bool {
+  kerb.any(side => side.distance_to(@tip) < @reach())
+}
+
+fn Kerbs.trace(ground: [Shape], take legs: List<Segment>, start: Outlet, end: Outlet) -> Kerbs {
+  if start.leg is some(leg) { legs.insert(0, leg.reversed()) }
+  if end.leg is some(leg) { legs.push(leg) }
+  var kerbs = Kerbs { left: [], right: [] }
+  for side in shapes.edge_of(ground + [start.shape, end.shape]) {
+    if start.opens(side) or end.opens(side) { continue }
+    if is_on_left(side.at(0.5), legs) { kerbs.left.push(side) } else { kerbs.right.push(side) }
+  }
+
+  kerbs
+}
+
+// Says that the two kerbs never meet, and that each runs up to both outlets.
+fn Kerbs.are_apart(self, outlets: [Outlet]) -> Bool {
+  outlets.all(outlet => outlet.is_beside(@left) and outlet.is_beside(@right))
+    and not shapes.touch(@left, @right)
+}
+
+// Returns one or two roadways, and a vehicle has to get through each. The first goes straight on
+// past each end, until it's well clear of itself. But if an end turns back, that can lead round a
+// barrier, or cover the kerb that it rests on. So there's then a second, which stops at that end.
+// It can't stand in for the first, since it may let a vehicle overhang there.
+pub fn along(line: [Point], widths: [Width]) -> List<Roadway> {
   require widths.size > 0, line.size == widths.size + 1
 
   origin = line[0]
   places = line.map(place => Vec2 { x: place.x - origin.x, y: place.y - origin.y })
-  var legs = List.filled_by(widths.size, i => Segment(places[i], places[i + 1]))
-  (first, last) = (legs[0], legs[legs.size - 1])
-  far = legs.sum(leg => leg.length) + F64(widths.max() else panic("it has widths")) / 500.0
-  legs.insert(0, Segment(first.from - first.direction.scale(far), first.from))
-  legs.push(Segment(last.to, last.to + last.direction.scale(far)))
-
+  legs = List.filled_by(widths.size, i => Segment(places[i], places[i + 1]))
   var ground = List<Shape>()
   for i, width in widths {
-    if i > 0 and wedge(legs[i], legs[i + 1], min(widths[i - 1], width)) is some(bend) {
+    if i > 0 and wedge(legs[i - 1], legs[i], min(widths[i - 1], width)) is some(bend) {
       ground.push(bend)
     }
 
-    ground.push(rectangle(legs[i + 1], width))
+    ground.push(rectangle(legs[i], width))
   }
 
-  beyond = [rectangle(legs[0], widths[0]), rectangle(legs[legs.size - 1], widths[widths.size - 1])]
-  var left = List<Segment>(), right = List<Segment>()
-  for kerb in shapes.edge_of(ground + beyond) {
-    if is_on_left(kerb.at(0.5), legs) { left.push(kerb) } else { right.push(kerb) }
+  far = legs.sum(leg => leg.length) + F64(widths.max() else panic("it has widths")) / 500.0
+  (behind, ahead) = (legs[0].reversed().onward(far), legs[legs.size - 1].onward(far))
+  start = Outlet.straight(behind, widths[0])
+  end = Outlet.straight(ahead, widths[widths.size - 1])
+  straight_on = Roadway {
+    origin,
+    ground,
+    kerbs: Kerbs.trace(ground, legs, start, end),
+    is_tangled: shapes.crosses_itself([behind.reversed()] + legs + [ahead]),
   }
 
-  Roadway { origin, ground, left, right, crosses_itself: shapes.crosses_itself(legs) }
+  outlets = [
+    Outlet.rounded(behind, start.width, ground + [end.shape]) else start,
+    Outlet.rounded(ahead, end.width, ground + [start.shape]) else end,
+  ]
+  if outlets.all(outlet => outlet.leg is not none) { return [straight_on] }
+  kerbs = Kerbs.trace(ground, legs, outlets[0], outlets[1])
+  [straight_on, Roadway { origin, ground, kerbs, is_tangled: not kerbs.are_apart(outlets) }]
 }
 
 // Returns the cells that any of the ground is in, in order.
@@ -121,8 +179,8 @@ pub fn Roadway.obstacles(self, narrowest: Width, map: ClassMap) -> Obstacles {
       edit kind = if class.is_uncertain() { found.unknown } else { found.changed }
       kind.push(Obstacle {
         span,
-        to_left: frame.millimetres(cells.gap_to(@left, limit) / frame.cell_size),
-        to_right: frame.millimetres(cells.gap_to(@right, limit) / frame.cell_size),
+        to_left: frame.millimetres(cells.gap_to(@kerbs.left, limit) / frame.cell_size),
+        to_right: frame.millimetres(cells.gap_to(@kerbs.right, limit) / frame.cell_size),
       })
     })
   }

@@ -16,6 +16,11 @@ pub fn Segment.new(from: Vector, to: Vector) -> Segment {
 
 pub fn Segment.at(self, share: F64) -> Vector { @from.mix(@to, share) }
 
+pub fn Segment.reversed(self) -> Segment { Segment(@to, @from) }
+
+// Returns a segment of this length that goes straight on from the end.
+pub fn Segment.onward(self, length: F64) -> Segment { Segment(@to, @to + @direction.scale(length)) }
+
 // How far a place is to the left of the segment's line.
 pub fn Segment.offset_of(self, place: Vector) -> F64 { @direction.cross(place - @from) }
 
@@ -44,6 +49,11 @@ pub fn crosses_itself(legs: [Segment]) -> Bool {
   }
 
   false
+}
+
+// The pieces of an edge may stop a few hairs short of each other, so a millimetre is near enough.
+pub fn touch(these: [Segment], those: [Segment]) -> Bool {
+  these.any(one => those.any(other => one.gap_to(other) < 0.001))
 }
 
 pub type Shape { sides: List<Segment> }
@@ -86,6 +96,11 @@ fn Shape.overlap(self, segment: Segment) -> (F64, F64)? {
   }
 
   if enters < leaves { (enters, leaves) } else { none }
+}
+
+// Says that some of the other shape's edge is in this one.
+pub fn Shape.has_side_of(self, other: Shape) -> Bool {
+  other.sides.any(side => @overlap(side) is not none)
 }
 
 // Returns the edge of all the ground that the shapes cover, in pieces that may overlap. Each side

@@ -3,7 +3,7 @@ import ./barrier
 import ./class_map { ClassMap }
 import ./corridor { Obstacles }
 import ./grid { Frame, Point, Span, first_centre }
-import ./roadway { Roadway }
+import ./roadway
 import ./streets { Width }
 
 // Some of one street's centre line.
@@ -69,10 +69,13 @@ pub fn widths_left(stretches: [Stretch], map: ClassMap) -> (Int, Int) {
 
   // So far it's been one street of the narrowest width. A wider street may have a better way round.
   if at_least < narrowest and way.widths.any(width => width > narrowest) {
-    roadway = Roadway(way.line, way.widths)
-    (least, most) = widths_past(roadway.obstacles(narrowest, map), narrowest, frame)
-    at_most = max(at_most, most)
-    if not roadway.crosses_itself { at_least = max(at_least, least) }
+    var least: Int = narrowest, most: Int = narrowest
+    for traced in roadway.along(way.line, way.widths) {
+      (wary, hopeful) = widths_past(traced.obstacles(narrowest, map), narrowest, frame)
+      (least, most) = (if traced.is_tangled { 0 } else { min(least, wary) }, min(most, hopeful))
+    }
+
+    (at_least, at_most) = (max(at_least, least), max(at_most, most))
   }
 
   is_cut_off = line.any(position => streets.is_off_map(position, frame))
