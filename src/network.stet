@@ -103,10 +103,14 @@ fn Network.onward_from(self, number: Int, followed: Set<Int>) -> Int? {
   if followed.has(next / 2) { none } else { next }
 }
 
-// Returns the half of a way that leads off from one end of a join. It stops if it comes round to a
-// part that it has followed, or to the one on the other side of the join.
-fn Network.arm(self, start: Int, opposite: Int) -> List<Stretch> {
-  var stretches = List<Stretch>(), followed = Set<Int>(), left = arm_length, next = some(start)
+// The half of a way that leads off from one end of a join. So many of its first stretches are in
+// that end's own street.
+data Arm { stretches: List<Stretch> = [], own: Size = 0 }
+
+// It stops if it comes round to a part that it has followed, or to the one on the other side of the
+// join.
+fn Network.arm(self, start: Int, opposite: Int) -> Arm {
+  var arm = Arm {}, followed = Set<Int>(), left = arm_length, next = some(start)
   while next is some(number) {
     End { street, part, width, place, .. } = @ends[number]
     line = @streets[street].lines[part]
@@ -119,20 +123,44 @@ fn Network.arm(self, start: Int, opposite: Int) -> List<Stretch> {
       if millionths(left) <= 0 { break }
     }
 
-    stretches.push(stretch)
+    if street == @ends[start].street and arm.own == arm.stretches.size { arm.own += 1 }
+    arm.stretches.push(stretch)
     if millionths(left) <= 0 { break }
     followed.extend([opposite / 2, number / 2])
     next = @onward_from(number ^ 1, followed)
   }
 
-  stretches
+  arm
 }
 
-// Returns the way's stretches in order, from the first end's side to the second's.
-pub fn Network.way_through(self, first: Int, second: Int) -> List<Stretch> {
-  var stretches = @arm(first, second)
-  stretches.reverse()
-  for edit stretch in stretches { stretch.line.reverse() }
-  stretches.append(@arm(second, first))
-  stretches
+fn heads_toward(line: [Point], place: Point) -> Bool {
+  for i in 1..line.size {
+    (a, b) = (line[i - 1], line[i])
+    if millionths((b.x - a.x) * (place.x - a.x) + (b.y - a.y) * (place.y - a.y)) > 0 { return true }
+  }
+
+  false
+}
+
+// Returns just the arm's own street if a later one heads back toward the other arm, or else all of
+// it.
+fn Arm.outbound(self, other: Arm) -> [Stretch] {
+  behind =
+    other.stretches.flat_map(stretch => [stretch.line[0], stretch.line[stretch.line.size - 1]])
+  comes_back = @stretches[@own..].any(later => behind.any(place => heads_toward(later.line, place)))
+  if comes_back { @stretches[..@own] } else { @stretches }
+}
+
+fn way_along(before: [Stretch], after: [Stretch]) -> List<Stretch> {
+  before.reversed().map(stretch => Stretch { ..stretch, line: stretch.line.reversed() }) + after
+}
+
+// Returns the way's stretches in order, from the first end's side to the second's. If it carries on
+// into a street that heads back, a vehicle could cut across to that and miss the join. So there's
+// then a second way, which stops at the end of the join's own street.
+pub fn Network.ways_through(self, first: Int, second: Int) -> List<List<Stretch>> {
+  (before, after) = (@arm(first, second), @arm(second, first))
+  whole = way_along(before.stretches, after.stretches)
+  (back, on) = (before.outbound(after), after.outbound(before))
+  if back.size + on.size < whole.size { [whole, way_along(back, on)] } else { [whole] }
 }
