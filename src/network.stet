@@ -103,18 +103,16 @@ fn Network.onward_from(self, number: Int, followed: Set<Int>) -> Int? {
   if followed.has(next / 2) { none } else { next }
 }
 
-// The half of a way that leads off from one end of a join. So many of its first stretches are in
-// that end's own street.
-data Arm { stretches: List<Stretch> = [], own: Size = 0 }
-
-// It stops if it comes round to a part that it has followed, or to the one on the other side of the
-// join.
-fn Network.arm(self, start: Int, opposite: Int) -> Arm {
-  var arm = Arm {}, followed = Set<Int>(), left = arm_length, next = some(start)
+// Returns the half of a way that leads off from one end of a join. It stops if it comes round to a
+// part that it has followed, or to the one on the other side of the join.
+fn Network.arm(self, start: Int, opposite: Int) -> List<Stretch> {
+  var stretches = List<Stretch>(), followed = Set<Int>(), left = arm_length, next = some(start)
+  var is_onward = false
   while next is some(number) {
     End { street, part, width, place, .. } = @ends[number]
     line = @streets[street].lines[part]
-    var stretch = Stretch { width, line: [place] }
+    if street != @ends[start].street { is_onward = true }
+    var stretch = Stretch { width, line: [place], is_onward }
     for i in 1..line.size {
       (from, to) = (stretch.line[i - 1], line[if number % 2 == 0 { i } else { line.size - 1 - i }])
       length = from.distance_to(to)
@@ -123,14 +121,13 @@ fn Network.arm(self, start: Int, opposite: Int) -> Arm {
       if millionths(left) <= 0 { break }
     }
 
-    if street == @ends[start].street and arm.own == arm.stretches.size { arm.own += 1 }
-    arm.stretches.push(stretch)
+    stretches.push(stretch)
     if millionths(left) <= 0 { break }
     followed.extend([opposite / 2, number / 2])
     next = @onward_from(number ^ 1, followed)
   }
 
-  arm
+  stretches
 }
 
 fn heads_toward(line: [Point], place: Point) -> Bool {
@@ -142,13 +139,12 @@ fn heads_toward(line: [Point], place: Point) -> Bool {
   false
 }
 
-// Returns just the arm's own street if a later one heads back toward the other arm, or else all of
-// it.
-fn Arm.outbound(self, other: Arm) -> [Stretch] {
-  behind =
-    other.stretches.flat_map(stretch => [stretch.line[0], stretch.line[stretch.line.size - 1]])
-  comes_back = @stretches[@own..].any(later => behind.any(place => heads_toward(later.line, place)))
-  if comes_back { @stretches[..@own] } else { @stretches }
+// Returns an arm without its onward streets, if any of those heads back toward the other arm.
+fn outbound(arm: [Stretch], other: [Stretch]) -> [Stretch] {
+  own = arm.find_where(stretch => stretch.is_onward) else return arm
+  behind = other.flat_map(stretch => [stretch.line[0], stretch.line[stretch.line.size - 1]])
+  comes_back = arm[own..].any(onward => behind.any(place => heads_toward(onward.line, place)))
+  if comes_back { arm[..own] } else { arm }
 }
 
 fn way_along(before: [Stretch], after: [Stretch]) -> List<Stretch> {
@@ -160,7 +156,7 @@ fn way_along(before: [Stretch], after: [Stretch]) -> List<Stretch> {
 // then a second way, which stops at the end of the join's own street.
 pub fn Network.ways_through(self, first: Int, second: Int) -> List<List<Stretch>> {
   (before, after) = (@arm(first, second), @arm(second, first))
-  whole = way_along(before.stretches, after.stretches)
-  (back, on) = (before.outbound(after), after.outbound(before))
+  whole = way_along(before, after)
+  (back, on) = (outbound(before, after), outbound(after, before))
   if back.size + on.size < whole.size { [whole, way_along(back, on)] } else { [whole] }
 }

@@ -70,7 +70,7 @@ test "a way runs 30 m to each side, and each street in it keeps its width" {
     == [
       Stretch { width: 8000, line: points([(-30.0, 0.0), (0.0, 0.0)]) },
       Stretch { width: 4000, line: points([(0.0, 0.0), (10.0, 0.0)]) },
-      Stretch { width: 6000, line: points([(10.0, 0.0), (30.0, 0.0)]) },
+      Stretch { width: 6000, line: points([(10.0, 0.0), (30.0, 0.0)]), is_onward: true },
     ]
 }
 

@@ -67,14 +67,15 @@ fn Outlet.straight(leg: Segment, width: Width) -> Outlet {
   Outlet { shape: rectangle(leg, width), leg, tip: leg.to, width }
 }
 
-// Returns an outlet that only rounds the end off, if a straight one would run into any of the other
-// shapes. The short legs of a curve stick out a little past its end, and that doesn't count.
-fn Outlet.rounded(leg: Segment, width: Width, others: [Shape]) -> Outlet? {
-  radius = F64(width) / 2000.0
-  ahead = rectangle(Segment(leg.from + leg.direction.scale(radius / 2.0), leg.to), width)
-  if not others.any(other => ahead.has_side_of(other)) { return none }
+// Returns an outlet that only rounds the end off, if this one runs into any of the other shapes.
+// The short legs of a curve stick out a little past its end, and that doesn't count.
+fn Outlet.clear_of(self, others: [Shape]) -> Outlet {
+  leg = @leg else return self
+  radius = F64(@width) / 2000.0
+  ahead = rectangle(Segment(leg.from + leg.direction.scale(radius / 2.0), leg.to), @width)
+  if not others.any(other => ahead.has_side_of(other)) { return self }
   shape = sector(leg.from, leg.direction.perpendicular().scale(-radius), pi)
-  Outlet { shape, leg: none, tip: leg.from, width }
+  Outlet { shape, leg: none, tip: leg.from, width: @width }
 }
 
 // The edge that's this near the tip isn't a kerb. The extra tenth takes in the bend before a last
@@ -111,7 +112,9 @@ fn Kerbs.are_apart(self, outlets: [Outlet]) -> Bool {
 // past each end, until it's well clear of itself. But if an end turns back, that can lead round a
 // barrier, or cover the kerb that it rests on. So there's then a second, which stops at that end.
 // It can't stand in for the first, since it may let a vehicle overhang there.
-pub fn along(line: [Point], widths: [Width]) -> List<Roadway> {
+//
+// That's only for the ends that are in the join's own streets, as a vehicle needn't reach another.
+pub fn along(line: [Point], widths: [Width], own_ends: (Bool, Bool)) -> List<Roadway> {
   require widths.size > 0, line.size == widths.size + 1
 
   origin = line[0]
@@ -138,8 +141,8 @@ pub fn along(line: [Point], widths: [Width]) -> List<Roadway> {
   }
 
   outlets = [
-    Outlet.rounded(behind, start.width, ground + [end.shape]) else start,
-    Outlet.rounded(ahead, end.width, ground + [start.shape]) else end,
+    if own_ends.0 { start.clear_of(ground + [end.shape]) } else { start },
+    if own_ends.1 { end.clear_of(ground + [start.shape]) } else { end },
   ]
   if outlets.all(outlet => outlet.leg is not none) { return [straight_on] }
   kerbs = Kerbs.trace(ground, legs, outlets[0], outlets[1])

@@ -6,8 +6,8 @@ import ./grid { Frame, Point, Span, first_centre }
 import ./roadway
 import ./streets { Width }
 
-// Some of one street's centre line.
-pub data Stretch { width: Width, line: List<Point> }
+// Some of one street's centre line. It's onward if it's beyond the join's own two streets.
+pub data Stretch { width: Width, line: List<Point>, is_onward: Bool = false }
 
 // Each leg of the line has its own width.
 data Way { line: List<Point>, widths: List<Width> }
@@ -70,7 +70,8 @@ pub fn widths_left(stretches: [Stretch], map: ClassMap) -> (Int, Int) {
   // So far it's been one street of the narrowest width. A wider street may have a better way round.
   if at_least < narrowest and way.widths.any(width => width > narrowest) {
     var least: Int = narrowest, most: Int = narrowest
-    for traced in roadway.along(way.line, way.widths) {
+    own_ends = (not stretches[0].is_onward, not stretches[stretches.size - 1].is_onward)
+    for traced in roadway.along(way.line, way.widths, own_ends) {
       (wary, hopeful) = widths_past(traced.obstacles(narrowest, map), narrowest, frame)
       (least, most) = (if traced.is_tangled { 0 } else { min(least, wary) }, min(most, hopeful))
     }

@@ -128,7 +128,7 @@ test "a disc that gets along both streets can drive through a join that's on cle
   }
 
   var fits: Int = widest
-  for Stretch { width, line } in stretches {
+  for Stretch { width, line, .. } in stretches {
     fits = min(fits, Street { name: "a", width, lines: [line] }.assess(map_with(heaps)).at_least)
   }
 
@@ -158,4 +158,14 @@ test "a disc of the width that's found can drive along a way whose ends turn bac
   if at_least > 400 {
     expect road.lets_through(F64(at_least - 400) / 1000.0, heaps)
   }
+}
+
+test "a way that stops just round a corner of an onward street isn't put in doubt" {
+  map = map_with(points([(9.5, 5.5), (9.5, 6.5)]))
+  stretches = [
+    stretch(4000, [(0.0, 6.0), (4.0, 6.0)]),
+    stretch(12_000, [(4.0, 6.0), (20.0, 6.0)]),
+    Stretch { ..stretch(4000, [(20.0, 6.0), (19.9, each(5.7, 6.3))]), is_onward: true },
+  ]
+  expect widths_left(stretches, map) == (4000, 4000)
 }
