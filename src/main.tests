@@ -1261,3 +1261,14 @@ test "or it leads to a third street, which comes back through the wall" with sce
     street_in_zone("Back", 8000, [(57.5, 57.0), (40.0, 46.0)]),
   ]))
 }
+
+test "a second file of buildings is refused, and doesn't replace the first" with scenarios {
+  in_village(() => {
+    fallen = (10.0, 10.0, 20.0, 20.0)
+    standing = (24.0, 24.0, 34.0, 34.0)
+    write_district(40.0, [(fallen, 508.0), (standing, 508.0)], [(standing, 508.0)])
+    write_boxes("buildings.geojson", [("Fallen", in_zone(fallen))])
+    write_boxes("north.geojson", [("Standing", in_zone(standing))])
+    check_is_refused("--buildings", "north.geojson")
+  })
+}
