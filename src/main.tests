@@ -1272,3 +1272,26 @@ test "a second file of buildings is refused, and doesn't replace the first" with
     check_is_refused("--buildings", "north.geojson")
   })
 }
+
+test "each file of shapes is refused if it's given twice, however that's written" with scenarios {
+  in_village(() => {
+    name = each("buildings", "streets", "stable")
+    write_file("other.geojson", contents("{name}.geojson"))
+    again = "--{name}{each(" ", "=")}{each("other", name)}.geojson"
+    usual = "{command} --min-area 1 --min-area 10 --map map.svg --classes saved.asc"
+    ended = run_command(each("{again} {usual}", "{usual} {again}", "{usual} {again} {again}"))
+    expect (ended.exit_code, ended.stdout) == (2, "")
+    expect ended.stderr.lines()[0].contains("--{name}")
+    expect read_file("map.svg") is none and read_file("saved.asc") is none
+  })
+}
+
+test "each is still needed, and any other option still takes its last value" with scenarios {
+  in_village(() => {
+    name = each("buildings", "streets", "stable")
+    expect run_command(command.replace(" --{name} {name}.geojson", ""))
+      == refusal(2, "--{name} is needed (see --help)")
+    expect run_command("--before-error 9 {command}")
+      == CommandResult { stdout: contents("report.txt") }
+  })
+}
