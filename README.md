@@ -29,6 +29,8 @@ That prints [a report](test/village/report.txt), which includes:
 "Intact" only means that the roof that was seen hasn't moved. It doesn't mean that a building is safe.
 
 - **All files** use one projected coordinate system in metres, such as a UTM zone.
+- **Each kind of shape** is in one file. `--buildings`, `--streets` or `--stable` is refused if it's
+  given twice, so merge your districts first.
 - **Height maps** are Esri ASCII grids. The new one may have any cell size and corner, and may
   cover only part of the old one. The same file is refused as both, by whatever path or link. But a
   copy of the old map looks unchanged, and so does any part of a new one that was filled in from it.

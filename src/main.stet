@@ -189,7 +189,20 @@ fn save(file: cli.File, output: Output, found: Findings) {
   }
 }
 
+// Only an option's last value is read, so an earlier file's shapes would be left out of the report.
+// Arguments that start with a dash are all options, up to any `--`.
+fn check_shapes_given_once() {
+  arguments = Env.args()
+  end = arguments.find_where(word => word == "--") else arguments.size
+  for option in ["--buildings", "--streets", "--stable"] {
+    if arguments[..end].count(word => word.cut('=').0 == option) > 1 {
+      fail Failure { problem: :bad_input, message: "{option} can only be given once" }
+    }
+  }
+}
+
 fn run(options: Options) {
+  check_shapes_given_once()
   if is_same_file(options.before, options.after) {
     fail bad_input(options.after, "the old and the new survey are the same file")
   }
