@@ -1295,3 +1295,36 @@ test "each is still needed, and any other option still takes its last value" wit
       == CommandResult { stdout: contents("report.txt") }
   })
 }
+
+fn car_report(options: Str) -> Text {
+  run_command("{command.cut_text(" --vehicle").0} --vehicle car=2 {options}").stdout
+}
+
+test "an alley whose width is spelt in capitals isn't given the usual one" with scenarios {
+  in_village(() => {
+    write_district(40.0, [], [])
+    properties = [
+      `"name": "Alley", "WIDTH": 1.5`,
+      `"name": "Lane", "Width": "1", "WIDTH": 5`,
+      `"name": "Road", "WIDTH": 1, "width": 5`,
+      `"name": "Path", "width": null, "WIDTH": 1.8`,
+      `"name": "Avenue", "ROAD_WIDTH": 1`,
+    ]
+    write_features("streets.geojson", List.filled_by(5, i => {
+      y = 4_100_004 + 7 * i
+      feature(properties[i], "LineString", "[[500012, {y}], [500036, {y}]]")
+    }))
+
+    expect car_report("--street-width 6").contains("""
+      Streets too narrow: 3
+      Street  Width left  Too narrow for  Unknown for  Open to  Near
+      Lane           1 m  car             -            -        all along
+      Alley        1.5 m  car             -            -        all along
+      Path         1.8 m  car             -            -        all along
+
+      Unseen streets: none
+
+      Streets open to every vehicle: 2 of 5
+      """)
+  })
+}
