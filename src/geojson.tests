@@ -1,3 +1,4 @@
+import random
 import ./sketch { box, points }
 
 const square = "[[[0,0],[2,0,7],[2,1.5],[0,1.5]]]"
@@ -94,4 +95,37 @@ test "an ordinary collection is read in pieces" {
   text = "\{\"features\":[{feature("null")}, {feature("null")}],\"type\":1}"
   pieces = cut_between_features(text, 1)
   expect (pieces.size, read_pieces(pieces, outline_of).size) == (2, 2)
+}
+
+// Each is what's written, and the width that it stands for, which is 0 if it's wrong.
+const written_widths: List<(Text, Int?)> = [
+  ("null", none),
+  ("1.5", 1500),
+  (`"1"`, 1000),
+  ("12", 12_000),
+  (`"9.25"`, 9250),
+  ("0", 0),
+  (`"12 ft"`, 0),
+]
+
+test "a street has its `width`, or else the narrowest in other capitals, or else the usual" (
+  seed: u64,
+) {
+  var rng = random.new(seed), given = Map<Text, (Text, Int?)>()
+  for _ in 0..rng.below(5) {
+    mixed = ["wW", "iI", "dD", "tT", "hH"].map(pair => "{Char(pair[rng.below(2)])}").join("")
+    name = ["width", "WIDTH", mixed, mixed, "ROAD_WIDTH", "widths"][rng.below(6)]
+    given[name[..]] = written_widths[rng.below(7)]
+  }
+
+  members = `"properties":{` + given.map((name, value) => "\"{name}\":{value.0}").join(",") + "}"
+  text = collection("LineString", "[[0,0],[3,4]]", members)
+  usual: Width? = if rng.below(2) == 0 { 6000 } else { none }
+  others = given.filter_map((name, value) => if name.size == 5 { value.1 } else { none })
+  expected = given.get("width")?.1 else others.min() else usual.map(width => Int(width)) else 0
+  if expected == 0 {
+    expect centre_lines(text, usual) fails json.Error { .. }
+  } else {
+    expect centre_lines(text, usual)[0].width == expected
+  }
 }
