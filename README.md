@@ -36,7 +36,9 @@ That prints [a report](test/village/report.txt), which includes:
   copy of the old map looks unchanged, and so does any part of a new one that was filled in from it.
 - **Buildings and stable ground** are GeoJSON feature collections of polygons. There's a warning if
   the patches that agree with the offset are more than the combined error apart.
-- **Streets** are centre lines, each with a `width` property, unless you give `--street-width`.
+- **Streets** are centre lines, each with a `width` property, unless you give `--street-width`. If `width`
+  is missing or null, that word is read in any capitals, such as `WIDTH`, even with the option. Nulls
+  are ignored, and the narrowest of several is taken. No other name is read, not even `ROAD_WIDTH`.
 - **A survey's error** is the most that its heights may be wrong by. The two combine as the root of
   the sum of their squares, so noise shows as damage where both are near their worst in opposite
   directions. If you give a typical error instead, much more of it will.

@@ -163,14 +163,27 @@ fn line(node: Node) -> List<Point> {
 }
 
 // OpenStreetMap gives a width as text.
-fn width_of(feature: Node, usual: Width?) -> Width {
-  node = feature.at("properties").at("width")
-  if not node.has_value() {
-    return usual else fail feature.error("needs a width among its properties, or --street-width")
-  }
-
+fn written_width(node: Node) -> Width {
   written = node.as_text() else node.as_written()
   streets.parse_width(written) else fail node.error("must be a width from 0.001 to 1000 metres")
+}
+
+// A shapefile's names are often in capitals.
+fn width_of(feature: Node, usual: Width?) -> Width {
+  properties = feature.at("properties")
+  if properties.at("width").has_value() { return written_width(properties.at("width")) }
+  var found = List<Width>()
+  if properties.as_object() is some(members) {
+    for json.Member { name, value } in members {
+      if name.equals_no_case_ascii("width") and value.has_value() {
+        found.push(written_width(value))
+      }
+    }
+  }
+
+  found.min()
+    else usual
+    else fail feature.error("needs a width among its properties, or --street-width")
 }
 
 fn street_of(feature: Node, usual_width: Width?) -> Street {

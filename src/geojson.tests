@@ -129,3 +129,11 @@ test "a street has its `width`, or else the narrowest in other capitals, or else
     expect centre_lines(text, usual)[0].width == expected
   }
 }
+
+test "a wrong width in capitals is named" {
+  members = `"properties":{"Width":3,"WIDTH":"wide"}`
+  expect centre_lines(collection("LineString", "[[0,0],[3,4]]", members), 6000) fails json.Error {
+    path: "features[0].properties.WIDTH",
+    ..,
+  }
+}
