@@ -1328,3 +1328,77 @@ test "an alley whose width is spelt in capitals isn't given the usual one" with 
       """)
   })
 }
+
+// Each building has its name and its parts. A part's boxes after the first are its courtyards.
+fn write_buildings_in_zone(buildings: [(Text, List<List<Sides>>)]) {
+  write_features("buildings.geojson", buildings.map(((name, parts)) => {
+    polygons = parts.map(
+      boxes => boxes
+        .map(box => {
+          (west, south, east, north) = in_zone(box)
+          "[[{west}, {south}], [{east}, {south}], [{east}, {north}], [{west}, {north}]]"
+        })
+        .join(", ")
+    )
+    feature("\"name\": \"{name}\"", "MultiPolygon", "[[{polygons.join("], [")}]]")
+  }))
+}
+
+test "a collapse is placed at the block that fell, in the report and on the map" with scenarios {
+  in_village(() => {
+    standing = (10.0, 10.0, 20.0, 20.0)
+    fallen = (150.0, 60.0, 180.0, 90.0)
+    write_district(200.0, [(standing, 508.0), (fallen, 508.0)], [(standing, 508.0)])
+    write_buildings_in_zone([("School", [[standing], [fallen]])])
+    expect car_report("--map map.svg").contains("7200          0  100%  500165,4100075\n")
+    expect contents("map.svg").contains("<text class='rank' x='825.00' y='625.00'>1</text>")
+  })
+}
+
+test "parts that lost as much go by what they gained, and then by their order" with scenarios {
+  in_village(() => {
+    // Each part has its building, its box and its old roof.
+    parts: List<(Text, Sides, F64)> = [
+      ("School", (10.0, 0.0, 20.0, 6.0), 508.0),
+      ("School", (22.0, 0.0, 24.0, 2.0), 504.0),
+      ("School", (30.0, 0.0, 34.0, 4.0), 504.0),
+      ("Mill", (0.0, 10.0, 4.0, 14.0), 503.0),
+      ("Mill", (30.0, 10.0, 34.0, 14.0), 503.0),
+      ("Depot", (0.0, 24.0, 4.0, 28.0), 503.0),
+      ("Depot", (30.0, 24.0, 32.0, 26.0), 503.0),
+      ("Farm", (0.0, 18.0, 2.0, 20.0), 505.0),
+      ("Farm", (30.0, 18.0, 32.0, 20.0), 505.0),
+      ("Inn", (0.0, 32.0, 2.0, 34.0), 506.0),
+      ("Inn", (30.0, 32.0, 38.0, 38.0), 506.0),
+    ]
+    before = parts.map(((_, box, roof)) => (box, roof))
+    write_district(
+      40.0,
+      before,
+      before + [
+        ((22.0, 0.0, 34.0, 4.0), 500.0),
+        ((0.0, 10.0, 2.0, 14.0), 500.0),
+        ((30.0, 10.0, 32.0, 14.0), 500.0),
+        ((33.0, 10.0, 34.0, 11.0), 505.0),
+        ((30.0, 24.0, 32.0, 26.0), 504.0),
+        ((0.0, 18.0, 32.0, 20.0), 500.0),
+      ],
+    )
+    write_buildings_in_zone(parts
+      .chunks_by(part => part.0[..])
+      .map(own => { (own[0].0, own.map(part => List.filled(1, part.1))) }))
+
+    printed = car_report("")
+    expect printed.contains("""
+      Buildings by lost volume: 4
+      Rank  Building  Status            Lost m3  Gained m3  Seen  At
+         1  School    likely collapsed       80          0  100%  500032,4100002
+         2  Mill      likely collapsed       48          2  100%  500032,4100012
+         3  Farm      likely collapsed       40          0  100%  500001,4100019
+         4  Depot     damaged                 0          4  100%  500031,4100025
+      """)
+    expect printed.ends_with(
+      "Intact buildings: 1\nBuilding  Seen  At\nInn       100%  500001,4100033\n"
+    )
+  })
+}
