@@ -1402,3 +1402,65 @@ test "parts that lost as much go by what they gained, and then by their order" w
     )
   })
 }
+
+// Its sides are even, so that its middle is a whole number. It may overhang a map of 25 m.
+fn any_part(edit rng: random.Rng) -> List<Sides> {
+  (west, south) = (F64(rng.between(8, 23)), F64(rng.between(-1, 20)))
+  (east, north) = (west + F64(2 * rng.between(1, 4)), south + F64(2 * rng.between(1, 4)))
+  var boxes: List<Sides> = [(west, south, east, north)]
+  if rng.below(3) == 0 {
+    boxes.push((west + 1.0, south + 1.0, east - 1.0, north - 1.0))
+  }
+
+  boxes
+}
+
+fn is_in(box: Sides, x: F64, y: F64) -> Bool { box.0 < x < box.2 and box.1 < y < box.3 }
+
+// The changes have how many millimetres each cell rose, by its south-west corner.
+fn lost_and_gained(part: [Sides], changes: Map<(Int, Int), Int>) -> (Int, Int) {
+  var lost = 0, gained = 0
+  for (column, row), rise in changes {
+    (x, y) = (F64(column) + 0.5, F64(row) + 0.5)
+    if not is_in(part[0], x, y) or part[1..].any(yard => is_in(yard, x, y)) { continue }
+    if rise < -500 { lost -= rise } else if rise > 500 { gained += rise }
+  }
+
+  (lost, gained)
+}
+
+// Parts overlap, lie in each other's courtyards, tie, and differ by less than the report shows.
+test "a building is placed by the part that lost the most, wherever it's shown" (seed: u64)
+    with scenarios {
+  var rng = random.new(seed), changes = Map<(Int, Int), Int>()
+  for _ in 0..[4, 30, 200][rng.below(3)] {
+    rise = [-3000, -601, -600, -500, 600, 2000][rng.below(6)]
+    changes[(rng.between(8, 24), rng.below(25))] = rise
+  }
+
+  drawn =
+    List.filled_by(6, i => ("House{i}", List.filled_by(rng.between(1, 4), _ => any_part(edit rng))))
+  blocks = changes.map(((x, y), rise) => {
+    ((F64(x), F64(y), F64(x + 1), F64(y + 1)), 500.0 + F64(rise) / 1000.0)
+  })
+
+  in_village(() => {
+    write_district(25.0, [], blocks)
+    write_buildings_in_zone(drawn)
+    lines = car_report("--map map.svg").lines().map(line => "{line.trim()}")
+    for (name, parts) in drawn {
+      var worst = copy parts[0]
+      for part in parts {
+        if lost_and_gained(part, changes) > lost_and_gained(worst, changes) { worst = part }
+      }
+
+      (x, y) = ((worst[0].0 + worst[0].2) / 2.0, (worst[0].1 + worst[0].3) / 2.0)
+      rows = lines.filter(line => line.contains(name))
+      expect not rows.is_empty() and rows.all(row => row.ends_with(" {5e5 + x},{41e5 + y}"))
+      for rank in rows.filter_map(row => row.cut(' ').0.to_int()) {
+        pixel = "x='{(40.0 * x).to_fixed(2)}' y='{(1000.0 - 40.0 * y).to_fixed(2)}'"
+        expect contents("map.svg").contains("<text class='rank' {pixel}>{rank}</text>")
+      }
+    }
+  })
+}
