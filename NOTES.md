@@ -14,6 +14,7 @@
 7. Within the limits that README.md gives, a vehicle can get through any unlisted join of two streets that are open to it, on ground that was seen to be unchanged, however their far ends turn.
 8. A sideways error only turns fallen or buried cells into doubtful ones. It never opens a street to a vehicle.
 9. Moving the new map, and giving that shift, changes no finding.
+10. A building that lost volume is placed by a part that lost some, and no other part of it lost more.
 
 ## Other rules
 - The offset is one height for the whole town, and the shift is one distance that the user gives. A tilt shows as patches that disagree.
@@ -42,6 +43,7 @@
 - A building with enough coverage has likely collapsed if its seen cells lost 1 m on average, each counted whole. Otherwise it's damaged if any of them changed, and intact if none did.
 - An unseen building that was seen to change is also in the ranking, marked unseen, with just the volume that was seen.
 - The ranking uses exact volumes, though it prints the nearest cubic metre. Ties go by gained volume, and then by the file's order.
+- A building's place is the middle of the box around it. If it has several parts, each is measured as a building alone, with its own holes and any cells that it shares, and their exact volumes decide which gives the place.
 - A feature is named by its `name` property, or else its `id`, or else its number in the file.
 - A shape that can't be used stops the run, and is never skipped. That includes an outline with a side that crosses more than a million rows.
 - A vehicle is a disc of its width, so its length and turning circle aren't considered. An exact fit gets through.

@@ -36,6 +36,9 @@ That prints [a report](test/village/report.txt), which includes:
   copy of the old map looks unchanged, and so does any part of a new one that was filled in from it.
 - **Buildings and stable ground** are GeoJSON feature collections of polygons. There's a warning if
   the patches that agree with the offset are more than the combined error apart.
+- **A building of several parts** has one row, status and rank, and its volumes are those of them all.
+  But it's placed at the part that lost the most volume, then gained the most, then is first in the
+  file. Only that part is pointed to, in the report and by the map's number, so look at the others too.
 - **Streets** are centre lines, each with a `width` property, unless you give `--street-width`. If `width`
   is missing or null, that word is read in any capitals, such as `WIDTH`, even with the option. Nulls
   are ignored, and the narrowest of several is taken. No other name is read, not even `ROAD_WIDTH`.

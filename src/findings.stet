@@ -4,21 +4,24 @@ import ./blind_spots { BlindSpot }
 import ./buildings { Building }
 import ./cells { Calibration, Percent, Reach, Tolerance }
 import ./class_map { ClassMap }
+import ./grid { Point }
 import ./joins { Join }
 import ./outline { Outline }
+import ./parts
 import ./streets { Passage, Street, Vehicle }
 import ./surveys { Census, Patch, Surveys }
 
 // What the planners drew.
 pub data Town { stable_ground: List<Outline>, buildings: List<Outline>, streets: List<Street> }
 
-// The patches, buildings and passages are in the same order as the town's, and the ranking has
-// positions in that order. The joins are just those to check.
+// The patches, buildings, places and passages are in the same order as the town's, and the ranking
+// has positions in that order. The joins are just those to check.
 pub data Findings {
   map: ClassMap,
   calibration: Calibration,
   patches: List<Patch>,
   buildings: List<Building>,
+  places: List<Point>,
   ranking: List<Int>,
   passages: List<Passage>,
   joins: List<Join>,
@@ -38,9 +41,9 @@ pub fn compare(
   claim if succeeds {
     any Surveys.classify(_, used, _) returned census {
       used == result.calibration
-        and census.footprints.size == result.buildings.size
-        and every i, footprint in census.footprints {
-          result.buildings[i].is_verdict_on(footprint, min_coverage)
+        and town.buildings.size == result.buildings.size <= census.footprints.size
+        and every i, building in result.buildings {
+          building.is_verdict_on(census.footprints[i], min_coverage)
         }
     }
   }
@@ -58,18 +61,31 @@ pub fn compare(
     surveys.common_offset(result.patches, tolerance) == result.calibration.offset
   }
 
-  claim before Surveys.classify(_, _, outlines) { identical(outlines, town.buildings[..]) }
+  claim before Surveys.classify(_, _, outlines) {
+    outlines.size >= town.buildings.size
+      and every i, building in town.buildings { identical(outlines[i], building) }
+  }
+
   claim before Surveys.measure_patches(_, outlines) { identical(outlines, town.stable_ground[..]) }
 
   patches = maps.measure_patches(town.stable_ground)
   calibration = Calibration { offset: surveys.common_offset(patches, tolerance), tolerance, reach }
-  Census { map, footprints, .. } = maps.classify(calibration, town.buildings)
-  (passages, (judged, ranking, spots)) = parallel.both_complete(
+  (count, separate) = (town.buildings.size, parts.of(town.buildings))
+
+  // Most towns have no parts to add, and needn't have all their outlines copied.
+  Census { map, footprints, .. } = if separate.is_empty() {
+    maps.classify(calibration, town.buildings)
+  } else {
+    maps.classify(calibration, town.buildings + separate)
+  }
+
+  (passages, (judged, places, ranking, spots)) = parallel.both_complete(
     () => parallel.map(town.streets, street => street.assess(map)),
     () => {
-      judged = footprints.map(footprint => buildings.assess(footprint, min_coverage))
+      judged = footprints[..count].map(footprint => buildings.assess(footprint, min_coverage))
       ranking = buildings.rank(judged)
-      (judged, ranking, blind_spots.find(map))
+      places = parts.places(town.buildings, separate, footprints[count..])
+      (judged, places, ranking, blind_spots.find(map))
     },
   )
 
@@ -80,6 +96,7 @@ pub fn compare(
     calibration,
     patches,
     buildings: judged,
+    places,
     ranking,
     passages,
     joins: listed,

@@ -26,15 +26,26 @@ pub inline fn Outline.ring(self, number: Size) -> [Point] {
   @corners[start..@later_rings.get(number)?.start else @corners.size]
 }
 
-// Starts loading the name and the corners, which are elsewhere in memory.
-pub inline fn Outline.prefetch(self) {
-  @name.bytes.prefetch(0)
-  @corners.prefetch(0)
-  @corners.prefetch(@corners.size - 1)
+pub fn Outline.part_count(self) -> Size { @later_rings.count(ring => not ring.is_hole) + 1 }
+
+// Returns each polygon, with its holes, as an outline of the same name.
+pub fn Outline.parts(self) -> List<Outline> {
+  var parts: List<Outline> = [Outline(@name, @ring(0))]
+  for i, Ring { is_hole, .. } in @later_rings {
+    if is_hole {
+      parts[parts.size - 1].add_ring(@ring(i + 1), is_hole)
+    } else {
+      parts.push(Outline(@name, @ring(i + 1)))
+    }
+  }
+
+  parts
 }
 
-// The middle of the box around the outline's first part.
+// The middle of the box around the outline. No one place stands for several parts.
 pub fn Outline.middle(self) -> Point {
+  require @part_count() == 1
+
   ring = @ring(0)
   var low = ring[0], high = ring[0]
   for corner in ring {

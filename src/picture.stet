@@ -189,7 +189,7 @@ pub fn write_svg<E>(
   })
 
   for i, building in found.ranking.first_items(ranks_shown) {
-    Point { x, y } = pixel(town.buildings[building].middle(), frame)
+    Point { x, y } = pixel(found.places[building], frame)
     add("<text class='rank' x='{x.to_fixed(2)}' y='{y.to_fixed(2)}'>{i + 1}</text>\n")
   }
 

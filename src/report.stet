@@ -59,7 +59,8 @@ inline fn prefetch(to_come: [Int], found: Findings, town: Town) {
   if to_come.size > 8 {
     found.buildings.prefetch(to_come[8])
     town.buildings.prefetch(to_come[8])
-    town.buildings[to_come[4]].prefetch()
+    found.places.prefetch(to_come[8])
+    town.buildings[to_come[4]].name.bytes.prefetch(0)
   }
 }
 
@@ -82,7 +83,7 @@ fn Report.add_ranking(edit self, found: Findings, town: Town) {
     row.add("{found.map.frame.cubic_metres(building.tally.lost)}")
     row.add("{found.map.frame.cubic_metres(building.tally.gained)}")
     row.add("{building.percent_seen()}%")
-    row.add(position(outline.middle()))
+    row.add(position(found.places[found.ranking[i]]))
   })
 }
 
@@ -93,7 +94,7 @@ fn Report.add_buildings(edit self, title: Str, status: Status, found: Findings, 
     prefetch(listed[i..], found, town)
     row.add(town.buildings[listed[i]].name)
     row.add("{found.buildings[listed[i]].percent_seen()}%")
-    row.add(position(town.buildings[listed[i]].middle()))
+    row.add(position(found.places[listed[i]]))
   })
 }
 
