@@ -1464,3 +1464,37 @@ test "a building is placed by the part that lost the most, wherever it's shown" 
     }
   })
 }
+
+fn check_is_in_degrees(file: Str) {
+  expect run_command("{command} --map map.svg --classes saved.asc") == refusal(
+    2,
+    "{file}: it seems to be in degrees, but must be in the height maps' coordinates, in metres",
+  )
+  expect read_file("map.svg") is none and read_file("saved.asc") is none
+}
+
+test "streets in degrees are refused, unless some others are in metres" with scenarios {
+  in_village(() => {
+    write_district(40.0, [], [])
+    stray = street("Stray", 6000, [(37.001, 37.001), (37.002, 37.001)])
+    write_streets([stray, street("Other", 6000, [(37.002, 37.001), (37.002, 37.002)])])
+    check_is_in_degrees("streets.geojson")
+    write_streets([stray, street_in_zone("Road", 6000, [(12.0, 20.0), (36.0, 20.0)])])
+    expect car_report("").contains("""
+      Unseen streets: 1
+      Street  Width left  Too narrow for  Unknown for  Open to  Near
+      Stray   0 m to 6 m  -               car          -        off the map
+
+      Streets open to every vehicle: 1 of 2
+      """)
+  })
+}
+
+test "so are buildings and stable ground" with scenarios {
+  in_village(() => {
+    write_district(40.0, [], [])
+    file = each("buildings.geojson", "stable.geojson")
+    write_boxes(file, [("Hall", (37.001, 37.001, 37.0012, 37.0012))])
+    check_is_in_degrees(file)
+  })
+}
