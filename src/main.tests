@@ -1498,3 +1498,65 @@ test "so are buildings and stable ground" with scenarios {
     check_is_in_degrees(file)
   })
 }
+
+// Draws a coordinate that's within a limit, or on it, or now and then just past it.
+fn any_degrees(edit rng: random.Rng, limit: F64) -> F64 {
+  size = if rng.below(12) == 0 { limit + 0.001 } else { [limit, 37.0 + rng.float()][rng.below(2)] }
+  size * [-1.0, 1.0][rng.below(2)]
+}
+
+// Returns the corner of a map of 3 cells, in millimetres, and whether it has any of that range.
+fn any_corner(edit rng: random.Rng, limit: Int, cell: Int) -> (Int, Bool) {
+  corner =
+    [limit, limit + 1, -limit - 3 * cell, -limit - 3 * cell - 1, 0, 500_000_000][rng.below(6)]
+  (corner, corner <= limit and corner + 3 * cell >= -limit)
+}
+
+test "a file is refused just if all its points could be degrees, and none of the old map could" (
+  seed: u64,
+) with scenarios {
+  var rng = random.new(seed)
+  cell = [100, 700, 1000, 200_000][rng.below(4)]
+  (west, meets_x) = any_corner(edit rng, 180_000, cell)
+  (south, meets_y) = any_corner(edit rng, 90_000, cell)
+  (x, y, side) = (F64(west) / 1000.0, F64(south) / 1000.0, F64(cell) / 1000.0)
+
+  // A street has three parts. An outline has two, and the second has a hole.
+  file = ["buildings.geojson", "streets.geojson", "stable.geojson"][rng.below(3)]
+  var features = List<Text>(), points = List<(F64, F64)>()
+  for _ in 0..rng.below(3) {
+    lines = List.filled_by(3, _ => {
+      points.push((any_degrees(edit rng, 180.0), any_degrees(edit rng, 90.0)))
+      "[[1, 1], [{points[points.size - 1].0}, {points[points.size - 1].1}], [2, 1]]"
+    })
+
+    features.push(
+      if file == "streets.geojson" {
+        feature(`"width": 4`, "MultiLineString", "[{lines.join(", ")}]")
+      } else {
+        feature("", "MultiPolygon", "[[{lines[0]}], [{lines[1]}, {lines[2]}]]")
+      }
+    )
+  }
+
+  in_village(() => {
+    write_district(1.0, [], [])
+    write_boxes("stable.geojson", [("Field", (x - 1.0, y - 1.0, x + 999.0, y + 999.0))])
+    for name in ["before.asc", "after.asc"] {
+      write_file(
+        name,
+        "ncols 3 nrows 3 xllcorner {x} yllcorner {y} cellsize {side}" + " 0".repeat(9),
+      )
+    }
+
+    write_features(file, features)
+    could_be = not points.is_empty() and points.all(p => p.0.abs() <= 180.0 and p.1.abs() <= 90.0)
+    if could_be and not (meets_x and meets_y) {
+      check_is_in_degrees(file)
+    } else {
+      ended = run_command(command)
+      no_patch = refusal(1, "no patch of stable ground is in both surveys")
+      expect ended.exit_code == 0 or (file == "stable.geojson" and ended == no_patch)
+    }
+  })
+}
