@@ -45,6 +45,7 @@
 - The ranking uses exact volumes, though it prints the nearest cubic metre. Ties go by gained volume, and then by the file's order.
 - A building's place is the middle of the box around it. If it has several parts, each is measured as a building alone, with its own holes and any cells that it shares, and their exact volumes decide which gives the place.
 - A feature is named by its `name` property, or else its `id`, or else its number in the file.
+- If several files seem to be in degrees, the first of stable ground, buildings and streets is named. An old map that's within a tenth of a micrometre of the degrees' box meets it.
 - A shape that can't be used stops the run, and is never skipped. That includes an outline with a side that crosses more than a million rows.
 - A vehicle is a disc of its width, so its length and turning circle aren't considered. An exact fit gets through.
 - Each street is judged alone, from end to end, and a join never changes its row. A cell is in a street if any part of it is. On a bend, the width left may be understated, and a vehicle may cut across where the two legs overlap.

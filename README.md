@@ -28,7 +28,9 @@ That prints [a report](test/village/report.txt), which includes:
 
 "Intact" only means that the roof that was seen hasn't moved. It doesn't mean that a building is safe.
 
-- **All files** use one projected coordinate system in metres, such as a UTM zone.
+- **All files** use one projected coordinate system in metres, such as a UTM zone. A file of shapes is
+  refused as being in degrees if every point has x from -180 to 180 and y from -90 to 90. But degrees
+  aren't noticed where the old map meets that box, even at its edge.
 - **Each kind of shape** is in one file. `--buildings`, `--streets` or `--stable` is refused if it's
   given twice, so merge your districts first.
 - **Height maps** are Esri ASCII grids. The new one may have any cell size and corner, and may

@@ -5,8 +5,10 @@ import io
 import system
 import ./ascii_grid
 import ./cells { Percent }
+import ./degrees
 import ./findings { Findings, Town }
 import ./geojson
+import ./grid { Frame }
 import ./grid_file { GridFile, Source }
 import ./outline
 import ./overlay { Shift, SidewaysError }
@@ -72,6 +74,15 @@ fn read_bytes(file: cli.File) -> List<u8> {
   }
 }
 
+// Streets in degrees all lie in one spot, so every two would make a join, which takes minutes.
+fn check_not_degrees(town: Town, options: Options, old_frame: Frame) {
+  if degrees.may_be_on(old_frame) { return }
+  reason = "it seems to be in degrees, but must be in the height maps' coordinates, in metres"
+  if degrees.fit_outlines(town.stable_ground) { fail bad_input(options.stable, reason) }
+  if degrees.fit_outlines(town.buildings) { fail bad_input(options.buildings, reason) }
+  if degrees.fit_streets(town.streets) { fail bad_input(options.streets, reason) }
+}
+
 data TooFar { cell_size: F64 }
 
 fn compare_once(
@@ -86,6 +97,7 @@ fn compare_once(
     old_map = if is_careful { GridFile.checked(before) } else { GridFile(before) }
     reach = overlay.reach_of(options.sideways_error, old_map.frame())
       else fail TooFar { cell_size: old_map.frame().cell_size }
+    check_not_degrees(town, options, old_map.frame())
     new_map = if is_careful { GridFile.checked(after) } else { GridFile(after) }
     maps = Surveys(old_map, new_map, options.shift else Shift {}, options.min_fill)
     findings.compare(maps, town, options.vehicles, tolerance, reach, options.min_coverage)
@@ -94,7 +106,8 @@ fn compare_once(
 
 // The first try guesses where the rows are, and fails at whatever it happens to meet first. The
 // second checks each map in turn, so the same files always get the same complaint. Any try is
-// repeated if it finds that a map has changed for the first time.
+// repeated if it finds that a map has changed for the first time. A complaint about the shapes only
+// depends on the old map's header, so it needs no second try.
 fn compare(town: Town, options: Options) -> Findings {
   before = Source.open(options.before.text(), options.before.path())
   after = Source.open(options.after.text(), options.after.path()) catch e {
@@ -107,7 +120,7 @@ fn compare(town: Town, options: Options) -> Findings {
     return compare_once(before, after, town, options, is_careful) catch e {
       if e is io.Error(error) and error.reason is :changed and not changed.has(error.path) {
         changed.push(error.path)
-      } else if is_careful {
+      } else if is_careful or e is Failure(_) {
         fail e
       }
 
@@ -221,6 +234,7 @@ fn run(options: Options) {
 
   found = compare(town, options) catch e {
     fail match e {
+      Failure(failure) => failure
       io.Error(error) => Failure { problem: :bad_input, message: "{error.unquoted()}" }
       grid_file.BadGrid(bad) => Failure { problem: :bad_input, message: bad.message }
       TooFar(TooFar { cell_size }) => Failure {

@@ -6,7 +6,7 @@ data Ring { start: Size, is_hole: Bool }
 
 // Polygons, each of which is an outer ring and its holes. A ring's last point is joined to its
 // first. Most outlines have just one ring, so their corners are all that they have to store.
-pub type Outline { pub name: Text, corners: List<Point>, later_rings: List<Ring> }
+pub type Outline { pub name: Text, pub readonly corners: List<Point>, later_rings: List<Ring> }
 
 pub Outline is Equal
 
