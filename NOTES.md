@@ -1,8 +1,7 @@
 # Notes
 
 ## Open questions
-1. May a street be called open across a cell that lacks some of its heights? The ticket for `--min-fill` doesn't say, and rules 6 and 7 forbid it, since the gap could hide an obstacle. So a speckled map's streets stay unseen at any share.
-2. Should such a cell count as wholly seen in a building's coverage? The ticket doesn't say, and rule 1 forbids it, since a roof with a sixteenth of its heights could then be listed as intact. So it counts for the share that it has.
+None.
 
 ## Rules that must always hold
 1. A building with too little coverage is listed as unseen, and never as intact.
