@@ -58,7 +58,7 @@ None.
 - A gap in a way isn't counted in its 30 m. It's as wide as the narrower street, and so is the outside of a turn. Where streets overshoot each other, the narrower is cut back.
 - A way is judged as a street is, so one that leaves the map is never open. If its width changes and it crosses itself, or would if it went straight on, it's only known to be open within its narrowest street's width. So is one whose own street ends inside a wider street.
 - If one of a join's own streets turns back, a vehicle has to get to within about half its width of the way's end. Rubble beside that end may make the width left too low.
-- If a way carries on into a street that heads back, it's also judged with that side stopping where the join's own street ends, and the narrower answer counts.
+- If a way carries on into other streets, it's also judged without them, and the narrower answer counts.
 - A join is only compared with its own two streets, so a fault in a third street in its way lists it too.
 - In comparing a join with its streets, too narrow is worse than unknown, which is worse than open.
 - A join is named in the file's order, and placed at its first street's end. Joins are sorted by their most width, then their least, and then the file's order of their first and second streets.

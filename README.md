@@ -222,7 +222,7 @@ ones: your options, the right rows of each map and those within reach, and the c
   them are only tested. So it isn't proved that a vehicle can get through an unlisted join.
 - One test drives a disc along roads of two to four streets, of mixed widths, and along hooked ones. It
   would miss an error of less than 0.4 m, and may miss one of up to 1 m. Another walls off the join of
-  two streets whose far ends turn any way, or lead into a street that comes back.
+  two streets whose far ends turn any way, or lead into a third street.
 
 ## What's checked at run time
 

@@ -15,13 +15,16 @@ pub fn measure(streets: [Street], vehicles: [Vehicle], map: ClassMap) -> List<Jo
   widest = vehicles.map(vehicle => vehicle.width).max() else return []
   network = Network(streets)
   found = parallel.map(network.joins(), ((a, b)) => {
-    ways = network.ways_through(a, b)
-    if way.is_clear_between(ways[0], widest, map) { return none }
+    stretches = network.way_through(a, b)
+    if way.is_clear_between(stretches, widest, map) { return none }
     (first, second) = (network.ends[a].street, network.ends[b].street)
     name = "{streets[first].name} / {streets[second].name}"
-    var (at_least, at_most) = way.widths_left(ways[0], map)
-    for stretches in ways[1..] {
-      (least, most) = way.widths_left(stretches, map)
+    var (at_least, at_most) = way.widths_left(stretches, map)
+
+    // A vehicle may get onto an onward street, and yet be cut off from one of the join's own.
+    own = stretches.filter(stretch => not stretch.is_onward)
+    if own.size < stretches.size and not way.is_clear_between(own, widest, map) {
+      (least, most) = way.widths_left_in(own, stretches, map)
       (at_least, at_most) = (min(at_least, least), min(at_most, most))
     }
 

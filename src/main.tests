@@ -1262,6 +1262,18 @@ test "or it leads to a third street, which comes back through the wall" with sce
   ]))
 }
 
+test "or to a wide one, which a vehicle could follow on the wrong side of the wall" with scenarios {
+  in_village(() => {
+    write_district(100.0, [], [((50.0, 0.0, 51.0, 100.0), 503.0)])
+    write_streets([
+      street_in_zone("West", 20_000, [(39.83, 53.55), (49.68, 50.0)]),
+      street_in_zone("East", 12_000, [(49.68, 50.0), (58.46, 43.98)]),
+      street_in_zone("Wide", 20_000, [(58.46, 43.98), (51.67, 26.71), (46.39, 21.76)]),
+    ])
+    expect joins_for("car=2").contains("West / East         0 m  car")
+  })
+}
+
 test "a second file of buildings is refused, and doesn't replace the first" with scenarios {
   in_village(() => {
     fallen = (10.0, 10.0, 20.0, 20.0)

@@ -130,33 +130,11 @@ fn Network.arm(self, start: Int, opposite: Int) -> List<Stretch> {
   stretches
 }
 
-fn heads_toward(line: [Point], place: Point) -> Bool {
-  for i in 1..line.size {
-    (a, b) = (line[i - 1], line[i])
-    if millionths((b.x - a.x) * (place.x - a.x) + (b.y - a.y) * (place.y - a.y)) > 0 { return true }
-  }
-
-  false
-}
-
-// Returns an arm without its onward streets, if any of those heads back toward the other arm.
-fn outbound(arm: [Stretch], other: [Stretch]) -> [Stretch] {
-  own = arm.find_where(stretch => stretch.is_onward) else return arm
-  behind = other.flat_map(stretch => [stretch.line[0], stretch.line[stretch.line.size - 1]])
-  comes_back = arm[own..].any(onward => behind.any(place => heads_toward(onward.line, place)))
-  if comes_back { arm[..own] } else { arm }
-}
-
-fn way_along(before: [Stretch], after: [Stretch]) -> List<Stretch> {
-  before.reversed().map(stretch => Stretch { ..stretch, line: stretch.line.reversed() }) + after
-}
-
-// Returns the way's stretches in order, from the first end's side to the second's. If it carries on
-// into a street that heads back, a vehicle could cut across to that and miss the join. So there's
-// then a second way, which stops at the end of the join's own street.
-pub fn Network.ways_through(self, first: Int, second: Int) -> List<List<Stretch>> {
-  (before, after) = (@arm(first, second), @arm(second, first))
-  whole = way_along(before, after)
-  (back, on) = (outbound(before, after), outbound(after, before))
-  if back.size + on.size < whole.size { [whole, way_along(back, on)] } else { [whole] }
+// Returns the way's stretches in order, from the first end's side to the second's.
+pub fn Network.way_through(self, first: Int, second: Int) -> List<Stretch> {
+  var stretches = @arm(first, second)
+  stretches.reverse()
+  for edit stretch in stretches { stretch.line.reverse() }
+  stretches.append(@arm(second, first))
+  stretches
 }

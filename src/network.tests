@@ -13,7 +13,7 @@ fn eastward(from: F64, to: F64, width: Width = 4000) -> Street {
 fn first_way(town: [Street]) -> List<Stretch> {
   network = Network(town)
   (first, second) = network.joins()[0]
-  network.ways_through(first, second)[0]
+  network.way_through(first, second)
 }
 
 fn far_end(town: [Street]) -> (F64, F64) {
@@ -98,20 +98,8 @@ test "a way doesn't go round a ring again, or back the way that it came" {
   expect first_way([eastward(-9.0, 0.0), eastward(0.0, 3.0), back]).size == 3
 }
 
-fn sizes_of_ways(third_end: (F64, F64)) -> List<Int> {
-  third = street("a", 4000, [(10.0, 0.0), third_end])
-  network = Network([eastward(-9.0, 0.0), eastward(0.0, 10.0), third])
-  network.ways_through(1, 2).map(way => Int(way.size))
-}
-
-test "a second way stops short of a street that heads back, but not of one that turns aside" {
-  expect sizes_of_ways((9.0, 9.0)) == [3, 2]
-  expect sizes_of_ways((10.0, 9.0)) == [3]
-}
-
-test "it keeps all the parts of the join's own street" {
+test "a stretch is onward once the way has left all the parts of the join's own street" {
   lines = [points([(0.0, 0.0), (1.0, 0.0)]), points([(1.0, 0.0), (10.0, 0.0)])]
-  back = street("a", 4000, [(10.0, 0.0), (0.0, 9.0)])
-  network = Network([eastward(-9.0, 0.0), Street { name: "a", width: 4000, lines }, back])
-  expect network.ways_through(1, 2).map(way => way.size) == [4, 3]
+  town = [eastward(-9.0, 0.0), Street { name: "a", width: 4000, lines }, eastward(10.0, 20.0)]
+  expect first_way(town).map(stretch => stretch.is_onward) == [false, false, false, true]
 }

@@ -61,14 +61,20 @@ fn widths_past(found: Obstacles, width: Width, frame: Frame) -> (Int, Int) {
 
 // Returns the width that's left if every unknown cell is in the way, and if none is.
 pub fn widths_left(stretches: [Stretch], map: ClassMap) -> (Int, Int) {
+  widths_left_in(stretches, stretches, map)
+}
+
+// Does that for some of a way's stretches. It's the whole way that decides how they're measured, so
+// that a bend isn't understated any more than it is there.
+pub fn widths_left_in(stretches: [Stretch], whole: [Stretch], map: ClassMap) -> (Int, Int) {
   (way, frame) = (Way.of(stretches), map.frame)
   line = way.line.map(place => frame.to_cells(place))
-  narrowest = stretches.map(stretch => stretch.width).min() else panic("a way has stretches")
+  narrowest = whole.map(stretch => stretch.width).min() else panic("a way has stretches")
   found = corridor.obstacles(line, F64(narrowest) / 2000.0 / frame.cell_size, map)
   var (at_least, at_most) = widths_past(found, narrowest, frame)
 
   // So far it's been one street of the narrowest width. A wider street may have a better way round.
-  if at_least < narrowest and way.widths.any(width => width > narrowest) {
+  if at_least < narrowest and Way.of(whole).widths.any(width => width > narrowest) {
     var least: Int = narrowest, most: Int = narrowest
     own_ends = (not stretches[0].is_onward, not stretches[stretches.size - 1].is_onward)
     for traced in roadway.along(way.line, way.widths, own_ends) {

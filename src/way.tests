@@ -160,6 +160,16 @@ test "a disc of the width that's found can drive along a way whose ends turn bac
   }
 }
 
+test "a bend of one width is no narrower alone than in a way that carries on wider" (seed: u64) {
+  var rng = random.new(seed), road = roads.any_road(edit rng)
+  while road.widths.size > 2 { road = roads.any_road(edit rng) }
+  own = stretches_of(road).map(stretch => Stretch { ..stretch, width: 6000 })
+  (a, b) = (road.line[1], road.line[2])
+  whole = own + [Stretch { width: 8000, line: [b, a.toward(b, 1.1)], is_onward: true }]
+  map = map_with(any_rubble(edit rng))
+  expect widths_left_in(own, whole, map).1 >= widths_left(whole, map).1
+}
+
 test "a way that stops just round a corner of an onward street isn't put in doubt" {
   map = map_with(points([(9.5, 5.5), (9.5, 6.5)]))
   stretches = [
