@@ -103,17 +103,47 @@ pub fn Shape.has_side_of(self, other: Shape) -> Bool {
   other.sides.any(side => @overlap(side) is not none)
 }
 
+// The corners of a box round some segments, each of which starts where the last ends, and a
+// millimetre to spare.
+data Bounds { low: Vector, high: Vector }
+
+fn Bounds.of(segments: [Segment]) -> Bounds {
+  var low = segments[0].from, high = low
+  for Segment { to, .. } in segments {
+    low = Vec2 { x: min(low.x, to.x), y: min(low.y, to.y) }
+    high = Vec2 { x: max(high.x, to.x), y: max(high.y, to.y) }
+  }
+
+  spare = Vec2 { x: 0.001, y: 0.001 }
+  Bounds { low: low - spare, high: high + spare }
+}
+
+fn Bounds.meets(self, other: Bounds) -> Bool {
+  @low.x < other.high.x
+    and other.low.x < @high.x
+    and @low.y < other.high.y
+    and other.low.y < @high.y
+}
+
 // Returns the edge of all the ground that the shapes cover, in pieces that may overlap. Each side
 // is moved out by a hair, so that one which lies between two shapes is inside the other.
 pub fn edge_of(shapes: [Shape]) -> List<Segment> {
-  var edge = List<Segment>()
+  var edge = List<Segment>(), covered = List<(F64, F64)>()
+  boxes = shapes.map(shape => Bounds.of(shape.sides))
   for shape in shapes {
     for own in shape.sides {
       outward = own.direction.perpendicular().scale(-hair)
       side = Segment(own.from + outward, own.to + outward)
-      covered = shapes.filter_map(other => other.overlap(side)).sorted_by(((enters, _)) => enters)
+      around = Bounds.of([side])
+      covered.clear()
+      for i, box in boxes {
+        if box.meets(around) and shapes[i].overlap(side) is some(part) { covered.push(part) }
+      }
+
+      covered.sort_by(((enters, _)) => enters)
+      covered.push((1.0, 1.0))
       var reached = 0.0
-      for (enters, leaves) in covered + [(1.0, 1.0)] {
+      for (enters, leaves) in covered {
         if (enters - reached) * side.length > hair {
           edge.push(Segment(side.at(reached), side.at(enters)))
         }
