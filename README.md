@@ -41,9 +41,9 @@ That prints [a report](test/village/report.txt), which includes:
 - **A building of several parts** has one row, status and rank, and its volumes are those of them all.
   But it's placed at the part that lost the most volume, then gained the most, then is first in the
   file. Only that part is pointed to, in the report and by the map's number, so look at the others too.
-- **Streets** are centre lines, each with a `width` property, unless you give `--street-width`. If `width`
-  is missing or null, that word is read in any capitals, such as `WIDTH`, even with the option. Nulls
-  are ignored, and the narrowest of several is taken. No other name is read, not even `ROAD_WIDTH`.
+- **Streets** are centre lines, each with a `width` property, unless you give `--street-width`. If
+  `width` is missing or null, that word is read in any capitals, such as `WIDTH`, even with the option.
+  Nulls are ignored, and the narrowest of several is taken. No other name is read, not even `ROAD_WIDTH`.
 - **A survey's error** is the most that its heights may be wrong by. The two combine as the root of
   the sum of their squares, so noise shows as damage where both are near their worst in opposite
   directions. If you give a typical error instead, much more of it will.
@@ -116,7 +116,8 @@ which can show as damage or hide it.
 Rubble across the place where two streets meet can close a road, and leave each of them open. A join
 is where an end of a street, or of any of its parts, is less than half the narrower street's width
 from an end of another. Turns count. The way through it runs 30 m along each street, and carries on
-into the straightest street where one ends sooner. Each street in it keeps its own width.
+into the straightest street where one ends sooner. Each street in it keeps its own width. A vehicle
+also has to get through on just the join's own two streets, however their far ends turn.
 
 If some vehicle fares worse on that way than on each of the two streets alone, the join is listed
 under `Joins to check`, and is a purple diamond on the saved map. These aren't checked:
@@ -131,8 +132,9 @@ under `Joins to check`, and is a purple diamond on the saved map. These aren't c
 On four cores with AVX-512, a city of 256 million cells (4 km square at 25 cm) and 50,000 buildings
 takes about 0.6 s and 44 MB, if its 4 GB of files are in the system's cache. Saving the map and the
 classes adds about 0.5 s. `PROGRAM=… slow/city.py` makes that city in the current folder, and times it.
-Its 25,000 joins take 0.1 s of that. Joins take 3 to 4 s there if the streets have mixed widths, and
-are all curved or all cut into pieces of 10 m.
+Its 25,000 joins take 0.1 s of that. Joins take up to 4 s there if the streets have mixed widths, and
+are all curved or all cut into pieces of 10 m. If its buildings are all drawn in pairs, as features of two
+parts, that adds 0.1 s and 30 MB.
 
 With cells of 50 cm in either map, the city takes under 1 s. If those are the old map's, and the new one
 lacks 2% of its heights in specks, it takes 1.3 s and 73 MB with `--min-fill 75`.
@@ -193,6 +195,9 @@ ones: your options, the right rows of each map and those within reach, and the c
   exactly when they lost and gained nothing. So an intact one may have changed where it wasn't seen.
 - The ranking has each building that lost or gained volume once, and no other. It's in order of lost
   volume, then of gained volume, and then of the file.
+- Given what each part of a building lost and gained, the one that's picked lost the most, with ties by
+  gained volume and then by the file. So it lost some if any part did. Cutting a building into parts,
+  matching them with their volumes and giving that part's place are only tested.
 
 **The offset**
 - The offset that's removed is the median of the patches' offsets, which is checked on every run, and
@@ -231,7 +236,8 @@ ones: your options, the right rows of each map and those within reach, and the c
 
 ## What else is only tested
 
-- Reading the shapes, and rounding volumes to cubic metres.
+- Reading the shapes and their widths, and rounding volumes to cubic metres.
+- Refusing a file that's given twice, or that seems to be in degrees.
 - The unseen areas, the doubtful total, the printed report and the saved files.
 - A height map that changes while it's read, which is tried before each file operation in turn.
 
