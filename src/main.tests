@@ -3,7 +3,10 @@ import random
 import sim
 import tasks
 import server/scenarios { CommandResult, read_file, run_command, write_file }
-import ./grid
+import ./command/sites {
+  House, Sides, cells_at, district, feature, hamlet, is_in, no_data, specks, write_features,
+  write_map, write_outlines, write_streets, zone,
+}
 import ./roads
 import ./sketch { street }
 
@@ -398,15 +401,6 @@ fn run_with_patches(rises: [Int?]) -> CommandResult {
   run_command(command)
 }
 
-fn feature(properties: Str, kind: Str, coordinates: Str) -> Text {
-  geometry = "\{\"type\": \"{kind}\", \"coordinates\": {coordinates}}"
-  "\{\"properties\": \{{properties}}, \"geometry\": {geometry}}"
-}
-
-fn write_features(name: Str, features: [Text]) {
-  write_file(name, `{"features": [` + features.join(", ") + "]}")
-}
-
 // Returns the line that follows the combined error, which is 0.5 m.
 fn warning_in(ended: CommandResult) -> Text { ended.stdout.lines()[2] }
 
@@ -447,25 +441,6 @@ test "there's a warning exactly when any two patches that agree are too far apar
   })
 }
 
-// Each letter is a cell of 1 m: . is unchanged, # buried and ? unknown.
-fn write_town(rows: [Str], drawn: [Street]) {
-  header = "ncols {rows[0].size} nrows {rows.size} xllcorner 0 yllcorner 0 cellsize 1\n"
-  heights = rows.join("\n").replace(".", "10 ").replace("#", "12 ").replace("?", "-9999 ")
-  write_file("before.asc", header + "10 ".repeat(rows[0].size * rows.size))
-  write_file("after.asc", header + heights)
-  write_features("buildings.geojson", [])
-  write_features("stable.geojson", [feature("", "Polygon", "[[[0, 0], [2, 0], [2, 1], [0, 1]]]")])
-  write_streets(drawn)
-}
-
-fn write_streets(drawn: [Street]) {
-  write_features("streets.geojson", drawn.map(road => {
-    lines = road.lines.map(line => line.map(place => "[{place.x}, {place.y}]").join(", "))
-    properties = "\"name\": \"{road.name}\", \"width\": {F64(road.width) / 1000.0}"
-    feature(properties, "MultiLineString", "[[{lines.join("], [")}]]")
-  }))
-}
-
 // Returns the report from its count of open streets up to the unseen areas.
 fn joins_for(vehicles: Str) -> Text {
   report = run_command("{command.cut_text(" --vehicle").0} --vehicle {vehicles}").stdout
@@ -473,14 +448,10 @@ fn joins_for(vehicles: Str) -> Text {
   rest.cut_text("\n\nUnseen areas").0
 }
 
-// Rubble lies slantwise across the place 8,4. Its third cell is given.
-fn write_slanted_wall(third: Str, drawn: [Street]) {
-  var rows = List.filled(12, ".".repeat(16))
-  for k in 6..10 {
-    rows[k] = ".".repeat(k) + (if k == 8 { third } else { "#" }) + ".".repeat(15 - k)
-  }
-
-  write_town(rows.map(row => row[..]), drawn)
+// Rubble lies slantwise across the place 8,4. Its third cell has the height that's given.
+fn write_slanted_wall(third: F64, drawn: [Street]) {
+  rubble = cells_at(1.0, 12.0, [(6.0, 5.0), (7.0, 4.0), (9.0, 2.0)])
+  hamlet.write([], drawn, rubble + cells_at(1.0, third, [(8.0, 3.0)]))
 }
 
 fn west() -> Street { street("West", 4000, [(0.0, 4.0), (8.0, 4.0)]) }
@@ -488,7 +459,7 @@ fn east() -> Street { street("East", 4000, [(8.0, 4.0), (16.0, 4.0)]) }
 
 test "a road that's walled off where two streets join is listed" with scenarios {
   in_village(() => {
-    write_slanted_wall("#", [west(), east()])
+    write_slanted_wall(12.0, [west(), east()])
     expect joins_for("car=2") == """
       2 of 2
 
@@ -501,14 +472,14 @@ test "a road that's walled off where two streets join is listed" with scenarios 
 
 test "the map marks just the joins that are listed, and explains the mark" with scenarios {
   in_village(() => {
-    write_slanted_wall("#", [Street { ..west(), name: "<W>" }, east()])
+    write_slanted_wall(12.0, [Street { ..west(), name: "<W>" }, east()])
     _ = joins_for("car=2 --map map.svg")
     map = contents("map.svg")
     expect map.contains("class='join' d='M500.00 500.00m")
     expect map.contains("<title>&lt;W&gt; / East</title>")
     expect map.count("class='join'") == 2 and map.contains(">join to check</text>")
 
-    write_slanted_wall(".", [west(), east()])
+    write_slanted_wall(hamlet.ground, [west(), east()])
     expect joins_for("bike=1.414 --map map.svg") == "2 of 2"
     expect not contents("map.svg").contains("class='join'")
   })
@@ -516,7 +487,7 @@ test "the map marks just the joins that are listed, and explains the mark" with 
 
 test "a join may be unknown for one vehicle and too narrow for another" with scenarios {
   in_village(() => {
-    write_slanted_wall("?", [east(), west()])
+    write_slanted_wall(no_data, [east(), west()])
     expect joins_for("bike=1 --vehicle car=2") == """
       2 of 2
 
@@ -529,7 +500,7 @@ test "a join may be unknown for one vehicle and too narrow for another" with sce
 
 test "a turn is a join too" with scenarios {
   in_village(() => {
-    write_slanted_wall("#", [west(), street("North", 4000, [(8.0, 4.0), (8.0, 12.0)])])
+    write_slanted_wall(12.0, [west(), street("North", 4000, [(8.0, 4.0), (8.0, 12.0)])])
     expect joins_for("car=2") == """
       2 of 2
 
@@ -542,7 +513,7 @@ test "a turn is a join too" with scenarios {
 
 test "the way through a join carries on past a short street" with scenarios {
   in_village(() => {
-    write_slanted_wall("#", [
+    write_slanted_wall(12.0, [
       street("West", 4000, [(7.0, 4.0), (0.0, 4.0)]),
       street("Bridge", 4000, [(7.0, 4.0), (9.0, 4.0)]),
       street("East", 4000, [(16.0, 4.0), (9.0, 4.0)]),
@@ -560,11 +531,12 @@ test "the way through a join carries on past a short street" with scenarios {
 
 test "a join that's no worse than its streets isn't listed" with scenarios {
   in_village(() => {
-    (clear, wall) = ("........................", "....#...................")
-    write_town(List.filled_by(12, row => if 2 <= row < 7 { wall[..] } else { clear[..] }), [
+    drawn = [
       street("Avenue", 8000, [(0.0, 6.0), (16.0, 6.0)]),
       street("Lane", 4000, [(16.0, 6.0), (24.0, 6.0)]),
-    ])
+    ]
+    wider = sites.Site { ..hamlet, extent: (0.0, 0.0, 24.0, 12.0) }
+    wider.write([], drawn, [((4.0, 5.0, 5.0, 10.0), 12.0)])
     expect joins_for("truck=3 --vehicle crane=3.5") == "1 of 2"
   })
 }
@@ -575,13 +547,10 @@ test "a vehicle can drive along any road whose streets are open and whose joins 
   var rng = random.new(seed)
   road = roads.any_road(edit rng)
   heaps = sketch.any_wall(edit rng, gaps: rng.below(2) == 0)
-  rows = List.filled_by(40, row => {
-    centres = List.filled_by(40, column => grid.Point { x: F64(column) + 0.5, y: 39.5 - F64(row) })
-    centres.map(cell => if heaps.has(cell) { "#" } else { "." }).join("")
-  })
-
+  rubble = cells_at(1.0, 12.0, heaps.map(heap => (heap.x - 0.5, heap.y - 0.5)))
+  square = sites.Site { ..hamlet, extent: (0.0, 0.0, 40.0, 40.0) }
   in_village(() => {
-    write_town(rows.map(row => row[..]), road.streets(edit rng))
+    square.write([], road.streets(edit rng), rubble)
     for metres in [1.0, 2.0, 3.0] {
       if joins_for("car={metres}") == "{road.widths.size} of {road.widths.size}" {
         expect road.lets_through(metres - 0.4, heaps)
@@ -590,42 +559,7 @@ test "a vehicle can drive along any road whose streets are open and whose joins 
   })
 }
 
-// A rectangle's west, south, east and north sides, in metres.
-type Sides = (F64, F64, F64, F64)
-
-// Writes a map of level ground with blocks on it. Each block has its height, and the last one wins.
-fn write_map(name: Str, extent: Sides, cell_size: F64, ground: F64, blocks: [(Sides, F64)]) {
-  (west, south, east, north) = extent
-  (columns, rows) = (grid.whole((east - west) / cell_size), grid.whole((north - south) / cell_size))
-  var text = "ncols {columns} nrows {rows} xllcorner {west} yllcorner {south} cellsize {cell_size}"
-  for row in 0..rows {
-    for column in 0..columns {
-      (x, y) = (west + (F64(column) + 0.5) * cell_size, north - (F64(row) + 0.5) * cell_size)
-      block = blocks.last_where(((box, _)) => box.0 < x < box.2 and box.1 < y < box.3)
-      text.add("{if column == 0 { "\n" } else { " " }}{block.map(found => found.1) else ground}")
-    }
-  }
-
-  write_file(name, text)
-}
-
-fn write_boxes(file: Str, boxes: [(Str, Sides)]) {
-  write_features(file, boxes.map(((name, (west, south, east, north))) => {
-    ring = "[[[{west}, {south}], [{east}, {south}], [{east}, {north}], [{west}, {north}]]]"
-    feature("\"name\": \"{name}\"", "Polygon", ring)
-  }))
-}
-
-const hamlet: Sides = (0.0, 0.0, 16.0, 12.0)
 const hall: Sides = (4.0, 6.0, 9.0, 10.0)
-
-// Writes all but the new map. The ground is at 10 m, and each building has its roof's height.
-fn write_hamlet(houses: [(Str, Sides, F64)], drawn: [Street]) {
-  write_map("before.asc", hamlet, 1.0, 10.0, houses.map(((_, box, roof)) => (box, roof)))
-  write_boxes("buildings.geojson", houses.map(((name, box, _)) => (name, box)))
-  write_boxes("stable.geojson", [("Yard", (6.0, 0.0, 9.0, 1.0))])
-  write_streets(drawn)
-}
 
 fn hamlet_report(options: Str = "") -> Text {
   ended = run_command("{command.replace("quad=1.5", "bike=1")} {options}")
@@ -637,7 +571,7 @@ fn hamlet_road() -> Street { street("Road", 3000, [(3.0, 3.5), (13.0, 3.5)]) }
 
 test "finer cells are averaged and rounded down, and one that's missing is enough" with scenarios {
   in_village(() => {
-    write_hamlet(
+    hamlet.write(
       [
         ("Hall", hall, 16.0),
         ("Court", (11.0, 6.0, 13.0, 8.0), 10.0),
@@ -645,7 +579,7 @@ test "finer cells are averaged and rounded down, and one that's missing is enoug
       ],
       [hamlet_road()],
     )
-    write_map("after.asc", hamlet, 0.5, -10.0, [
+    write_map("after.asc", hamlet.extent, 0.5, -10.0, [
       ((4.0, 6.0, 7.5, 10.0), -4.0),
       ((11.0, 9.0, 12.0, 10.0), -9.5),
       ((11.0, 9.0, 11.5, 9.5), -9.499),
@@ -686,7 +620,7 @@ test "finer cells are averaged and rounded down, and one that's missing is enoug
 
 test "a coarser cell gives its height to the old cells whose centres it holds" with scenarios {
   in_village(() => {
-    write_hamlet([("Hall", hall, 16.0)], [])
+    hamlet.write([("Hall", hall, 16.0)])
     write_map("after.asc", (0.5, 0.5, 14.5, 12.5), 2.0, 10.0, [((4.5, 6.5, 8.5, 10.5), 16.0)])
     expect hamlet_report() == """
       Offset removed: 0 m (stable patches that agree: 1 of 1)
@@ -718,8 +652,8 @@ test "a coarser cell gives its height to the old cells whose centres it holds" w
 
 test "a known shift is removed before anything else" with scenarios {
   in_village(() => {
-    write_hamlet([("Hall", hall, 16.0)], [hamlet_road()])
-    write_map("after.asc", hamlet, 1.0, 12.0, [((2.0, 7.0, 7.0, 11.0), 18.0)])
+    hamlet.write([("Hall", hall, 16.0)], [hamlet_road()])
+    write_map("after.asc", hamlet.extent, 1.0, 12.0, [((2.0, 7.0, 7.0, 11.0), 18.0)])
     expect hamlet_report("--shift -2,1") == """
       Shift removed: -2 m east, 1 m north
       Offset removed: 2 m (stable patches that agree: 1 of 1)
@@ -746,7 +680,7 @@ test "a known shift is removed before anything else" with scenarios {
       Hall      100%  7,8
 
       """
-    write_map("after.asc", hamlet, 1.0, 10.0, [(hall, 16.0)])
+    write_map("after.asc", hamlet.extent, 1.0, 10.0, [(hall, 16.0)])
     expect run_command("{command} --shift 20,0") == refusal(1, "the maps don't overlap")
   })
 }
@@ -804,14 +738,14 @@ test "the doubtful area is given just when there's a sideways error, even if it'
 
 // Nothing has changed, but the new map is 1 m too far east.
 fn write_hamlet_out_of_line() {
-  houses: List<(Str, Sides, F64)> = [
+  houses: List<House> = [
     ("Hall", (2.0, 6.0, 7.0, 10.0), 16.0),
     ("Shed", (2.0, 2.0, 4.0, 4.0), 13.0),
     ("Mast", (10.0, 5.0, 11.0, 6.0), 20.0),
   ]
-  write_hamlet(houses, [street("Lane", 3000, [(12.5, 1.0), (12.5, 11.0)])])
+  hamlet.write(houses, [street("Lane", 3000, [(12.5, 1.0), (12.5, 11.0)])])
   moved = houses.map(((_, box, roof)) => ((box.0 + 1.0, box.1, box.2 + 1.0, box.3), roof))
-  write_map("after.asc", hamlet, 1.0, 10.0, moved)
+  write_map("after.asc", hamlet.extent, 1.0, 10.0, moved)
 }
 
 test "the edges of standing buildings are doubtful, and not damaged" with scenarios {
@@ -855,11 +789,11 @@ test "a fallen mast and rubble in an alley aren't explained by the heights aroun
   in_village(() => {
     left = (2.0, 4.0, 5.0, 10.0)
     right = (6.0, 4.0, 9.0, 10.0)
-    write_hamlet(
+    hamlet.write(
       [("West", left, 16.0), ("East", right, 16.0), ("Mast", (12.0, 5.0, 13.0, 6.0), 20.0)],
       [street("Alley", 1000, [(5.5, 2.0), (5.5, 11.0)])],
     )
-    write_map("after.asc", hamlet, 1.0, 10.0, [
+    write_map("after.asc", hamlet.extent, 1.0, 10.0, [
       (left, 16.0),
       (right, 16.0),
       ((5.0, 5.0, 6.0, 8.0), 12.0),
@@ -898,7 +832,7 @@ test "a fallen mast and rubble in an alley aren't explained by the heights aroun
 
 test "a collapse is found with finer cells, a shift and a sideways error together" with scenarios {
   in_village(() => {
-    write_hamlet([("Hall", (3.0, 3.0, 13.0, 9.0), 16.0)], [])
+    hamlet.write([("Hall", (3.0, 3.0, 13.0, 9.0), 16.0)])
     roofs = [((4.25, 6.0, 14.25, 9.0), 15.0), ((4.25, 3.0, 14.25, 6.0), 19.0)]
     write_map("after.asc", (0.25, 0.0, 15.75, 12.0), 0.5, 13.0, roofs)
     expect hamlet_report("--shift 0.25,0 --sideways-error 1") == """
@@ -944,23 +878,16 @@ test "the map only has the doubtful colour if some cell is doubtful" with scenar
   })
 }
 
-const no_data = -9999.0
-
-// Each speck is a missing cell, given by its south-west corner.
-fn specks(side: F64, corners: [(F64, F64)]) -> List<(Sides, F64)> {
-  corners.map(((x, y)) => ((x, y, x + side, y + side), no_data))
-}
-
 test "specks don't hide a building or its lost volume, but larger holes do" with scenarios {
   in_village(() => {
     west_side = (0.0, 6.0, 10.0, 12.0)
     east_side = (10.0, 6.0, 16.0, 12.0)
-    write_hamlet([("Hall", west_side, 16.0), ("School", east_side, 14.0)], [hamlet_road()])
+    hamlet.write([("Hall", west_side, 16.0), ("School", east_side, 14.0)], [hamlet_road()])
     roofs = [(west_side, 14.0), (east_side, 16.0)]
     holes = [((1.0, 7.0, 3.0, 8.0), no_data), ((11.0, 7.0, 13.0, 9.0), no_data)]
     on_hall = specks(0.25, [(8.75, 10.75), (6.5, 9.25), (4.0, 8.0)])
     on_school = specks(0.25, [(13.75, 11.25), (11.5, 10.0), (14.25, 9.5), (14.0, 7.0)])
-    write_map("after.asc", hamlet, 0.25, 12.0, roofs[..] + holes + on_hall + on_school)
+    write_map("after.asc", hamlet.extent, 0.25, 12.0, roofs[..] + holes + on_hall + on_school)
     expect hamlet_report("--min-fill 90") == """
       Offset removed: 2 m (stable patches that agree: 1 of 1)
       Combined survey error: 0.5 m
@@ -1016,9 +943,9 @@ test "specks don't hide a building or its lost volume, but larger holes do" with
 
 test "three heights of four are enough at 75, and not at 76" with scenarios {
   in_village(() => {
-    write_hamlet([("Hall", hall, 16.0)], [])
+    hamlet.write([("Hall", hall, 16.0)])
     lost = specks(0.5, [(1.0, 3.0), (4.0, 3.0), (4.5, 3.0), (12.0, 3.0), (12.5, 3.0), (12.0, 3.5)])
-    write_map("after.asc", hamlet, 0.5, 10.0, [(hall, 16.0)] + lost)
+    write_map("after.asc", hamlet.extent, 0.5, 10.0, [(hall, 16.0)] + lost)
     expect hamlet_report("--min-area 0 --min-fill 75 --classes saved.asc") == """
       Offset removed: 0 m (stable patches that agree: 1 of 1)
       Combined survey error: 0.5 m
@@ -1079,10 +1006,10 @@ test "three heights of four are enough at 75, and not at 76" with scenarios {
 test "heights past the edge are missing, and the rest count in a sideways error's ranges"
     with scenarios {
   in_village(() => {
-    write_hamlet([], [])
-    write_map("before.asc", hamlet, 1.0, 10.0, [((10.0, 5.0, 11.0, 6.0), 20.0)])
+    hamlet.write()
+    write_map("before.asc", hamlet.extent, 1.0, 10.0, [((10.0, 5.0, 11.0, 6.0), 20.0)])
     lost = specks(0.5, [(15.5, 8.0), (12.0, 5.0)])
-    write_map("after.asc", hamlet, 0.5, 10.0, [((11.5, 5.0, 12.5, 6.0), 20.0)] + lost)
+    write_map("after.asc", hamlet.extent, 0.5, 10.0, [((11.5, 5.0, 12.5, 6.0), 20.0)] + lost)
     expect hamlet_report("--min-area 0 --sideways-error 1 --shift 0.5,0 --min-fill 50") == """
       Shift removed: 0.5 m east, 0 m north
       Offset removed: 0 m (stable patches that agree: 1 of 1)
@@ -1113,10 +1040,10 @@ test "heights past the edge are missing, and the rest count in a sideways error'
 
 test "a patch's cells have the mean of the heights that are there, rounded down" with scenarios {
   in_village(() => {
-    write_hamlet([("Hall", hall, 16.0)], [])
+    hamlet.write([("Hall", hall, 16.0)])
     lower = [6.0, 7.0, 8.0].map(x => ((x, 0.5, x + 0.5, 1.0), -10.001))
     lost = specks(0.5, [(6.0, 0.0), (7.0, 0.0), (8.0, 0.0)])
-    write_map("after.asc", hamlet, 0.5, -10.0, [(hall, -4.0)] + lower + lost)
+    write_map("after.asc", hamlet.extent, 0.5, -10.0, [(hall, -4.0)] + lower + lost)
     expect hamlet_report("--min-fill 75") == """
       Offset removed: -20.001 m (stable patches that agree: 1 of 1)
       Combined survey error: 0.5 m
@@ -1146,8 +1073,8 @@ test "a patch's cells have the mean of the heights that are there, rounded down"
 test "nothing is borrowed from a neighbour, so larger or equal cells stay missing" with scenarios {
   in_village(() => {
     expect run_command("{command} --min-fill 1").stdout == contents("report.txt")
-    write_hamlet([], [])
-    write_map("after.asc", hamlet, 2.0, 10.0, specks(2.0, [(10.0, 4.0)]))
+    hamlet.write()
+    write_map("after.asc", hamlet.extent, 2.0, 10.0, specks(2.0, [(10.0, 4.0)]))
     expect hamlet_report("--min-area 0 --min-fill 1") == """
       Offset removed: 0 m (stable patches that agree: 1 of 1)
       Combined survey error: 0.5 m
@@ -1182,8 +1109,8 @@ test "a wrong least share of heights is refused by name" with scenarios {
 
 test "no street or join is opened across a strip that nobody saw" with scenarios {
   in_village(() => {
-    write_hamlet([], [hamlet_road()])
-    write_map("after.asc", hamlet, 0.25, 10.0, [((8.0, 2.0, 8.25, 5.0), no_data)])
+    hamlet.write([], [hamlet_road()])
+    write_map("after.asc", hamlet.extent, 0.25, 10.0, [((8.0, 2.0, 8.25, 5.0), no_data)])
     printed = hamlet_report("--min-fill 75 --map map.svg")
     expect printed.contains("Road    0 m to 3 m  -               bike, truck  -        9,")
     expect printed.contains("every vehicle: 0 of 1") and printed.contains("Unseen in all: 0 of")
@@ -1192,7 +1119,7 @@ test "no street or join is opened across a strip that nobody saw" with scenarios
     // These cells make a slanted wall, and each street alone has a way past its own half of it.
     write_streets([west(), east()])
     lost = specks(0.25, [(6.0, 2.0), (7.0, 3.0), (8.0, 4.0), (9.0, 5.0)])
-    write_map("after.asc", hamlet, 0.25, 10.0, lost)
+    write_map("after.asc", hamlet.extent, 0.25, 10.0, lost)
     expect hamlet_report("--min-fill 75").contains("West / East  0 m to 4 m")
   })
 }
@@ -1200,37 +1127,22 @@ test "no street or join is opened across a strip that nobody saw" with scenarios
 test "a roof that was mostly missed is unseen, though each of its cells has a height"
     with scenarios {
   in_village(() => {
-    write_hamlet([("Hall", hall, 16.0)], [])
+    hamlet.write([("Hall", hall, 16.0)])
     strips = [6.0, 7.0, 8.0, 9.0].map(y => ((4.0, y, 9.0, y + 0.75), no_data))
-    write_map("after.asc", hamlet, 0.25, 10.0, [(hall, 16.0)] + strips)
+    write_map("after.asc", hamlet.extent, 0.25, 10.0, [(hall, 16.0)] + strips)
     printed = hamlet_report("--min-fill 25")
     expect printed.contains("Unseen buildings: 1\nBuilding  Seen  At\nHall       25%  7,8\n")
     expect printed.ends_with("Unseen in all: 0 of 192 m2\n\nIntact buildings: none\n")
   })
 }
 
-// These move places that are given from the south-west corner of a map at 500000,4100000.
-fn in_zone(box: Sides) -> Sides { (box.0 + 5e5, box.1 + 41e5, box.2 + 5e5, box.3 + 41e5) }
-
-fn street_in_zone(name: Str, width: streets.Width, line: [(F64, F64)]) -> Street {
-  street(name, width, line.map(((x, y)) => (x + 5e5, y + 41e5)))
-}
-
-// Writes two square maps there, whose ground is at 500 m, with no buildings or streets.
-fn write_district(side: F64, before: [(Sides, F64)], after: [(Sides, F64)]) {
-  for (name, blocks) in [("before.asc", before), ("after.asc", after)] {
-    moved = blocks.map(((box, height)) => (in_zone(box), height))
-    write_map(name, in_zone((0.0, 0.0, side, side)), 1.0, 500.0, moved)
-  }
-
-  write_boxes("stable.geojson", [("Field", in_zone((0.0, 0.0, 8.0, 8.0)))])
-  write_boxes("buildings.geojson", [])
-  write_streets([])
+// The wall runs right across the map, from south to north.
+fn write_long_wall(drawn: [Street]) {
+  district(100.0).write([], drawn, [((50.0, 0.0, 51.0, 100.0), 503.0)])
 }
 
 fn check_is_walled_off(drawn: [Street]) {
-  write_district(100.0, [], [((50.0, 0.0, 51.0, 100.0), 503.0)])
-  write_streets(drawn)
+  write_long_wall(drawn)
   expect joins_for("car=2") == """
     2 of {drawn.size}
 
@@ -1242,33 +1154,32 @@ fn check_is_walled_off(drawn: [Street]) {
 
 test "a walled-off join is listed though a street's last point goes back" with scenarios {
   in_village(() => check_is_walled_off([
-    street_in_zone("West", 8000, [(20.5, 20.0), (50.5, 50.0)]),
-    street_in_zone("East", 10_000, [(50.5, 50.0), (65.0, 65.0), (64.8, 64.9)]),
+    street("West", 8000, [(20.5, 20.0), (50.5, 50.0)]),
+    street("East", 10_000, [(50.5, 50.0), (65.0, 65.0), (64.8, 64.9)]),
   ]))
 }
 
 test "or the street ends in a hook" with scenarios {
   in_village(() => check_is_walled_off([
-    street_in_zone("West", 10_000, [(20.0, 70.0), (50.5, 50.0)]),
-    street_in_zone("East", 12_000, [(50.5, 50.0), (69.0, 54.0), (70.0, 50.0), (60.0, 45.0)]),
+    street("West", 10_000, [(20.0, 70.0), (50.5, 50.0)]),
+    street("East", 12_000, [(50.5, 50.0), (69.0, 54.0), (70.0, 50.0), (60.0, 45.0)]),
   ]))
 }
 
 test "or it leads to a third street, which comes back through the wall" with scenarios {
   in_village(() => check_is_walled_off([
-    street_in_zone("West", 8000, [(30.5, 30.0), (50.5, 50.0)]),
-    street_in_zone("East", 8000, [(50.5, 50.0), (57.5, 57.0)]),
-    street_in_zone("Back", 8000, [(57.5, 57.0), (40.0, 46.0)]),
+    street("West", 8000, [(30.5, 30.0), (50.5, 50.0)]),
+    street("East", 8000, [(50.5, 50.0), (57.5, 57.0)]),
+    street("Back", 8000, [(57.5, 57.0), (40.0, 46.0)]),
   ]))
 }
 
 test "or to a wide one, which a vehicle could follow on the wrong side of the wall" with scenarios {
   in_village(() => {
-    write_district(100.0, [], [((50.0, 0.0, 51.0, 100.0), 503.0)])
-    write_streets([
-      street_in_zone("West", 20_000, [(39.83, 53.55), (49.68, 50.0)]),
-      street_in_zone("East", 12_000, [(49.68, 50.0), (58.46, 43.98)]),
-      street_in_zone("Wide", 20_000, [(58.46, 43.98), (51.67, 26.71), (46.39, 21.76)]),
+    write_long_wall([
+      street("West", 20_000, [(39.83, 53.55), (49.68, 50.0)]),
+      street("East", 12_000, [(49.68, 50.0), (58.46, 43.98)]),
+      street("Wide", 20_000, [(58.46, 43.98), (51.67, 26.71), (46.39, 21.76)]),
     ])
     expect joins_for("car=2").contains("West / East         0 m  car")
   })
@@ -1278,9 +1189,10 @@ test "a second file of buildings is refused, and doesn't replace the first" with
   in_village(() => {
     fallen = (10.0, 10.0, 20.0, 20.0)
     standing = (24.0, 24.0, 34.0, 34.0)
-    write_district(40.0, [(fallen, 508.0), (standing, 508.0)], [(standing, 508.0)])
-    write_boxes("buildings.geojson", [("Fallen", in_zone(fallen))])
-    write_boxes("north.geojson", [("Standing", in_zone(standing))])
+    houses: List<House> = [("Fallen", fallen, 508.0), ("Standing", standing, 508.0)]
+    district(40.0).write(houses, changes: [(fallen, 500.0)])
+    write_outlines("buildings.geojson", [("Fallen", [[fallen]])], zone)
+    write_outlines("north.geojson", [("Standing", [[standing]])], zone)
     check_is_refused("--buildings", "north.geojson")
   })
 }
@@ -1314,7 +1226,7 @@ fn car_report(options: Str) -> Text {
 
 test "an alley whose width is spelt in capitals isn't given the usual one" with scenarios {
   in_village(() => {
-    write_district(40.0, [], [])
+    district(40.0).write()
     properties = [
       `"name": "Alley", "WIDTH": 1.5`,
       `"name": "Lane", "Width": "1", "WIDTH": 5`,
@@ -1341,27 +1253,13 @@ test "an alley whose width is spelt in capitals isn't given the usual one" with 
   })
 }
 
-// Each building has its name and its parts. A part's boxes after the first are its courtyards.
-fn write_buildings_in_zone(buildings: [(Text, List<List<Sides>>)]) {
-  write_features("buildings.geojson", buildings.map(((name, parts)) => {
-    polygons = parts.map(
-      boxes => boxes
-        .map(box => {
-          (west, south, east, north) = in_zone(box)
-          "[[{west}, {south}], [{east}, {south}], [{east}, {north}], [{west}, {north}]]"
-        })
-        .join(", ")
-    )
-    feature("\"name\": \"{name}\"", "MultiPolygon", "[[{polygons.join("], [")}]]")
-  }))
-}
-
 test "a collapse is placed at the block that fell, in the report and on the map" with scenarios {
   in_village(() => {
     standing = (10.0, 10.0, 20.0, 20.0)
     fallen = (150.0, 60.0, 180.0, 90.0)
-    write_district(200.0, [(standing, 508.0), (fallen, 508.0)], [(standing, 508.0)])
-    write_buildings_in_zone([("School", [[standing], [fallen]])])
+    blocks: List<House> = [("School", standing, 508.0), ("School", fallen, 508.0)]
+    district(200.0).write(blocks, changes: [(fallen, 500.0)])
+    write_outlines("buildings.geojson", [("School", [[standing], [fallen]])], zone)
     expect car_report("--map map.svg").contains("7200          0  100%  500165,4100075\n")
     expect contents("map.svg").contains("<text class='rank' x='825.00' y='625.00'>1</text>")
   })
@@ -1370,7 +1268,7 @@ test "a collapse is placed at the block that fell, in the report and on the map"
 test "parts that lost as much go by what they gained, and then by their order" with scenarios {
   in_village(() => {
     // Each part has its building, its box and its old roof.
-    parts: List<(Text, Sides, F64)> = [
+    parts: List<House> = [
       ("School", (10.0, 0.0, 20.0, 6.0), 508.0),
       ("School", (22.0, 0.0, 24.0, 2.0), 504.0),
       ("School", (30.0, 0.0, 34.0, 4.0), 504.0),
@@ -1383,23 +1281,19 @@ test "parts that lost as much go by what they gained, and then by their order" w
       ("Inn", (0.0, 32.0, 2.0, 34.0), 506.0),
       ("Inn", (30.0, 32.0, 38.0, 38.0), 506.0),
     ]
-    before = parts.map(((_, box, roof)) => (box, roof))
-    write_district(
-      40.0,
-      before,
-      before + [
-        ((22.0, 0.0, 34.0, 4.0), 500.0),
-        ((0.0, 10.0, 2.0, 14.0), 500.0),
-        ((30.0, 10.0, 32.0, 14.0), 500.0),
-        ((33.0, 10.0, 34.0, 11.0), 505.0),
-        ((30.0, 24.0, 32.0, 26.0), 504.0),
-        ((0.0, 18.0, 32.0, 20.0), 500.0),
-      ],
-    )
-    write_buildings_in_zone(parts
+    district(40.0).write(parts, changes: [
+      ((22.0, 0.0, 34.0, 4.0), 500.0),
+      ((0.0, 10.0, 2.0, 14.0), 500.0),
+      ((30.0, 10.0, 32.0, 14.0), 500.0),
+      ((33.0, 10.0, 34.0, 11.0), 505.0),
+      ((30.0, 24.0, 32.0, 26.0), 504.0),
+      ((0.0, 18.0, 32.0, 20.0), 500.0),
+    ])
+    outlines = parts
       .chunks_by(part => part.0[..])
-      .map(own => { (own[0].0, own.map(part => List.filled(1, part.1))) }))
+      .map(own => { (own[0].0, own.map(part => List.filled(1, part.1))) })
 
+    write_outlines("buildings.geojson", outlines, zone)
     printed = car_report("")
     expect printed.contains("""
       Buildings by lost volume: 4
@@ -1426,8 +1320,6 @@ fn any_part(edit rng: random.Rng) -> List<Sides> {
 
   boxes
 }
-
-fn is_in(box: Sides, x: F64, y: F64) -> Bool { box.0 < x < box.2 and box.1 < y < box.3 }
 
 // The changes have how many millimetres each cell rose, by its south-west corner.
 fn lost_and_gained(part: [Sides], changes: Map<(Int, Int), Int>) -> (Int, Int) {
@@ -1457,8 +1349,8 @@ test "a building is placed by the part that lost the most, wherever it's shown" 
   })
 
   in_village(() => {
-    write_district(25.0, [], blocks)
-    write_buildings_in_zone(drawn)
+    district(25.0).write(changes: blocks)
+    write_outlines("buildings.geojson", drawn, zone)
     lines = car_report("--map map.svg").lines().map(line => "{line.trim()}")
     for (name, parts) in drawn {
       var worst = copy parts[0]
@@ -1487,11 +1379,14 @@ fn check_is_in_degrees(file: Str) {
 
 test "streets in degrees are refused, unless some others are in metres" with scenarios {
   in_village(() => {
-    write_district(40.0, [], [])
+    district(40.0).write()
     stray = street("Stray", 6000, [(37.001, 37.001), (37.002, 37.001)])
     write_streets([stray, street("Other", 6000, [(37.002, 37.001), (37.002, 37.002)])])
     check_is_in_degrees("streets.geojson")
-    write_streets([stray, street_in_zone("Road", 6000, [(12.0, 20.0), (36.0, 20.0)])])
+    write_streets([
+      stray,
+      street("Road", 6000, [(500_012.0, 4_100_020.0), (500_036.0, 4_100_020.0)]),
+    ])
     expect car_report("").contains("""
       Unseen streets: 1
       Street  Width left  Too narrow for  Unknown for  Open to  Near
@@ -1504,9 +1399,9 @@ test "streets in degrees are refused, unless some others are in metres" with sce
 
 test "so are buildings and stable ground" with scenarios {
   in_village(() => {
-    write_district(40.0, [], [])
+    district(40.0).write()
     file = each("buildings.geojson", "stable.geojson")
-    write_boxes(file, [("Hall", (37.001, 37.001, 37.0012, 37.0012))])
+    write_outlines(file, [("Hall", [[(37.001, 37.001, 37.0012, 37.0012)]])])
     check_is_in_degrees(file)
   })
 }
@@ -1552,8 +1447,8 @@ test "a file is refused just if all its points could be degrees, and none of the
   }
 
   in_village(() => {
-    write_district(1.0, [], [])
-    write_boxes("stable.geojson", [("Field", (x - 1.0, y - 1.0, x + 999.0, y + 999.0))])
+    district(1.0).write()
+    write_outlines("stable.geojson", [("Field", [[(x - 1.0, y - 1.0, x + 999.0, y + 999.0)]])])
     for name in ["before.asc", "after.asc"] {
       write_file(
         name,
