@@ -12,9 +12,16 @@ import ./sketch { street }
 
 const village = embed "../test/village/"
 
-const command = "before.asc after.asc --buildings buildings.geojson --stable stable.geojson"
-  + " --before-error 0.4 --after-error 0.3"
-  + " --streets streets.geojson --vehicle quad=1.5 --vehicle truck=3"
+// These have all that a run needs, apart from its vehicles.
+const inputs = "before.asc after.asc --buildings buildings.geojson --stable stable.geojson"
+  + " --before-error 0.4 --after-error 0.3 --streets streets.geojson"
+
+// The village's report.txt is this command's.
+const command = inputs + " --vehicle quad=1.5 --vehicle truck=3"
+
+const car = "--vehicle car=2"
+const bike_and_truck = "--vehicle bike=1 --vehicle truck=3"
+const both_outputs = "--map map.svg --classes saved.asc"
 
 fn in_village(scene: fn()) {
   scenarios.run(main, autostart: false, () => {
@@ -29,6 +36,27 @@ fn change_file(name: Str, from: Str, to: Str) { write_file(name, contents(name).
 
 fn refusal(exit_code: u8, message: Str) -> CommandResult {
   CommandResult { exit_code, stderr: "collapse-map: {message}\n" }
+}
+
+// Returns the report of a run that has to succeed. The options have to give the vehicles.
+fn report_for(options: Str) -> Text {
+  ended = run_command("{inputs} {options}")
+  expect (ended.exit_code, ended.stderr) == (0, "")
+  ended.stdout
+}
+
+// Returns the complaint of a run that has to be refused as wrong, with nothing printed or saved.
+fn complaint_about(arguments: Str) -> Text {
+  require arguments.contains(both_outputs)
+
+  ended = run_command(arguments)
+  expect (ended.exit_code, ended.stdout) == (2, "")
+  expect read_file("map.svg") is none and read_file("saved.asc") is none
+  ended.stderr
+}
+
+fn check_is_refused(option: Str, value: Str) {
+  expect complaint_about("{command} {both_outputs} {option} {value}").lines()[0].contains(option)
 }
 
 test "the village's report" with scenarios {
@@ -96,7 +124,7 @@ test "a street that was always too narrow isn't said to be off the map" with sce
 test "vehicles and streets need widths" with scenarios {
   in_village(() => {
     expect run_command(command.replace("truck=3", "truck")).exit_code == 2
-    expect run_command(command.cut_text(" --vehicle").0).exit_code == 2
+    expect run_command(inputs).exit_code == 2
     change_file("streets.geojson", `"width"`, `"lanes"`)
     expect run_command(command) == refusal(
       2,
@@ -145,9 +173,8 @@ test "an output can't replace an input" with scenarios {
 test "one file isn't taken for both surveys, though a copy is" with scenarios {
   in_village(() => {
     name = each("before.asc", "./before.asc")
-    expect run_command("{command.replace("after.asc", name)} --map map.svg --classes saved.asc")
-      == refusal(2, "{name}: the old and the new survey are the same file")
-    expect read_file("map.svg") is none and read_file("saved.asc") is none
+    expect complaint_about("{command.replace("after.asc", name)} {both_outputs}")
+      == "collapse-map: {name}: the old and the new survey are the same file\n"
     write_file("after.asc", contents("before.asc"))
     expect run_command(command).stdout.contains("Intact buildings: 5\n")
   })
@@ -441,10 +468,9 @@ test "there's a warning exactly when any two patches that agree are too far apar
   })
 }
 
-// Returns the report from its count of open streets up to the unseen areas.
-fn joins_for(vehicles: Str) -> Text {
-  report = run_command("{command.cut_text(" --vehicle").0} --vehicle {vehicles}").stdout
-  (_, some(rest)) = report.cut_text("open to every vehicle: ") else panic("it counts the streets")
+// Returns a report from its count of open streets up to the unseen areas.
+fn joins_in(printed: Str) -> Text {
+  (_, some(rest)) = printed.cut_text("open to every vehicle: ") else panic("it counts the streets")
   rest.cut_text("\n\nUnseen areas").0
 }
 
@@ -460,7 +486,7 @@ fn east() -> Street { street("East", 4000, [(8.0, 4.0), (16.0, 4.0)]) }
 test "a road that's walled off where two streets join is listed" with scenarios {
   in_village(() => {
     write_slanted_wall(12.0, [west(), east()])
-    expect joins_for("car=2") == """
+    expect joins_in(report_for(car)) == """
       2 of 2
 
       Joins to check: 1
@@ -473,14 +499,14 @@ test "a road that's walled off where two streets join is listed" with scenarios 
 test "the map marks just the joins that are listed, and explains the mark" with scenarios {
   in_village(() => {
     write_slanted_wall(12.0, [Street { ..west(), name: "<W>" }, east()])
-    _ = joins_for("car=2 --map map.svg")
+    _ = report_for("{car} --map map.svg")
     map = contents("map.svg")
     expect map.contains("class='join' d='M500.00 500.00m")
     expect map.contains("<title>&lt;W&gt; / East</title>")
     expect map.count("class='join'") == 2 and map.contains(">join to check</text>")
 
     write_slanted_wall(hamlet.ground, [west(), east()])
-    expect joins_for("bike=1.414 --map map.svg") == "2 of 2"
+    expect joins_in(report_for("--vehicle bike=1.414 --map map.svg")) == "2 of 2"
     expect not contents("map.svg").contains("class='join'")
   })
 }
@@ -488,7 +514,7 @@ test "the map marks just the joins that are listed, and explains the mark" with 
 test "a join may be unknown for one vehicle and too narrow for another" with scenarios {
   in_village(() => {
     write_slanted_wall(no_data, [east(), west()])
-    expect joins_for("bike=1 --vehicle car=2") == """
+    expect joins_in(report_for("--vehicle bike=1 --vehicle car=2")) == """
       2 of 2
 
       Joins to check: 1
@@ -501,7 +527,7 @@ test "a join may be unknown for one vehicle and too narrow for another" with sce
 test "a turn is a join too" with scenarios {
   in_village(() => {
     write_slanted_wall(12.0, [west(), street("North", 4000, [(8.0, 4.0), (8.0, 12.0)])])
-    expect joins_for("car=2") == """
+    expect joins_in(report_for(car)) == """
       2 of 2
 
       Joins to check: 1
@@ -518,7 +544,7 @@ test "the way through a join carries on past a short street" with scenarios {
       street("Bridge", 4000, [(7.0, 4.0), (9.0, 4.0)]),
       street("East", 4000, [(16.0, 4.0), (9.0, 4.0)]),
     ])
-    expect joins_for("bike=1") == """
+    expect joins_in(report_for("--vehicle bike=1")) == """
       3 of 3
 
       Joins to check: 2
@@ -537,7 +563,7 @@ test "a join that's no worse than its streets isn't listed" with scenarios {
     ]
     wider = sites.Site { ..hamlet, extent: (0.0, 0.0, 24.0, 12.0) }
     wider.write([], drawn, [((4.0, 5.0, 5.0, 10.0), 12.0)])
-    expect joins_for("truck=3 --vehicle crane=3.5") == "1 of 2"
+    expect joins_in(report_for("--vehicle truck=3 --vehicle crane=3.5")) == "1 of 2"
   })
 }
 
@@ -552,7 +578,8 @@ test "a vehicle can drive along any road whose streets are open and whose joins 
   in_village(() => {
     square.write([], road.streets(edit rng), rubble)
     for metres in [1.0, 2.0, 3.0] {
-      if joins_for("car={metres}") == "{road.widths.size} of {road.widths.size}" {
+      if joins_in(report_for("--vehicle car={metres}"))
+          == "{road.widths.size} of {road.widths.size}" {
         expect road.lets_through(metres - 0.4, heaps)
       }
     }
@@ -560,12 +587,6 @@ test "a vehicle can drive along any road whose streets are open and whose joins 
 }
 
 const hall: Sides = (4.0, 6.0, 9.0, 10.0)
-
-fn hamlet_report(options: Str = "") -> Text {
-  ended = run_command("{command.replace("quad=1.5", "bike=1")} {options}")
-  expect (ended.exit_code, ended.stderr) == (0, "")
-  ended.stdout
-}
 
 fn hamlet_road() -> Street { street("Road", 3000, [(3.0, 3.5), (13.0, 3.5)]) }
 
@@ -587,7 +608,7 @@ test "finer cells are averaged and rounded down, and one that's missing is enoug
       ((11.0, 6.0, 11.5, 6.5), -10.501),
       ((5.0, 3.0, 5.5, 3.5), -9999.0),
     ])
-    expect hamlet_report() == """
+    expect report_for(bike_and_truck) == """
       Offset removed: -20 m (stable patches that agree: 1 of 1)
       Combined survey error: 0.5 m
 
@@ -622,7 +643,7 @@ test "a coarser cell gives its height to the old cells whose centres it holds" w
   in_village(() => {
     hamlet.write([("Hall", hall, 16.0)])
     write_map("after.asc", (0.5, 0.5, 14.5, 12.5), 2.0, 10.0, [((4.5, 6.5, 8.5, 10.5), 16.0)])
-    expect hamlet_report() == """
+    expect report_for(bike_and_truck) == """
       Offset removed: 0 m (stable patches that agree: 1 of 1)
       Combined survey error: 0.5 m
 
@@ -654,7 +675,7 @@ test "a known shift is removed before anything else" with scenarios {
   in_village(() => {
     hamlet.write([("Hall", hall, 16.0)], [hamlet_road()])
     write_map("after.asc", hamlet.extent, 1.0, 12.0, [((2.0, 7.0, 7.0, 11.0), 18.0)])
-    expect hamlet_report("--shift -2,1") == """
+    expect report_for("{bike_and_truck} --shift -2,1") == """
       Shift removed: -2 m east, 1 m north
       Offset removed: 2 m (stable patches that agree: 1 of 1)
       Combined survey error: 0.5 m
@@ -701,13 +722,6 @@ test "moving the new map, and giving that shift, changes nothing else" with scen
   })
 }
 
-fn check_is_refused(option: Str, value: Str) {
-  ended = run_command("{command} --map map.svg --classes saved.asc {option} {value}")
-  expect (ended.exit_code, ended.stdout) == (2, "")
-  expect ended.stderr.lines()[0].contains(option)
-  expect read_file("map.svg") is none and read_file("saved.asc") is none
-}
-
 test "a wrong shift is refused by name" with scenarios {
   in_village(() => {
     check_is_refused(
@@ -751,7 +765,7 @@ fn write_hamlet_out_of_line() {
 test "the edges of standing buildings are doubtful, and not damaged" with scenarios {
   in_village(() => {
     write_hamlet_out_of_line()
-    expect hamlet_report("--sideways-error 0.4 --classes saved.asc") == """
+    expect report_for("{bike_and_truck} --sideways-error 0.4 --classes saved.asc") == """
       Offset removed: 0 m (stable patches that agree: 1 of 1)
       Combined survey error: 0.5 m
 
@@ -798,7 +812,7 @@ test "a fallen mast and rubble in an alley aren't explained by the heights aroun
       (right, 16.0),
       ((5.0, 5.0, 6.0, 8.0), 12.0),
     ])
-    expect hamlet_report("--sideways-error 1") == """
+    expect report_for("{bike_and_truck} --sideways-error 1") == """
       Offset removed: 0 m (stable patches that agree: 1 of 1)
       Combined survey error: 0.5 m
 
@@ -835,7 +849,7 @@ test "a collapse is found with finer cells, a shift and a sideways error togethe
     hamlet.write([("Hall", (3.0, 3.0, 13.0, 9.0), 16.0)])
     roofs = [((4.25, 6.0, 14.25, 9.0), 15.0), ((4.25, 3.0, 14.25, 6.0), 19.0)]
     write_map("after.asc", (0.25, 0.0, 15.75, 12.0), 0.5, 13.0, roofs)
-    expect hamlet_report("--shift 0.25,0 --sideways-error 1") == """
+    expect report_for("{bike_and_truck} --shift 0.25,0 --sideways-error 1") == """
       Shift removed: 0.25 m east, 0 m north
       Offset removed: 3 m (stable patches that agree: 1 of 1)
       Combined survey error: 0.5 m
@@ -868,12 +882,12 @@ test "a collapse is found with finer cells, a shift and a sideways error togethe
 test "the map only has the doubtful colour if some cell is doubtful" with scenarios {
   in_village(() => {
     write_hamlet_out_of_line()
-    _ = hamlet_report("--sideways-error 1 --map map.svg")
+    _ = report_for("{bike_and_truck} --sideways-error 1 --map map.svg")
     map = contents("map.svg")
     expect map.contains("class='doubtful' transform='scale(62.5)' d='M2 2h1v1H2zM7 2h1v1H7z")
     expect map.contains(".doubtful \{ fill: #") and map.contains(">doubtful</text>")
 
-    _ = hamlet_report("--sideways-error 1 --shift 1,0 --map map.svg")
+    _ = report_for("{bike_and_truck} --sideways-error 1 --shift 1,0 --map map.svg")
     expect not contents("map.svg").contains("doubtful")
   })
 }
@@ -888,7 +902,7 @@ test "specks don't hide a building or its lost volume, but larger holes do" with
     on_hall = specks(0.25, [(8.75, 10.75), (6.5, 9.25), (4.0, 8.0)])
     on_school = specks(0.25, [(13.75, 11.25), (11.5, 10.0), (14.25, 9.5), (14.0, 7.0)])
     write_map("after.asc", hamlet.extent, 0.25, 12.0, roofs[..] + holes + on_hall + on_school)
-    expect hamlet_report("--min-fill 90") == """
+    expect report_for("{bike_and_truck} --min-fill 90") == """
       Offset removed: 2 m (stable patches that agree: 1 of 1)
       Combined survey error: 0.5 m
 
@@ -913,7 +927,7 @@ test "specks don't hide a building or its lost volume, but larger holes do" with
       School     88%  13,9
 
       """
-    expect hamlet_report(each("", "--min-fill 100")) == """
+    expect report_for(bike_and_truck + each("", " --min-fill 100")) == """
       Offset removed: 2 m (stable patches that agree: 1 of 1)
       Combined survey error: 0.5 m
 
@@ -946,7 +960,7 @@ test "three heights of four are enough at 75, and not at 76" with scenarios {
     hamlet.write([("Hall", hall, 16.0)])
     lost = specks(0.5, [(1.0, 3.0), (4.0, 3.0), (4.5, 3.0), (12.0, 3.0), (12.5, 3.0), (12.0, 3.5)])
     write_map("after.asc", hamlet.extent, 0.5, 10.0, [(hall, 16.0)] + lost)
-    expect hamlet_report("--min-area 0 --min-fill 75 --classes saved.asc") == """
+    expect report_for("{bike_and_truck} --min-area 0 --min-fill 75 --classes saved.asc") == """
       Offset removed: 0 m (stable patches that agree: 1 of 1)
       Combined survey error: 0.5 m
 
@@ -973,7 +987,7 @@ test "three heights of four are enough at 75, and not at 76" with scenarios {
 
       """
     expect contents("saved.asc").lines()[13] == "0 0 0 0 3 0 0 0 0 0 0 0 3 0 0 0"
-    expect hamlet_report("--min-area 0 --min-fill 76") == """
+    expect report_for("{bike_and_truck} --min-area 0 --min-fill 76") == """
       Offset removed: 0 m (stable patches that agree: 1 of 1)
       Combined survey error: 0.5 m
 
@@ -1010,7 +1024,9 @@ test "heights past the edge are missing, and the rest count in a sideways error'
     write_map("before.asc", hamlet.extent, 1.0, 10.0, [((10.0, 5.0, 11.0, 6.0), 20.0)])
     lost = specks(0.5, [(15.5, 8.0), (12.0, 5.0)])
     write_map("after.asc", hamlet.extent, 0.5, 10.0, [((11.5, 5.0, 12.5, 6.0), 20.0)] + lost)
-    expect hamlet_report("--min-area 0 --sideways-error 1 --shift 0.5,0 --min-fill 50") == """
+    expect report_for(
+      "{bike_and_truck} --min-area 0 --sideways-error 1 --shift 0.5,0 --min-fill 50"
+    ) == """
       Shift removed: 0.5 m east, 0 m north
       Offset removed: 0 m (stable patches that agree: 1 of 1)
       Combined survey error: 0.5 m
@@ -1044,7 +1060,7 @@ test "a patch's cells have the mean of the heights that are there, rounded down"
     lower = [6.0, 7.0, 8.0].map(x => ((x, 0.5, x + 0.5, 1.0), -10.001))
     lost = specks(0.5, [(6.0, 0.0), (7.0, 0.0), (8.0, 0.0)])
     write_map("after.asc", hamlet.extent, 0.5, -10.0, [(hall, -4.0)] + lower + lost)
-    expect hamlet_report("--min-fill 75") == """
+    expect report_for("{bike_and_truck} --min-fill 75") == """
       Offset removed: -20.001 m (stable patches that agree: 1 of 1)
       Combined survey error: 0.5 m
 
@@ -1075,7 +1091,7 @@ test "nothing is borrowed from a neighbour, so larger or equal cells stay missin
     expect run_command("{command} --min-fill 1").stdout == contents("report.txt")
     hamlet.write()
     write_map("after.asc", hamlet.extent, 2.0, 10.0, specks(2.0, [(10.0, 4.0)]))
-    expect hamlet_report("--min-area 0 --min-fill 1") == """
+    expect report_for("{bike_and_truck} --min-area 0 --min-fill 1") == """
       Offset removed: 0 m (stable patches that agree: 1 of 1)
       Combined survey error: 0.5 m
 
@@ -1111,7 +1127,7 @@ test "no street or join is opened across a strip that nobody saw" with scenarios
   in_village(() => {
     hamlet.write([], [hamlet_road()])
     write_map("after.asc", hamlet.extent, 0.25, 10.0, [((8.0, 2.0, 8.25, 5.0), no_data)])
-    printed = hamlet_report("--min-fill 75 --map map.svg")
+    printed = report_for("{bike_and_truck} --min-fill 75 --map map.svg")
     expect printed.contains("Road    0 m to 3 m  -               bike, truck  -        9,")
     expect printed.contains("every vehicle: 0 of 1") and printed.contains("Unseen in all: 0 of")
     expect contents("map.svg").contains("class='unknown' transform='scale(62.5)' d=''")
@@ -1120,7 +1136,7 @@ test "no street or join is opened across a strip that nobody saw" with scenarios
     write_streets([west(), east()])
     lost = specks(0.25, [(6.0, 2.0), (7.0, 3.0), (8.0, 4.0), (9.0, 5.0)])
     write_map("after.asc", hamlet.extent, 0.25, 10.0, lost)
-    expect hamlet_report("--min-fill 75").contains("West / East  0 m to 4 m")
+    expect report_for("{bike_and_truck} --min-fill 75").contains("West / East  0 m to 4 m")
   })
 }
 
@@ -1130,7 +1146,7 @@ test "a roof that was mostly missed is unseen, though each of its cells has a he
     hamlet.write([("Hall", hall, 16.0)])
     strips = [6.0, 7.0, 8.0, 9.0].map(y => ((4.0, y, 9.0, y + 0.75), no_data))
     write_map("after.asc", hamlet.extent, 0.25, 10.0, [(hall, 16.0)] + strips)
-    printed = hamlet_report("--min-fill 25")
+    printed = report_for("{bike_and_truck} --min-fill 25")
     expect printed.contains("Unseen buildings: 1\nBuilding  Seen  At\nHall       25%  7,8\n")
     expect printed.ends_with("Unseen in all: 0 of 192 m2\n\nIntact buildings: none\n")
   })
@@ -1143,7 +1159,7 @@ fn write_long_wall(drawn: [Street]) {
 
 fn check_is_walled_off(drawn: [Street]) {
   write_long_wall(drawn)
-  expect joins_for("car=2") == """
+  expect joins_in(report_for(car)) == """
     2 of {drawn.size}
 
     Joins to check: 1
@@ -1181,7 +1197,7 @@ test "or to a wide one, which a vehicle could follow on the wrong side of the wa
       street("East", 12_000, [(49.68, 50.0), (58.46, 43.98)]),
       street("Wide", 20_000, [(58.46, 43.98), (51.67, 26.71), (46.39, 21.76)]),
     ])
-    expect joins_for("car=2").contains("West / East         0 m  car")
+    expect joins_in(report_for(car)).contains("West / East         0 m  car")
   })
 }
 
@@ -1202,11 +1218,9 @@ test "each file of shapes is refused if it's given twice, however that's written
     name = each("buildings", "streets", "stable")
     write_file("other.geojson", contents("{name}.geojson"))
     again = "--{name}{each(" ", "=")}{each("other", name)}.geojson"
-    usual = "{command} --min-area 1 --min-area 10 --map map.svg --classes saved.asc"
-    ended = run_command(each("{again} {usual}", "{usual} {again}", "{usual} {again} {again}"))
-    expect (ended.exit_code, ended.stdout) == (2, "")
-    expect ended.stderr.lines()[0].contains("--{name}")
-    expect read_file("map.svg") is none and read_file("saved.asc") is none
+    usual = "{command} --min-area 1 --min-area 10 {both_outputs}"
+    arguments = each("{again} {usual}", "{usual} {again}", "{usual} {again} {again}")
+    expect complaint_about(arguments).lines()[0].contains("--{name}")
   })
 }
 
@@ -1218,10 +1232,6 @@ test "each is still needed, and any other option still takes its last value" wit
     expect run_command("--before-error 9 {command}")
       == CommandResult { stdout: contents("report.txt") }
   })
-}
-
-fn car_report(options: Str) -> Text {
-  run_command("{command.cut_text(" --vehicle").0} --vehicle car=2 {options}").stdout
 }
 
 test "an alley whose width is spelt in capitals isn't given the usual one" with scenarios {
@@ -1239,7 +1249,7 @@ test "an alley whose width is spelt in capitals isn't given the usual one" with 
       feature(properties[i], "LineString", "[[500012, {y}], [500036, {y}]]")
     }))
 
-    expect car_report("--street-width 6").contains("""
+    expect report_for("{car} --street-width 6").contains("""
       Streets too narrow: 3
       Street  Width left  Too narrow for  Unknown for  Open to  Near
       Lane           1 m  car             -            -        all along
@@ -1260,7 +1270,7 @@ test "a collapse is placed at the block that fell, in the report and on the map"
     blocks: List<House> = [("School", standing, 508.0), ("School", fallen, 508.0)]
     district(200.0).write(blocks, changes: [(fallen, 500.0)])
     write_outlines("buildings.geojson", [("School", [[standing], [fallen]])], zone)
-    expect car_report("--map map.svg").contains("7200          0  100%  500165,4100075\n")
+    expect report_for("{car} --map map.svg").contains("7200          0  100%  500165,4100075\n")
     expect contents("map.svg").contains("<text class='rank' x='825.00' y='625.00'>1</text>")
   })
 }
@@ -1294,7 +1304,7 @@ test "parts that lost as much go by what they gained, and then by their order" w
       .map(own => { (own[0].0, own.map(part => List.filled(1, part.1))) })
 
     write_outlines("buildings.geojson", outlines, zone)
-    printed = car_report("")
+    printed = report_for(car)
     expect printed.contains("""
       Buildings by lost volume: 4
       Rank  Building  Status            Lost m3  Gained m3  Seen  At
@@ -1351,7 +1361,7 @@ test "a building is placed by the part that lost the most, wherever it's shown" 
   in_village(() => {
     district(25.0).write(changes: blocks)
     write_outlines("buildings.geojson", drawn, zone)
-    lines = car_report("--map map.svg").lines().map(line => "{line.trim()}")
+    lines = report_for("{car} --map map.svg").lines().map(line => "{line.trim()}")
     for (name, parts) in drawn {
       var worst = copy parts[0]
       for part in parts {
@@ -1370,11 +1380,8 @@ test "a building is placed by the part that lost the most, wherever it's shown" 
 }
 
 fn check_is_in_degrees(file: Str) {
-  expect run_command("{command} --map map.svg --classes saved.asc") == refusal(
-    2,
-    "{file}: it seems to be in degrees, but must be in the height maps' coordinates, in metres",
-  )
-  expect read_file("map.svg") is none and read_file("saved.asc") is none
+  reason = "it seems to be in degrees, but must be in the height maps' coordinates, in metres"
+  expect complaint_about("{command} {both_outputs}") == "collapse-map: {file}: {reason}\n"
 }
 
 test "streets in degrees are refused, unless some others are in metres" with scenarios {
@@ -1387,7 +1394,7 @@ test "streets in degrees are refused, unless some others are in metres" with sce
       stray,
       street("Road", 6000, [(500_012.0, 4_100_020.0), (500_036.0, 4_100_020.0)]),
     ])
-    expect car_report("").contains("""
+    expect report_for(car).contains("""
       Unseen streets: 1
       Street  Width left  Too narrow for  Unknown for  Open to  Near
       Stray   0 m to 6 m  -               car          -        off the map

@@ -87,7 +87,11 @@ pub fn write_streets(drawn: [Street], origin: Point = unmoved) {
 // Level ground with one stable patch. Everything on it is measured from its origin.
 pub data Site { extent: Sides, ground: F64, patch: Sides, origin: Point = unmoved }
 
-pub const hamlet = Site { extent: (0.0, 0.0, 16.0, 12.0), ground: 10.0, patch: (6.0, 0.0, 9.0, 1.0) }
+pub const hamlet = Site {
+  extent: (0.0, 0.0, 16.0, 12.0),
+  ground: 10.0,
+  patch: (6.0, 0.0, 9.0, 1.0),
+}
 
 pub fn district(side: F64, patch: Sides = (0.0, 0.0, 8.0, 8.0)) -> Site {
   Site { extent: (0.0, 0.0, side, side), ground: 500.0, patch, origin: zone }
