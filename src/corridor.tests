@@ -60,6 +60,6 @@ test "measuring a run by its ends agrees with measuring every cell" (seed: u64) 
   check_against_every_cell(seed)
 }
 
-test "a row that only one leg is near may have doubts too" {
+test "a street may meet itself in a row that only one leg is near" {
   check_against_every_cell(14_006_519_884_075_264_095)
 }

@@ -213,13 +213,13 @@ test "the findings are the model's, however far each survey is raised or lowered
   check_at_any_height(model, edit rng)
 }
 
-test "they're the model's with a sideways error too" (seed: u64) {
+test "the findings are the model's with a sideways error" (seed: u64) {
   var rng = random.new(seed), model = any_model(edit rng)
   model.reach = Reach([1, 1, 2, 3, 20][rng.below(5)])
   check_at_any_height(model, edit rng)
 }
 
-test "they're the model's with finer cells that lack some heights too" (seed: u64) {
+test "the findings are the model's with finer cells that lack some heights" (seed: u64) {
   var rng = random.new(seed), model = any_model(edit rng)
   (split, rarity) = (rng.between(2, 3), [1, 3, 100][rng.below(3)])
   (model.reach, model.after.split) = (Reach(rng.below(3)), split)
@@ -264,4 +264,6 @@ test "to a street or a join, a doubtful cell is an unknown one, and never opens 
   check_is_like_unknown(:doubtful, seed)
 }
 
-test "so is a patchy cell" (seed: u64) { check_is_like_unknown(:patchy, seed) }
+test "to a street or a join, a patchy cell is an unknown one, and never opens it" (seed: u64) {
+  check_is_like_unknown(:patchy, seed)
+}

@@ -15,7 +15,7 @@ fn between(first: Size, second: Size, passage: Passage) -> Join {
 
 const car: List<Vehicle> = [Vehicle { name: "car", width: 2000 }]
 
-test "too narrow is worse than unknown, which is worse than open" {
+test "at a join, too narrow is worse than unknown, which is worse than open" {
   worsening = [leaving(2000, 2000), leaving(1999, 2000), leaving(1999, 1999)]
   (first, second, own) = (each(0..3), each(0..3), each(0..3))
   expect to_check([between(first, second, worsening[own])], worsening, car).size

@@ -409,7 +409,7 @@ test "a map that changes again while it's read again is refused" with scenarios 
   })
 }
 
-test "each map may change once" with scenarios {
+test "each map may change once while it's read" with scenarios {
   in_village(() => {
     expect endings_with_second_change("before.asc") == [report_raised_by(0)]
   })
@@ -524,7 +524,7 @@ test "a join may be unknown for one vehicle and too narrow for another" with sce
   })
 }
 
-test "a turn is a join too" with scenarios {
+test "a walled-off turn from one street into another is listed as a join" with scenarios {
   in_village(() => {
     write_slanted_wall(12.0, [west(), street("North", 4000, [(8.0, 4.0), (8.0, 12.0)])])
     expect joins_in(report_for(car)) == """
@@ -955,7 +955,7 @@ test "specks don't hide a building or its lost volume, but larger holes do" with
   })
 }
 
-test "three heights of four are enough at 75, and not at 76" with scenarios {
+test "three heights of four are enough at --min-fill 75, and not at 76" with scenarios {
   in_village(() => {
     hamlet.write([("Hall", hall, 16.0)])
     lost = specks(0.5, [(1.0, 3.0), (4.0, 3.0), (4.5, 3.0), (12.0, 3.0), (12.5, 3.0), (12.0, 3.5)])
@@ -1175,14 +1175,15 @@ test "a walled-off join is listed though a street's last point goes back" with s
   ]))
 }
 
-test "or the street ends in a hook" with scenarios {
+test "a walled-off join is listed though a street ends in a hook" with scenarios {
   in_village(() => check_is_walled_off([
     street("West", 10_000, [(20.0, 70.0), (50.5, 50.0)]),
     street("East", 12_000, [(50.5, 50.0), (69.0, 54.0), (70.0, 50.0), (60.0, 45.0)]),
   ]))
 }
 
-test "or it leads to a third street, which comes back through the wall" with scenarios {
+test "a walled-off join is listed though a third street comes back through the wall"
+    with scenarios {
   in_village(() => check_is_walled_off([
     street("West", 8000, [(30.5, 30.0), (50.5, 50.0)]),
     street("East", 8000, [(50.5, 50.0), (57.5, 57.0)]),
@@ -1190,7 +1191,8 @@ test "or it leads to a third street, which comes back through the wall" with sce
   ]))
 }
 
-test "or to a wide one, which a vehicle could follow on the wrong side of the wall" with scenarios {
+test "a walled-off join is listed though a wide third street has room behind the wall"
+    with scenarios {
   in_village(() => {
     write_long_wall([
       street("West", 20_000, [(39.83, 53.55), (49.68, 50.0)]),
@@ -1224,7 +1226,7 @@ test "each file of shapes is refused if it's given twice, however that's written
   })
 }
 
-test "each is still needed, and any other option still takes its last value" with scenarios {
+test "each file of shapes is needed, and another option takes its last value" with scenarios {
   in_village(() => {
     name = each("buildings", "streets", "stable")
     expect run_command(command.replace(" --{name} {name}.geojson", ""))
@@ -1404,7 +1406,7 @@ test "streets in degrees are refused, unless some others are in metres" with sce
   })
 }
 
-test "so are buildings and stable ground" with scenarios {
+test "buildings and stable ground in degrees are refused" with scenarios {
   in_village(() => {
     district(40.0).write()
     file = each("buildings.geojson", "stable.geojson")
@@ -1426,7 +1428,7 @@ fn any_corner(edit rng: random.Rng, limit: Int, cell: Int) -> (Int, Bool) {
   (corner, corner <= limit and corner + 3 * cell >= -limit)
 }
 
-test "a file is refused just if all its points could be degrees, and none of the old map could" (
+test "shapes are refused just if all their points could be degrees, and none of the old map could" (
   seed: u64,
 ) with scenarios {
   var rng = random.new(seed)

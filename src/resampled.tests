@@ -103,7 +103,7 @@ test "cells of any size and corner give the plain version's heights, in whole ro
   check_any_layout(edit rng, 40, 100)
 }
 
-test "they do with any least share of heights too" (seed: u64) {
+test "cells of any size and corner give the plain version's heights at any --min-fill" (seed: u64) {
   var rng = random.new(seed)
   rarity = [2, 5, 40][rng.below(3)]
   min_fill = Percent([1, 25, 50, 75, 76, rng.between(1, 100)][rng.below(6)])

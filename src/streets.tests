@@ -192,7 +192,7 @@ test "a knot in the centre line doesn't hide a barrier" {
   check_a_winding_street(each(5375, 11_453, 22_921, 53_453), is_loop: false)
 }
 
-test "nor does one that's much smaller than the street is wide" {
+test "a knot that's much smaller than the street is wide doesn't hide a barrier" {
   check_a_winding_street(each(72, 9119, 11_429), is_loop: true)
 }
 

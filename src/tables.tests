@@ -15,7 +15,7 @@ test "any cells are laid out as the library does" (rows: List<(Text, Text)>, is_
   check_against_the_library(rows, if is_right { :right } else { :left })
 }
 
-test "wide, invisible and unsafe characters are too" {
+test "wide, invisible and unsafe characters are laid out as the library does" {
   name = each(
     "学校",
     " é ",

@@ -20,7 +20,7 @@ fn any_span(edit rng: random.Rng) -> Span {
   Span { row: rng.between(-40, 40), from, to: from + rng.between(1, 6) }
 }
 
-test "it gives each span that's near, and none twice" (seed: u64) {
+test "a thicket gives each span that's near, and none twice" (seed: u64) {
   var rng = random.new(seed)
   spans = List.filled_by(rng.below(300), _ => any_span(edit rng))
   var thicket = Thicket(spans, frame), left = List.filled_by(spans.size, number => number)

@@ -31,7 +31,7 @@ test "a vehicle can use all of a wide street's width" {
   expect avenue_to([(24.0, 6.0)], [(4, 5, 5, 10)]) == (3000, 3000)
 }
 
-test "but not the ground beside a narrow one" {
+test "a vehicle can't use the ground beside a narrow street that leaves a wide one" {
   expect avenue_to([(24.0, 6.0)], [(16, 4, 17, 7)]) == (1000, 1000)
 }
 
