@@ -1,52 +1,52 @@
 // These tests run the real main on a simulated machine, which has the files of a small village.
 import random
-import sim
-import tasks
 import server/scenarios { CommandResult, read_file, run_command, write_file }
-import ./command/sites {
-  House, Sides, cells_at, district, feature, hamlet, is_in, no_data, specks, write_features,
-  write_map, write_outlines, write_streets, zone,
-}
 import ./roads
 import ./sketch { street }
+import ./command/sites {
+  House, Sides, cells_at, district, east, feature, hall, hamlet, hamlet_road, is_in, no_data,
+  specks, west, write_features, write_map, write_outlines, write_streets, zone,
+}
 
 const village = embed "../test/village/"
 
 // These have all that a run needs, apart from its vehicles.
-const inputs = "before.asc after.asc --buildings buildings.geojson --stable stable.geojson"
+pub const inputs = "before.asc after.asc --buildings buildings.geojson --stable stable.geojson"
   + " --before-error 0.4 --after-error 0.3 --streets streets.geojson"
 
 // The village's report.txt is this command's.
-const command = inputs + " --vehicle quad=1.5 --vehicle truck=3"
+pub const command = inputs + " --vehicle quad=1.5 --vehicle truck=3"
 
-const car = "--vehicle car=2"
-const bike_and_truck = "--vehicle bike=1 --vehicle truck=3"
-const both_outputs = "--map map.svg --classes saved.asc"
+pub const car = "--vehicle car=2"
+pub const bike_and_truck = "--vehicle bike=1 --vehicle truck=3"
+pub const both_outputs = "--map map.svg --classes saved.asc"
 
-fn in_village(scene: fn()) {
+pub fn in_village(scene: fn()) {
   scenarios.run(main, autostart: false, () => {
     for (name, bytes) in village { write_file("./{name}", bytes) }
     scene()
   })
 }
 
-fn contents(name: Str) -> Text { read_file(name) else panic("there's no {name}") }
+pub fn contents(name: Str) -> Text { read_file(name) else panic("there's no {name}") }
 
-fn change_file(name: Str, from: Str, to: Str) { write_file(name, contents(name).replace(from, to)) }
+pub fn change_file(name: Str, from: Str, to: Str) {
+  write_file(name, contents(name).replace(from, to))
+}
 
-fn refusal(exit_code: u8, message: Str) -> CommandResult {
+pub fn refusal(exit_code: u8, message: Str) -> CommandResult {
   CommandResult { exit_code, stderr: "collapse-map: {message}\n" }
 }
 
 // Returns the report of a run that has to succeed. The options have to give the vehicles.
-fn report_for(options: Str) -> Text {
+pub fn report_for(options: Str) -> Text {
   ended = run_command("{inputs} {options}")
   expect (ended.exit_code, ended.stderr) == (0, "")
   ended.stdout
 }
 
 // Returns the complaint of a run that has to be refused as wrong, with nothing printed or saved.
-fn complaint_about(arguments: Str) -> Text {
+pub fn complaint_about(arguments: Str) -> Text {
   require arguments.contains(both_outputs)
 
   ended = run_command(arguments)
@@ -55,18 +55,12 @@ fn complaint_about(arguments: Str) -> Text {
   ended.stderr
 }
 
-fn check_is_refused(option: Str, value: Str) {
+pub fn check_is_refused(option: Str, value: Str) {
   expect complaint_about("{command} {both_outputs} {option} {value}").lines()[0].contains(option)
 }
 
-test "the village's report" with scenarios {
-  in_village(() => {
-    expect run_command(command) == CommandResult { stdout: contents("report.txt") }
-  })
-}
-
 // Adds some millimetres to every height of a grid, and keeps its lines.
-fn raised(grid_text: Str, lift: Int) -> Text {
+pub fn raised(grid_text: Str, lift: Int) -> Text {
   lines = grid_text.lines()
   var text = lines[..5].join("\n")
   for line in lines[5..] {
@@ -78,6 +72,12 @@ fn raised(grid_text: Str, lift: Int) -> Text {
   }
 
   text
+}
+
+test "the village's report" with scenarios {
+  in_village(() => {
+    expect run_command(command) == CommandResult { stdout: contents("report.txt") }
+  })
 }
 
 test "raising the whole new survey changes nothing but the offsets" (lift: i16) with scenarios {
@@ -170,16 +170,6 @@ test "an output can't replace an input" with scenarios {
   })
 }
 
-test "one file isn't taken for both surveys, though a copy is" with scenarios {
-  in_village(() => {
-    name = each("before.asc", "./before.asc")
-    expect complaint_about("{command.replace("after.asc", name)} {both_outputs}")
-      == "collapse-map: {name}: the old and the new survey are the same file\n"
-    write_file("after.asc", contents("before.asc"))
-    expect run_command(command).stdout.contains("Intact buildings: 5\n")
-  })
-}
-
 test "the report is printed even if an output can't be saved" with scenarios {
   in_village(() => {
     ended = run_command("{command} --map nowhere/map.svg")
@@ -194,113 +184,11 @@ test "a name can't send commands to the terminal" with scenarios {
   })
 }
 
-test "a file that can't be read is named" with scenarios {
-  in_village(() => {
-    expect run_command(command.replace("after.asc", "x")) == refusal(2, "x: no such file or folder")
-    change_file("after.asc", "nrows 9", "nrows 10")
-    expect run_command(command) == refusal(2, "after.asc: expected 160 heights, but found 144")
-    change_file("stable.geojson", "Polygon", "Point")
-    expect run_command(command)
-      == refusal(2, `stable.geojson: "features[0].geometry": must be a Polygon or a MultiPolygon`)
-  })
-}
-
 test "an outline with a stray point is named" with scenarios {
   in_village(() => {
     change_file("buildings.geojson", "[4, 9]", "[4, 9000000]")
     expect run_command(command)
       == refusal(2, "the outline of School has a side of over a million cells")
-  })
-}
-
-test "surveys that can't be compared give no report" with scenarios {
-  in_village(() => {
-    change_file("after.asc", "yllcorner 0", "yllcorner 3")
-    expect run_command(command) == refusal(1, "no patch of stable ground is in both surveys")
-    change_file("after.asc", "yllcorner 3", "yllcorner 9")
-    expect run_command(command) == refusal(1, "the maps don't overlap")
-  })
-}
-
-test "a wrong height is refused even if it's off the old map" with scenarios {
-  in_village(() => {
-    write_file(
-      "after.asc",
-      contents("after.asc").replace("nrows 9", "nrows 10").replace("yllcorner 0", "yllcorner -1")
-        + "x ".repeat(16),
-    )
-    expect run_command(command) == refusal(
-      2,
-      "after.asc: row 10, column 1: expected nodata_value or a height from -9000 to 9000 metres",
-    )
-  })
-}
-
-// The lines of a new map that goes two cells past every edge of the old one, without its header.
-fn wider_rows() -> List<Text> {
-  margin = List.filled(2, "1 ".repeat(19) + "1")
-  margin + contents("after.asc").lines()[5..].map(line => "1 1 {line} 1 1") + margin
-}
-
-fn run_on_wider(rows: [Text]) -> CommandResult {
-  header = "ncols 20 nrows 13 xllcorner -2 yllcorner -2 cellsize 1"
-  write_file("after.asc", "{header}\n{rows.join("\n")}\n")
-  run_command(command)
-}
-
-test "every row of a larger new map is checked, on every side" with scenarios {
-  in_village(() => {
-    good = wider_rows()
-    expect run_on_wider(good) == CommandResult { stdout: contents("report.txt") }
-    wanted = "expected nodata_value or a height from -9000 to 9000 metres"
-    for row, line in good {
-      spoilt: List<(Text, Text)> = [
-        ("x{line}", "row {row + 1}, column 1: {wanted}"),
-        ("{line}x", "row {row + 1}, column 20: {wanted}"),
-        ("1 {line}", "expected 260 heights, but found 261"),
-        ("{line[2..]}", "expected 260 heights, but found 259"),
-      ]
-      for (text, complaint) in spoilt {
-        var rows = copy good
-        rows[row] = text
-        expect run_on_wider(rows) == refusal(2, "after.asc: {complaint}")
-      }
-    }
-  })
-}
-
-test "every row of the new map is checked, even if its cells are finer or coarser" with scenarios {
-  in_village(() => {
-    header = "ncols 50 nrows 30 xllcorner -1 yllcorner -1.3 cellsize {each(0.3, 0.4, 0.9, 2.5)}"
-    for row in 0..30 {
-      var rows = List.filled(30, "1 ".repeat(49) + "1")
-      rows[row] = "1 ".repeat(49) + "x"
-      write_file("after.asc", "{header}\n{rows.join("\n")}\n")
-      wanted = "expected nodata_value or a height from -9000 to 9000 metres"
-      expect run_command(command) == refusal(2, "after.asc: row {row + 1}, column 50: {wanted}")
-    }
-  })
-}
-
-test "the old map's mistakes come before the new one's" with scenarios {
-  in_village(() => {
-    write_file("before.asc", contents("before.asc").trim_end() + "x")
-    change_file("after.asc", "cellsize 1", each("cellsize 2", "cellsize x", "cellsize 1 1"))
-    expect run_command(command.replace("after.asc", each("after.asc", "x"))) == refusal(
-      2,
-      "before.asc: row 9, column 16: expected nodata_value or a height from -9000 to 9000 metres",
-    )
-  })
-}
-
-test "lines that only look like rows change nothing" with scenarios {
-  in_village(() => {
-    change_file(
-      "after.asc",
-      "12\n   14    15    15",
-      each("\n12 14 15 15", "12 14\n15 15", "12 14 15 15"),
-    )
-    expect run_command(command) == CommandResult { stdout: contents("report.txt") }
   })
 }
 
@@ -320,98 +208,6 @@ test "one output can't replace the other" with scenarios {
     expect run_command("{command} --map same --classes {name}")
       == refusal(2, "{name}: the map and the classes can't be saved in the same file")
     expect read_file("same") == earlier
-  })
-}
-
-// Another program raises a map by 10 m, each time that the command has come to that many more file
-// operations. Returns how the command ended, and how many of the changes were made before it did.
-fn run_with_changes(changes: [(Int, Str)]) -> (CommandResult, Int) {
-  (before, after) = (contents("before.asc"), contents("after.asc"))
-  outcome = tasks.all(() => run_command(command), () => make_changes(changes))
-  write_file("before.asc", before)
-  write_file("after.asc", after)
-  outcome
-}
-
-// Both sleeps have to end together, so that the next pause is set before the command goes on.
-fn make_changes(changes: [(Int, Str)]) -> Int {
-  sim.set_max_delay(0ms)
-  for made, (operations, name) in changes {
-    (_, change) = sim.pause_at_file_operation(
-      operations,
-      1m,
-      () => sim.sleep(1s),
-      _ => {
-        write_file(name, raised(contents(name), 10_000))
-        sim.sleep(1s)
-      },
-    )
-
-    if change is none { return made }
-  }
-
-  changes.size
-}
-
-// The village's report, once its new map reads that many more metres above the old one.
-fn report_raised_by(metres: Int) -> CommandResult {
-  stdout = contents("report.txt")
-    .replace("removed: 2 m", "removed: {2 + metres} m")
-    .replace("Bank      1 m", "Bank{"{1 + metres} m".pad_start(9)}")
-  CommandResult { stdout }
-}
-
-test "a map that changes once, at any time, is read again and never mixed" with scenarios {
-  in_village(() => {
-    (name, metres) = each(("after.asc", 10), ("before.asc", -10))
-
-    // The change makes the file shorter, as long or longer, and its lines may not be its rows.
-    tidy = raised(contents(name), 0)
-    var lines = each(contents(name), tidy, tidy.replace("\n ", "\n")).lines().map(line => "{line}")
-    if each(false, true) {
-      (lines[5], lines[6]) = ("{lines[5]} {lines[6]}", " ".repeat(40))
-    }
-
-    write_file(name, lines.join("\n"))
-
-    var endings = List<CommandResult>()
-    while run_with_changes([(endings.size + 1, name)]) is (ending, 1) { endings.push(ending) }
-
-    // Its last two operations check the new map and then the old one for changes.
-    expect endings.size > 20
-    if name == "after.asc" { expect endings.pop() == report_raised_by(0) }
-    endings.dedup()
-    expect endings == [report_raised_by(metres)]
-  })
-}
-
-// Returns the command's different endings, as a second change comes later and later.
-fn endings_with_second_change(name: Str) -> List<CommandResult> {
-  start = sim.file_operations()
-  _ = run_command(command)
-  while_reading = (sim.file_operations() - start - 3, "after.asc")
-  var endings = List<CommandResult>()
-  while run_with_changes([while_reading, (endings.size + 1, name)]) is (ending, 2) {
-    endings.push(ending)
-  }
-
-  endings.dedup()
-  endings
-}
-
-test "a map that changes again while it's read again is refused" with scenarios {
-  in_village(() => {
-    expect endings_with_second_change("after.asc") == [
-      report_raised_by(20),
-      refusal(2, "after.asc: it has changed since it was read"),
-      report_raised_by(10),
-    ]
-  })
-}
-
-test "each map may change once while it's read" with scenarios {
-  in_village(() => {
-    expect endings_with_second_change("before.asc") == [report_raised_by(0)]
   })
 }
 
@@ -479,9 +275,6 @@ fn write_slanted_wall(third: F64, drawn: [Street]) {
   rubble = cells_at(1.0, 12.0, [(6.0, 5.0), (7.0, 4.0), (9.0, 2.0)])
   hamlet.write([], drawn, rubble + cells_at(1.0, third, [(8.0, 3.0)]))
 }
-
-fn west() -> Street { street("West", 4000, [(0.0, 4.0), (8.0, 4.0)]) }
-fn east() -> Street { street("East", 4000, [(8.0, 4.0), (16.0, 4.0)]) }
 
 test "a road that's walled off where two streets join is listed" with scenarios {
   in_village(() => {
@@ -585,10 +378,6 @@ test "a vehicle can drive along any road whose streets are open and whose joins 
     }
   })
 }
-
-const hall: Sides = (4.0, 6.0, 9.0, 10.0)
-
-fn hamlet_road() -> Street { street("Road", 3000, [(3.0, 3.5), (13.0, 3.5)]) }
 
 test "finer cells are averaged and rounded down, and one that's missing is enough" with scenarios {
   in_village(() => {

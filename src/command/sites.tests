@@ -1,6 +1,7 @@
 // Helpers with which the command's tests write a town's files. Lengths and heights are in metres.
 import server/scenarios { write_file }
 import ../grid { Point }
+import ../sketch { street }
 import ../streets { Street }
 
 // A rectangle's west, south, east and north sides.
@@ -92,6 +93,14 @@ pub const hamlet = Site {
   ground: 10.0,
   patch: (6.0, 0.0, 9.0, 1.0),
 }
+
+// These fit in the hamlet. West and East meet at 8,4.
+pub const hall: Sides = (4.0, 6.0, 9.0, 10.0)
+
+pub fn hamlet_road() -> Street { street("Road", 3000, [(3.0, 3.5), (13.0, 3.5)]) }
+
+pub fn west() -> Street { street("West", 4000, [(0.0, 4.0), (8.0, 4.0)]) }
+pub fn east() -> Street { street("East", 4000, [(8.0, 4.0), (16.0, 4.0)]) }
 
 pub fn district(side: F64, patch: Sides = (0.0, 0.0, 8.0, 8.0)) -> Site {
   Site { extent: (0.0, 0.0, side, side), ground: 500.0, patch, origin: zone }
