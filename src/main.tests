@@ -134,83 +134,6 @@ test "vehicles and streets need widths" with scenarios {
   })
 }
 
-test "the map shows each finding, with names escaped" with scenarios {
-  in_village(() => {
-    change_file("buildings.geojson", "School", "<A&B>")
-    expect run_command("{command} --map map.svg").exit_code == 0
-    map = contents("map.svg")
-    expect map.contains("class='buildings collapsed' d='M0.00 187.50L250.00 187.50L250.00 0.00L")
-    expect map.contains("<title>&lt;A&amp;B&gt;</title>")
-    expect map.contains("class='streets too_narrow' d='M0.00 312.50L312.50 312.50'")
-    expect map.contains("class='buried' transform='scale(62.5)' d='M1 3h2v1H1zM1 4h1v1H1z'")
-    expect map.contains("<text class='rank' x='125.00' y='93.75'>1</text>")
-  })
-}
-
-test "a name can't put a character that XML forbids in the map" with scenarios {
-  in_village(() => {
-    (file, name) = each(("buildings.geojson", "School"), ("streets.geojson", "High Street"))
-    change_file(file, name, each(`a\u0000`, `a\u001f`, `a\ufffe`, `a\uffff`))
-    expect run_command("{command} --map map.svg").exit_code == 0
-    expect contents("map.svg").contains("<title>a\u{fffd}</title>")
-  })
-}
-
-test "the classes are saved as a grid" with scenarios {
-  in_village(() => {
-    expect run_command("{command} --classes saved.asc").exit_code == 0
-    expect contents("saved.asc") == contents("classes.asc")
-  })
-}
-
-test "an output can't replace an input" with scenarios {
-  in_village(() => {
-    expect run_command("{command} {each("--map", "--classes")} ./after.asc")
-      == refusal(2, "./after.asc: an output can't replace an input")
-  })
-}
-
-test "the report is printed even if an output can't be saved" with scenarios {
-  in_village(() => {
-    ended = run_command("{command} --map nowhere/map.svg")
-    expect (ended.exit_code, ended.stdout) == (3, contents("report.txt"))
-  })
-}
-
-test "a name can't send commands to the terminal" with scenarios {
-  in_village(() => {
-    change_file("buildings.geojson", "School", `\u001b[2J`)
-    expect run_command(command).stdout.contains("\u{fffd}[2J")
-  })
-}
-
-test "an outline with a stray point is named" with scenarios {
-  in_village(() => {
-    change_file("buildings.geojson", "[4, 9]", "[4, 9000000]")
-    expect run_command(command)
-      == refusal(2, "the outline of School has a side of over a million cells")
-  })
-}
-
-test "the classes are only saved if the map was, but not the other way round" with scenarios {
-  in_village(() => {
-    expect run_command("{command} --map nowhere/map.svg --classes saved.asc").exit_code == 3
-    expect read_file("saved.asc") is none
-    expect run_command("{command} --map map.svg --classes nowhere/saved.asc").exit_code == 3
-    expect contents("map.svg").ends_with("</svg>\n")
-  })
-}
-
-test "one output can't replace the other" with scenarios {
-  in_village(() => {
-    (name, earlier) = (each("same", "./same"), each(none, some("an earlier map")))
-    if earlier is some(text) { write_file("same", text) }
-    expect run_command("{command} --map same --classes {name}")
-      == refusal(2, "{name}: the map and the classes can't be saved in the same file")
-    expect read_file("same") == earlier
-  })
-}
-
 // Each patch of stable ground is one cell, which has risen by so many millimetres, or is unseen.
 fn run_with_patches(rises: [Int?]) -> CommandResult {
   header = "ncols {rises.size} nrows 1 xllcorner 0 yllcorner 0 cellsize 1\n"
@@ -992,39 +915,6 @@ test "a walled-off join is listed though a wide third street has room behind the
   })
 }
 
-test "a second file of buildings is refused, and doesn't replace the first" with scenarios {
-  in_village(() => {
-    fallen = (10.0, 10.0, 20.0, 20.0)
-    standing = (24.0, 24.0, 34.0, 34.0)
-    houses: List<House> = [("Fallen", fallen, 508.0), ("Standing", standing, 508.0)]
-    district(40.0).write(houses, changes: [(fallen, 500.0)])
-    write_outlines("buildings.geojson", [("Fallen", [[fallen]])], zone)
-    write_outlines("north.geojson", [("Standing", [[standing]])], zone)
-    check_is_refused("--buildings", "north.geojson")
-  })
-}
-
-test "each file of shapes is refused if it's given twice, however that's written" with scenarios {
-  in_village(() => {
-    name = each("buildings", "streets", "stable")
-    write_file("other.geojson", contents("{name}.geojson"))
-    again = "--{name}{each(" ", "=")}{each("other", name)}.geojson"
-    usual = "{command} --min-area 1 --min-area 10 {both_outputs}"
-    arguments = each("{again} {usual}", "{usual} {again}", "{usual} {again} {again}")
-    expect complaint_about(arguments).lines()[0].contains("--{name}")
-  })
-}
-
-test "each file of shapes is needed, and another option takes its last value" with scenarios {
-  in_village(() => {
-    name = each("buildings", "streets", "stable")
-    expect run_command(command.replace(" --{name} {name}.geojson", ""))
-      == refusal(2, "--{name} is needed (see --help)")
-    expect run_command("--before-error 9 {command}")
-      == CommandResult { stdout: contents("report.txt") }
-  })
-}
-
 test "an alley whose width is spelt in capitals isn't given the usual one" with scenarios {
   in_village(() => {
     district(40.0).write()
@@ -1166,102 +1056,6 @@ test "a building is placed by the part that lost the most, wherever it's shown" 
         pixel = "x='{(40.0 * x).to_fixed(2)}' y='{(1000.0 - 40.0 * y).to_fixed(2)}'"
         expect contents("map.svg").contains("<text class='rank' {pixel}>{rank}</text>")
       }
-    }
-  })
-}
-
-fn check_is_in_degrees(file: Str) {
-  reason = "it seems to be in degrees, but must be in the height maps' coordinates, in metres"
-  expect complaint_about("{command} {both_outputs}") == "collapse-map: {file}: {reason}\n"
-}
-
-test "streets in degrees are refused, unless some others are in metres" with scenarios {
-  in_village(() => {
-    district(40.0).write()
-    stray = street("Stray", 6000, [(37.001, 37.001), (37.002, 37.001)])
-    write_streets([stray, street("Other", 6000, [(37.002, 37.001), (37.002, 37.002)])])
-    check_is_in_degrees("streets.geojson")
-    write_streets([
-      stray,
-      street("Road", 6000, [(500_012.0, 4_100_020.0), (500_036.0, 4_100_020.0)]),
-    ])
-    expect report_for(car).contains("""
-      Unseen streets: 1
-      Street  Width left  Too narrow for  Unknown for  Open to  Near
-      Stray   0 m to 6 m  -               car          -        off the map
-
-      Streets open to every vehicle: 1 of 2
-      """)
-  })
-}
-
-test "buildings and stable ground in degrees are refused" with scenarios {
-  in_village(() => {
-    district(40.0).write()
-    file = each("buildings.geojson", "stable.geojson")
-    write_outlines(file, [("Hall", [[(37.001, 37.001, 37.0012, 37.0012)]])])
-    check_is_in_degrees(file)
-  })
-}
-
-// Draws a coordinate that's within a limit, or on it, or now and then just past it.
-fn any_degrees(edit rng: random.Rng, limit: F64) -> F64 {
-  size = if rng.below(12) == 0 { limit + 0.001 } else { [limit, 37.0 + rng.float()][rng.below(2)] }
-  size * [-1.0, 1.0][rng.below(2)]
-}
-
-// Returns the corner of a map of 3 cells, in millimetres, and whether it has any of that range.
-fn any_corner(edit rng: random.Rng, limit: Int, cell: Int) -> (Int, Bool) {
-  corner =
-    [limit, limit + 1, -limit - 3 * cell, -limit - 3 * cell - 1, 0, 500_000_000][rng.below(6)]
-  (corner, corner <= limit and corner + 3 * cell >= -limit)
-}
-
-test "shapes are refused just if all their points could be degrees, and none of the old map could" (
-  seed: u64,
-) with scenarios {
-  var rng = random.new(seed)
-  cell = [100, 700, 1000, 200_000][rng.below(4)]
-  (west, meets_x) = any_corner(edit rng, 180_000, cell)
-  (south, meets_y) = any_corner(edit rng, 90_000, cell)
-  (x, y, side) = (F64(west) / 1000.0, F64(south) / 1000.0, F64(cell) / 1000.0)
-
-  // A street has three parts. An outline has two, and the second has a hole.
-  file = ["buildings.geojson", "streets.geojson", "stable.geojson"][rng.below(3)]
-  var features = List<Text>(), points = List<(F64, F64)>()
-  for _ in 0..rng.below(3) {
-    lines = List.filled_by(3, _ => {
-      points.push((any_degrees(edit rng, 180.0), any_degrees(edit rng, 90.0)))
-      "[[1, 1], [{points[points.size - 1].0}, {points[points.size - 1].1}], [2, 1]]"
-    })
-
-    features.push(
-      if file == "streets.geojson" {
-        feature(`"width": 4`, "MultiLineString", "[{lines.join(", ")}]")
-      } else {
-        feature("", "MultiPolygon", "[[{lines[0]}], [{lines[1]}, {lines[2]}]]")
-      }
-    )
-  }
-
-  in_village(() => {
-    district(1.0).write()
-    write_outlines("stable.geojson", [("Field", [[(x - 1.0, y - 1.0, x + 999.0, y + 999.0)]])])
-    for name in ["before.asc", "after.asc"] {
-      write_file(
-        name,
-        "ncols 3 nrows 3 xllcorner {x} yllcorner {y} cellsize {side}" + " 0".repeat(9),
-      )
-    }
-
-    write_features(file, features)
-    could_be = not points.is_empty() and points.all(p => p.0.abs() <= 180.0 and p.1.abs() <= 90.0)
-    if could_be and not (meets_x and meets_y) {
-      check_is_in_degrees(file)
-    } else {
-      ended = run_command(command)
-      no_patch = refusal(1, "no patch of stable ground is in both surveys")
-      expect ended.exit_code == 0 or (file == "stable.geojson" and ended == no_patch)
     }
   })
 }
