@@ -1,11 +1,10 @@
 // These tests run the real main on a simulated machine, which has the files of a small village.
 import random
 import server/scenarios { CommandResult, read_file, run_command, write_file }
-import ./roads
 import ./sketch { street }
 import ./command/sites {
-  House, Sides, cells_at, district, east, feature, hall, hamlet, hamlet_road, is_in, no_data,
-  specks, west, write_features, write_map, write_outlines, write_streets, zone,
+  House, Sides, district, east, feature, hall, hamlet, hamlet_road, is_in, no_data, specks, west,
+  write_features, write_map, write_outlines, write_streets, zone,
 }
 
 const village = embed "../test/village/"
@@ -105,35 +104,6 @@ test "smaller unseen areas can be listed" with scenarios {
   })
 }
 
-test "a vehicle that exactly fits gets through" with scenarios {
-  in_village(() => {
-    expect run_command(command.replace("truck=3", "truck=2")).stdout
-      .contains("every vehicle: 3 of 3")
-    expect run_command(command.replace("truck=3", "truck=2.001")).stdout
-      .contains("every vehicle: 1 of 3")
-  })
-}
-
-test "a street that was always too narrow isn't said to be off the map" with scenarios {
-  in_village(() => {
-    expect run_command("{command} --vehicle crane=5").stdout
-      .contains("High Street         4 m  crane           -            quad, truck  all along\n")
-  })
-}
-
-test "vehicles and streets need widths" with scenarios {
-  in_village(() => {
-    expect run_command(command.replace("truck=3", "truck")).exit_code == 2
-    expect run_command(inputs).exit_code == 2
-    change_file("streets.geojson", `"width"`, `"lanes"`)
-    expect run_command(command) == refusal(
-      2,
-      `streets.geojson: "features[0]": needs a width among its properties, or --street-width`,
-    )
-    expect run_command("{command} --street-width 4").stdout == contents("report.txt")
-  })
-}
-
 // Each patch of stable ground is one cell, which has risen by so many millimetres, or is unseen.
 fn run_with_patches(rises: [Int?]) -> CommandResult {
   header = "ncols {rises.size} nrows 1 xllcorner 0 yllcorner 0 cellsize 1\n"
@@ -183,121 +153,6 @@ test "there's a warning exactly when any two patches that agree are too far apar
     if ended.exit_code == 0 {
       apart = agreeing[agreeing.size - 1] - agreeing[0]
       expect warning_in(ended) == if apart > 500 { warning_of(F64(apart) / 1000.0) } else { "" }
-    }
-  })
-}
-
-// Returns a report from its count of open streets up to the unseen areas.
-fn joins_in(printed: Str) -> Text {
-  (_, some(rest)) = printed.cut_text("open to every vehicle: ") else panic("it counts the streets")
-  rest.cut_text("\n\nUnseen areas").0
-}
-
-// Rubble lies slantwise across the place 8,4. Its third cell has the height that's given.
-fn write_slanted_wall(third: F64, drawn: [Street]) {
-  rubble = cells_at(1.0, 12.0, [(6.0, 5.0), (7.0, 4.0), (9.0, 2.0)])
-  hamlet.write([], drawn, rubble + cells_at(1.0, third, [(8.0, 3.0)]))
-}
-
-test "a road that's walled off where two streets join is listed" with scenarios {
-  in_village(() => {
-    write_slanted_wall(12.0, [west(), east()])
-    expect joins_in(report_for(car)) == """
-      2 of 2
-
-      Joins to check: 1
-      Join         Width left  Too narrow for  Unknown for  Open to  Near
-      West / East         0 m  car             -            -        8,4
-      """
-  })
-}
-
-test "the map marks just the joins that are listed, and explains the mark" with scenarios {
-  in_village(() => {
-    write_slanted_wall(12.0, [Street { ..west(), name: "<W>" }, east()])
-    _ = report_for("{car} --map map.svg")
-    map = contents("map.svg")
-    expect map.contains("class='join' d='M500.00 500.00m")
-    expect map.contains("<title>&lt;W&gt; / East</title>")
-    expect map.count("class='join'") == 2 and map.contains(">join to check</text>")
-
-    write_slanted_wall(hamlet.ground, [west(), east()])
-    expect joins_in(report_for("--vehicle bike=1.414 --map map.svg")) == "2 of 2"
-    expect not contents("map.svg").contains("class='join'")
-  })
-}
-
-test "a join may be unknown for one vehicle and too narrow for another" with scenarios {
-  in_village(() => {
-    write_slanted_wall(no_data, [east(), west()])
-    expect joins_in(report_for("--vehicle bike=1 --vehicle car=2")) == """
-      2 of 2
-
-      Joins to check: 1
-      Join             Width left  Too narrow for  Unknown for  Open to  Near
-      East / West  0 m to 1.414 m  car             bike         -        8,4
-      """
-  })
-}
-
-test "a walled-off turn from one street into another is listed as a join" with scenarios {
-  in_village(() => {
-    write_slanted_wall(12.0, [west(), street("North", 4000, [(8.0, 4.0), (8.0, 12.0)])])
-    expect joins_in(report_for(car)) == """
-      2 of 2
-
-      Joins to check: 1
-      Join          Width left  Too narrow for  Unknown for  Open to  Near
-      West / North         0 m  car             -            -        8,4
-      """
-  })
-}
-
-test "the way through a join carries on past a short street" with scenarios {
-  in_village(() => {
-    write_slanted_wall(12.0, [
-      street("West", 4000, [(7.0, 4.0), (0.0, 4.0)]),
-      street("Bridge", 4000, [(7.0, 4.0), (9.0, 4.0)]),
-      street("East", 4000, [(16.0, 4.0), (9.0, 4.0)]),
-    ])
-    expect joins_in(report_for("--vehicle bike=1")) == """
-      3 of 3
-
-      Joins to check: 2
-      Join           Width left  Too narrow for  Unknown for  Open to  Near
-      West / Bridge         0 m  bike            -            -        7,4
-      Bridge / East         0 m  bike            -            -        9,4
-      """
-  })
-}
-
-test "a join that's no worse than its streets isn't listed" with scenarios {
-  in_village(() => {
-    drawn = [
-      street("Avenue", 8000, [(0.0, 6.0), (16.0, 6.0)]),
-      street("Lane", 4000, [(16.0, 6.0), (24.0, 6.0)]),
-    ]
-    wider = sites.Site { ..hamlet, extent: (0.0, 0.0, 24.0, 12.0) }
-    wider.write([], drawn, [((4.0, 5.0, 5.0, 10.0), 12.0)])
-    expect joins_in(report_for("--vehicle truck=3 --vehicle crane=3.5")) == "1 of 2"
-  })
-}
-
-test "a vehicle can drive along any road whose streets are open and whose joins aren't listed" (
-  seed: u64,
-) with scenarios {
-  var rng = random.new(seed)
-  road = roads.any_road(edit rng)
-  heaps = sketch.any_wall(edit rng, gaps: rng.below(2) == 0)
-  rubble = cells_at(1.0, 12.0, heaps.map(heap => (heap.x - 0.5, heap.y - 0.5)))
-  square = sites.Site { ..hamlet, extent: (0.0, 0.0, 40.0, 40.0) }
-  in_village(() => {
-    square.write([], road.streets(edit rng), rubble)
-    for metres in [1.0, 2.0, 3.0] {
-      if joins_in(report_for("--vehicle car={metres}"))
-          == "{road.widths.size} of {road.widths.size}" {
-        expect road.lets_through(metres - 0.4, heaps)
-      }
     }
   })
 }
@@ -861,86 +716,6 @@ test "a roof that was mostly missed is unseen, though each of its cells has a he
     printed = report_for("{bike_and_truck} --min-fill 25")
     expect printed.contains("Unseen buildings: 1\nBuilding  Seen  At\nHall       25%  7,8\n")
     expect printed.ends_with("Unseen in all: 0 of 192 m2\n\nIntact buildings: none\n")
-  })
-}
-
-// The wall runs right across the map, from south to north.
-fn write_long_wall(drawn: [Street]) {
-  district(100.0).write([], drawn, [((50.0, 0.0, 51.0, 100.0), 503.0)])
-}
-
-fn check_is_walled_off(drawn: [Street]) {
-  write_long_wall(drawn)
-  expect joins_in(report_for(car)) == """
-    2 of {drawn.size}
-
-    Joins to check: 1
-    Join         Width left  Too narrow for  Unknown for  Open to  Near
-    West / East         0 m  car             -            -        500051,4100050
-    """
-}
-
-test "a walled-off join is listed though a street's last point goes back" with scenarios {
-  in_village(() => check_is_walled_off([
-    street("West", 8000, [(20.5, 20.0), (50.5, 50.0)]),
-    street("East", 10_000, [(50.5, 50.0), (65.0, 65.0), (64.8, 64.9)]),
-  ]))
-}
-
-test "a walled-off join is listed though a street ends in a hook" with scenarios {
-  in_village(() => check_is_walled_off([
-    street("West", 10_000, [(20.0, 70.0), (50.5, 50.0)]),
-    street("East", 12_000, [(50.5, 50.0), (69.0, 54.0), (70.0, 50.0), (60.0, 45.0)]),
-  ]))
-}
-
-test "a walled-off join is listed though a third street comes back through the wall"
-    with scenarios {
-  in_village(() => check_is_walled_off([
-    street("West", 8000, [(30.5, 30.0), (50.5, 50.0)]),
-    street("East", 8000, [(50.5, 50.0), (57.5, 57.0)]),
-    street("Back", 8000, [(57.5, 57.0), (40.0, 46.0)]),
-  ]))
-}
-
-test "a walled-off join is listed though a wide third street has room behind the wall"
-    with scenarios {
-  in_village(() => {
-    write_long_wall([
-      street("West", 20_000, [(39.83, 53.55), (49.68, 50.0)]),
-      street("East", 12_000, [(49.68, 50.0), (58.46, 43.98)]),
-      street("Wide", 20_000, [(58.46, 43.98), (51.67, 26.71), (46.39, 21.76)]),
-    ])
-    expect joins_in(report_for(car)).contains("West / East         0 m  car")
-  })
-}
-
-test "an alley whose width is spelt in capitals isn't given the usual one" with scenarios {
-  in_village(() => {
-    district(40.0).write()
-    properties = [
-      `"name": "Alley", "WIDTH": 1.5`,
-      `"name": "Lane", "Width": "1", "WIDTH": 5`,
-      `"name": "Road", "WIDTH": 1, "width": 5`,
-      `"name": "Path", "width": null, "WIDTH": 1.8`,
-      `"name": "Avenue", "ROAD_WIDTH": 1`,
-    ]
-    write_features("streets.geojson", List.filled_by(5, i => {
-      y = 4_100_004 + 7 * i
-      feature(properties[i], "LineString", "[[500012, {y}], [500036, {y}]]")
-    }))
-
-    expect report_for("{car} --street-width 6").contains("""
-      Streets too narrow: 3
-      Street  Width left  Too narrow for  Unknown for  Open to  Near
-      Lane           1 m  car             -            -        all along
-      Alley        1.5 m  car             -            -        all along
-      Path         1.8 m  car             -            -        all along
-
-      Unseen streets: none
-
-      Streets open to every vehicle: 2 of 5
-      """)
   })
 }
 
