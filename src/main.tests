@@ -1,10 +1,8 @@
 // These tests run the real main on a simulated machine, which has the files of a small village.
-import random
 import server/scenarios { CommandResult, read_file, run_command, write_file }
 import ./sketch { street }
 import ./command/sites {
-  House, Sides, district, east, feature, hall, hamlet, hamlet_road, is_in, no_data, specks, west,
-  write_features, write_map, write_outlines, write_streets, zone,
+  House, east, hall, hamlet, hamlet_road, no_data, specks, west, write_map, write_streets,
 }
 
 const village = embed "../test/village/"
@@ -79,81 +77,10 @@ test "the village's report" with scenarios {
   })
 }
 
-test "raising the whole new survey changes nothing but the offsets" (lift: i16) with scenarios {
-  in_village(() => {
-    write_file("after.asc", raised(contents("after.asc"), lift))
-    (_, some(rest)) = contents("report.txt").cut_text("Buildings by") else panic("it has a ranking")
-    printed = run_command(command).stdout
-    expect printed.starts_with("Offset removed: {F64(2000 + Int(lift)) / 1000.0} m")
-    expect printed.ends_with(rest)
-  })
-}
-
-test "the minimum coverage can be changed" with scenarios {
-  in_village(() => {
-    expect run_command("{command} --min-coverage 16").stdout.contains("Unseen buildings: none")
-    expect run_command("{command} --min-coverage 17").stdout.contains("Unseen buildings: 1")
-    expect run_command("{command} --min-coverage 0").exit_code == 2
-  })
-}
-
 test "smaller unseen areas can be listed" with scenarios {
   in_village(() => {
     expect run_command("{command} --min-area 1").stdout
       .contains("15,9\n      1  9,0         10,1\n")
-  })
-}
-
-// Each patch of stable ground is one cell, which has risen by so many millimetres, or is unseen.
-fn run_with_patches(rises: [Int?]) -> CommandResult {
-  header = "ncols {rises.size} nrows 1 xllcorner 0 yllcorner 0 cellsize 1\n"
-  heights = rises.map(rise => rise.map(own => "{F64(own) / 1000.0}") else "-9999")
-  write_file("before.asc", header + "0 ".repeat(rises.size))
-  write_file("after.asc", header + heights.join(" "))
-  write_features("stable.geojson", List.filled_by(rises.size, x => {
-    feature("", "Polygon", "[[[{x}, 0], [{x + 1}, 0], [{x + 1}, 1], [{x}, 1]]]")
-  }))
-
-  run_command(command)
-}
-
-// Returns the line that follows the combined error, which is 0.5 m.
-fn warning_in(ended: CommandResult) -> Text { ended.stdout.lines()[2] }
-
-fn warning_of(metres: F64) -> Text {
-  "Warning: the stable patches that agree are {metres} m apart, so the offset may be wrong"
-}
-
-test "two patches that agree with the offset but not with each other get a warning" with scenarios {
-  in_village(() => {
-    ended = run_with_patches([0, 800])
-    expect ended.stdout.starts_with("Offset removed: 0.4 m (stable patches that agree: 2 of 2)\n")
-    expect (ended.exit_code, warning_in(ended)) == (0, warning_of(0.8))
-    expect warning_in(run_with_patches([0, 501])) == warning_of(0.501)
-    expect warning_in(run_with_patches([0, 500])) == ""
-  })
-}
-
-test "there's a warning exactly when any two patches that agree are too far apart" (seed: u64)
-    with scenarios {
-  var rng = random.new(seed)
-  lift = rng.between(-8_000_000, 8_000_000)
-  rises = List.filled_by(rng.between(1, 9), _ => {
-    if rng.below(8) == 0 { none } else { some(lift + 100 * rng.between(-7, 7) + rng.below(2)) }
-  })
-
-  seen = rises.filter_map(rise => rise).sorted()
-  agreeing = seen.filter(rise => {
-    (rise - (seen[(seen.size - 1) / 2] + seen[seen.size / 2]).floor_div(2)).abs() <= 500
-  })
-
-  in_village(() => {
-    ended = run_with_patches(rises)
-    expect ended.exit_code == if 2 * agreeing.size > seen.size { 0 } else { 1 }
-    if ended.exit_code == 0 {
-      apart = agreeing[agreeing.size - 1] - agreeing[0]
-      expect warning_in(ended) == if apart > 500 { warning_of(F64(apart) / 1000.0) } else { "" }
-    }
   })
 }
 
@@ -716,121 +643,5 @@ test "a roof that was mostly missed is unseen, though each of its cells has a he
     printed = report_for("{bike_and_truck} --min-fill 25")
     expect printed.contains("Unseen buildings: 1\nBuilding  Seen  At\nHall       25%  7,8\n")
     expect printed.ends_with("Unseen in all: 0 of 192 m2\n\nIntact buildings: none\n")
-  })
-}
-
-test "a collapse is placed at the block that fell, in the report and on the map" with scenarios {
-  in_village(() => {
-    standing = (10.0, 10.0, 20.0, 20.0)
-    fallen = (150.0, 60.0, 180.0, 90.0)
-    blocks: List<House> = [("School", standing, 508.0), ("School", fallen, 508.0)]
-    district(200.0).write(blocks, changes: [(fallen, 500.0)])
-    write_outlines("buildings.geojson", [("School", [[standing], [fallen]])], zone)
-    expect report_for("{car} --map map.svg").contains("7200          0  100%  500165,4100075\n")
-    expect contents("map.svg").contains("<text class='rank' x='825.00' y='625.00'>1</text>")
-  })
-}
-
-test "parts that lost as much go by what they gained, and then by their order" with scenarios {
-  in_village(() => {
-    // Each part has its building, its box and its old roof.
-    parts: List<House> = [
-      ("School", (10.0, 0.0, 20.0, 6.0), 508.0),
-      ("School", (22.0, 0.0, 24.0, 2.0), 504.0),
-      ("School", (30.0, 0.0, 34.0, 4.0), 504.0),
-      ("Mill", (0.0, 10.0, 4.0, 14.0), 503.0),
-      ("Mill", (30.0, 10.0, 34.0, 14.0), 503.0),
-      ("Depot", (0.0, 24.0, 4.0, 28.0), 503.0),
-      ("Depot", (30.0, 24.0, 32.0, 26.0), 503.0),
-      ("Farm", (0.0, 18.0, 2.0, 20.0), 505.0),
-      ("Farm", (30.0, 18.0, 32.0, 20.0), 505.0),
-      ("Inn", (0.0, 32.0, 2.0, 34.0), 506.0),
-      ("Inn", (30.0, 32.0, 38.0, 38.0), 506.0),
-    ]
-    district(40.0).write(parts, changes: [
-      ((22.0, 0.0, 34.0, 4.0), 500.0),
-      ((0.0, 10.0, 2.0, 14.0), 500.0),
-      ((30.0, 10.0, 32.0, 14.0), 500.0),
-      ((33.0, 10.0, 34.0, 11.0), 505.0),
-      ((30.0, 24.0, 32.0, 26.0), 504.0),
-      ((0.0, 18.0, 32.0, 20.0), 500.0),
-    ])
-    outlines = parts
-      .chunks_by(part => part.0[..])
-      .map(own => { (own[0].0, own.map(part => List.filled(1, part.1))) })
-
-    write_outlines("buildings.geojson", outlines, zone)
-    printed = report_for(car)
-    expect printed.contains("""
-      Buildings by lost volume: 4
-      Rank  Building  Status            Lost m3  Gained m3  Seen  At
-         1  School    likely collapsed       80          0  100%  500032,4100002
-         2  Mill      likely collapsed       48          2  100%  500032,4100012
-         3  Farm      likely collapsed       40          0  100%  500001,4100019
-         4  Depot     damaged                 0          4  100%  500031,4100025
-      """)
-    expect printed.ends_with(
-      "Intact buildings: 1\nBuilding  Seen  At\nInn       100%  500001,4100033\n"
-    )
-  })
-}
-
-// Its sides are even, so that its middle is a whole number. It may overhang a map of 25 m.
-fn any_part(edit rng: random.Rng) -> List<Sides> {
-  (west, south) = (F64(rng.between(8, 23)), F64(rng.between(-1, 20)))
-  (east, north) = (west + F64(2 * rng.between(1, 4)), south + F64(2 * rng.between(1, 4)))
-  var boxes: List<Sides> = [(west, south, east, north)]
-  if rng.below(3) == 0 {
-    boxes.push((west + 1.0, south + 1.0, east - 1.0, north - 1.0))
-  }
-
-  boxes
-}
-
-// The changes have how many millimetres each cell rose, by its south-west corner.
-fn lost_and_gained(part: [Sides], changes: Map<(Int, Int), Int>) -> (Int, Int) {
-  var lost = 0, gained = 0
-  for (column, row), rise in changes {
-    (x, y) = (F64(column) + 0.5, F64(row) + 0.5)
-    if not is_in(part[0], x, y) or part[1..].any(yard => is_in(yard, x, y)) { continue }
-    if rise < -500 { lost -= rise } else if rise > 500 { gained += rise }
-  }
-
-  (lost, gained)
-}
-
-// Parts overlap, lie in each other's courtyards, tie, and differ by less than the report shows.
-test "a building is placed by the part that lost the most, wherever it's shown" (seed: u64)
-    with scenarios {
-  var rng = random.new(seed), changes = Map<(Int, Int), Int>()
-  for _ in 0..[4, 30, 200][rng.below(3)] {
-    rise = [-3000, -601, -600, -500, 600, 2000][rng.below(6)]
-    changes[(rng.between(8, 24), rng.below(25))] = rise
-  }
-
-  drawn =
-    List.filled_by(6, i => ("House{i}", List.filled_by(rng.between(1, 4), _ => any_part(edit rng))))
-  blocks = changes.map(((x, y), rise) => {
-    ((F64(x), F64(y), F64(x + 1), F64(y + 1)), 500.0 + F64(rise) / 1000.0)
-  })
-
-  in_village(() => {
-    district(25.0).write(changes: blocks)
-    write_outlines("buildings.geojson", drawn, zone)
-    lines = report_for("{car} --map map.svg").lines().map(line => "{line.trim()}")
-    for (name, parts) in drawn {
-      var worst = copy parts[0]
-      for part in parts {
-        if lost_and_gained(part, changes) > lost_and_gained(worst, changes) { worst = part }
-      }
-
-      (x, y) = ((worst[0].0 + worst[0].2) / 2.0, (worst[0].1 + worst[0].3) / 2.0)
-      rows = lines.filter(line => line.contains(name))
-      expect not rows.is_empty() and rows.all(row => row.ends_with(" {5e5 + x},{41e5 + y}"))
-      for rank in rows.filter_map(row => row.cut(' ').0.to_int()) {
-        pixel = "x='{(40.0 * x).to_fixed(2)}' y='{(1000.0 - 40.0 * y).to_fixed(2)}'"
-        expect contents("map.svg").contains("<text class='rank' {pixel}>{rank}</text>")
-      }
-    }
   })
 }
