@@ -3,10 +3,11 @@
 
 Each has over half a million obstacles, so comparing each with all of its neighbours takes minutes.
 """
-import json
 import os
 import random
 import subprocess
+
+from files import line, polygon, write_features, write_grid
 
 CELL, LENGTH, BREADTH = 0.025, 200, 14  # All are in metres.
 SECONDS = 30
@@ -15,25 +16,12 @@ OPTIONS = """before.asc after.asc --buildings b.json --streets s.json --stable g
 rng = random.Random(1)
 
 
-def write_grid(name, rows):
-    with open(name, "w") as file:
-        file.write(f"ncols {len(rows[0])} nrows {len(rows)} cellsize {CELL}\n")
-        file.write("xllcorner 0 yllcorner 0 nodata_value 9\n")
-        file.writelines(" ".join(row) + "\n" for row in rows)
-
-
-def write_shapes(name, kind, shapes):
-    features = [{"geometry": {"type": kind, "coordinates": shape}} for shape in shapes]
-    with open(name, "w") as file:
-        json.dump({"features": features}, file)
-
-
-def width_left(rows, line):
-    write_grid("before.asc", ["0" * len(rows[0])] * len(rows))
-    write_grid("after.asc", rows)
-    write_shapes("b.json", "Polygon", [])
-    write_shapes("g.json", "Polygon", [[[[0, 0], [0.5, 0], [0.5, 0.5], [0, 0.5]]]])
-    write_shapes("s.json", "LineString", [line])
+def width_left(rows, points):
+    write_grid("before.asc", ["0" * len(rows[0])] * len(rows), cell_size=CELL, no_data=9)
+    write_grid("after.asc", rows, cell_size=CELL, no_data=9)
+    write_features("b.json", [])
+    write_features("g.json", [polygon([[0, 0], [0.5, 0], [0.5, 0.5], [0, 0.5]])])
+    write_features("s.json", [line(points)])
     return width_in_row("#1 ")
 
 
@@ -77,7 +65,6 @@ for number, row in enumerate(rows):
     rows[number] = [*row[:column], "2", *row[column + 1 :]]
 assert width_left(rows, eastward) == "0 m"
 middle = [LENGTH / 2, BREADTH / 2]
-west, east = [{"geometry": {"type": "LineString", "coordinates": [end, middle]}} for end in eastward]
-with open("s.json", "w") as file:
-    json.dump({"features": [west, {**east, "properties": {"width": 10}}]}, file)
+west, east = ([end, middle] for end in eastward)
+write_features("s.json", [line(west), line(east, properties={"width": 10})])
 assert width_in_row("#1 / #2", "--vehicle", "quad=1") == "0 m"

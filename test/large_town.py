@@ -4,13 +4,14 @@
 Every cell's class and every building's volume is compared with a plain version that's written here.
 The town repeats one district of 100 m. An argument says how many times, along each side.
 """
-import json
 import os
 import random
 import re
 import subprocess
 import sys
 import time
+
+from files import cells, line, polygon, write_features, write_grid
 
 REPEATS = int(sys.argv[1]) if len(sys.argv) > 1 else 10
 SIDE, CELL = 401, 0.25  # The odd side makes each district start in another vector lane.
@@ -29,11 +30,6 @@ RUBBLE = (30, 180, 140, 206)  # It leaves 10 of the street's 32 rows, which are 
 CHANGES = [(BUILDINGS["flats"], -6000), ((170, 120, 200, 150), -400), (RUBBLE, 1500)]
 SMOKE = (300, 20, 401, 170)
 rng = random.Random(1)
-
-
-def cells(box):
-    left, top, right, bottom = box
-    return [(x, y) for y in range(top, bottom) for x in range(left, right)]
 
 
 def survey_district():
@@ -59,18 +55,13 @@ def plain_class(before, after):
     return 1 if change < 0 else 2
 
 
-def row_of_districts(word_at):
-    rows = ([word_at((x, y)) for x in range(SIDE)] for y in range(SIDE))
-    return "".join(" ".join(row * REPEATS) + "\n" for row in rows)
+def town_rows(word_at):
+    return [[word_at((x, y)) for x in range(SIDE)] * REPEATS for y in range(SIDE)] * REPEATS
 
 
-def save_grid(name, heights):
-    size = SIDE * REPEATS
-    text = row_of_districts(lambda at: "-9999" if heights[at] is None else str(heights[at] / 1000))
-    with open(name, "w") as file:
-        file.write(f"ncols {size}\nnrows {size}\nxllcorner {WEST}\n")
-        file.write(f"yllcorner {NORTH - size * CELL}\ncellsize {CELL}\n")
-        file.writelines([text] * REPEATS)
+def write_survey(name, heights):
+    rows = town_rows(lambda at: "-9999" if heights[at] is None else str(heights[at] / 1000))
+    write_grid(name, rows, WEST, NORTH - len(rows) * CELL, CELL)
 
 
 def place(district, x, y):
@@ -81,27 +72,20 @@ def place(district, x, y):
 def outline(name, district, box):
     left, top, right, bottom = box
     corners = [(left, top), (left, bottom), (right, bottom), (right, top), (left, top)]
-    ring = [place(district, x, y) for x, y in corners]
-    return {"id": f"{name}-{district}", "geometry": {"type": "Polygon", "coordinates": [ring]}}
+    return polygon([place(district, x, y) for x, y in corners], id=f"{name}-{district}")
 
 
 def street(district):
-    line = [place(district, 0, 200), place(district, SIDE, 200)]
-    return {"id": f"street-{district}", "geometry": {"type": "LineString", "coordinates": line}}
-
-
-def save_features(name, features):
-    with open(name, "w") as file:
-        json.dump({"features": features}, file)
+    return line([place(district, 0, 200), place(district, SIDE, 200)], id=f"street-{district}")
 
 
 before, after = survey_district()
 districts = range(REPEATS**2)
-save_grid("before.asc", before)
-save_grid("after.asc", after)
-save_features("b.json", [outline(n, d, box) for d in districts for n, box in BUILDINGS.items()])
-save_features("s.json", [street(d) for d in districts])
-save_features("g.json", [outline("square", d, SQUARE) for d in districts[:5]])
+write_survey("before.asc", before)
+write_survey("after.asc", after)
+write_features("b.json", [outline(n, d, box) for d in districts for n, box in BUILDINGS.items()])
+write_features("s.json", [street(d) for d in districts])
+write_features("g.json", [outline("square", d, SQUARE) for d in districts[:5]])
 
 options = """before.asc after.asc --buildings b.json --streets s.json --stable g.json
     --before-error 0.3 --after-error 0.1 --vehicle ambulance=2.5 --vehicle crane=3
@@ -111,8 +95,9 @@ report = subprocess.check_output([os.environ["PROGRAM"], *options.split()], text
 print(f"{(SIDE * REPEATS) ** 2:,} cells took {time.monotonic() - start:.1f} s")
 
 classes = {cell: plain_class(before[cell], after[cell]) for cell in before}
+expected = "".join(" ".join(row) + "\n" for row in town_rows(lambda at: str(classes[at])))
 with open("classes.asc") as file:
-    assert file.read().split("\n", 5)[5] == row_of_districts(lambda at: str(classes[at])) * REPEATS
+    assert file.read().split("\n", 5)[5] == expected
 
 ranking = []
 for name, status in [("flats", "likely collapsed"), ("shop", "damaged")]:

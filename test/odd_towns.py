@@ -5,12 +5,13 @@ Each town is compared with a plain version that's written here. It's run again w
 raised or lowered and written another way, and only the offsets may change.
 An argument says how many towns to try.
 """
-import json
 import os
 import random
 import re
 import subprocess
 import sys
+
+from files import cells, corners, line, polygon, write_features, write_grid
 
 TOWNS = int(sys.argv[1]) if len(sys.argv) > 1 else 3
 SHAPES = [(1100, 1100), (4200, 300), (70_000, 19)]  # Each has three bands.
@@ -30,8 +31,8 @@ class Town:
         columns, rows = SHAPES[seed % len(SHAPES)]
         self.old = (0, 0, columns, rows)
         self.new = tuple(edge + rng.choice([-3, -1, 0, 2]) for edge in self.old)
-        corners = [(-1, 3), (columns // 3, rows // 2), (columns - 9, rows - 8)]
-        self.patches = [(x, y, x + SIDE, y + SIDE) for x, y in corners]
+        spots = [(-1, 3), (columns // 3, rows // 2), (columns - 9, rows - 8)]
+        self.patches = [(x, y, x + SIDE, y + SIDE) for x, y in spots]
         self.buildings, self.changes = [], {}
         for _ in range(150):
             x = rng.choice([0, columns, min(4096, columns), rng.randrange(columns)])
@@ -49,11 +50,6 @@ class Town:
     def rise(self, cell):
         is_mapped = is_within(cell, self.old) and is_within(cell, self.new)
         return self.changes.get(cell, 0) if is_mapped else None
-
-
-def cells(box):
-    left, top, right, bottom = box
-    return [(x, y) for y in range(top, bottom) for x in range(left, right)]
 
 
 def is_within(cell, box):
@@ -99,35 +95,19 @@ def table(report, title):
     return [re.split("  +", line.strip())[:-1] for line in lines]
 
 
-def grid_text(box, changes, lift, form, line_end):
+def write_survey(name, box, changes, lift, form, line_end):
     left, top, right, bottom = box
     rows = [[form % (lift / 1000)] * (right - left) for _ in range(top, bottom)]
     for (x, y), change in changes.items():
         if is_within((x, y), box):
             rows[y - top][x - left] = "-9999" if change is None else form % ((lift + change) / 1000)
-    header = f"ncols {right - left} nrows {bottom - top} xllcorner {left} yllcorner {-bottom}"
-    return f"{header} cellsize 1\n" + "".join(" ".join(row) + line_end for row in rows)
-
-
-def save(name, text):
-    with open(name, "w") as file:
-        file.write(text)
-
-
-def save_shapes(name, kind, shapes):
-    features = [{"geometry": {"type": kind, "coordinates": shape}} for shape in shapes]
-    save(name, json.dumps({"features": features}))
-
-
-def polygon(box):
-    left, top, right, bottom = box
-    return [[[left, -top], [left, -bottom], [right, -bottom], [right, -top]]]
+    write_grid(name, rows, left, -bottom, line_end=line_end)
 
 
 def run(town, old_lift, new_lift, form="%.3f", line_end="\n", is_piped=False):
     """Returns the report without its offsets, and the classes without their header."""
-    save("before.asc", grid_text(town.old, {}, old_lift, form, line_end))
-    save("after.asc", grid_text(town.new, town.changes, new_lift, form, line_end))
+    write_survey("before.asc", town.old, {}, old_lift, form, line_end)
+    write_survey("after.asc", town.new, town.changes, new_lift, form, line_end)
     after = "<(cat after.asc)" if is_piped else "after.asc"
     command = ["bash", "-c", f'"$PROGRAM" before.asc {after} "$@"', "bash", *OPTIONS]
     first_line, rest = subprocess.check_output(command, text=True).split("\n", 1)
@@ -139,9 +119,9 @@ def run(town, old_lift, new_lift, form="%.3f", line_end="\n", is_piped=False):
 
 for seed in range(TOWNS):
     town = Town(seed)
-    save_shapes("b.json", "Polygon", map(polygon, town.buildings))
-    save_shapes("g.json", "Polygon", map(polygon, town.patches))
-    save_shapes("s.json", "LineString", [polygon(box)[0][1:3] for box in town.buildings[:20]])
+    write_features("b.json", [polygon(corners(box)) for box in town.buildings])
+    write_features("g.json", [polygon(corners(box)) for box in town.patches])
+    write_features("s.json", [line(corners(box)[1:3]) for box in town.buildings[:20]])
     report, classes = run(town, 500_000, 500_000)
     assert classes == plain_classes(town), seed
     titles = ["Buildings by lost volume", "Unseen buildings", "Intact buildings"]

@@ -4,13 +4,14 @@
 Every cell's class and every building's volumes and coverage are compared with a plain version
 that's written here. An argument says how many towns to try. All lengths are in millimetres.
 """
-import json
 import os
 import random
 import re
 import subprocess
 import sys
 from fractions import Fraction
+
+from files import cells, corners, polygon, write_features, write_grid
 
 TOWNS = int(sys.argv[1]) if len(sys.argv) > 1 else 6
 SIDE, TOLERANCE, OFFSET = 1000, 500, -2345
@@ -43,22 +44,15 @@ class Map:
 
     def paint(self, x, y, size, height):
         (left, top), (right, bottom) = self.holder(x, y), self.holder(x + size, y - size)
-        self.marks.update({cell: height for cell in cells(left, top, right + 1, bottom + 1)})
+        self.marks.update({cell: height for cell in cells((left, top, right + 1, bottom + 1))})
 
     def save(self, name, lift=0, east=0, north=0):
         rows = [[str(lift / 1000)] * self.columns for _ in range(self.rows)]
         for (x, y), height in self.marks.items():
             if self.has((x, y)):
                 rows[y][x] = "-9999" if height is None else str((height + lift) / 1000)
-        with open(name, "w") as file:
-            file.write(f"ncols {self.columns} nrows {self.rows} cellsize {self.side / 1000}\n")
-            file.write(f"xllcorner {(self.west + east) / 1000}\n")
-            file.write(f"yllcorner {(self.north + north - self.rows * self.side) / 1000}\n")
-            file.writelines(" ".join(row) + "\n" for row in rows)
-
-
-def cells(left, top, right, bottom):
-    return [(x, y) for y in range(top, bottom) for x in range(left, right)]
+        south = self.north + north - self.rows * self.side
+        write_grid(name, rows, (self.west + east) / 1000, south / 1000, self.side / 1000)
 
 
 def sources(old, new, axis):
@@ -88,7 +82,7 @@ def resample(old, new, fill):
 
 def is_in_range(height, survey, cell, reach):
     x, y = cell
-    near = map(survey.height, cells(x - reach, y - reach, x + reach + 1, y + reach + 1))
+    near = map(survey.height, cells((x - reach, y - reach, x + reach + 1, y + reach + 1)))
     seen = [own for own in near if own is not None]
     return min(seen) - TOLERANCE <= height <= max(seen) + TOLERANCE
 
@@ -102,13 +96,6 @@ def plain_class(old, new, cell, reach):
     if is_in_range(after, old, cell, reach) and is_in_range(before, new, cell, reach):
         return 4
     return 1 if after < before else 2
-
-
-def save_boxes(name, boxes):
-    rings = [[[l, -t], [l, -b], [r, -b], [r, -t]] for l, t, r, b in boxes]
-    features = [{"geometry": {"type": "Polygon", "coordinates": [ring]}} for ring in rings]
-    with open(name, "w") as file:
-        json.dump({"features": features}, file)
 
 
 for seed in range(TOWNS):
@@ -135,9 +122,9 @@ for seed in range(TOWNS):
     east, north = (rng.randint(-1_000_000, 1_000_000) for _ in range(2))
     old.save("before.asc")
     new.save("after.asc", OFFSET, east, north)
-    save_boxes("b.json", buildings)
-    save_boxes("g.json", [(100, 0, 300, rows)])
-    save_boxes("s.json", [])
+    write_features("b.json", [polygon(corners(box)) for box in buildings])
+    write_features("g.json", [polygon(corners((100, 0, 300, rows)))])
+    write_features("s.json", [])
     options = f"""before.asc after.asc --buildings b.json --streets s.json --stable g.json
         --before-error 0.4 --after-error 0.3 --vehicle truck=3 --classes classes.asc
         --shift {east / 1000},{north / 1000} --sideways-error {reach} --min-fill {fill}"""
@@ -153,7 +140,7 @@ for seed in range(TOWNS):
 
     volumes = {}
     for number, box in enumerate(buildings, 1):
-        changed = [(x, y) for x, y in cells(*box) if old.has((x, y)) and classes[y][x] in (1, 2)]
+        changed = [(x, y) for x, y in cells(box) if old.has((x, y)) and classes[y][x] in (1, 2)]
         rises = [new.height(cell) - old.height(cell) for cell in changed]
         if rises:
             lost, gained = (sum(max(sign * rise, 0) for rise in rises) for sign in (-1, 1))
@@ -163,7 +150,7 @@ for seed in range(TOWNS):
 
     coverage = {}
     for number, box in enumerate(buildings, 1):
-        seen = [(x, y) for x, y in cells(*box) if old.has((x, y)) and classes[y][x] < 3]
-        coverage[number] = 100 * sum(new.shares.get(cell, 1) for cell in seen) // len(cells(*box))
+        seen = [(x, y) for x, y in cells(box) if old.has((x, y)) and classes[y][x] < 3]
+        coverage[number] = 100 * sum(new.shares.get(cell, 1) for cell in seen) // len(cells(box))
     listed = re.findall(r"#(\d+) .* (\d+)%", report)
     assert {int(n): int(percent) for n, percent in listed} == coverage, seed

@@ -1,8 +1,10 @@
-// Height maps that are wrong, or that can't be compared.
+// Height maps that are oddly written, are wrong, or can't be compared.
 import server/scenarios { CommandResult, run_command, write_file }
 import ../main {
-  both_outputs, change_file, command, complaint_about, contents, in_village, refusal,
+  both_outputs, car, change_file, command, complaint_about, contents, in_village, refusal,
+  report_for,
 }
+import ./sites { district, write_map }
 
 // The lines of a new map that goes two cells past every edge of the old one, without its header.
 fn wider_rows() -> List<Text> {
@@ -113,5 +115,44 @@ test "the old map's mistakes come before the new one's" with scenarios {
       2,
       "before.asc: row 9, column 16: expected nodata_value or a height from -9000 to 9000 metres",
     )
+  })
+}
+
+test "a map may have capitals, a centre for its corner, its own no-data value and any numbers"
+    with scenarios {
+  in_village(() => {
+    district(8.0, patch: (0.0, 0.0, 4.0, 2.0)).write([("House", (2.0, 2.0, 4.0, 6.0), 500.0)])
+    write_map("before.asc", (5e5, 41e5, 500_008.0, 4_100_006.0), 2.0, 500.0, [])
+    write_file(
+      "after.asc",
+      "NCOLS 4\r\nNROWS 3\r\nXLLCENTER 500001\r\nYLLCENTER 4100001\r\nCELLSIZE 2\r\n"
+        + "NODATA_VALUE 0\r\n5.02e2 501.4995 0\r\nNaN 502 501.4994 502 502\r\n"
+        + "502 502.0 5020e-1 502\r\n",
+    )
+    expect report_for("{car} --min-area 8") == """
+      Offset removed: 2 m (stable patches that agree: 1 of 1)
+      Combined survey error: 0.5 m
+
+      Buildings by lost volume: 1
+      Rank  Building  Status   Lost m3  Gained m3  Seen  At
+         1  House     damaged        2          0  100%  500003,4100004
+
+      Unseen buildings: none
+
+      Streets too narrow: none
+
+      Unseen streets: none
+
+      Streets open to every vehicle: 0 of 0
+
+      Unseen areas of 8 m2 or more: 1
+      Area m2  South-west      North-east
+            8  500004,4100004  500008,4100006
+
+      Unseen in all: 8 of 48 m2
+
+      Intact buildings: none
+
+      """
   })
 }

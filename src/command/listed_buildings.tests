@@ -2,7 +2,10 @@
 import random
 import server/scenarios { run_command }
 import ../main { car, command, contents, in_village, report_for }
-import ./sites { House, Sides, district, east, is_in, west, write_outlines, zone }
+import ./sites {
+  House, Sides, district, east, feature, is_in, no_data, ring, west, write_features, write_outlines,
+  zone,
+}
 
 // Its sides are even, so that its middle is a whole number. It may overhang a map of 25 m.
 fn any_part(edit rng: random.Rng) -> List<Sides> {
@@ -125,5 +128,58 @@ test "a building is placed by the part that lost the most, wherever it's shown" 
         expect contents("map.svg").contains("<text class='rank' {pixel}>{rank}</text>")
       }
     }
+  })
+}
+
+test "a courtyard isn't counted, a glimpsed loss is ranked, and a name may be an id or a number"
+    with scenarios {
+  in_village(() => {
+    cloister = (2.0, 6.0, 8.0, 12.0)
+    yard = (4.0, 8.0, 6.0, 10.0)
+    glimpsed = (10.0, 6.0, 14.0, 10.0)
+    shed = (16.0, 6.0, 18.0, 8.0)
+    district(20.0, patch: (0.0, 0.0, 4.0, 2.0))
+      .write(
+        [("a", cloister, 506.0), ("a", yard, 500.0), ("b", glimpsed, 504.0), ("c", shed, 503.0)],
+        changes: [
+          (cloister, 505.0),
+          (yard, 502.0),
+          ((10.0, 9.0, 14.0, 10.0), no_data),
+          ((10.0, 6.0, 11.0, 7.0), 500.0),
+        ],
+      )
+    write_features("buildings.geojson", [
+      feature(`"id": "cloister-1"`, "Polygon", "[{ring(cloister, zone)}, {ring(yard, zone)}]"),
+      feature("", "Polygon", "[{ring(glimpsed, zone)}]").replace("\{}", `null, "id": 7`),
+      feature("", "Polygon", "[{ring(shed, zone)}]"),
+    ])
+    expect report_for("{car} --min-coverage 76") == """
+      Offset removed: 0 m (stable patches that agree: 1 of 1)
+      Combined survey error: 0.5 m
+
+      Buildings by lost volume: 2
+      Rank  Building    Status            Lost m3  Gained m3  Seen  At
+         1  cloister-1  likely collapsed       32          0  100%  500005,4100009
+         2  7           unseen                  4          0   75%  500012,4100008
+
+      Unseen buildings: 1
+      Building  Seen  At
+      7          75%  500012,4100008
+
+      Streets too narrow: none
+
+      Unseen streets: none
+
+      Streets open to every vehicle: 0 of 0
+
+      Unseen areas of 10 m2 or more: none
+
+      Unseen in all: 4 of 400 m2
+
+      Intact buildings: 1
+      Building  Seen  At
+      #3        100%  500017,4100007
+
+      """
   })
 }

@@ -1,8 +1,8 @@
 // The offset between the surveys, and the patches of stable ground that give it.
 import random
 import server/scenarios { CommandResult, run_command, write_file }
-import ../main { command, contents, in_village, raised }
-import ./sites { feature, write_features }
+import ../main { car, command, contents, in_village, inputs, raised, refusal, report_for }
+import ./sites { district, feature, no_data, write_features, write_outlines, zone }
 
 // Each patch of stable ground is one cell, which has risen by so many millimetres, or is unseen.
 fn run_with_patches(rises: [Int?]) -> CommandResult {
@@ -22,6 +22,19 @@ fn warning_in(ended: CommandResult) -> Text { ended.stdout.lines()[2] }
 
 fn warning_of(metres: F64) -> Text {
   "Warning: the stable patches that agree are {metres} m apart, so the offset may be wrong"
+}
+
+// Each patch has its name and its new height. They're 2 m square, along a district's south edge.
+fn write_patches(patches: [(Text, F64)], new_ground: F64) {
+  site = district(20.0)
+  boxes = List.filled_by(patches.size, i => (4.0 * F64(i), 0.0, 4.0 * F64(i) + 2.0, 2.0))
+  heights = List.filled_by(patches.size, i => (boxes[i], patches[i].1))
+  site.write(changes: [(site.extent, new_ground)] + heights)
+  write_outlines(
+    "stable.geojson",
+    List.filled_by(patches.size, i => (patches[i].0, [[boxes[i]]])),
+    zone,
+  )
 }
 
 test "raising the whole new survey changes nothing but the offsets" (lift: i16) with scenarios {
@@ -64,5 +77,49 @@ test "there's a warning exactly when any two patches that agree are too far apar
       apart = agreeing[agreeing.size - 1] - agreeing[0]
       expect warning_in(ended) == if apart > 500 { warning_of(F64(apart) / 1000.0) } else { "" }
     }
+  })
+}
+
+test "patches that disagree or weren't seen are listed, and the rest give the offset"
+    with scenarios {
+  in_village(() => {
+    write_patches(
+      [("Field", 502.0), ("Square", 502.0), ("Yard", 502.1), ("Slope", 505.0), ("Pond", no_data)],
+      502.0,
+    )
+    expect report_for(car) == """
+      Offset removed: 2.05 m (stable patches that agree: 3 of 5)
+      Combined survey error: 0.5 m
+
+      Stable patches to check: 2
+      Patch  Offset
+      Slope     5 m
+      Pond   unseen
+
+      Buildings by lost volume: none
+
+      Unseen buildings: none
+
+      Streets too narrow: none
+
+      Unseen streets: none
+
+      Streets open to every vehicle: 0 of 0
+
+      Unseen areas of 10 m2 or more: none
+
+      Unseen in all: 4 of 400 m2
+
+      Intact buildings: none
+
+      """
+  })
+}
+
+test "two patches that don't agree give no report" with scenarios {
+  in_village(() => {
+    write_patches([("Field", 500.0), ("Square", 502.0)], 500.0)
+    expect run_command("{inputs} {car}")
+      == refusal(1, "the patches of stable ground don't agree on an offset")
   })
 }

@@ -40,8 +40,9 @@ test "the classes are saved as a grid" with scenarios {
 
 test "an output can't replace an input" with scenarios {
   in_village(() => {
-    expect run_command("{command} {each("--map", "--classes")} ./after.asc")
-      == refusal(2, "./after.asc: an output can't replace an input")
+    input = each("./after.asc", "./streets.geojson")
+    expect run_command("{command} {each("--map", "--classes")} {input}")
+      == refusal(2, "{input}: an output can't replace an input")
   })
 }
 

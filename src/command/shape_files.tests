@@ -146,3 +146,15 @@ test "shapes are refused just if all their points could be degrees, and none of 
     }
   })
 }
+
+test "stable ground is named before buildings if both are in degrees" with scenarios {
+  in_village(() => {
+    district(20.0).write()
+    triangle = "[[[[37.001, 37.001], [37.0012, 37.001], [37.0012, 37.0012], [37.001, 37.001]]]]"
+    for file in ["buildings.geojson", "stable.geojson"] {
+      write_features(file, [feature("", "MultiPolygon", triangle)])
+    }
+
+    check_is_in_degrees("stable.geojson")
+  })
+}
