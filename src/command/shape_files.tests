@@ -158,3 +158,21 @@ test "stable ground is named before buildings if both are in degrees" with scena
     check_is_in_degrees("stable.geojson")
   })
 }
+
+test "a wrong old height is named before too long a reach, but after shapes in degrees"
+    with scenarios {
+  in_village(() => {
+    district(20.0).write()
+    write_streets([street("Stray", 6000, [(37.001, 37.001), (37.002, 37.001)])])
+    too_far = "{command} --sideways-error 21"
+    expect run_command(too_far)
+      == refusal(2, "--sideways-error can't be over 20 old cells, which are 1 m each")
+
+    write_file("before.asc", contents("before.asc") + "x")
+    expect run_command(too_far) == refusal(
+      2,
+      "before.asc: row 20, column 20: expected nodata_value or a height from -9000 to 9000 metres",
+    )
+    check_is_in_degrees("streets.geojson")
+  })
+}
