@@ -64,13 +64,84 @@ table Problem    | exit_code: u8 {
 
 data Failure { problem: Problem, message: Text }
 
-fn bad_input(file: cli.File, reason: Str) -> Failure {
-  Failure { problem: :bad_input, message: "{file.text()}: {reason}" }
+fn bad_input(message: Str) -> Failure { Failure { problem: :bad_input, message } }
+
+fn bad_file(file: cli.File, reason: Str) -> Failure { bad_input("{file.text()}: {reason}") }
+
+fn unreadable(error: io.Error) -> Failure { bad_input("{error.unquoted()}") }
+
+fn lost_output(message: Str) -> Failure { Failure { problem: :lost_output, message } }
+
+fn not_comparable(message: Str) -> Failure { Failure { problem: :not_comparable, message } }
+
+// Only an option's last value is read, so an earlier file's shapes would be left out of the report.
+// Arguments that start with a dash are all options, up to any `--`.
+fn check_shapes_given_once() {
+  arguments = Env.args()
+  end = arguments.find_where(word => word == "--") else arguments.size
+  for option in ["--buildings", "--streets", "--stable"] {
+    if arguments[..end].count(word => word.cut('=').0 == option) > 1 {
+      fail bad_input("{option} can only be given once")
+    }
+  }
+}
+
+fn is_same_file(first: cli.File, second: cli.File) -> Bool {
+  io.is_same_file(first.path(), second.path()) catch e { fail unreadable(e) }
+}
+
+fn check_output(output: cli.File, options: Options) {
+  for input in [options.before, options.after, options.buildings, options.streets, options.stable] {
+    if is_same_file(output, input) { fail bad_file(output, "an output can't replace an input") }
+  }
+}
+
+// Neither has to exist yet. A device, such as /dev/null, can take both.
+fn check_outputs_differ(map: cli.File, classes: cli.File) {
+  is_same = (io.is_within(map.path(), classes.path())
+      and io.is_within(classes.path(), map.path())
+      and (io.stat(map.path())?.kind else :file) is :file) catch e {
+    fail unreadable(e)
+  }
+
+  if is_same {
+    fail bad_file(classes, "the map and the classes can't be saved in the same file")
+  }
+}
+
+fn check_paths(options: Options) {
+  check_shapes_given_once()
+  if is_same_file(options.before, options.after) {
+    fail bad_file(options.after, "the old and the new survey are the same file")
+  }
+
+  if options.map is some(file) { check_output(file, options) }
+  if options.classes is some(file) {
+    check_output(file, options)
+    if options.map is some(map) { check_outputs_differ(map, file) }
+  }
 }
 
 fn read_bytes(file: cli.File) -> List<u8> {
-  io.read(file.path()) catch e {
-    fail Failure { problem: :bad_input, message: "{e.unquoted()}" }
+  io.read(file.path()) catch e { fail unreadable(e) }
+}
+
+fn read_outlines(file: cli.File) -> List<outline.Outline> {
+  bytes = read_bytes(file)
+  geojson.outlines(bytes) catch e { fail bad_file(file, "{e}") }
+}
+
+fn read_streets(file: cli.File, usual_width: StreetWidth?) -> List<Street> {
+  bytes = read_bytes(file)
+  width = usual_width.map(metres => Width(metres.units))
+  geojson.centre_lines(bytes, width) catch e { fail bad_file(file, "{e}") }
+}
+
+fn read_town(options: Options) -> Town {
+  Town {
+    stable_ground: read_outlines(options.stable),
+    buildings: read_outlines(options.buildings),
+    streets: read_streets(options.streets, options.street_width),
   }
 }
 
@@ -78,9 +149,9 @@ fn read_bytes(file: cli.File) -> List<u8> {
 fn check_not_degrees(town: Town, options: Options, old_frame: Frame) {
   if degrees.may_be_on(old_frame) { return }
   reason = "it seems to be in degrees, but must be in the height maps' coordinates, in metres"
-  if degrees.fit_outlines(town.stable_ground) { fail bad_input(options.stable, reason) }
-  if degrees.fit_outlines(town.buildings) { fail bad_input(options.buildings, reason) }
-  if degrees.fit_streets(town.streets) { fail bad_input(options.streets, reason) }
+  if degrees.fit_outlines(town.stable_ground) { fail bad_file(options.stable, reason) }
+  if degrees.fit_outlines(town.buildings) { fail bad_file(options.buildings, reason) }
+  if degrees.fit_streets(town.streets) { fail bad_file(options.streets, reason) }
 }
 
 data TooFar { cell_size: F64 }
@@ -108,7 +179,7 @@ fn compare_once(
 // second checks each map in turn, so the same files always get the same complaint. Any try is
 // repeated if it finds that a map has changed for the first time. A complaint about the shapes only
 // depends on the old map's header, so it needs no second try.
-fn compare(town: Town, options: Options) -> Findings {
+fn compare_with_retries(town: Town, options: Options) -> Findings {
   before = Source.open(options.before.text(), options.before.path())
   after = Source.open(options.after.text(), options.after.path()) catch e {
     _ = GridFile.checked(before)
@@ -130,39 +201,27 @@ fn compare(town: Town, options: Options) -> Findings {
   }
 }
 
-fn read_outlines(file: cli.File) -> List<outline.Outline> {
-  bytes = read_bytes(file)
-  geojson.outlines(bytes) catch e { fail bad_input(file, "{e}") }
-}
-
-fn read_streets(file: cli.File, usual_width: StreetWidth?) -> List<Street> {
-  bytes = read_bytes(file)
-  width = usual_width.map(metres => Width(metres.units))
-  geojson.centre_lines(bytes, width) catch e { fail bad_input(file, "{e}") }
-}
-
-fn is_same_file(first: cli.File, second: cli.File) -> Bool {
-  io.is_same_file(first.path(), second.path()) catch e {
-    fail Failure { problem: :bad_input, message: "{e.unquoted()}" }
+fn compare(town: Town, options: Options) -> Findings {
+  compare_with_retries(town, options) catch e {
+    fail match e {
+      Failure(failure) => failure
+      io.Error(error) => unreadable(error)
+      grid_file.BadGrid(bad) => bad_input(bad.message)
+      TooFar(TooFar { cell_size }) => bad_input(
+        "--sideways-error can't be over {cells.max_reach} old cells, which are {cell_size} m each"
+      )
+      outline.TooLarge(shape) =>
+        bad_input("the outline of {shape.name} has a side of over a million cells")
+      overlay.NoOverlap(_) => not_comparable("the maps don't overlap")
+      surveys.NoOffset(reason) => not_comparable(reason.message)
+    }
   }
 }
 
-fn check_output(output: cli.File, options: Options) {
-  for input in [options.before, options.after, options.buildings, options.streets, options.stable] {
-    if is_same_file(output, input) { fail bad_input(output, "an output can't replace an input") }
-  }
-}
-
-// Neither has to exist yet. A device, such as /dev/null, can take both.
-fn check_outputs_differ(map: cli.File, classes: cli.File) {
-  is_same = (io.is_within(map.path(), classes.path())
-      and io.is_within(classes.path(), map.path())
-      and (io.stat(map.path())?.kind else :file) is :file) catch e {
-    fail Failure { problem: :bad_input, message: "{e.unquoted()}" }
-  }
-
-  if is_same {
-    fail bad_input(classes, "the map and the classes can't be saved in the same file")
+fn print_report(found: Findings, town: Town, options: Options) {
+  pieces = report.pieces(found, town, options.vehicles, options.min_area, options.shift)
+  io.with_stdout(add => for piece in pieces { add(piece) }) catch e {
+    fail lost_output("the report is incomplete: {e.unquoted()}")
   }
 }
 
@@ -172,9 +231,9 @@ const block_size = 1 << 18
 fn add_in_blocks(edit out: file_changes.Writer, text: [u8]) {
   var rest = text
   while not rest.is_empty() {
-    part = rest.first_items(block_size - out.position() % block_size)
-    out.add(part)
-    rest = rest[part.size..]
+    block = rest.first_items(block_size - out.position() % block_size)
+    out.add(block)
+    rest = rest[block.size..]
   }
 }
 
@@ -198,72 +257,25 @@ fn save(file: cli.File, output: Output, found: Findings) {
       io.save(file.path(), whole)
     }
   } catch e {
-    fail Failure { problem: :lost_output, message: "{e.unquoted()}" }
+    fail lost_output("{e.unquoted()}")
   }
 }
 
-// Only an option's last value is read, so an earlier file's shapes would be left out of the report.
-// Arguments that start with a dash are all options, up to any `--`.
-fn check_shapes_given_once() {
-  arguments = Env.args()
-  end = arguments.find_where(word => word == "--") else arguments.size
-  for option in ["--buildings", "--streets", "--stable"] {
-    if arguments[..end].count(word => word.cut('=').0 == option) > 1 {
-      fail Failure { problem: :bad_input, message: "{option} can only be given once" }
-    }
-  }
-}
-
-fn run(options: Options) {
-  check_shapes_given_once()
-  if is_same_file(options.before, options.after) {
-    fail bad_input(options.after, "the old and the new survey are the same file")
-  }
-
-  if options.map is some(file) { check_output(file, options) }
-  if options.classes is some(file) {
-    check_output(file, options)
-    if options.map is some(map) { check_outputs_differ(map, file) }
-  }
-
-  town = Town {
-    stable_ground: read_outlines(options.stable),
-    buildings: read_outlines(options.buildings),
-    streets: read_streets(options.streets, options.street_width),
-  }
-
-  found = compare(town, options) catch e {
-    fail match e {
-      Failure(failure) => failure
-      io.Error(error) => Failure { problem: :bad_input, message: "{error.unquoted()}" }
-      grid_file.BadGrid(bad) => Failure { problem: :bad_input, message: bad.message }
-      TooFar(TooFar { cell_size }) => Failure {
-        problem: :bad_input,
-        message: "--sideways-error can't be over {cells.max_reach} old cells, which are {cell_size} m each",
-      }
-      overlay.NoOverlap(_) => Failure {
-        problem: :not_comparable,
-        message: "the maps don't overlap",
-      }
-      surveys.NoOffset(reason) => Failure { problem: :not_comparable, message: reason.message }
-      outline.TooLarge(shape) => Failure {
-        problem: :bad_input,
-        message: "the outline of {shape.name} has a side of over a million cells",
-      }
-    }
-  }
-
-  pieces = report.pieces(found, town, options.vehicles, options.min_area, options.shift)
-  io.with_stdout(add => for piece in pieces { add(piece) }) catch e {
-    fail Failure { problem: :lost_output, message: "the report is incomplete: {e.unquoted()}" }
-  }
-
+fn save_outputs(found: Findings, town: Town, options: Options) {
   if options.map is some(file) { save(file, :map(town, options.vehicles), found) }
   if options.classes is some(file) {
     // A link that led nowhere may now lead to the map.
     if options.map is some(map) { check_outputs_differ(map, file) }
     save(file, :classes, found)
   }
+}
+
+fn run(options: Options) {
+  check_paths(options)
+  town = read_town(options)
+  found = compare(town, options)
+  print_report(found, town, options)
+  save_outputs(found, town, options)
 }
 
 fn main() -> u8 {
