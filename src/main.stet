@@ -4,7 +4,7 @@ import file_changes
 import io
 import system
 import ./ascii_grid
-import ./cells { Percent }
+import ./cells { Percent, Reach }
 import ./degrees
 import ./findings { Findings, Town }
 import ./geojson
@@ -154,7 +154,22 @@ fn check_not_degrees(town: Town, options: Options, old_frame: Frame) {
   if degrees.fit_streets(town.streets) { fail bad_file(options.streets, reason) }
 }
 
-data TooFar { cell_size: F64 }
+// Refuses a sideways error or a file of shapes that doesn't suit the old map's header. Otherwise
+// it returns the reach.
+fn check_against_header(before: Source, old_frame: Frame, town: Town, options: Options) -> Reach {
+  reach = overlay.reach_of(options.sideways_error, old_frame) else {
+    // A mistake in the old map is named first.
+    _ = GridFile.checked(before) catch grid_file.BadGrid(bad) { fail bad_input(bad.message) }
+    limit = "{cells.max_reach} old cells, which are {old_frame.cell_size} m each"
+    fail bad_input("--sideways-error can't be over {limit}")
+  }
+
+  check_not_degrees(town, options, old_frame)
+  reach
+}
+
+// A try that has an answer, even a refusal, needs no other. Only one that fails may be repeated.
+type Answer = found(Findings) | refused(Failure)
 
 fn compare_once(
   before: Source,
@@ -162,24 +177,26 @@ fn compare_once(
   town: Town,
   options: Options,
   is_careful: Bool,
-) -> Findings {
+) -> Answer {
   tolerance = cells.combined_error(options.before_error.units, options.after_error.units)
   before.fail_if_changed(() => after.fail_if_changed(() => {
     old_map = if is_careful { GridFile.checked(before) } else { GridFile(before) }
-    reach = overlay.reach_of(options.sideways_error, old_map.frame())
-      else fail TooFar { cell_size: old_map.frame().cell_size }
-    check_not_degrees(town, options, old_map.frame())
+    reach = check_against_header(before, old_map.frame(), town, options) catch Failure(refusal) {
+      return Answer.refused(refusal)
+    }
+
     new_map = if is_careful { GridFile.checked(after) } else { GridFile(after) }
     maps = Surveys(old_map, new_map, options.shift else Shift {}, options.min_fill)
-    findings.compare(maps, town, options.vehicles, tolerance, reach, options.min_coverage)
+    Answer.found(
+      findings.compare(maps, town, options.vehicles, tolerance, reach, options.min_coverage)
+    )
   }))
 }
 
 // The first try guesses where the rows are, and fails at whatever it happens to meet first. The
 // second checks each map in turn, so the same files always get the same complaint. Any try is
-// repeated if it finds that a map has changed for the first time. A complaint about the shapes only
-// depends on the old map's header, so it needs no second try.
-fn compare_with_retries(town: Town, options: Options) -> Findings {
+// repeated if it finds that a map has changed for the first time.
+fn compare_with_retries(town: Town, options: Options) -> Answer {
   before = Source.open(options.before.text(), options.before.path())
   after = Source.open(options.after.text(), options.after.path()) catch e {
     _ = GridFile.checked(before)
@@ -191,7 +208,7 @@ fn compare_with_retries(town: Town, options: Options) -> Findings {
     return compare_once(before, after, town, options, is_careful) catch e {
       if e is io.Error(error) and error.reason is :changed and not changed.has(error.path) {
         changed.push(error.path)
-      } else if is_careful or e is Failure(_) {
+      } else if is_careful {
         fail e
       }
 
@@ -202,19 +219,20 @@ fn compare_with_retries(town: Town, options: Options) -> Findings {
 }
 
 fn compare(town: Town, options: Options) -> Findings {
-  compare_with_retries(town, options) catch e {
+  answer = compare_with_retries(town, options) catch e {
     fail match e {
-      Failure(failure) => failure
       io.Error(error) => unreadable(error)
       grid_file.BadGrid(bad) => bad_input(bad.message)
-      TooFar(TooFar { cell_size }) => bad_input(
-        "--sideways-error can't be over {cells.max_reach} old cells, which are {cell_size} m each"
-      )
       outline.TooLarge(shape) =>
         bad_input("the outline of {shape.name} has a side of over a million cells")
       overlay.NoOverlap(_) => not_comparable("the maps don't overlap")
       surveys.NoOffset(reason) => not_comparable(reason.message)
     }
+  }
+
+  match take answer {
+    :found(found) => found
+    :refused(refusal) => fail refusal
   }
 }
 
