@@ -7,7 +7,7 @@ import ./class_map { ClassMap }
 import ./grid { Point }
 import ./joins { Join }
 import ./outline { Outline }
-import ./parts
+import ./building_parts
 import ./streets { Passage, Street, Vehicle }
 import ./surveys { Census, Patch, Surveys }
 
@@ -70,7 +70,7 @@ pub fn compare(
 
   patches = maps.measure_patches(town.stable_ground)
   calibration = Calibration { offset: surveys.common_offset(patches, tolerance), tolerance, reach }
-  (count, separate) = (town.buildings.size, parts.of(town.buildings))
+  (count, separate) = (town.buildings.size, building_parts.of(town.buildings))
 
   // Most towns have no parts to add, and needn't have all their outlines copied.
   Census { map, footprints, .. } = if separate.is_empty() {
@@ -84,7 +84,7 @@ pub fn compare(
     () => {
       judged = footprints[..count].map(footprint => buildings.assess(footprint, min_coverage))
       ranking = buildings.rank(judged)
-      places = parts.places(town.buildings, separate, footprints[count..])
+      places = building_parts.places(town.buildings, separate, footprints[count..])
       (judged, places, ranking, blind_spots.find(map))
     },
   )

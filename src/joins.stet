@@ -4,7 +4,7 @@ import ./class_map { ClassMap }
 import ./grid { Point }
 import ./network { Network }
 import ./streets { Access, Passage, Street, Vehicle }
-import ./way
+import ./join_widths
 
 // Its two streets are positions in the file, and its place is the first one's end.
 pub data Join { first: Size, second: Size, place: Point, passage: Passage }
@@ -16,15 +16,15 @@ pub fn measure(streets: [Street], vehicles: [Vehicle], map: ClassMap) -> List<Jo
   network = Network(streets)
   found = parallel.map(network.joins(), ((a, b)) => {
     stretches = network.way_through(a, b)
-    if way.is_clear_between(stretches, widest, map) { return none }
+    if join_widths.is_clear_between(stretches, widest, map) { return none }
     (first, second) = (network.ends[a].street, network.ends[b].street)
     name = "{streets[first].name} / {streets[second].name}"
-    var (at_least, at_most) = way.widths_left(stretches, map)
+    var (at_least, at_most) = join_widths.widths_left(stretches, map)
 
     // A vehicle may get onto an onward street, and yet be cut off from one of the join's own.
     own = stretches.filter(stretch => not stretch.is_onward)
-    if own.size < stretches.size and not way.is_clear_between(own, widest, map) {
-      (least, most) = way.widths_left_in(own, stretches, map)
+    if own.size < stretches.size and not join_widths.is_clear_between(own, widest, map) {
+      (least, most) = join_widths.widths_left_in(own, stretches, map)
       (at_least, at_most) = (min(at_least, least), min(at_most, most))
     }
 

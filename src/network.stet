@@ -1,8 +1,8 @@
 // Finds where the streets' ends meet, and follows the way through each of those places.
 import ./grid { Point }
-import ./joints
+import ./street_parts
 import ./streets { Street, Width }
-import ./way { Stretch }
+import ./join_widths { Stretch }
 
 // A way runs this many metres to each side of its join.
 const arm_length = 30.0
@@ -64,7 +64,7 @@ pub fn Network.new(streets: [Street]) -> Network {
     for part, line in lines {
       var length = 0.0
       for i in 1..line.size { length += line[i - 1].distance_to(line[i]) }
-      for joints.End { place, inward } in joints.ends_of(line) {
+      for street_parts.End { place, inward } in street_parts.ends_of(line) {
         ends.push(End { street, part, width, length, place, inward })
       }
     }

@@ -1,9 +1,9 @@
 // Says which vehicles can get from one end of a street to the other. Widths are in millimetres.
 import ./barrier { Clearance }
-import ./corridor
+import ./one_width_obstacles
 import ./class_map { ClassMap }
 import ./grid { Frame, Point }
-import ./joints
+import ./street_parts
 
 pub type Width = Int where 1 <= it <= 1_000_000
 
@@ -88,9 +88,9 @@ pub fn Street.assess(self, map: ClassMap) -> Passage {
   var best = Clearance { width: @width, pinch: none }, worst = best
 
   // The parts are still judged alone, since a vehicle could cut between two that lie side by side.
-  for places in @lines + joints.joined(@lines, @width / 2) {
+  for places in @lines + street_parts.linked(@lines, @width / 2) {
     line = places.map(place => frame.to_cells(place))
-    found = corridor.obstacles(line, F64(@width) / 2000.0 / frame.cell_size, map)
+    found = one_width_obstacles.along(line, F64(@width) / 2000.0 / frame.cell_size, map)
     hopeful = barrier.clearance(found.changed, @width, frame)
     wary = if found.unknown.is_empty() {
       hopeful

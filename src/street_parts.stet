@@ -1,13 +1,13 @@
-// Joins up a street that was drawn in parts, since a barrier may lie across the place where two
-// meet.
+// Links up the parts of one street, since a barrier may lie across the place where two meet. Where
+// two different streets meet, that's a join, which joins.stet checks.
 import graph
 import ./grid { Point }
 
 // Part k starts at end 2k, and finishes at end 2k + 1. `inward` is the way that it leaves the end.
 pub data End { place: Point, inward: Point }
 
-// Two ends that could be joined. The gap is in whole millimetres, and `bend` is -1 for straight on.
-data Joint { first: Int, second: Int, gap: Int, bend: F64 }
+// Two ends that could be linked. The gap is in whole millimetres, and `bend` is -1 for straight on.
+data Link { first: Int, second: Int, gap: Int, bend: F64 }
 
 fn gap_between(a: Point, b: Point) -> Int {
   grid.whole(((a.x - b.x).hypot(a.y - b.y) * 1000.0).floor())
@@ -22,27 +22,27 @@ fn start_of(line: [Point]) -> End {
 pub fn ends_of(line: [Point]) -> [End; 2] { [start_of(line), start_of(line.reversed())] }
 
 // The nearest come first, and then the straightest.
-fn joints_within(ends: [End], reach: Int) -> List<Joint> {
+fn links_within(ends: [End], reach: Int) -> List<Link> {
   eastward = List.filled_by(ends.size, i => i).sorted_by(i => ends[i].place.x)
-  var joints = List<Joint>()
+  var links = List<Link>()
   for k, first in eastward {
     for second in eastward[k + 1..] {
       (a, b) = (ends[first], ends[second])
       if (b.place.x - a.place.x) * 1000.0 > F64(reach) { break }
       gap = gap_between(a.place, b.place)
       bend = a.inward.x * b.inward.x + a.inward.y * b.inward.y
-      if gap < reach { joints.push(Joint { first, second, gap, bend }) }
+      if gap < reach { links.push(Link { first, second, gap, bend }) }
     }
   }
 
-  joints.sorted_by(joint => (joint.gap, joint.bend))
+  links.sorted_by(link => (link.gap, link.bend))
 }
 
-// Returns the end that each end is joined to, if any. A ring is left open at one of its joints.
+// Returns the end that each end is linked to, if any. A ring is left open at one of its links.
 fn partners_of(ends: [End], reach: Int) -> List<Int?> {
   var partners = List<Int?>.filled(ends.size, none), is_taken = List.filled(ends.size, false)
   var chains = graph.UnionFind.new()
-  for Joint { first, second, gap, .. } in joints_within(ends, reach) {
+  for Link { first, second, gap, .. } in links_within(ends, reach) {
     if is_taken[first] or is_taken[second] { continue }
     is_new = chains.union(first / 2, second / 2)
     if is_new { (partners[first], partners[second]) = (second, first) }
@@ -54,7 +54,7 @@ fn partners_of(ends: [End], reach: Int) -> List<Int?> {
 
 // Returns the lines that two or more parts make, where their ends are under `reach` millimetres
 // from each other. At a fork, a line goes on by the straightest way.
-pub fn joined(parts: [List<Point>], reach: Int) -> List<List<Point>> {
+pub fn linked(parts: [List<Point>], reach: Int) -> List<List<Point>> {
   if parts.size == 1 { return [] }
   ends = parts.flat_map(part => ends_of(part))
   partners = partners_of(ends, reach)

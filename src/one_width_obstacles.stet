@@ -1,5 +1,5 @@
-// Finds the cells of a street that aren't known to be unchanged, and how far each is from the
-// kerbs.
+// Finds the cells that aren't known to be unchanged in a street or a way of one width, and how far
+// each is from the kerbs. Its offset from the centre line says that.
 //
 // A street is a rectangle along each leg of its centre line, with a wedge to round the outside of
 // each bend. A cell counts if any part of it is in the street. Everything is measured in cells.
@@ -280,7 +280,7 @@ simd fn Obstacles.add_run(
 }
 
 // Cells off the map are unknown, but those that are far from it are left out.
-pub simd fn obstacles(line: [Point], half_width: F64, map: ClassMap) -> Obstacles {
+pub simd fn along(line: [Point], half_width: F64, map: ClassMap) -> Obstacles {
   legs = legs_of(line)
   may_meet = may_meet_itself(legs)
   var found = Obstacles {}

@@ -7,7 +7,7 @@ import math { pi }
 import vectors { Vec2 }
 import ./barrier { Obstacle }
 import ./class_map { ClassMap }
-import ./corridor { Obstacles }
+import ./one_width_obstacles { Obstacles }
 import ./grid { Frame, Point, Span }
 import ./shapes { Segment, Shape, Vector }
 import ./streets { Width }

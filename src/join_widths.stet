@@ -1,9 +1,9 @@
 // Judges the way through a join, which runs along two or more streets.
 import ./barrier
 import ./class_map { ClassMap }
-import ./corridor { Obstacles }
+import ./one_width_obstacles { Obstacles }
 import ./grid { Frame, Point, Span, first_centre }
-import ./roadway
+import ./mixed_width_obstacles
 import ./streets { Width }
 
 // Some of one street's centre line. It's onward if it's beyond the join's own two streets.
@@ -70,14 +70,14 @@ pub fn widths_left_in(stretches: [Stretch], whole: [Stretch], map: ClassMap) -> 
   (way, frame) = (Way.of(stretches), map.frame)
   line = way.line.map(place => frame.to_cells(place))
   narrowest = whole.map(stretch => stretch.width).min() else panic("a way has stretches")
-  found = corridor.obstacles(line, F64(narrowest) / 2000.0 / frame.cell_size, map)
+  found = one_width_obstacles.along(line, F64(narrowest) / 2000.0 / frame.cell_size, map)
   var (at_least, at_most) = widths_past(found, narrowest, frame)
 
   // So far it's been one street of the narrowest width. A wider street may have a better way round.
   if at_least < narrowest and Way.of(whole).widths.any(width => width > narrowest) {
     var least: Int = narrowest, most: Int = narrowest
     own_ends = (not stretches[0].is_onward, not stretches[stretches.size - 1].is_onward)
-    for traced in roadway.along(way.line, way.widths, own_ends) {
+    for traced in mixed_width_obstacles.along(way.line, way.widths, own_ends) {
       (wary, hopeful) = widths_past(traced.obstacles(narrowest, map), narrowest, frame)
       (least, most) = (if traced.is_tangled { 0 } else { min(least, wary) }, min(most, hopeful))
     }
