@@ -16,11 +16,11 @@ pub table Status | text: Str {
 pub data Building { cell_count: Int, tally: Tally, status: Status }
 
 // A cell only counts toward coverage for the share of its new heights that it has.
-fn parts_seen(tally: Tally) -> i128 { i128(tally.seen) * whole_cell - tally.gaps }
+fn area_seen(tally: Tally) -> i128 { i128(tally.seen) * whole_cell - tally.gaps }
 
 fn status_of(tally: Tally, cell_count: Int, min_coverage: Percent) -> Status {
   needed = i128(cell_count) * whole_cell * min_coverage
-  if tally.seen == 0 or parts_seen(tally) * 100 < needed { return :unseen }
+  if tally.seen == 0 or area_seen(tally) * 100 < needed { return :unseen }
   if tally.lost >= tally.seen * collapse_drop { return :collapsed }
   if tally.lost > 0 or tally.gained > 0 { :damaged } else { :intact }
 }
@@ -65,7 +65,7 @@ pub fn Building.percent_seen(self) -> Int {
   if @cell_count == 0 {
     0
   } else {
-    Int(parts_seen(@tally) * 100 / (i128(@cell_count) * whole_cell))
+    Int(area_seen(@tally) * 100 / (i128(@cell_count) * whole_cell))
   }
 }
 

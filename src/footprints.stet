@@ -14,8 +14,8 @@ import ./plain_doubt { Reading }
 // The count includes cells that are off the map.
 pub data Footprint { tally: Tally = Tally {}, cell_count: Int = 0 }
 
-// Each outline's first row and the row after its last, and the outlines that each band has a part
-// of. The first and last bands also take the rows that are off the map.
+// Each outline's first row and the row after its last, and the outlines that each band has a
+// portion of. The first and last bands also take the rows that are off the map.
 pub type Plan {
   pub readonly frame: Frame,
   pub readonly rows: List<(Int, Int)>,
@@ -98,22 +98,29 @@ pub spec fn Plan.is_for(self, outlines: [Outline]) -> Bool {
 }
 
 // Adds what a band's counter found to the outlines' totals.
-pub fn Plan.add_parts(self, band: Int, parts: [Footprint], edit totals: [Footprint]) {
-  require 0 <= band < @by_band.size and parts.size == @by_band[band].size
-  claim is_added(totals, old totals, @by_band[band], parts)
+pub fn Plan.add_portions(self, band: Int, portions: [Footprint], edit totals: [Footprint]) {
+  require 0 <= band < @by_band.size and portions.size == @by_band[band].size
+  claim is_added(totals, old totals, @by_band[band], portions)
 
-  for part, i in @by_band[band] {
-    totals[i].tally.add(parts[part].tally)
-    totals[i].cell_count += parts[part].cell_count
+  for portion, i in @by_band[band] {
+    totals[i].tally.add(portions[portion].tally)
+    totals[i].cell_count += portions[portion].cell_count
   }
 }
 
-// Says that each part has been added to its own outline, and that no other outline has changed.
-spec fn is_added(now: [Footprint], was: [Footprint], members: [Int], parts: [Footprint]) -> Bool {
+// Says that each portion has been added to its own outline, and that no other outline has changed.
+spec fn is_added(
+  now: [Footprint],
+  was: [Footprint],
+  members: [Int],
+  portions: [Footprint],
+) -> Bool {
   now.size == was.size
-    and members.size <= parts.size
+    and members.size <= portions.size
     and (every i in 0..now.size { members.has(i) or now[i] == was[i] })
-    and every part, i in members { 0 <= i < now.size and is_sum(now[i], was[i], parts[part]) }
+    and every portion, i in members {
+      0 <= i < now.size and is_sum(now[i], was[i], portions[portion])
+    }
 }
 
 spec fn is_sum(sum: Footprint, a: Footprint, b: Footprint) -> Bool {
@@ -122,35 +129,35 @@ spec fn is_sum(sum: Footprint, a: Footprint, b: Footprint) -> Bool {
   }
 }
 
-// The cells of one part, in one row of the map.
-data Piece { from: u32, to: u32, part: u32 }
+// The cells of one portion, in one row of the map.
+data Piece { from: u32, to: u32, portion: u32 }
 
-// Works on one band. A part is what an outline has in it. Its cells count as seen and unchanged
+// Works on one band. A portion is what an outline has in it. Its cells count as seen and unchanged
 // until their row says otherwise.
 pub type Counter {
-  parts: List<Footprint>,
+  portions: List<Footprint>,
   by_row: List<List<Piece>>,
   pub readonly record: ProofOnly<Record>,
 }
   claim @by_row.size == @record.bottom - @record.top
-  claim is_counted(@parts, @record)
+  claim is_counted(@portions, @record)
   claim every row in @record.readings.size..@by_row.size { is_filed(@by_row[row], row, @record) }
 
-// Files the pieces that an outline has in some of a band's rows, as that band's next part.
-inline fn trace_part(
+// Files the pieces that an outline has in some of a band's rows, as that band's next portion.
+inline fn trace_portion(
   outlines: [Outline],
   outline: Int,
   rows: (Int, Int),
   frame: Frame,
   top: Int,
-  part: Int,
+  portion: Int,
   edit sides: Sides,
   edit by_row: [List<Piece>],
   record: ProofOnly<Record>,
 ) -> (Footprint, ProofOnly<Traced>) {
   proved require record.top == top and record.bottom == top + by_row.size
   proved require 0 <= top and record.bottom <= frame.rows and record.columns == frame.columns
-  proved require record.traced.size == part and record.readings.is_empty()
+  proved require record.traced.size == portion and record.readings.is_empty()
   proved require every row, pieces in by_row { is_filed(pieces, row, record) }
   claim result.1.outline == outline and result.1.rows == rows
   claim result.0.cell_count == size_of(result.1.spans)
@@ -167,7 +174,7 @@ inline fn trace_part(
     cell_count += span.size()
     if frame.clip(span) is some(Span { row, from, to }) {
       seen += to - from
-      by_row[row - top].push(Piece { from: u32(from), to: u32(to), part: u32(part) })
+      by_row[row - top].push(Piece { from: u32(from), to: u32(to), portion: u32(portion) })
     }
 
     traced = with_span(traced, span)
@@ -183,27 +190,38 @@ pub simd fn Plan.counter(self, band: Int, outlines: [Outline]) -> Counter {
   claim (result.record.top, result.record.bottom) == class_map.band_rows(@frame, band)
 
   (top, bottom) = class_map.band_rows(@frame, band)
-  var parts = List<Footprint>(), by_row = List.filled(bottom - top, List<Piece>()), sides = Sides()
+  var portions = List<Footprint>()
+  var by_row = List.filled(bottom - top, List<Piece>())
+  var sides = Sides()
   spec var record = Record { top, bottom, columns: @frame.columns, traced: [], readings: [] }
-  parts.reserve_exact(@by_band[band].size)
-  for part, i in @by_band[band] {
+  portions.reserve_exact(@by_band[band].size)
+  for portion, i in @by_band[band] {
     invariant record
       == Record { top, bottom, columns: @frame.columns, traced: record.traced, readings: [] }
-    invariant record.traced.size == part and is_counted(parts, record)
+    invariant record.traced.size == portion and is_counted(portions, record)
     invariant every k, traced in record.traced {
       traced.outline == @by_band[band][k]
         and is_share(traced.rows, @rows[traced.outline], @frame, band)
     }
 
     rows = rows_in_band(@rows[i], @frame, band)
-    (footprint, traced) =
-      trace_part(outlines, i, rows, @frame, top, part, edit sides, edit by_row, proof_only(record))
+    (footprint, traced) = trace_portion(
+      outlines,
+      i,
+      rows,
+      @frame,
+      top,
+      portion,
+      edit sides,
+      edit by_row,
+      proof_only(record),
+    )
     proof nothing_read(traced.spans, record)
-    parts.push(footprint)
+    portions.push(footprint)
     spec record = record.and_then(traced)
   }
 
-  Counter { parts, by_row, record: proof_only(record) }
+  Counter { portions, by_row, record: proof_only(record) }
 }
 
 // Most pieces fit in this many lanes.
@@ -249,9 +267,9 @@ inline fn tally_piece(
   found
 }
 
-// Corrects the parts for one row's pieces, which it overwrites.
+// Corrects the portions for one row's pieces, which it overwrites.
 inline fn correct(
-  edit parts: [Footprint],
+  edit portions: [Footprint],
   edit pieces: [Piece],
   before: [Height],
   after: [Height],
@@ -265,7 +283,7 @@ inline fn correct(
     after == reading.trusted(),
     new_gaps == reading.gaps,
     calibration == reading.calibration
-  claim is_corrected(parts, old parts, old pieces, reading)
+  claim is_corrected(portions, old portions, old pieces, reading)
 
   // Which pieces changed is hard to predict, so they're moved to the front without a branch.
   spec all = pieces
@@ -284,9 +302,9 @@ inline fn correct(
   }
 
   for at, piece in pieces[..count] {
-    invariant is_corrected(parts, old parts, pieces[..at], reading)
+    invariant is_corrected(portions, old portions, pieces[..at], reading)
 
-    edit tally = parts[piece.part].tally
+    edit tally = portions[piece.portion].tally
     tally.seen -= piece.to - piece.from
     tally.add(tally_piece(piece, before, after, calibration))
     tally.gaps += gaps.total(before, after, new_gaps, piece.from, piece.to)
@@ -312,10 +330,10 @@ pub simd fn Counter.add_row(
   proved require reading.has_classes(classes), classes.size == @record.columns
   claim @record == (old @record).after_reading(reading)
 
-  spec was = @parts
+  spec was = @portions
   spec pieces = @by_row[row]
-  correct(edit @parts, edit @by_row[row], before, after, new_gaps, classes, calibration, reading)
-  proof count_one_more(@parts, was, pieces, @record, reading)
+  correct(edit @portions, edit @by_row[row], before, after, new_gaps, classes, calibration, reading)
+  proof count_one_more(@portions, was, pieces, @record, reading)
   @record = proof_only(@record.after_reading(reading))
 }
 
@@ -323,5 +341,5 @@ pub fn Counter.finish(take self) -> List<Footprint> {
   proved require @record.top + @record.readings.size == @record.bottom
   claim is_final(result, (old self).record)
 
-  take @parts
+  take @portions
 }

@@ -44,7 +44,7 @@ fn count_in_bands(
       counter.add_row(row - top, before, heights, [], classes, calibration, proof_only(reading))
     }
 
-    plan.add_parts(band, counter.finish(), edit totals)
+    plan.add_portions(band, counter.finish(), edit totals)
   }
 
   totals

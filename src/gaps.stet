@@ -2,7 +2,7 @@
 import ./cells { Class, Height, Total, missing }
 import ./plain_doubt
 
-// Gaps are in these parts of a cell, which the usual blocks of new cells divide exactly.
+// A cell's area, in the units of a gap. The usual blocks of new cells divide it exactly.
 pub const whole_cell = 25_200 * 25_200
 
 // How much of a cell's area its new height doesn't come from. It's 0 if the cell has no new height.

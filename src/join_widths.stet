@@ -26,8 +26,8 @@ fn start_beside(edit line: List<Point>, place: Point) {
   }
 }
 
-// Streets that overshoot each other would make the way go back along itself, which puts it in
-// doubt. The narrower is cut back first.
+// Streets that overshoot each other would make the way go back along itself, which makes the
+// width there unknown. The narrower is cut back first.
 fn cut_overshoot(edit before: Stretch, edit after: Stretch) {
   before.line.reverse()
   if before.width < after.width { start_beside(edit before.line, after.line[0]) }
@@ -55,8 +55,8 @@ fn Way.of(take stretches: List<Stretch>) -> Way {
 
 fn widths_past(found: Obstacles, width: Width, frame: Frame) -> (Int, Int) {
   at_most = barrier.width_left(found.changed, width, frame)
-  if found.unknown.is_empty() { return (at_most, at_most) }
-  (barrier.width_left(found.changed + found.unknown, width, frame), at_most)
+  if found.uncertain.is_empty() { return (at_most, at_most) }
+  (barrier.width_left(found.changed + found.uncertain, width, frame), at_most)
 }
 
 // Returns the width that's left if every unknown cell is in the way, and if none is.

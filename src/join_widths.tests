@@ -62,7 +62,7 @@ test "a gap between two streets is part of the way, and is as wide as the narrow
   expect widths_left(stretches, drawn([".....", ".....", "..#..", "..#.."])) == (1500, 1500)
 }
 
-test "streets that overshoot each other don't put the rubble at their join in doubt" {
+test "streets that overshoot each other don't make the width beside rubble at their join unknown" {
   map = drawn(["....#...", "........", "........", "........"])
   west = stretch(4000, [(0.0, 2.0), (each(4.01, 5.0), 2.0)])
   east = stretch(each(4000, 5000), [(4.0, 2.0), (4.2, 2.0), (4.2, 2.0), (8.0, 2.0)])
@@ -170,7 +170,7 @@ test "a bend of one width is no narrower alone than in a way that carries on wid
   expect widths_left_in(own, whole, map).1 >= widths_left(whole, map).1
 }
 
-test "a way that stops just round a corner of an onward street isn't put in doubt" {
+test "a way that stops just round a corner of an onward street is still known to be open" {
   map = map_with(points([(9.5, 5.5), (9.5, 6.5)]))
   stretches = [
     stretch(4000, [(0.0, 6.0), (4.0, 6.0)]),

@@ -29,7 +29,7 @@ pub fn measure(streets: [Street], vehicles: [Vehicle], map: ClassMap) -> List<Jo
     }
 
     place = network.ends[a].place
-    passage = Passage { name, at_least, at_most, pinch: :near(place), doubt: :near(place) }
+    passage = Passage { name, at_least, at_most, pinch: :near(place), possible_pinch: :near(place) }
     some(Join { first, second, place, passage })
   })
 

@@ -6,7 +6,7 @@ import ./sketch
 import ./streets { Width }
 
 fn leaving(at_least: Int, at_most: Int) -> Passage {
-  Passage { name: "a", at_least, at_most, pinch: :all_along, doubt: :all_along }
+  Passage { name: "a", at_least, at_most, pinch: :all_along, possible_pinch: :all_along }
 }
 
 fn between(first: Size, second: Size, passage: Passage) -> Join {

@@ -179,7 +179,7 @@ pub fn Roadway.obstacles(self, narrowest: Width, map: ClassMap) -> Obstacles {
     map.each_run(whole, (from, to, class) => {
       span = Span { row: whole.row, from, to }
       cells = Shape.of_span(span, frame)
-      edit kind = if class.is_uncertain() { found.unknown } else { found.changed }
+      edit kind = if class.is_uncertain() { found.uncertain } else { found.changed }
       kind.push(Obstacle {
         span,
         to_left: frame.millimetres(cells.gap_to(@kerbs.left, limit) / frame.cell_size),

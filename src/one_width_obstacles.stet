@@ -21,8 +21,9 @@ data Leg { start: Point, direction: Point, length: F64, inward: Point?, onward: 
 // how far it reaches to each side of that. It's `at_bend` if another leg affects those.
 data Placement { column: Int, class: Class, offset: F64, reach: F64, at_bend: Bool }
 
-// Doubtful cells count as unknown.
-pub data Obstacles { changed: List<Obstacle> = [], unknown: List<Obstacle> = [] }
+// The changed cells are fallen or buried, so they're in a vehicle's way. The uncertain ones may be,
+// and are unknown, doubtful or patchy.
+pub data Obstacles { changed: List<Obstacle> = [], uncertain: List<Obstacle> = [] }
 
 fn legs_of(line: [Point]) -> List<Leg> {
   var legs = List<Leg>()
@@ -156,8 +157,13 @@ fn Leg.inner_offset(self, half_width: F64, row: Int, column: Int) -> F64? {
 }
 
 // Where a street runs into itself, one leg's left kerb joins another's right, so the nearest leg
-// doesn't say which kerb a cell leads to. All the width between its offsets is then in doubt.
-fn doubts(placements: [Placement], row: Int, legs: [Leg], half_width: F64) -> List<Placement> {
+// doesn't say which kerb a cell leads to. All the width between its offsets is then unknown.
+fn self_crossings(
+  placements: [Placement],
+  row: Int,
+  legs: [Leg],
+  half_width: F64,
+) -> List<Placement> {
   var found = List<Placement>()
   bends = legs.filter(leg => (leg.start.y - F64(row)).abs() < half_width + 2.0)
   for column, cell in placements.group_by(placement => placement.column) {
@@ -239,7 +245,7 @@ inline fn Obstacles.add(
     (last.offset, first.offset)
   }
 
-  edit kind = if first.class.is_uncertain() { @unknown } else { @changed }
+  edit kind = if first.class.is_uncertain() { @uncertain } else { @changed }
   add_span(
     edit kind,
     Obstacle {
@@ -317,10 +323,10 @@ pub simd fn along(line: [Point], half_width: F64, map: ClassMap) -> Obstacles {
     })
 
     if ends_row {
-      has_doubts = may_meet and not placements.is_empty()
-      doubtful = if has_doubts { doubts(placements, row, legs, half_width) } else { [] }
+      may_cross = may_meet and not placements.is_empty()
+      crossed = if may_cross { self_crossings(placements, row, legs, half_width) } else { [] }
       keep_nearest(edit placements)
-      placements.append(doubtful)
+      placements.append(crossed)
       for cell in placements { found.add(row, cell, cell, half_width, map.frame) }
       placements.clear()
     }

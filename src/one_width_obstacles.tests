@@ -21,11 +21,16 @@ fn plain_obstacles(line: [Point], half_width: F64, frame: Frame, classes: [Class
       }
     }
 
-    doubtful = if may_meet_itself(legs) { doubts(placements, row, legs, half_width) } else { [] }
+    crossed = if may_meet_itself(legs) {
+      self_crossings(placements, row, legs, half_width)
+    } else {
+      []
+    }
+
     keep_nearest(edit placements)
-    for placement in placements + doubtful {
+    for placement in placements + crossed {
       Placement { column, offset, reach, class, .. } = placement
-      edit kind = if class is :fallen | :buried { found.changed } else { found.unknown }
+      edit kind = if class is :fallen | :buried { found.changed } else { found.uncertain }
       add_span(
         edit kind,
         Obstacle {

@@ -35,9 +35,9 @@ fn Report.add_table(
 
 fn Report.add_calibration(edit self, found: Findings) {
   (offset, tolerance) = (found.calibration.offset, found.calibration.tolerance)
-  doubtful = found.patches.filter(patch => not patch.agrees_with(offset, tolerance))
+  to_check = found.patches.filter(patch => not patch.agrees_with(offset, tolerance))
   @add("""
-    Offset removed: {metres(offset)} (stable patches that agree: {found.patches.size - doubtful.size} of {found.patches.size})
+    Offset removed: {metres(offset)} (stable patches that agree: {found.patches.size - to_check.size} of {found.patches.size})
     Combined survey error: {metres(tolerance)}
 
     """)
@@ -46,11 +46,11 @@ fn Report.add_calibration(edit self, found: Findings) {
     @add(" so the offset may be wrong\n")
   }
 
-  if doubtful.is_empty() { return }
+  if to_check.is_empty() { return }
   columns: List<(Str, Align)> = [("Patch", :left), ("Offset", :right)]
-  @add_table("Stable patches to check", columns, doubtful.size, (i, edit row) => {
-    row.add(doubtful[i].name)
-    row.add(doubtful[i].offset.map(own => metres(own)) else "unseen")
+  @add_table("Stable patches to check", columns, to_check.size, (i, edit row) => {
+    row.add(to_check[i].name)
+    row.add(to_check[i].offset.map(own => metres(own)) else "unseen")
   })
 }
 
@@ -145,7 +145,7 @@ fn Report.add_streets(edit self, passages: [Passage], vehicles: [Vehicle]) {
   })
 
   @add_table("Unseen streets", columns, unseen.size, (i, edit row) => {
-    add_passage(edit row, unseen[i], unseen[i].doubt, vehicles)
+    add_passage(edit row, unseen[i], unseen[i].possible_pinch, vehicles)
   })
 
   @add(

@@ -32,8 +32,9 @@ pub Vehicle is FromText {
 }
 
 // The width that's left is `at_least` if every unknown cell is in the way, and `at_most` if none
-// is. The pinch is where the street is narrowest in the second case, and the doubt in the first.
-pub data Passage { name: Text, at_least: Int, at_most: Int, pinch: Place, doubt: Place }
+// is. The pinch is where the street is narrowest in the second case, and the possible pinch in the
+// first.
+pub data Passage { name: Text, at_least: Int, at_most: Int, pinch: Place, possible_pinch: Place }
 
 // A street that nothing narrows is equally narrow all along.
 pub type Place = near(Point) | all_along | off_map
@@ -80,7 +81,7 @@ pub fn Street.assess(self, map: ClassMap) -> Passage {
   claim if @lines.any(places => leaves_map(places, map.frame)) { result.at_least <= 0 }
 
   // Nor are planners told that a street is off the map when it's on it.
-  claim if result.pinch is :off_map or result.doubt is :off_map {
+  claim if result.pinch is :off_map or result.possible_pinch is :off_map {
     @lines.any(places => leaves_map(places, map.frame))
   }
 
@@ -92,10 +93,10 @@ pub fn Street.assess(self, map: ClassMap) -> Passage {
     line = places.map(place => frame.to_cells(place))
     found = one_width_obstacles.along(line, F64(@width) / 2000.0 / frame.cell_size, map)
     hopeful = barrier.clearance(found.changed, @width, frame)
-    wary = if found.unknown.is_empty() {
+    wary = if found.uncertain.is_empty() {
       hopeful
     } else {
-      barrier.clearance(found.changed + found.unknown, @width, frame)
+      barrier.clearance(found.changed + found.uncertain, @width, frame)
     }
 
     if hopeful.width < best.width { best = hopeful }
@@ -108,6 +109,6 @@ pub fn Street.assess(self, map: ClassMap) -> Passage {
     at_least: if is_cut_off { 0 } else { worst.width },
     at_most: best.width,
     pinch: place_of(best, frame),
-    doubt: if is_cut_off { :off_map } else { place_of(worst, frame) },
+    possible_pinch: if is_cut_off { :off_map } else { place_of(worst, frame) },
   }
 }

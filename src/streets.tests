@@ -43,7 +43,7 @@ test "a street in several parts is as wide as its narrowest" {
     at_least: 1000,
     at_most: 1000,
     pinch: :near(Point { x: 0.5, y: 1.5 }),
-    doubt: :near(Point { x: 0.5, y: 1.5 }),
+    possible_pinch: :near(Point { x: 0.5, y: 1.5 }),
   }
 }
 
@@ -307,6 +307,6 @@ test "the place that's given is within a street's width or two of the narrowest"
   line = points([(100.0 - 90.0 * x, 100.0 - 90.0 * y), (100.0 + 90.0 * x, 100.0 + 90.0 * y)])
   map = sketch.map_of(sketch.frame_of(200, 200), classes)
   passage = Street { name: "a", width: 12_000, lines: [line] }.assess(map)
-  expect (if class is :unknown { passage.doubt } else { passage.pinch }) is :near(place)
+  expect (if class is :unknown { passage.possible_pinch } else { passage.pinch }) is :near(place)
     and (place.x - 100.0 - heap_at * x).hypot(place.y - 100.0 - heap_at * y) < 18.0
 }

@@ -194,10 +194,10 @@ fn Surveys.classify_bands(
     invariant identical(census.map.frame, @frame) and census.is_sound(plan.rows, calibration)
 
     prove done.is_sound(number, plan, calibration)
-    BandCensus { band, parts, record } = take done
+    BandCensus { band, portions, record } = take done
     spec was = census.footprints
-    plan.add_parts(number, parts, edit census.footprints)
-    proof footprints.add_one_more(census.footprints, was, parts, census.records, record)
+    plan.add_portions(number, portions, edit census.footprints)
+    proof footprints.add_one_more(census.footprints, was, portions, census.records, record)
     census.map.bands.push(band)
     census.records = proof_only(census.records + [record])
   }
@@ -205,7 +205,7 @@ fn Surveys.classify_bands(
   census
 }
 
-data BandCensus { band: Band, parts: List<Footprint>, record: ProofOnly<Record> }
+data BandCensus { band: Band, portions: List<Footprint>, record: ProofOnly<Record> }
 
 spec fn BandCensus.is_sound(
   self,
@@ -215,7 +215,7 @@ spec fn BandCensus.is_sound(
 ) -> Bool {
   opaque
 
-  footprints.is_final(@parts, @record)
+  footprints.is_final(@portions, @record)
     and is_read(@record, calibration)
     and has_classes(@band, @record)
     and @record.is_of_band(number, plan.rows, plan.frame)
@@ -263,7 +263,7 @@ fn Surveys.classify_band(
   band.finish()
   record = counter.record
   prove record.is_of_band(number, plan.rows, plan.frame)
-  BandCensus { band, parts: counter.finish(), record }
+  BandCensus { band, portions: counter.finish(), record }
 }
 
 // A patch of stable ground. It has no offset if none of its cells is in both surveys.

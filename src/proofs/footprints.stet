@@ -64,7 +64,7 @@ spec fn Record.total(self, measure: Measure, spans: [Span]) -> Int {
 }
 
 spec fn Record.spans_of(self, outline: Int) -> [Span] {
-  if @members().find(outline) is some(part) { @traced[part].spans } else { [] }
+  if @members().find(outline) is some(portion) { @traced[portion].spans } else { [] }
 }
 
 // Says that an outline's footprint counts all of its spans' cells, and has the plain totals of
@@ -120,10 +120,14 @@ spec fn fits(pieces: [Piece], columns: Int) -> Bool {
 
 spec data Columns { from: Int, to: Int }
 
-spec fn columns_of(part: Int, pieces: [Piece]) -> [Columns] {
+spec fn columns_of(portion: Int, pieces: [Piece]) -> [Columns] {
   last = pieces.last() else return []
-  earlier = columns_of(part, pieces[..pieces.size - 1])
-  if last.part == part { earlier + [Columns { from: last.from, to: last.to }] } else { earlier }
+  earlier = columns_of(portion, pieces[..pieces.size - 1])
+  if last.portion == portion {
+    earlier + [Columns { from: last.from, to: last.to }]
+  } else {
+    earlier
+  }
 }
 
 // How far some cells' real total is from what was assumed.
@@ -134,7 +138,7 @@ spec fn correction(measure: Measure, ranges: [Columns], reading: Reading) -> Int
     - assumed(measure, to - from)
 }
 
-// Says that each part has been corrected for its own pieces, and for nothing else.
+// Says that each portion has been corrected for its own pieces, and for nothing else.
 spec fn is_corrected(
   now: [Footprint],
   was: [Footprint],
@@ -142,19 +146,20 @@ spec fn is_corrected(
   reading: Reading,
 ) -> Bool {
   now.size == was.size
-    and (every part in 0..now.size { now[part].cell_count == was[part].cell_count })
-    and every part in 0..now.size {
+    and (every portion in 0..now.size { now[portion].cell_count == was[portion].cell_count })
+    and every portion in 0..now.size {
       every measure: Measure {
-        measure.of(now[part].tally)
-          == measure.of(was[part].tally) + correction(measure, columns_of(part, pieces), reading)
+        measure.of(now[portion].tally)
+          == measure.of(was[portion].tally)
+            + correction(measure, columns_of(portion, pieces), reading)
       }
     }
 }
 
 spec fn correct_alike(kept: [Piece], all: [Piece], reading: Reading) -> Bool {
-  every part: Int, measure: Measure {
-    correction(measure, columns_of(part, kept), reading)
-      == correction(measure, columns_of(part, all), reading)
+  every portion: Int, measure: Measure {
+    correction(measure, columns_of(portion, kept), reading)
+      == correction(measure, columns_of(portion, all), reading)
   }
 }
 
@@ -198,18 +203,18 @@ spec fn Record.unread(self, spans: [Span]) -> Int {
   cells_in(spans, @top + @readings.size, @bottom, @columns)
 }
 
-// Says that each part has the totals of its cells that were read, and assumes the rest.
-spec fn is_counted(parts: [Footprint], record: Record) -> Bool {
-  parts.size == record.traced.size and every part, traced in record.traced {
-    parts[part].cell_count == size_of(traced.spans) and every measure: Measure {
-      measure.of(parts[part].tally)
+// Says that each portion has the totals of its cells that were read, and assumes the rest.
+spec fn is_counted(portions: [Footprint], record: Record) -> Bool {
+  portions.size == record.traced.size and every portion, traced in record.traced {
+    portions[portion].cell_count == size_of(traced.spans) and every measure: Measure {
+      measure.of(portions[portion].tally)
         == record.total(measure, traced.spans) + assumed(measure, record.unread(traced.spans))
     }
   }
 }
 
-pub spec fn is_final(parts: [Footprint], record: Record) -> Bool {
-  is_counted(parts, record) and record.top + record.readings.size == record.bottom
+pub spec fn is_final(portions: [Footprint], record: Record) -> Bool {
+  is_counted(portions, record) and record.top + record.readings.size == record.bottom
 }
 
 spec fn columns_in_row(row: Int, spans: [Span], columns: Int) -> [Columns] {
@@ -219,11 +224,11 @@ spec fn columns_in_row(row: Int, spans: [Span], columns: Int) -> [Columns] {
   if last.row == row and from < to { earlier + [Columns { from, to }] } else { earlier }
 }
 
-// Says that a row's pieces are what each part's spans have in it.
+// Says that a row's pieces are what each portion's spans have in it.
 spec fn is_filed(pieces: [Piece], row: Int, record: Record) -> Bool {
-  fits(pieces, record.columns) and every part: Int {
-    columns_of(part, pieces)
-      == if record.traced.get(part) is some(traced) {
+  fits(pieces, record.columns) and every portion: Int {
+    columns_of(portion, pieces)
+      == if record.traced.get(portion) is some(traced) {
         columns_in_row(record.top + row, traced.spans, record.columns)
       } else {
         []
@@ -267,9 +272,9 @@ proof fn count_one_more(
   claim is_counted(now, record.after_reading(reading))
 
   next = record.after_reading(reading)
-  prove every part, traced in record.traced {
+  prove every portion, traced in record.traced {
     every measure: Measure {
-      measure.of(now[part].tally)
+      measure.of(now[portion].tally)
         == next.total(measure, traced.spans) + assumed(measure, next.unread(traced.spans))
     }
   } by {
@@ -280,15 +285,15 @@ proof fn count_one_more(
 pub proof fn add_one_more(
   now: [Footprint],
   was: [Footprint],
-  parts: [Footprint],
+  portions: [Footprint],
   records: [Record],
   record: Record,
 ) {
   require every i, footprint in was { adds_up(footprint, i, records) }
-  require is_final(parts, record), is_added(now, was, record.members(), parts)
+  require is_final(portions, record), is_added(now, was, record.members(), portions)
   claim every i, footprint in now { adds_up(footprint, i, records + [record]) } by {
     prove adds_up(was[i], i, records)
-    if record.members().find(i) is some(part) { prove is_sum(now[i], was[i], parts[part]) }
+    if record.members().find(i) is some(portion) { prove is_sum(now[i], was[i], portions[portion]) }
     prove now[i].cell_count == was[i].cell_count + size_of(record.spans_of(i))
     prove every measure: Measure {
       measure.of(now[i].tally)
