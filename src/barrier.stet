@@ -78,7 +78,7 @@ fn pinch_of(obstacles: [Obstacle], fits: Int, frame: Frame) -> Span {
     waiting.take_near(span, fits + 1, edit next)
     while next.pop() is some(last) {
       (a, b) = (frame.middle_of(span), frame.middle_of(obstacles[last].span))
-      length = chain.length + (a.x - b.x).hypot(a.y - b.y)
+      length = chain.length + grid.precise_length(a - b)
       chains.push(Chain { first: chain.first, last, length }, is_shorter)
     }
   }

@@ -1,4 +1,5 @@
 // Where a map's cells lie on the ground.
+import vectors { Vec2 }
 
 // Coordinates and sizes are in metres. No projection of the Earth goes past this.
 pub const max_coordinate = 1e8
@@ -6,18 +7,15 @@ pub const max_coordinate = 1e8
 // A smaller cell means that the map is in degrees.
 pub type CellSize = F64 where 0.001 <= it <= 1000.0
 
-// A place on the ground, in metres east and north unless it came from `to_cells`.
-pub data Point { x: F64, y: F64 }
+// A place on the ground, or a step from one to another. It's in metres east and north, unless it
+// came from `to_cells`.
+pub type Point = Vec2<F64>
 
-pub fn Point.distance_to(self, other: Point) -> F64 {
-  (x, y) = (other.x - @x, other.y - @y)
-  (x * x + y * y).sqrt()
-}
+pub inline fn distance(a: Point, b: Point) -> F64 { (b - a).length() }
 
-// Returns the place that's this share of the way to another.
-pub fn Point.toward(self, other: Point, share: F64) -> Point {
-  Point { x: @x + (other.x - @x) * share, y: @y + (other.y - @y) * share }
-}
+// This is slower than `length`, and may differ from it in the last bit. That can decide a tie, so
+// swapping one for the other changes some answers.
+pub inline fn precise_length(step: Point) -> F64 { step.x.hypot(step.y) }
 
 // Rows count from the north edge and columns from the west.
 pub data Frame { columns: Size, rows: Size, west: F64, north: F64, cell_size: CellSize }

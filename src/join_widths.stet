@@ -15,10 +15,9 @@ data Way { line: List<Point>, widths: List<Width> }
 // Leaves out as much of the line's start as only leads toward a place.
 fn start_beside(edit line: List<Point>, place: Point) {
   while line is [a, b, ..] {
-    (x, y) = (b.x - a.x, b.y - a.y)
-    (along, whole) = ((place.x - a.x) * x + (place.y - a.y) * y, x * x + y * y)
+    (along, whole) = ((place - a).dot(b - a), (b - a).length_squared())
     if along < whole {
-      if along > 0.0 { line[0] = a.toward(b, along / whole) }
+      if along > 0.0 { line[0] = a.mix(b, along / whole) }
       return
     }
 
@@ -42,7 +41,7 @@ fn Way.of(take stretches: List<Stretch>) -> Way {
   var way = Way { line: [stretches[0].line[0]], widths: [] }
   for k, stretch in stretches {
     for i, place in stretch.line {
-      if way.line[way.widths.size].distance_to(place) < 0.001 { continue }
+      if grid.distance(way.line[way.widths.size], place) < 0.001 { continue }
       way.line.push(place)
       way.widths.push(
         if i == 0 { min(stretches[k - 1].width, stretch.width) } else { stretch.width }
@@ -97,7 +96,7 @@ pub fn is_clear_between(stretches: [Stretch], widest: Width, map: ClassMap) -> B
   half_street = F64(max(before.width, after.width)) / 2000.0
   half_vehicle = F64(min(widest, min(before.width, after.width))) / 2000.0
   room = (half_street - half_vehicle).hypot(half_vehicle) + half_vehicle
-  metres = room + end.distance_to(after.line[0])
+  metres = room + grid.distance(end, after.line[0])
 
   // A cell more takes in those that are only partly in the circle.
   (middle, radius) = (frame.to_cells(end), metres / frame.cell_size + 1.0)

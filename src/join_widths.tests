@@ -122,7 +122,7 @@ test "a disc that gets along both streets can drive through a join that's on cle
     heaps.push(Point { x: F64(rng.between(14, 25)) + 0.5, y: F64(rng.between(14, 25)) + 0.5 })
   }
 
-  heaps.sort_by(heap => -heap.distance_to(road.line[1]))
+  heaps.sort_by(heap => -grid.distance(heap, road.line[1]))
   while not is_clear_between(stretches, widest, map_with(heaps)) {
     _ = heaps.pop() else panic("a join with no rubble is clear")
   }
@@ -141,7 +141,7 @@ test "a disc of the width that's found can drive along a snapped way" (seed: u64
   line = sketch.any_snapped_line(edit rng)
   road = Road { line, widths: List.filled_by(line.size - 1, _ => Width(1000 * rng.between(3, 8))) }
   ends = [line[0], line[line.size - 1]]
-  heaps = any_rubble(edit rng).filter(heap => ends.all(end => heap.distance_to(end) >= 5.0))
+  heaps = any_rubble(edit rng).filter(heap => ends.all(end => grid.distance(heap, end) >= 5.0))
   (at_least, at_most) = widths_left(stretches_of(road), map_with(heaps))
   expect at_least <= at_most
   if at_least > 400 {
@@ -153,7 +153,7 @@ test "a disc of the width that's found can drive along a way whose ends turn bac
   var rng = random.new(seed)
   road = roads.any_hooked_road(edit rng)
   ends = [road.line[0], road.line[road.widths.size]]
-  heaps = any_rubble(edit rng).filter(heap => ends.all(end => heap.distance_to(end) >= 5.0))
+  heaps = any_rubble(edit rng).filter(heap => ends.all(end => grid.distance(heap, end) >= 5.0))
   (at_least, _) = widths_left(stretches_of(road), map_with(heaps))
   if at_least > 400 {
     expect road.lets_through(F64(at_least - 400) / 1000.0, heaps)
@@ -165,7 +165,7 @@ test "a bend of one width is no narrower alone than in a way that carries on wid
   while road.widths.size > 2 { road = roads.any_road(edit rng) }
   own = stretches_of(road).map(stretch => Stretch { ..stretch, width: 6000 })
   (a, b) = (road.line[1], road.line[2])
-  whole = own + [Stretch { width: 8000, line: [b, a.toward(b, 1.1)], is_onward: true }]
+  whole = own + [Stretch { width: 8000, line: [b, a.mix(b, 1.1)], is_onward: true }]
   map = map_with(any_rubble(edit rng))
   expect widths_left_in(own, whole, map).1 >= widths_left(whole, map).1
 }

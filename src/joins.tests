@@ -51,7 +51,7 @@ fn any_turning_streets(edit rng: random.Rng) -> List<Street> {
 fn ends_beside_wall(street: Street, side: F64) -> Bool {
   line = street.lines[0]
   var length = 0.0
-  for i in 1..line.size { length += line[i - 1].distance_to(line[i]) }
+  for i in 1..line.size { length += grid.distance(line[i - 1], line[i]) }
   length < 30.0 and side * (line[line.size - 1].x - 50.5) > F64(street.width) / 2000.0 + 0.5
 }
 

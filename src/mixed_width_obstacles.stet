@@ -4,12 +4,11 @@
 // the mouth of a narrow one without touching its own kerbs. So this traces the kerbs, as the edge
 // of the ground that the legs and the bends cover. Everything is in metres from the way's start.
 import math { pi }
-import vectors { Vec2 }
 import ./barrier { Obstacle }
 import ./class_map { ClassMap }
 import ./one_width_obstacles { Obstacles }
 import ./grid { Frame, Point, Span }
-import ./shapes { Segment, Shape, Vector }
+import ./shapes { Segment, Shape }
 import ./streets { Width }
 
 // The outside of a bend is rounded in steps of at most this many radians.
@@ -27,12 +26,12 @@ fn rectangle(leg: Segment, width: Width) -> Shape {
 }
 
 // Its arc goes anticlockwise from `start`, which is measured from the centre, by up to half a turn.
-fn sector(centre: Vector, start: Vector, turn: F64) -> Shape {
+fn sector(centre: Point, start: Point, turn: F64) -> Shape {
   steps = grid.whole((turn / max_step).ceil())
-  var corners: List<Vector> = [centre]
+  var corners: List<Point> = [centre]
   for step in 0..=steps {
     angle = turn * F64(step) / F64(steps)
-    corners.push(centre + start.rotate(Vec2 { x: angle.cos(), y: angle.sin() }))
+    corners.push(centre + start.rotate(Point { x: angle.cos(), y: angle.sin() }))
   }
 
   Shape(corners)
@@ -53,7 +52,7 @@ fn wedge(leg: Segment, next: Segment, width: Width) -> Shape? {
 }
 
 // Outside a bend, both legs are equally near, and the one that's more side-on has to decide.
-fn is_on_left(place: Vector, legs: [Segment]) -> Bool {
+fn is_on_left(place: Point, legs: [Segment]) -> Bool {
   nearest = legs.min_by(leg => leg.distance_to(place) - shapes.hair * leg.offset_of(place).abs())
     else panic("a way has legs")
   nearest.offset_of(place) > 0.0
@@ -61,7 +60,7 @@ fn is_on_left(place: Vector, legs: [Segment]) -> Bool {
 
 // A shape that's added at one end of a way, so that no kerb closes it. It isn't part of the ground,
 // and a vehicle that gets into it has got through. Its leg, if it has one, leads away from the end.
-data Outlet { shape: Shape, leg: Segment?, tip: Vector, width: Width }
+data Outlet { shape: Shape, leg: Segment?, tip: Point, width: Width }
 
 fn Outlet.straight(leg: Segment, width: Width) -> Outlet {
   Outlet { shape: rectangle(leg, width), leg, tip: leg.to, width }
@@ -118,7 +117,7 @@ pub fn along(line: [Point], widths: [Width], own_ends: (Bool, Bool)) -> List<Roa
   require widths.size > 0, line.size == widths.size + 1
 
   origin = line[0]
-  places = line.map(place => Vec2 { x: place.x - origin.x, y: place.y - origin.y })
+  places = line.map(place => place - origin)
   legs = List.filled_by(widths.size, i => Segment(places[i], places[i + 1]))
   var ground = List<Shape>()
   for i, width in widths {

@@ -17,7 +17,7 @@ pub type Network { streets: [Street], pub readonly ends: List<End>, met: List<Li
 // Rounding keeps a float's error from deciding a tie.
 fn millionths(value: F64) -> Int { grid.whole((value * 1e6).round()) }
 
-fn micrometres_between(a: End, b: End) -> Int { millionths(a.place.distance_to(b.place)) }
+fn micrometres_between(a: End, b: End) -> Int { millionths(grid.distance(a.place, b.place)) }
 
 // Both ends of a very short part may be in reach, but the way to the farther is through the nearer.
 fn is_farther_end(ends: [End], number: Int, from: End) -> Bool {
@@ -63,7 +63,7 @@ pub fn Network.new(streets: [Street]) -> Network {
   for street, Street { width, lines, .. } in streets {
     for part, line in lines {
       var length = 0.0
-      for i in 1..line.size { length += line[i - 1].distance_to(line[i]) }
+      for i in 1..line.size { length += grid.distance(line[i - 1], line[i]) }
       for street_parts.End { place, inward } in street_parts.ends_of(line) {
         ends.push(End { street, part, width, length, place, inward })
       }
@@ -90,8 +90,8 @@ pub fn Network.joins(self) -> List<(Int, Int)> {
 fn Network.onward_from(self, number: Int, followed: Set<Int>) -> Int? {
   end = @ends[number]
   choices = @met[number].map(other => {
-    (a, b) = (end.inward, @ends[other].inward)
-    (other, micrometres_between(end, @ends[other]), millionths(a.x * b.x + a.y * b.y))
+    bend = end.inward.dot(@ends[other].inward)
+    (other, micrometres_between(end, @ends[other]), millionths(bend))
   })
 
   own = choices.filter(
@@ -115,8 +115,8 @@ fn Network.arm(self, start: Int, opposite: Int) -> List<Stretch> {
     var stretch = Stretch { width, line: [place], is_onward }
     for i in 1..line.size {
       (from, to) = (stretch.line[i - 1], line[if number % 2 == 0 { i } else { line.size - 1 - i }])
-      length = from.distance_to(to)
-      stretch.line.push(if length > left { from.toward(to, left / length) } else { to })
+      length = grid.distance(from, to)
+      stretch.line.push(if length > left { from.mix(to, left / length) } else { to })
       left -= length
       if millionths(left) <= 0 { break }
     }

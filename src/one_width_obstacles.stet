@@ -28,10 +28,10 @@ pub data Obstacles { changed: List<Obstacle> = [], uncertain: List<Obstacle> = [
 fn legs_of(line: [Point]) -> List<Leg> {
   var legs = List<Leg>()
   for i in 1..line.size {
-    (x, y) = (line[i].x - line[i - 1].x, line[i].y - line[i - 1].y)
-    length = (x * x + y * y).sqrt()
+    step = line[i] - line[i - 1]
+    length = step.length()
     if length == 0.0 { continue }
-    direction = Point { x: x / length, y: y / length }
+    direction = step / length
     inward = legs.last()?.direction
     if not legs.is_empty() { legs[legs.size - 1].onward = direction }
     legs.push(Leg { start: line[i - 1], direction, length, inward, onward: none })
@@ -51,7 +51,7 @@ fn may_meet_itself(legs: [Leg]) -> Bool {
   var heading = 0.0, least = 0.0, most = 0.0
   for i in 1..legs.size {
     (a, b) = (legs[i - 1].direction, legs[i].direction)
-    heading += (a.x * b.y - a.y * b.x).atan2(a.x * b.x + a.y * b.y)
+    heading += a.cross(b).atan2(a.dot(b))
     (least, most) = (min(least, heading), max(most, heading))
   }
 
@@ -63,24 +63,28 @@ fn reach_across(direction: Point) -> F64 { (direction.x.abs() + direction.y.abs(
 
 // At least the reach across every direction between the two.
 fn reach_at_bend(direction: Point, other: Point) -> F64 {
-  turn = (direction.x - other.x).hypot(direction.y - other.y)
+  turn = grid.precise_length(direction - other)
   min(reach_across(direction) + half_diagonal * turn, half_diagonal)
+}
+
+// Returns the step from the leg's start to a cell's centre.
+inline fn Leg.step_to(self, row: Int, column: Int) -> Point {
+  Point { x: F64(column) + 0.5, y: F64(row) + 0.5 } - @start
 }
 
 // Returns none unless the cell is beside this leg, or in the wedge at its end.
 inline fn Leg.place(self, row: Int, column: Int, class: Class) -> Placement? {
-  (x, y) = (F64(column) + 0.5 - @start.x, F64(row) + 0.5 - @start.y)
-  along = x * @direction.x + y * @direction.y
+  step = @step_to(row, column)
+  along = step.dot(@direction)
   if along > @length and @onward is some(onward) {
-    (past_x, past_y) = (x - @direction.x * @length, y - @direction.y * @length)
-    if past_x * onward.x + past_y * onward.y > hair { return none }
-    distance = (past_x * past_x + past_y * past_y).sqrt()
+    past = step - @direction.scale(@length)
+    if past.dot(onward) > hair { return none }
 
     // Where the line goes straight on, a cell that's level with the point may be on either side.
-    is_gentle = onward.x * @direction.x + onward.y * @direction.y > 0.5
-    turns_right = onward.y * @direction.x - onward.x * @direction.y > 0.0
-    is_left = if is_gentle { past_y * @direction.x < past_x * @direction.y } else { turns_right }
-    offset = if is_left { -distance } else { distance }
+    is_gentle = onward.dot(@direction) > 0.5
+    turns_right = @direction.cross(onward) > 0.0
+    is_left = if is_gentle { @direction.cross(past) < 0.0 } else { turns_right }
+    offset = if is_left { -past.length() } else { past.length() }
     return Placement {
       column,
       class,
@@ -100,7 +104,7 @@ inline fn Leg.place(self, row: Int, column: Int, class: Class) -> Placement? {
   }
 
   at_bend = (passes_start and @inward is not none) or (passes_end and @onward is not none)
-  Placement { column, class, offset: y * @direction.x - x * @direction.y, reach, at_bend }
+  Placement { column, class, offset: @direction.cross(step), reach, at_bend }
 }
 
 // Returns none unless the cell is in the street.
@@ -145,14 +149,11 @@ fn Leg.surroundings(self, radius: F64, frame: Frame) -> List<Span> {
 // very short legs leave any of that outside their own rectangles.
 fn Leg.inner_offset(self, half_width: F64, row: Int, column: Int) -> F64? {
   inward = try @inward
-  (x, y) = (F64(column) + 0.5 - @start.x, F64(row) + 0.5 - @start.y)
-  if x * inward.x + y * inward.y >= 0.0 or x * @direction.x + y * @direction.y <= 0.0 {
-    return none
-  }
-
-  distance = x.hypot(y)
+  step = @step_to(row, column)
+  if step.dot(inward) >= 0.0 or step.dot(@direction) <= 0.0 { return none }
+  distance = grid.precise_length(step)
   if distance - half_diagonal >= half_width { return none }
-  turns_right = @direction.y * inward.x - @direction.x * inward.y > 0.0
+  turns_right = inward.cross(@direction) > 0.0
   if turns_right { distance } else { -distance }
 }
 

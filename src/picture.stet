@@ -19,10 +19,7 @@ const doubtful_style = "<style>.doubtful \{ fill: #2a9d9f }</style>\n"
 
 fn scale(frame: Frame) -> F64 { side / F64(max(frame.columns, frame.rows)) }
 
-fn pixel(place: Point, frame: Frame) -> Point {
-  position = frame.to_cells(place)
-  Point { x: position.x * scale(frame), y: position.y * scale(frame) }
-}
+fn pixel(place: Point, frame: Frame) -> Point { frame.to_cells(place).scale(scale(frame)) }
 
 // Adds `value.to_fixed(2)`, which is only needed off the picture or very near a tie.
 inline fn add_coordinate(edit text: Text, value: F64) {

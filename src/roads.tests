@@ -55,7 +55,7 @@ pub fn any_hooked_road(edit rng: random.Rng) -> Road {
   back = any_turning_line(edit rng, middle, heading, 12.0)
   on = any_turning_line(edit rng, middle, heading + pi + 3.0 * (rng.float() - 0.5), 12.0)
   line = back.reversed() + on[1..]
-  if line.any(place => place.distance_to(middle) > 16.0) { return any_hooked_road(edit rng) }
+  if line.any(place => grid.distance(place, middle) > 16.0) { return any_hooked_road(edit rng) }
   widths = [back, on].flat_map(arm => List.filled(arm.size - 1, Width(1000 * rng.between(3, 7))))
   Road { line, widths }
 }
@@ -67,7 +67,7 @@ pub fn Road.is_straight(self) -> Bool { @line.all(place => @measure(0, place).2 
 pub fn Road.streets(self, edit rng: random.Rng) -> List<Street> {
   var drawn = List.filled_by(@widths.size, i => {
     (a, b, slip) = (@line[i], @line[i + 1], [0.0, 0.0, 0.03, -0.03][rng.below(4)])
-    var line: List<Point> = [a, a.toward(b, 1.0 + slip / a.distance_to(b))]
+    var line: List<Point> = [a, a.mix(b, 1.0 + slip / grid.distance(a, b))]
     if rng.below(2) == 0 { line.reverse() }
     Street { name: "a", width: @widths[i], lines: [line] }
   })

@@ -1,20 +1,17 @@
 // Straight lines and convex shapes on the ground, in metres east and north of somewhere nearby.
-import vectors { Vec2 }
 import ./grid { Frame, Point, Span }
 
 // Distances that differ by less than this are the same, apart from rounding.
 pub const hair = 1e-7
 
-pub type Vector = Vec2<F64>
+pub data Segment { from: Point, to: Point, length: F64, direction: Point }
 
-pub data Segment { from: Vector, to: Vector, length: F64, direction: Vector }
-
-pub fn Segment.new(from: Vector, to: Vector) -> Segment {
+pub fn Segment.new(from: Point, to: Point) -> Segment {
   length = (to - from).length()
   Segment { from, to, length, direction: (to - from).scale(1.0 / length) }
 }
 
-pub fn Segment.at(self, share: F64) -> Vector { @from.mix(@to, share) }
+pub fn Segment.at(self, share: F64) -> Point { @from.mix(@to, share) }
 
 pub fn Segment.reversed(self) -> Segment { Segment(@to, @from) }
 
@@ -22,9 +19,9 @@ pub fn Segment.reversed(self) -> Segment { Segment(@to, @from) }
 pub fn Segment.onward(self, length: F64) -> Segment { Segment(@to, @to + @direction.scale(length)) }
 
 // How far a place is to the left of the segment's line.
-pub fn Segment.offset_of(self, place: Vector) -> F64 { @direction.cross(place - @from) }
+pub fn Segment.offset_of(self, place: Point) -> F64 { @direction.cross(place - @from) }
 
-pub fn Segment.distance_to(self, place: Vector) -> F64 {
+pub fn Segment.distance_to(self, place: Point) -> F64 {
   along = (place - @from).dot(@direction).clamp(0.0, @length)
   (place - @from - @direction.scale(along)).length()
 }
@@ -59,7 +56,7 @@ pub fn touch(these: [Segment], those: [Segment]) -> Bool {
 pub type Shape { sides: List<Segment> }
 
 // The corners have to go anticlockwise round a convex shape.
-pub fn Shape.new(corners: [Vector]) -> Shape {
+pub fn Shape.new(corners: [Point]) -> Shape {
   Shape {
     sides: List.filled_by(corners.size, i => Segment(corners[i], corners[(i + 1) % corners.size])),
   }
@@ -68,8 +65,7 @@ pub fn Shape.new(corners: [Vector]) -> Shape {
 pub fn Shape.of_span(span: Span, frame: Frame) -> Shape {
   Span { row, from, to } = span
   Shape([(from, row), (from, row + 1), (to, row + 1), (to, row)].map(((across, down)) => {
-    Point { x, y } = frame.to_ground(Point { x: F64(across), y: F64(down) })
-    Vec2 { x, y }
+    frame.to_ground(Point { x: F64(across), y: F64(down) })
   }))
 }
 
@@ -105,16 +101,12 @@ pub fn Shape.has_side_of(self, other: Shape) -> Bool {
 
 // The corners of a box round some segments, each of which starts where the last ends, and a
 // millimetre to spare.
-data Bounds { low: Vector, high: Vector }
+data Bounds { low: Point, high: Point }
 
 fn Bounds.of(segments: [Segment]) -> Bounds {
   var low = segments[0].from, high = low
-  for Segment { to, .. } in segments {
-    low = Vec2 { x: min(low.x, to.x), y: min(low.y, to.y) }
-    high = Vec2 { x: max(high.x, to.x), y: max(high.y, to.y) }
-  }
-
-  spare = Vec2 { x: 0.001, y: 0.001 }
+  for Segment { to, .. } in segments { (low, high) = (low.min(to), high.max(to)) }
+  spare = Point { x: 0.001, y: 0.001 }
   Bounds { low: low - spare, high: high + spare }
 }
 
@@ -161,8 +153,7 @@ pub fn Shape.spans(self, frame: Frame) -> List<Span> {
   slack = hair / frame.cell_size
   var by_row = Map<Int, Span>()
   for side in @sides {
-    a = frame.to_cells(Point { x: side.from.x, y: side.from.y })
-    b = frame.to_cells(Point { x: side.to.x, y: side.to.y })
+    (a, b) = (frame.to_cells(side.from), frame.to_cells(side.to))
     (top, bottom) = cells_between(a.y, b.y, slack)
     for row in top..bottom {
       (enters, leaves) = if a.y == b.y {
@@ -171,7 +162,7 @@ pub fn Shape.spans(self, frame: Frame) -> List<Span> {
         ((F64(row) - a.y) / (b.y - a.y), (F64(row + 1) - a.y) / (b.y - a.y))
       }
 
-      (start, end) = (a.toward(b, enters.clamp(0.0, 1.0)), a.toward(b, leaves.clamp(0.0, 1.0)))
+      (start, end) = (a.mix(b, enters.clamp(0.0, 1.0)), a.mix(b, leaves.clamp(0.0, 1.0)))
       (from, to) = cells_between(start.x, end.x, slack)
       edit span = by_row.get_or_insert(row, Span { row, from, to })
       (span.from, span.to) = (min(span.from, from), max(span.to, to))

@@ -1,7 +1,7 @@
 import ./sketch
 
 fn shape_of(corners: [(F64, F64)], turn: F64 = 0.0) -> Shape {
-  Shape(corners.map(((x, y)) => Vec2 { x, y }.rotate(Vec2 { x: turn.cos(), y: turn.sin() })))
+  Shape(corners.map(((x, y)) => Point { x, y }.rotate(Point { x: turn.cos(), y: turn.sin() })))
 }
 
 fn box(west: F64, south: F64, east: F64, north: F64, turn: F64 = 0.0) -> Shape {

@@ -10,13 +10,13 @@ pub data End { place: Point, inward: Point }
 data Link { first: Int, second: Int, gap: Int, bend: F64 }
 
 fn gap_between(a: Point, b: Point) -> Int {
-  grid.whole(((a.x - b.x).hypot(a.y - b.y) * 1000.0).floor())
+  grid.whole((grid.precise_length(a - b) * 1000.0).floor())
 }
 
 fn start_of(line: [Point]) -> End {
   next = line.first_where(place => place != line[0]) else panic("a line has two different points")
-  (x, y) = (next.x - line[0].x, next.y - line[0].y)
-  End { place: line[0], inward: Point { x: x / x.hypot(y), y: y / x.hypot(y) } }
+  step = next - line[0]
+  End { place: line[0], inward: step / grid.precise_length(step) }
 }
 
 pub fn ends_of(line: [Point]) -> [End; 2] { [start_of(line), start_of(line.reversed())] }
@@ -30,7 +30,7 @@ fn links_within(ends: [End], reach: Int) -> List<Link> {
       (a, b) = (ends[first], ends[second])
       if (b.place.x - a.place.x) * 1000.0 > F64(reach) { break }
       gap = gap_between(a.place, b.place)
-      bend = a.inward.x * b.inward.x + a.inward.y * b.inward.y
+      bend = a.inward.dot(b.inward)
       if gap < reach { links.push(Link { first, second, gap, bend }) }
     }
   }

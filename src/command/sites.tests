@@ -77,7 +77,7 @@ pub fn write_outlines(file: Str, outlines: [(Text, List<Polygon>)], origin: Poin
 pub fn write_streets(drawn: [Street], origin: Point = unmoved) {
   write_features("streets.geojson", drawn.map(road => {
     lines = road.lines.map(line => {
-      line.map(place => "[{place.x + origin.x}, {place.y + origin.y}]").join(", ")
+      line.map(place => place + origin).map(place => "[{place.x}, {place.y}]").join(", ")
     })
 
     properties = "\"name\": \"{road.name}\", \"width\": {F64(road.width) / 1000.0}"
