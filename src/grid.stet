@@ -25,6 +25,21 @@ pub data Span { row: Int, from: Int, to: Int }
 
 pub fn Span.size(self) -> Int { @to - @from }
 
+// Returns the same cells in order, as the longest spans possible.
+pub fn merged(take spans: List<Span>) -> List<Span> {
+  spans.sort_by(span => (span.row, span.from))
+  var longest = List<Span>()
+  for span in spans {
+    if longest.last() is some(last) and last.row == span.row and span.from <= last.to {
+      longest[longest.size - 1].to = max(last.to, span.to)
+    } else {
+      longest.push(span)
+    }
+  }
+
+  longest
+}
+
 // Returns the part of a span that's on the map, if any is.
 pub fn Frame.clip(self, span: Span) -> Span? {
   (from, to) = (max(span.from, 0), min(span.to, @columns))

@@ -148,22 +148,6 @@ pub fn along(line: [Point], widths: [Width], own_ends: (Bool, Bool)) -> List<Roa
   [straight_on, Roadway { origin, ground, kerbs, is_tangled: not kerbs.are_apart(outlets) }]
 }
 
-// Returns the cells that any of the ground is in, in order.
-fn Roadway.spans(self, frame: Frame) -> List<Span> {
-  var merged = List<Span>()
-  for span in @ground
-      .flat_map(shape => shape.spans(frame))
-      .sorted_by(span => (span.row, span.from)) {
-    if merged.last() is some(last) and last.row == span.row and last.to >= span.from {
-      merged[merged.size - 1].to = max(last.to, span.to)
-    } else {
-      merged.push(span)
-    }
-  }
-
-  merged
-}
-
 // No vehicle is wider than the narrowest leg, so a kerb that's farther off is given as that far.
 pub fn Roadway.obstacles(self, narrowest: Width, map: ClassMap) -> Obstacles {
   limit = F64(narrowest) / 1000.0
@@ -174,7 +158,7 @@ pub fn Roadway.obstacles(self, narrowest: Width, map: ClassMap) -> Obstacles {
   }
 
   var found = Obstacles {}
-  for whole in @spans(frame) {
+  for whole in grid.merged(@ground.flat_map(shape => shape.spans(frame))) {
     map.each_run(whole, (from, to, class) => {
       span = Span { row: whole.row, from, to }
       cells = Shape.of_span(span, frame)

@@ -123,17 +123,7 @@ fn Outline.spans_between(self, frame: Frame, from_row: Int, to_row: Int) -> List
     crossings.clear()
   }
 
-  pieces.sort_by(piece => (piece.row, piece.from))
-  var spans = List<Span>()
-  for piece in pieces {
-    if spans.last() is some(last) and last.row == piece.row and piece.from <= last.to {
-      spans[spans.size - 1].to = max(last.to, piece.to)
-    } else {
-      spans.push(piece)
-    }
-  }
-
-  spans
+  grid.merged(pieces)
 }
 
 // Returns all of the outline's cells, including those that are off the map.
