@@ -17,7 +17,7 @@ pub fn measure(streets: [Street], vehicles: [Vehicle], map: ClassMap) -> List<Jo
   found = parallel.map(network.joins(), ((a, b)) => {
     stretches = network.way_through(a, b)
     if join_widths.is_clear_between(stretches, widest, map) { return none }
-    (first, second) = (network.ends[a].street, network.ends[b].street)
+    (first, second) = (network.street_at(a), network.street_at(b))
     name = "{streets[first].name} / {streets[second].name}"
     var (at_least, at_most) = join_widths.widths_left(stretches, map)
 
@@ -28,7 +28,7 @@ pub fn measure(streets: [Street], vehicles: [Vehicle], map: ClassMap) -> List<Jo
       (at_least, at_most) = (min(at_least, least), min(at_most, most))
     }
 
-    place = network.ends[a].place
+    place = network.place_of(a)
     passage = Passage { name, at_least, at_most, pinch: :near(place), possible_pinch: :near(place) }
     some(Join { first, second, place, passage })
   })

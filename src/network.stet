@@ -1,18 +1,25 @@
 // Finds where the streets' ends meet, and follows the way through each of those places.
 import ./grid { Point }
-import ./street_parts
+import ./line_ends { End, both_ends, is_start, line_of, other_end }
 import ./streets { Street, Width }
 import ./join_widths { Stretch }
 
 // A way runs this many metres to each side of its join.
 const arm_length = 30.0
 
-// One end of one part of a street. `inward` is the way that the part leaves it.
-pub data End { street: Size, part: Size, width: Width, length: F64, place: Point, inward: Point }
+// One of a street's lines. `street` is a position in the file, and `length` is in metres.
+data Part { street: Size, width: Width, line: [Point], length: F64 }
 
-// The parts of all the streets are numbered in the file's order. Part k starts at end 2k, and
-// finishes at end 2k + 1. `met` has the ends that each one meets, in order.
-pub type Network { streets: [Street], pub readonly ends: List<End>, met: List<List<Int>> }
+// It has the parts of all the streets in the file's order, and their ends. `met` has the ends that
+// each one meets, in order.
+pub type Network { parts: List<Part>, ends: List<End>, met: List<List<Int>> }
+
+fn Network.part_at(self, end: Int) -> read Part { @parts[line_of(end)] }
+
+// Returns the position in the file of the street that has this end.
+pub fn Network.street_at(self, end: Int) -> Size { @part_at(end).street }
+
+pub fn Network.place_of(self, end: Int) -> Point { @ends[end].place }
 
 // Rounding keeps a float's error from deciding a tie.
 fn millionths(value: F64) -> Int { grid.whole((value * 1e6).round()) }
@@ -20,28 +27,30 @@ fn millionths(value: F64) -> Int { grid.whole((value * 1e6).round()) }
 fn micrometres_between(a: End, b: End) -> Int { millionths(grid.distance(a.place, b.place)) }
 
 // Both ends of a very short part may be in reach, but the way to the farther is through the nearer.
-fn is_farther_end(ends: [End], number: Int, from: End) -> Bool {
-  ends[number].length * 1000.0 < F64(ends[number].width)
-    and micrometres_between(from, ends[number ^ 1]) < micrometres_between(from, ends[number])
+fn Network.is_farther_end(self, number: Int, from: End) -> Bool {
+  part = @part_at(number)
+  part.length * 1000.0 < F64(part.width)
+    and micrometres_between(from, @ends[other_end(number)])
+      < micrometres_between(from, @ends[number])
 }
 
-fn meet(ends: [End], first: Int, second: Int) -> Bool {
-  (a, b) = (ends[first], ends[second])
-  first / 2 != second / 2
-    and micrometres_between(a, b) < 500 * min(a.width, b.width)
-    and not is_farther_end(ends, first, b)
-    and not is_farther_end(ends, second, a)
+fn Network.meet(self, first: Int, second: Int) -> Bool {
+  (a, b) = (@ends[first], @ends[second])
+  line_of(first) != line_of(second)
+    and micrometres_between(a, b) < 500 * min(@part_at(first).width, @part_at(second).width)
+    and not @is_farther_end(first, b)
+    and not @is_farther_end(second, a)
 }
 
 // The ends are sorted into strips of 50 m, and from south to north in each.
 fn strip_of(x: F64) -> Int { grid.whole((x / 50.0).floor()) }
 
-fn ends_met(ends: [End]) -> List<List<Int>> {
+fn Network.ends_met(self) -> List<List<Int>> {
   in_order = List
-    .filled_by(ends.size, i => (strip_of(ends[i].place.x), ends[i].place.y, i))
+    .filled_by(@ends.size, i => (strip_of(@ends[i].place.x), @ends[i].place.y, i))
     .sorted_by(((strip, y, _)) => (strip, y))
-  List.filled_by(ends.size, number => {
-    (Point { x, y }, reach) = (ends[number].place, F64(ends[number].width) / 2000.0)
+  List.filled_by(@ends.size, number => {
+    (Point { x, y }, reach) = (@ends[number].place, F64(@part_at(number).width) / 2000.0)
     var met = List<Int>()
     for strip in strip_of(x - reach)..=strip_of(x + reach) {
       from = in_order.partition_point(
@@ -49,7 +58,7 @@ fn ends_met(ends: [End]) -> List<List<Int>> {
       )
       for (its_strip, its_y, other) in in_order[from..] {
         if its_strip > strip or its_y > y + reach { break }
-        if meet(ends, number, other) { met.push(other) }
+        if @meet(number, other) { met.push(other) }
       }
     }
 
@@ -59,19 +68,18 @@ fn ends_met(ends: [End]) -> List<List<Int>> {
 }
 
 pub fn Network.new(streets: [Street]) -> Network {
-  var ends = List<End>()
+  var network = Network { parts: [], ends: [], met: [] }
   for street, Street { width, lines, .. } in streets {
-    for part, line in lines {
+    for line in lines {
       var length = 0.0
       for i in 1..line.size { length += grid.distance(line[i - 1], line[i]) }
-      for street_parts.End { place, inward } in street_parts.ends_of(line) {
-        ends.push(End { street, part, width, length, place, inward })
-      }
+      network.parts.push(Part { street, width, line, length })
+      network.ends.extend(both_ends(line))
     }
   }
 
-  met = ends_met(ends)
-  Network { streets, ends, met }
+  network.met = network.ends_met()
+  network
 }
 
 // Returns each two ends of different streets that meet. The first is earlier in the file.
@@ -79,7 +87,7 @@ pub fn Network.joins(self) -> List<(Int, Int)> {
   var pairs = List<(Int, Int)>()
   for first, met in @met {
     for second in met {
-      if @ends[first].street < @ends[second].street { pairs.push((first, second)) }
+      if @street_at(first) < @street_at(second) { pairs.push((first, second)) }
     }
   }
 
@@ -88,19 +96,18 @@ pub fn Network.joins(self) -> List<(Int, Int)> {
 
 // A street doesn't end where another of its own parts carries on.
 fn Network.onward_from(self, number: Int, followed: Set<Int>) -> Int? {
-  end = @ends[number]
+  (end, street) = (@ends[number], @street_at(number))
   choices = @met[number].map(other => {
-    bend = end.inward.dot(@ends[other].inward)
-    (other, micrometres_between(end, @ends[other]), millionths(bend))
+    (other, micrometres_between(end, @ends[other]), millionths(end.bend_to(@ends[other])))
   })
 
   own = choices.filter(
-    ((other, _, _)) => @ends[other].street == end.street and not followed.has(other / 2)
+    ((other, _, _)) => @street_at(other) == street and not followed.has(line_of(other))
   )
   if own.min_by(((_, gap, bend)) => (gap, bend)) is some((next, _, _)) { return next }
-  others = choices.filter(((other, _, _)) => @ends[other].street != end.street)
+  others = choices.filter(((other, _, _)) => @street_at(other) != street)
   (next, _, _) = try others.min_by(((_, gap, bend)) => (bend, gap))
-  if followed.has(next / 2) { none } else { next }
+  if followed.has(line_of(next)) { none } else { next }
 }
 
 // Returns the half of a way that leads off from one end of a join. It stops if it comes round to a
@@ -109,12 +116,11 @@ fn Network.arm(self, start: Int, opposite: Int) -> List<Stretch> {
   var stretches = List<Stretch>(), followed = Set<Int>(), left = arm_length, next = some(start)
   var is_onward = false
   while next is some(number) {
-    End { street, part, width, place, .. } = @ends[number]
-    line = @streets[street].lines[part]
-    if street != @ends[start].street { is_onward = true }
-    var stretch = Stretch { width, line: [place], is_onward }
+    Part { street, width, line, .. } = @part_at(number)
+    if street != @street_at(start) { is_onward = true }
+    var stretch = Stretch { width, line: [@place_of(number)], is_onward }
     for i in 1..line.size {
-      (from, to) = (stretch.line[i - 1], line[if number % 2 == 0 { i } else { line.size - 1 - i }])
+      (from, to) = (stretch.line[i - 1], line[if is_start(number) { i } else { line.size - 1 - i }])
       length = grid.distance(from, to)
       stretch.line.push(if length > left { from.mix(to, left / length) } else { to })
       left -= length
@@ -123,8 +129,8 @@ fn Network.arm(self, start: Int, opposite: Int) -> List<Stretch> {
 
     stretches.push(stretch)
     if millionths(left) <= 0 { break }
-    followed.extend([opposite / 2, number / 2])
-    next = @onward_from(number ^ 1, followed)
+    followed.extend([line_of(opposite), line_of(number)])
+    next = @onward_from(other_end(number), followed)
   }
 
   stretches

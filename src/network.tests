@@ -3,7 +3,7 @@ import ./sketch { points, street }
 
 fn joined_streets(town: [Street]) -> List<(Int, Int)> {
   network = Network(town)
-  network.joins().map(((a, b)) => (Int(network.ends[a].street), Int(network.ends[b].street)))
+  network.joins().map(((a, b)) => (Int(network.street_at(a)), Int(network.street_at(b))))
 }
 
 fn eastward(from: F64, to: F64, width: Width = 4000) -> Street {

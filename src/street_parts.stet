@@ -2,24 +2,14 @@
 // two different streets meet, that's a join, which joins.stet checks.
 import graph
 import ./grid { Point }
+import ./line_ends { End, both_ends, is_start, line_of, other_end }
 
-// Part k starts at end 2k, and finishes at end 2k + 1. `inward` is the way that it leaves the end.
-pub data End { place: Point, inward: Point }
-
-// Two ends that could be linked. The gap is in whole millimetres, and `bend` is -1 for straight on.
+// Two ends that could be linked. The gap is in whole millimetres.
 data Link { first: Int, second: Int, gap: Int, bend: F64 }
 
 fn gap_between(a: Point, b: Point) -> Int {
   grid.whole((grid.precise_length(a - b) * 1000.0).floor())
 }
-
-fn start_of(line: [Point]) -> End {
-  next = line.first_where(place => place != line[0]) else panic("a line has two different points")
-  step = next - line[0]
-  End { place: line[0], inward: step / grid.precise_length(step) }
-}
-
-pub fn ends_of(line: [Point]) -> [End; 2] { [start_of(line), start_of(line.reversed())] }
 
 // The nearest come first, and then the straightest.
 fn links_within(ends: [End], reach: Int) -> List<Link> {
@@ -30,8 +20,7 @@ fn links_within(ends: [End], reach: Int) -> List<Link> {
       (a, b) = (ends[first], ends[second])
       if (b.place.x - a.place.x) * 1000.0 > F64(reach) { break }
       gap = gap_between(a.place, b.place)
-      bend = a.inward.dot(b.inward)
-      if gap < reach { links.push(Link { first, second, gap, bend }) }
+      if gap < reach { links.push(Link { first, second, gap, bend: a.bend_to(b) }) }
     }
   }
 
@@ -44,7 +33,7 @@ fn partners_of(ends: [End], reach: Int) -> List<Int?> {
   var chains = graph.UnionFind.new()
   for Link { first, second, gap, .. } in links_within(ends, reach) {
     if is_taken[first] or is_taken[second] { continue }
-    is_new = chains.union(first / 2, second / 2)
+    is_new = chains.union(line_of(first), line_of(second))
     if is_new { (partners[first], partners[second]) = (second, first) }
     if is_new or gap == 0 { (is_taken[first], is_taken[second]) = (true, true) }
   }
@@ -56,16 +45,19 @@ fn partners_of(ends: [End], reach: Int) -> List<Int?> {
 // from each other. At a fork, a line goes on by the straightest way.
 pub fn linked(parts: [List<Point>], reach: Int) -> List<List<Point>> {
   if parts.size == 1 { return [] }
-  ends = parts.flat_map(part => ends_of(part))
+  ends = parts.flat_map(part => both_ends(part))
   partners = partners_of(ends, reach)
   var lines = List<List<Point>>(), is_used = List.filled(parts.size, false)
   for first, partner in partners {
-    if partner is not none or partners[first ^ 1] is none or is_used[first / 2] { continue }
+    if partner is not none or partners[other_end(first)] is none or is_used[line_of(first)] {
+      continue
+    }
+
     var line: List<Point> = [ends[first].place], next = some(first)
     while next is some(end) {
-      part = if end % 2 == 0 { copy parts[end / 2] } else { parts[end / 2].reversed() }
+      part = if is_start(end) { copy parts[line_of(end)] } else { parts[line_of(end)].reversed() }
       line.extend(if gap_between(line[line.size - 1], part[0]) == 0 { part[1..] } else { part })
-      (is_used[end / 2], next) = (true, partners[end ^ 1])
+      (is_used[line_of(end)], next) = (true, partners[other_end(end)])
     }
 
     if gap_between(line[0], line[line.size - 1]) == 0 { line[line.size - 1] = line[0] }
