@@ -11,9 +11,6 @@ import ./thicket { Thicket }
 // Its distances from the two kerbs are in millimetres.
 pub data Obstacle { span: Span, to_left: Size, to_right: Size }
 
-// The pinch is one of the obstacles where the street is narrowest, if any narrows it.
-pub data Clearance { width: Int, pinch: Span? }
-
 fn thicket_of(obstacles: [Obstacle], frame: Frame) -> Thicket {
   Thicket(obstacles.map(obstacle => obstacle.span), frame)
 }
@@ -62,8 +59,8 @@ fn is_shorter(a: Chain, b: Chain) -> Bool { (a.length, a.last) < (b.length, b.la
 // Returns an obstacle that the widest vehicle has to brush past. It's the start of a chain that
 // leads from that vehicle's left side to the right kerb, and stops any that's wider. If the street
 // is walled off, it's the chain's end. Short chains grow first, so that none wanders along the
-// rubble at the right kerb.
-fn pinch_of(obstacles: [Obstacle], fits: Int, frame: Frame) -> Span {
+// rubble at the right kerb. `fits` is that vehicle's width, which has to be under the street's.
+pub fn pinch_of(obstacles: [Obstacle], fits: Int, frame: Frame) -> Span {
   var waiting = thicket_of(obstacles, frame), next = List<Int>()
   left = take_left_side(edit waiting, obstacles, fits) else panic("that vehicle gets through")
   starts = left + take_by_kerb(edit waiting, obstacles, fits + 1)
@@ -212,10 +209,4 @@ pub fn width_left(obstacles: [Obstacle], street_width: Width, frame: Frame) -> I
   } else {
     widest_by_trial(obstacles, street_width, frame)
   }
-}
-
-pub fn clearance(obstacles: [Obstacle], street_width: Width, frame: Frame) -> Clearance {
-  width = width_left(obstacles, street_width, frame)
-  if width == street_width { return Clearance { width, pinch: none } }
-  Clearance { width, pinch: pinch_of(obstacles, width, frame) }
 }

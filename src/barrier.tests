@@ -7,6 +7,15 @@ fn heap(row: Int, from: Int, to: Int) -> Obstacle {
   Obstacle { span: Span { row, from, to }, to_left: from * 100, to_right: (60 - to) * 100 }
 }
 
+// The pinch is one of the obstacles where the street is narrowest, if any narrows it.
+data Clearance { width: Int, pinch: Span? }
+
+fn clearance(obstacles: [Obstacle], street_width: Width, own_frame: Frame) -> Clearance {
+  width = width_left(obstacles, street_width, own_frame)
+  if width == street_width { return Clearance { width, pinch: none } }
+  Clearance { width, pinch: pinch_of(obstacles, width, own_frame) }
+}
+
 fn width_past(obstacles: [Obstacle]) -> Int { clearance(obstacles, 6000, frame).width }
 
 test "a vehicle takes the widest way round" {

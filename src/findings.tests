@@ -230,10 +230,14 @@ test "the findings are the model's with finer cells that lack some heights" (see
   check_at_any_height(model, edit rng)
 }
 
-fn passages_and_joins(drawn: [Street], classes: [Class]) -> List<Passage> {
+fn passages_and_joins(drawn: [Street], classes: [Class]) -> (List<Passage>, List<Join>) {
   map = sketch.map_of(sketch.frame_of(40, 40), classes)
   measured = joins.measure(drawn, [Vehicle { name: "a", width: 3000 }], map)
-  drawn.map(street => street.assess(map)) + measured.map(join => join.passage)
+  (drawn.map(street => street.assess(map)), measured)
+}
+
+fn least_widths(passages: [Passage], measured: [Join]) -> List<Int> {
+  passages.map(passage => passage.left.at_least) + measured.map(join => join.left.at_least)
 }
 
 fn check_is_like_unknown(uncertain: Class, seed: u64) {
@@ -255,7 +259,7 @@ fn check_is_like_unknown(uncertain: Class, seed: u64) {
       class
     }))
 
-    expect found.map(passage => passage.at_least) == without.map(passage => passage.at_least)
+    expect least_widths(found.0, found.1) == least_widths(without.0, without.1)
     if other is :unknown { expect found == without }
   }
 }

@@ -1,10 +1,10 @@
 // Judges the way through a join, which runs along two or more streets.
-import ./barrier
 import ./class_map { ClassMap }
-import ./one_width_obstacles { Obstacles }
-import ./grid { Frame, Point, Span, first_centre }
+import ./one_width_obstacles
+import ./grid { Point, Span, first_centre }
 import ./mixed_width_obstacles
 import ./streets { Width }
+import ./width_left { WidthLeft }
 
 // Some of one street's centre line. It's onward if it's beyond the join's own two streets.
 pub data Stretch { width: Width, line: List<Point>, is_onward: Bool = false }
@@ -52,40 +52,31 @@ fn Way.of(take stretches: List<Stretch>) -> Way {
   way
 }
 
-fn widths_past(found: Obstacles, width: Width, frame: Frame) -> (Int, Int) {
-  at_most = barrier.width_left(found.changed, width, frame)
-  if found.uncertain.is_empty() { return (at_most, at_most) }
-  (barrier.width_left(found.changed + found.uncertain, width, frame), at_most)
-}
-
-// Returns the width that's left if every unknown cell is in the way, and if none is.
-pub fn widths_left(stretches: [Stretch], map: ClassMap) -> (Int, Int) {
+pub fn widths_left(stretches: [Stretch], map: ClassMap) -> WidthLeft {
   widths_left_in(stretches, stretches, map)
 }
 
 // Does that for some of a way's stretches. It's the whole way that decides how they're measured, so
 // that a bend isn't understated any more than it is there.
-pub fn widths_left_in(stretches: [Stretch], whole: [Stretch], map: ClassMap) -> (Int, Int) {
+pub fn widths_left_in(stretches: [Stretch], whole: [Stretch], map: ClassMap) -> WidthLeft {
   (way, frame) = (Way.of(stretches), map.frame)
-  line = way.line.map(place => frame.to_cells(place))
   narrowest = whole.map(stretch => stretch.width).min() else panic("a way has stretches")
-  found = one_width_obstacles.along(line, F64(narrowest) / 2000.0 / frame.cell_size, map)
-  var (at_least, at_most) = widths_past(found, narrowest, frame)
+  var left = WidthLeft.past(one_width_obstacles.along(way.line, narrowest, map), narrowest, frame)
 
   // So far it's been one street of the narrowest width. A wider street may have a better way round.
-  if at_least < narrowest and Way.of(whole).widths.any(width => width > narrowest) {
-    var least: Int = narrowest, most: Int = narrowest
+  if left.at_least < narrowest and Way.of(whole).widths.any(width => width > narrowest) {
+    var between_kerbs = WidthLeft.all_of(narrowest)
     own_ends = (not stretches[0].is_onward, not stretches[stretches.size - 1].is_onward)
     for traced in mixed_width_obstacles.along(way.line, way.widths, own_ends) {
-      (wary, hopeful) = widths_past(traced.obstacles(narrowest, map), narrowest, frame)
-      (least, most) = (if traced.is_tangled { 0 } else { min(least, wary) }, min(most, hopeful))
+      own = WidthLeft.past(traced.obstacles(narrowest, map), narrowest, frame)
+      between_kerbs =
+        between_kerbs.narrower(if traced.is_tangled { own.maybe_closed() } else { own })
     }
 
-    (at_least, at_most) = (max(at_least, least), max(at_most, most))
+    left = left.wider(between_kerbs)
   }
 
-  is_cut_off = line.any(position => streets.is_off_map(position, frame))
-  (if is_cut_off { 0 } else { at_least }, at_most)
+  left.within_map([way.line], frame)
 }
 
 // Says that the way is just two streets, with so much unchanged ground round their join that a

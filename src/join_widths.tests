@@ -14,7 +14,7 @@ fn stretches_of(road: Road) -> List<Stretch> {
 
 // An avenue of 8 m runs east to 16,6, where a lane of 4 m leaves it. Each block of rubble is given
 // by its west, south, east and north sides.
-fn avenue_to(lane: [(F64, F64)], blocks: [(Int, Int, Int, Int)]) -> (Int, Int) {
+fn avenue_to(lane: [(F64, F64)], blocks: [(Int, Int, Int, Int)]) -> WidthLeft {
   var heaps = List<Point>()
   for (west, south, east, north) in blocks {
     for x in west..east {
@@ -27,46 +27,48 @@ fn avenue_to(lane: [(F64, F64)], blocks: [(Int, Int, Int, Int)]) -> (Int, Int) {
 }
 
 test "a vehicle can use all of a wide street's width" {
-  expect avenue_to([(24.0, 6.0)], []) == (4000, 4000)
-  expect avenue_to([(24.0, 6.0)], [(4, 5, 5, 10)]) == (3000, 3000)
+  expect avenue_to([(24.0, 6.0)], []) == WidthLeft(4000, 4000)
+  expect avenue_to([(24.0, 6.0)], [(4, 5, 5, 10)]) == WidthLeft(3000, 3000)
 }
 
 test "a vehicle can't use the ground beside a narrow street that leaves a wide one" {
-  expect avenue_to([(24.0, 6.0)], [(16, 4, 17, 7)]) == (1000, 1000)
+  expect avenue_to([(24.0, 6.0)], [(16, 4, 17, 7)]) == WidthLeft(1000, 1000)
 }
 
 test "rubble in a wide street can close the mouth of a narrow one" {
-  expect avenue_to([(24.0, 6.0)], [(15, 4, 16, 8)]) == (0, 0)
-  expect avenue_to([(24.0, 6.0)], [(14, 4, 15, 8)]) == (1000, 1000)
-  expect avenue_to([(24.0, 6.0)], [(14, 5, 15, 7)]) == (1414, 1414)
+  expect avenue_to([(24.0, 6.0)], [(15, 4, 16, 8)]) == WidthLeft(0, 0)
+  expect avenue_to([(24.0, 6.0)], [(14, 4, 15, 8)]) == WidthLeft(1000, 1000)
+  expect avenue_to([(24.0, 6.0)], [(14, 5, 15, 7)]) == WidthLeft(1414, 1414)
 }
 
 test "a vehicle can turn straight into a lane from the near side of an avenue" {
-  expect avenue_to([(16.0, 20.0)], [(12, 2, 13, 7)]) == (3000, 3000)
+  expect avenue_to([(16.0, 20.0)], [(12, 2, 13, 7)]) == WidthLeft(3000, 3000)
 }
 
 test "a way that crosses itself is only known to be open within its narrowest width" {
   loop_road = [(24.0, 6.0), (24.0, 16.0), (11.0, 16.0), (11.0, 0.0)]
-  expect avenue_to(loop_road, [(2, 5, 3, 10)]) == (1000, 3000)
+  expect avenue_to(loop_road, [(2, 5, 3, 10)]) == WidthLeft(1000, 3000)
 }
 
 test "unknown cells may be in the way, and a way that leaves the map is never open" {
   map = drawn(["......", "......", ".?....", ".?....", ".#....", ".#...."])
   avenue = stretch(6000, [(0.0, 3.0), (5.0, 3.0)])
-  expect widths_left([avenue, stretch(4000, [(5.0, 3.0), (6.0, 3.0)])], map) == (2000, 4000)
-  expect widths_left([avenue, stretch(4000, [(5.0, 3.0), (9.0, 3.0)])], map) == (0, 4000)
+  expect widths_left([avenue, stretch(4000, [(5.0, 3.0), (6.0, 3.0)])], map)
+    == WidthLeft(2000, 4000)
+  expect widths_left([avenue, stretch(4000, [(5.0, 3.0), (9.0, 3.0)])], map) == WidthLeft(0, 4000)
 }
 
 test "a gap between two streets is part of the way, and is as wide as the narrower" {
   stretches = [stretch(4000, [(0.0, 2.0), (2.0, 2.0)]), stretch(3000, [(3.0, 2.0), (5.0, 2.0)])]
-  expect widths_left(stretches, drawn([".....", ".....", "..#..", "..#.."])) == (1500, 1500)
+  expect widths_left(stretches, drawn([".....", ".....", "..#..", "..#.."]))
+    == WidthLeft(1500, 1500)
 }
 
 test "streets that overshoot each other don't make the width beside rubble at their join unknown" {
   map = drawn(["....#...", "........", "........", "........"])
   west = stretch(4000, [(0.0, 2.0), (each(4.01, 5.0), 2.0)])
   east = stretch(each(4000, 5000), [(4.0, 2.0), (4.2, 2.0), (4.2, 2.0), (8.0, 2.0)])
-  expect widths_left([west, east], map) == (3000, 3000)
+  expect widths_left([west, east], map) == WidthLeft(3000, 3000)
 }
 
 test "it's the wider of two streets that has the ground where they overlap" {
@@ -77,7 +79,7 @@ test "it's the wider of two streets that has the ground where they overlap" {
     stretch(Width(west), [(0.0, 3.0), (from + 1.5, 3.0)]),
     stretch(Width(east), [(from, 3.0), (9.0, 3.0)]),
   ]
-  expect widths_left(stretches, map) == (1414, 1414)
+  expect widths_left(stretches, map) == WidthLeft(1414, 1414)
 }
 
 fn any_rubble(edit rng: random.Rng) -> List<Point> {
@@ -92,13 +94,13 @@ test "a way of one width is judged just as a street is" (seed: u64) {
   (road, map) = (roads.any_road(edit rng), map_with(any_rubble(edit rng)))
   passage = Street { name: "a", width: 6000, lines: [road.line] }.assess(map)
   expect widths_left(stretches_of(road).map(own => Stretch { ..own, width: 6000 }), map)
-    == (passage.at_least, passage.at_most)
+    == passage.left
 }
 
 test "the width that's found is that of the widest disc that can drive through" (seed: u64) {
   var rng = random.new(seed)
   (road, heaps) = (roads.any_road(edit rng), any_rubble(edit rng))
-  (at_least, at_most) = widths_left(stretches_of(road), map_with(heaps))
+  WidthLeft { at_least, at_most } = widths_left(stretches_of(road), map_with(heaps))
   if at_least > 400 {
     expect road.lets_through(F64(at_least - 400) / 1000.0, heaps)
   }
@@ -129,7 +131,8 @@ test "a disc that gets along both streets can drive through a join that's on cle
 
   var fits: Int = widest
   for Stretch { width, line, .. } in stretches {
-    fits = min(fits, Street { name: "a", width, lines: [line] }.assess(map_with(heaps)).at_least)
+    fits =
+      min(fits, Street { name: "a", width, lines: [line] }.assess(map_with(heaps)).left.at_least)
   }
 
   if fits > 400 { expect road.lets_through(F64(fits - 400) / 1000.0, heaps) }
@@ -142,7 +145,7 @@ test "a disc of the width that's found can drive along a snapped way" (seed: u64
   road = Road { line, widths: List.filled_by(line.size - 1, _ => Width(1000 * rng.between(3, 8))) }
   ends = [line[0], line[line.size - 1]]
   heaps = any_rubble(edit rng).filter(heap => ends.all(end => grid.distance(heap, end) >= 5.0))
-  (at_least, at_most) = widths_left(stretches_of(road), map_with(heaps))
+  WidthLeft { at_least, at_most } = widths_left(stretches_of(road), map_with(heaps))
   expect at_least <= at_most
   if at_least > 400 {
     expect road.lets_through(F64(at_least - 400) / 1000.0, heaps)
@@ -154,7 +157,7 @@ test "a disc of the width that's found can drive along a way whose ends turn bac
   road = roads.any_hooked_road(edit rng)
   ends = [road.line[0], road.line[road.widths.size]]
   heaps = any_rubble(edit rng).filter(heap => ends.all(end => grid.distance(heap, end) >= 5.0))
-  (at_least, _) = widths_left(stretches_of(road), map_with(heaps))
+  WidthLeft { at_least, .. } = widths_left(stretches_of(road), map_with(heaps))
   if at_least > 400 {
     expect road.lets_through(F64(at_least - 400) / 1000.0, heaps)
   }
@@ -167,7 +170,7 @@ test "a bend of one width is no narrower alone than in a way that carries on wid
   (a, b) = (road.line[1], road.line[2])
   whole = own + [Stretch { width: 8000, line: [b, a.mix(b, 1.1)], is_onward: true }]
   map = map_with(any_rubble(edit rng))
-  expect widths_left_in(own, whole, map).1 >= widths_left(whole, map).1
+  expect widths_left_in(own, whole, map).at_most >= widths_left(whole, map).at_most
 }
 
 test "a way that stops just round a corner of an onward street is still known to be open" {
@@ -177,5 +180,5 @@ test "a way that stops just round a corner of an onward street is still known to
     stretch(12_000, [(4.0, 6.0), (20.0, 6.0)]),
     Stretch { ..stretch(4000, [(20.0, 6.0), (19.9, each(5.7, 6.3))]), is_onward: true },
   ]
-  expect widths_left(stretches, map) == (4000, 4000)
+  expect widths_left(stretches, map) == WidthLeft(4000, 4000)
 }

@@ -2,12 +2,13 @@
 import parallel
 import ./class_map { ClassMap }
 import ./grid { Point }
-import ./network { Network }
-import ./streets { Access, Passage, Street, Vehicle }
 import ./join_widths
+import ./network { Network }
+import ./streets { Passage, Street, Vehicle }
+import ./width_left { Access, WidthLeft }
 
 // Its two streets are positions in the file, and its place is the first one's end.
-pub data Join { first: Size, second: Size, place: Point, passage: Passage }
+pub data Join { name: Text, first: Size, second: Size, place: Point, left: WidthLeft }
 
 // Most joins are on clear ground, so they're no worse for these vehicles than their streets are.
 // Those are left out, which saves most of the time.
@@ -19,18 +20,15 @@ pub fn measure(streets: [Street], vehicles: [Vehicle], map: ClassMap) -> List<Jo
     if join_widths.is_clear_between(stretches, widest, map) { return none }
     (first, second) = (network.street_at(a), network.street_at(b))
     name = "{streets[first].name} / {streets[second].name}"
-    var (at_least, at_most) = join_widths.widths_left(stretches, map)
+    var left = join_widths.widths_left(stretches, map)
 
     // A vehicle may get onto an onward street, and yet be cut off from one of the join's own.
     own = stretches.filter(stretch => not stretch.is_onward)
     if own.size < stretches.size and not join_widths.is_clear_between(own, widest, map) {
-      (least, most) = join_widths.widths_left_in(own, stretches, map)
-      (at_least, at_most) = (min(at_least, least), min(at_most, most))
+      left = left.narrower(join_widths.widths_left_in(own, stretches, map))
     }
 
-    place = network.place_of(a)
-    passage = Passage { name, at_least, at_most, pinch: :near(place), possible_pinch: :near(place) }
-    some(Join { first, second, place, passage })
+    some(Join { name, first, second, place: network.place_of(a), left })
   })
 
   found.filter_map(join => join)
@@ -44,9 +42,9 @@ table is_worse(access: Access, than: Access) -> Bool {
 
 // The passages are those of all the streets.
 fn Join.hinders(self, vehicle: Vehicle, passages: [Passage]) -> Bool {
-  access = @passage.access(vehicle)
-  is_worse(access, passages[@first].access(vehicle))
-    and is_worse(access, passages[@second].access(vehicle))
+  access = @left.access(vehicle)
+  is_worse(access, passages[@first].left.access(vehicle))
+    and is_worse(access, passages[@second].left.access(vehicle))
 }
 
 // Says that a vehicle fits both of the join's streets, by their least widths or by their most, and
@@ -54,10 +52,10 @@ fn Join.hinders(self, vehicle: Vehicle, passages: [Passage]) -> Bool {
 spec fn Join.is_a_trap(self, vehicle: Vehicle, passages: [Passage]) -> Bool {
   passages.get(@first) is some(a)
     and passages.get(@second) is some(b)
-    and (@passage.at_most < vehicle.width <= min(a.at_most, b.at_most)
-      or @passage.at_least
+    and (@left.at_most < vehicle.width <= min(a.left.at_most, b.left.at_most)
+      or @left.at_least
         < vehicle.width
-        <= min(min(a.at_least, b.at_least), min(a.at_most, b.at_most)))
+        <= min(min(a.left.at_least, b.left.at_least), min(a.left.at_most, b.left.at_most)))
 }
 
 // Returns the joins at which some vehicle fares worse than on each street alone, narrowest first.
@@ -72,5 +70,5 @@ pub fn to_check(joins: [Join], passages: [Passage], vehicles: [Vehicle]) -> List
 
   joins
     .filter(join => vehicles.any(vehicle => join.hinders(vehicle, passages)))
-    .sorted_by(join => (join.passage.at_most, join.passage.at_least, join.first, join.second))
+    .sorted_by(join => (join.left.at_most, join.left.at_least, join.first, join.second))
 }

@@ -6,11 +6,16 @@ import ./sketch
 import ./streets { Width }
 
 fn leaving(at_least: Int, at_most: Int) -> Passage {
-  Passage { name: "a", at_least, at_most, pinch: :all_along, possible_pinch: :all_along }
+  Passage {
+    name: "a",
+    left: WidthLeft(at_least, at_most),
+    pinch: :all_along,
+    possible_pinch: :all_along,
+  }
 }
 
 fn between(first: Size, second: Size, passage: Passage) -> Join {
-  Join { first, second, place: Point { x: 0.0, y: 0.0 }, passage }
+  Join { name: "a", first, second, place: Point { x: 0.0, y: 0.0 }, left: passage.left }
 }
 
 const car: List<Vehicle> = [Vehicle { name: "car", width: 2000 }]
@@ -66,7 +71,7 @@ test "a join of two open streets is listed if a wall parts them, however their f
     drawn = any_turning_streets(edit rng)
     if not (ends_beside_wall(drawn[0], -1.0) and ends_beside_wall(drawn[1], 1.0)) { continue }
     passages = drawn.map(street => street.assess(map))
-    if passages[..2].any(passage => passage.worst_access(car) is not :open) { continue }
+    if passages[..2].any(passage => passage.left.worst_access(car) is not :open) { continue }
     listed = to_check(measure(drawn, car, map), passages, car)
     expect listed.any(join => (join.first, join.second, join.place) == (0, 1, drawn[0].lines[0][0]))
     tried += 1

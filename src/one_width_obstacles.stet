@@ -7,6 +7,7 @@ import ./barrier { Obstacle }
 import ./cells { Class }
 import ./class_map { ClassMap }
 import ./grid { Frame, Point, Span, first_centre }
+import ./streets { Width }
 
 // Distances that differ by less than this are the same, apart from rounding.
 const hair = 1e-6
@@ -24,6 +25,8 @@ data Placement { column: Int, class: Class, offset: F64, reach: F64, at_bend: Bo
 // The changed cells are fallen or buried, so they're in a vehicle's way. The uncertain ones may be,
 // and are unknown, doubtful or patchy.
 pub data Obstacles { changed: List<Obstacle> = [], uncertain: List<Obstacle> = [] }
+
+pub fn Obstacles.all(self) -> List<Obstacle> { @changed + @uncertain }
 
 fn legs_of(line: [Point]) -> List<Leg> {
   var legs = List<Leg>()
@@ -287,7 +290,7 @@ simd fn Obstacles.add_run(
 }
 
 // Cells off the map are unknown, but those that are far from it are left out.
-pub simd fn along(line: [Point], half_width: F64, map: ClassMap) -> Obstacles {
+simd fn along_cells(line: [Point], half_width: F64, map: ClassMap) -> Obstacles {
   legs = legs_of(line)
   may_meet = may_meet_itself(legs)
   var found = Obstacles {}
@@ -334,4 +337,10 @@ pub simd fn along(line: [Point], half_width: F64, map: ClassMap) -> Obstacles {
   }
 
   found
+}
+
+// The centre line is on the ground, in metres.
+pub fn along(line: [Point], width: Width, map: ClassMap) -> Obstacles {
+  half_width = F64(width) / 2000.0 / map.frame.cell_size
+  along_cells(line.map(place => map.frame.to_cells(place)), half_width, map)
 }

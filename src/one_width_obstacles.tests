@@ -57,7 +57,7 @@ fn check_against_every_cell(seed: u64) {
   })
 
   half_width = F64(rng.between(1, 24)) / 4.0
-  expect along(line, half_width, sketch.map_of(frame, classes))
+  expect along_cells(line, half_width, sketch.map_of(frame, classes))
     == plain_obstacles(line, half_width, frame, classes)
 }
 

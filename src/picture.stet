@@ -96,7 +96,7 @@ simd fn add_runs(edit path: List<u8>, map: ClassMap, band: Int, class: Class) {
 fn street_shape(i: Int, found: Findings, town: Town, vehicles: [Vehicle]) -> Html {
   var path = ""
   for line in town.streets[i].lines { add_line(edit path, line, found.map.frame) }
-  shape("streets {found.passages[i].worst_access(vehicles).name}", town.streets[i].name, path)
+  shape("streets {found.passages[i].left.worst_access(vehicles).name}", town.streets[i].name, path)
 }
 
 fn building_shape(i: Int, found: Findings, town: Town) -> Html {
@@ -182,7 +182,7 @@ pub fn write_svg<E>(
   write_shapes(town.streets.size, add, i => street_shape(i, found, town, vehicles))
   write_shapes(town.buildings.size, add, i => building_shape(i, found, town))
   write_shapes(found.joins.size, add, i => {
-    join_shape(found.joins[i].passage.name, pixel(found.joins[i].place, frame))
+    join_shape(found.joins[i].name, pixel(found.joins[i].place, frame))
   })
 
   for i, building in found.ranking.first_items(ranks_shown) {

@@ -5,9 +5,10 @@ import ./findings { Findings, Town }
 import ./grid { Point }
 import ./joins { Join }
 import ./overlay { Shift }
-import ./streets { Access, Passage, Place, Vehicle }
+import ./streets { Passage, Place, Vehicle }
 import ./surveys
 import ./tables { Cells }
+import ./width_left { Access, WidthLeft }
 
 fn metres(millimetres: Int) -> Text { "{F64(millimetres) / 1000.0} m" }
 
@@ -98,8 +99,8 @@ fn Report.add_buildings(edit self, title: Str, status: Status, found: Findings, 
   })
 }
 
-fn vehicles_with(access: Access, passage: Passage, vehicles: [Vehicle]) -> Text {
-  names = vehicles.filter(vehicle => passage.access(vehicle) == access).map(vehicle => vehicle.name)
+fn vehicles_with(access: Access, left: WidthLeft, vehicles: [Vehicle]) -> Text {
+  names = vehicles.filter(vehicle => left.access(vehicle) == access).map(vehicle => vehicle.name)
   if names.is_empty() { "-" } else { names.join(", ") }
 }
 
@@ -114,13 +115,13 @@ fn passage_columns(subject: Str) -> List<(Str, Align)> {
   ]
 }
 
-fn add_passage(edit row: Cells, passage: Passage, place: Place, vehicles: [Vehicle]) {
-  var width = metres(passage.at_most)
-  if passage.at_least < passage.at_most { width = "{metres(passage.at_least)} to {width}" }
-  row.add(passage.name)
+fn add_passage(edit row: Cells, name: Str, left: WidthLeft, place: Place, vehicles: [Vehicle]) {
+  var width = metres(left.at_most)
+  if left.at_least < left.at_most { width = "{metres(left.at_least)} to {width}" }
+  row.add(name)
   row.add(width)
   for access in [Access.too_narrow, :unseen, :open] {
-    row.add(vehicles_with(access, passage, vehicles))
+    row.add(vehicles_with(access, left, vehicles))
   }
 
   match place {
@@ -132,8 +133,8 @@ fn add_passage(edit row: Cells, passage: Passage, place: Place, vehicles: [Vehic
 
 fn streets_with(access: Access, passages: [Passage], vehicles: [Vehicle]) -> List<Passage> {
   passages
-    .filter(passage => passage.worst_access(vehicles) == access)
-    .sorted_by(passage => (passage.at_most, passage.at_least))
+    .filter(passage => passage.left.worst_access(vehicles) == access)
+    .sorted_by(passage => (passage.left.at_most, passage.left.at_least))
 }
 
 fn Report.add_streets(edit self, passages: [Passage], vehicles: [Vehicle]) {
@@ -141,11 +142,11 @@ fn Report.add_streets(edit self, passages: [Passage], vehicles: [Vehicle]) {
   unseen = streets_with(:unseen, passages, vehicles)
   columns = passage_columns("Street")
   @add_table("Streets too narrow", columns, narrow.size, (i, edit row) => {
-    add_passage(edit row, narrow[i], narrow[i].pinch, vehicles)
+    add_passage(edit row, narrow[i].name, narrow[i].left, narrow[i].pinch, vehicles)
   })
 
   @add_table("Unseen streets", columns, unseen.size, (i, edit row) => {
-    add_passage(edit row, unseen[i], unseen[i].possible_pinch, vehicles)
+    add_passage(edit row, unseen[i].name, unseen[i].left, unseen[i].possible_pinch, vehicles)
   })
 
   @add(
@@ -156,7 +157,7 @@ fn Report.add_streets(edit self, passages: [Passage], vehicles: [Vehicle]) {
 fn Report.add_joins(edit self, listed: [Join], vehicles: [Vehicle]) {
   if listed.is_empty() { return }
   @add_table("Joins to check", passage_columns("Join"), listed.size, (i, edit row) => {
-    add_passage(edit row, listed[i].passage, :near(listed[i].place), vehicles)
+    add_passage(edit row, listed[i].name, listed[i].left, :near(listed[i].place), vehicles)
   })
 }
 

@@ -1,9 +1,10 @@
-// Says which vehicles can get from one end of a street to the other. Widths are in millimetres.
-import ./barrier { Clearance }
-import ./one_width_obstacles
+// The streets and the vehicles, and how much width each street has left. Widths are in millimetres.
+import ./barrier { Obstacle }
 import ./class_map { ClassMap }
 import ./grid { Frame, Point }
+import ./one_width_obstacles
 import ./street_parts
+import ./width_left { WidthLeft, is_off_map }
 
 pub type Width = Int where 1 <= it <= 1_000_000
 
@@ -31,43 +32,15 @@ pub Vehicle is FromText {
   }
 }
 
-// The width that's left is `at_least` if every unknown cell is in the way, and `at_most` if none
-// is. The pinch is where the street is narrowest in the second case, and the possible pinch in the
-// first.
-pub data Passage { name: Text, at_least: Int, at_most: Int, pinch: Place, possible_pinch: Place }
+// The pinch is where the street has `left.at_most`, and the possible pinch where it has
+// `left.at_least`.
+pub data Passage { name: Text, left: WidthLeft, pinch: Place, possible_pinch: Place }
 
 // A street that nothing narrows is equally narrow all along.
 pub type Place = near(Point) | all_along | off_map
 
-fn place_of(clearance: Clearance, frame: Frame) -> Place {
-  if clearance.pinch is some(span) { :near(frame.middle_of(span)) } else { :all_along }
-}
-
-pub type Access = open | too_narrow | unseen
-
-pub fn Passage.access(self, vehicle: Vehicle) -> Access {
-  claim if result is :open { vehicle.width <= @at_least }
-  claim (result is :too_narrow) == (vehicle.width > @at_most)
-
-  if vehicle.width > @at_most { return :too_narrow }
-  if vehicle.width > @at_least { :unseen } else { :open }
-}
-
-pub fn Passage.worst_access(self, vehicles: [Vehicle]) -> Access {
-  claim if result is :open {
-    every vehicle in vehicles { vehicle.width <= @at_least }
-  }
-
-  claim (result is :too_narrow) == vehicles.any(vehicle => vehicle.width > @at_most)
-
-  if vehicles.any(vehicle => @access(vehicle) is :too_narrow) { return :too_narrow }
-  if vehicles.any(vehicle => @access(vehicle) is :unseen) { :unseen } else { :open }
-}
-
-// A line that was cut at the map's edge may end a little past it.
-pub fn is_off_map(position: Point, frame: Frame) -> Bool {
-  not (-0.5 <= position.x <= F64(frame.columns) + 0.5
-    and -0.5 <= position.y <= F64(frame.rows) + 0.5)
+fn pinch_among(obstacles: [Obstacle], fits: Int, frame: Frame) -> Place {
+  :near(frame.middle_of(barrier.pinch_of(obstacles, fits, frame)))
 }
 
 spec fn leaves_map(line: [Point], frame: Frame) -> Bool {
@@ -75,10 +48,10 @@ spec fn leaves_map(line: [Point], frame: Frame) -> Bool {
 }
 
 pub fn Street.assess(self, map: ClassMap) -> Passage {
-  claim result.at_least <= @width and result.at_most <= @width
+  claim result.left.at_least <= @width and result.left.at_most <= @width
 
   // No vehicle is sent along a street that leaves the map.
-  claim if @lines.any(places => leaves_map(places, map.frame)) { result.at_least <= 0 }
+  claim if @lines.any(places => leaves_map(places, map.frame)) { result.left.at_least <= 0 }
 
   // Nor are planners told that a street is off the map when it's on it.
   claim if result.pinch is :off_map or result.possible_pinch is :off_map {
@@ -86,29 +59,25 @@ pub fn Street.assess(self, map: ClassMap) -> Passage {
   }
 
   frame = map.frame
-  var best = Clearance { width: @width, pinch: none }, worst = best
+  var left = WidthLeft.all_of(@width), pinch = Place.all_along, possible_pinch = Place.all_along
 
   // The parts are still judged alone, since a vehicle could cut between two that lie side by side.
-  for places in @lines + street_parts.linked(@lines, @width / 2) {
-    line = places.map(place => frame.to_cells(place))
-    found = one_width_obstacles.along(line, F64(@width) / 2000.0 / frame.cell_size, map)
-    hopeful = barrier.clearance(found.changed, @width, frame)
-    wary = if found.uncertain.is_empty() {
-      hopeful
-    } else {
-      barrier.clearance(found.changed + found.uncertain, @width, frame)
+  for line in @lines + street_parts.linked(@lines, @width / 2) {
+    found = one_width_obstacles.along(line, @width, map)
+    own = WidthLeft.past(found, @width, frame)
+    if own.at_most < left.at_most { pinch = pinch_among(found.changed, own.at_most, frame) }
+    if own.at_least < left.at_least {
+      // With no uncertain cells, it's the pinch that was just found.
+      possible_pinch = if found.uncertain.is_empty() {
+        pinch
+      } else {
+        pinch_among(found.all(), own.at_least, frame)
+      }
     }
 
-    if hopeful.width < best.width { best = hopeful }
-    if wary.width < worst.width { worst = wary }
+    left = left.narrower(own)
   }
 
-  is_cut_off = @lines.any(places => places.any(place => is_off_map(frame.to_cells(place), frame)))
-  Passage {
-    name: @name,
-    at_least: if is_cut_off { 0 } else { worst.width },
-    at_most: best.width,
-    pinch: place_of(best, frame),
-    possible_pinch: if is_cut_off { :off_map } else { place_of(worst, frame) },
-  }
+  if width_left.is_cut_off(@lines, frame) { possible_pinch = :off_map }
+  Passage { name: @name, left: left.within_map(@lines, frame), pinch, possible_pinch }
 }

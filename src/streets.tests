@@ -2,46 +2,45 @@ import random
 import ./cells { Class }
 import ./sketch { any_wall, drawn, map_with, points }
 
-fn widths(map: ClassMap, width: Width, line: [(F64, F64)]) -> (Int, Int) {
-  passage = Street { name: "a", width, lines: [points(line)] }.assess(map)
-  (passage.at_least, passage.at_most)
+fn widths(map: ClassMap, width: Width, line: [(F64, F64)]) -> WidthLeft {
+  Street { name: "a", width, lines: [points(line)] }.assess(map).left
 }
 
 // The street takes the middle three of five rows, and leaves out the first and last columns.
-fn straight(rows: [Str]) -> (Int, Int) { widths(drawn(rows), 3000, [(1.0, 2.5), (5.0, 2.5)]) }
+fn straight(rows: [Str]) -> WidthLeft { widths(drawn(rows), 3000, [(1.0, 2.5), (5.0, 2.5)]) }
 
 test "rubble and holes narrow a street, and unknown cells may" {
-  expect straight(["######", "#....?", "#....?", "#....?", "??????"]) == (3000, 3000)
-  expect straight(["......", "..#...", "......", "......", "......"]) == (2000, 2000)
-  expect straight(["......", "......", "....v.", "......", "......"]) == (1000, 1000)
-  expect straight(["......", ".#....", ".?....", "......", "......"]) == (1000, 2000)
-  expect straight(["......", ".#....", "..#...", "...#..", "......"]) == (0, 0)
+  expect straight(["######", "#....?", "#....?", "#....?", "??????"]) == WidthLeft(3000, 3000)
+  expect straight(["......", "..#...", "......", "......", "......"]) == WidthLeft(2000, 2000)
+  expect straight(["......", "......", "....v.", "......", "......"]) == WidthLeft(1000, 1000)
+  expect straight(["......", ".#....", ".?....", "......", "......"]) == WidthLeft(1000, 2000)
+  expect straight(["......", ".#....", "..#...", "...#..", "......"]) == WidthLeft(0, 0)
 }
 
 test "what's off the map isn't known to be clear" {
   map = drawn(["....", "....", "....", "...."])
-  expect widths(map, 2000, [(0.0, 2.0), (4.0, 2.0)]) == (2000, 2000)
-  expect widths(map, 2000, [(0.0, 0.5), (4.0, 0.5)]) == (1500, 2000)
-  expect widths(map, 2000, [(0.0, 2.0), (4.3, 2.0)]) == (0, 2000)
-  expect widths(map, 2000, [(0.0, 2.0), (1e8, 1e8)]) == (0, 2000)
-  expect widths(map, 2000, [(50.0, 2.0), (60.0, 2.0)]) == (0, 2000)
+  expect widths(map, 2000, [(0.0, 2.0), (4.0, 2.0)]) == WidthLeft(2000, 2000)
+  expect widths(map, 2000, [(0.0, 0.5), (4.0, 0.5)]) == WidthLeft(1500, 2000)
+  expect widths(map, 2000, [(0.0, 2.0), (4.3, 2.0)]) == WidthLeft(0, 2000)
+  expect widths(map, 2000, [(0.0, 2.0), (1e8, 1e8)]) == WidthLeft(0, 2000)
+  expect widths(map, 2000, [(50.0, 2.0), (60.0, 2.0)]) == WidthLeft(0, 2000)
 }
 
 test "rubble on the outside of a bend counts, even where a loop closes" {
   map = drawn([
     "........", "........", "........", "........", "........", "........", ".#......", "........",
   ])
-  expect widths(map, 2000, [(2.0, 6.0), (2.0, 2.0), (2.0, 2.0), (6.0, 2.0)]) == (1000, 1000)
+  expect widths(map, 2000, [(2.0, 6.0), (2.0, 2.0), (2.0, 2.0), (6.0, 2.0)])
+    == WidthLeft(1000, 1000)
   expect widths(map, 2000, [(2.0, 2.0), (6.0, 2.0), (6.0, 6.0), (2.0, 6.0), (2.0, 2.0)])
-    == (1000, 1000)
+    == WidthLeft(1000, 1000)
 }
 
 test "a street in several parts is as wide as its narrowest" {
   lines = [points([(0.0, 1.0), (2.0, 1.0)]), points([(3.0, 1.0), (5.0, 1.0)])]
   expect Street { name: "a", width: 2000, lines }.assess(drawn(["#.#..", "..#.."])) == Passage {
     name: "a",
-    at_least: 1000,
-    at_most: 1000,
+    left: WidthLeft(1000, 1000),
     pinch: :near(Point { x: 0.5, y: 1.5 }),
     possible_pinch: :near(Point { x: 0.5, y: 1.5 }),
   }
@@ -51,7 +50,7 @@ test "a street isn't open if it's walled off where two of its parts meet" {
   lines = [points([(0.0, 2.0), (4.0, 2.0)]), points([(4.0, 2.0), (8.0, 2.0)])]
   map = drawn(["..#.....", "...#....", "....#...", ".....#.."])
   passage = Street { name: "a", width: 4000, lines }.assess(map)
-  expect (passage.at_least, passage.at_most) == (0, 0)
+  expect passage.left == WidthLeft(0, 0)
 }
 
 fn distance_to_leg(p: Point, a: Point, b: Point) -> F64 {
@@ -106,7 +105,7 @@ fn check_against_a_disc(seed: u64, max_turn: F64) {
 
   frame = Frame { columns: 40, rows: 40, west: 0.0, north: 40.0, cell_size: 1.0 }
   passage = Street { name: "a", width: 6000, lines: [line] }.assess(sketch.map_of(frame, classes))
-  found = F64(passage.at_least) / 1000.0
+  found = F64(passage.left.at_least) / 1000.0
 
   // The model's steps can put it 0.3 m to either side of the best path. On a bend, the width that's
   // found may be less than the true one.
@@ -126,7 +125,7 @@ test "a point in the middle of a straight street isn't a bend" { check_against_a
 
 test "rubble that's level with a point on a straight line stays on its own side" {
   map = map_with(points([(20.5, 22.5), (22.5, 21.5)]))
-  expect widths(map, 4000, [(20.0, 20.0), (21.5, 21.5), (31.5, 31.5)]) == (1000, 1000)
+  expect widths(map, 4000, [(20.0, 20.0), (21.5, 21.5), (31.5, 31.5)]) == WidthLeft(1000, 1000)
 }
 
 test "more points on a straight line change no width, even if they're on the grid" (seed: u64) {
@@ -135,8 +134,8 @@ test "more points on a straight line change no width, even if they're on the gri
   steps = List.filled_by(21, i => F64(i) - 10.0).filter(k => k.abs() == 10.0 or rng.below(2) == 0)
   line = steps.map(k => (20.0 + k * x, 20.0 + k * y))
   map = map_with(any_wall(edit rng, gaps: true))
-  whole = widths(map, 6000, [line[0], line[line.size - 1]]).0
-  expect (widths(map, 6000, line).0 - whole).abs() <= 1
+  whole = widths(map, 6000, [line[0], line[line.size - 1]]).at_least
+  expect (widths(map, 6000, line).at_least - whole).abs() <= 1
 }
 
 // Its legs may be shorter than it is wide, as where a curve was drawn with many points. A loop
@@ -176,7 +175,11 @@ fn check_a_winding_street(seed: u64, is_loop: Bool) {
   }
 
   found = F64(
-    widths(sketch.map_of(sketch.frame_of(40, 40), classes), 6000, line.map(p => (p.x, p.y))).0
+    widths(
+      sketch.map_of(sketch.frame_of(40, 40), classes),
+      6000,
+      line.map(p => (p.x, p.y)),
+    ).at_least
   ) / 1000.0
   if found > 0.6 { expect can_drive(found - 0.6, line, heaps) }
 }
@@ -199,17 +202,18 @@ test "a knot that's much smaller than the street is wide doesn't hide a barrier"
 test "a street isn't open if it's walled off where its loop joins it" {
   var rows = List<Str>.filled(24, "....................")
   line = [(16.0, 24.0), (16.0, 4.0), (4.0, 4.0), (4.0, 16.0), (16.0, 16.0)]
-  expect widths(drawn(rows), 6000, line) == (6000, 6000)
+  expect widths(drawn(rows), 6000, line) == WidthLeft(6000, 6000)
   for row in 4..8 { rows[row] = "...........#........" }
   rows[8] = "...........#########"
-  expect widths(drawn(rows), 6000, line).0 == 0
+  expect widths(drawn(rows), 6000, line).at_least == 0
 }
 
 test "a street isn't open if it's walled off at a corner that its line overshoots" {
   line = [(0.0, 12.0), (14.0, 12.0), (12.0, 12.0), (12.0, 0.0)]
-  expect widths(drawn(List<Str>.filled(24, "........................")), 6000, line) == (6000, 6000)
+  expect widths(drawn(List<Str>.filled(24, "........................")), 6000, line)
+    == WidthLeft(6000, 6000)
   wall = List.filled_by(24, row => ".".repeat(23 - row) + "#" + ".".repeat(row))
-  expect widths(drawn(wall.map(row => row[..])), 6000, line).0 == 0
+  expect widths(drawn(wall.map(row => row[..])), 6000, line).at_least == 0
 }
 
 // A line that's snapped to a grid has exact ties, right angles and reversals.
@@ -219,7 +223,7 @@ test "a disc of the width that's found can drive along a snapped line" (seed: u6
   ends = [line[0], line[line.size - 1]]
   heaps = any_wall(edit rng, gaps: rng.below(2) == 0)
     .filter(heap => ends.all(end => (heap.x - end.x).hypot(heap.y - end.y) >= 4.0))
-  found = Street { name: "a", width: 6000, lines: [line] }.assess(map_with(heaps)).at_least
+  found = Street { name: "a", width: 6000, lines: [line] }.assess(map_with(heaps)).left.at_least
   if found > 600 { expect can_drive(F64(found - 600) / 1000.0, line, heaps) }
 }
 
@@ -267,13 +271,14 @@ test "cutting a street into parts hides no barrier, and makes none" (seed: u64, 
 
   heaps = any_wall(edit rng, gaps: true)
   (map, lines) = (map_with(heaps), in_parts(edit rng, line))
-  found = Street { name: "a", width: 6000, lines }.assess(map).at_least
+  found = Street { name: "a", width: 6000, lines }.assess(map).left.at_least
   if found > 600 { expect can_drive(F64(found - 600) / 1000.0, line, heaps) }
 
   // A straight street's width is exact, apart from rounding.
   if not is_bent {
-    alone = lines.map(part => Street { name: "a", width: 6000, lines: [part] }.assess(map).at_least)
-    whole = Street { name: "a", width: 6000, lines: [line] }.assess(map).at_least
+    alone =
+      lines.map(part => Street { name: "a", width: 6000, lines: [part] }.assess(map).left.at_least)
+    whole = Street { name: "a", width: 6000, lines: [line] }.assess(map).left.at_least
     expect (found - min(whole, alone.min() else whole)).abs() <= 1
   }
 }
