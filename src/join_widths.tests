@@ -5,6 +5,10 @@ import ./streets { Street }
 
 fn stretch(width: Width, line: [(F64, F64)]) -> Stretch { Stretch { width, line: points(line) } }
 
+fn widths_left(stretches: [Stretch], map: ClassMap) -> WidthLeft {
+  Way.of(stretches).width_left(map)
+}
+
 fn stretches_of(road: Road) -> List<Stretch> {
   List.filled_by(road.widths.size, i => Stretch {
     width: road.widths[i],
@@ -170,7 +174,7 @@ test "a bend of one width is no narrower alone than in a way that carries on wid
   (a, b) = (road.line[1], road.line[2])
   whole = own + [Stretch { width: 8000, line: [b, a.mix(b, 1.1)], is_onward: true }]
   map = map_with(any_rubble(edit rng))
-  expect widths_left_in(own, whole, map).at_most >= widths_left(whole, map).at_most
+  expect Way.of(whole).cut_to(own).width_left(map).at_most >= widths_left(whole, map).at_most
 }
 
 test "a way that stops just round a corner of an onward street is still known to be open" {

@@ -1,4 +1,5 @@
 // Rubble across the place where two streets meet can close a road, and leave each of them open.
+// This picks the joins to list. network.stet finds them, and join_widths.stet measures each.
 import parallel
 import ./class_map { ClassMap }
 import ./grid { Point }
@@ -16,18 +17,9 @@ pub fn measure(streets: [Street], vehicles: [Vehicle], map: ClassMap) -> List<Jo
   widest = vehicles.map(vehicle => vehicle.width).max() else return []
   network = Network(streets)
   found = parallel.map(network.joins(), ((a, b)) => {
-    stretches = network.way_through(a, b)
-    if join_widths.is_clear_between(stretches, widest, map) { return none }
+    left = try join_widths.measure(network.way_through(a, b), widest, map)
     (first, second) = (network.street_at(a), network.street_at(b))
     name = "{streets[first].name} / {streets[second].name}"
-    var left = join_widths.widths_left(stretches, map)
-
-    // A vehicle may get onto an onward street, and yet be cut off from one of the join's own.
-    own = stretches.filter(stretch => not stretch.is_onward)
-    if own.size < stretches.size and not join_widths.is_clear_between(own, widest, map) {
-      left = left.narrower(join_widths.widths_left_in(own, stretches, map))
-    }
-
     some(Join { name, first, second, place: network.place_of(a), left })
   })
 

@@ -6,19 +6,17 @@
 import math { pi }
 import ./barrier { Obstacle }
 import ./class_map { ClassMap }
-import ./one_width_obstacles { Obstacles }
 import ./grid { Frame, Point, Span }
+import ./one_width_obstacles { Obstacles }
 import ./shapes { Segment, Shape }
 import ./streets { Width }
 
 // The outside of a bend is rounded in steps of at most this many radians.
 const max_step = 0.05
 
-data Kerbs { left: List<Segment>, right: List<Segment> }
-
-// A way is tangled if one leg's left kerb may join another's right, as where it crosses itself, or
-// ends inside a wider street. A barrier may then be missed.
-pub type Roadway { origin: Point, ground: List<Shape>, kerbs: Kerbs, pub readonly is_tangled: Bool }
+// They're tangled if one leg's left kerb may join another's right, as where the way crosses itself,
+// or ends inside a wider street. A barrier may then be missed.
+pub type Kerbs { left: List<Segment>, right: List<Segment>, pub readonly is_tangled: Bool = false }
 
 fn rectangle(leg: Segment, width: Width) -> Shape {
   aside = leg.direction.perpendicular().scale(F64(width) / 2000.0)
@@ -89,31 +87,24 @@ fn Outlet.is_beside(self, kerb: [Segment]) -> Bool {
   kerb.any(side => side.distance_to(@tip) < @reach())
 }
 
-fn Kerbs.trace(ground: [Shape], take legs: List<Segment>, start: Outlet, end: Outlet) -> Kerbs {
-  if start.leg is some(leg) { legs.insert(0, leg.reversed()) }
-  if end.leg is some(leg) { legs.push(leg) }
-  var kerbs = Kerbs { left: [], right: [] }
-  for side in shapes.edge_of(ground + [start.shape, end.shape]) {
-    if start.opens(side) or end.opens(side) { continue }
-    if is_on_left(side.at(0.5), legs) { kerbs.left.push(side) } else { kerbs.right.push(side) }
-  }
-
-  kerbs
-}
-
 // Says that the two kerbs never meet, and that each runs up to both outlets.
 fn Kerbs.are_apart(self, outlets: [Outlet]) -> Bool {
   outlets.all(outlet => outlet.is_beside(@left) and outlet.is_beside(@right))
     and not shapes.touch(@left, @right)
 }
 
-// Returns one or two roadways, and a vehicle has to get through each. The first goes straight on
-// past each end, until it's well clear of itself. But if an end turns back, that can lead round a
-// barrier, or cover the kerb that it rests on. So there's then a second, which stops at that end.
-// It can't stand in for the first, since it may let a vehicle overhang there.
-//
-// That's only for the ends that are in the join's own streets, as a vehicle needn't reach another.
-pub fn along(line: [Point], widths: [Width], own_ends: (Bool, Bool)) -> List<Roadway> {
+// The ground that a way covers. Its outlets go straight on past each end, until they're well clear
+// of it.
+pub type Roadway {
+  origin: Point,
+  legs: List<Segment>,
+  ground: List<Shape>,
+  start: Outlet,
+  end: Outlet,
+}
+
+// Each leg of the line has its own width.
+pub fn Roadway.new(line: [Point], widths: [Width]) -> Roadway {
   require widths.size > 0, line.size == widths.size + 1
 
   origin = line[0]
@@ -132,24 +123,44 @@ pub fn along(line: [Point], widths: [Width], own_ends: (Bool, Bool)) -> List<Roa
   (behind, ahead) = (legs[0].reversed().onward(far), legs[legs.size - 1].onward(far))
   start = Outlet.straight(behind, widths[0])
   end = Outlet.straight(ahead, widths[widths.size - 1])
-  straight_on = Roadway {
-    origin,
-    ground,
-    kerbs: Kerbs.trace(ground, legs, start, end),
-    is_tangled: shapes.crosses_itself([behind.reversed()] + legs + [ahead]),
+  Roadway { origin, legs, ground, start, end }
+}
+
+fn Roadway.trace(self, start: Outlet, end: Outlet) -> Kerbs {
+  var legs = copy @legs
+  if start.leg is some(leg) { legs.insert(0, leg.reversed()) }
+  if end.leg is some(leg) { legs.push(leg) }
+  var kerbs = Kerbs { left: [], right: [] }
+  for side in shapes.edge_of(@ground + [start.shape, end.shape]) {
+    if start.opens(side) or end.opens(side) { continue }
+    if is_on_left(side.at(0.5), legs) { kerbs.left.push(side) } else { kerbs.right.push(side) }
   }
 
-  outlets = [
-    if own_ends.0 { start.clear_of(ground + [end.shape]) } else { start },
-    if own_ends.1 { end.clear_of(ground + [start.shape]) } else { end },
-  ]
-  if outlets.all(outlet => outlet.leg is not none) { return [straight_on] }
-  kerbs = Kerbs.trace(ground, legs, outlets[0], outlets[1])
-  [straight_on, Roadway { origin, ground, kerbs, is_tangled: not kerbs.are_apart(outlets) }]
+  kerbs
+}
+
+// Returns the kerbs of a way that goes straight on past both of its ends.
+pub fn Roadway.straight_on(self) -> Kerbs {
+  (some(behind), some(ahead)) = (@start.leg, @end.leg) else panic("straight outlets have legs")
+  is_tangled = shapes.crosses_itself([behind.reversed()] + @legs + [ahead])
+  Kerbs { ..@trace(@start, @end), is_tangled }
+}
+
+// Says which of a way's two ends a vehicle has to reach.
+pub data EndsToReach { start: Bool, end: Bool }
+
+// Returns the kerbs of a way that stops at any of those ends that turns back, or none if none does.
+pub fn Roadway.rounded_off(self, to_reach: EndsToReach) -> Kerbs? {
+  start = if to_reach.start { @start.clear_of(@ground + [@end.shape]) } else { @start }
+  end = if to_reach.end { @end.clear_of(@ground + [@start.shape]) } else { @end }
+  if start.leg is not none and end.leg is not none { return none }
+  kerbs = @trace(start, end)
+  is_tangled = not kerbs.are_apart([start, end])
+  Kerbs { ..kerbs, is_tangled }
 }
 
 // No vehicle is wider than the narrowest leg, so a kerb that's farther off is given as that far.
-pub fn Roadway.obstacles(self, narrowest: Width, map: ClassMap) -> Obstacles {
+pub fn Roadway.obstacles(self, kerbs: Kerbs, narrowest: Width, map: ClassMap) -> Obstacles {
   limit = F64(narrowest) / 1000.0
   frame = Frame {
     ..map.frame,
@@ -165,8 +176,8 @@ pub fn Roadway.obstacles(self, narrowest: Width, map: ClassMap) -> Obstacles {
       edit kind = if class.is_uncertain() { found.uncertain } else { found.changed }
       kind.push(Obstacle {
         span,
-        to_left: frame.millimetres(cells.gap_to(@kerbs.left, limit) / frame.cell_size),
-        to_right: frame.millimetres(cells.gap_to(@kerbs.right, limit) / frame.cell_size),
+        to_left: frame.millimetres(cells.gap_to(kerbs.left, limit) / frame.cell_size),
+        to_right: frame.millimetres(cells.gap_to(kerbs.right, limit) / frame.cell_size),
       })
     })
   }
