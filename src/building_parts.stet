@@ -4,9 +4,33 @@ import ./footprints { Footprint }
 import ./grid { Point }
 import ./outline { Outline }
 
-// Returns the parts of the buildings that have several, in order.
-pub fn of(buildings: [Outline]) -> List<Outline> {
-  buildings.flat_map(building => if building.part_count() > 1 { building.parts() } else { [] })
+// The outlines to measure, which are the buildings and then the parts of those that have several.
+// Most towns have no such parts, and needn't have all their outlines copied.
+pub type Roster { pub readonly buildings: [Outline], with_parts: List<Outline>? }
+  claim if @with_parts is some(outlines) { begins_with(outlines, @buildings) }
+
+spec fn begins_with(outlines: [Outline], buildings: [Outline]) -> Bool {
+  outlines.size >= buildings.size
+    and every i, building in buildings { identical(outlines[i], building) }
+}
+
+pub fn Roster.new(buildings: [Outline]) -> Roster {
+  claim identical(result.buildings, buildings)
+
+  parts =
+    buildings.flat_map(building => if building.part_count() > 1 { building.parts() } else { [] })
+  Roster { buildings, with_parts: if parts.is_empty() { none } else { buildings + parts } }
+}
+
+pub fn Roster.outlines(self) -> [Outline] {
+  claim begins_with(result, @buildings)
+
+  if @with_parts is some(outlines) { outlines } else { @buildings }
+}
+
+// Given the footprint of each of the outlines, it returns those of the whole buildings.
+pub inline fn Roster.of_buildings(self, footprints: [Footprint]) -> [Footprint] {
+  footprints[..@buildings.size]
 }
 
 // Returns a position in the list. Ties go by gained volume, and then by the file's order.
@@ -30,15 +54,15 @@ fn worst(parts: [Footprint]) -> Int {
   parts.find_min_by(part => (-part.tally.lost, -part.tally.gained)) else panic("there are parts")
 }
 
-// Returns each building's place. The parts are those that `of` gives, and each has its footprint.
-pub fn places(buildings: [Outline], parts: [Outline], footprints: [Footprint]) -> List<Point> {
-  var found = List<Point>(), first = 0
-  for building in buildings {
+// Given the footprint of each of the outlines, it returns each building's place.
+pub fn Roster.places(self, footprints: [Footprint]) -> List<Point> {
+  var found = List<Point>(), first: Int = @buildings.size
+  for building in @buildings {
     count = building.part_count()
     if count == 1 {
       found.push(building.middle())
     } else {
-      found.push(parts[first + worst(footprints[first..first + count])].middle())
+      found.push(@outlines()[first + worst(footprints[first..first + count])].middle())
       first += count
     }
   }

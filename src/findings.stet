@@ -1,13 +1,13 @@
 // Everything that a comparison of the two surveys finds.
 import parallel
 import ./blind_spots { BlindSpot }
+import ./building_parts { Roster }
 import ./buildings { Building }
 import ./cells { Calibration, Percent, Reach, Tolerance }
 import ./class_map { ClassMap }
 import ./grid { Point }
 import ./joins { Join }
 import ./outline { Outline }
-import ./building_parts
 import ./streets { Passage, Street, Vehicle }
 import ./surveys { Census, Patch, Surveys }
 
@@ -70,22 +70,15 @@ pub fn compare(
 
   patches = maps.measure_patches(town.stable_ground)
   calibration = Calibration { offset: surveys.common_offset(patches, tolerance), tolerance, reach }
-  (count, separate) = (town.buildings.size, building_parts.of(town.buildings))
-
-  // Most towns have no parts to add, and needn't have all their outlines copied.
-  Census { map, footprints, .. } = if separate.is_empty() {
-    maps.classify(calibration, town.buildings)
-  } else {
-    maps.classify(calibration, town.buildings + separate)
-  }
-
+  roster = Roster(town.buildings)
+  Census { map, footprints, .. } = maps.classify(calibration, roster.outlines())
   (passages, (judged, places, ranking, spots)) = parallel.both_complete(
     () => parallel.map(town.streets, street => street.assess(map)),
     () => {
-      judged = footprints[..count].map(footprint => buildings.assess(footprint, min_coverage))
+      judged =
+        roster.of_buildings(footprints).map(footprint => buildings.assess(footprint, min_coverage))
       ranking = buildings.rank(judged)
-      places = building_parts.places(town.buildings, separate, footprints[count..])
-      (judged, places, ranking, blind_spots.find(map))
+      (judged, roster.places(footprints), ranking, blind_spots.find(map))
     },
   )
 
