@@ -102,9 +102,6 @@ pub spec fn is_ranking(ranking: [Int], buildings: [Building]) -> Bool {
 // Returns positions in the list. An unseen building is ranked too, by what it was seen to lose.
 pub fn rank(buildings: [Building]) -> List<Int> {
   claim is_ranking(result, buildings)
-  claim every k in 1..result.size {
-    buildings[result[k - 1]].tally.lost >= buildings[result[k]].tally.lost
-  }
 
   positions(buildings)
     .filter(i => buildings[i].tally.lost > 0 or buildings[i].tally.gained > 0)

@@ -38,22 +38,13 @@ pub inline fn Class.is_uncertain(self) -> Bool { self is :unknown | :doubtful | 
 
 pub type Total = Int where it >= 0
 
-// Counts of cells, with the height that the fallen ones lost and the buried ones gained. Those two
-// sums are volumes, in units of one cell's area by one millimetre. `gaps` adds up those of the
-// cells that were seen.
-pub data Tally {
-  seen: Total = 0,
-  fallen: Total = 0,
-  buried: Total = 0,
-  lost: Total = 0,
-  gained: Total = 0,
-  gaps: Total = 0,
-}
+// How many cells were seen, with the height that the fallen ones lost and the buried ones gained.
+// Those two sums are volumes, in units of one cell's area by one millimetre. `gaps` adds up those
+// of the cells that were seen.
+pub data Tally { seen: Total = 0, lost: Total = 0, gained: Total = 0, gaps: Total = 0 }
 
 pub fn Tally.add(edit self, other: Tally) {
   @seen += other.seen
-  @fallen += other.fallen
-  @buried += other.buried
   @lost += other.lost
   @gained += other.gained
   @gaps += other.gaps
@@ -134,16 +125,14 @@ pub simd fn tally(before: [Height], after: [Height], calibration: Calibration) -
   var total = Tally {}, at: Size = 0
   while at < before.size {
     end = min(at + block_size, before.size)
-    var seen: u32 = 0, fallen: u32 = 0, buried: u32 = 0, lost: u32 = 0, gained: u32 = 0
+    var seen: u32 = 0, lost: u32 = 0, gained: u32 = 0
     for i in at..end {
-      // A cell adds at most 1 to each count.
-      invariant max(seen, max(fallen, buried)) <= i - at
+      // A cell adds at most 1 to the count.
+      invariant seen <= i - at
 
       // It changes by at most two heights and the offset, so a block's sums can't overflow.
       invariant max(lost, gained) <= 4 * max_height * (i - at)
       invariant total.seen + seen == plain.total(:seen, before, after, calibration, 0, i)
-      invariant total.fallen + fallen == plain.total(:fallen, before, after, calibration, 0, i)
-      invariant total.buried + buried == plain.total(:buried, before, after, calibration, 0, i)
       invariant total.lost + lost == plain.total(:lost, before, after, calibration, 0, i)
       invariant total.gained + gained == plain.total(:gained, before, after, calibration, 0, i)
 
@@ -156,13 +145,11 @@ pub simd fn tally(before: [Height], after: [Height], calibration: Calibration) -
       rise: i32 = if is_seen { difference } else { 0 }
       drop: i32 = -rise
       seen += if is_seen { 1 } else { 0 }
-      fallen += if drop > tolerance { 1 } else { 0 }
-      buried += if rise > tolerance { 1 } else { 0 }
       lost += u32(if drop > tolerance { drop } else { 0 })
       gained += u32(if rise > tolerance { rise } else { 0 })
     }
 
-    total.add(Tally { seen, fallen, buried, lost, gained })
+    total.add(Tally { seen, lost, gained })
     at = end
   }
 

@@ -19,17 +19,16 @@ test "a change counts only once it's past the tolerance, and then in full" {
   after: List<Height> = [1000, 500, 1500, 499, 1502, 0, missing, missing]
   expect classes_of(before, after, calibration)
     == [:unchanged, :unchanged, :unchanged, :fallen, :buried, :unknown, :unknown, :unknown]
-  expect tally(before, after, calibration)
-    == Tally { seen: 5, fallen: 1, buried: 1, lost: 501, gained: 502 }
+  expect tally(before, after, calibration) == Tally { seen: 5, lost: 501, gained: 502 }
 }
 
 test "the largest changes don't overflow a block" {
   high = List.filled(1000, Height(max_height))
   low = List.filled(1000, Height(-max_height))
   expect tally(high, low, Calibration { offset: 2 * max_height, tolerance: 0 })
-    == Tally { seen: 1000, fallen: 1000, lost: 36_000_000_000 }
+    == Tally { seen: 1000, lost: 36_000_000_000 }
   expect tally(low, high, Calibration { offset: -2 * max_height, tolerance: 0 })
-    == Tally { seen: 1000, buried: 1000, gained: 36_000_000_000 }
+    == Tally { seen: 1000, gained: 36_000_000_000 }
 }
 
 // Most are close together, so that many changes are exactly at the tolerance.

@@ -148,15 +148,7 @@ fn Model.building(self, house: Area, offset: Int) -> Building {
   if drops.size + heaps.size > 0 { status = :damaged }
   if lost >= 1000 * seen { status = :collapsed }
   if 5 * (seen * per_cell - lacking) < 4 * cell_count * per_cell { status = :unseen }
-  tally = Tally {
-    seen,
-    fallen: drops.size,
-    buried: heaps.size,
-    lost,
-    gained: heaps.sum(),
-    gaps: lacking * gaps.whole_cell / per_cell,
-  }
-
+  tally = Tally { seen, lost, gained: heaps.sum(), gaps: lacking * gaps.whole_cell / per_cell }
   Building { cell_count, tally, status }
 }
 

@@ -65,14 +65,12 @@ pub proof fn offset_is_removed(
   claim tally(raised_before, raised_after, second) == tally(before, after, first)
 }
 
-// One of the six numbers in a Tally.
-pub type Measure = seen | fallen | buried | lost | gained | gaps
+// One of the four numbers in a Tally.
+pub type Measure = seen | lost | gained | gaps
 
 pub spec fn Measure.of(self, found: Tally) -> Int {
   match self {
     :seen => found.seen
-    :fallen => found.fallen
-    :buried => found.buried
     :lost => found.lost
     :gained => found.gained
     :gaps => found.gaps
@@ -89,8 +87,6 @@ pub spec fn amount(
   (class, rise) = (class_of(before, after, calibration), Int(after) - calibration.offset - before)
   match measure {
     :seen => Int(class is not :unknown)
-    :fallen => Int(class is :fallen)
-    :buried => Int(class is :buried)
     :lost => if class is :fallen { -rise } else { 0 }
     :gained => if class is :buried { rise } else { 0 }
     :gaps => 0
@@ -151,27 +147,18 @@ pub fn tally(before: [Height], after: [Height], calibration: Calibration) -> Tal
     result == Tally { seen: result.seen }
   }
 
-  var seen = 0, fallen = 0, buried = 0, lost = 0, gained = 0
+  var seen = 0, lost = 0, gained = 0
   for i in 0..before.size {
     invariant seen == total(:seen, before, after, calibration, 0, i)
-    invariant fallen == total(:fallen, before, after, calibration, 0, i)
-    invariant buried == total(:buried, before, after, calibration, 0, i)
     invariant lost == total(:lost, before, after, calibration, 0, i)
     invariant gained == total(:gained, before, after, calibration, 0, i)
 
     class = class_of(before[i], after[i], calibration)
     corrected = Int(after[i]) - calibration.offset
     if class is not :unknown { seen += 1 }
-    if class is :fallen {
-      fallen += 1
-      lost += before[i] - corrected
-    }
-
-    if class is :buried {
-      buried += 1
-      gained += corrected - before[i]
-    }
+    if class is :fallen { lost += before[i] - corrected }
+    if class is :buried { gained += corrected - before[i] }
   }
 
-  Tally { seen, fallen, buried, lost, gained }
+  Tally { seen, lost, gained }
 }
