@@ -1,4 +1,5 @@
 // Esri ASCII grids: a header of names and numbers, and then the heights in metres, north row first.
+import ./cells { Class }
 import ./class_map { ClassMap }
 import ./grid { CellSize, Frame, Span, max_coordinate }
 import ./pieces
@@ -77,8 +78,7 @@ pub fn Layout.parse(start: [u8], is_whole: Bool) -> Layout? {
 
 const piece_size = 1 << 18
 
-// Writes each class as a number: 0 is unchanged or patchy, 1 fallen, 2 buried, 3 unknown and 4
-// doubtful.
+// Writes each cell as its class's digit.
 pub fn write_classes<E>(map: ClassMap, add: nonblocking fn([u8]) fails E) fails E {
   Frame { columns, rows, west, north, cell_size } = map.frame
   header = """
@@ -91,15 +91,17 @@ pub fn write_classes<E>(map: ClassMap, add: nonblocking fn([u8]) fails E) fails 
     """
 
   add(header)
-  unchanged = "0 ".repeat(columns - 1) + "0\n"
+  usual = Class.unchanged.digit
+  unchanged = "{Char(usual)} ".repeat(columns - 1) + "{Char(usual)}\n"
   step = piece_size.ceil_div(unchanged.size)
   pieces.write(rows.ceil_div(step), add, (number, edit text) => {
     for row in number * step..min((number + 1) * step, rows) {
       text.extend(unchanged)
       edit line = text[text.size - unchanged.size..]
       map.each_run(Span { row, from: 0, to: columns }, (from, to, class) => {
-        if class is not :patchy {
-          for column in from..to { line[2 * column] = '0' + u8(Int(class)) }
+        digit = class.digit
+        if digit != usual {
+          for column in from..to { line[2 * column] = digit }
         }
       })
     }

@@ -31,7 +31,18 @@ pub data Calibration { offset: Offset, tolerance: Tolerance, reach: Reach = 0 }
 
 // A doubtful cell's change may only be due to the maps being out of line. A patchy cell is
 // unchanged too, but some of its new heights are missing. Only streets and joins tell those apart.
-pub type Class = unchanged | fallen | buried | unknown | doubtful | patchy
+//
+// Users rely on the digits, which `--classes` saves. class_map.stet stores a class's position in
+// three bits, so there's room for eight. `classify` is fastest with the first four in this order,
+// since `class_number` then gives their positions.
+pub table Class | digit: u8 {
+  unchanged     | '0'
+  fallen        | '1'
+  buried        | '2'
+  unknown       | '3'
+  doubtful      | '4'
+  patchy        | '0'
+}
 
 // Such a cell may be in a vehicle's way, but isn't known to be.
 pub inline fn Class.is_uncertain(self) -> Bool { self is :unknown | :doubtful | :patchy }

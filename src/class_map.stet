@@ -9,8 +9,8 @@ import ./grid { Frame, Span }
 // Rows are cut into strips of this many cells, so that a column can be found without a long search.
 const strip_size = 512
 
-// A cell's place in its strip, times eight, plus its class.
-type Change = u16 where it % 8 <= 5
+// A cell's place in its strip, times eight, plus its class's position.
+type Change = u16 where it % 8 < Class.all.size
 
 fn class_of(change: Change) -> Class { Class.all[change & 7] }
 
@@ -26,7 +26,9 @@ pub type Band {
     stores_row(@changes, @starts, number * strips_in(row.size), row)
   }
 
-pub fn Band.new() -> Band { Band { changes: [0], starts: [1], rows: proof_only([]) } }
+pub fn Band.new() -> Band {
+  Band { changes: [Change(Int(Class.unchanged))], starts: [1], rows: proof_only([]) }
+}
 
 pub spec fn Band.has_width(self, columns: Int) -> Bool {
   @starts.size == @rows.size * strips_in(columns) + 1
