@@ -1,12 +1,16 @@
 # collapse-map
 
-Compares a town's height maps from before and after an earthquake, for rescue planners. It removes
-the offset between the two surveys, and classifies each cell as unchanged, fallen, buried or unknown.
-Then it ranks buildings by lost volume, and lists the streets and joins that are too narrow for your
-vehicles, and the buildings, streets and areas that are still unseen. If the maps may be out of line,
-a change that this could explain is doubtful instead.
+This command shows rescue planners what an earthquake did to a town. It compares an old height map
+with a new one from a drone. It ranks the buildings by the volume that they lost, and lists the streets
+that are too narrow for your vehicles, and the places that are still unseen.
+
+To do that, it first removes the difference in height between the two surveys, which it measures on
+ground that didn't move. It then classifies each cell of the map as unchanged, fallen, buried or
+unknown. Read [the limits](#limits-that-could-mislead-you) before you act on a report.
 
 ## Running it
+
+Run these lines from the project's top folder. They build the program, and try it on a small village.
 
     stet build -o tmp/collapse-map
     v=test/village
@@ -26,7 +30,10 @@ That prints [a report](test/village/report.txt), which includes:
     Street       Width left  Too narrow for  Unknown for  Open to  Near
     West Street         2 m  truck           -            quad     2,5
 
-"Intact" only means that the roof that was seen hasn't moved. It doesn't mean that a building is safe.
+It also saves a map of the findings in tmp/map.svg. The next two sections explain what went in and
+what came out. `--help` lists all the options.
+
+### What you give it
 
 - **All files** use one projected coordinate system in metres, such as a UTM zone. A file of shapes is
   refused as being in degrees if every point has x from -180 to 180 and y from -90 to 90. But degrees
@@ -34,23 +41,63 @@ That prints [a report](test/village/report.txt), which includes:
 - **Each kind of shape** is in one file. `--buildings`, `--streets` or `--stable` is refused if it's
   given twice, so merge your districts first.
 - **Height maps** are Esri ASCII grids. The new one may have any cell size and corner, and may
-  cover only part of the old one. The same file is refused as both, by whatever path or link. But a
-  copy of the old map looks unchanged, and so does any part of a new one that was filled in from it.
-- **Buildings and stable ground** are GeoJSON feature collections of polygons. There's a warning if
-  the patches that agree with the offset are more than the combined error apart.
-- **A building of several parts** has one row, status and rank, and its volumes are those of them all.
-  But it's placed at the part that lost the most volume, then gained the most, then is first in the
-  file. Only that part is pointed to, in the report and by the map's number, so look at the others too.
+  cover only part of the old one. The same file is refused as both, by whatever path or link.
+- **Buildings and stable ground** are GeoJSON feature collections of polygons. Stable ground is a few
+  patches that you know didn't move.
 - **Streets** are centre lines, each with a `width` property, unless you give `--street-width`. If
   `width` is missing or null, that word is read in any capitals, such as `WIDTH`, even with the option.
   Nulls are ignored, and the narrowest of several is taken. No other name is read, not even `ROAD_WIDTH`.
-- **A survey's error** is the most that its heights may be wrong by. The two combine as the root of
-  the sum of their squares, so noise shows as damage where both are near their worst in opposite
-  directions. If you give a typical error instead, much more of it will.
+- **A survey's error** is the most that its heights may be wrong by, in metres, and not a typical error.
+  The two combine as the root of the sum of their squares. A change within that isn't damage.
+- **Each vehicle** has a name and the width that it needs, in metres.
+
+### What it tells you
+
+- **The offset** is how much higher the new survey reads. There's a warning if the patches that agree
+  with it are more than the combined error apart.
+- **A building** is unseen if under 80% of it was seen, or another share that you give as
+  `--min-coverage`. Otherwise it has likely collapsed if what was seen lost 1 m on average, is damaged
+  if any of that changed, and is intact if none did. An unseen one is still ranked by any change that
+  was seen.
+- **A building of several parts** has one row, status and rank, and its volumes are those of them all.
+  But it's placed at the part that lost the most volume, then gained the most, then is first in the
+  file. Only that part is pointed to, in the report and by the map's number, so look at the others too.
+- **The width left** in a street is that of the widest vehicle that can get from end to end. If it's a
+  range, such as "2 m to 4 m", the answer depends on ground that the surveys leave uncertain.
+- **A join** is where two streets meet, and is listed if it's worse than both of them.
 
 `--classes FILE` saves the cells' classes as a grid: 0 is unchanged, 1 fallen, 2 buried, 3 unknown
-and 4 doubtful. `--help` lists the other options. The exit code is 1 if the surveys can't be compared,
-2 for a wrong option or file, and 3 if an output was lost.
+and 4 doubtful. The exit code is 1 if the surveys can't be compared, 2 for a wrong option or file, and
+3 if an output was lost.
+
+## Limits that could mislead you
+
+**A road may be wrongly open.**
+- A mean of finer cells, or one coarse cell, can hide a thin wall or a fallen pole.
+- Rubble is missed if it lies between two streets' ends that are too far apart to make a join, or at
+  the mouth of a side street that ends partway along another street.
+- A barrier is missed if it passes beyond a join's 30 m, or within about half a street's width of that
+  street's far end.
+- Turns between one street's own branches aren't checked, and nor are longer gaps between its parts.
+
+**A building may be wrongly intact.**
+- "Intact" only means that the roof that was seen hasn't moved. It doesn't mean that a building is safe.
+- A building that lost a strip no wider than the sideways error may be listed as intact.
+- A copy of the old map looks unchanged, and so does any part of a new one that was filled in from it.
+
+**Damage may be false.**
+- A map that was cut off inside its very last height is read, and that height is wrong.
+- A stable patch that partly moved can give a wrong offset, with no warning. So can patches that were
+  barely seen, since each has a whole vote, and they can outvote a good one.
+- Noise that's within both surveys' errors shows as damage where they err in opposite directions.
+- Zeros for ground that wasn't flown are taken as heights, unless the header names 0 as no data.
+- Maps that are out of line show damage along every wall. The next section says what to do.
+
+**A doubt may be false.** One speck of missing height can get a street listed as unseen, at any
+`--min-fill`. A street that's drawn twice can get a join with its twin listed.
+
+**Some streets take minutes.** They're those that are cut into features of a metre or less, and those
+of mixed widths that have a point every 25 cm or less.
 
 ## Surveys that don't line up
 
@@ -76,18 +123,14 @@ the new ones, give or take the combined error.
 
 A doubtful cell adds no volume or coverage, and may be in a vehicle's way. It isn't in the unseen areas,
 since the drone has been there, but has its own total, and is teal on the saved map. Don't give more
-than you need: small buildings become unseen, and real damage by a wall can become doubtful, which
-may leave its building listed as intact.
+than you need: small buildings become unseen, and real damage by a wall can become doubtful.
 
 Everything is judged on the old map's cells. An old cell's new height is the mean of the new cells whose
 centres lie in it, or if those are larger, the height of the one that holds its centre. It has none if
-even one of them is missing, or is beyond the new map's edge, unless you give `--min-fill`. There are
-two limits:
+even one of them is missing, or is beyond the new map's edge, unless you give `--min-fill`.
 
-- **A mean or a coarse cell can hide a thin obstacle,** such as a fallen pole, so a street that it
-  blocks may be called open.
-- **A rotation isn't removed.** It shows as a shift that differs across the town. Correct it first, or
-  give a sideways error that covers the worst of it.
+A rotation isn't removed. It shows as a shift that differs across the town. Correct it first, or give a
+sideways error that covers the worst of it.
 
 ## A new map with specks
 
@@ -106,7 +149,7 @@ and it isn't in the unseen areas. But nobody saw the ground in its gaps, so:
 - **It only counts toward a building's coverage for the share that it has.** A roof that lacks 2% of
   its heights is 98% seen. One that has a quarter of each cell's is 25% seen, and is listed as unseen.
 - **It never opens a street or a join.** If it's unchanged, it may still be in a vehicle's way, like an
-  unknown cell. So a speckled street can be listed as unseen though the map shows nothing on it.
+  unknown cell.
 
 Don't give less than you need. At a wall, the mean of a few heights can be far from that of them all,
 which can show as damage or hide it.
@@ -120,12 +163,7 @@ into the straightest street where one ends sooner. Each street in it keeps its o
 also has to get through on just the join's own two streets, however their far ends turn.
 
 If some vehicle fares worse on that way than on each of the two streets alone, the join is listed
-under `Joins to check`, and is a purple diamond on the saved map. These aren't checked:
-
-- barriers that reach beyond those 30 m
-- longer gaps between two ends
-- a street that ends partway along another
-- turns between one street's own branches
+under `Joins to check`, and is a purple diamond on the saved map.
 
 ## Speed
 
@@ -150,8 +188,9 @@ up to eight times as long.
 
 ## What's proved
 
-The claims are beside the code, and their longer definitions and lemmas are in src/proofs/. They
-cover the runs that don't stop with an internal error.
+A proved rule holds for every input, and a tested one has only been tried on some. The rules are claims
+beside the code, and their longer definitions and lemmas are in src/proofs/. They cover the runs that
+don't stop with an internal error.
 
 Each rule is proved from the numbers that its step is given. It's only tested that those are the right
 ones: your options, the right rows of each map and those within reach, and the cells inside each outline.
@@ -231,15 +270,16 @@ ones: your options, the right rows of each map and those within reach, and the c
 
 ## What's checked at run time
 
-- Each median, since the library that selects it has no proof of its answer.
-- Indexes and sums that the compiler can't prove safe.
+Each median is checked, since the library that selects it has no proof of its answer. So are the
+indexes and sums that the compiler can't prove safe. If a check fails, the run stops with an internal
+error.
 
 ## What else is only tested
 
-- Reading the shapes and their widths, and rounding volumes to cubic metres.
-- Refusing a file that's given twice, or that seems to be in degrees.
-- The unseen areas, the doubtful total, the printed report and the saved files.
-- A height map that changes while it's read, which is tried before each file operation in turn.
+- Reading the shapes and their widths is only tested, and so is rounding volumes to cubic metres.
+- So is refusing a file that's given twice, or that seems to be in degrees.
+- So are the unseen areas, the doubtful total, the printed report and the saved files.
+- A height map that changes while it's read is tested with a change before each file operation in turn.
 
 The fast ways to read shapes, trace outlines, measure streets and lay out tables are each tested
 against a plain way. src/findings.tests compares generated towns with a model, at many offsets. Three
@@ -248,3 +288,17 @@ cells, test/odd_towns.py on towns of several bands, at several offsets and in se
 test/shifted_towns.py on those with other cell sizes, shifts, sideways errors and specks.
 test/fine_streets.py runs it on streets with half a million obstacles each, and on a join of two,
 under a time limit.
+
+## Changing it
+
+`stet prove --thorough` and `stet test --thorough --scripts` have to pass. NOTES.md has the rules that
+must always hold, and the finer ones that this page leaves out. Each file in src/ begins by saying what
+it does, and these are the ones to start from:
+
+- main.stet reads the command line and the files, and findings.stet takes each step of a comparison.
+- surveys.stet finds the offset and classifies the cells, and buildings.stet judges and ranks buildings.
+- streets.stet measures a street, and join_widths.stet says what a join has to pass.
+- report.stet and picture.stet write the report and the map.
+
+A module's tests are beside it. Those of the whole command are in src/command/, with a file for each
+topic. The scripts in test/ run the built program.

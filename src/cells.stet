@@ -33,8 +33,7 @@ pub data Calibration { offset: Offset, tolerance: Tolerance, reach: Reach = 0 }
 // unchanged too, but some of its new heights are missing. Only streets and joins tell those apart.
 //
 // Users rely on the digits, which `--classes` saves. class_map.stet stores a class's position in
-// three bits, so there's room for eight. `classify` is fastest with the first four in this order,
-// since `class_number` then gives their positions.
+// three bits, so there's room for eight. The tests pick classes by their positions too.
 pub table Class | digit: u8 {
   unchanged     | '0'
   fallen        | '1'
