@@ -1,4 +1,4 @@
-// Compares generated towns with a model that follows NOTES.md, a cell at a time.
+// Compares generated towns with a model that follows README.md and NOTES.md, a cell at a time.
 import random
 import ./buildings { Status }
 import ./cells { Class, Height, Tally, missing }
