@@ -1,8 +1,8 @@
 // Finds where the streets' ends meet, and follows the way through each of those places.
 import ./grid { Point }
+import ./join_widths { Stretch }
 import ./line_ends { End, both_ends, is_start, line_of, other_end }
 import ./streets { Street, Width }
-import ./join_widths { Stretch }
 
 // A way runs this many metres to each side of its join.
 const arm_length = 30.0
